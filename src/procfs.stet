@@ -1,0 +1,120 @@
+// Parsers for the files that /proc has for each process. Each returns none for text that it doesn't
+// understand.
+import ./locks { Lock }
+import ./signals { Handlers }
+
+const kernel_thread_flag = 0x200000  // PF_KTHREAD
+const path_only_flag = 0o10000000    // O_PATH
+
+pub data Stat {
+  name: Text,
+  parent: Int,
+  started: Int,  // clock ticks since boot, which tell apart two processes with the same ID
+  is_kernel_thread: Bool = false,
+}
+
+pub fn parse_stat(text: Str) -> Stat? {
+  // A name may have spaces and parentheses of its own.
+  (head, tail) = text.cut_last(')')
+  fields = (try tail).words().list()
+  if fields.size < 20 { return none }
+
+  Stat {
+    name: try head.cut('(').1,
+    parent: try fields[1].to_int(),
+    started: try fields[19].to_int(),
+    is_kernel_thread: ((try fields[6].to_int()) & kernel_thread_flag) != 0,
+  }
+}
+
+pub type State = running | sleeping | uninterruptible | stopped | traced | exited
+
+table parse_state(letter: Str) -> State? {
+  "R"               => :running
+  "S"               => :sleeping
+  "D" or "I" or "P" => :uninterruptible
+  "T"               => :stopped
+  "t"               => :traced
+  "Z" or "X"        => :exited
+  else              => none
+}
+
+pub data Status {
+  state: State,
+  switches: u64,  // how often the thread has left the CPU, so it can't run unnoticed
+  tracer: Int,
+  handlers: Handlers,
+  inner_pids: List<Int>,  // its IDs in the PID namespaces below ours, outermost first
+}
+
+pub fn parse_status(text: Str) -> Status? {
+  voluntary = try number(text, "voluntary_ctxt_switches:")
+  forced = try number(text, "nonvoluntary_ctxt_switches:")
+
+  // A kernel that's built without PID namespaces has no such line.
+  inner_pids = (field(text, "NStgid:") else "").cut('\t').1 else ""
+  Status {
+    state: try parse_state((try field(text, "State:")).cut(' ').0),
+    switches: try voluntary.checked_add(forced),
+    tracer: try (try field(text, "TracerPid:")).to_int(),
+    handlers: Handlers { mask: try number(text, "SigCgt:", 16) },
+    inner_pids: inner_pids.words().filter_map(word => word.to_int()),
+  }
+}
+
+// One open file of a process.
+pub data Descriptor {
+  fd: Int,
+  mount: u64,
+  inode: u64,
+  can_read: Bool,
+  can_write: Bool,
+  locks: List<Lock>,  // those that are held through it
+}
+
+pub fn parse_fdinfo(fd: Int, text: Str) -> Descriptor? {
+  flags = try number(text, "flags:", 8)
+  is_usable = (flags & path_only_flag) == 0
+  Descriptor {
+    fd,
+    mount: try number(text, "mnt_id:"),
+    inode: try number(text, "ino:"),
+    can_read: is_usable and (flags & 3) is 0 | 2,
+    can_write: is_usable and (flags & 3) is 1 | 2,
+    locks: text.split('\n').filter_map(line => locks.parse_lock(try line.strip_prefix("lock:"))),
+  }
+}
+
+// Returns how many bytes the process has read and written in all.
+pub fn parse_io(text: Str) -> u64? {
+  (try number(text, "rchar:")).checked_add(try number(text, "wchar:"))
+}
+
+// What a thread is doing. The number is -1 if it's asleep outside any system call.
+pub type Syscall = running | blocked(number: Int, arguments: [u64; 6])
+
+pub fn parse_syscall(text: Str) -> Syscall? {
+  words = text.words().list()
+  if words is ["running"] { return :running }
+  call = try (try words.first()).to_int()
+  var arguments = [u64(0); 6]
+  if call >= 0 {
+    for at in 0..6 {
+      arguments[at] = try (try words.get(at + 1)).trim_prefix("0x").bytes.parse_digits_u64(16)
+    }
+  }
+
+  :blocked(call, arguments)
+}
+
+fn field(text: Str, label: Str) -> Str? {
+  for line in text.split('\n') {
+    if line.strip_prefix(label) is some(value) { return value.trim() }
+  }
+
+  none
+}
+
+fn number(text: Str, label: Str, radix: Int = 10) -> u64? {
+  (try field(text, label)).bytes.parse_digits_u64(radix)
+}
