@@ -1,0 +1,104 @@
+// Every process on the machine, and what it has open. It isn't enough to look at the job, since
+// anyone might hold the other end of its pipes.
+import ./kernel { Unseen }
+import ./locks { LockTable }
+import ./procfs { Descriptor, Stat, Status }
+
+const max_listings = 20
+
+pub data Entry {
+  stat: Stat,
+  status: Status,
+  task: Int,  // a live thread, if there is one, through which to see what the threads share
+}
+
+pub data Opening { pid: Int, descriptor: Descriptor }
+
+// How much of the machine a census saw.
+pub data Coverage {
+  hidden: Set<Int> = Set(),        // processes whose open files couldn't be read
+  is_list_filtered: Bool = false,  // /proc leaves out other users' processes, by `hidepid`
+  is_unsettled: Bool = false,      // new processes kept coming faster than they could be read
+}
+
+pub fn Coverage.is_complete(self) -> Bool {
+  @hidden.is_empty() and not @is_list_filtered and not @is_unsettled
+}
+
+pub type Census {
+  pub readonly entries: Map<Int, Entry> = Map(),
+  pub readonly coverage: Coverage = Coverage {},
+  pub readonly lock_table: LockTable? = none,
+  children: Map<Int, List<Int>> = Map(),
+  tracees: Map<Int, List<Int>> = Map(),
+  openings: Map<u64, List<Opening>> = Map(),
+}
+
+pub fn Census.children_of(self, pid: Int) -> [Int] { @children.get(pid) else [] }
+
+pub fn Census.tracees_of(self, task: Int) -> [Int] { @tracees.get(task) else [] }
+
+// Files on different file systems may have the same number.
+pub fn Census.openings_numbered(self, inode: u64) -> [Opening] { @openings.get(inode) else [] }
+
+// Only the machine's outermost PID namespace has the kernel's threads in it.
+pub fn Census.is_in_container(self) -> Bool {
+  not @coverage.is_list_filtered and not @entries.any((_, entry) => entry.stat.is_kernel_thread)
+}
+
+pub fn take_census() -> Census {
+  var census = Census {}, listed = Set<Int>()
+  census.coverage.is_unsettled = true
+
+  // A process may pass a pipe to a new child and exit before it's read, so list them again until
+  // there's nobody new.
+  for _ in 0..max_listings {
+    newcomers = kernel.list(:processes).filter(pid => not listed.has(pid))
+    if newcomers.is_empty() {
+      census.coverage.is_unsettled = false
+      break
+    }
+
+    listed.extend(newcomers)
+    for pid in newcomers {
+      census.add(pid) catch why {
+        if why is :hidden { census.coverage.hidden.add(pid) }
+      }
+    }
+  }
+
+  census.coverage.is_list_filtered = not census.entries.has(1)
+  census.lock_table = some(locks.parse_table(kernel.read_text(:locks))) catch _ { none }
+  census
+}
+
+fn Census.add(edit self, pid: Int) {
+  stat = procfs.parse_stat(kernel.read_text(:of(pid, :stat))) else fail Unseen.hidden
+  status = read_status(pid)
+
+  // The main thread may exit and leave the others running.
+  live = if status.state is :exited {
+    kernel.list(:threads(pid)).first_where(id => id != pid)
+  } else {
+    pid
+  }
+
+  @entries[pid] = Entry { stat, status, task: live else pid }
+  @children.get_or_insert(stat.parent, []).push(pid)
+  if status.tracer != 0 { @tracees.get_or_insert(status.tracer, []).push(pid) }
+
+  task = live else return
+  if stat.is_kernel_thread { return }
+  for fd in kernel.list(:descriptors(task)) {
+    descriptor = read_descriptor(task, fd) catch :gone { continue }
+    @openings.get_or_insert(descriptor.inode, []).push(Opening { pid, descriptor })
+  }
+}
+
+pub fn read_status(task: Int) -> Status {
+  procfs.parse_status(kernel.read_text(:of(task, :status))) else fail Unseen.hidden
+}
+
+pub fn read_descriptor(task: Int, fd: Int) -> Descriptor {
+  procfs.parse_fdinfo(fd, kernel.read_text(:fdinfo(task, fd))) else fail Unseen.hidden
+}

@@ -1,0 +1,152 @@
+// A machine for tests, which answers in the text that Linux would.
+import ./kernel { FileId, Proc, ProcFile, ProcFolder, TaskFile, Unseen }
+
+pub const sleeping = "230"
+pub const waiting_for_any_child = "61 0xffffffff"
+pub const polling = "7"
+pub const joining_thread = "202 0x5500 0x189"
+
+pub fn reading(fd: Int) -> Text { "0 {fd.hex(1)}" }
+pub fn writing(fd: Int) -> Text { "1 {fd.hex(1)}" }
+pub fn waiting_for(pid: Int) -> Text { "61 {pid.hex(1)}" }
+pub fn flocking(fd: Int) -> Text { "73 {fd.hex(1)} 0x2" }
+pub fn posix_locking(fd: Int) -> Text { "72 {fd.hex(1)} 0x7" }
+pub fn ofd_locking(fd: Int) -> Text { "72 {fd.hex(1)} 0x26" }
+
+pub data FakeFile {
+  inode: Int,
+  flags: Text = "02",
+  mount: Int = 1,
+  device: Int = 1,
+  is_pipe: Bool = true,
+  path: Text? = none,
+  lock: Text? = none,
+}
+
+pub fn read_end(inode: Int) -> FakeFile { FakeFile { inode, flags: "00" } }
+pub fn write_end(inode: Int) -> FakeFile { FakeFile { inode, flags: "01" } }
+
+// The file /run/lock, through which this lock is held.
+pub fn lock_file(lock: Text? = none) -> FakeFile {
+  FakeFile { inode: 99, mount: 2, device: 2, is_pipe: false, path: "/run/lock", lock }
+}
+
+pub fn lock_line(kind: Str, mode: Str, pid: Int, bytes: Str = "0 EOF") -> Text {
+  "{kind}  ADVISORY  {mode} {pid} fe:00:99 {bytes}"
+}
+
+pub data FakeTask {
+  name: Text,
+  pid: Int,
+  parent: Int,
+  call: Text,
+  files: List<FakeFile>,  // by descriptor
+  state: Text = "S",
+  started: Int = 100,
+  switches: Int = 1,
+  bytes_moved: Int = 0,
+  caught: u64 = 0,
+  tracer: Int = 0,
+  inner_pids: Text = "",
+  timers: Text = "",
+  is_kernel_thread: Bool = false,
+  unseen: Unseen? = none,  // why nothing but its stat and status can be read
+}
+
+pub data FakeProc { tasks: Map<Int, FakeTask> = Map(), lock_lines: List<Text> = [] }
+
+pub fn FakeProc.new() -> FakeProc {
+  var machine = FakeProc {}
+  machine.start(1, "init", 0, polling)
+  machine.start(2, "kthreadd", 0, sleeping)
+  machine.tasks[2].is_kernel_thread = true
+  machine.tasks[2].unseen = :hidden
+  machine
+}
+
+pub fn FakeProc.start(
+  edit self,
+  pid: Int,
+  name: Str,
+  parent: Int,
+  call: Str,
+  files: [FakeFile] = [],
+) {
+  @tasks[pid] = FakeTask { name, pid, parent, call, files }
+}
+
+pub fn FakeProc.start_thread(edit self, id: Int, pid: Int, call: Str) {
+  @tasks[id] = FakeTask { ..@tasks[pid], call }
+}
+
+// The spec's deadlock, through pipe 7.
+pub fn FakeProc.start_export(edit self) {
+  @start(10, "export", 1, waiting_for(11), [read_end(7)])
+  @start(11, "gzip", 10, writing(0), [write_end(7)])
+}
+
+fn FakeProc.visible(self, id: Int) -> read FakeTask {
+  task = @tasks.get(id) else fail Unseen.gone
+  if task.unseen is some(why) { fail why }
+  task
+}
+
+fn FakeProc.opened(self, id: Int, fd: Int) -> FakeFile {
+  @visible(id).files.get(fd) else fail Unseen.gone
+}
+
+fn FakeProc.file(self, task: Int, file: TaskFile) -> Text {
+  found = @tasks.get(task) else fail Unseen.gone
+  flags = if found.is_kernel_thread { 0x200000 } else { 0 }
+  match file {
+    :stat =>
+      "{task} ({found.name}) S {found.parent} 0 0 0 0 {flags}{" 0".repeat(12)} {found.started}"
+    :status => """
+      State:\t{found.state}
+      TracerPid:\t{found.tracer}
+      NStgid:\t{found.pid}\t{found.inner_pids}
+      SigCgt:\t{found.caught.hex(16)}
+      voluntary_ctxt_switches:\t{found.switches}
+      nonvoluntary_ctxt_switches:\t0
+      """
+    :syscall => "{@visible(task).call} 0 0 0 0 0 0"
+    :wchan => "0"
+    :cmdline => "{found.name}\u{0}"
+    :io => "rchar: {@visible(task).bytes_moved}\nwchar: 0"
+    :timers => @visible(task).timers
+  }
+}
+
+fn FakeProc.fdinfo(self, task: Int, fd: Int) -> Text {
+  file = @opened(task, fd)
+  lock = file.lock.map(line => "lock:\t1: {line}") else ""
+  "flags:\t{file.flags}\nmnt_id:\t{file.mount}\nino:\t{file.inode}\n{lock}"
+}
+
+pub FakeProc is Proc {
+  fn list(self, folder: ProcFolder) -> Proc.list {
+    match folder {
+      :processes => :ok(@tasks.filter((id, task) => id == task.pid).keys().sorted())
+      :threads(pid) => :ok(@tasks.filter((_, task) => task.pid == pid).keys())
+      :descriptors(task) => {
+        count = @visible(task).files.size catch why { return :failed(why) }
+        :ok(List.filled_by(count, fd => fd))
+      }
+    }
+  }
+
+  fn read(self, file: ProcFile) -> Proc.read {
+    :ok(match file {
+      :of(task, which) => @file(task, which) catch why { return :failed(why) }
+      :fdinfo(task, fd) => @fdinfo(task, fd) catch why { return :failed(why) }
+      :locks => @lock_lines.map(line => "1: {line}").join("\n")
+    })
+  }
+
+  fn identify(self, task: Int, fd: Int) -> FileId {
+    file = @opened(task, fd)
+    FileId { device: file.device, inode: file.inode, is_pipe: file.is_pipe }
+  }
+
+  fn path_of(self, task: Int, fd: Int) -> Text? { @opened(task, fd).path }
+}

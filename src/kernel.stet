@@ -1,0 +1,94 @@
+// The only way that this program reaches the machine. It reads the files of /proc that are named
+// here. It asks what a descriptor leads to, but never opens that for reading or writing, which
+// could wake a process that's waiting on a pipe.
+import file_details
+import io
+
+pub type Unseen = gone | hidden
+
+pub type TaskFile = stat | status | syscall | wchan | cmdline | io | timers
+
+// A `task` is the ID of a process or of any thread, since /proc answers to both.
+pub type ProcFile = of(task: Int, TaskFile) | fdinfo(task: Int, fd: Int) | locks
+pub type ProcFolder = processes | threads(task: Int) | descriptors(task: Int)
+
+pub data FileId { device: Int, inode: Int, is_pipe: Bool }
+
+pub port Proc {
+  list(folder: ProcFolder) readonly within forever -> ok(List<Int>) | failed(Unseen)
+  read(file: ProcFile) readonly within forever -> ok(Text) | failed(Unseen)
+  identify(task: Int, fd: Int) -> FileId fails Unseen
+
+  // Returns none for an anonymous pipe or a deleted file.
+  path_of(task: Int, fd: Int) -> Text? fails Unseen
+}
+
+// Returns the numbers in a folder, in order.
+pub fn list(folder: ProcFolder) -> List<Int> {
+  match take Proc.list(folder) {
+    :ok(numbers) => numbers
+    :failed(why) => fail why
+    :timed_out | :canceled | :malformed => fail Unseen.hidden
+  }
+}
+
+pub fn read_text(file: ProcFile) -> Text {
+  match take Proc.read(file) {
+    :ok(text) => text
+    :failed(why) => fail why
+    :timed_out | :canceled | :malformed => fail Unseen.hidden
+  }
+}
+
+pub data Linux {}
+
+pub Linux is Proc {
+  fn list(self, folder: ProcFolder) -> Proc.list {
+    (path, owner): (Path, Int?) = match folder {
+      :processes => ("/proc", none)
+      :threads(task) => ("/proc/{task}/task", task)
+      :descriptors(task) => ("/proc/{task}/fdinfo", task)
+    }
+
+    names = io.list_names(path) catch e { return :failed(why_unseen(owner, e)) }
+    :ok(names.filter_map(name => name.to_int()).sorted())
+  }
+
+  fn read(self, file: ProcFile) -> Proc.read {
+    (path, owner): (Path, Int?) = match file {
+      :of(task, which) => ("/proc/{task}/{which.name}", task)
+      :fdinfo(task, fd) => ("/proc/{task}/fdinfo/{fd}", task)
+      :locks => ("/proc/locks", none)
+    }
+
+    bytes = io.read(path) catch e { return :failed(why_unseen(owner, e)) }
+    :ok(bytes.utf8_lossy())
+  }
+
+  fn identify(self, task: Int, fd: Int) -> FileId {
+    found = file_details.metadata(link(task, fd), true) catch e { fail why_unseen(task, e) }
+    metadata = found else fail Unseen.gone
+    FileId { device: metadata.device, inode: metadata.inode, is_pipe: metadata.kind == :pipe }
+  }
+
+  fn path_of(self, task: Int, fd: Int) -> Text? {
+    io.real_path(link(task, fd)) catch e {
+      if e.reason is :missing { return none }
+      fail why_unseen(task, e)
+    }
+  }
+}
+
+// The kernel makes these links, and they lead to wherever the process has a file open.
+fn link(task: Int, fd: Int) -> Path {
+  path: Path = "/proc/{task}/fd/{fd}"
+  path.any_links()
+}
+
+// A process that exits in the middle of a read gives ESRCH or EACCES, and not ENOENT.
+fn why_unseen(owner: Int?, error: io.Error) -> Unseen {
+  task = owner else return :hidden
+  if error.reason is :missing { return :gone }
+  is_there = io.exists("/proc/{task}") catch _ { return :hidden }
+  if is_there { :hidden } else { :gone }
+}
