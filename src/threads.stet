@@ -1,0 +1,173 @@
+// Reads one thread, and finds the processes that could end its wait.
+import ./activity { Activity, Direction, Numbering }
+import ./census { Census, Opening, read_descriptor, read_status }
+import ./kernel { Proc, Unseen }
+import ./locks { Lock, LockKind }
+import ./procfs { Descriptor }
+import ./wait_graph { Need }
+
+// The pipe or the locked file that a thread is waiting on.
+pub data Target {
+  inode: u64,
+  path: Text?,
+  // False only for POSIX locks, which no hidden process could share.
+  may_be_shared: Bool = true,
+}
+
+pub data Thread {
+  id: Int,
+  switches: u64,
+  activity: Activity,
+  target: Target? = none,
+  needs: List<Need> = [],
+}
+
+pub fn read_thread(census: Census, numbering: Numbering, pid: Int, id: Int) -> Thread {
+  syscall = procfs.parse_syscall(kernel.read_text(:of(id, :syscall))) catch :hidden { none }
+  wchan = kernel.read_text(:of(id, :wchan)) catch _ { "0" }  // Some kernels have no such file.
+
+  // This is read after the call, so that its count of switches shows if the thread has left that.
+  status = read_status(id)
+  doing = activity.decode(numbering, status, syscall, wchan)
+  var thread = Thread { id, switches: status.switches, activity: doing }
+  thread.find_needs(census, pid) catch why {
+    // If the descriptor is gone, the thread has moved on.
+    instead: Activity = if why is :gone { :running } else { :hidden }
+    return Thread { id, switches: status.switches, activity: instead }
+  }
+
+  thread
+}
+
+fn Thread.find_needs(edit self, census: Census, pid: Int) {
+  match @activity {
+    :on_child(wanted) => @needs = [child_need(census, pid, @id, wanted)]
+    :on_pipe(fd, direction) => @follow_pipe(census, fd, direction)
+    :on_flock(fd, is_exclusive) => {
+      own = read_descriptor(@id, fd)
+      @follow_lock(census, pid, own, [Lock { kind: :flock, is_exclusive, pid, inode: own.inode }])
+    }
+    :on_range_lock(fd, kind) => {
+      own = read_descriptor(@id, fd)
+      @follow_lock(census, pid, own, range_requests(census, pid, own, kind))
+    }
+    else => {}
+  }
+}
+
+fn child_need(census: Census, pid: Int, thread: Int, wanted: Int?) -> Need {
+  // A process in a container knows its children by their IDs there.
+  depth = census.entries[pid].status.inner_pids.size
+
+  // A tracer's wait also ends when anything that it traces stops.
+  children = Set.of(census.children_of(pid) + census.tracees_of(thread)).filter(child => {
+    known_as = if depth == 0 {
+      child
+    } else {
+      census.entries[child].status.inner_pids.get(depth - 1)
+    }
+
+    wanted is none or wanted == known_as
+  })
+
+  Need { helpers: children.keys().sorted(), is_met_by_one_exit: true }
+}
+
+fn Thread.follow_pipe(edit self, census: Census, fd: Int, direction: Direction) {
+  if not Proc.identify(@id, fd).is_pipe {
+    @activity = :on_other_file(fd, direction)
+    return
+  }
+
+  own = read_descriptor(@id, fd)
+  other_ends = openings_of(census, @id, own).filter(opening => match direction {
+    :reading => opening.descriptor.can_write
+    :writing => opening.descriptor.can_read
+  })
+
+  @target = Target { inode: own.inode, path: Proc.path_of(@id, fd) }
+  @needs = [need_from(other_ends.map(opening => opening.pid))]
+}
+
+// A call's byte range is in its own memory, so this looks for it in /proc/locks. That doesn't name
+// the thread, or for an :open_file lock the process, so several requests may fit.
+fn range_requests(census: Census, pid: Int, own: Descriptor, kind: LockKind) -> List<Lock> {
+  lock_table = census.lock_table else fail Unseen.hidden
+  Set.of(lock_table.awaited.filter(request => {
+    request.kind == kind and request.inode == own.inode and (kind != :posix or request.pid == pid)
+  })).keys()
+}
+
+// The thread has made one of these requests.
+fn Thread.follow_lock(edit self, census: Census, pid: Int, own: Descriptor, requests: [Lock]) {
+  var openings = openings_of(census, @id, own)
+  if edit openings.first_where(opening => opening.pid == pid and opening.descriptor.fd == own.fd)
+      is some(waiter) {
+    // It isn't waiting for the lock that it's upgrading.
+    waiter.descriptor.locks.retain(held => requests.all(request => request.kind != held.kind))
+  }
+
+  holders = lock_holders(census, own.inode, openings)
+  var blockers = List<Map<Lock, List<Int>>>()
+  for request in requests {
+    conflicts = holders.filter((held, _) => held.conflicts_with(request))
+    others = conflicts.filter((held, _) => not is_own(census, own, request, held))
+
+    // A request that only this thread's own locks are in the way of is someone else's.
+    if conflicts.is_empty() or not others.is_empty() { blockers.push(others) }
+  }
+
+  may_be_shared = blockers.any(found => found.any((held, _) => held.kind != :posix))
+  @target = Target { inode: own.inode, path: Proc.path_of(@id, own.fd), may_be_shared }
+  @needs = if blockers.is_empty() or blockers.any(found => found.is_empty()) {
+    [need_from([])]
+  } else if blockers is [only] {
+    Set.of(only.map((_, pids) => need_from(pids))).keys()
+  } else {
+    // It's not known which request is this thread's, so anyone who blocks one might release it.
+    [need_from(blockers.flat_map(found => found.values().flat_map(pids => pids)))]
+  }
+}
+
+// Returns each lock on the file, with all who could release it. That's read from their descriptors,
+// since /proc/locks only names whoever took it, such as a `flock` command that exited long ago.
+fn lock_holders(census: Census, inode: u64, openings: [Opening]) -> Map<Lock, List<Int>> {
+  var holders = Map<Lock, List<Int>>()
+  for opening in openings {
+    for held in opening.descriptor.locks { holders.get_or_insert(held, []).push(opening.pid) }
+  }
+
+  lock_table = census.lock_table else return holders
+  for held in lock_table.held {
+    if held.inode == inode and census.coverage.hidden.has(held.pid) {
+      holders.get_or_insert(held, []).push(held.pid)
+    }
+  }
+
+  holders
+}
+
+// An owner's locks never block its own request. Two open files may hold read locks that look just
+// alike, and only their number in /proc/locks shows that one is someone else's.
+fn is_own(census: Census, own: Descriptor, request: Lock, held: Lock) -> Bool {
+  if held.kind != request.kind { return false }
+  if held.kind == :posix { return held.pid == request.pid }
+  if not own.locks.has(held) { return false }
+  lock_table = census.lock_table else return true
+  lock_table.held.count(other => other == held) <= 1
+}
+
+// Returns every descriptor on the machine that leads to the same file as this one. It only asks the
+// file system where the numbers leave a doubt, since a dead network mount would never answer.
+fn openings_of(census: Census, task: Int, own: Descriptor) -> List<Opening> {
+  census.openings_numbered(own.inode).filter(opening => {
+    if opening.descriptor.mount == own.mount { return true }
+    file = Proc.identify(census.entries[opening.pid].task, opening.descriptor.fd) catch :gone {
+      return false
+    }
+
+    file == Proc.identify(task, own.fd)
+  })
+}
+
+fn need_from(pids: [Int]) -> Need { Need { helpers: Set.of(pids).keys().sorted() } }
