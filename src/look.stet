@@ -1,0 +1,125 @@
+// One look at a job: its processes, and everyone whom their waits lead to.
+import graph
+import ./activity { Numbering }
+import ./census { Census, Coverage, Entry, take_census }
+import ./kernel
+import ./procfs { Stat }
+import ./signals { Handlers }
+import ./threads { Thread, read_thread }
+import ./wait_graph { Wait, WaitGraph }
+
+pub data Sighting {
+  stat: Stat,
+  is_in_job: Bool,
+  threads: List<Thread>,
+  handlers: Handlers = Handlers {},
+  command: Text = "",
+  bytes_moved: u64? = none,
+  has_timer: Bool = false,
+}
+
+// A thread that only waits for the others can't move until one of those does, so it's left out.
+pub fn Sighting.leading_threads(self) -> List<Thread> {
+  @threads.filter(thread => thread.activity is not :exited | :on_own_threads)
+}
+
+pub fn Sighting.helpers(self) -> List<Int> {
+  @threads.flat_map(thread => thread.needs.flat_map(need => need.helpers))
+}
+
+pub data Look {
+  processes: Map<Int, Sighting> = Map(),
+  vanished: Map<Int, Stat> = Map(),  // those that exited while they were being read
+  coverage: Coverage = Coverage {},
+  is_in_container: Bool = false,
+}
+
+pub fn Look.job(self) -> List<Int> {
+  @processes.filter_map((pid, process) => if process.is_in_job { pid } else { none }).sorted()
+}
+
+// Finds the same process, and not a later one that was given its ID.
+pub fn Look.find(self, pid: Int, started: Int) -> read Sighting? {
+  process = try @processes.get(pid)
+  if process.stat.started == started { process } else { none }
+}
+
+pub fn Look.wait_graph(self) -> WaitGraph {
+  var waits = Map<Int, List<Wait>>()
+  for pid, process in @processes {
+    waits[pid] = process.leading_threads().map(thread => Wait { needs: thread.needs })
+  }
+
+  WaitGraph { waits }
+}
+
+pub fn first_look(numbering: Numbering, top: Int) -> Look {
+  census = take_census()
+  look_from(census, numbering, [top].filter(pid => census.entries.has(pid)))
+}
+
+// A process stays in the job even if its parent has exited since the last look.
+pub fn next_look(numbering: Numbering, last: Look) -> Look {
+  census = take_census()
+  survivors = last.job().filter(pid => {
+    census.entries.get(pid)?.stat.started == last.processes[pid].stat.started
+  })
+
+  look_from(census, numbering, survivors)
+}
+
+fn look_from(census: Census, numbering: Numbering, roots: [Int]) -> Look {
+  job = graph.reachable(roots, pid => census.children_of(pid))
+  var look = Look { coverage: census.coverage, is_in_container: census.is_in_container() }
+  var pending = job.keys()
+  while pending.pop() is some(pid) {
+    if look.processes.has(pid) or look.vanished.has(pid) { continue }
+    entry = census.entries.get(pid) else continue  // It's known only by its ID, on a lock.
+    process = read_process(census, numbering, pid, entry, job.has(pid)) catch why {
+      if why is :gone {
+        look.vanished[pid] = entry.stat
+        continue
+      }
+
+      unread = Thread { id: pid, switches: entry.status.switches, activity: :hidden }
+      Sighting { stat: entry.stat, is_in_job: job.has(pid), threads: [unread] }
+    }
+
+    pending.extend(process.helpers())
+    look.processes[pid] = process
+  }
+
+  look
+}
+
+fn read_process(
+  census: Census,
+  numbering: Numbering,
+  pid: Int,
+  entry: Entry,
+  is_in_job: Bool,
+) -> Sighting {
+  threads = kernel.list(:threads(pid)).map(id => read_thread(census, numbering, pid, id) catch why {
+    if id == pid or why is :hidden { fail why }
+    Thread { id, switches: 0, activity: :running }  // It has just run, in order to exit.
+  })
+
+  // Reading a command line takes a lock on the process's memory, which one that's wedged in the
+  // kernel may be holding.
+  is_wedged = threads.any(thread => thread.activity is :uninterruptible)
+  command = if is_wedged { "" } else { kernel.read_text(:of(entry.task, :cmdline)) }
+
+  // A kernel may be built without these two files, and the diagnosis can do without them.
+  bytes_moved = procfs.parse_io(kernel.read_text(:of(entry.task, :io))) catch _ { none }
+  has_timer = (not kernel.read_text(:of(entry.task, :timers)).is_empty()) catch :gone { false }
+
+  Sighting {
+    stat: entry.stat,
+    is_in_job,
+    threads,
+    handlers: entry.status.handlers,
+    command: command.replace("\u{0}", " ").trim(),
+    bytes_moved,
+    has_timer,
+  }
+}
