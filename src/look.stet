@@ -1,5 +1,6 @@
 // One look at a job: its processes, and everyone whom their waits lead to.
 import graph
+import tasks
 import ./activity { Numbering }
 import ./census { Census, Coverage, Entry, take_census }
 import ./kernel
@@ -122,4 +123,24 @@ fn read_process(
     bytes_moved,
     has_timer,
   }
+}
+
+pub data NoSuchProcess { may_be_hidden: Bool }
+pub data Interrupted {}
+
+pub fn watch(numbering: Numbering, top: Int, count: Int, interval: Duration) -> List<Look> {
+  first = first_look(numbering, top)
+  if not first.processes.has(top) and not first.vanished.has(top) {
+    fail NoSuchProcess {
+      may_be_hidden: first.coverage.is_list_filtered or first.coverage.hidden.has(top),
+    }
+  }
+
+  var looks: List<Look> = [first]
+  while looks.size < count {
+    if tasks.sleep(interval) is not :woke { fail Interrupted {} }
+    looks.push(next_look(numbering, looks[looks.size - 1]))
+  }
+
+  looks
 }

@@ -35,3 +35,11 @@ test "threads that only wait for the others add nothing to the graph" {
   Proc.start_thread(12, 11, joining_thread)
   expect first_look(:x86_64, 10).wait_graph() == alone
 }
+
+test "watching pauses between looks" {
+  Proc.start_export()
+  start = Clock.monotonic()
+  expect watch(:x86_64, 10, 4, 1m).size == 4
+  expect (Clock.monotonic() - start).seconds() == 180
+  expect watch(:x86_64, 99, 4, 1m) fails NoSuchProcess { may_be_hidden: false }
+}

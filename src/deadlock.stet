@@ -1,0 +1,98 @@
+// Decides when waiting in a cycle may be called a deadlock.
+import ./look { Look, Sighting }
+import ./threads { Thread }
+import ./wait_graph { WaitGraph, is_closed, stuck_among }
+
+// A look isn't instant. With three, all of the middle one falls in a time when nobody in the cycle
+// ran.
+pub const min_looks = 3
+
+// A reason why a process might not stay in its wait, though all that it waits for are stuck.
+pub type Doubt = woke | timer | named_pipe | signal_handler | unseen_holders
+
+pub fn has_doubt(looks: [Look], pid: Int, process: Sighting, doubt: Doubt) -> Bool {
+  require looks.size > 0
+
+  match doubt {
+    :woke => not stood_still(looks, pid, process)
+    :timer => process.has_timer or process.handlers.expects_alarm()
+    :named_pipe => process.threads.any(thread => is_on_named_pipe(thread))
+
+    // A handler that writes to the process's own pipe is a usual way to wait for a signal.
+    :signal_handler => process.handlers.expects_any_signal()
+      and process.threads.any(thread => reads_own_pipe(thread, pid))
+
+    // One full census is enough, since those who stand still give their files to nobody new. The
+    // first doesn't count, as it's taken before they're seen to stand still.
+    :unseen_holders => process.threads.any(thread => thread.target?.may_be_shared == true)
+      and not looks[1..].any(look => look.coverage.is_complete())
+  }
+}
+
+fn is_beyond_doubt(looks: [Look], pid: Int, process: Sighting) -> Bool {
+  require looks.size > 0
+  claim if result { stood_still(looks, pid, process) }
+
+  prove Doubt.all[0] == :woke
+  Doubt.all.all(doubt => not has_doubt(looks, pid, process, doubt))
+}
+
+fn is_on_named_pipe(thread: Thread) -> Bool {
+  thread.activity is :on_pipe(_, _) and thread.target is some(pipe) and pipe.path is not none
+}
+
+fn reads_own_pipe(thread: Thread, pid: Int) -> Bool {
+  thread.activity is :on_pipe(_, :reading) and thread.needs.any(need => need.helpers.has(pid))
+}
+
+// Whether every look found this process in the same waits, and it never ran in between.
+pub fn stood_still(looks: [Look], pid: Int, process: Sighting) -> Bool {
+  looks.all(look => look.processes.get(pid) is some(seen) and is_unchanged(seen, process))
+}
+
+fn is_unchanged(before: Sighting, after: Sighting) -> Bool {
+  claim if result { never_ran(before, after) }
+
+  before.stat.started == after.stat.started
+    and before.threads.size == after.threads.size
+    and every at in 0..before.threads.size { is_same_wait(before.threads[at], after.threads[at]) }
+}
+
+fn is_same_wait(before: Thread, after: Thread) -> Bool {
+  before.id == after.id
+    and before.switches == after.switches
+    and before.activity == after.activity
+    and before.target == after.target
+}
+
+pub fn graphs_of(looks: [Look]) -> List<WaitGraph> { looks.map(look => look.wait_graph()) }
+
+// Returns the processes that are in a deadlock, or are stuck for good behind one.
+pub fn deadlocked(looks: [Look]) -> Set<Int> {
+  claim is_closed(graphs_of(looks), result)
+  claim if looks.size < 3 { result.is_empty() }
+
+  // Each was seen in every look, and none of its threads ran or changed its wait.
+  claim every pid in result {
+    every look in looks { look.processes.has(pid) }
+  }
+
+  claim every pid in result {
+    every look in looks {
+      never_ran(look.processes[pid], looks[looks.size - 1].processes[pid])
+    }
+  }
+
+  if looks.size < min_looks { return Set() }
+  last = looks[looks.size - 1].processes
+  beyond_doubt = Set.of(last.keys()).filter(pid => is_beyond_doubt(looks, pid, last[pid]))
+  prove every pid in beyond_doubt { not has_doubt(looks, pid, last[pid], :woke) }
+  prove every pid in beyond_doubt { stood_still(looks, pid, last[pid]) }
+  stuck_among(graphs_of(looks), beyond_doubt)
+}
+
+spec fn never_ran(before: Sighting, after: Sighting) -> Bool {
+  before.threads.size == after.threads.size and every at, thread in before.threads {
+    thread.switches == after.threads[at].switches and thread.activity == after.threads[at].activity
+  }
+}
