@@ -1,0 +1,107 @@
+// What several looks at a job add up to.
+import graph
+import ./deadlock { deadlocked, graphs_of, min_looks, stood_still }
+import ./look { Look, Sighting }
+import ./threads { Thread }
+import ./wait_graph { WaitGraph, stuck_among }
+
+pub table Verdict   | exit_code: u8 {
+  no_deadlock       | 0
+  deadlock          | 1
+  possible_deadlock | 3
+  unclear           | 4
+}
+
+pub type Diagnosis {
+  pub readonly looks: List<Look>,
+  pub readonly waits: WaitGraph,        // in the last look
+  pub readonly stuck: Set<Int>,         // all who are in or behind one of the cycles
+  pub readonly cycles: List<Set<Int>>,  // those that hold up the job, confirmed or not
+  confirmed: Set<Int>,
+} where looks.size >= min_looks
+  claim @confirmed == deadlocked(@looks)
+
+pub fn diagnose(take looks: List<Look>) -> Diagnosis {
+  require looks.size >= min_looks
+
+  // Two busy processes that take turns on a pair of pipes may each be caught waiting for the other.
+  // So nobody who has just moved data is even suspected.
+  recent = looks[looks.size - 2..]
+  quiet = Set.of(recent[1].processes.keys()).filter(pid => bytes_moved(recent, pid) == 0)
+  suspected = stuck_among(graphs_of(recent), quiet)
+
+  waits = recent[1].wait_graph()
+  held_up = recent[1].job().filter(pid => suspected.has(pid))
+  stuck = graph.reachable(held_up, pid => waits.blockers(pid, suspected))
+  cycles = waits.cycles(stuck)
+  confirmed = deadlocked(looks)
+  Diagnosis { looks, waits, stuck, cycles, confirmed }
+}
+
+// How much a process in the last of these looks was seen to read and write during them.
+pub fn bytes_moved(looks: [Look], pid: Int) -> u64 {
+  started = looks[looks.size - 1].processes[pid].stat.started
+  counts = looks.filter_map(look => try look.find(pid, started)?.bytes_moved).sorted()
+  if counts.is_empty() { 0 } else { counts[counts.size - 1] - counts[0] }
+}
+
+pub fn Diagnosis.last_look(self) -> read Look { @looks[@looks.size - 1] }
+
+pub fn Diagnosis.is_deadlock(self, cycle: Set<Int>) -> Bool {
+  claim if result {
+    every pid in cycle { deadlocked(@looks).has(pid) }
+  }
+
+  not cycle.is_empty() and @confirmed.has_all(cycle)
+}
+
+pub fn Diagnosis.verdict(self) -> Verdict {
+  claim if result == :deadlock { not deadlocked(@looks).is_empty() }
+
+  if @cycles.any(cycle => @is_deadlock(cycle)) { return :deadlock }
+  if not @cycles.is_empty() { return :possible_deadlock }
+  if @dead_ends().is_empty() { :no_deadlock } else { :unclear }
+}
+
+// The processes that showed no progress, and whose waits couldn't be followed any further.
+pub fn Diagnosis.dead_ends(self) -> List<Int> {
+  processes = @last_look().processes
+  processes.keys().filter(pid => @is_dead_end(pid, processes[pid])).sorted()
+}
+
+fn Diagnosis.is_dead_end(self, pid: Int, process: Sighting) -> Bool {
+  if bytes_moved(@looks, pid) > 0 { return false }
+  threads = process.leading_threads()
+  if threads.any(thread => thread.activity is :running) { return false }
+  if threads.is_empty() {
+    return process.threads.any(thread => thread.activity is :on_own_threads)
+  }
+
+  is_still = stood_still(@looks, pid, process)
+  threads.any(thread => leads_out_of_sight(thread, is_still))
+}
+
+fn leads_out_of_sight(thread: Thread, is_still: Bool) -> Bool {
+  is_unmatched = thread.needs.any(need => need.helpers.is_empty())
+  match thread.activity {
+    :running | :exited | :stopped | :traced | :on_timer | :on_own_threads => false
+    :on_pipe(_, _) | :on_flock(_, _) | :on_range_lock(_, _) => is_unmatched
+    :on_child(_) => is_unmatched and is_still  // Otherwise the child is newer than the census.
+    :uninterruptible => is_still
+    :on_other_file(_, _) | :on_signal | :opening_pipe | :polling | :on_unknown(_) | :hidden => true
+  }
+}
+
+// The names of the processes that exited while they were being watched.
+pub fn Diagnosis.vanished(self) -> Map<Int, Text> {
+  var names = Map<Int, Text>()
+  for look in @looks {
+    for pid, stat in look.vanished { names[pid] = stat.name }
+    for pid in look.job() {
+      stat = look.processes[pid].stat
+      if @last_look().find(pid, stat.started) is none { names[pid] = stat.name }
+    }
+  }
+
+  names
+}

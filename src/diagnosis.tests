@@ -1,0 +1,53 @@
+import ./fake_proc { FakeProc, polling, read_end, reading, sleeping, write_end, writing }
+import ./kernel { Proc }
+import ./look { next_look, watch }
+
+with Proc = FakeProc.new()
+
+fn examine(top: Int = 10) -> Diagnosis { diagnose(watch(:x86_64, top, 3, 1s)) }
+
+test "each verdict" {
+  Proc.start_export()
+  expect examine().verdict() == :deadlock
+  Proc.tasks[10].timers = "ID: 0"
+  expect examine().verdict() == :possible_deadlock
+  Proc.tasks[10].call = polling
+  expect examine().verdict() == :unclear
+  Proc.tasks[10].call = sleeping
+  expect examine().verdict() == :no_deadlock
+}
+
+test "a hidden process or an unseen reader is a dead end, and isn't stuck" {
+  Proc.start_export()
+  Proc.tasks[10].unseen = :hidden
+  expect examine().dead_ends() == [10, 11]
+  expect examine().stuck.is_empty()
+}
+
+test "busy processes that are caught waiting for each other aren't suspected" {
+  Proc.start(10, "ping", 1, reading(0), [read_end(7), write_end(8)])
+  Proc.start(11, "pong", 10, reading(0), [read_end(8), write_end(7)])
+  var looks = watch(:x86_64, 10, 2, 1s)
+  Proc.tasks[11].switches += 1
+  Proc.tasks[11].bytes_moved += 2
+  looks.push(next_look(:x86_64, looks[1]))
+  expect diagnose(looks).verdict() == :no_deadlock
+}
+
+test "a deadlock elsewhere counts only if it holds up the job" {
+  Proc.start_export()
+  Proc.tasks[10].files.push(read_end(8))
+  Proc.start(20, "job", 1, writing(0), [write_end(8)])
+  expect examine(20).cycles == [Set.of([10, 11])]
+  Proc.start(30, "other reader", 1, sleeping, [read_end(8)])
+  expect examine(20).verdict() == :no_deadlock
+}
+
+test "a process that exits between looks is remembered" {
+  Proc.start_export()
+  var looks = watch(:x86_64, 10, 2, 1s)
+  Proc.tasks.swap_remove(11)
+  looks.push(next_look(:x86_64, looks[1]))
+  diagnosis = diagnose(looks)
+  expect diagnosis.cycles.is_empty() and diagnosis.vanished().values() == ["gzip"]
+}
