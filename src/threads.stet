@@ -70,7 +70,7 @@ fn child_need(census: Census, pid: Int, thread: Int, wanted: Int?) -> Need {
     wanted is none or wanted == known_as
   })
 
-  Need { helpers: children.keys().sorted(), is_met_by_one_exit: true }
+  Need { helpers: children.keys().sorted(), may_repeat: true }
 }
 
 fn Thread.follow_pipe(edit self, census: Census, fd: Int, direction: Direction) {

@@ -6,9 +6,9 @@ import graph
 // none, whoever could is out of sight, so it may be supplied at any time.
 pub data Need {
   helpers: List<Int>,
-  // The end of one child is enough for its parent, but a pipe or a lock outlasts all but the last
-  // of its holders.
-  is_met_by_one_exit: Bool = false,
+  // One helper is enough to wake the thread, but it may go back to wait for the rest, as a shell
+  // does for each stage of a pipeline.
+  may_repeat: Bool = false,
 }
 
 // A thread goes on once all of its needs are met. One that can go on by itself has none.

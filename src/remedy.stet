@@ -1,0 +1,63 @@
+// Chooses which processes to stop, by trying each choice on the graph.
+import ./diagnosis { Diagnosis }
+import ./look { Look }
+import ./wait_graph { Need, Wait, WaitGraph, stuck_among }
+
+pub data Remedy { stop: List<Int>, freed: List<Int> }
+
+pub fn suggest(diagnosis: Diagnosis, cycle: Set<Int>) -> Remedy {
+  waits = diagnosis.waits
+  ranked = choices(waits, cycle).sorted_by(choice => harm(diagnosis.last_look(), choice))
+  stop = ranked.first_where(choice => still_stuck(waits, cycle, choice).is_empty())
+    else panic("stopping a whole cycle leaves none of it")
+
+  freed =
+    diagnosis.stuck.difference(still_stuck(waits, diagnosis.stuck, stop)).difference(Set.of(stop))
+  Remedy { stop, freed: freed.keys().sorted() }
+}
+
+// A pipe or a lock outlasts all but the last of its holders, so they have to be stopped together.
+fn choices(waits: WaitGraph, cycle: Set<Int>) -> List<List<Int>> {
+  var found = Set<List<Int>>()
+  for pid in cycle {
+    for need in waits.waits[pid].flat_map(wait => wait.needs) {
+      if not need.is_up_to(cycle) { continue }
+      found.add(need.helpers)
+      for part in at_worst(need) { found.add(part.helpers) }
+    }
+  }
+
+  found.add(cycle.keys().sorted())
+  found.into_list()
+}
+
+// Prefers fewer processes, then the job's own, and then the youngest, who have the least to lose.
+fn harm(look: Look, stop: [Int]) -> (Int, Int, Int, Int) {
+  oldest = stop.min_by(pid => look.processes[pid].stat.started) else panic("no choice is empty")
+  outsiders = stop.count(pid => not look.processes[pid].is_in_job)
+  (stop.size, outsiders, -look.processes[oldest].stat.started, -oldest)
+}
+
+// Supposes that whoever may go back to wait for the other helpers does so.
+fn at_worst(need: Need) -> List<Need> {
+  if need.may_repeat { need.helpers.map(helper => Need { helpers: [helper] }) } else { [need] }
+}
+
+// Who in the group might still be stuck once these processes had exited.
+fn still_stuck(waits: WaitGraph, group: Set<Int>, stop: [Int]) -> Set<Int> {
+  stopped = Set.of(stop)
+  rest = group.difference(stopped)
+  var after = Map<Int, List<Wait>>()
+  for pid in rest {
+    after[pid] = waits.waits[pid].map(wait => without(wait, stopped))
+  }
+
+  stuck_among([WaitGraph { waits: after }], rest)
+}
+
+fn without(wait: Wait, stopped: Set<Int>) -> Wait {
+  var needs = wait.needs.flat_map(at_worst)
+  for edit need in needs { need.helpers.retain(helper => not stopped.has(helper)) }
+  needs.retain(need => not need.helpers.is_empty())
+  Wait { needs }
+}

@@ -1,0 +1,53 @@
+import ./diagnosis { diagnose }
+import ./fake_proc {
+  FakeProc, read_end, reading, waiting_for, waiting_for_any_child, write_end, writing,
+}
+import ./kernel { Proc }
+import ./look { watch }
+
+with Proc = FakeProc.new()
+
+fn remedies(top: Int = 10) -> List<Remedy> {
+  found = diagnose(watch(:x86_64, top, 3, 1s))
+  found.cycles.map(cycle => suggest(found, cycle)).sorted_by(remedy => remedy.stop[0])
+}
+
+test "stops the youngest, and frees those behind the cycle too" {
+  Proc.start_export()
+  Proc.start(9, "cron", 1, waiting_for(10))
+  Proc.tasks[10].parent = 9
+  Proc.tasks[11].started += 1
+  expect remedies(9) == [Remedy { stop: [11], freed: [9, 10] }]
+}
+
+test "doesn't stop a stage whose shell would only go back to waiting" {
+  Proc.start(10, "sh", 1, waiting_for_any_child, [read_end(8)])
+  Proc.start(11, "gzip", 10, writing(1), [read_end(7), write_end(8)])
+  Proc.start(12, "tar", 10, writing(0), [write_end(7)])
+  expect remedies() == [Remedy { stop: [11], freed: [10, 12] }]
+}
+
+test "prefers the job's own process to a younger outsider" {
+  Proc.start(10, "job", 1, reading(0), [read_end(7), write_end(8)])
+  Proc.start(20, "stranger", 1, reading(0), [read_end(8), write_end(7)])
+  Proc.tasks[20].started += 1
+  expect remedies() == [Remedy { stop: [10], freed: [20] }]
+}
+
+test "stops several where no one process is enough" {
+  Proc.start(10, "pool", 1, waiting_for_any_child)
+  for pid in 11..=12 {
+    Proc.start(pid, "worker", 10, reading(0), [read_end(7), write_end(7)])
+  }
+
+  expect remedies() == [Remedy { stop: [11, 12], freed: [10] }]
+}
+
+test "doesn't promise to free a process that another deadlock would still hold" {
+  Proc.start(10, "sh", 1, waiting_for_any_child)
+  for pid in 11..=12 {
+    Proc.start(pid, "loner", 10, reading(0), [read_end(pid), write_end(pid)])
+  }
+
+  expect remedies() == [Remedy { stop: [11], freed: [] }, Remedy { stop: [12], freed: [] }]
+}
