@@ -1,0 +1,188 @@
+// Lays out the report: the verdict, each cycle and how to break it, the rest, and what was unseen.
+import graph
+import unicode
+import ./deadlock { Doubt, has_doubt, stood_still }
+import ./diagnosis { Diagnosis, bytes_moved }
+import ./look { Look }
+import ./remedy { Remedy, suggest }
+import ./sentences { describe, label, listed, name_of, names_of, printable, release }
+
+const command_columns = 120
+
+pub fn render(diagnosis: Diagnosis) -> Text {
+  look = diagnosis.last_look()
+  cycles = diagnosis.cycles.sorted_by(cycle => not diagnosis.is_deadlock(cycle))
+  in_cycles = Set.of(cycles.flat_map(cycle => cycle.keys()))
+  everyone = in_order(look, look.processes.keys())
+  others = everyone.filter(pid => not in_cycles.has(pid))
+
+  var sections = cycles.map(cycle => cycle_section(diagnosis, cycle))
+  if cycles.is_empty() { sections.push("{headline_without_cycle(diagnosis)}\n") }
+  sections.push(
+    section(
+      if cycles.is_empty() { "What each process is doing:" } else { "The other processes:" },
+      others.flat_map(pid => describe_with_progress(diagnosis, pid)),
+    )
+  )
+  sections.push(section("What couldn't be seen:", unseen(diagnosis)))
+  sections.push(section("Commands:", everyone.map(pid => command_line(look, pid))))
+  sections.filter(text => not text.is_empty()).join("\n")
+}
+
+fn section(title: Str, lines: [Text]) -> Text {
+  if lines.is_empty() { "" } else { "{title}\n  {lines.join("\n  ")}\n" }
+}
+
+// The job's own come first, and parents before their children.
+fn in_order(look: Look, pids: [Int]) -> List<Int> {
+  pids.sorted_by(pid => (not look.processes[pid].is_in_job, look.processes[pid].stat.started, pid))
+}
+
+fn headline_without_cycle(diagnosis: Diagnosis) -> Text {
+  look = diagnosis.last_look()
+  if look.job().is_empty() {
+    return "No deadlock: the job ended while it was being watched."
+  }
+
+  if diagnosis.verdict() is :unclear {
+    return "Unclear: no cycle was found, but some of the job's waits couldn't be followed."
+  }
+
+  awaited = Set.of(look.processes.map((_, process) => process.helpers()).flat_map(pids => pids))
+  ends = awaited.keys().filter(pid => {
+    diagnosis.waits.waits.get(pid) is some(waits) and waits.any(wait => wait.needs.is_empty())
+  })
+
+  if ends.is_empty() {
+    return "No deadlock: nothing in the job is waiting in a cycle."
+  }
+
+  "No deadlock: the waits lead to {names_of(look, in_order(look, ends))}, and not around a cycle."
+}
+
+fn cycle_section(diagnosis: Diagnosis, cycle: Set<Int>) -> Text {
+  look = diagnosis.last_look()
+  first = in_order(look, cycle.keys())[0]
+  members = graph.reachable([first], pid => diagnosis.waits.blockers(pid, cycle)).into_list()
+  waiting = if members.size == 1 { "is waiting for itself" } else { "are waiting for each other" }
+  summary = "{names_of(look, members)} {waiting}."
+  story = members.flat_map(pid => describe(look, pid))
+  advice = advise(look, suggest(diagnosis, cycle))
+
+  if diagnosis.is_deadlock(cycle) {
+    evidence =
+      "Nobody else can end these waits, and they lasted through all {diagnosis.looks.size} looks."
+    return [
+      section("Deadlock: {summary}", story + [evidence]),
+      section("To break it:", advice),
+    ].join("\n")
+  }
+
+  [
+    section("Possible deadlock: {summary}", story),
+    section("Why that isn't certain:", doubts(diagnosis, members)),
+    section("To break it, if it does turn out to be stuck:", advice),
+  ].join("\n")
+}
+
+fn doubts(diagnosis: Diagnosis, members: [Int]) -> List<Text> {
+  look = diagnosis.last_look()
+  lines = Doubt.all.filter_map(doubt => {
+    doubted = members.filter(pid => has_doubt(diagnosis.looks, pid, look.processes[pid], doubt))
+    if doubted.is_empty() { none } else { explain(doubt, names_of(look, doubted, "or")) }
+  })
+
+  if lines.is_empty() {
+    ["In an earlier look, someone else could have ended a wait. Look again."]
+  } else {
+    lines
+  }
+}
+
+fn explain(doubt: Doubt, who: Str) -> Text {
+  match doubt {
+    :woke => "{who} ran between two of the looks. Look again."
+    :timer => "{who} may have set a timer that will end its wait."
+    :named_pipe => "{who} is waiting on a named pipe, which any other process could still open."
+    :signal_handler => "{who} catches signals, and a handler might write to that pipe."
+    :unseen_holders => "A process that couldn't be seen might hold the same pipe or lock."
+  }
+}
+
+fn advise(look: Look, remedy: Remedy) -> List<Text> {
+  stopped = Set.of(remedy.stop)
+  command = "kill {remedy.stop.map(pid => "{pid}").join(" ")}"
+  var lines: List<Text> = ["Stop {names_of(look, remedy.stop)}, with `{command}`."]
+  var later = List<Int>()
+  for pid in in_order(look, remedy.freed) {
+    effects = look.processes[pid].threads
+      .filter(thread => thread.needs.all(need => need.is_up_to(stopped)))
+      .filter_map(thread => release(thread))
+    if effects.first() is some(effect) {
+      lines.push("That frees {name_of(look, pid)}: it {effect}.")
+    } else {
+      later.push(pid)
+    }
+  }
+
+  if not later.is_empty() { lines.push("In turn, that frees {names_of(look, later)}.") }
+  lines.push("What's stopped won't finish its work, so check the job's output.")
+  lines
+}
+
+fn describe_with_progress(diagnosis: Diagnosis, pid: Int) -> List<Text> {
+  look = diagnosis.last_look()
+  process = look.processes[pid]
+  moved = bytes_moved(diagnosis.looks, pid)
+  is_running = process.threads.any(thread => thread.activity is :running)
+  remark: Text = if diagnosis.stuck.has(pid) {
+    " So it's held up too."
+  } else if moved > 0 {
+    " It read or wrote {Int(moved).with_commas()} byte{if moved == 1 { "" } else { "s" }} between the looks."
+  } else if not is_running and not stood_still(diagnosis.looks, pid, process) {
+    " It ran between the looks."
+  } else {
+    ""
+  }
+
+  var lines = describe(look, pid)
+  lines[lines.size - 1] += remark
+  lines
+}
+
+fn unseen(diagnosis: Diagnosis) -> List<Text> {
+  look = diagnosis.last_look()
+  var lines = List<Text>()
+  dead_ends = diagnosis.dead_ends()
+  if not dead_ends.is_empty() {
+    lines.push("It isn't known who could wake {names_of(look, dead_ends, "or")}.")
+  }
+
+  vanished = diagnosis.vanished().map((pid, name) => label(name, pid))
+  if not vanished.is_empty() { lines.push("{listed(vanished)} exited while being watched.") }
+
+  if not look.coverage.hidden.is_empty() {
+    count = look.coverage.hidden.size.with_noun("process", "processes")
+    lines.push("The open files of {count} couldn't be read. Root may be able to see them.")
+  }
+
+  if look.coverage.is_list_filtered {
+    lines.push("/proc leaves out other users' processes. Root may be able to see them.")
+  }
+
+  if look.coverage.is_unsettled {
+    lines.push("Processes kept starting faster than they could be read.")
+  }
+
+  if look.is_in_container {
+    lines.push("This seems to be a container, and no process outside it was taken into account.")
+  }
+
+  lines
+}
+
+fn command_line(look: Look, pid: Int) -> Text {
+  process = look.processes[pid]
+  command: Text = if process.command.is_empty() { "[{process.stat.name}]" } else { process.command }
+  "{"{pid}".pad_start(7)}  {unicode.truncate(printable(command), command_columns)}"
+}
