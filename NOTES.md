@@ -1,9 +1,12 @@
 # Notes
 
 ## Open questions
-- **May a user who can't see every process be told "deadlock"?** A hidden process could hold a
-  pipe's other end or share a lock. For now the answer is no: the report tells the whole story,
-  calls it a possible deadlock, and says that root could confirm it.
+- **May it say "deadlock" while some processes are hidden?** Strictly, any of them could hold the
+  pipe, but then an ordinary user would never get the verdict, and on some machines nor would root.
+  For now a hidden process makes it a "possible deadlock" only if it could share the pipe or lock by
+  inheritance: it's a holder's parent, is in a holder's session, or may descend from a holder's
+  oldest visible ancestor. Init, other daemons and whatever is outside a container are assumed not
+  to, and the report says so. That's wrong if the job sent one of them the file through a socket.
 - **Is a cycle through a named pipe a deadlock?** Anyone could open that pipe later, so for now it's
   only a possible one.
 

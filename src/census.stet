@@ -21,10 +21,6 @@ pub data Coverage {
   is_unsettled: Bool = false,      // new processes kept coming faster than they could be read
 }
 
-pub fn Coverage.is_complete(self) -> Bool {
-  @hidden.is_empty() and not @is_list_filtered and not @is_unsettled
-}
-
 pub type Census {
   pub readonly entries: Map<Int, Entry> = Map(),
   pub readonly coverage: Coverage = Coverage {},

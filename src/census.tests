@@ -12,7 +12,7 @@ test "finds children and open files, and doesn't count kernel threads as hidden"
   census = take_census()
   expect census.children_of(10) == [11]
   expect holders(7) == [10, 11]
-  expect census.coverage.is_complete() and not census.is_in_container()
+  expect census.coverage == Coverage {} and not census.is_in_container()
 }
 
 test "a hidden process leaves the census incomplete, but one that exits doesn't" {

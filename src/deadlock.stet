@@ -22,10 +22,12 @@ pub fn has_doubt(looks: [Look], pid: Int, process: Sighting, doubt: Doubt) -> Bo
     :signal_handler => process.handlers.expects_any_signal()
       and process.threads.any(thread => reads_own_pipe(thread, pid))
 
-    // One full census is enough, since those who stand still give their files to nobody new. The
+    // One clear look is enough, since those who stand still give their files to nobody new. The
     // first doesn't count, as it's taken before they're seen to stand still.
-    :unseen_holders => process.threads.any(thread => thread.target?.may_be_shared == true)
-      and not looks[1..].any(look => look.coverage.is_complete())
+    :unseen_holders => not looks[1..].any(look => {
+      look.processes.get(pid) is some(seen)
+        and not seen.threads.any(thread => thread.may_have_hidden_helper)
+    })
   }
 }
 

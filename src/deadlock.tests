@@ -28,7 +28,7 @@ test "it's no deadlock if there's any way out" {
     :timer => Proc.tasks[10].timers = "ID: 0"
     :alarm => Proc.tasks[10].caught = 0x2000
     :named_pipe => Proc.tasks[11].files[0].path = "/run/fifo"
-    :hidden_process => Proc.tasks[1].unseen = :hidden
+    :hidden_process => Proc.start_hidden(20, 10)
     :stopped => Proc.tasks[10].state = "T"
   }
 
@@ -57,7 +57,7 @@ test "reading one's own pipe is a deadlock, unless a signal handler might write 
 }
 
 test "hidden processes can't share a POSIX lock" {
-  Proc.tasks[1].unseen = :hidden
+  Proc.start_hidden(20, 10)
   Proc.start(10, "parent", 1, waiting_for(11), [lock_file(lock_line("POSIX", "WRITE", 10))])
   Proc.start(11, "child", 10, posix_locking(0), [lock_file()])
   Proc.lock_lines = ["-> {lock_line("POSIX", "WRITE", 11)}"]

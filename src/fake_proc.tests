@@ -39,6 +39,7 @@ pub data FakeTask {
   name: Text,
   pid: Int,
   parent: Int,
+  session: Int,
   call: Text,
   files: List<FakeFile>,  // by descriptor
   state: Text = "S",
@@ -72,7 +73,12 @@ pub fn FakeProc.start(
   call: Str,
   files: [FakeFile] = [],
 ) {
-  @tasks[pid] = FakeTask { name, pid, parent, call, files }
+  @tasks[pid] = FakeTask { name, pid, parent, session: pid, call, files }
+}
+
+pub fn FakeProc.start_hidden(edit self, pid: Int, parent: Int) {
+  @start(pid, "sudo", parent, sleeping)
+  @tasks[pid].unseen = :hidden
 }
 
 pub fn FakeProc.start_thread(edit self, id: Int, pid: Int, call: Str) {
@@ -99,8 +105,7 @@ fn FakeProc.file(self, task: Int, file: TaskFile) -> Text {
   found = @tasks.get(task) else fail Unseen.gone
   flags = if found.is_kernel_thread { 0x200000 } else { 0 }
   match file {
-    :stat =>
-      "{task} ({found.name}) S {found.parent} 0 0 0 0 {flags}{" 0".repeat(12)} {found.started}"
+    :stat => "{task} ({found.name}) S {found.parent} 0 {found.session} 0 0 {flags}{" 0".repeat(12)} {found.started}"
     :status => """
       State:\t{found.state}
       TracerPid:\t{found.tracer}

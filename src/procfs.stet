@@ -9,6 +9,7 @@ const path_only_flag = 0o10000000    // O_PATH
 pub data Stat {
   name: Text,
   parent: Int,
+  session: Int,
   started: Int,  // clock ticks since boot, which tell apart two processes with the same ID
   is_kernel_thread: Bool = false,
 }
@@ -22,6 +23,7 @@ pub fn parse_stat(text: Str) -> Stat? {
   Stat {
     name: try head.cut('(').1,
     parent: try fields[1].to_int(),
+    session: try fields[3].to_int(),
     started: try fields[19].to_int(),
     is_kernel_thread: ((try fields[6].to_int()) & kernel_thread_flag) != 0,
   }

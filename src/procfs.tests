@@ -9,7 +9,7 @@ const fdinfo_text = "pos:\t0\nflags:\t02100001\nmnt_id:\t32\nino:\t99\n"
 const syscall_text = "61 0xffffffffffffffff 0x10 0x0 0x0 0x2 0x1 0x7ffd8c7e6488 0x7fe3a1ae\n"
 
 test "a name can't be mistaken for other fields" {
-  expect parse_stat(stat_text) == Stat { name: "a) b (c", parent: 3, started: 4398 }
+  expect parse_stat(stat_text) == Stat { name: "a) b (c", parent: 3, session: 1, started: 4398 }
   expect parse_status(status_text) == Status {
     state: :sleeping,
     switches: 7,

@@ -164,6 +164,11 @@ fn unseen(diagnosis: Diagnosis) -> List<Text> {
   if not look.coverage.hidden.is_empty() {
     count = look.coverage.hidden.size.with_noun("process", "processes")
     lines.push("The open files of {count} couldn't be read. Root may be able to see them.")
+    if diagnosis.verdict() is :deadlock {
+      lines.push(
+        "The verdict assumes that no hidden process outside the job's family shares its files."
+      )
+    }
   }
 
   if look.coverage.is_list_filtered {

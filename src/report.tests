@@ -41,14 +41,21 @@ test "the spec's story" {
     """
 }
 
-test "with a hidden process on the machine, the same story is only possible" {
+test "with a hidden process in the job, the same story is only possible" {
   Proc.start_export()
-  Proc.tasks[1].unseen = :hidden
+  Proc.start_hidden(20, 10)
   report = report_on(10)
   expect report.starts_with("Possible deadlock: export (10) and gzip (11)")
   expect report.contains("A process that couldn't be seen might hold the same pipe or lock.")
   expect report.contains("The open files of 1 process couldn't be read.")
   expect report.contains("`kill 11`")
+}
+
+test "a deadlock says what it assumes of unrelated hidden processes" {
+  Proc.start_export()
+  Proc.tasks[1].unseen = :hidden
+  report = report_on(10)
+  expect report.starts_with("Deadlock:") and report.contains("The verdict assumes")
 }
 
 test "a slow job's report says where the waits lead, and suggests stopping nobody" {

@@ -1,18 +1,14 @@
 // Reads one thread, and finds the processes that could end its wait.
 import ./activity { Activity, Direction, Numbering }
 import ./census { Census, Opening, read_descriptor, read_status }
+import ./inheritance { may_have_hidden_holder }
 import ./kernel { Proc, Unseen }
 import ./locks { Lock, LockKind }
 import ./procfs { Descriptor }
 import ./wait_graph { Need }
 
 // The pipe or the locked file that a thread is waiting on.
-pub data Target {
-  inode: u64,
-  path: Text?,
-  // False only for POSIX locks, which no hidden process could share.
-  may_be_shared: Bool = true,
-}
+pub data Target { inode: u64, path: Text? }
 
 pub data Thread {
   id: Int,
@@ -20,6 +16,7 @@ pub data Thread {
   activity: Activity,
   target: Target? = none,
   needs: List<Need> = [],
+  may_have_hidden_helper: Bool = false,
 }
 
 pub fn read_thread(census: Census, numbering: Numbering, pid: Int, id: Int) -> Thread {
@@ -80,12 +77,14 @@ fn Thread.follow_pipe(edit self, census: Census, fd: Int, direction: Direction) 
   }
 
   own = read_descriptor(@id, fd)
-  other_ends = openings_of(census, @id, own).filter(opening => match direction {
+  openings = openings_of(census, @id, own)
+  other_ends = openings.filter(opening => match direction {
     :reading => opening.descriptor.can_write
     :writing => opening.descriptor.can_read
   })
 
   @target = Target { inode: own.inode, path: Proc.path_of(@id, fd) }
+  @may_have_hidden_helper = may_have_hidden_holder(census, openings.map(opening => opening.pid))
   @needs = [need_from(other_ends.map(opening => opening.pid))]
 }
 
@@ -117,8 +116,10 @@ fn Thread.follow_lock(edit self, census: Census, pid: Int, own: Descriptor, requ
     if conflicts.is_empty() or not others.is_empty() { blockers.push(others) }
   }
 
-  may_be_shared = blockers.any(found => found.any((held, _) => held.kind != :posix))
-  @target = Target { inode: own.inode, path: Proc.path_of(@id, own.fd), may_be_shared }
+  // A POSIX lock isn't inherited, so it has no holder but the one that's seen.
+  @may_have_hidden_helper = blockers.any(found => found.any((held, _) => held.kind != :posix))
+    and may_have_hidden_holder(census, openings.map(opening => opening.pid))
+  @target = Target { inode: own.inode, path: Proc.path_of(@id, own.fd) }
   @needs = if blockers.is_empty() or blockers.any(found => found.is_empty()) {
     [need_from([])]
   } else if blockers is [only] {
