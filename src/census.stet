@@ -10,6 +10,7 @@ pub data Entry {
   stat: Stat,
   status: Status,
   task: Int,  // a live thread, if there is one, through which to see what the threads share
+  has_exited: Bool,
 }
 
 pub data Opening { pid: Int, descriptor: Descriptor }
@@ -79,7 +80,7 @@ fn Census.add(edit self, pid: Int) {
     pid
   }
 
-  @entries[pid] = Entry { stat, status, task: live else pid }
+  @entries[pid] = Entry { stat, status, task: live else pid, has_exited: live is none }
   @children.get_or_insert(stat.parent, []).push(pid)
   if status.tracer != 0 { @tracees.get_or_insert(status.tracer, []).push(pid) }
 

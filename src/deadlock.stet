@@ -1,7 +1,7 @@
 // Decides when waiting in a cycle may be called a deadlock.
 import ./look { Look, Sighting }
 import ./threads { Thread }
-import ./wait_graph { WaitGraph, is_closed, stuck_among }
+import ./wait_graph { Need, Wait, WaitGraph, is_closed, stuck_among }
 
 // A look isn't instant. With three, all of the middle one falls in a time when nobody in the cycle
 // ran.
@@ -67,7 +67,19 @@ fn is_same_wait(before: Thread, after: Thread) -> Bool {
     and before.target == after.target
 }
 
-pub fn graphs_of(looks: [Look]) -> List<WaitGraph> { looks.map(look => look.wait_graph()) }
+// A SIGCHLD handler could close a pipe or release a lock, so it counts as one more thread, which
+// waits for any child.
+fn graph_with_handlers(look: Look) -> WaitGraph {
+  var graph = look.wait_graph()
+  for pid, process in look.processes {
+    if process.watched_children.is_empty() { continue }
+    graph.waits[pid].push(Wait { needs: [Need { helpers: process.watched_children }] })
+  }
+
+  graph
+}
+
+fn graphs_of(looks: [Look]) -> List<WaitGraph> { looks.map(look => graph_with_handlers(look)) }
 
 // Returns the processes that are in a deadlock, or are stuck for good behind one.
 pub fn deadlocked(looks: [Look]) -> Set<Int> {

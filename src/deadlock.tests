@@ -56,6 +56,16 @@ test "reading one's own pipe is a deadlock, unless a signal handler might write 
   expect found() == []
 }
 
+test "a slow child is a way out only for a parent that catches SIGCHLD" {
+  Proc.start_export()
+  Proc.start(12, "query", 10, sleeping)
+  expect found() == [10, 11]
+  Proc.tasks[10].caught = 0x10000
+  expect found() == []
+  Proc.tasks[12].state = "Z"
+  expect found() == [10, 11]
+}
+
 test "hidden processes can't share a POSIX lock" {
   Proc.start_hidden(20, 10)
   Proc.start(10, "parent", 1, waiting_for(11), [lock_file(lock_line("POSIX", "WRITE", 10))])

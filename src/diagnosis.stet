@@ -1,6 +1,6 @@
 // What several looks at a job add up to.
 import graph
-import ./deadlock { deadlocked, graphs_of, min_looks, stood_still }
+import ./deadlock { deadlocked, min_looks, stood_still }
 import ./look { Look, Sighting }
 import ./threads { Thread }
 import ./wait_graph { WaitGraph, stuck_among }
@@ -28,7 +28,7 @@ pub fn diagnose(take looks: List<Look>) -> Diagnosis {
   // So nobody who has just moved data is even suspected.
   recent = looks[looks.size - 2..]
   quiet = Set.of(recent[1].processes.keys()).filter(pid => bytes_moved(recent, pid) == 0)
-  suspected = stuck_among(graphs_of(recent), quiet)
+  suspected = stuck_among(recent.map(look => look.wait_graph()), quiet)
 
   waits = recent[1].wait_graph()
   held_up = recent[1].job().filter(pid => suspected.has(pid))

@@ -17,6 +17,7 @@ pub data Sighting {
   command: Text = "",
   bytes_moved: u64? = none,
   has_timer: Bool = false,
+  watched_children: List<Int> = [],  // those whose exit would run a signal handler here
 }
 
 // A thread that only waits for the others can't move until one of those does, so it's left out.
@@ -122,6 +123,9 @@ fn read_process(
     command: command.replace("\u{0}", " ").trim(),
     bytes_moved,
     has_timer,
+    watched_children: census.children_of(pid).filter(child => {
+      entry.status.handlers.notices_children() and not census.entries[child].has_exited
+    }),
   }
 }
 

@@ -87,16 +87,24 @@ fn cycle_section(diagnosis: Diagnosis, cycle: Set<Int>) -> Text {
 
 fn doubts(diagnosis: Diagnosis, members: [Int]) -> List<Text> {
   look = diagnosis.last_look()
-  lines = Doubt.all.filter_map(doubt => {
+  var lines = Doubt.all.filter_map(doubt => {
     doubted = members.filter(pid => has_doubt(diagnosis.looks, pid, look.processes[pid], doubt))
     if doubted.is_empty() { none } else { explain(doubt, names_of(look, doubted, "or")) }
   })
 
-  if lines.is_empty() {
-    ["In an earlier look, someone else could have ended a wait. Look again."]
-  } else {
-    lines
+  for pid in members {
+    live = look.processes[pid].watched_children.filter(child => not diagnosis.stuck.has(child))
+    if live.is_empty() { continue }
+    lines.push(
+      "{name_of(look, pid)} catches SIGCHLD, and might act when {names_of(look, live, "or")} exits."
+    )
   }
+
+  if lines.is_empty() {
+    lines.push("Not every look ruled out help from outside the cycle.")
+  }
+
+  lines
 }
 
 fn explain(doubt: Doubt, who: Str) -> Text {

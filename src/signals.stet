@@ -49,6 +49,8 @@ fn Handlers.catches_only(self, signals: [Signal]) -> Bool {
 // clean up, and that's no sign of a timeout.
 pub fn Handlers.expects_alarm(self) -> Bool { @catches(:alarm) and not @catches(:cpu_alarm) }
 
+pub fn Handlers.notices_children(self) -> Bool { @catches(:child) }
+
 pub fn Handlers.expects_any_signal(self) -> Bool { not @catches_only(routine) }
 
 // dash and zsh wait for a child by sleeping until SIGCHLD comes.
