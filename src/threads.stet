@@ -109,11 +109,13 @@ fn Thread.follow_lock(edit self, census: Census, pid: Int, own: Descriptor, requ
   holders = lock_holders(census, own.inode, openings)
   var blockers = List<Map<Lock, List<Int>>>()
   for request in requests {
-    conflicts = holders.filter((held, _) => held.conflicts_with(request))
-    others = conflicts.filter((held, _) => not is_own(census, own, request, held))
+    others = holders.filter(
+      (held, _) => held.conflicts_with(request) and not is_own(census, own, request, held)
+    )
 
     // A request that only this thread's own locks are in the way of is someone else's.
-    if conflicts.is_empty() or not others.is_empty() { blockers.push(others) }
+    if others.is_empty() and own.locks.any(held => held.conflicts_with(request)) { continue }
+    blockers.push(others)
   }
 
   // A POSIX lock isn't inherited, so it has no holder but the one that's seen.

@@ -70,9 +70,10 @@ test "a range is blocked only by other owners' locks on those bytes" {
 }
 
 test "requests that name no process are told apart by whose locks block them" {
+  copies = each(1, 2)
   for pid in 10..=11 {
     lock = lock_line("OFDLCK", "WRITE", -1, "{pid} {pid}")
-    Proc.start(pid, "worker", 1, ofd_locking(0), [lock_file(lock), lock_file(lock)])
+    Proc.start(pid, "worker", 1, ofd_locking(0), List.filled(copies, lock_file(lock)))
     Proc.lock_lines += [lock, "-> {lock}"]
   }
 
