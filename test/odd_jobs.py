@@ -1,0 +1,84 @@
+#!/usr/bin/env python3
+# Real jobs that are easy to misjudge.
+import os
+import shutil
+import signal
+
+from harness import (
+    DEADLOCK, NO_DEADLOCK, POSSIBLE, UNCLEAR, await_report, check, examine, python, running, sample,
+)
+
+CAT = "cat = subprocess.Popen(['cat'], stdin=subprocess.PIPE)\n"
+HOLD = "lock = open('lock', 'w'); fcntl.flock(lock, fcntl.LOCK_EX)\n"
+
+# Deadlocks: alone, in a thread, on a POSIX lock, on open-file locks, on inherited locks, in bash.
+check(python("os.write(os.pipe()[1], bytes(4 << 20))"), DEADLOCK, "is waiting for itself")
+check(python(CAT + "t = threading.Thread(target=cat.wait); t.start(); t.join()"), DEADLOCK)
+check(python("""
+lock = open('lock', 'w')
+fcntl.lockf(lock, fcntl.LOCK_EX, 10)
+os.wait() if os.fork() else fcntl.lockf(lock, fcntl.LOCK_EX, 1, 9)
+"""), DEADLOCK, "waiting for a lock")
+check(python("""
+def lock(file, byte):
+    fcntl.fcntl(file, fcntl.F_OFD_SETLKW, struct.pack('hhqqi4x', fcntl.F_WRLCK, 0, byte, 1, 0))
+files = [open('lock', 'w'), open('lock', 'w')]
+for byte in 0, 1: lock(files[byte], byte)
+me = 1 if os.fork() else 0
+files[1 - me].close()
+lock(files[me], 1 - me)
+"""), DEADLOCK, "could take the lock")
+check(["flock", "twice", "flock", "twice", "true"], DEADLOCK, "itself can release")
+check(
+    ["bash", "-c", "trap : EXIT; exec > >(cat) 9> own; flock 9; x=$(flock own true)"],
+    DEADLOCK,
+    r"cat .* held up too",
+)
+
+# Cycles, or near cycles, that will end by themselves.
+check(python(CAT + "threading.Timer(60, cat.stdin.close).start(); cat.wait()"), NO_DEADLOCK,
+      "waiting for cat", "timer")
+check(python(HOLD + "subprocess.run(['flock', '-w', '60', 'lock', 'true'])"), POSSIBLE, "a timer")
+check(["sh", "-c", "mkfifo inbox; read line <> inbox"], POSSIBLE, "named pipe", "/inbox")
+check(python("""
+read_end, write_end = os.pipe()
+signal.signal(signal.SIGUSR1, lambda *_: os.write(write_end, b'!'))
+os.read(read_end, 1)
+"""), POSSIBLE, "a handler might write")
+check(python(CAT + """
+query = subprocess.Popen(['sleep', '60'])
+signal.signal(signal.SIGCHLD, lambda *_: cat.stdin.close())
+cat.wait()
+"""), POSSIBLE, "might act when sleep")
+
+# A wait that /proc doesn't spell out.
+check(python(HOLD + "subprocess.run(['flock', 'lock', 'true'], capture_output=True)"), UNCLEAR,
+      "waiting for a lock", "who could wake python")
+
+with running(sample("deadlocked/export.py")) as job:
+    await_report(job, DEADLOCK)
+    job.send_signal(signal.SIGSTOP)
+    await_report(job, NO_DEADLOCK, f"kill -CONT {job.pid}")
+
+# Busy jobs, whose processes change their waits or vanish in the middle of a look.
+PING_PONG = python("""
+cat = subprocess.Popen(['cat'], stdin=subprocess.PIPE, stdout=subprocess.PIPE, bufsize=0)
+end = time.monotonic() + 60
+while time.monotonic() < end:
+    cat.stdin.write(b'!')
+    cat.stdout.read(1)
+""")
+CHURN = ["sh", "-c", "for _ in $(seq 50000); do x=$(echo a | cat | cat); done"]
+for command in PING_PONG, CHURN:
+    with running(command) as job:
+        for _ in range(50):
+            code, report = examine(job, interval="1ms")
+            assert code in (NO_DEADLOCK, POSSIBLE, UNCLEAR), report
+        await_report(job, NO_DEADLOCK, "read or wrote")
+
+# Without its capabilities, the tool sees as little of root's jobs as an ordinary user would.
+if os.getuid() == 0 and shutil.which("setpriv"):
+    with running(sample("deadlocked/export.py")) as job:
+        await_report(job, DEADLOCK)
+        code, report = examine(job, wrapper=["setpriv", "--bounding-set", "-all"])
+        assert code == UNCLEAR and "the system hides" in report, report
