@@ -1,0 +1,30 @@
+#!/usr/bin/env python3
+# Jobs of many processes. Pass a number to try another size.
+import sys
+
+from harness import DEADLOCK, NO_DEADLOCK, check, python
+
+size = int(sys.argv[1]) if len(sys.argv) > 1 else 300
+
+CHAIN = f"""
+output, first_input = os.pipe()
+for _ in range({size}):
+    read_end, write_end = os.pipe()
+    os.posix_spawnp('cat', ['cat'], {{}}, file_actions=[
+        (os.POSIX_SPAWN_DUP2, output, 0), (os.POSIX_SPAWN_DUP2, write_end, 1)])
+    os.close(output)
+    os.close(write_end)
+    output = read_end
+"""
+check(python(CHAIN + "os.read(output, 1)"), DEADLOCK, f"and {size - 4} others are waiting")
+check(python(CHAIN + "time.sleep(300)"), NO_DEADLOCK, "lead to python", "sleeping on a timer")
+
+# Every worker has inherited the queue's write end, so each waits on all of them.
+POOL = f"""
+read_end, write_end = os.pipe()
+for _ in range({size}):
+    subprocess.Popen(['cat'], stdin=read_end, pass_fds=[write_end])
+os.close(write_end)
+os.wait()
+"""
+check(python(POOL), DEADLOCK, f"Stop .* and {size - 5} others")
