@@ -120,7 +120,7 @@ fn read_process(
     is_in_job,
     threads,
     handlers: entry.status.handlers,
-    command: command.replace("\u{0}", " ").trim(),
+    command: command.replace("\u{0}", " ").words().list().join(" "),
     bytes_moved,
     has_timer,
     watched_children: census.children_of(pid).filter(child => {

@@ -133,7 +133,10 @@ fn advise(look: Look, remedy: Remedy) -> List<Text> {
     }
   }
 
-  if not later.is_empty() { lines.push("In turn, that frees {names_of(look, later)}.") }
+  if not later.is_empty() {
+    lines.push("In turn, that could free {names_of(look, later)}.")
+  }
+
   lines.push("What's stopped won't finish its work, so check the job's output.")
   lines
 }

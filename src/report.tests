@@ -27,7 +27,7 @@ test "the spec's story" {
     To break it:
       Stop gzip (11), with `kill 11`.
       That frees export (10): it would see its child exit.
-      In turn, that frees cron (9).
+      In turn, that could free cron (9).
       What's stopped won't finish its work, so check the job's output.
 
     The other processes:

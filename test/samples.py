@@ -20,7 +20,7 @@ check(
     DEADLOCK,
     r"lock on /\S+/orders.lock, and only flock",
     r"lock on /\S+/stock.lock, and only flock",
-    "In turn, that frees lock_order.sh",
+    "In turn, that could free lock_order.sh",
 )
 check(sample("deadlocked/nested_lock.sh"), DEADLOCK, r"only nested_lock.sh \(\d+\) can release")
 
