@@ -9,6 +9,9 @@
   to, and the report says so. That's wrong if the job sent one of them the file through a socket.
 - **Is a cycle through a named pipe a deadlock?** Anyone could open that pipe later, so for now it's
   only a possible one.
+- **What about an alarm, which /proc doesn't show?** For now a process may time out if it has a POSIX
+  timer, or catches SIGALRM but not SIGVTALRM, and its cycle is then only a possible deadlock. One
+  that catches both, as bash does, or doesn't catch SIGALRM, is assumed to have no alarm set.
 
 ## Rules that must always hold
 1. A job that's merely slow is never called deadlocked.
@@ -17,3 +20,17 @@
 4. Looking never disturbs my job: no byte is drained, and no signal is sent.
 5. I'm told what couldn't be seen, and what's unseen never counts as stuck.
 6. Stopping what the report suggests frees what it says it frees.
+
+## Other rules
+- That someone could kill a process, as `timeout` does, doesn't count as a way out of its cycle.
+- A cycle is only a possible deadlock if a member catches SIGCHLD and has a child that isn't stuck,
+  or reads its own pipe and has a signal handler that might write to it.
+- Threads that only wait for each other, as on a mutex, are unclear, and not deadlocked.
+- A deadlock is reported even if the rest of the job is still working.
+- A process outside the job is shown only if the job's waits lead to it, and a deadlock among such
+  processes only if it holds up the job.
+- A process stays in the job if its parent exits during the looks.
+- The suggestion prefers fewer processes, then the job's own, and then the youngest. It assumes that
+  a parent that waits for any child will go on to wait for the rest.
+- A list of more than six names is cut to five and a count, and a command to 120 columns. The `kill`
+  command is always whole.
