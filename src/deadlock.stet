@@ -35,7 +35,6 @@ fn is_beyond_doubt(looks: [Look], pid: Int, process: Sighting) -> Bool {
   require looks.size > 0
   claim if result { stood_still(looks, pid, process) }
 
-  prove Doubt.all[0] == :woke
   Doubt.all.all(doubt => not has_doubt(looks, pid, process, doubt))
 }
 

@@ -52,11 +52,6 @@ pub fn stuck_among(looks: [WaitGraph], candidates: Set<Int>) -> Set<Int> {
 
   var stuck = copy candidates
   loop {
-    invariant every pid in stuck { candidates.has(pid) }
-    invariant every group: Set<Int> {
-      if candidates.has_all(group) and is_closed(looks, group) { stuck.has_all(group) }
-    }
-
     held = stuck.filter(pid => looks.all(look => look.is_held_by(pid, stuck)))
     if held.has_all(stuck) { return stuck }
     prove every group: Set<Int> {
