@@ -106,6 +106,8 @@ pub fn deadlocked(looks: [Look]) -> Set<Int> {
 
 spec fn never_ran(before: Sighting, after: Sighting) -> Bool {
   before.threads.size == after.threads.size and every at, thread in before.threads {
-    thread.switches == after.threads[at].switches and thread.activity == after.threads[at].activity
+    thread.switches == after.threads[at].switches
+      and thread.activity == after.threads[at].activity
+      and thread.target == after.threads[at].target
   }
 }
