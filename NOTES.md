@@ -1,18 +1,5 @@
 # Notes
 
-## Open questions
-- **May it say "deadlock" while some processes are hidden?** Strictly, any of them could hold the
-  pipe, but then an ordinary user would never get the verdict, and on some machines nor would root.
-  For now a hidden process makes it a "possible deadlock" only if it could share the pipe or lock by
-  inheritance: it's a holder's parent, is in a holder's session, or may descend from a holder's
-  oldest visible ancestor. Init, other daemons and whatever is outside a container are assumed not
-  to, and the report says so. That's wrong if the job sent one of them the file through a socket.
-- **Is a cycle through a named pipe a deadlock?** Anyone could open that pipe later, so for now it's
-  only a possible one.
-- **What about an alarm, which /proc doesn't show?** For now a process may time out if it has a POSIX
-  timer, or catches SIGALRM but not SIGVTALRM, and its cycle is then only a possible deadlock. One
-  that catches both, as bash does, or doesn't catch SIGALRM, is assumed to have no alarm set.
-
 ## Rules that must always hold
 1. A job that's merely slow is never called deadlocked.
 2. It's a deadlock only if nobody outside the cycle could break it.
@@ -22,6 +9,14 @@
 6. Stopping what the report suggests frees what it says it frees.
 
 ## Other rules
+- A hidden process makes a cycle a possible deadlock only if it could share the pipe or lock by
+  inheritance: it's a holder's parent, is in a holder's session, or may descend from a holder's
+  oldest visible ancestor. Init, other daemons and whatever is outside a container are assumed not
+  to, and the report says so. That's wrong if the job sent one of them the file through a socket.
+- A cycle through a named pipe is only a possible deadlock, since anyone could open that pipe later.
+- A process may time out if it has a POSIX timer, or catches SIGALRM but not SIGVTALRM, and its cycle
+  is then only a possible deadlock. One that catches both, as bash does, or doesn't catch SIGALRM,
+  is assumed to have no alarm set.
 - That someone could kill a process, as `timeout` does, doesn't count as a way out of its cycle.
 - A cycle is only a possible deadlock if a member catches SIGCHLD and has a child that isn't stuck,
   or reads its own pipe and has a signal handler that might write to it.
