@@ -47,6 +47,8 @@ pub data FakeTask {
   switches: Int = 1,
   bytes_moved: Int = 0,
   caught: u64 = 0,
+  ignored: u64 = 0,
+  blocked: u64 = 0,
   tracer: Int = 0,
   inner_pids: Text = "",
   timers: Text = "",
@@ -110,6 +112,8 @@ fn FakeProc.file(self, task: Int, file: TaskFile) -> Text {
       State:\t{found.state}
       TracerPid:\t{found.tracer}
       NStgid:\t{found.pid}\t{found.inner_pids}
+      SigBlk:\t{found.blocked.hex(16)}
+      SigIgn:\t{found.ignored.hex(16)}
       SigCgt:\t{found.caught.hex(16)}
       voluntary_ctxt_switches:\t{found.switches}
       nonvoluntary_ctxt_switches:\t0

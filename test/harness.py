@@ -1,6 +1,8 @@
 """Starts real jobs, and runs the built program on them."""
 import contextlib
+import glob
 import os
+import pathlib
 import re
 import signal
 import subprocess
@@ -55,11 +57,41 @@ def await_report(job, verdict, *patterns):
         assert time.monotonic() < deadline, f"expected {verdict} and {patterns}, but got:\n{report}"
 
 
+def waits_of(pid):
+    """The system calls that a process's threads are in. There are none once it has exited."""
+    calls = []
+    for task in glob.glob(f"/proc/{pid}/task/*"):
+        with contextlib.suppress(FileNotFoundError, ProcessLookupError):
+            if "\nState:\tZ" not in pathlib.Path(task, "status").read_text():
+                calls.append(pathlib.Path(task, "syscall").read_text())
+    return calls
+
+
+def comes_true(condition, seconds=30):
+    deadline = time.monotonic() + seconds
+    while not condition():
+        if time.monotonic() > deadline:
+            return False
+        time.sleep(0.01)
+    return True
+
+
 def follow_advice(job, report):
-    """Stops what the report suggests, after which the job has to finish."""
-    for pid in re.search(r"`kill ([\d ]+)`", report)[1].split():
-        with contextlib.suppress(ProcessLookupError):
-            os.kill(int(pid), signal.SIGTERM)
+    """Runs the report's commands as written, and holds it to its word. The job has to finish too."""
+    freed = {pid: waits_of(pid) for pid in re.findall(r"That frees .*? \((\d+)", report)}
+    stopped = []
+    for condition, command in re.findall(r"(a few seconds later, run )?`(kill [^`]+)`", report):
+        pids = re.findall(r"\d+", command)
+        if condition and comes_true(lambda: not any(map(waits_of, pids)), seconds=0.5):
+            continue
+        subprocess.run(command, shell=True, stderr=subprocess.DEVNULL)  # Some may be gone already.
+        stopped += pids
+
+    assert stopped, report
+    for pid in stopped:
+        assert comes_true(lambda: not waits_of(pid)), f"{pid} is still there after:\n{report}"
+    for pid, waits in freed.items():
+        assert comes_true(lambda: waits_of(pid) != waits), f"{pid} wasn't freed by:\n{report}"
     job.wait(timeout=30)
 
 
