@@ -7,6 +7,7 @@
 4. Looking never disturbs my job: no byte is drained, and no signal is sent.
 5. I'm told what couldn't be seen, and what's unseen never counts as stuck.
 6. Stopping what the report suggests frees what it says it frees.
+7. Once I've carried out the advice as written, every process that it told me to stop is gone.
 
 ## Other rules
 - A hidden process makes a cycle a possible deadlock only if it could share the pipe or lock by
@@ -27,5 +28,10 @@
 - A process stays in the job if its parent exits during the looks.
 - The suggestion prefers fewer processes, then the job's own, and then the youngest. It assumes that
   a parent that waits for any child will go on to wait for the rest.
-- A list of more than six names is cut to five and a count, and a command to 120 columns. The `kill`
-  command is always whole.
+- A process blocks SIGTERM only if all its live threads do, and then gets `kill -KILL` even if it has
+  a handler. A container's first process counts as ignoring SIGTERM unless it catches it.
+- A traced process gets `kill` and then `kill -KILL`, since its tracer may hold back the signal. Its
+  parent only "could" be freed, since the tracer has to collect the exit first.
+- Process 1 gets no command, since none would end it. The advice is to stop its container or machine.
+- A list of more than six names is cut to five and a count, and a command to 120 columns. Every `kill`
+  command is whole, and those who take SIGTERM alike share one.

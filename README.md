@@ -32,6 +32,15 @@ It looks three times, a second apart. `--looks 5 --interval 10s` watches for lon
 | 3 | Possible deadlock | There's a cycle, but a timer, a signal handler or someone unseen might break it. |
 | 4 | Unclear | No cycle was found, but some waits couldn't be followed. |
 
+## The advice
+Each process to be stopped gets a command that ends it:
+
+| What it does with SIGTERM | Command |
+|-|-|
+| Simply ends | `kill PID` |
+| Ignores or blocks it | `kill -KILL PID` |
+| Catches it | `kill PID`, so that it can clean up, and `kill -KILL PID` if it's still there a few seconds later |
+
 ## What it can see
 It needs Linux 5.14 or later. It has only been run on x86-64, though it also knows the system calls
 of arm64 and riscv64. Run it as root if you can: where Yama restricts ptrace, as on Ubuntu, the

@@ -6,6 +6,7 @@ import ./census { Census, Coverage, Entry, take_census }
 import ./kernel
 import ./procfs { Stat }
 import ./signals { Handlers }
+import ./sigterm { Response, response_of }
 import ./threads { Thread, read_thread }
 import ./wait_graph { Wait, WaitGraph }
 
@@ -14,6 +15,7 @@ pub data Sighting {
   is_in_job: Bool,
   threads: List<Thread>,
   handlers: Handlers = Handlers {},
+  on_sigterm: Response = :exits,
   command: Text = "",
   bytes_moved: u64? = none,
   has_timer: Bool = false,
@@ -120,6 +122,7 @@ fn read_process(
     is_in_job,
     threads,
     handlers: entry.status.handlers,
+    on_sigterm: response_of(pid, entry.status, threads),
     command: command.replace("\u{0}", " ").words().list().join(" "),
     bytes_moved,
     has_timer,

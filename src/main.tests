@@ -2,8 +2,8 @@
 import unix { Process }
 import server/scenarios { CommandResult, run_command }
 
-const status = "State:\tS\nTracerPid:\t0\nSigCgt:\t0\nvoluntary_ctxt_switches:\t1\n"
-  + "nonvoluntary_ctxt_switches:\t0\n"
+const status = "State:\tS\nTracerPid:\t0\nSigBlk:\t0\nSigIgn:\t0\nSigCgt:\t0\n"
+  + "voluntary_ctxt_switches:\t1\nnonvoluntary_ctxt_switches:\t0\n"
 
 fn run_on_x86(arguments: Str) -> CommandResult {
   Process.uname.answer_next(:ok("x86_64"))

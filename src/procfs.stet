@@ -1,7 +1,7 @@
 // Parsers for the files that /proc has for each process. Each returns none for text that it doesn't
 // understand.
 import ./locks { Lock }
-import ./signals { Handlers }
+import ./signals { Handlers, includes_sigterm }
 
 const kernel_thread_flag = 0x200000  // PF_KTHREAD
 const path_only_flag = 0o10000000    // O_PATH
@@ -46,7 +46,9 @@ pub data Status {
   switches: u64,  // how often the thread has left the CPU, so it can't run unnoticed
   tracer: Int,
   handlers: Handlers,
-  inner_pids: List<Int>,  // its IDs in the PID namespaces below ours, outermost first
+  ignores_sigterm: Bool = false,
+  blocks_sigterm: Bool = false,  // in this thread, as each has a mask of its own
+  inner_pids: List<Int>,         // its IDs in the PID namespaces below ours, outermost first
 }
 
 pub fn parse_status(text: Str) -> Status? {
@@ -60,6 +62,8 @@ pub fn parse_status(text: Str) -> Status? {
     switches: try voluntary.checked_add(forced),
     tracer: try (try field(text, "TracerPid:")).to_int(),
     handlers: Handlers { mask: try number(text, "SigCgt:", 16) },
+    ignores_sigterm: includes_sigterm(try number(text, "SigIgn:", 16)),
+    blocks_sigterm: includes_sigterm(try number(text, "SigBlk:", 16)),
     inner_pids: inner_pids.words().filter_map(word => word.to_int()),
   }
 }

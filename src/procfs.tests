@@ -1,6 +1,7 @@
 const stat_text = "20 (a) b (c) S 3 3 1 0 -1 4194304 118 0 0 0 0 0 0 0 20 0 1 0 4398 3133440 413\n"
 
 const status_text = "Name:\tState: R\nState:\tS (sleeping)\nTracerPid:\t9\nNStgid:\t20\t7\t1\n"
+  + "SigBlk:\t0000000000004000\nSigIgn:\t0000000001001000\n"
   + "SigCgt:\tfffffffd7fc1feff\nvoluntary_ctxt_switches:\t5\nnonvoluntary_ctxt_switches:\t2\n"
 
 const fdinfo_text = "pos:\t0\nflags:\t02100001\nmnt_id:\t32\nino:\t99\n"
@@ -15,6 +16,8 @@ test "a name can't be mistaken for other fields" {
     switches: 7,
     tracer: 9,
     handlers: Handlers { mask: 0xfffffffd7fc1feff },
+    ignores_sigterm: false,
+    blocks_sigterm: true,
     inner_pids: [7, 1],
   }
 }

@@ -1,6 +1,7 @@
 // Chooses which processes to stop, by trying each choice on the graph.
 import ./diagnosis { Diagnosis }
 import ./look { Look }
+import ./threads { Thread }
 import ./wait_graph { Need, Wait, WaitGraph, stuck_among }
 
 pub data Remedy { stop: List<Int>, freed: List<Int> }
@@ -14,6 +15,18 @@ pub fn suggest(diagnosis: Diagnosis, cycle: Set<Int>) -> Remedy {
   freed =
     diagnosis.stuck.difference(still_stuck(waits, diagnosis.stuck, stop)).difference(Set.of(stop))
   Remedy { stop, freed: freed.keys().sorted() }
+}
+
+// Whether all that a thread is waiting for would go with the stopped processes.
+pub fn is_released(look: Look, thread: Thread, stopped: Set<Int>) -> Bool {
+  thread.needs.all(need => need.is_up_to(stopped)) and not waits_on_tracer(look, thread)
+}
+
+// A child's exit is reported to its tracer first, and only reaches the parent if that collects it.
+fn waits_on_tracer(look: Look, parent: Thread) -> Bool {
+  parent.activity is :on_child(_) and parent.needs.flat_map(need => need.helpers).any(child => {
+    look.processes[child].threads.any(thread => thread.tracer is some(id) and id != parent.id)
+  })
 }
 
 // A pipe or a lock outlasts all but the last of its holders, so they have to be stopped together.

@@ -4,8 +4,9 @@ import unicode
 import ./deadlock { Doubt, has_doubt, stood_still }
 import ./diagnosis { Diagnosis, bytes_moved }
 import ./look { Look }
-import ./remedy { Remedy, suggest }
+import ./remedy { Remedy, is_released, suggest }
 import ./sentences { describe, label, listed, name_of, names_of, printable, release }
+import ./sigterm { Response }
 
 const command_columns = 120
 
@@ -119,12 +120,15 @@ fn explain(doubt: Doubt, who: Str) -> Text {
 
 fn advise(look: Look, remedy: Remedy) -> List<Text> {
   stopped = Set.of(remedy.stop)
-  command = "kill {remedy.stop.map(pid => "{pid}").join(" ")}"
-  var lines: List<Text> = ["Stop {names_of(look, remedy.stop)}, with `{command}`."]
+  var lines = Response.all.filter_map(response => {
+    pids = remedy.stop.filter(pid => look.processes[pid].on_sigterm == response)
+    if pids.is_empty() { none } else { how_to_stop(look, pids, response) }
+  })
+
   var later = List<Int>()
   for pid in in_order(look, remedy.freed) {
     effects = look.processes[pid].threads
-      .filter(thread => thread.needs.all(need => need.is_up_to(stopped)))
+      .filter(thread => is_released(look, thread, stopped))
       .filter_map(thread => release(thread))
     if effects.first() is some(effect) {
       lines.push("That frees {name_of(look, pid)}: it {effect}.")
@@ -139,6 +143,24 @@ fn advise(look: Look, remedy: Remedy) -> List<Text> {
 
   lines.push("What's stopped won't finish its work, so check the job's output.")
   lines
+}
+
+fn how_to_stop(look: Look, pids: [Int], response: Response) -> Text {
+  stop = "Stop {names_of(look, pids)}"
+  ids = pids.map(pid => "{pid}").join(" ")
+  gently = "{stop}, with `kill {ids}`."
+  force = "`kill -KILL {ids}`"
+  (subject, opener) = if pids.size == 1 { ("it", "It") } else { ("each", "Each") }
+  fallback = "so if it's still there a few seconds later, run {force}."
+  match response {
+    :exits => gently
+    :catches => "{gently} {opener} catches SIGTERM, {fallback}"
+    :asks_tracer => "{gently} {opener} has a tracer that may hold back SIGTERM, {fallback}"
+    :ignores => "{stop}, with {force}, since {subject} ignores SIGTERM."
+    :blocks => "{stop}, with {force}, since {subject} blocks SIGTERM."
+    :is_unkillable =>
+      "{stop}, by stopping its container or the machine, since process 1 can't be killed from here."
+  }
 }
 
 fn describe_with_progress(diagnosis: Diagnosis, pid: Int) -> List<Text> {

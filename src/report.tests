@@ -1,5 +1,7 @@
 import ./diagnosis { diagnose }
-import ./fake_proc { FakeProc, polling, sleeping, waiting_for }
+import ./fake_proc {
+  FakeProc, polling, read_end, sleeping, waiting_for, waiting_for_any_child, write_end, writing,
+}
 import ./kernel { Proc }
 import ./look { next_look, watch }
 
@@ -39,6 +41,34 @@ test "the spec's story" {
            11  gzip
 
     """
+}
+
+test "those who are stopped together share a command only if they take SIGTERM alike" {
+  Proc.start(10, "pool", 1, waiting_for_any_child)
+  for pid in 11..=17 {
+    Proc.start(pid, "w", 10, writing(1), [read_end(7), write_end(7)])
+  }
+
+  Proc.tasks[11].ignored = 0x4000
+  Proc.tasks[12].blocked = 0x4000
+  Proc.tasks[13].tracer = 10
+  for pid in 14..=15 { Proc.tasks[pid].caught = 0x4000 }
+  expect report_on(10).contains("""
+    To break it:
+      Stop w (16) and w (17), with `kill 16 17`.
+      Stop w (14) and w (15), with `kill 14 15`. Each catches SIGTERM, so if it's still there a few seconds later, run `kill -KILL 14 15`.
+      Stop w (13), with `kill 13`. It has a tracer that may hold back SIGTERM, so if it's still there a few seconds later, run `kill -KILL 13`.
+      Stop w (11), with `kill -KILL 11`, since it ignores SIGTERM.
+      Stop w (12), with `kill -KILL 12`, since it blocks SIGTERM.
+      That frees pool (10): it would see its child exit.
+    """)
+}
+
+test "no command is given for process 1, since none would end it" {
+  Proc.start(1, "server", 0, writing(1), [read_end(7), write_end(7)])
+  report = report_on(1)
+  expect report.contains("Stop server (1), by stopping its container or the machine, since")
+  expect not report.contains("`kill")
 }
 
 test "with a hidden process in the job, the same story is only possible" {

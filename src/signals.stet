@@ -32,6 +32,9 @@ const routine: List<Signal> = [
   :libc_set_id,
 ]
 
+// Reads a mask such as the SigIgn or SigBlk line of a status.
+pub fn includes_sigterm(mask: u64) -> Bool { (mask & bit(:terminate)) != 0 }
+
 // The signals that a process has handlers for, as in the SigCgt line of its status.
 pub data Handlers { mask: u64 = 0 }
 
@@ -50,6 +53,8 @@ fn Handlers.catches_only(self, signals: [Signal]) -> Bool {
 pub fn Handlers.expects_alarm(self) -> Bool { @catches(:alarm) and not @catches(:cpu_alarm) }
 
 pub fn Handlers.notices_children(self) -> Bool { @catches(:child) }
+
+pub fn Handlers.catches_sigterm(self) -> Bool { @catches(:terminate) }
 
 pub fn Handlers.expects_any_signal(self) -> Bool { not @catches_only(routine) }
 

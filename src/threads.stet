@@ -17,6 +17,8 @@ pub data Thread {
   target: Target? = none,
   needs: List<Need> = [],
   may_have_hidden_helper: Bool = false,
+  blocks_sigterm: Bool = false,
+  tracer: Int? = none,
 }
 
 pub fn read_thread(census: Census, numbering: Numbering, pid: Int, id: Int) -> Thread {
@@ -26,7 +28,14 @@ pub fn read_thread(census: Census, numbering: Numbering, pid: Int, id: Int) -> T
   // This is read after the call, so that its count of switches shows if the thread has left that.
   status = read_status(id)
   doing = activity.decode(numbering, status, syscall, wchan)
-  var thread = Thread { id, switches: status.switches, activity: doing }
+  var thread = Thread {
+    id,
+    switches: status.switches,
+    activity: doing,
+    blocks_sigterm: status.blocks_sigterm,
+    tracer: if status.tracer == 0 { none } else { status.tracer },
+  }
+
   thread.find_needs(census, pid) catch why {
     // If the descriptor is gone, the thread has moved on.
     instead: Activity = if why is :gone { :running } else { :hidden }
