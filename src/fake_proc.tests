@@ -9,9 +9,12 @@ pub const joining_thread = "202 0x5500 0x189"
 pub fn reading(fd: Int) -> Text { "0 {fd.hex(1)}" }
 pub fn writing(fd: Int) -> Text { "1 {fd.hex(1)}" }
 pub fn waiting_for(pid: Int) -> Text { "61 {pid.hex(1)}" }
-pub fn flocking(fd: Int) -> Text { "73 {fd.hex(1)} 0x2" }
 pub fn posix_locking(fd: Int) -> Text { "72 {fd.hex(1)} 0x7" }
 pub fn ofd_locking(fd: Int) -> Text { "72 {fd.hex(1)} 0x26" }
+
+pub fn flocking(fd: Int, is_exclusive: Bool = true) -> Text {
+  "73 {fd.hex(1)} {if is_exclusive { "0x2" } else { "0x1" }}"
+}
 
 pub data FakeFile {
   inode: Int,
