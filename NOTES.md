@@ -6,7 +6,7 @@
 3. It's a deadlock only if the same waits last through several looks.
 4. Looking never disturbs my job: no byte is drained, and no signal is sent.
 5. I'm told what couldn't be seen, and what's unseen never counts as stuck.
-6. Stopping what the report suggests frees what it says it frees.
+6. Stopping what the report suggests frees what it says it frees, whoever wins a lock.
 7. Once I've carried out the advice as written, every process that it told me to stop is gone.
 
 ## Other rules
@@ -33,5 +33,8 @@
 - A traced process gets `kill` and then `kill -KILL`, since its tracer may hold back the signal. Its
   parent only "could" be freed, since the tracer has to collect the exit first.
 - Process 1 gets no command, since none would end it. The advice is to stop its container or machine.
+- Only different processes compete for a lock. If two threads of one do, that process is freed.
+- Where /proc can't tell whether waiters would compete, they're said to take turns. That's so when it
+  doesn't show who made which open-file request, or when flock waiters may share one open file.
 - A list of more than six names is cut to five and a count, and a command to 120 columns. Every `kill`
   command is whole, and those who take SIGTERM alike share one.

@@ -41,6 +41,9 @@ Each process to be stopped gets a command that ends it:
 | Ignores or blocks it | `kill -KILL PID` |
 | Catches it | `kill PID`, so that it can clean up, and `kill -KILL PID` if it's still there a few seconds later |
 
+"That frees" is said of a lock's waiter only if no other surviving waiter, in the job or outside it,
+wants a conflicting lock. Otherwise one sentence for the file says who would take turns.
+
 ## What it can see
 It needs Linux 5.14 or later. It has only been run on x86-64, though it also knows the system calls
 of arm64 and riscv64. Run it as root if you can: where Yama restricts ptrace, as on Ubuntu, the

@@ -12,6 +12,7 @@ pub data Lock {
   kind: LockKind,
   is_exclusive: Bool,
   pid: Int,  // who asked for it, who may since have exited. It's -1 for :open_file
+  device: (u64, u64) = (0, 0),  // as locks give it, which isn't always as `stat` does
   inode: u64,
   first_byte: Int = 0,
   last_byte: Int = Int.max_value(),
@@ -19,6 +20,10 @@ pub data Lock {
 
 // The locks of the whole machine.
 pub data LockTable { held: List<Lock> = [], awaited: List<Lock> = [] }
+
+pub data LockedFile { device: (u64, u64), inode: u64 }
+
+pub fn Lock.file(self) -> LockedFile { LockedFile { device: @device, inode: @inode } }
 
 // Whether two different owners can't have these locks on one file at once.
 pub fn Lock.conflicts_with(self, other: Lock) -> Bool {
@@ -34,12 +39,14 @@ pub fn parse_lock(line: Str) -> Lock? {
   words = line.words().list()
   [label, _, mode, pid, file, first, last] = words.last_items(7) else return none
   if mode != "READ" and mode != "WRITE" { return none }
+  [major, minor, inode] = file.split(':').list() else return none
 
   Lock {
     kind: try LockKind.all.first_where(kind => kind.label == label),
     is_exclusive: mode == "WRITE",
     pid: try pid.to_int(),
-    inode: try (try file.cut_last(':').1).to_u64(),
+    device: (try major.bytes.parse_digits_u64(16), try minor.bytes.parse_digits_u64(16)),
+    inode: try inode.to_u64(),
     first_byte: try first.to_int(),
     last_byte: if last == "EOF" { Int.max_value() } else { try last.to_int() },
   }

@@ -4,6 +4,7 @@ import tasks
 import ./activity { Numbering }
 import ./census { Census, Coverage, Entry, take_census }
 import ./kernel
+import ./locks { Lock }
 import ./procfs { Stat }
 import ./signals { Handlers }
 import ./sigterm { Response, response_of }
@@ -34,6 +35,7 @@ pub fn Sighting.helpers(self) -> List<Int> {
 pub data Look {
   processes: Map<Int, Sighting> = Map(),
   vanished: Map<Int, Stat> = Map(),  // those that exited while they were being read
+  awaited: List<Lock> = [],          // the requests for locks of the whole machine
   coverage: Coverage = Coverage {},
   is_in_container: Bool = false,
 }
@@ -93,7 +95,46 @@ fn look_from(census: Census, numbering: Numbering, roots: [Int]) -> Look {
     look.processes[pid] = process
   }
 
+  look.awaited = awaited_locks(census, numbering, look.processes)
   look
+}
+
+// Returns the requests in /proc/locks, completed with what the threads show.
+fn awaited_locks(census: Census, numbering: Numbering, seen: Map<Int, Sighting>) -> List<Lock> {
+  var awaited: List<Lock> = census.lock_table?.awaited else []
+  listed = Set.of(awaited)
+  var missing = seen.map((_, process) => missing_from(listed, process.threads)).join([])
+
+  // In a container it leaves out an flock whose taker has exited, as `flock 9` does, and the whole
+  // queue behind it. Those waiters are found among the processes that have the file open.
+  inodes = Set.of(missing.filter(request => request.kind == :flock).map(request => request.inode))
+  openings = inodes.keys().flat_map(inode => census.openings_numbered(inode))
+  for pid in Set.of(openings.map(opening => opening.pid)) {
+    if seen.has(pid) { continue }
+    threads = read_threads(census, numbering, pid) catch _ { continue }
+    missing.append(missing_from(listed, threads))
+  }
+
+  // It lists an :open_file request, but without its process.
+  for request in missing {
+    unnamed = awaited.find(Lock { ..request, pid: -1 })
+    if unnamed is some(at) { awaited[at] = request } else { awaited.push(request) }
+  }
+
+  awaited
+}
+
+fn missing_from(listed: Set<Lock>, threads: [Thread]) -> List<Lock> {
+  threads.filter_map(thread => {
+    if thread.request is some(:exactly(lock)) and not listed.has(lock) { lock } else { none }
+  })
+}
+
+fn read_threads(census: Census, numbering: Numbering, pid: Int) -> List<Thread> {
+  kernel.list(:threads(pid)).map(id => read_thread(census, numbering, pid, id) catch why {
+    if id == pid or why is :hidden { fail why }
+    Thread { id, switches: 0, activity: :running }  // It has just run, in order to exit.
+  })
 }
 
 fn read_process(
@@ -103,10 +144,7 @@ fn read_process(
   entry: Entry,
   is_in_job: Bool,
 ) -> Sighting {
-  threads = kernel.list(:threads(pid)).map(id => read_thread(census, numbering, pid, id) catch why {
-    if id == pid or why is :hidden { fail why }
-    Thread { id, switches: 0, activity: :running }  // It has just run, in order to exit.
-  })
+  threads = read_threads(census, numbering, pid)
 
   // Reading a command line takes a lock on the process's memory, which one that's wedged in the
   // kernel may be holding.

@@ -23,7 +23,8 @@ test "a name can't be mistaken for other fields" {
 }
 
 test "a descriptor has a direction, a file and locks" {
-  lock = Lock { kind: :posix, is_exclusive: true, pid: 28, inode: 99, last_byte: 4 }
+  device: (u64, u64) = (0xfe, 0)
+  lock = Lock { kind: :posix, is_exclusive: true, pid: 28, device, inode: 99, last_byte: 4 }
   expect parse_fdinfo(3, fdinfo_text)
     == Descriptor { fd: 3, mount: 32, inode: 99, can_read: false, can_write: true, locks: [lock] }
 }

@@ -1,11 +1,12 @@
 // Lays out the report: the verdict, each cycle and how to break it, the rest, and what was unseen.
 import graph
 import unicode
+import ./contest { Contest, find_contests }
 import ./deadlock { Doubt, has_doubt, stood_still }
 import ./diagnosis { Diagnosis, bytes_moved }
 import ./look { Look }
 import ./remedy { Remedy, is_released, suggest }
-import ./sentences { describe, label, listed, name_of, names_of, printable, release }
+import ./sentences { describe, label, listed, locked_file, name_of, names_of, printable, release }
 import ./sigterm { Response }
 
 const command_columns = 120
@@ -125,18 +126,22 @@ fn advise(look: Look, remedy: Remedy) -> List<Text> {
     if pids.is_empty() { none } else { how_to_stop(look, pids, response) }
   })
 
+  released = Map.of(in_order(look, remedy.freed), pid => {
+    (pid, look.processes[pid].threads.filter(thread => is_released(look, thread, stopped)))
+  })
+
+  contests = find_contests(look, stopped, released.values().flat_map(threads => threads))
   var later = List<Int>()
-  for pid in in_order(look, remedy.freed) {
-    effects = look.processes[pid].threads
-      .filter(thread => is_released(look, thread, stopped))
-      .filter_map(thread => release(thread))
-    if effects.first() is some(effect) {
+  for pid, threads in released {
+    sure = threads.filter(thread => not contests.any(contest => contest.involves(thread)))
+    if sure.filter_map(release).first() is some(effect) {
       lines.push("That frees {name_of(look, pid)}: it {effect}.")
-    } else {
+    } else if sure.size == threads.size {
       later.push(pid)
     }
   }
 
+  lines.append(contests.map(contest => turns(look, contest)))
   if not later.is_empty() {
     lines.push("In turn, that could free {names_of(look, later)}.")
   }
@@ -161,6 +166,17 @@ fn how_to_stop(look: Look, pids: [Int], response: Response) -> Text {
     :is_unkillable =>
       "{stop}, by stopping its container or the machine, since process 1 can't be killed from here."
   }
+}
+
+fn turns(look: Look, contest: Contest) -> Text {
+  waiters = names_of(look, in_order(look, contest.shown))
+  others: Text = match contest.others {
+    0 => ""
+    1 => " with one other process"
+    else => " with {contest.others} other processes"
+  }
+
+  "The lock on {locked_file(contest.example)} would be released, and {waiters} would take turns{others}, in no set order."
 }
 
 fn describe_with_progress(diagnosis: Diagnosis, pid: Int) -> List<Text> {

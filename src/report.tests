@@ -1,6 +1,7 @@
 import ./diagnosis { diagnose }
 import ./fake_proc {
-  FakeProc, polling, read_end, sleeping, waiting_for, waiting_for_any_child, write_end, writing,
+  FakeFile, FakeProc, flocking, lock_file, lock_line, polling, read_end, sleeping, waiting_for,
+  waiting_for_any_child, write_end, writing,
 }
 import ./kernel { Proc }
 import ./look { next_look, watch }
@@ -61,6 +62,24 @@ test "those who are stopped together share a command only if they take SIGTERM a
       Stop w (11), with `kill -KILL 11`, since it ignores SIGTERM.
       Stop w (12), with `kill -KILL 12`, since it blocks SIGTERM.
       That frees pool (10): it would see its child exit.
+    """)
+}
+
+test "each file's queue gets one sentence, which names those shown and counts the rest" {
+  held = lock_file(lock_line("FLOCK", "WRITE", 10))
+  other = FakeFile { ..lock_file(), mount: 3, device: 3, path: "/mnt/lock" }
+  other_held = FakeFile { ..other, lock: held.lock.map(line => line.replace("fe:00", "fe:01")) }
+  Proc.start(10, "holder", 1, writing(1), [read_end(7), write_end(7), held, other_held])
+  for pid in 11..=12 { Proc.start(pid, "w", 10, flocking(0), [lock_file()]) }
+  Proc.start(13, "w", 10, flocking(0), [other])
+
+  // These two are outside the container, so they're listed without an ID.
+  Proc.lock_lines = List.filled(2, "-> {lock_line("FLOCK", "READ", 0).replace("fe:00", "fe:01")}")
+  expect report_on(10).contains("""
+      Stop holder (10), with `kill 10`.
+      The lock on /run/lock would be released, and w (11) and w (12) would take turns, in no set order.
+      The lock on /mnt/lock would be released, and w (13) would take turns with 2 other processes, in no set order.
+      What's stopped
     """)
 }
 

@@ -62,8 +62,8 @@ fn doing(look: Look, pid: Int, thread: Thread) -> Text {
         if helpers.is_empty() { none } else { who(look, pid, helpers, "and") },
       )
     }
-    :on_flock(fd, _) | :on_range_lock(fd, _) =>
-      "is waiting for a lock on {locked_file(thread, fd)}, {lock_holders(look, pid, thread)}"
+    :on_flock(_, _) | :on_range_lock(_, _) =>
+      "is waiting for a lock on {locked_file(thread)}, {lock_holders(look, pid, thread)}"
     :on_other_file(fd, :reading) => "is waiting to read {descriptor_name(fd)}, which isn't a pipe"
     :on_other_file(fd, :writing) =>
       "is waiting to write to {descriptor_name(fd)}, which isn't a pipe"
@@ -107,7 +107,8 @@ fn who(look: Look, waiter: Int, helpers: [Int], conjunction: Str) -> Text {
   )
 }
 
-fn locked_file(thread: Thread, fd: Int) -> Text {
+pub fn locked_file(thread: Thread) -> Text {
+  :on_flock(fd, _) | :on_range_lock(fd, _) = thread.activity else panic("it's waiting for a lock")
   thread.target?.path.map(path => printable(path)) else "a deleted file ({descriptor_name(fd)})"
 }
 
@@ -126,7 +127,7 @@ pub fn release(thread: Thread) -> Text? {
     :on_child(_) => "would see its child exit"
     :on_pipe(_, :reading) => "would reach the end of its input"
     :on_pipe(_, :writing) => "would get a broken pipe, which ends most programs"
-    :on_flock(fd, _) | :on_range_lock(fd, _) => "could take the lock on {locked_file(thread, fd)}"
+    :on_flock(_, _) | :on_range_lock(_, _) => "could take the lock on {locked_file(thread)}"
     else => none
   }
 }

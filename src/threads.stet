@@ -10,15 +10,30 @@ import ./wait_graph { Need }
 // The pipe or the locked file that a thread is waiting on.
 pub data Target { inode: u64, path: Text? }
 
+// What a thread that's waiting for a lock has asked for.
+pub type Request =
+  | exactly(Lock)
+  | one_like(Lock)  // any in /proc/locks with the same file, kind and ID
+
 pub data Thread {
   id: Int,
   switches: u64,
   activity: Activity,
   target: Target? = none,
   needs: List<Need> = [],
+  request: Request? = none,
   may_have_hidden_helper: Bool = false,
   blocks_sigterm: Bool = false,
   tracer: Int? = none,
+}
+
+pub fn Thread.may_have_asked_for(self, lock: Lock) -> Bool {
+  match @request {
+    none => false
+    some(:exactly(own)) => lock == own
+    some(:one_like(own)) =>
+      lock.file() == own.file() and lock.kind == own.kind and lock.pid == own.pid
+  }
 }
 
 pub fn read_thread(census: Census, numbering: Numbering, pid: Int, id: Int) -> Thread {
@@ -117,7 +132,7 @@ fn Thread.follow_lock(edit self, census: Census, pid: Int, own: Descriptor, requ
 
   holders = lock_holders(census, own.inode, openings)
   var blockers = List<Map<Lock, List<Int>>>()
-  for request in requests {
+  for request in on_file_of(holders, requests) {
     others = holders.filter(
       (held, _) => held.conflicts_with(request) and not is_own(census, own, request, held)
     )
@@ -125,6 +140,7 @@ fn Thread.follow_lock(edit self, census: Census, pid: Int, own: Descriptor, requ
     // A request that only this thread's own locks are in the way of is someone else's.
     if others.is_empty() and own.locks.any(held => held.conflicts_with(request)) { continue }
     blockers.push(others)
+    @request = if @request is none { :exactly(Lock { ..request, pid }) } else { :one_like(request) }
   }
 
   // A POSIX lock isn't inherited, so it has no holder but the one that's seen.
@@ -139,6 +155,16 @@ fn Thread.follow_lock(edit self, census: Census, pid: Int, own: Descriptor, requ
     // It's not known which request is this thread's, so anyone who blocks one might release it.
     [need_from(blockers.flat_map(found => found.values().flat_map(pids => pids)))]
   }
+}
+
+// Files on different devices may have the same number, and only the locks that are held on this one
+// say which device it's on. A request for an flock was read from the call, so it has none yet.
+fn on_file_of(holders: Map<Lock, List<Int>>, requests: [Lock]) -> List<Lock> {
+  if holders.is_empty() { return [] }
+  device = holders.key_at(0).device
+  requests
+    .filter(request => request.kind == :flock or request.device == device)
+    .map(request => Lock { ..request, device })
 }
 
 // Returns each lock on the file, with all who could release it. That's read from their descriptors,

@@ -28,3 +28,14 @@ os.close(write_end)
 os.wait()
 """
 check(python(POOL), DEADLOCK, f"Stop .* and {size - 5} others")
+
+# Everyone queues for a lock whose holder is stuck on its own pipe.
+QUEUE = f"""
+lock = open('lock', 'w')
+fcntl.flock(lock, fcntl.LOCK_EX)
+for _ in range({size}):
+    subprocess.Popen(['flock', MODE, 'lock', 'true'])
+os.write(os.pipe()[1], bytes(4 << 20))
+"""
+check(python("MODE = '-x'" + QUEUE), DEADLOCK, f"and {size - 5} others would take turns, in")
+check(python("MODE = '-s'" + QUEUE), DEADLOCK, rf"(  That frees flock .*\n){{{size}}}")
