@@ -18,6 +18,7 @@ The report begins:
       Stop gzip (4379), with `kill 4379`.
       That frees python3 (4378): it would see its child exit.
       What's stopped won't finish its work, so check the job's output.
+      Look again afterwards, since a freed process can get stuck anew.
 
 It goes on to the other processes, what couldn't be seen, and each one's command. There are more
 jobs to try in jobs/deadlocked/, and in jobs/slow/, whose jobs end by themselves in about a minute.
@@ -44,6 +45,9 @@ Each process to be stopped gets a command that ends it:
 "That frees" is said of a lock's waiter only if no other surviving waiter, in the job or outside it,
 wants a conflicting lock. Otherwise one sentence for the file says who would take turns.
 
+The advice only covers the waits that it saw. A freed process can get stuck anew, as when a shell
+reports its child's death into the same full pipe, so look again afterwards.
+
 ## What it can see
 It needs Linux 5.14 or later. It has only been run on x86-64, though it also knows the system calls
 of arm64 and riscv64. Run it as root if you can: where Yama restricts ptrace, as on Ubuntu, the
@@ -52,6 +56,9 @@ kernel hides even your own job's system calls.
 It names a wait in poll, select or epoll, on a socket, or in opening a named pipe, but doesn't follow
 it. /proc doesn't show whether `alarm` has been called, so it judges that by the signal handlers.
 NOTES.md says what it assumes of those, and of hidden processes.
+
+In a container, /proc/locks leaves out the queue for an flock whose taker has exited. There it can
+only count the waiters whose system calls it can read.
 
 ## What's proved, and what's only tested
 These are proved of the waits that the looks found:
@@ -64,6 +71,7 @@ These are proved of the waits that the looks found:
 The compiler checks that the program can't change a file, start a process or send a signal.
 
 The rest is only tested: reading /proc into those waits, the other doubts that hold a verdict back,
-dividing the stuck into cycles, the suggestion and the wording. The scripts in test/, which need
-Python 3, run real jobs and follow the advice. They also check that looking drains no byte and
-doesn't wake the job.
+dividing the stuck into cycles, the suggestion and the wording. The advice is checked on drawn mixes
+of signal settings and lock queues. The scripts in test/, which need Python 3, run real jobs, carry
+out the advice, and check that the stopped are gone and the freed have left their waits. They also
+check that looking drains no byte and doesn't wake the job.

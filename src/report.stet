@@ -147,6 +147,7 @@ fn advise(look: Look, remedy: Remedy) -> List<Text> {
   }
 
   lines.push("What's stopped won't finish its work, so check the job's output.")
+  lines.push("Look again afterwards, since a freed process can get stuck anew.")
   lines
 }
 

@@ -32,6 +32,7 @@ test "the spec's story" {
       That frees export (10): it would see its child exit.
       In turn, that could free cron (9).
       What's stopped won't finish its work, so check the job's output.
+      Look again afterwards, since a freed process can get stuck anew.
 
     The other processes:
       cron (9) is waiting for export (10) to exit. So it's held up too.
@@ -98,6 +99,7 @@ test "with a hidden process in the job, the same story is only possible" {
   expect report.contains("A process that couldn't be seen might hold the same pipe or lock.")
   expect report.contains("The open files of 1 process couldn't be read.")
   expect report.contains("`kill 11`")
+  expect report.contains("Look again afterwards, since a freed process can get stuck anew.\n\n")
 }
 
 test "a deadlock says what it assumes of unrelated hidden processes" {
