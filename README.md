@@ -15,7 +15,7 @@ The report begins:
       Nobody else can end these waits, and they lasted through all 3 looks.
 
     To break it:
-      Stop gzip (4379), with `kill 4379`.
+      Stop gzip (4379), with `kill 4379`. It catches SIGTERM, so if it's still there a few seconds later, run `kill -KILL 4379`.
       That frees python3 (4378): it would see its child exit.
       What's stopped won't finish its work, so check the job's output.
       Look again afterwards, since a freed process can get stuck anew.
