@@ -12,6 +12,15 @@ pub type TaskFile = stat | status | syscall | wchan | cmdline | io | timers
 pub type ProcFile = of(task: Int, TaskFile) | fdinfo(task: Int, fd: Int) | locks
 pub type ProcFolder = processes | threads(task: Int) | descriptors(task: Int)
 
+// These are the only files that are ever opened, so none may be a link to something of the job's.
+pub fn ProcFile.path(self) -> Path {
+  match self {
+    :of(task, which) => "/proc/{task}/{which.name}"
+    :fdinfo(task, fd) => "/proc/{task}/fdinfo/{fd}"
+    :locks => "/proc/locks"
+  }
+}
+
 pub data FileId { device: Int, inode: Int, is_pipe: Bool }
 
 pub port Proc {
@@ -55,13 +64,12 @@ pub Linux is Proc {
   }
 
   fn read(self, file: ProcFile) -> Proc.read {
-    (path, owner): (Path, Int?) = match file {
-      :of(task, which) => ("/proc/{task}/{which.name}", task)
-      :fdinfo(task, fd) => ("/proc/{task}/fdinfo/{fd}", task)
-      :locks => ("/proc/locks", none)
+    owner: Int? = match file {
+      :of(task, _) | :fdinfo(task, _) => task
+      :locks => none
     }
 
-    bytes = io.read(path) catch e { return :failed(why_unseen(owner, e)) }
+    bytes = io.read(file.path()) catch e { return :failed(why_unseen(owner, e)) }
     :ok(bytes.utf8_lossy())
   }
 

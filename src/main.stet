@@ -2,13 +2,14 @@
 //
 // Watches a job through /proc, and explains who in it is waiting on whom.
 import cli
+import file_details
 import io
 import system
 import unix { Process }
 import ./activity { numbering_of }
 import ./deadlock { min_looks }
 import ./diagnosis { diagnose }
-import ./kernel { Linux, Proc }
+import ./kernel { Linux, Proc, ProcFile }
 import ./look { Interrupted, NoSuchProcess, watch }
 import ./report
 
@@ -16,6 +17,20 @@ import ./report
 claim never uses files except [files.read]
 claim never uses programs
 claim never uses unix.ProcessControl
+
+// Nor does it open the job's pipes. Of these calls only `io.read` opens a file, and it's only given
+// the files that describe a process or the machine's locks.
+claim never uses files except [
+  io.read,
+  io.list_names,
+  io.exists,
+  io.real_path,
+  file_details.metadata,
+]
+
+claim before io.read(path, _) {
+  any file: ProcFile { path == file.path() }
+}
 
 type Pid = Int where it > 0, "must be a process ID"
 type LookCount = Int where it >= min_looks, "must be at least 3"
