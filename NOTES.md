@@ -10,10 +10,12 @@
 7. Once I've carried out the advice as written, every process that it told me to stop is gone.
 
 ## Other rules
-- A hidden process makes a cycle a possible deadlock only if it could share the pipe or lock by
-  inheritance: it's a holder's parent, is in a holder's session, or may descend from a holder's
+- A hidden process's files make a cycle a possible deadlock only if it could share the pipe or lock
+  by inheritance: it's a holder's parent, is in a holder's session, or may descend from a holder's
   oldest visible ancestor. Init, other daemons and whatever is outside a container are assumed not
   to, and the report says so. That's wrong if the job sent one of them the file through a socket.
+- Where /proc leaves processes out, as with `hidepid`, a member that waits for any child or catches
+  SIGCHLD may have a child that isn't seen, so its cycle is only a possible deadlock.
 - A cycle through a named pipe is only a possible deadlock, since anyone could open that pipe later.
 - A process may time out if it has a POSIX timer, or catches SIGALRM but not SIGVTALRM, and its cycle
   is then only a possible deadlock. One that catches both, as bash does, or doesn't catch SIGALRM,

@@ -38,6 +38,13 @@ pub fn Census.tracees_of(self, task: Int) -> [Int] { @tracees.get(task) else [] 
 // Files on different file systems may have the same number.
 pub fn Census.openings_numbered(self, inode: u64) -> [Opening] { @openings.get(inode) else [] }
 
+// Whether there may be a process of which nothing is known, not even its parent.
+pub fn Census.may_omit_processes(self) -> Bool {
+  @coverage.is_list_filtered
+    or @coverage.is_unsettled
+    or @coverage.hidden.any(pid => not @entries.has(pid))
+}
+
 // Only the machine's outermost PID namespace has the kernel's threads in it.
 pub fn Census.is_in_container(self) -> Bool {
   not @coverage.is_list_filtered and not @entries.any((_, entry) => entry.stat.is_kernel_thread)

@@ -8,7 +8,7 @@ import ./wait_graph { Need, Wait, WaitGraph, is_closed, stuck_among }
 pub const min_looks = 3
 
 // A reason why a process might not stay in its wait, though all that it waits for are stuck.
-pub type Doubt = woke | timer | named_pipe | signal_handler | unseen_holders
+pub type Doubt = woke | timer | named_pipe | signal_handler | unseen_holders | unseen_child
 
 pub fn has_doubt(looks: [Look], pid: Int, process: Sighting, doubt: Doubt) -> Bool {
   require looks.size > 0
@@ -22,11 +22,14 @@ pub fn has_doubt(looks: [Look], pid: Int, process: Sighting, doubt: Doubt) -> Bo
     :signal_handler => process.handlers.expects_any_signal()
       and process.threads.any(thread => reads_own_pipe(thread, pid))
 
-    // One clear look is enough, since those who stand still give their files to nobody new. The
-    // first doesn't count, as it's taken before they're seen to stand still.
+    // One clear look is enough, since those who stand still give their files to nobody new, and
+    // start no child. The first doesn't count, as it's taken before they're seen to stand still.
     :unseen_holders => not looks[1..].any(look => {
       look.processes.get(pid) is some(seen)
         and not seen.threads.any(thread => thread.may_have_hidden_helper)
+    })
+    :unseen_child => not looks[1..].any(look => {
+      look.processes.get(pid) is some(seen) and not seen.may_await_unseen_child
     })
   }
 }

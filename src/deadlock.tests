@@ -1,6 +1,6 @@
 import ./fake_proc {
   FakeProc, joining_thread, lock_file, lock_line, polling, posix_locking, read_end, reading,
-  sleeping, waiting_for, write_end, writing,
+  sleeping, waiting_for, waiting_for_any_child, write_end, writing,
 }
 import ./kernel { Proc }
 import ./look { first_look, watch }
@@ -72,6 +72,27 @@ test "hidden processes can't share a POSIX lock" {
   Proc.start(11, "child", 10, posix_locking(0), [lock_file()])
   Proc.lock_lines = ["-> {lock_line("POSIX", "WRITE", 11)}"]
   expect found() == [10, 11]
+}
+
+test "a child that /proc leaves out could end a wait for any child, or run a handler" {
+  Proc.start(10, "parent", 1, waiting_for(11), [lock_file(lock_line("POSIX", "WRITE", 10))])
+  Proc.start(11, "child", 10, posix_locking(0), [lock_file()])
+  Proc.lock_lines = ["-> {lock_line("POSIX", "WRITE", 11)}"]
+  Proc.start_hidden(20, 10)
+  match each(0..3) {
+    0 => Proc.hides_details = true
+    1 => Proc.tasks.retain((pid, _) => pid is 10 | 11)
+    else => Proc.tasks[20].state = "?"  // Its status can't be understood.
+  }
+
+  expect found() == [10, 11]
+  if each(true, false) {
+    Proc.tasks[10].call = waiting_for_any_child
+  } else {
+    Proc.tasks[10].caught = 0x10000
+  }
+
+  expect found() == []
 }
 
 test "a pipeline with one slow stage isn't deadlocked, wherever that is" {

@@ -59,7 +59,11 @@ pub data FakeTask {
   unseen: Unseen? = none,  // why nothing but its stat and status can be read
 }
 
-pub data FakeProc { tasks: Map<Int, FakeTask> = Map(), lock_lines: List<Text> = [] }
+pub data FakeProc {
+  tasks: Map<Int, FakeTask> = Map(),
+  lock_lines: List<Text> = [],
+  hides_details: Bool = false,  // even a hidden process's stat and status, as with hidepid=1
+}
 
 pub fn FakeProc.new() -> FakeProc {
   var machine = FakeProc {}
@@ -108,6 +112,7 @@ fn FakeProc.opened(self, id: Int, fd: Int) -> FakeFile {
 
 fn FakeProc.file(self, task: Int, file: TaskFile) -> Text {
   found = @tasks.get(task) else fail Unseen.gone
+  if @hides_details and found.unseen == :hidden { fail Unseen.hidden }
   flags = if found.is_kernel_thread { 0x200000 } else { 0 }
   match file {
     :stat => "{task} ({found.name}) S {found.parent} 0 {found.session} 0 0 {flags}{" 0".repeat(12)} {found.started}"

@@ -21,6 +21,7 @@ pub data Sighting {
   bytes_moved: u64? = none,
   has_timer: Bool = false,
   watched_children: List<Int> = [],  // those whose exit would run a signal handler here
+  may_await_unseen_child: Bool = false,
 }
 
 // A thread that only waits for the others can't move until one of those does, so it's left out.
@@ -155,6 +156,9 @@ fn read_process(
   bytes_moved = procfs.parse_io(kernel.read_text(:of(entry.task, :io))) catch _ { none }
   has_timer = (not kernel.read_text(:of(entry.task, :timers)).is_empty()) catch :gone { false }
 
+  heeds_any_child = entry.status.handlers.notices_children()
+    or threads.any(thread => thread.activity is :on_child(none))
+
   Sighting {
     stat: entry.stat,
     is_in_job,
@@ -167,6 +171,7 @@ fn read_process(
     watched_children: census.children_of(pid).filter(child => {
       entry.status.handlers.notices_children() and not census.entries[child].has_exited
     }),
+    may_await_unseen_child: heeds_any_child and census.may_omit_processes(),
   }
 }
 

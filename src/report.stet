@@ -116,6 +116,7 @@ fn explain(doubt: Doubt, who: Str) -> Text {
     :named_pipe => "{who} is waiting on a named pipe, which any other process could still open."
     :signal_handler => "{who} catches signals, and a handler might write to that pipe."
     :unseen_holders => "A process that couldn't be seen might hold the same pipe or lock."
+    :unseen_child => "{who} might be woken by a child that couldn't be seen."
   }
 }
 

@@ -102,6 +102,13 @@ test "with a hidden process in the job, the same story is only possible" {
   expect report.contains("Look again afterwards, since a freed process can get stuck anew.\n\n")
 }
 
+test "where /proc leaves processes out, says that a parent may have another child" {
+  Proc.start_export()
+  Proc.tasks[10].call = waiting_for_any_child
+  Proc.tasks.swap_remove(1)
+  expect report_on(10).contains("export (10) might be woken by a child that couldn't be seen.")
+}
+
 test "a deadlock says what it assumes of unrelated hidden processes" {
   Proc.start_export()
   Proc.tasks[1].unseen = :hidden

@@ -1,0 +1,328 @@
+// A model of a machine's processes, pipes and locks, by Linux's rules. It knows everything, hidden
+// or not, and shares no code with the program.
+import random { Rng }
+import ./fake_proc {
+  FakeFile, FakeProc, flocking, joining_thread, lock_file, ofd_locking, polling, posix_locking,
+  read_end, reading, sleeping, waiting_for, waiting_for_any_child, write_end, writing,
+}
+
+// The job and its visible neighbors descend from one shell. The daemon is older, and is hidden.
+pub const top = 10
+const shell = 5
+const daemon = 3
+const exited_taker = 77
+
+pub type Kind = flock | posix | open_file
+
+// A lock that's held or wanted. Its owners are all who share the open file, or for :posix just one.
+pub data Claim {
+  file: Int,
+  kind: Kind,
+  is_exclusive: Bool,
+  bytes: (Int, Int),
+  taker: Int,
+  owners: List<Int>,
+}
+
+pub fn Claim.shuts_out(self, other: Claim) -> Bool {
+  if @file != other.file or not (@is_exclusive or other.is_exclusive) { return false }
+  match (@kind, other.kind) {
+    (:flock, :flock) => true
+    (:flock, _) | (_, :flock) => false
+    (:posix, :posix) if @taker == other.taker => false
+    else => max(@bytes.0, other.bytes.0) <= min(@bytes.1, other.bytes.1)
+  }
+}
+
+// A full pipe blocks its writers, and an empty one its readers.
+pub data Pipe { readers: List<Int>, writers: List<Int>, is_full: Bool, is_named: Bool }
+
+pub type Call = sleep | poll | join | transfer(pipe: Int) | wait(child: Int?) | lock(Claim)
+pub type Trigger = timer | sigalrm | sigchld | sigusr1
+
+pub data Process {
+  parent: Int,
+  threads: List<Call> = [:sleep],
+  trigger: Trigger? = none,
+  is_hidden: Bool = false,
+  wakings: Int = 0,
+}
+
+// How much /proc withholds of a hidden process. The last two are hidepid=1 and hidepid=2.
+pub type Secrecy = files | details | existence
+
+pub data World {
+  processes: Map<Int, Process> = Map(),
+  pipes: List<Pipe> = [],
+  held: List<Claim> = [],
+  secrecy: Secrecy = :files,
+}
+
+pub fn World.children(self, parent: Int) -> List<Int> {
+  @processes.keys().filter(pid => @processes[pid].parent == parent)
+}
+
+// For each thing in a call's way, those who could remove it. It's empty if the call can return.
+pub fn World.obstacles(self, pid: Int, call: Call) -> List<List<Int>> {
+  found: List<List<Int>> = match call {
+    :sleep | :poll | :join => []
+    :transfer(at) => [if @pipes[at].is_full { @pipes[at].readers } else { @pipes[at].writers }]
+    :wait(wanted) => [@children(pid).filter(child => wanted is none or wanted == child)]
+    :lock(wanted) => @held.filter(held => held.shuts_out(wanted)).map(held => held.owners)
+  }
+
+  found.filter(pids => not pids.is_empty())
+}
+
+// Lets every call return that can. The thread then sleeps, and keeps any lock that it was granted.
+pub fn World.settle(edit self) {
+  for pid in @processes.keys() {
+    for at, call in copy @processes[pid].threads {
+      if call is :sleep | :poll | :join or not @obstacles(pid, call).is_empty() { continue }
+      if call is :lock(granted) { @held.push(granted) }
+      @processes[pid].threads[at] = :sleep
+      @processes[pid].wakings += 1
+    }
+  }
+}
+
+fn World.is_blocked(self, pid: Int, still: Set<Int>) -> Bool {
+  calls = @processes[pid].threads.filter(call => call is not :join)
+  not calls.is_empty()
+    and calls.all(call => @obstacles(pid, call).any(pids => still.has_all(Set.of(pids))))
+}
+
+// Whether something other than the end of its wait could get the process going.
+fn World.has_way_out(self, pid: Int, still: Set<Int>) -> Bool {
+  process = @processes[pid]
+  process.trigger is some(:timer | :sigalrm)
+    or (process.trigger == :sigchld and not still.has_all(Set.of(@children(pid))))
+    or process.threads.any(call => {
+      :transfer(at) = call else return false
+      pipe = @pipes[at]
+      pipe.is_named or (process.trigger is not none and not pipe.is_full and pipe.writers.has(pid))
+    })
+}
+
+// Lets everyone move who can, and returns who's left. Those outside the group count as moving.
+fn World.left_over(self, group: Set<Int>, counts_ways_out: Bool) -> Set<Int> {
+  var still = copy group
+  for _ in 0..group.size {
+    for pid in still.keys() {
+      if not @is_blocked(pid, still) or (counts_ways_out and @has_way_out(pid, still)) {
+        still.swap_remove(pid)
+      }
+    }
+  }
+
+  still
+}
+
+// Those in the group who wait only for each other.
+pub fn World.stalled(self, group: Set<Int>) -> Set<Int> { @left_over(group, false) }
+
+// Those of them whom nothing else could wake either.
+pub fn World.doomed(self, group: Set<Int>) -> Set<Int> { @left_over(group, true) }
+
+pub fn World.visible(self) -> Set<Int> {
+  Set.of(@processes.keys()).filter(pid => not @processes[pid].is_hidden)
+}
+
+pub fn World.hides_anyone(self) -> Bool { @visible().size < @processes.size }
+
+// The top process's descendants, as far as /proc lets them be traced.
+pub fn World.job(self) -> Set<Int> {
+  var job = Set.of([top])
+  for pid, process in @processes {
+    if job.has(process.parent) and (@secrecy == :files or not process.is_hidden) { job.add(pid) }
+  }
+
+  job
+}
+
+fn draw_some(edit rng: Rng, pids: [Int]) -> List<Int> {
+  rng.sample(pids, if rng.chance(0.7) { 1 } else { 2 })
+}
+
+// Some faults only show where all the waits are alike, so each world leans one way.
+data Style { kinds: List<Kind>, pipe_share: F64 }
+
+fn draw_claim(edit rng: Rng, style: Style, owners: [Int]) -> Claim {
+  kind = style.kinds[rng.below(style.kinds.size)]
+  first = rng.below(2)
+  Claim {
+    file: if rng.chance(0.8) { 0 } else { 1 },
+    kind,
+    is_exclusive: rng.chance(0.5),
+    bytes: (first, rng.between(first, 2)),
+    taker: owners[0],
+    owners: if kind == :posix { [owners[0]] } else { copy owners },
+  }
+}
+
+fn World.draw_call(edit self, edit rng: Rng, style: Style, pid: Int) -> Call {
+  children = @children(pid)
+  match rng.below(20) {
+    0 => :sleep
+    1 => :poll
+    2..=7 if not children.is_empty() =>
+      :wait(if rng.chance(0.5) { rng.choice(children) } else { none })
+    _ if pid != daemon and rng.chance(style.pipe_share) => {
+      at = rng.below(@pipes.size)
+      edit pipe = @pipes[at]
+      if pipe.is_full { pipe.writers.push_unique(pid) } else { pipe.readers.push_unique(pid) }
+      :transfer(at)
+    }
+    else => {
+      // Requests go to a file that's locked, or few would have to wait.
+      wanted = draw_claim(edit rng, style, [pid])
+      aim = rng.choice(@held) else return :lock(wanted)
+      :lock(Claim { ..wanted, file: aim.file, is_exclusive: rng.chance(0.7) })
+    }
+  }
+}
+
+pub fn draw_world(edit rng: Rng) -> World {
+  var world = World {}
+  style = Style {
+    kinds: rng.sample(Kind.all, rng.between(1, 3)),
+    pipe_share: F64(rng.below(4)) / 4,
+  }
+
+  family = List.filled_by(rng.between(2, 6), at => top + at)
+  has_secrets = rng.chance(0.4)
+  if has_secrets {
+    world.processes[daemon] = Process { parent: 1, is_hidden: true }
+    world.secrecy = if rng.chance(0.5) { :files } else { Secrecy.all[rng.between(1, 2)] }
+  }
+
+  for pid in family {
+    world.processes[pid] = Process {
+      parent: if pid == top or rng.chance(0.2) { shell } else { rng.between(top, pid - 1) },
+      trigger: if rng.chance(0.2) { rng.choice(Trigger.all) } else { none },
+      is_hidden: has_secrets and pid != top and rng.chance(0.25),
+    }
+  }
+
+  for _ in 0..rng.between(1, 3) {
+    world.pipes.push(Pipe {
+      readers: draw_some(edit rng, family),
+      writers: draw_some(edit rng, family),
+      is_full: rng.chance(0.5),
+      is_named: rng.chance(0.1),
+    })
+  }
+
+  for _ in 0..rng.between(1, 6) {
+    owners: List<Int> = if has_secrets and rng.chance(0.2) {
+      [daemon]
+    } else {
+      draw_some(edit rng, family)
+    }
+
+    var lock = draw_claim(edit rng, style, owners)
+    if lock.kind == :flock and rng.chance(0.3) { lock.taker = exited_taker }
+    if not world.held.any(held => held.shuts_out(lock)) { world.held.push(lock) }
+  }
+
+  for pid in world.processes.keys() {
+    var calls: List<Call> = [world.draw_call(edit rng, style, pid)]
+    if rng.chance(0.15) { calls.push(world.draw_call(edit rng, style, pid)) }
+    if rng.chance(0.15) { calls.insert(rng.below(2), :join) }
+    world.processes[pid].threads = calls
+  }
+
+  world.settle()
+  world
+}
+
+// The two locked files have the same inode number, on different disks.
+fn Claim.line(self) -> Text {
+  mode = if @is_exclusive { "WRITE" } else { "READ" }
+  file = "fe:0{@file}:99"
+  match @kind {
+    :flock => "FLOCK  ADVISORY  {mode} {@taker} {file} 0 EOF"
+    :posix => "POSIX  ADVISORY  {mode} {@taker} {file} {@bytes.0} {@bytes.1}"
+    :open_file => "OFDLCK ADVISORY  {mode} -1 {file} {@bytes.0} {@bytes.1}"
+  }
+}
+
+fn Claim.opened(self, lock: Text? = none) -> FakeFile {
+  FakeFile { ..lock_file(lock), mount: 2 + @file, device: 2 + @file, path: "/disk{@file}/lock" }
+}
+
+fn World.pipe_end(self, at: Int, is_for_writing: Bool) -> FakeFile {
+  end = if is_for_writing { write_end(at + 1) } else { read_end(at + 1) }
+  FakeFile { ..end, path: if @pipes[at].is_named { "/run/fifo{at}" } else { none } }
+}
+
+fn World.files_of(self, pid: Int) -> List<FakeFile> {
+  var files = @held.filter(held => held.owners.has(pid)).map(held => held.opened(held.line()))
+  for at, pipe in @pipes {
+    if pipe.readers.has(pid) { files.push(@pipe_end(at, false)) }
+    if pipe.writers.has(pid) { files.push(@pipe_end(at, true)) }
+  }
+
+  files
+}
+
+// Returns the call as /proc shows it, and opens the file that it needs.
+fn World.syscall(self, call: Call, edit files: List<FakeFile>) -> Text {
+  match call {
+    :sleep => sleeping
+    :poll => polling
+    :join => joining_thread
+    :wait(child) => child.map(pid => waiting_for(pid)) else waiting_for_any_child
+    :transfer(at) => {
+      fd = files.find(@pipe_end(at, @pipes[at].is_full)) else panic("it holds its own end")
+      if @pipes[at].is_full { writing(fd) } else { reading(fd) }
+    }
+    :lock(wanted) => {
+      files.push(wanted.opened())
+      match wanted.kind {
+        :flock => flocking(files.size - 1, wanted.is_exclusive)
+        :posix => posix_locking(files.size - 1)
+        :open_file => ofd_locking(files.size - 1)
+      }
+    }
+  }
+}
+
+pub fn World.requests(self) -> List<Claim> {
+  @processes.values().flat_map(process => {
+    process.threads.filter_map(call => if call is :lock(wanted) { wanted } else { none })
+  })
+}
+
+pub fn World.as_proc(self) -> FakeProc {
+  var machine = FakeProc.new()
+  machine.tasks[1].started = 1
+  machine.start(shell, "sh", 1, sleeping)
+  machine.tasks[shell].started = shell
+  for pid, process in @processes {
+    var files = @files_of(pid)
+    calls = process.threads.map(call => @syscall(call, edit files))
+    machine.start(pid, "p", process.parent, calls[0], files)
+    edit task = machine.tasks[pid]
+    task.started = pid
+    task.session = if pid == daemon { daemon } else { shell }
+    task.switches += process.wakings
+    if process.is_hidden { task.unseen = :hidden }
+    match process.trigger {
+      none => {}
+      some(:timer) => task.timers = "ID: 0"
+      some(:sigalrm) => task.caught = 0x2000
+      some(:sigchld) => task.caught = 0x10000
+      some(:sigusr1) => task.caught = 0x200
+    }
+
+    for at in 1..calls.size { machine.start_thread(pid + 100 * at, pid, calls[at]) }
+  }
+
+  if @hides_anyone() { machine.tasks[1].unseen = :hidden }
+  machine.hides_details = @secrecy == :details
+  if @secrecy == :existence { machine.tasks.retain((_, task) => task.unseen is none) }
+  machine.lock_lines =
+    @held.map(held => held.line()) + @requests().map(wanted => "-> {wanted.line()}")
+  machine
+}
