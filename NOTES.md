@@ -24,7 +24,8 @@
 - A cycle is only a possible deadlock if a member catches SIGCHLD and has a child that isn't stuck,
   or reads its own pipe and has a signal handler that might write to it.
 - Threads that only wait for each other, as on a mutex, are unclear, and not deadlocked.
-- A deadlock is reported even if the rest of the job is still working.
+- A deadlock is reported even if the rest of the job is still working, or a doubtful cycle runs
+  through it. Only the certain part is called a deadlock, and the advice breaks both.
 - A process outside the job is shown only if the job's waits lead to it, and a deadlock among such
   processes only if it holds up the job.
 - A process stays in the job if its parent exits during the looks.

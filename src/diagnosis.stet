@@ -47,13 +47,15 @@ pub fn bytes_moved(looks: [Look], pid: Int) -> u64 {
 
 pub fn Diagnosis.last_look(self) -> read Look { @looks[@looks.size - 1] }
 
-pub fn Diagnosis.is_deadlock(self, cycle: Set<Int>) -> Bool {
-  claim if result {
-    every pid in cycle { deadlocked(@looks).has(pid) }
-  }
+// The members who are beyond doubt, and would stay stuck even if the rest of the cycle moved. That
+// may be only some of them, as when one waits behind two shared locks, and a timer might end one.
+pub fn Diagnosis.core(self, cycle: Set<Int>) -> Set<Int> {
+  claim every pid in result { deadlocked(@looks).has(pid) }
 
-  not cycle.is_empty() and @confirmed.has_all(cycle)
+  stuck_among([@waits], cycle.intersection(@confirmed))
 }
+
+pub fn Diagnosis.is_deadlock(self, cycle: Set<Int>) -> Bool { not @core(cycle).is_empty() }
 
 pub fn Diagnosis.verdict(self) -> Verdict {
   claim if result == :deadlock { not deadlocked(@looks).is_empty() }

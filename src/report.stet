@@ -14,7 +14,8 @@ const command_columns = 120
 pub fn render(diagnosis: Diagnosis) -> Text {
   look = diagnosis.last_look()
   cycles = diagnosis.cycles.sorted_by(cycle => not diagnosis.is_deadlock(cycle))
-  in_cycles = Set.of(cycles.flat_map(cycle => cycle.keys()))
+  in_cycles =
+    Set.of(cycles.flat_map(cycle => told_cycles(diagnosis, cycle)).flat_map(told => told.keys()))
   everyone = in_order(look, look.processes.keys())
   others = everyone.filter(pid => not in_cycles.has(pid))
 
@@ -62,29 +63,44 @@ fn headline_without_cycle(diagnosis: Diagnosis) -> Text {
   "No deadlock: the waits lead to {names_of(look, in_order(look, ends))}, and not around a cycle."
 }
 
-fn cycle_section(diagnosis: Diagnosis, cycle: Set<Int>) -> Text {
-  look = diagnosis.last_look()
-  first = in_order(look, cycle.keys())[0]
-  members = graph.reachable([first], pid => diagnosis.waits.blockers(pid, cycle)).into_list()
-  waiting = if members.size == 1 { "is waiting for itself" } else { "are waiting for each other" }
-  summary = "{names_of(look, members)} {waiting}."
-  story = members.flat_map(pid => describe(look, pid))
-  advice = advise(look, suggest(diagnosis, cycle))
+// If only a part of a cycle is beyond doubt, only that part is called a deadlock.
+fn told_cycles(diagnosis: Diagnosis, cycle: Set<Int>) -> List<Set<Int>> {
+  core = diagnosis.core(cycle)
+  if core.is_empty() or core == cycle { [cycle] } else { diagnosis.waits.cycles(core) }
+}
 
+// The advice is for the whole cycle, or it might leave the doubtful part stuck.
+fn cycle_section(diagnosis: Diagnosis, cycle: Set<Int>) -> Text {
+  advice = advise(diagnosis.last_look(), suggest(diagnosis, cycle))
   if diagnosis.is_deadlock(cycle) {
     evidence =
       "Nobody else can end these waits, and they lasted through all {diagnosis.looks.size} looks."
-    return [
-      section("Deadlock: {summary}", story + [evidence]),
-      section("To break it:", advice),
-    ].join("\n")
+    stories =
+      told_cycles(diagnosis, cycle).map(told => story(diagnosis, "Deadlock", told, [evidence]))
+    return (stories + [section("To break it:", advice)]).join("\n")
   }
 
   [
-    section("Possible deadlock: {summary}", story),
-    section("Why that isn't certain:", doubts(diagnosis, members)),
+    story(diagnosis, "Possible deadlock", cycle),
+    section("Why that isn't certain:", doubts(diagnosis, around(diagnosis, cycle))),
     section("To break it, if it does turn out to be stuck:", advice),
   ].join("\n")
+}
+
+// A cycle's members, in the order that their waits lead from one to the next.
+fn around(diagnosis: Diagnosis, cycle: Set<Int>) -> List<Int> {
+  first = in_order(diagnosis.last_look(), cycle.keys())[0]
+  graph.reachable([first], pid => diagnosis.waits.blockers(pid, cycle)).into_list()
+}
+
+fn story(diagnosis: Diagnosis, verdict: Str, cycle: Set<Int>, ending: [Text] = []) -> Text {
+  look = diagnosis.last_look()
+  members = around(diagnosis, cycle)
+  waiting = if members.size == 1 { "is waiting for itself" } else { "are waiting for each other" }
+  section(
+    "{verdict}: {names_of(look, members)} {waiting}.",
+    members.flat_map(pid => describe(look, pid)) + ending,
+  )
 }
 
 fn doubts(diagnosis: Diagnosis, members: [Int]) -> List<Text> {

@@ -102,6 +102,19 @@ test "with a hidden process in the job, the same story is only possible" {
   expect report.contains("Look again afterwards, since a freed process can get stuck anew.\n\n")
 }
 
+test "a deadlock is certain even if a doubtful cycle runs through it" {
+  Proc.start(10, "job", 1, flocking(0), [lock_file(), read_end(7)])
+  Proc.start(11, "tar", 10, writing(0), [write_end(7), lock_file(lock_line("FLOCK", "READ", 11))])
+  Proc.start(12, "timed", 10, writing(0), [write_end(7), lock_file(lock_line("FLOCK", "READ", 12))])
+  Proc.tasks[12].timers = "ID: 0"
+  report = report_on(10)
+  expect report.starts_with("Deadlock: job (10) and tar (11) are waiting for each other.")
+  expect report.contains("The other processes:\n  timed (12) is blocked writing")
+
+  // Stopping the younger tar would leave the other two waiting for each other.
+  expect report.contains("`kill 10`")
+}
+
 test "where /proc leaves processes out, says that a parent may have another child" {
   Proc.start_export()
   Proc.tasks[10].call = waiting_for_any_child

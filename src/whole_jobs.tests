@@ -4,7 +4,7 @@ import ./diagnosis { Verdict, diagnose }
 import ./kernel { Proc }
 import ./look { watch }
 import ./report { render }
-import ./world { World, draw_world, top }
+import ./world { Claim, World, draw_world, top }
 
 const worlds_per_seed = 50
 
@@ -41,5 +41,40 @@ test "whoever is called deadlocked can never move, whatever the unseen do" (seed
   for cycle in called_deadlocked(report) {
     expect world.doomed(world.visible()).has_all(cycle)
     expect not cycle.is_empty() and world.stalled(cycle) == cycle
+  }
+}
+
+// /proc doesn't show whose an open-file lock is, or which of a process's threads made a request.
+fn look_alike(a: Claim, b: Claim) -> Bool {
+  a.file == b.file and a.kind == b.kind and (a.kind == :open_file or a.taker == b.taker)
+}
+
+fn has_pair(claims: [Claim], is_pair: fn(Claim, Claim) -> Bool) -> Bool {
+  any at, later in claims { claims[..at].any(earlier => is_pair(earlier, later)) }
+}
+
+// Whether /proc shows who is in the way of each wait.
+fn is_legible(world: World) -> Bool {
+  not has_pair(world.requests(), (a, b) => a.kind != :flock and look_alike(a, b))
+    and not has_pair(world.held, (a, b) => a.kind != :posix and look_alike(a, b))
+}
+
+// Whether nothing that the look leaves out could matter to the job.
+fn is_in_plain_sight(world: World) -> Bool {
+  world.secrecy == :files and world.processes.all((pid, process) => {
+    (pid < top or not process.is_hidden) and (world.job().has(pid) or process.trigger != :sigchld)
+  })
+}
+
+test "a job that's stuck is reported, and as a deadlock if there's no doubt" (seed: u64) {
+  world = any_world(seed)
+  (verdict, _) = examine(world)
+  is_stalled = world.job().has_any(world.stalled(world.visible()))
+  if not is_stalled { expect verdict != :deadlock }
+  if not is_stalled and is_in_plain_sight(world) { expect verdict != :possible_deadlock }
+  if not is_legible(world) { return }
+  if is_stalled { expect verdict is :deadlock | :possible_deadlock }
+  if is_in_plain_sight(world) and world.job().has_any(world.doomed(world.visible())) {
+    expect verdict == :deadlock
   }
 }
