@@ -27,7 +27,8 @@
 - A deadlock is reported even if the rest of the job is still working, or a doubtful cycle runs
   through it. Only the certain part is called a deadlock, and the advice breaks both.
 - A process outside the job is shown only if the job's waits lead to it, and a deadlock among such
-  processes only if it holds up the job.
+  processes only if it holds up the job. If the job's own wait for them might end, by a timer or
+  someone unseen, it's only a possible deadlock.
 - A process stays in the job if its parent exits during the looks.
 - The suggestion prefers fewer processes, then the job's own, and then the youngest. It assumes that
   a parent that waits for any child will go on to wait for the rest.

@@ -1,5 +1,4 @@
 // What several looks at a job add up to.
-import graph
 import ./deadlock { deadlocked, min_looks, stood_still }
 import ./look { Look, Sighting }
 import ./threads { Thread }
@@ -14,12 +13,12 @@ pub table Verdict   | exit_code: u8 {
 
 pub type Diagnosis {
   pub readonly looks: List<Look>,
-  pub readonly waits: WaitGraph,        // in the last look
-  pub readonly stuck: Set<Int>,         // all who are in or behind one of the cycles
+  pub readonly waits: WaitGraph,  // in the last look
+  pub readonly stuck: Set<Int>,  // all who are in or behind one of the cycles
   pub readonly cycles: List<Set<Int>>,  // those that hold up the job, confirmed or not
-  confirmed: Set<Int>,
+  confirmed: Set<Int>,  // those who are stuck beyond doubt, and as surely hold up the job
 } where looks.size >= min_looks
-  claim @confirmed == deadlocked(@looks)
+  claim deadlocked(@looks).has_all(@confirmed)
 
 pub fn diagnose(take looks: List<Look>) -> Diagnosis {
   require looks.size >= min_looks
@@ -31,10 +30,10 @@ pub fn diagnose(take looks: List<Look>) -> Diagnosis {
   suspected = stuck_among(recent.map(look => look.wait_graph()), quiet)
 
   waits = recent[1].wait_graph()
-  held_up = recent[1].job().filter(pid => suspected.has(pid))
-  stuck = graph.reachable(held_up, pid => waits.blockers(pid, suspected))
+  job = recent[1].job()
+  stuck = waits.holding_up(job, suspected)
   cycles = waits.cycles(stuck)
-  confirmed = deadlocked(looks)
+  confirmed = waits.holding_up(job, deadlocked(looks))
   Diagnosis { looks, waits, stuck, cycles, confirmed }
 }
 

@@ -2,7 +2,7 @@
 import graph
 import unicode
 import ./contest { Contest, find_contests }
-import ./deadlock { Doubt, has_doubt, stood_still }
+import ./deadlock { Doubt, deadlocked, has_doubt, stood_still }
 import ./diagnosis { Diagnosis, bytes_moved }
 import ./look { Look }
 import ./remedy { Remedy, is_released, suggest }
@@ -118,11 +118,12 @@ fn doubts(diagnosis: Diagnosis, members: [Int]) -> List<Text> {
     )
   }
 
-  if lines.is_empty() {
-    lines.push("Not every look ruled out help from outside the cycle.")
+  if not lines.is_empty() { return lines }
+  if deadlocked(diagnosis.looks).has_all(Set.of(members)) {
+    return ["The cycle is stuck for good, but the job's own wait for it might still end."]
   }
 
-  lines
+  ["Not every look ruled out help from outside the cycle."]
 }
 
 fn explain(doubt: Doubt, who: Str) -> Text {

@@ -1,7 +1,7 @@
 import ./diagnosis { diagnose }
 import ./fake_proc {
-  FakeFile, FakeProc, flocking, lock_file, lock_line, polling, read_end, sleeping, waiting_for,
-  waiting_for_any_child, write_end, writing,
+  FakeFile, FakeProc, flocking, lock_file, lock_line, polling, posix_locking, read_end, sleeping,
+  waiting_for, waiting_for_any_child, write_end, writing,
 }
 import ./kernel { Proc }
 import ./look { next_look, watch }
@@ -113,6 +113,23 @@ test "a deadlock is certain even if a doubtful cycle runs through it" {
 
   // Stopping the younger tar would leave the other two waiting for each other.
   expect report.contains("`kill 10`")
+}
+
+test "a job isn't called deadlocked for another's deadlock, if it may only be slow" {
+  Proc.start(10, "job", 1, writing(0), [write_end(8)])
+  Proc.start(20, "parent", 1, waiting_for(21), [
+    lock_file(lock_line("POSIX", "WRITE", 20)),
+    read_end(8),
+  ])
+  Proc.start(21, "child", 20, posix_locking(0), [lock_file()])
+  Proc.lock_lines = ["-> {lock_line("POSIX", "WRITE", 21)}"]
+  expect report_on(10).starts_with("Deadlock: parent (20, outside the job) and child")
+
+  // The hidden child may be reading the job's pipe, slowly.
+  if each(true, false) { Proc.start_hidden(22, 20) } else { Proc.tasks[10].timers = "ID: 0" }
+  report = report_on(10)
+  expect report.starts_with("Possible deadlock: parent (20, outside the job) and child")
+  expect report.contains("stuck for good, but the job's own wait for it might still end.")
 }
 
 test "where /proc leaves processes out, says that a parent may have another child" {

@@ -93,6 +93,11 @@ pub fn WaitGraph.blockers(self, pid: Int, group: Set<Int>) -> List<Int> {
     .flat_map(need => need.helpers)
 }
 
+// Those of the processes that are in the group, and all in it who keep them waiting.
+pub fn WaitGraph.holding_up(self, pids: [Int], group: Set<Int>) -> Set<Int> {
+  graph.reachable(pids.filter(pid => group.has(pid)), pid => @blockers(pid, group))
+}
+
 // Returns the cycles in a group from `stuck_among`, leaving out those who only queue behind one.
 pub fn WaitGraph.cycles(self, stuck: Set<Int>) -> List<Set<Int>> {
   var cycles = List<Set<Int>>(), rest = stuck

@@ -66,15 +66,14 @@ fn is_in_plain_sight(world: World) -> Bool {
   })
 }
 
-test "a job that's stuck is reported, and as a deadlock if there's no doubt" (seed: u64) {
+test "a stuck job is reported, and as a deadlock just if there's no doubt" (seed: u64) {
   world = any_world(seed)
   (verdict, _) = examine(world)
   is_stalled = world.job().has_any(world.stalled(world.visible()))
-  if not is_stalled { expect verdict != :deadlock }
+  is_doomed = world.job().has_any(world.doomed(world.visible()))
+  if not is_doomed { expect verdict != :deadlock }
   if not is_stalled and is_in_plain_sight(world) { expect verdict != :possible_deadlock }
   if not is_legible(world) { return }
   if is_stalled { expect verdict is :deadlock | :possible_deadlock }
-  if is_in_plain_sight(world) and world.job().has_any(world.doomed(world.visible())) {
-    expect verdict == :deadlock
-  }
+  if is_in_plain_sight(world) and is_doomed { expect verdict == :deadlock }
 }
