@@ -36,6 +36,8 @@
   a handler. A container's first process counts as ignoring SIGTERM unless it catches it.
 - A traced process gets `kill` and then `kill -KILL`, since its tracer may hold back the signal. Its
   parent only "could" be freed, since the tracer has to collect the exit first.
+- A waiter only "could" be freed, and its lock only "could" be released, if someone unseen may share
+  its pipe or lock, or have another lock in its way.
 - Process 1 gets no command, since none would end it. The advice is to stop its container or machine.
 - Only different processes compete for a lock. If two threads of one do, that process is freed.
 - Where /proc can't tell whether waiters would compete, they're said to take turns. That's so when it

@@ -181,6 +181,8 @@ test "a waiter that's said to be freed gets its lock, whoever goes first" (
   turns = lines.filter(line => line.contains("take turns"))
   expect signals_sent(lines, 10) == ["TERM"] and turns.size <= 1
 
+  // A hidden waiter may have inherited the holder's flock too, and then nothing would release that.
+  has_hidden = waiters.any(waiter => waiter.place == :hidden)
   var losers = Set<Int>(), contenders = Set<Int>()
   for at, waiter in waiters {
     if waiter.place != :in_job { continue }
@@ -193,14 +195,19 @@ test "a waiter that's said to be freed gets its lock, whoever goes first" (
 
     is_freed = is_said_to_free(lines, pid)
     expect not (is_freed and losers.has(pid))
-    expect is_freed != turns.any(line => line.contains("({pid})"))
+    takes_turns = turns.any(line => line.contains("({pid})"))
+    expect is_freed == not (takes_turns or (has_hidden and waiter.kind == :flock))
+    expect is_freed
+      or takes_turns
+      or lines.any(line => line.contains("could free") and line.contains("({pid})"))
   }
 
   // /proc doesn't say who made which open-file request. Unless those differ, the advice is exact.
   unnamed = waiters.filter(waiter => waiter.is_open_file() and waiter.place != :on_another_disk)
   if Set.of(unnamed.map(waiter => waiter.line(-1))).size > 1 { return }
   for at, waiter in waiters {
-    expect is_said_to_free(lines, 11 + at) == (waiter.place == :in_job and not losers.has(11 + at))
+    is_sure = not losers.has(11 + at) and not (has_hidden and waiter.kind == :flock)
+    expect is_said_to_free(lines, 11 + at) == (waiter.place == :in_job and is_sure)
   }
 
   others = match contenders.size - losers.size {

@@ -9,6 +9,7 @@ pub type Contest {
   pub readonly example: Thread,   // one of the waiters
   pub readonly shown: List<Int>,  // those that the look took in
   pub readonly others: Int,       // how many more there are
+  pub readonly is_certain: Bool,  // whether nobody unseen could keep the file locked
 }
 
 pub fn Contest.involves(self, thread: Thread) -> Bool { is_among(thread, @requests) }
@@ -29,7 +30,10 @@ pub fn find_contests(look: Look, stopped: Set<Int>, released: [Thread]) -> List<
           and look.processes[pid].threads.any(thread => is_among(thread, requests))
       })
 
-      some(Contest { requests, example, shown, others: count_others(requests, Set.of(shown)) })
+      others = count_others(requests, Set.of(shown))
+      is_certain =
+        not released.any(thread => thread.may_wait_on_unseen() and is_among(thread, requests))
+      some(Contest { requests, example, shown, others, is_certain })
     })
     .sorted_by(contest => contest.example.id)
 }

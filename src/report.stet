@@ -151,10 +151,11 @@ fn advise(look: Look, remedy: Remedy) -> List<Text> {
   contests = find_contests(look, stopped, released.values().flat_map(threads => threads))
   var later = List<Int>()
   for pid, threads in released {
-    sure = threads.filter(thread => not contests.any(contest => contest.involves(thread)))
+    unopposed = threads.filter(thread => not contests.any(contest => contest.involves(thread)))
+    sure = unopposed.filter(thread => not thread.may_wait_on_unseen())
     if sure.filter_map(release).first() is some(effect) {
       lines.push("That frees {name_of(look, pid)}: it {effect}.")
-    } else if sure.size == threads.size {
+    } else if unopposed.size == threads.size {
       later.push(pid)
     }
   }
@@ -195,7 +196,8 @@ fn turns(look: Look, contest: Contest) -> Text {
     else => " with {contest.others} other processes"
   }
 
-  "The lock on {locked_file(contest.example)} would be released, and {waiters} would take turns{others}, in no set order."
+  would = if contest.is_certain { "would" } else { "could" }
+  "The lock on {locked_file(contest.example)} {would} be released, and {waiters} would take turns{others}, in no set order."
 }
 
 fn describe_with_progress(diagnosis: Diagnosis, pid: Int) -> List<Text> {

@@ -1,7 +1,7 @@
 import ./diagnosis { diagnose }
 import ./fake_proc {
-  FakeFile, FakeProc, flocking, lock_file, lock_line, polling, posix_locking, read_end, sleeping,
-  waiting_for, waiting_for_any_child, write_end, writing,
+  FakeFile, FakeProc, flocking, lock_file, lock_line, polling, posix_locking, read_end, reading,
+  sleeping, waiting_for, waiting_for_any_child, write_end, writing,
 }
 import ./kernel { Proc }
 import ./look { next_look, watch }
@@ -82,6 +82,36 @@ test "each file's queue gets one sentence, which names those shown and counts th
       The lock on /mnt/lock would be released, and w (13) would take turns with 2 other processes, in no set order.
       What's stopped
     """)
+}
+
+test "nothing is promised of a pipe or an flock that a hidden process may have inherited" {
+  Proc.start(10, "holder", 1, writing(1), [
+    read_end(7),
+    write_end(7),
+    write_end(8),
+    lock_file(lock_line("FLOCK", "WRITE", 10)),
+  ])
+  Proc.start(11, "reader", 10, reading(0), [read_end(8)])
+  for pid in 12..=13 { Proc.start(pid, "w", 10, flocking(0), [lock_file()]) }
+  Proc.start_hidden(20, 10)
+  expect report_on(10).contains("""
+      Stop holder (10), with `kill 10`.
+      The lock on /run/lock could be released, and w (12) and w (13) would take turns, in no set order.
+      In turn, that could free reader (11).
+    """)
+}
+
+test "nor of a lock that someone unseen also has in the way" {
+  held = lock_line("OFDLCK", "READ", -1)
+  Proc.start(10, "holder", 1, writing(1), [read_end(7), write_end(7), lock_file(held)])
+  Proc.start(11, "w", 10, posix_locking(0), [lock_file()])
+  Proc.lock_lines = [held, "-> {lock_line("POSIX", "WRITE", 11)}"]
+  Proc.tasks[1].unseen = :hidden
+  expect report_on(10).contains("That frees w (11)")
+  Proc.lock_lines.push(
+    each(held, lock_line("OFDLCK", "READ", -1, "5 9"), lock_line("POSIX", "READ", 0))
+  )
+  expect report_on(10).contains("with `kill 10`.\n  In turn, that could free w (11).")
 }
 
 test "no command is given for process 1, since none would end it" {

@@ -22,9 +22,15 @@ pub data Thread {
   target: Target? = none,
   needs: List<Need> = [],
   request: Request? = none,
-  may_have_hidden_helper: Bool = false,
+  may_have_hidden_helper: Bool = false,   // someone unseen may share the pipe, or a lock in its way
+  may_have_hidden_blocker: Bool = false,  // someone unseen may have another lock in its way
   blocks_sigterm: Bool = false,
   tracer: Int? = none,
+}
+
+// Whether its wait might outlast all the helpers that are seen.
+pub fn Thread.may_wait_on_unseen(self) -> Bool {
+  @may_have_hidden_helper or @may_have_hidden_blocker
 }
 
 pub fn Thread.may_have_asked_for(self, lock: Lock) -> Bool {
@@ -140,6 +146,7 @@ fn Thread.follow_lock(edit self, census: Census, pid: Int, own: Descriptor, requ
     // A request that only this thread's own locks are in the way of is someone else's.
     if others.is_empty() and own.locks.any(held => held.conflicts_with(request)) { continue }
     blockers.push(others)
+    if may_be_blocked_unseen(census, own, request, others) { @may_have_hidden_blocker = true }
     @request = if @request is none { :exactly(Lock { ..request, pid }) } else { :one_like(request) }
   }
 
@@ -183,6 +190,26 @@ fn lock_holders(census: Census, inode: u64, openings: [Opening]) -> Map<Lock, Li
   }
 
   holders
+}
+
+// Whether /proc/locks may have a lock in the request's way besides those whose holders were found.
+fn may_be_blocked_unseen(
+  census: Census,
+  own: Descriptor,
+  request: Lock,
+  found: Map<Lock, List<Int>>,
+) -> Bool {
+  lock_table = census.lock_table else return true
+  in_the_way = lock_table.held.filter(held => {
+    held.file() == request.file()
+      and held.conflicts_with(request)
+      and not is_own(census, own, request, held)
+  })
+
+  // Of two locks that look alike, the descriptors that were found may all be for the same one.
+  has_twins = Set.of(in_the_way).size < in_the_way.size
+  is_anyone_unseen = census.may_omit_processes() or not census.coverage.hidden.is_empty()
+  in_the_way.any(held => not found.has(held)) or (has_twins and is_anyone_unseen)
 }
 
 // An owner's locks never block its own request. Two open files may hold read locks that look just

@@ -77,3 +77,48 @@ test "a stuck job is reported, and as a deadlock just if there's no doubt" (seed
   if is_stalled { expect verdict is :deadlock | :possible_deadlock }
   if is_in_plain_sight(world) and is_doomed { expect verdict == :deadlock }
 }
+
+// What a report says of one cycle.
+data Advice { members: Set<Int> = Set(), stop: Set<Int> = Set(), freed: Set<Int> = Set() }
+
+fn advice_in(report: Str) -> List<Advice> {
+  var found = List<Advice>(), advice = Advice {}
+  for line in report.lines() {
+    if line.starts_with("Deadlock:") or line.starts_with("Possible deadlock:") {
+      advice.members.add_all(named_in(line))
+    } else if line.starts_with("  Stop ") {
+      command = line.split('`').get(1) else panic("there's no command in {line}")
+      advice.stop.extend(command.words().filter_map(word => word.to_int()))
+    } else if line.starts_with("  That frees ") {
+      advice.freed.add_all(named_in(line.cut(':').0))
+    } else if line.starts_with("  Look again afterwards") {
+      found.push(replace(edit advice, Advice {}))
+    }
+  }
+
+  found
+}
+
+test "the advice breaks its cycle, and frees just whom it says, whoever wins a lock" (seed: u64) {
+  world = any_world(seed)
+  (verdict, report) = examine(world)
+  expect advice_in(report).is_empty() == (verdict is :no_deadlock | :unclear)
+  for advice in advice_in(report) {
+    expect not advice.stop.is_empty() and world.visible().has_all(advice.stop)
+    after = world.without(advice.stop)
+    freed = Set.of(after.processes.keys()).filter(pid => {
+      after.processes[pid].threads.any(call => world.is_ended_by(advice.stop, pid, call))
+    })
+
+    expect freed.has_all(advice.freed)
+
+    // Two locks that look alike are taken for one, so a smaller cycle may be left for the next
+    // look.
+    if not is_legible(world) { continue }
+    expect after.stalled(advice.members.difference(advice.stop)).is_empty()
+    if is_in_plain_sight(world) {
+      held_up = world.job().intersection(world.stalled(world.visible()))
+      expect advice.freed.has_all(freed.intersection(held_up))
+    }
+  }
+}

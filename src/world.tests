@@ -86,6 +86,38 @@ pub fn World.settle(edit self) {
   }
 }
 
+// The world just after these processes have exited, before anyone has been woken.
+pub fn World.without(self, gone: Set<Int>) -> World {
+  var world = copy self
+  world.processes.retain((pid, _) => not gone.has(pid))
+  for _, edit process in world.processes {
+    if gone.has(process.parent) { process.parent = 1 }
+  }
+
+  for edit pipe in world.pipes {
+    pipe.readers.retain(pid => not gone.has(pid))
+    pipe.writers.retain(pid => not gone.has(pid))
+  }
+
+  for edit held in world.held { held.owners.retain(pid => not gone.has(pid)) }
+  world.held.retain(held => not held.owners.is_empty())
+  world
+}
+
+// Whether stopping these processes ends a call, whoever wins a lock. A parent that sees one child
+// exit is taken to go back and wait for the others that /proc lists.
+pub fn World.is_ended_by(self, stop: Set<Int>, pid: Int, call: Call) -> Bool {
+  after = @without(stop)
+  left = after.obstacles(pid, call)
+  match call {
+    :sleep | :poll | :join => false
+    :transfer(_) => left.is_empty()
+    :wait(_) => left != @obstacles(pid, call) and left.join([]).all(child => not @lists(child))
+    :lock(wanted) => left.is_empty()
+      and not after.requests().any(rival => rival.taker != pid and rival.shuts_out(wanted))
+  }
+}
+
 fn World.is_blocked(self, pid: Int, still: Set<Int>) -> Bool {
   calls = @processes[pid].threads.filter(call => call is not :join)
   not calls.is_empty()
@@ -130,11 +162,13 @@ pub fn World.visible(self) -> Set<Int> {
 
 pub fn World.hides_anyone(self) -> Bool { @visible().size < @processes.size }
 
+fn World.lists(self, pid: Int) -> Bool { @secrecy == :files or not @processes[pid].is_hidden }
+
 // The top process's descendants, as far as /proc lets them be traced.
 pub fn World.job(self) -> Set<Int> {
   var job = Set.of([top])
   for pid, process in @processes {
-    if job.has(process.parent) and (@secrecy == :files or not process.is_hidden) { job.add(pid) }
+    if job.has(process.parent) and @lists(pid) { job.add(pid) }
   }
 
   job
