@@ -139,9 +139,7 @@ fn Thread.follow_lock(edit self, census: Census, pid: Int, own: Descriptor, requ
   holders = lock_holders(census, own.inode, openings)
   var blockers = List<Map<Lock, List<Int>>>()
   for request in on_file_of(holders, requests) {
-    others = holders.filter(
-      (held, _) => held.conflicts_with(request) and not is_own(census, own, request, held)
-    )
+    others = holders.filter((held, _) => is_in_the_way(census, own, request, held))
 
     // A request that only this thread's own locks are in the way of is someone else's.
     if others.is_empty() and own.locks.any(held => held.conflicts_with(request)) { continue }
@@ -200,16 +198,18 @@ fn may_be_blocked_unseen(
   found: Map<Lock, List<Int>>,
 ) -> Bool {
   lock_table = census.lock_table else return true
-  in_the_way = lock_table.held.filter(held => {
-    held.file() == request.file()
-      and held.conflicts_with(request)
-      and not is_own(census, own, request, held)
-  })
+  in_the_way = lock_table.held.filter(held => is_in_the_way(census, own, request, held))
 
   // Of two locks that look alike, the descriptors that were found may all be for the same one.
   has_twins = Set.of(in_the_way).size < in_the_way.size
   is_anyone_unseen = census.may_omit_processes() or not census.coverage.hidden.is_empty()
   in_the_way.any(held => not found.has(held)) or (has_twins and is_anyone_unseen)
+}
+
+fn is_in_the_way(census: Census, own: Descriptor, request: Lock, held: Lock) -> Bool {
+  held.file() == request.file()
+    and held.conflicts_with(request)
+    and not is_own(census, own, request, held)
 }
 
 // An owner's locks never block its own request. Two open files may hold read locks that look just

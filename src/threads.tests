@@ -61,6 +61,16 @@ test "a lock's holder may be hidden, or not found at all" {
   expect main_thread(11).activity == :hidden
 }
 
+test "a hidden process's lock on another disk isn't in the way" {
+  Proc.start(10, "waiter", 1, flocking(0), [lock_file()])
+  Proc.start(11, "holder", 1, sleeping, [lock_file(lock_line("FLOCK", "READ", 11))])
+  Proc.start_hidden(12, 1)
+  Proc.lock_lines = [lock_line("FLOCK", "READ", 12)]
+  expect helpers(10) == [[11], [12]]
+  Proc.lock_lines[0] = Proc.lock_lines[0].replace("fe:00", "fe:01")
+  expect helpers(10) == [[11]]
+}
+
 test "a range is blocked only by other owners' locks on those bytes" {
   Proc.start(10, "waiter", 1, posix_locking(0), [lock_file(lock_line("POSIX", "READ", 10, "0 4"))])
   Proc.start(11, "holder", 1, sleeping, [lock_file(lock_line("POSIX", "READ", 11, "4 5"))])
