@@ -1,8 +1,9 @@
 // Draws whole jobs, takes each from /proc to the report, and compares that with the model.
 import random
 import ./diagnosis { Verdict, diagnose }
-import ./kernel { Proc }
-import ./look { watch }
+import ./fake_proc { FakeProc }
+import ./kernel { FileId, Proc, ProcFile, ProcFolder }
+import ./look { first_look, watch }
 import ./report { render }
 import ./world { Claim, World, draw_world, top }
 
@@ -14,15 +15,17 @@ fn any_world(seed: u64) -> World {
 }
 
 // If a test fails, `stet test -v` shows what this printed.
-fn examine(world: World) -> (Verdict, Text) {
+fn look_at(world: World) -> (Verdict, Text) {
   for pid, process in world.processes { Console.print("{pid}: {process}") }
   Console.print("{world.pipes} {world.held} {world.secrecy}")
-  with Proc = world.as_proc() {
-    diagnosis = diagnose(watch(:x86_64, top, 3, 1s))
-    report = render(diagnosis)
-    for line in report.lines() { Console.print(line) }
-    (diagnosis.verdict(), report)
-  }
+  diagnosis = diagnose(watch(:x86_64, top, 3, 1s))
+  report = render(diagnosis)
+  for line in report.lines() { Console.print(line) }
+  (diagnosis.verdict(), report)
+}
+
+fn examine(world: World) -> (Verdict, Text) {
+  with Proc = world.as_proc() { look_at(world) }
 }
 
 // The processes that a sentence names, as in "p (11)" or "p (12, outside the job)".
@@ -120,5 +123,91 @@ test "the advice breaks its cycle, and frees just whom it says, whoever wins a l
       held_up = world.job().intersection(world.stalled(world.visible()))
       expect advice.freed.has_all(freed.intersection(held_up))
     }
+  }
+}
+
+test "the report says what it couldn't see, and doesn't call that healthy" (seed: u64) {
+  world = any_world(seed)
+  (verdict, report) = examine(world)
+  expect report.contains("couldn't be read.")
+    == (world.hides_anyone() and world.secrecy != :existence)
+  expect report.contains("/proc leaves out") == (world.secrecy != :files)
+
+  opaque = Set.of(world.processes.keys()).filter(pid => {
+    world.processes[pid].is_hidden or world.processes[pid].threads.has(:poll)
+  })
+
+  unfollowed = opaque.intersection(world.job())
+  admission = report.lines().first_where(line => line.contains("who could wake")) else ""
+  expect named_in(admission).has_all(unfollowed) or admission.ends_with(" or 2 others.")
+  if not unfollowed.is_empty() { expect verdict != :no_deadlock }
+  if opaque.is_empty() and is_legible(world) { expect verdict != :unclear }
+}
+
+// A machine that turns into another after some of its files have been read.
+type Changing { before: FakeProc, after: FakeProc, reads: Int = 0, changes_at: Int }
+
+fn Changing.now(self) -> read FakeProc {
+  if @reads < @changes_at { @before } else { @after }
+}
+
+Changing is Proc {
+  fn list(self, folder: ProcFolder) -> Proc.list {
+    with Proc = @now() { Proc.list(folder) }
+  }
+
+  fn identify(self, task: Int, fd: Int) -> FileId {
+    with Proc = @now() { Proc.identify(task, fd) }
+  }
+
+  fn path_of(self, task: Int, fd: Int) -> Text? {
+    with Proc = @now() { Proc.path_of(task, fd) }
+  }
+
+  fn read(edit self, file: ProcFile) -> Proc.read {
+    @reads += 1
+    with Proc = @now() { Proc.read(file) }
+  }
+}
+
+fn reads_per_look(world: World) -> Int {
+  with Proc = world.as_proc() {
+    _ = first_look(:x86_64, top)
+    Proc.read.calls.size
+  }
+}
+
+test "a process may exit at any point in the looks" (seed: u64) {
+  before = any_world(seed)
+  var rng = random.new(before.processes.size + seed)
+  leaver = rng.choice(before.processes.keys()) else panic("no world is empty")
+  var after = before.without(Set.of([leaver]))
+  after.settle()
+
+  // The first look has to find the top process.
+  per_look = reads_per_look(before)
+  changes_at = rng.between(if leaver == top { per_look + 1 } else { 0 }, 3 * per_look)
+  Console.print("{leaver} exits at read {changes_at}, of {per_look} in each look")
+  with Proc = Changing { before: before.as_proc(), after: after.as_proc(), changes_at } {
+    (_, report) = look_at(before)
+    is_before_last_look = changes_at <= 2 * per_look
+    for cycle in called_deadlocked(report) {
+      expect after.doomed(after.visible()).has_all(cycle)
+        or (not is_before_last_look and before.doomed(before.visible()).has_all(cycle))
+    }
+
+    if per_look < changes_at and is_before_last_look and before.job().has(leaver) {
+      expect report.contains("p ({leaver}) exited while being watched.")
+    }
+  }
+}
+
+// A change to the drawing mustn't leave the tests above with nothing to check.
+test "the drawn jobs often get each verdict, and advice that frees someone" {
+  var rng = random.new(1)
+  reports = List.filled_by(300, _ => examine(draw_world(edit rng)))
+  for verdict in Verdict.all { expect reports.count(report => report.0 == verdict) >= 20 }
+  for words in ["That frees", "take turns", "could free", "outside the job", "A thread of"] {
+    expect reports.count(report => report.1.contains(words)) >= 5
   }
 }
