@@ -17,6 +17,7 @@ pub data Sighting {
   threads: List<Thread>,
   handlers: Handlers = Handlers {},
   on_sigterm: Response = :exits,
+  inner_pids: List<Int> = [],  // its IDs in the PID namespaces below ours
   command: Text = "",
   bytes_moved: u64? = none,
   has_timer: Bool = false,
@@ -165,6 +166,7 @@ fn read_process(
     threads,
     handlers: entry.status.handlers,
     on_sigterm: response_of(pid, entry.status, threads),
+    inner_pids: entry.status.inner_pids,
     command: command.replace("\u{0}", " ").words().list().join(" "),
     bytes_moved,
     has_timer,

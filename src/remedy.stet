@@ -12,9 +12,19 @@ pub fn suggest(diagnosis: Diagnosis, cycle: Set<Int>) -> Remedy {
   stop = ranked.first_where(choice => still_stuck(waits, cycle, choice).is_empty())
     else panic("stopping a whole cycle leaves none of it")
 
-  freed =
-    diagnosis.stuck.difference(still_stuck(waits, diagnosis.stuck, stop)).difference(Set.of(stop))
+  unstuck = diagnosis.stuck.difference(still_stuck(waits, diagnosis.stuck, stop))
+  freed = unstuck.filter(
+    pid => not stop.any(stopped => may_die_with(diagnosis.last_look(), pid, stopped))
+  )
   Remedy { stop, freed: freed.keys().sorted() }
+}
+
+// A PID namespace ends with its first process. Only its depth is known, and not who else is in it.
+fn may_die_with(look: Look, pid: Int, stopped: Int) -> Bool {
+  ids = look.processes[stopped].inner_pids
+  pid == stopped
+    or stopped == 1
+    or (ids.last() == 1 and look.processes[pid].inner_pids.size >= ids.size)
 }
 
 // Whether all that a thread is waiting for would go with the stopped processes.

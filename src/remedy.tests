@@ -43,6 +43,22 @@ test "stops several where no one process is enough" {
   expect remedies() == [Remedy { stop: [11, 12], freed: [10] }]
 }
 
+test "doesn't say that it frees those who would die with a container's first process" {
+  Proc.start(10, "runtime", 1, waiting_for(11))
+  Proc.start(11, "server", 10, writing(1), [read_end(7), write_end(7), write_end(8)])
+  Proc.start(12, "logger", 11, reading(0), [read_end(8)])
+  for pid in 11..=12 { Proc.tasks[pid].inner_pids = "{pid}" }
+  expect remedies() == [Remedy { stop: [11], freed: [10, 12] }]
+  Proc.tasks[11].inner_pids = "1"
+  expect remedies() == [Remedy { stop: [11], freed: [10] }]
+}
+
+test "nor anyone, if it's process 1 that has to stop" {
+  Proc.start(1, "server", 0, writing(1), [read_end(7), write_end(7), write_end(8)])
+  Proc.start(10, "logger", 1, reading(0), [read_end(8)])
+  expect remedies(1) == [Remedy { stop: [1], freed: [] }]
+}
+
 test "doesn't promise to free a process that another deadlock would still hold" {
   Proc.start(10, "sh", 1, waiting_for_any_child)
   for pid in 11..=12 {
