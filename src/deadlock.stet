@@ -1,7 +1,11 @@
 // Decides when waiting in a cycle may be called a deadlock.
 import ./look { Look, Sighting }
+import ./rules {
+  depends_only_on, has_no_unseen_child, has_no_unseen_holder, has_no_way_out, is_always_still,
+  is_stuck_for_good, may_time_out, may_wake_itself, never_ran, waits_on_named_pipe,
+}
 import ./threads { Thread }
-import ./wait_graph { Need, Wait, WaitGraph, is_closed, stuck_among }
+import ./wait_graph { Need, Wait, WaitGraph, are_up_to, is_closed, stuck_among }
 
 // A look isn't instant. With three, all of the middle one falls in a time when nobody in the cycle
 // ran.
@@ -12,6 +16,14 @@ pub type Doubt = woke | timer | named_pipe | signal_handler | unseen_holders | u
 
 pub fn has_doubt(looks: [Look], pid: Int, process: Sighting, doubt: Doubt) -> Bool {
   require looks.size > 0
+  claim result == match doubt {
+    :woke => not is_always_still(looks, pid, process)
+    :timer => may_time_out(process)
+    :named_pipe => waits_on_named_pipe(process)
+    :signal_handler => may_wake_itself(pid, process)
+    :unseen_holders => not has_no_unseen_holder(looks, pid)
+    :unseen_child => not has_no_unseen_child(looks, pid)
+  }
 
   match doubt {
     :woke => not stood_still(looks, pid, process)
@@ -36,9 +48,25 @@ pub fn has_doubt(looks: [Look], pid: Int, process: Sighting, doubt: Doubt) -> Bo
 
 fn is_beyond_doubt(looks: [Look], pid: Int, process: Sighting) -> Bool {
   require looks.size > 0
-  claim if result { stood_still(looks, pid, process) }
+  claim result == has_no_way_out(looks, pid, process)
 
   Doubt.all.all(doubt => not has_doubt(looks, pid, process, doubt))
+}
+
+fn beyond_doubt(looks: [Look]) -> Set<Int> {
+  require looks.size > 0
+  claim every pid: Int {
+    result.has(pid)
+      == (looks[looks.size - 1].processes.get(pid) is some(last)
+        and has_no_way_out(looks, pid, last))
+  }
+
+  var found = Set<Int>()
+  for pid, process in looks[looks.size - 1].processes {
+    if is_beyond_doubt(looks, pid, process) { found.add(pid) }
+  }
+
+  found
 }
 
 fn is_on_named_pipe(thread: Thread) -> Bool {
@@ -55,7 +83,7 @@ pub fn stood_still(looks: [Look], pid: Int, process: Sighting) -> Bool {
 }
 
 fn is_unchanged(before: Sighting, after: Sighting) -> Bool {
-  claim if result { never_ran(before, after) }
+  claim result == never_ran(before, after)
 
   before.stat.started == after.stat.started
     and before.threads.size == after.threads.size
@@ -70,21 +98,37 @@ fn is_same_wait(before: Thread, after: Thread) -> Bool {
 }
 
 // A SIGCHLD handler could close a pipe or release a lock, so it counts as one more thread, which
-// waits for any child.
+// waits for any child. That alone doesn't make a process stuck.
+fn waits_with_handler(process: Sighting) -> List<Wait> {
+  claim every group: Set<Int> { are_up_to(result, group) == depends_only_on(process, group) }
+
+  waits = process.waits()
+  if waits.is_empty() or process.watched_children.is_empty() { return waits }
+  waits + [Wait { needs: [Need { helpers: process.watched_children }] }]
+}
+
 fn graph_with_handlers(look: Look) -> WaitGraph {
-  var graph = look.wait_graph()
-  for pid, process in look.processes {
-    if process.watched_children.is_empty() { continue }
-    graph.waits[pid].push(Wait { needs: [Need { helpers: process.watched_children }] })
+  claim every pid: Int {
+    every group: Set<Int> {
+      result.is_held_by(pid, group)
+        == (look.processes.has(pid) and depends_only_on(look.processes[pid], group))
+    }
   }
 
-  graph
+  var waits = Map<Int, List<Wait>>()
+  for pid, process in look.processes { waits[pid] = waits_with_handler(process) }
+  WaitGraph { waits }
 }
 
 fn graphs_of(looks: [Look]) -> List<WaitGraph> { looks.map(look => graph_with_handlers(look)) }
 
 // Returns the processes that are in a deadlock, or are stuck for good behind one.
 pub fn deadlocked(looks: [Look]) -> Set<Int> {
+  claim is_stuck_for_good(looks, result)
+  claim every group: Set<Int> {
+    if is_stuck_for_good(looks, group) { result.has_all(group) }
+  }
+
   claim is_closed(graphs_of(looks), result)
   claim if looks.size < 3 { result.is_empty() }
 
@@ -100,17 +144,5 @@ pub fn deadlocked(looks: [Look]) -> Set<Int> {
   }
 
   if looks.size < min_looks { return Set() }
-  last = looks[looks.size - 1].processes
-  beyond_doubt = Set.of(last.keys()).filter(pid => is_beyond_doubt(looks, pid, last[pid]))
-  prove every pid in beyond_doubt { not has_doubt(looks, pid, last[pid], :woke) }
-  prove every pid in beyond_doubt { stood_still(looks, pid, last[pid]) }
-  stuck_among(graphs_of(looks), beyond_doubt)
-}
-
-spec fn never_ran(before: Sighting, after: Sighting) -> Bool {
-  before.threads.size == after.threads.size and every at, thread in before.threads {
-    thread.switches == after.threads[at].switches
-      and thread.activity == after.threads[at].activity
-      and thread.target == after.threads[at].target
-  }
+  stuck_among(graphs_of(looks), beyond_doubt(looks))
 }

@@ -66,6 +66,13 @@ test "a slow child is a way out only for a parent that catches SIGCHLD" {
   expect found() == [10, 11]
 }
 
+test "threads that only wait for each other aren't deadlocked, even with a SIGCHLD handler" {
+  Proc.start_export()
+  Proc.tasks[10].call = joining_thread
+  Proc.tasks[10].caught = 0x10000
+  expect found() == []
+}
+
 test "hidden processes can't share a POSIX lock" {
   Proc.start_hidden(20, 10)
   Proc.start(10, "parent", 1, waiting_for(11), [lock_file(lock_line("POSIX", "WRITE", 10))])

@@ -1,6 +1,7 @@
 // What several looks at a job add up to.
 import ./deadlock { deadlocked, min_looks, stood_still }
-import ./look { Look, Sighting }
+import ./look { Look, Sighting, is_graph_of }
+import ./rules { has_job_member, is_blocked_by, is_stuck_for_good }
 import ./threads { Thread }
 import ./wait_graph { WaitGraph, stuck_among }
 
@@ -13,12 +14,16 @@ pub table Verdict   | exit_code: u8 {
 
 pub type Diagnosis {
   pub readonly looks: List<Look>,
-  pub readonly waits: WaitGraph,  // in the last look
-  pub readonly stuck: Set<Int>,  // all who are in or behind one of the cycles
+  pub readonly waits: WaitGraph,        // in the last look
+  pub readonly stuck: Set<Int>,         // all who are in or behind one of the cycles
   pub readonly cycles: List<Set<Int>>,  // those that hold up the job, confirmed or not
-  confirmed: Set<Int>,  // those who are stuck beyond doubt, and as surely hold up the job
+  pub readonly doomed: Set<Int>,        // all who are stuck beyond doubt
+  confirmed: Set<Int>,                  // those of them who as surely hold up the job
 } where looks.size >= min_looks
-  claim deadlocked(@looks).has_all(@confirmed)
+  claim is_stuck_for_good(@looks, @doomed)
+  claim @doomed.has_all(@confirmed)
+  claim @confirmed.is_empty() or has_job_member(@looks[@looks.size - 1], @doomed)
+  claim is_graph_of(@looks[@looks.size - 1], @waits)
 
 pub fn diagnose(take looks: List<Look>) -> Diagnosis {
   require looks.size >= min_looks
@@ -33,8 +38,9 @@ pub fn diagnose(take looks: List<Look>) -> Diagnosis {
   job = recent[1].job()
   stuck = waits.holding_up(job, suspected)
   cycles = waits.cycles(stuck)
-  confirmed = waits.holding_up(job, deadlocked(looks))
-  Diagnosis { looks, waits, stuck, cycles, confirmed }
+  doomed = deadlocked(looks)
+  confirmed = waits.holding_up(job, doomed)
+  Diagnosis { looks, waits, stuck, cycles, doomed, confirmed }
 }
 
 // How much a process in the last of these looks was seen to read and write during them.
@@ -49,7 +55,8 @@ pub fn Diagnosis.last_look(self) -> read Look { @looks[@looks.size - 1] }
 // The members who are beyond doubt, and would stay stuck even if the rest of the cycle moved. That
 // may be only some of them, as when one waits behind two shared locks, and a timer might end one.
 pub fn Diagnosis.core(self, cycle: Set<Int>) -> Set<Int> {
-  claim every pid in result { deadlocked(@looks).has(pid) }
+  claim cycle.has_all(result) and @doomed.has_all(result)
+  claim every pid in result { is_blocked_by(@last_look().processes[pid], result) }
 
   stuck_among([@waits], cycle.intersection(@confirmed))
 }
@@ -57,7 +64,9 @@ pub fn Diagnosis.core(self, cycle: Set<Int>) -> Set<Int> {
 pub fn Diagnosis.is_deadlock(self, cycle: Set<Int>) -> Bool { not @core(cycle).is_empty() }
 
 pub fn Diagnosis.verdict(self) -> Verdict {
-  claim if result == :deadlock { not deadlocked(@looks).is_empty() }
+  claim if result == :deadlock {
+    is_stuck_for_good(@looks, @doomed) and has_job_member(@last_look(), @doomed)
+  }
 
   if @cycles.any(cycle => @is_deadlock(cycle)) { return :deadlock }
   if not @cycles.is_empty() { return :possible_deadlock }

@@ -6,10 +6,11 @@ import ./census { Census, Coverage, Entry, take_census }
 import ./kernel
 import ./locks { Lock }
 import ./procfs { Stat }
+import ./rules { is_blocked_by }
 import ./signals { Handlers }
 import ./sigterm { Response, response_of }
 import ./threads { Thread, read_thread }
-import ./wait_graph { Wait, WaitGraph }
+import ./wait_graph { Wait, WaitGraph, are_up_to }
 
 pub data Sighting {
   stat: Stat,
@@ -30,6 +31,12 @@ pub fn Sighting.leading_threads(self) -> List<Thread> {
   @threads.filter(thread => thread.activity is not :exited | :on_own_threads)
 }
 
+pub fn Sighting.waits(self) -> List<Wait> {
+  claim every group: Set<Int> { are_up_to(result, group) == is_blocked_by(self, group) }
+
+  @leading_threads().map(thread => Wait { needs: thread.needs })
+}
+
 pub fn Sighting.helpers(self) -> List<Int> {
   @threads.flat_map(thread => thread.needs.flat_map(need => need.helpers))
 }
@@ -43,6 +50,10 @@ pub data Look {
 }
 
 pub fn Look.job(self) -> List<Int> {
+  claim every pid: Int {
+    result.has(pid) == (@processes.get(pid) is some(process) and process.is_in_job)
+  }
+
   @processes.filter_map((pid, process) => if process.is_in_job { pid } else { none }).sorted()
 }
 
@@ -52,12 +63,20 @@ pub fn Look.find(self, pid: Int, started: Int) -> read Sighting? {
   if process.stat.started == started { process } else { none }
 }
 
-pub fn Look.wait_graph(self) -> WaitGraph {
-  var waits = Map<Int, List<Wait>>()
-  for pid, process in @processes {
-    waits[pid] = process.leading_threads().map(thread => Wait { needs: thread.needs })
+pub spec fn is_graph_of(look: Look, graph: WaitGraph) -> Bool {
+  every pid: Int {
+    every group: Set<Int> {
+      graph.is_held_by(pid, group)
+        == (look.processes.has(pid) and is_blocked_by(look.processes[pid], group))
+    }
   }
+}
 
+pub fn Look.wait_graph(self) -> WaitGraph {
+  claim is_graph_of(self, result)
+
+  var waits = Map<Int, List<Wait>>()
+  for pid, process in @processes { waits[pid] = process.waits() }
   WaitGraph { waits }
 }
 

@@ -2,7 +2,7 @@
 import graph
 import unicode
 import ./contest { Contest, find_contests }
-import ./deadlock { Doubt, deadlocked, has_doubt, stood_still }
+import ./deadlock { Doubt, has_doubt, stood_still }
 import ./diagnosis { Diagnosis, bytes_moved }
 import ./look { Look }
 import ./remedy { Remedy, is_released, suggest }
@@ -119,7 +119,7 @@ fn doubts(diagnosis: Diagnosis, members: [Int]) -> List<Text> {
   }
 
   if not lines.is_empty() { return lines }
-  if deadlocked(diagnosis.looks).has_all(Set.of(members)) {
+  if diagnosis.doomed.has_all(Set.of(members)) {
     return ["The cycle is stuck for good, but the job's own wait for it might still end."]
   }
 

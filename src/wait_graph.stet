@@ -21,10 +21,14 @@ pub fn Need.is_up_to(self, group: Set<Int>) -> Bool {
   not @helpers.is_empty() and @helpers.all(helper => group.has(helper))
 }
 
+pub fn are_up_to(waits: [Wait], group: Set<Int>) -> Bool {
+  not waits.is_empty() and waits.all(wait => wait.needs.any(need => need.is_up_to(group)))
+}
+
 // Whether the process can't move until a member of the group does.
 pub fn WaitGraph.is_held_by(self, pid: Int, group: Set<Int>) -> Bool {
   waits = @waits.get(pid) else return false
-  not waits.is_empty() and waits.all(wait => wait.needs.any(need => need.is_up_to(group)))
+  are_up_to(waits, group)
 }
 
 // Nobody outside the group can release any of its members.
@@ -88,6 +92,8 @@ pub proof fn slow_is_never_stuck(looks: [WaitGraph], at: Size, candidates: Set<I
 
 // The members of the group that are keeping this process waiting.
 pub fn WaitGraph.blockers(self, pid: Int, group: Set<Int>) -> List<Int> {
+  claim every blocker in result { group.has(blocker) }
+
   @waits[pid]
     .flat_map(wait => wait.needs.filter(need => need.is_up_to(group)))
     .flat_map(need => need.helpers)
@@ -95,6 +101,9 @@ pub fn WaitGraph.blockers(self, pid: Int, group: Set<Int>) -> List<Int> {
 
 // Those of the processes that are in the group, and all in it who keep them waiting.
 pub fn WaitGraph.holding_up(self, pids: [Int], group: Set<Int>) -> Set<Int> {
+  claim group.has_all(result)
+  claim result.is_empty() or any pid in pids { group.has(pid) }
+
   graph.reachable(pids.filter(pid => group.has(pid)), pid => @blockers(pid, group))
 }
 

@@ -1,0 +1,112 @@
+// What a deadlock is, in the terms of SPEC.md and NOTES.md. The claims hold the program to this, so
+// it only reads what the looks found, and calls none of the code that judges them.
+import ./look { Look, Sighting }
+import ./threads { Thread }
+import ./wait_graph { Need }
+
+// Bits of a SigCgt mask. Runtimes catch the routine signals without being asked.
+const sigalrm: u64 = 0x2000
+const sigvtalrm: u64 = 0x2000000
+const routine_signals: u64 = 0x1800004ea
+
+// Someone in sight could meet the need, and nobody outside the group.
+pub spec fn is_left_to(need: Need, group: Set<Int>) -> Bool {
+  need.helpers.size > 0 and every helper in need.helpers { group.has(helper) }
+}
+
+spec fn acts_for_itself(thread: Thread) -> Bool { thread.activity is not :exited | :on_own_threads }
+
+// None of its threads can go on until a member of the group does.
+pub spec fn is_blocked_by(process: Sighting, group: Set<Int>) -> Bool {
+  (any thread in process.threads { acts_for_itself(thread) }) and every thread in process.threads {
+    if acts_for_itself(thread) {
+      any need in thread.needs { is_left_to(need, group) }
+    }
+  }
+}
+
+// Nor could an outsider's exit run its SIGCHLD handler.
+pub spec fn depends_only_on(process: Sighting, group: Set<Int>) -> Bool {
+  is_blocked_by(process, group) and every child in process.watched_children { group.has(child) }
+}
+
+// It's the same process, and none of its threads ran or changed its wait.
+pub spec fn never_ran(before: Sighting, after: Sighting) -> Bool {
+  before.stat.started == after.stat.started
+    and before.threads.size == after.threads.size
+    and every at, thread in before.threads {
+      thread.id == after.threads[at].id
+        and thread.switches == after.threads[at].switches
+        and thread.activity == after.threads[at].activity
+        and thread.target == after.threads[at].target
+    }
+}
+
+pub spec fn is_always_still(looks: [Look], pid: Int, last: Sighting) -> Bool {
+  every look in looks {
+    look.processes.has(pid) and never_ran(look.processes[pid], last)
+  }
+}
+
+pub spec fn may_time_out(process: Sighting) -> Bool {
+  caught = process.handlers.mask
+  process.has_timer or ((caught & sigalrm) != 0 and (caught & sigvtalrm) == 0)
+}
+
+pub spec fn waits_on_named_pipe(process: Sighting) -> Bool {
+  any thread in process.threads {
+    thread.activity is :on_pipe(_, _) and thread.target is some(pipe) and pipe.path is not none
+  }
+}
+
+// It catches a signal on purpose, and reads a pipe that the handler could write to.
+pub spec fn may_wake_itself(pid: Int, process: Sighting) -> Bool {
+  (process.handlers.mask & ~routine_signals) != 0 and any thread in process.threads {
+    thread.activity is :on_pipe(_, :reading) and any need in thread.needs { need.helpers.has(pid) }
+  }
+}
+
+// Some look after the first showed that nobody unseen holds its pipes or locks.
+pub spec fn has_no_unseen_holder(looks: [Look], pid: Int) -> Bool {
+  any at in 1..looks.size {
+    looks[at].processes.get(pid) is some(seen)
+      and every thread in seen.threads { not thread.may_have_hidden_helper }
+  }
+}
+
+// Some look after the first showed that no unseen child could wake it.
+pub spec fn has_no_unseen_child(looks: [Look], pid: Int) -> Bool {
+  any at in 1..looks.size {
+    looks[at].processes.get(pid) is some(seen) and not seen.may_await_unseen_child
+  }
+}
+
+// It stood still, and only those it's seen to wait for could wake it.
+pub spec fn has_no_way_out(looks: [Look], pid: Int, last: Sighting) -> Bool {
+  opaque
+  is_always_still(looks, pid, last)
+    and not may_time_out(last)
+    and not waits_on_named_pipe(last)
+    and not may_wake_itself(pid, last)
+    and has_no_unseen_holder(looks, pid)
+    and has_no_unseen_child(looks, pid)
+}
+
+// Every member is in a deadlock within the group, or is stuck for good behind one.
+pub spec fn is_stuck_for_good(looks: [Look], group: Set<Int>) -> Bool {
+  opaque
+  every pid in group {
+    looks.size >= 3
+      and looks[looks.size - 1].processes.get(pid) is some(last)
+      and has_no_way_out(looks, pid, last)
+      and every look in looks {
+        look.processes.has(pid) and depends_only_on(look.processes[pid], group)
+      }
+  }
+}
+
+pub spec fn has_job_member(look: Look, group: Set<Int>) -> Bool {
+  any pid in group {
+    look.processes.get(pid) is some(process) and process.is_in_job
+  }
+}
