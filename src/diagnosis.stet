@@ -1,9 +1,14 @@
 // What several looks at a job add up to.
 import ./deadlock { deadlocked, min_looks, stood_still }
 import ./look { Look, Sighting, is_graph_of }
-import ./rules { has_job_member, is_blocked_by, is_stuck_for_good }
+import ./rules {
+  has_job_member, has_steady_count, is_blocked_by, is_real_deadlock, is_stuck_for_good,
+}
 import ./threads { Thread }
-import ./wait_graph { WaitGraph, stuck_among }
+import ./wait_graph {
+  WaitGraph, has_share_of, is_closed, share_is_closed, smaller_group_has_no_other_blockers,
+  stuck_among, takes_in,
+}
 
 pub table Verdict   | exit_code: u8 {
   no_deadlock       | 0
@@ -24,27 +29,113 @@ pub type Diagnosis {
   claim @doomed.has_all(@confirmed)
   claim @confirmed.is_empty() or has_job_member(@looks[@looks.size - 1], @doomed)
   claim is_graph_of(@looks[@looks.size - 1], @waits)
+  claim is_closed([@waits], @confirmed)
+  claim @confirmed.is_empty() or any cycle in @cycles { has_share_of(@waits, cycle, @confirmed) }
+  claim every group: Set<Int> {
+    if is_real_deadlock(@looks, group) { not @confirmed.is_empty() }
+  }
+
+// Two busy processes that take turns on a pair of pipes may each be caught waiting for the other.
+// So nobody who has just moved data is even suspected.
+fn suspects(looks: [Look]) -> Set<Int> {
+  require looks.size >= 2
+  claim every group: Set<Int> {
+    if is_real_deadlock(looks, group) { result.has_all(group) }
+  }
+
+  recent = looks[looks.size - 2..]
+  graphs = [recent[0].wait_graph(), recent[1].wait_graph()]
+  quiet = quiet_in(recent)
+  prove every group: Set<Int> {
+    if is_real_deadlock(looks, group) { quiet.has_all(group) and is_closed(graphs, group) }
+  } by {
+    is_blocked_in_each_look(looks, looks.size - 2, group)
+    is_blocked_in_each_look(looks, looks.size - 1, group)
+  }
+
+  stuck_among(graphs, quiet)
+}
+
+fn quiet_in(recent: [Look]) -> Set<Int> {
+  require recent.size == 2
+  claim every pid, _ in recent[1].processes {
+    if has_steady_count(recent[0], recent[1], pid) { result.has(pid) }
+  }
+
+  var quiet = Set<Int>()
+  for pid, _ in recent[1].processes {
+    if bytes_moved(recent, pid) == 0 { quiet.add(pid) }
+  }
+
+  quiet
+}
+
+proof fn is_blocked_in_each_look(looks: [Look], at: Int, group: Set<Int>) {
+  require 0 <= at < looks.size and is_real_deadlock(looks, group)
+  claim every pid in group {
+    looks[at].processes.has(pid) and is_blocked_by(looks[at].processes[pid], group)
+  }
+}
 
 pub fn diagnose(take looks: List<Look>) -> Diagnosis {
   require looks.size >= min_looks
+  claim identical(result.looks, old looks)
 
-  // Two busy processes that take turns on a pair of pipes may each be caught waiting for the other.
-  // So nobody who has just moved data is even suspected.
-  recent = looks[looks.size - 2..]
-  quiet = Set.of(recent[1].processes.keys()).filter(pid => bytes_moved(recent, pid) == 0)
-  suspected = stuck_among(recent.map(look => look.wait_graph()), quiet)
-
-  waits = recent[1].wait_graph()
-  job = recent[1].job()
+  waits = looks[looks.size - 1].wait_graph()
+  job = looks[looks.size - 1].job()
+  suspected = suspects(looks)
   stuck = waits.holding_up(job, suspected)
   cycles = waits.cycles(stuck)
+
   doomed = deadlocked(looks)
-  confirmed = waits.holding_up(job, doomed)
+  confirmed = confirm(waits, job, suspected, doomed)
+  prove stuck.has_all(confirmed)
+  prove every group: Set<Int> {
+    if is_real_deadlock(looks, group) { not confirmed.is_empty() }
+  } by {
+    is_blocked_in_each_look(looks, looks.size - 1, group)
+    prove is_closed([waits], group)
+    prove doomed.has_all(group)
+    prove suspected.has_all(group)
+    prove has_job_member(looks[looks.size - 1], group)
+    prove any pid in job { group.has(pid) }
+  }
+
   Diagnosis { looks, waits, stuck, cycles, doomed, confirmed }
+}
+
+// Returns the doomed suspects who hold up the job, by a chain of waits that are all beyond doubt.
+fn confirm(waits: WaitGraph, job: [Int], suspected: Set<Int>, doomed: Set<Int>) -> Set<Int> {
+  claim doomed.has_all(result) and is_closed([waits], result)
+  claim result.is_empty() or any pid in job { doomed.has(pid) }
+  claim every stuck: Set<Int> {
+    if takes_in(waits, stuck, job, suspected) { stuck.has_all(result) }
+  }
+
+  claim every group: Set<Int> {
+    if suspected.has_all(group) and doomed.has_all(group) and is_closed([waits], group) {
+      every pid in job {
+        if group.has(pid) { result.has(pid) }
+      }
+    }
+  }
+
+  certain = stuck_among([waits], doomed.intersection(suspected))
+  confirmed = waits.holding_up(job, certain)
+  proof share_is_closed(waits, confirmed, certain, confirmed)
+  prove every stuck: Set<Int> {
+    if takes_in(waits, stuck, job, suspected) { takes_in(waits, stuck, job, certain) }
+  } by {
+    smaller_group_has_no_other_blockers(waits, stuck, suspected, certain)
+  }
+
+  confirmed
 }
 
 // How much a process in the last of these looks was seen to read and write during them.
 pub fn bytes_moved(looks: [Look], pid: Int) -> u64 {
+  claim if looks.size == 2 and has_steady_count(looks[0], looks[1], pid) { result == 0 }
+
   started = looks[looks.size - 1].processes[pid].stat.started
   counts = looks.filter_map(look => try look.find(pid, started)?.bytes_moved).sorted()
   if counts.is_empty() { 0 } else { counts[counts.size - 1] - counts[0] }
@@ -57,8 +148,16 @@ pub fn Diagnosis.last_look(self) -> read Look { @looks[@looks.size - 1] }
 pub fn Diagnosis.core(self, cycle: Set<Int>) -> Set<Int> {
   claim cycle.has_all(result) and @doomed.has_all(result)
   claim every pid in result { is_blocked_by(@last_look().processes[pid], result) }
+  claim if has_share_of(@waits, cycle, @confirmed) { not result.is_empty() }
 
-  stuck_among([@waits], cycle.intersection(@confirmed))
+  share = cycle.intersection(@confirmed)
+  prove if has_share_of(@waits, cycle, @confirmed) {
+    not share.is_empty() and is_closed([@waits], share)
+  } by {
+    share_is_closed(@waits, cycle, @confirmed, share)
+  }
+
+  stuck_among([@waits], share)
 }
 
 pub fn Diagnosis.is_deadlock(self, cycle: Set<Int>) -> Bool { not @core(cycle).is_empty() }
@@ -68,7 +167,16 @@ pub fn Diagnosis.verdict(self) -> Verdict {
     is_stuck_for_good(@looks, @doomed) and has_job_member(@last_look(), @doomed)
   }
 
-  if @cycles.any(cycle => @is_deadlock(cycle)) { return :deadlock }
+  claim every group: Set<Int> {
+    if is_real_deadlock(@looks, group) { result == :deadlock }
+  }
+
+  for at, cycle in @cycles {
+    invariant every earlier in @cycles[..at] { not has_share_of(@waits, earlier, @confirmed) }
+
+    if @is_deadlock(cycle) { return :deadlock }
+  }
+
   if not @cycles.is_empty() { return :possible_deadlock }
   if @dead_ends().is_empty() { :no_deadlock } else { :unclear }
 }

@@ -110,3 +110,21 @@ pub spec fn has_job_member(look: Look, group: Set<Int>) -> Bool {
     look.processes.get(pid) is some(process) and process.is_in_job
   }
 }
+
+// Its count of bytes read and written is the same in both looks, or is missing from one.
+pub spec fn has_steady_count(earlier: Look, later: Look, pid: Int) -> Bool {
+  before = earlier.processes.get(pid)?.bytes_moved
+  after = later.processes.get(pid)?.bytes_moved
+  before is none or after is none or before == after
+}
+
+// A deadlock that has to be reported: it's beyond doubt, and some of the job is in or behind it.
+pub spec fn is_real_deadlock(looks: [Look], group: Set<Int>) -> Bool {
+  opaque
+  looks.size >= 3
+    and is_stuck_for_good(looks, group)
+    and has_job_member(looks[looks.size - 1], group)
+    and every pid in group {
+      has_steady_count(looks[looks.size - 2], looks[looks.size - 1], pid)
+    }
+}

@@ -90,9 +90,69 @@ pub proof fn slow_is_never_stuck(looks: [WaitGraph], at: Size, candidates: Set<I
   }
 }
 
+// The blocker is one of those who could meet a need of the process that's up to the group.
+spec fn is_blocker(look: WaitGraph, pid: Int, blocker: Int, group: Set<Int>) -> Bool {
+  opaque
+  look.waits.get(pid) is some(waits) and any wait in waits {
+    any need in wait.needs { need.is_up_to(group) and need.helpers.has(blocker) }
+  }
+}
+
+// Whoever in the group keeps a member of the part waiting is in the part too.
+pub spec fn has_its_blockers(look: WaitGraph, part: Set<Int>, group: Set<Int>) -> Bool {
+  every pid in part {
+    every blocker: Int {
+      if is_blocker(look, pid, blocker, group) { part.has(blocker) }
+    }
+  }
+}
+
+// The part has some members of the group, and those wait for no others in it.
+pub spec fn has_share_of(look: WaitGraph, part: Set<Int>, group: Set<Int>) -> Bool {
+  opaque
+  part.has_any(group) and has_its_blockers(look, part, group)
+}
+
+pub proof fn smaller_group_has_no_other_blockers(
+  look: WaitGraph,
+  part: Set<Int>,
+  group: Set<Int>,
+  smaller: Set<Int>,
+) {
+  require has_its_blockers(look, part, group) and group.has_all(smaller)
+  claim has_its_blockers(look, part, smaller)
+
+  prove every pid: Int {
+    every blocker: Int {
+      if is_blocker(look, pid, blocker, smaller) { is_blocker(look, pid, blocker, group) }
+    }
+  }
+}
+
+// Those of a closed group who are in such a part would stay stuck without the rest.
+pub proof fn share_is_closed(look: WaitGraph, part: Set<Int>, group: Set<Int>, share: Set<Int>) {
+  require is_closed([look], group) and has_its_blockers(look, part, group)
+  require every pid: Int { share.has(pid) == (part.has(pid) and group.has(pid)) }
+  claim is_closed([look], share)
+
+  prove every pid in share { look.is_held_by(pid, group) }
+  prove every pid in share {
+    every wait in look.waits[pid] {
+      every need in wait.needs {
+        if need.is_up_to(group) { need.is_up_to(share) }
+      }
+    }
+  } by {
+    prove every helper in need.helpers { is_blocker(look, pid, helper, group) }
+  }
+}
+
 // The members of the group that are keeping this process waiting.
 pub fn WaitGraph.blockers(self, pid: Int, group: Set<Int>) -> List<Int> {
-  claim every blocker in result { group.has(blocker) }
+  claim every blocker in result { group.has(blocker) and is_blocker(self, pid, blocker, group) }
+  claim every blocker: Int {
+    if is_blocker(self, pid, blocker, group) { result.has(blocker) }
+  }
 
   @waits[pid]
     .flat_map(wait => wait.needs.filter(need => need.is_up_to(group)))
@@ -101,22 +161,114 @@ pub fn WaitGraph.blockers(self, pid: Int, group: Set<Int>) -> List<Int> {
 
 // Those of the processes that are in the group, and all in it who keep them waiting.
 pub fn WaitGraph.holding_up(self, pids: [Int], group: Set<Int>) -> Set<Int> {
-  claim group.has_all(result)
+  claim group.has_all(result) and takes_in(self, result, pids, group)
+  claim every other: Set<Int> {
+    if takes_in(self, other, pids, group) { other.has_all(result) }
+  }
+
   claim result.is_empty() or any pid in pids { group.has(pid) }
 
-  graph.reachable(pids.filter(pid => group.has(pid)), pid => @blockers(pid, group))
+  var found = Set<Int>(), pending = pids.filter(pid => group.has(pid))
+  while not pending.is_empty() {
+    invariant group.has_all(found) and every pid in pending { group.has(pid) }
+    invariant (found.is_empty() and pending.is_empty()) or any pid in pids { group.has(pid) }
+    invariant every pid in pids {
+      if group.has(pid) { found.has(pid) or pending.has(pid) }
+    }
+
+    invariant every pid in found {
+      every blocker: Int {
+        if is_blocker(self, pid, blocker, group) { found.has(blocker) or pending.has(blocker) }
+      }
+    }
+
+    invariant every other: Set<Int> {
+      if takes_in(self, other, pids, group) {
+        other.has_all(found) and every pid in pending { other.has(pid) }
+      }
+    }
+
+    pid = pending.pop() else break
+    if found.add(pid) { pending.extend(@blockers(pid, group)) }
+  }
+
+  found
+}
+
+pub spec fn takes_in(look: WaitGraph, part: Set<Int>, pids: [Int], group: Set<Int>) -> Bool {
+  has_its_blockers(look, part, group) and every pid in pids {
+    if group.has(pid) { part.has(pid) }
+  }
+}
+
+// The cycles whose members wait for nobody else in the group.
+fn WaitGraph.last_cycles(self, group: Set<Int>) -> List<Set<Int>> {
+  claim every cycle in result { has_its_blockers(self, cycle, group) }
+
+  pids = group.keys().sorted()
+  edges = pids.flat_map(pid => @blockers(pid, group).map(blocker => (pid, blocker)))
+  var found = List<Set<Int>>()
+  for members in graph.strongly_connected_components(pids, edges) {
+    cycle = Set.of(members)
+    if @waits_within(cycle, group) { found.push(cycle) }
+  }
+
+  found
+}
+
+fn WaitGraph.waits_within(self, part: Set<Int>, group: Set<Int>) -> Bool {
+  claim if result { has_its_blockers(self, part, group) }
+
+  for pid in part {
+    if not @blockers(pid, group).all(blocker => part.has(blocker)) { return false }
+  }
+
+  true
 }
 
 // Returns the cycles in a group from `stuck_among`, leaving out those who only queue behind one.
 pub fn WaitGraph.cycles(self, stuck: Set<Int>) -> List<Set<Int>> {
+  // No closed group is missed.
+  claim every group: Set<Int> {
+    if not group.is_empty() and stuck.has_all(group) and is_closed([self], group) {
+      any cycle in result { has_share_of(self, cycle, group) }
+    }
+  }
+
   var cycles = List<Set<Int>>(), rest = stuck
   while not rest.is_empty() {
-    pids = rest.keys().sorted()
-    edges = pids.flat_map(pid => @blockers(pid, rest).map(blocker => (pid, blocker)))
-    found = graph.strongly_connected_components(pids, edges)
-      .map(members => Set.of(members))
-      .filter(cycle => cycle.all(pid => @blockers(pid, rest).all(blocker => cycle.has(blocker))))
-    for cycle in found { rest.remove_all(cycle) }
+    invariant every group: Set<Int> {
+      if stuck.has_all(group) and is_closed([self], group) {
+        rest.has_all(group) or any cycle in cycles { has_share_of(self, cycle, group) }
+      }
+    }
+
+    found = @last_cycles(rest)
+    prove every cycle in found {
+      every group: Set<Int> {
+        if rest.has_all(group) and is_closed([self], group) and cycle.has_any(group) {
+          has_share_of(self, cycle, group)
+        }
+      }
+    } by {
+      smaller_group_has_no_other_blockers(self, cycle, rest, group)
+    }
+
+    spec before = rest
+    for at, cycle in found {
+      invariant every pid in before {
+        rest.has(pid) or any earlier in found[..at] { earlier.has(pid) }
+      }
+
+      rest.remove_all(cycle)
+    }
+
+    prove every group: Set<Int> {
+      if before.has_all(group) and is_closed([self], group) {
+        rest.has_all(group) or any cycle in found { has_share_of(self, cycle, group) }
+      }
+    }
+
     cycles.append(found)
 
     // Some of those behind a cycle may be in another one, which would outlast it.
