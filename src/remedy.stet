@@ -1,30 +1,57 @@
 // Chooses which processes to stop, by trying each choice on the graph.
 import ./diagnosis { Diagnosis }
 import ./look { Look }
+import ./rules { outlasts, stays_stuck }
 import ./threads { Thread }
-import ./wait_graph { Need, Wait, WaitGraph, stuck_among }
+import ./wait_graph { Need, Wait, WaitGraph, are_up_to, is_closed, stuck_among }
 
-pub data Remedy { stop: List<Int>, freed: List<Int> }
+pub data Remedy { stop: Set<Int>, freed: List<Int> }
 
 pub fn suggest(diagnosis: Diagnosis, cycle: Set<Int>) -> Remedy {
-  waits = diagnosis.waits
-  ranked = choices(waits, cycle).sorted_by(choice => harm(diagnosis.last_look(), choice))
-  stop = ranked.first_where(choice => still_stuck(waits, cycle, choice).is_empty())
-    else panic("stopping a whole cycle leaves none of it")
+  // Only members of the cycle are stopped, and no part of it stays stuck.
+  claim cycle.has_all(result.stop)
+  claim every part: Set<Int> {
+    if cycle.has_all(part) and stays_stuck(diagnosis.waits, part, result.stop) { part.is_empty() }
+  }
 
-  unstuck = diagnosis.stuck.difference(still_stuck(waits, diagnosis.stuck, stop))
-  freed = unstuck.filter(
-    pid => not stop.any(stopped => may_die_with(diagnosis.last_look(), pid, stopped))
-  )
+  // The freed were held up, survive, and aren't left in another deadlock.
+  claim every pid in result.freed { diagnosis.stuck.has(pid) and not result.stop.has(pid) }
+  claim every part: Set<Int> {
+    if diagnosis.stuck.has_all(part) and stays_stuck(diagnosis.waits, part, result.stop) {
+      every pid in result.freed { not part.has(pid) }
+    }
+  }
+
+  look = diagnosis.last_look()
+  ranked = choices(diagnosis.waits, cycle).sorted_by(choice => harm(look, choice))
+  stop = first_that_breaks(diagnosis.waits, cycle, ranked)
+  unstuck = diagnosis.stuck.difference(still_stuck(diagnosis.waits, diagnosis.stuck, stop))
+  freed = unstuck.difference(stop)
+    .filter(pid => not stop.any(stopped => may_die_with(look, pid, stopped)))
   Remedy { stop, freed: freed.keys().sorted() }
+}
+
+fn first_that_breaks(waits: WaitGraph, cycle: Set<Int>, ranked: [List<Int>]) -> Set<Int> {
+  claim any choice in ranked {
+    every pid in result { choice.has(pid) }
+  }
+
+  claim every part: Set<Int> {
+    if cycle.has_all(part) and stays_stuck(waits, part, result) { part.is_empty() }
+  }
+
+  for choice in ranked {
+    stop = Set.of(choice)
+    if still_stuck(waits, cycle, stop).is_empty() { return stop }
+  }
+
+  panic("stopping a whole cycle leaves none of it")
 }
 
 // A PID namespace ends with its first process. Only its depth is known, and not who else is in it.
 fn may_die_with(look: Look, pid: Int, stopped: Int) -> Bool {
   ids = look.processes[stopped].inner_pids
-  pid == stopped
-    or stopped == 1
-    or (ids.last() == 1 and look.processes[pid].inner_pids.size >= ids.size)
+  stopped == 1 or (ids.last() == 1 and look.processes[pid].inner_pids.size >= ids.size)
 }
 
 // Whether all that a thread is waiting for would go with the stopped processes.
@@ -41,17 +68,31 @@ fn waits_on_tracer(look: Look, parent: Thread) -> Bool {
 
 // A pipe or a lock outlasts all but the last of its holders, so they have to be stopped together.
 fn choices(waits: WaitGraph, cycle: Set<Int>) -> List<List<Int>> {
+  claim every choice in result { is_within(choice, cycle) }
+
   var found = Set<List<Int>>()
   for pid in cycle {
+    invariant every choice in found { is_within(choice, cycle) }
+
     for need in waits.waits[pid].flat_map(wait => wait.needs) {
+      invariant every choice in found { is_within(choice, cycle) }
+
       if not need.is_up_to(cycle) { continue }
       found.add(need.helpers)
-      for part in at_worst(need) { found.add(part.helpers) }
+      for part in at_worst(need) {
+        invariant every choice in found { is_within(choice, cycle) }
+
+        found.add(part.helpers)
+      }
     }
   }
 
   found.add(cycle.keys().sorted())
   found.into_list()
+}
+
+spec fn is_within(pids: [Int], group: Set<Int>) -> Bool {
+  every pid in pids { group.has(pid) }
 }
 
 // Prefers fewer processes, then the job's own, and then the youngest, who have the least to lose.
@@ -67,20 +108,61 @@ fn at_worst(need: Need) -> List<Need> {
 }
 
 // Who in the group might still be stuck once these processes had exited.
-fn still_stuck(waits: WaitGraph, group: Set<Int>, stop: [Int]) -> Set<Int> {
-  stopped = Set.of(stop)
-  rest = group.difference(stopped)
-  var after = Map<Int, List<Wait>>()
-  for pid in rest {
-    after[pid] = waits.waits[pid].map(wait => without(wait, stopped))
+fn still_stuck(waits: WaitGraph, group: Set<Int>, stopped: Set<Int>) -> Set<Int> {
+  claim group.has_all(result) and stays_stuck(waits, result, stopped)
+  claim every part: Set<Int> {
+    if group.has_all(part) and stays_stuck(waits, part, stopped) { result.has_all(part) }
   }
 
-  stuck_among([WaitGraph { waits: after }], rest)
+  rest = group.difference(stopped)
+  var after = Map<Int, List<Wait>>()
+  for pid in rest { after[pid] = without(waits.waits[pid], stopped) }
+  graph = WaitGraph { waits: after }
+  prove every part: Set<Int> {
+    if rest.has_all(part) {
+      is_closed([graph], part) == stays_stuck(waits, part, stopped)
+    }
+  }
+
+  stuck_among([graph], rest)
 }
 
-fn without(wait: Wait, stopped: Set<Int>) -> Wait {
-  var needs = wait.needs.flat_map(at_worst)
-  for edit need in needs { need.helpers.retain(helper => not stopped.has(helper)) }
-  needs.retain(need => not need.helpers.is_empty())
-  Wait { needs }
+fn without(waits: [Wait], stopped: Set<Int>) -> List<Wait> {
+  claim every group: Set<Int> {
+    are_up_to(result, group)
+      == (waits.size > 0 and every wait in waits {
+        any need in wait.needs { outlasts(need, stopped, group) }
+      })
+  }
+
+  var after = List<Wait>()
+  for at, wait in waits {
+    invariant after.size == at
+    invariant every done in 0..at {
+      every group: Set<Int> {
+        after[done].needs.any(left => left.is_up_to(group))
+          == any need in waits[done].needs { outlasts(need, stopped, group) }
+      }
+    }
+
+    after.push(Wait { needs: all_that_is_left(wait.needs, stopped) })
+  }
+
+  after
+}
+
+fn all_that_is_left(needs: [Need], stopped: Set<Int>) -> List<Need> {
+  claim every group: Set<Int> {
+    result.any(left => left.is_up_to(group)) == any need in needs { outlasts(need, stopped, group) }
+  }
+
+  needs.flat_map(need => what_is_left(need, stopped))
+}
+
+fn what_is_left(need: Need, stopped: Set<Int>) -> List<Need> {
+  claim every group: Set<Int> {
+    result.any(left => left.is_up_to(group)) == outlasts(need, stopped, group)
+  }
+
+  at_worst(Need { ..need, helpers: need.helpers.filter(helper => not stopped.has(helper)) })
 }

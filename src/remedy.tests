@@ -9,7 +9,7 @@ with Proc = FakeProc.new()
 
 fn remedies(top: Int = 10) -> List<Remedy> {
   found = diagnose(watch(:x86_64, top, 3, 1s))
-  found.cycles.map(cycle => suggest(found, cycle)).sorted_by(remedy => remedy.stop[0])
+  found.cycles.map(cycle => suggest(found, cycle)).sorted_by(remedy => remedy.stop.key_at(0))
 }
 
 test "stops the youngest, and frees those behind the cycle too" {
@@ -17,21 +17,21 @@ test "stops the youngest, and frees those behind the cycle too" {
   Proc.start(9, "cron", 1, waiting_for(10))
   Proc.tasks[10].parent = 9
   Proc.tasks[11].started += 1
-  expect remedies(9) == [Remedy { stop: [11], freed: [9, 10] }]
+  expect remedies(9) == [Remedy { stop: Set.of([11]), freed: [9, 10] }]
 }
 
 test "doesn't stop a stage whose shell would only go back to waiting" {
   Proc.start(10, "sh", 1, waiting_for_any_child, [read_end(8)])
   Proc.start(11, "gzip", 10, writing(1), [read_end(7), write_end(8)])
   Proc.start(12, "tar", 10, writing(0), [write_end(7)])
-  expect remedies() == [Remedy { stop: [11], freed: [10, 12] }]
+  expect remedies() == [Remedy { stop: Set.of([11]), freed: [10, 12] }]
 }
 
 test "prefers the job's own process to a younger outsider" {
   Proc.start(10, "job", 1, reading(0), [read_end(7), write_end(8)])
   Proc.start(20, "stranger", 1, reading(0), [read_end(8), write_end(7)])
   Proc.tasks[20].started += 1
-  expect remedies() == [Remedy { stop: [10], freed: [20] }]
+  expect remedies() == [Remedy { stop: Set.of([10]), freed: [20] }]
 }
 
 test "stops several where no one process is enough" {
@@ -40,7 +40,7 @@ test "stops several where no one process is enough" {
     Proc.start(pid, "worker", 10, reading(0), [read_end(7), write_end(7)])
   }
 
-  expect remedies() == [Remedy { stop: [11, 12], freed: [10] }]
+  expect remedies() == [Remedy { stop: Set.of([11, 12]), freed: [10] }]
 }
 
 test "doesn't say that it frees those who would die with a container's first process" {
@@ -48,15 +48,15 @@ test "doesn't say that it frees those who would die with a container's first pro
   Proc.start(11, "server", 10, writing(1), [read_end(7), write_end(7), write_end(8)])
   Proc.start(12, "logger", 11, reading(0), [read_end(8)])
   for pid in 11..=12 { Proc.tasks[pid].inner_pids = "{pid}" }
-  expect remedies() == [Remedy { stop: [11], freed: [10, 12] }]
+  expect remedies() == [Remedy { stop: Set.of([11]), freed: [10, 12] }]
   Proc.tasks[11].inner_pids = "1"
-  expect remedies() == [Remedy { stop: [11], freed: [10] }]
+  expect remedies() == [Remedy { stop: Set.of([11]), freed: [10] }]
 }
 
 test "nor anyone, if it's process 1 that has to stop" {
   Proc.start(1, "server", 0, writing(1), [read_end(7), write_end(7), write_end(8)])
   Proc.start(10, "logger", 1, reading(0), [read_end(8)])
-  expect remedies(1) == [Remedy { stop: [1], freed: [] }]
+  expect remedies(1) == [Remedy { stop: Set.of([1]), freed: [] }]
 }
 
 test "doesn't promise to free a process that another deadlock would still hold" {
@@ -65,5 +65,6 @@ test "doesn't promise to free a process that another deadlock would still hold" 
     Proc.start(pid, "loner", 10, reading(0), [read_end(pid), write_end(pid)])
   }
 
-  expect remedies() == [Remedy { stop: [11], freed: [] }, Remedy { stop: [12], freed: [] }]
+  expect remedies()
+    == [Remedy { stop: Set.of([11]), freed: [] }, Remedy { stop: Set.of([12]), freed: [] }]
 }

@@ -138,9 +138,9 @@ fn explain(doubt: Doubt, who: Str) -> Text {
 }
 
 fn advise(look: Look, remedy: Remedy) -> List<Text> {
-  stopped = Set.of(remedy.stop)
+  stopped = remedy.stop
   var lines = Response.all.filter_map(response => {
-    pids = remedy.stop.filter(pid => look.processes[pid].on_sigterm == response)
+    pids = stopped.keys().sorted().filter(pid => look.processes[pid].on_sigterm == response)
     if pids.is_empty() { none } else { how_to_stop(look, pids, response) }
   })
 

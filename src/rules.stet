@@ -2,7 +2,7 @@
 // it only reads what the looks found, and calls none of the code that judges them.
 import ./look { Look, Sighting }
 import ./threads { Thread }
-import ./wait_graph { Need }
+import ./wait_graph { Need, WaitGraph }
 
 // Bits of a SigCgt mask. Runtimes catch the routine signals without being asked.
 const sigalrm: u64 = 0x2000
@@ -127,4 +127,24 @@ pub spec fn is_real_deadlock(looks: [Look], group: Set<Int>) -> Bool {
     and every pid in group {
       has_steady_count(looks[looks.size - 2], looks[looks.size - 1], pid)
     }
+}
+
+// Once these processes had exited, the need would still be up to the group. A parent that waits for
+// any child is taken to go on and wait for the rest.
+pub spec fn outlasts(need: Need, stopped: Set<Int>, group: Set<Int>) -> Bool {
+  (any helper in need.helpers { group.has(helper) and not stopped.has(helper) })
+    and (need.may_repeat
+      or every helper in need.helpers { group.has(helper) or stopped.has(helper) })
+}
+
+// The group would survive them, and its members would go on waiting for each other.
+pub spec fn stays_stuck(graph: WaitGraph, group: Set<Int>, stopped: Set<Int>) -> Bool {
+  every pid in group {
+    not stopped.has(pid)
+      and graph.waits.get(pid) is some(waits)
+      and waits.size > 0
+      and every wait in waits {
+        any need in wait.needs { outlasts(need, stopped, group) }
+      }
+  }
 }

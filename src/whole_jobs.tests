@@ -126,6 +126,32 @@ test "the advice breaks its cycle, and frees just whom it says, whoever wins a l
   }
 }
 
+// Processes start in the order of their IDs.
+fn cost(world: World, stop: Set<Int>) -> (Int, Int, Int) {
+  (stop.size, stop.difference(world.job()).size, -stop.keys().sorted()[0])
+}
+
+test "of the holders whose exit would break a cycle, it stops the fewest, the job's, the youngest" (
+  seed: u64,
+) {
+  world = any_world(seed)
+
+  // Where there's a doubt, the advice may be for a larger cycle than the one that's named.
+  has_doubt = world.doomed(world.visible()) != world.stalled(world.visible())
+  if has_doubt or not is_legible(world) or not is_in_plain_sight(world) { return }
+  for advice in advice_in(examine(world).1) {
+    members = advice.members
+    calls = members.keys().flat_map(pid => world.processes[pid].threads.map(call => (pid, call)))
+    if calls.any(((_, call)) => call is :wait(none)) { continue }
+    choices = calls.flat_map(((pid, call)) => world.obstacles(pid, call)).map(pids => Set.of(pids))
+    enough = (choices + [members]).filter(stop => {
+      members.has_all(stop) and world.without(stop).stalled(members.difference(stop)).is_empty()
+    })
+
+    expect enough.map(stop => cost(world, stop)).min() == cost(world, advice.stop)
+  }
+}
+
 test "the report says what it couldn't see, and doesn't call that healthy" (seed: u64) {
   world = any_world(seed)
   (verdict, report) = examine(world)
