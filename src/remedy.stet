@@ -2,7 +2,6 @@
 import ./diagnosis { Diagnosis }
 import ./look { Look }
 import ./rules { outlasts, stays_stuck }
-import ./threads { Thread }
 import ./wait_graph { Need, Wait, WaitGraph, are_up_to, is_closed, stuck_among }
 
 pub data Remedy { stop: Set<Int>, freed: List<Int> }
@@ -52,18 +51,6 @@ fn first_that_breaks(waits: WaitGraph, cycle: Set<Int>, ranked: [List<Int>]) -> 
 fn may_die_with(look: Look, pid: Int, stopped: Int) -> Bool {
   ids = look.processes[stopped].inner_pids
   stopped == 1 or (ids.last() == 1 and look.processes[pid].inner_pids.size >= ids.size)
-}
-
-// Whether all that a thread is waiting for would go with the stopped processes.
-pub fn is_released(look: Look, thread: Thread, stopped: Set<Int>) -> Bool {
-  thread.needs.all(need => need.is_up_to(stopped)) and not waits_on_tracer(look, thread)
-}
-
-// A child's exit is reported to its tracer first, and only reaches the parent if that collects it.
-fn waits_on_tracer(look: Look, parent: Thread) -> Bool {
-  parent.activity is :on_child(_) and parent.needs.flat_map(need => need.helpers).any(child => {
-    look.processes[child].threads.any(thread => thread.tracer is some(id) and id != parent.id)
-  })
 }
 
 // A pipe or a lock outlasts all but the last of its holders, so they have to be stopped together.

@@ -1,11 +1,12 @@
 // Lays out the report: the verdict, each cycle and how to break it, the rest, and what was unseen.
 import graph
 import unicode
-import ./contest { Contest, find_contests }
+import ./contest { Contest }
 import ./deadlock { Doubt, has_doubt, stood_still }
 import ./diagnosis { Diagnosis, bytes_moved }
 import ./look { Look }
-import ./remedy { Remedy, is_released, suggest }
+import ./outlook { foresee }
+import ./remedy { Remedy, suggest }
 import ./sentences { describe, label, listed, locked_file, name_of, names_of, printable, release }
 import ./sigterm { Response }
 
@@ -144,23 +145,20 @@ fn advise(look: Look, remedy: Remedy) -> List<Text> {
     if pids.is_empty() { none } else { how_to_stop(look, pids, response) }
   })
 
-  released = Map.of(in_order(look, remedy.freed), pid => {
-    (pid, look.processes[pid].threads.filter(thread => is_released(look, thread, stopped)))
-  })
-
-  contests = find_contests(look, stopped, released.values().flat_map(threads => threads))
+  outlook = foresee(look, stopped, in_order(look, remedy.freed))
   var later = List<Int>()
-  for pid, threads in released {
-    unopposed = threads.filter(thread => not contests.any(contest => contest.involves(thread)))
-    sure = unopposed.filter(thread => not thread.may_wait_on_unseen())
-    if sure.filter_map(release).first() is some(effect) {
-      lines.push("That frees {name_of(look, pid)}: it {effect}.")
-    } else if unopposed.size == threads.size {
-      later.push(pid)
+  for (pid, prospect) in outlook.prospects {
+    match prospect {
+      :freed(thread) => {
+        effect = release(thread) else panic("only a wait that was followed has needs")
+        lines.push("That frees {name_of(look, pid)}: it {effect}.")
+      }
+      :takes_turns => {}  // Its contest names it.
+      :could_be_freed => later.push(pid)
     }
   }
 
-  lines.append(contests.map(contest => turns(look, contest)))
+  lines.append(outlook.contests.map(contest => turns(look, contest)))
   if not later.is_empty() {
     lines.push("In turn, that could free {names_of(look, later)}.")
   }

@@ -1,5 +1,6 @@
 // What a deadlock is, in the terms of SPEC.md and NOTES.md. The claims hold the program to this, so
 // it only reads what the looks found, and calls none of the code that judges them.
+import ./locks { Lock }
 import ./look { Look, Sighting }
 import ./threads { Thread }
 import ./wait_graph { Need, WaitGraph }
@@ -147,4 +148,63 @@ pub spec fn stays_stuck(graph: WaitGraph, group: Set<Int>, stopped: Set<Int>) ->
         any need in wait.needs { outlasts(need, stopped, group) }
       }
   }
+}
+
+pub spec fn may_be_request_of(thread: Thread, lock: Lock) -> Bool {
+  match thread.request {
+    none => false
+    some(:exactly(own)) => lock == own
+    some(:one_like(own)) =>
+      is_same_file(lock, own) and lock.kind == own.kind and lock.pid == own.pid
+  }
+}
+
+spec fn is_same_file(a: Lock, b: Lock) -> Bool { a.device == b.device and a.inode == b.inode }
+
+// Two requests that outlive the stopped, may be different processes', and can't both be granted.
+pub spec fn are_rivals(a: Lock, b: Lock, stopped: Set<Int>) -> Bool {
+  not stopped.has(a.pid)
+    and not stopped.has(b.pid)
+    and (a.pid != b.pid or a.pid <= 0)
+    and is_same_file(a, b)
+    and (a.kind == :flock) == (b.kind == :flock)
+    and (a.is_exclusive or b.is_exclusive)
+    and not (a.last_byte < b.first_byte or b.last_byte < a.first_byte)
+}
+
+pub spec fn has_rival(queue: [Lock], at: Int, stopped: Set<Int>) -> Bool {
+  0 <= at < queue.size
+    and any other in 0..queue.size { other != at and are_rivals(queue[at], queue[other], stopped) }
+}
+
+pub spec fn may_lose_its_lock(look: Look, thread: Thread, stopped: Set<Int>) -> Bool {
+  any at, request in look.awaited {
+    may_be_request_of(thread, request) and has_rival(look.awaited, at, stopped)
+  }
+}
+
+// It waits for a child whose exit would be reported to some other tracer first.
+pub spec fn hears_after_tracer(look: Look, parent: Thread) -> Bool {
+  parent.activity is :on_child(_) and any need in parent.needs {
+    any child in need.helpers {
+      look.processes.get(child) is some(process)
+        and any thread in process.threads { thread.tracer is some(id) and id != parent.id }
+    }
+  }
+}
+
+// All that it's seen to wait for goes with these processes.
+pub spec fn loses_its_obstacles(look: Look, thread: Thread, stopped: Set<Int>) -> Bool {
+  opaque
+  thread.needs.size > 0
+    and (every need in thread.needs { is_left_to(need, stopped) })
+    and not hears_after_tracer(look, thread)
+}
+
+// Its wait ends when these processes exit, whoever wins a lock and whatever the unseen do.
+pub spec fn is_surely_freed(look: Look, thread: Thread, stopped: Set<Int>) -> Bool {
+  loses_its_obstacles(look, thread, stopped)
+    and not thread.may_have_hidden_helper
+    and not thread.may_have_hidden_blocker
+    and not may_lose_its_lock(look, thread, stopped)
 }
