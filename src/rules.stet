@@ -2,11 +2,13 @@
 // it only reads what the looks found, and calls none of the code that judges them.
 import ./locks { Lock }
 import ./look { Look, Sighting }
+import ./procfs { Status }
 import ./threads { Thread }
 import ./wait_graph { Need, WaitGraph }
 
 // Bits of a SigCgt mask. Runtimes catch the routine signals without being asked.
 const sigalrm: u64 = 0x2000
+const sigterm: u64 = 0x4000
 const sigvtalrm: u64 = 0x2000000
 const routine_signals: u64 = 0x1800004ea
 
@@ -207,4 +209,15 @@ pub spec fn is_surely_freed(look: Look, thread: Thread, stopped: Set<Int>) -> Bo
     and not thread.may_have_hidden_helper
     and not thread.may_have_hidden_blocker
     and not may_lose_its_lock(look, thread, stopped)
+}
+
+// A plain `kill` ends it at once: SIGTERM has its default action, some live thread will take it,
+// and no tracer can hold it back. The first process of a PID namespace is spared default actions.
+pub spec fn dies_of_sigterm(pid: Int, status: Status, threads: [Thread]) -> Bool {
+  pid != 1
+    and status.inner_pids.last() != 1
+    and not status.ignores_sigterm
+    and (status.handlers.mask & sigterm) == 0
+    and (any thread in threads { thread.activity is not :exited and not thread.blocks_sigterm })
+    and every thread in threads { thread.tracer is none }
 }

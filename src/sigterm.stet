@@ -1,5 +1,6 @@
 // What a plain `kill` would do to a process.
 import ./procfs { Status }
+import ./rules { dies_of_sigterm }
 import ./threads { Thread }
 
 pub type Response =
@@ -11,6 +12,9 @@ pub type Response =
   | is_unkillable  // even by SIGKILL
 
 pub fn response_of(pid: Int, status: Status, threads: [Thread]) -> Response {
+  claim (result == :exits) == dies_of_sigterm(pid, status, threads)
+  claim (result == :is_unkillable) == (pid == 1)
+
   // The first process of a PID namespace gets only the signals that it catches, and SIGKILL if that
   // comes from outside.
   if pid == 1 { return :is_unkillable }
