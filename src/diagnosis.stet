@@ -2,7 +2,7 @@
 import ./deadlock { deadlocked, min_looks, stood_still }
 import ./look { Look, Sighting, is_graph_of }
 import ./rules {
-  has_job_member, has_steady_count, is_blocked_by, is_real_deadlock, is_stuck_for_good,
+  has_job_member, has_steady_count, is_blocked_by, is_hidden, is_real_deadlock, is_stuck_for_good,
 }
 import ./threads { Thread }
 import ./wait_graph {
@@ -171,6 +171,11 @@ pub fn Diagnosis.verdict(self) -> Verdict {
     if is_real_deadlock(@looks, group) { result == :deadlock }
   }
 
+  // "No deadlock" is never said while a process is hidden, unless that was seen to move data.
+  claim every pid, process in @last_look().processes {
+    if result == :no_deadlock and is_hidden(process) { bytes_moved(@looks, pid) > 0 }
+  }
+
   for at, cycle in @cycles {
     invariant every earlier in @cycles[..at] { not has_share_of(@waits, earlier, @confirmed) }
 
@@ -183,11 +188,17 @@ pub fn Diagnosis.verdict(self) -> Verdict {
 
 // The processes that showed no progress, and whose waits couldn't be followed any further.
 pub fn Diagnosis.dead_ends(self) -> List<Int> {
+  claim every pid, process in @last_look().processes {
+    if is_hidden(process) and bytes_moved(@looks, pid) == 0 { result.has(pid) }
+  }
+
   processes = @last_look().processes
   processes.keys().filter(pid => @is_dead_end(pid, processes[pid])).sorted()
 }
 
 fn Diagnosis.is_dead_end(self, pid: Int, process: Sighting) -> Bool {
+  claim if is_hidden(process) and bytes_moved(@looks, pid) == 0 { result }
+
   if bytes_moved(@looks, pid) > 0 { return false }
   threads = process.leading_threads()
   if threads.any(thread => thread.activity is :running) { return false }

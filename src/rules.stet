@@ -221,3 +221,8 @@ pub spec fn dies_of_sigterm(pid: Int, status: Status, threads: [Thread]) -> Bool
     and (any thread in threads { thread.activity is not :exited and not thread.blocks_sigterm })
     and every thread in threads { thread.tracer is none }
 }
+
+// Nothing could be read of what it's doing.
+pub spec fn is_hidden(process: Sighting) -> Bool {
+  process.threads.size == 1 and process.threads[0].activity is :hidden
+}

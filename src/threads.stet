@@ -43,6 +43,9 @@ pub fn Thread.may_have_asked_for(self, lock: Lock) -> Bool {
 }
 
 pub fn read_thread(census: Census, numbering: Numbering, pid: Int, id: Int) -> Thread {
+  // A thread that's hidden, or in a wait that isn't followed, needs nobody. So it can't be stuck.
+  claim if succeeds and not result.needs.is_empty() { is_followed(result.activity) }
+
   syscall = procfs.parse_syscall(kernel.read_text(:of(id, :syscall))) catch :hidden { none }
   wchan = kernel.read_text(:of(id, :wchan)) catch _ { "0" }  // Some kernels have no such file.
 
@@ -66,7 +69,14 @@ pub fn read_thread(census: Census, numbering: Numbering, pid: Int, id: Int) -> T
   thread
 }
 
+spec fn is_followed(activity: Activity) -> Bool {
+  activity is :on_child(_) | :on_pipe(_, _) | :on_flock(_, _) | :on_range_lock(_, _)
+}
+
 fn Thread.find_needs(edit self, census: Census, pid: Int) {
+  require @needs.is_empty()
+  claim if succeeds and not @needs.is_empty() { is_followed(@activity) }
+
   match @activity {
     :on_child(wanted) => @needs = [child_need(census, pid, @id, wanted)]
     :on_pipe(fd, direction) => @follow_pipe(census, fd, direction)
