@@ -35,6 +35,25 @@ check(
     r"cat .* held up too",
 )
 
+# The parent is in its own way, so it doesn't matter that the child it also waits for may time out.
+check(python("""
+def share():
+    file = open('shared', 'w')
+    fcntl.flock(file, fcntl.LOCK_SH)
+    return file
+(request, requester), (ready, announcer) = os.pipe(), os.pipe()
+if os.fork() == 0:
+    os.close(requester)
+    signal.signal(signal.SIGALRM, lambda *_: None)
+    lock = share()
+    os.write(announcer, b'!')
+    os.read(request, 1)
+    os._exit(0)
+os.read(ready, 1)
+lock = share()
+fcntl.flock(open('shared', 'w'), fcntl.LOCK_EX)
+"""), DEADLOCK, "is waiting for itself", "empty pipe .* held up too")
+
 # Cycles, or near cycles, that will end by themselves.
 check(python(CAT + "threading.Timer(60, cat.stdin.close).start(); cat.wait()"), NO_DEADLOCK,
       "waiting for cat", "timer")
