@@ -165,6 +165,9 @@ fn read_process(
   entry: Entry,
   is_in_job: Bool,
 ) -> Sighting {
+  // A kernel may be built without this file. A process that has just exited shows no timer either,
+  // so the threads have to be read afterwards, to tell the two apart.
+  has_timer = (not kernel.read_text(:of(entry.task, :timers)).is_empty()) catch :gone { false }
   threads = read_threads(census, numbering, pid)
 
   // Reading a command line takes a lock on the process's memory, which one that's wedged in the
@@ -172,9 +175,8 @@ fn read_process(
   is_wedged = threads.any(thread => thread.activity is :uninterruptible)
   command = if is_wedged { "" } else { kernel.read_text(:of(entry.task, :cmdline)) }
 
-  // A kernel may be built without these two files, and the diagnosis can do without them.
+  // A kernel may be built without this file too, and the diagnosis can do without it.
   bytes_moved = procfs.parse_io(kernel.read_text(:of(entry.task, :io))) catch _ { none }
-  has_timer = (not kernel.read_text(:of(entry.task, :timers)).is_empty()) catch :gone { false }
 
   heeds_any_child = entry.status.handlers.notices_children()
     or threads.any(thread => thread.activity is :on_child(none))

@@ -5,7 +5,7 @@ import ./fake_proc { FakeProc }
 import ./kernel { FileId, Proc, ProcFile, ProcFolder }
 import ./look { first_look, watch }
 import ./report { render }
-import ./world { Claim, World, draw_world, top }
+import ./world { Claim, Pipe, Process, World, draw_world, top }
 
 const worlds_per_seed = 50
 
@@ -225,6 +225,20 @@ test "a process may exit at any point in the looks" (seed: u64) {
     if per_look < changes_at and is_before_last_look and before.job().has(leaver) {
       expect report.contains("p ({leaver}) exited while being watched.")
     }
+  }
+}
+
+test "a process's timer isn't overlooked because it exits while it's being read" {
+  var before = World {
+    pipes: [Pipe { readers: [11], writers: [11], is_full: true, is_named: false }],
+  }
+
+  before.processes[top] = Process { parent: 1 }
+  before.processes[11] = Process { parent: top, threads: [:transfer(0)], trigger: :timer }
+  after = before.without(Set.of([11]))
+  changes_at = each(0..=3 * reads_per_look(before))
+  with Proc = Changing { before: before.as_proc(), after: after.as_proc(), changes_at } {
+    expect look_at(before).0 != :deadlock
   }
 }
 
