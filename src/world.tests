@@ -74,12 +74,17 @@ pub fn World.obstacles(self, pid: Int, call: Call) -> List<List<Int>> {
   found.filter(pids => not pids.is_empty())
 }
 
+// A POSIX lock is the process's, so taking the same one again changes nothing.
+fn World.grant(edit self, lock: Claim) {
+  if lock.kind != :posix or not @held.has(lock) { @held.push(lock) }
+}
+
 // Lets every call return that can. The thread then sleeps, and keeps any lock that it was granted.
 pub fn World.settle(edit self) {
   for pid in @processes.keys() {
     for at, call in copy @processes[pid].threads {
       if call is :sleep | :poll | :join or not @obstacles(pid, call).is_empty() { continue }
-      if call is :lock(granted) { @held.push(granted) }
+      if call is :lock(granted) { @grant(granted) }
       @processes[pid].threads[at] = :sleep
       @processes[pid].wakings += 1
     }
@@ -256,7 +261,7 @@ pub fn draw_world(edit rng: Rng) -> World {
 
     var lock = draw_claim(edit rng, style, owners)
     if lock.kind == :flock and rng.chance(0.3) { lock.taker = exited_taker }
-    if not world.held.any(held => held.shuts_out(lock)) { world.held.push(lock) }
+    if not world.held.any(held => held.shuts_out(lock)) { world.grant(lock) }
   }
 
   for pid in world.processes.keys() {
