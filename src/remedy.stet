@@ -1,7 +1,7 @@
 // Chooses which processes to stop, by trying each choice on the graph.
 import ./diagnosis { Diagnosis }
 import ./look { Look }
-import ./rules { outlasts, stays_stuck }
+import ./rules { may_lose_its_container, outlasts, stays_stuck }
 import ./wait_graph { Need, Wait, WaitGraph, are_up_to, is_closed, stuck_among }
 
 pub data Remedy { stop: Set<Int>, freed: List<Int> }
@@ -14,10 +14,22 @@ pub fn suggest(diagnosis: Diagnosis, cycle: Set<Int>) -> Remedy {
   }
 
   // The freed were held up, survive, and aren't left in another deadlock.
-  claim every pid in result.freed { diagnosis.stuck.has(pid) and not result.stop.has(pid) }
+  claim every pid in result.freed {
+    diagnosis.stuck.has(pid) and survives(diagnosis.last_look(), pid, result.stop)
+  }
+
   claim every part: Set<Int> {
     if diagnosis.stuck.has_all(part) and stays_stuck(diagnosis.waits, part, result.stop) {
       every pid in result.freed { not part.has(pid) }
+    }
+  }
+
+  // Any other survivor who was held up would still be stuck.
+  claim any rest: Set<Int> {
+    stays_stuck(diagnosis.waits, rest, result.stop) and every pid in diagnosis.stuck {
+      if survives(diagnosis.last_look(), pid, result.stop) {
+        result.freed.has(pid) or rest.has(pid)
+      }
     }
   }
 
@@ -25,9 +37,24 @@ pub fn suggest(diagnosis: Diagnosis, cycle: Set<Int>) -> Remedy {
   ranked = choices(diagnosis.waits, cycle).sorted_by(choice => harm(look, choice))
   stop = first_that_breaks(diagnosis.waits, cycle, ranked)
   unstuck = diagnosis.stuck.difference(still_stuck(diagnosis.waits, diagnosis.stuck, stop))
-  freed = unstuck.difference(stop)
-    .filter(pid => not stop.any(stopped => may_die_with(look, pid, stopped)))
-  Remedy { stop, freed: freed.keys().sorted() }
+  Remedy { stop, freed: survivors(look, unstuck, stop) }
+}
+
+spec fn survives(look: Look, pid: Int, stop: Set<Int>) -> Bool {
+  not stop.has(pid) and not may_lose_its_container(look, pid, stop)
+}
+
+fn survivors(look: Look, group: Set<Int>, stop: Set<Int>) -> List<Int> {
+  claim every pid: Int {
+    result.has(pid) == (group.has(pid) and survives(look, pid, stop))
+  }
+
+  var found = Set<Int>()
+  for pid in group {
+    if not stop.has(pid) and not may_die_with(look, pid, stop) { found.add(pid) }
+  }
+
+  found.keys().sorted()
 }
 
 fn first_that_breaks(waits: WaitGraph, cycle: Set<Int>, ranked: [List<Int>]) -> Set<Int> {
@@ -48,9 +75,13 @@ fn first_that_breaks(waits: WaitGraph, cycle: Set<Int>, ranked: [List<Int>]) -> 
 }
 
 // A PID namespace ends with its first process. Only its depth is known, and not who else is in it.
-fn may_die_with(look: Look, pid: Int, stopped: Int) -> Bool {
-  ids = look.processes[stopped].inner_pids
-  stopped == 1 or (ids.last() == 1 and look.processes[pid].inner_pids.size >= ids.size)
+fn may_die_with(look: Look, pid: Int, stop: Set<Int>) -> Bool {
+  claim result == may_lose_its_container(look, pid, stop)
+
+  stop.any(stopped => {
+    ids = look.processes[stopped].inner_pids
+    stopped == 1 or (ids.last() == 1 and look.processes[pid].inner_pids.size >= ids.size)
+  })
 }
 
 // A pipe or a lock outlasts all but the last of its holders, so they have to be stopped together.

@@ -152,6 +152,18 @@ pub spec fn stays_stuck(graph: WaitGraph, group: Set<Int>, stopped: Set<Int>) ->
   }
 }
 
+// One of the stopped is process 1, or is first in a container that this process may be in.
+pub spec fn may_lose_its_container(look: Look, pid: Int, stopped: Set<Int>) -> Bool {
+  opaque
+  any first in stopped {
+    first == 1
+      or (look.processes.get(first) is some(leader)
+        and look.processes.get(pid) is some(process)
+        and leader.inner_pids.last() == 1
+        and process.inner_pids.size >= leader.inner_pids.size)
+  }
+}
+
 pub spec fn may_be_request_of(thread: Thread, lock: Lock) -> Bool {
   match thread.request {
     none => false
