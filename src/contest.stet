@@ -21,7 +21,6 @@ pub fn contested_requests(look: Look, stopped: Set<Int>, released: [Thread]) -> 
   queue = look.awaited
   var is_contending = List.filled(queue.size, false)
   for at, request in queue {
-    invariant is_contending.size == queue.size
     invariant every marked in 0..queue.size {
       if is_contending[marked] { has_rival(queue, marked, stopped) }
     }
@@ -44,10 +43,6 @@ pub fn contested_requests(look: Look, stopped: Set<Int>, released: [Thread]) -> 
       any done in 0..at { is_contending[done] and queue[done] == lock }
     }
 
-    invariant every done in 0..at {
-      if is_contending[done] { contending.has(queue[done]) }
-    }
-
     if is_contending[at] { contending.push(request) }
   }
 
@@ -63,14 +58,8 @@ fn mark_rivals(queue: [Lock], at: Size, stopped: Set<Int>, edit marks: List<Bool
   }
 
   for other in 0..queue.size {
-    invariant marks.size == queue.size
     invariant marks[at] or every done in 0..other {
       done == at or not are_rivals(queue[at], queue[done], stopped)
-    }
-
-    invariant every each_at in 0..queue.size {
-      marks[each_at] == (old marks)[each_at]
-        or (marks[each_at] and has_rival(queue, each_at, stopped))
     }
 
     if other == at or not compete(queue[at], queue[other], stopped) { continue }

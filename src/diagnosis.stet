@@ -49,6 +49,7 @@ fn suspects(looks: [Look]) -> Set<Int> {
   prove every group: Set<Int> {
     if is_real_deadlock(looks, group) { quiet.has_all(group) and is_closed(graphs, group) }
   } by {
+    // It's blocked in every look, and so in each of the two that the graphs come from.
     is_blocked_in_each_look(looks, looks.size - 2, group)
     is_blocked_in_each_look(looks, looks.size - 1, group)
   }

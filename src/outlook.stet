@@ -23,9 +23,6 @@ pub fn foresee(look: Look, stopped: Set<Int>, pids: [Int]) -> Outlook {
   var prospects = List<(Int, Prospect)>()
   for at, pid in pids {
     invariant prospects.size == at
-    invariant every done in 0..at {
-      prospects[done].0 == pids[done] and is_true_of(prospects[done].1, look, pids[done], stopped)
-    }
 
     prospects.push((pid, prospect_of(look, pid, stopped, contested)))
   }
@@ -55,11 +52,7 @@ fn prospect_of(look: Look, pid: Int, stopped: Set<Int>, contested: [Lock]) -> Pr
   claim is_true_of(result, look, pid, stopped)
 
   var has_contest = false
-  for at, thread in look.processes[pid].threads {
-    invariant every earlier in look.processes[pid].threads[..at] {
-      not is_surely_freed(look, earlier, stopped)
-    }
-
+  for thread in look.processes[pid].threads {
     if not is_released(look, thread, stopped) { continue }
     if is_among(thread, contested) {
       has_contest = true

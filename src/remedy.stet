@@ -93,15 +93,9 @@ fn choices(waits: WaitGraph, cycle: Set<Int>) -> List<List<Int>> {
     invariant every choice in found { is_within(choice, cycle) }
 
     for need in waits.waits[pid].flat_map(wait => wait.needs) {
-      invariant every choice in found { is_within(choice, cycle) }
-
       if not need.is_up_to(cycle) { continue }
       found.add(need.helpers)
-      for part in at_worst(need) {
-        invariant every choice in found { is_within(choice, cycle) }
-
-        found.add(part.helpers)
-      }
+      for part in at_worst(need) { found.add(part.helpers) }
     }
   }
 
@@ -154,15 +148,7 @@ fn without(waits: [Wait], stopped: Set<Int>) -> List<Wait> {
   }
 
   var after = List<Wait>()
-  for at, wait in waits {
-    invariant after.size == at
-    invariant every done in 0..at {
-      every group: Set<Int> {
-        after[done].needs.any(left => left.is_up_to(group))
-          == any need in waits[done].needs { outlasts(need, stopped, group) }
-      }
-    }
-
+  for wait in waits {
     after.push(Wait { needs: all_that_is_left(wait.needs, stopped) })
   }
 

@@ -121,12 +121,6 @@ pub proof fn smaller_group_has_no_other_blockers(
 ) {
   require has_its_blockers(look, part, group) and group.has_all(smaller)
   claim has_its_blockers(look, part, smaller)
-
-  prove every pid: Int {
-    every blocker: Int {
-      if is_blocker(look, pid, blocker, smaller) { is_blocker(look, pid, blocker, group) }
-    }
-  }
 }
 
 // Those of a closed group who are in such a part would stay stuck without the rest.
