@@ -234,7 +234,8 @@ pub spec fn dies_of_sigterm(pid: Int, status: Status, threads: [Thread]) -> Bool
     and every thread in threads { thread.tracer is none }
 }
 
-// Nothing could be read of what it's doing.
+// The system hides what one of its threads is doing, and none is seen to run.
 pub spec fn is_hidden(process: Sighting) -> Bool {
-  process.threads.size == 1 and process.threads[0].activity is :hidden
+  (any thread in process.threads { thread.activity is :hidden })
+    and every thread in process.threads { thread.activity is not :running }
 }
