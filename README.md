@@ -43,7 +43,8 @@ Each process to be stopped gets a command that ends it:
 | Catches it | `kill PID`, so that it can clean up, and `kill -KILL PID` if it's still there a few seconds later |
 
 "That frees" is said of a lock's waiter only if no other surviving waiter, in the job or outside it,
-wants a conflicting lock. Otherwise one sentence for the file says who would take turns.
+wants a conflicting lock. Otherwise one sentence for the file says who would take turns. If someone
+unseen may hold its pipe or lock, a waiter only "could" be freed.
 
 The advice only covers the waits that it saw. A freed process can get stuck anew, as when a shell
 reports its child's death into the same full pipe, so look again afterwards.
@@ -61,17 +62,47 @@ In a container, /proc/locks leaves out the queue for an flock whose taker has ex
 only count the waiters whose system calls it can read.
 
 ## What's proved, and what's only tested
-These are proved of the waits that the looks found:
-- In every look, each process that's judged deadlocked could only be released by others that are.
-- There were at least three looks, and each found it with the same waits and context switch counts.
+The proofs start from the waits that the looks found, and stop before the report's wording.
+src/rules.stet defines their terms.
+
+**Proved of the verdict:**
+- It's "Deadlock" only if some of the job is in a group whose members, in each of at least three
+  looks, could only be released by each other, and had the same waits and context switch counts.
+- No member of that group has a timer, a wait on a named pipe, or a signal handler that NOTES.md
+  counts as a way out. Each was cleared of unseen holders and children by a look after the first.
+- If there's such a group, and its byte counts held still in the last two looks, the verdict is
+  always "Deadlock".
 - Processes that could move one after another, however slowly, are never in the stuck group. That
-  includes one that waits only for someone unseen.
-- The search for stuck processes misses no closed group among the candidates that it's given.
+  includes one that waits only for someone unseen, and one whose wait is hidden or isn't followed.
+- It's never "No deadlock" while a process in the last look has a hidden thread, unless another of
+  its threads is running or it moved data.
 
-The compiler checks that the program can't change a file, start a process or send a signal.
+Reading /proc into those waits is only tested, and so is judging whether someone unseen may hold a
+file or be a child. So are the rest of the choice among the other verdicts, and which of the stuck
+are named as a cycle.
 
-The rest is only tested: reading /proc into those waits, the other doubts that hold a verdict back,
-dividing the stuck into cycles, the suggestion and the wording. The advice is checked on drawn mixes
-of signal settings and lock queues. The scripts in test/, which need Python 3, run real jobs, carry
-out the advice, and check that the stopped are gone and the freed have left their waits. They also
-check that looking drains no byte and doesn't wake the job.
+**Proved of the advice:**
+- Only members of the cycle are stopped. That no part of the cycle stays stuck is checked on every
+  call, by a check that's proved.
+- Of those who are held up, it takes as let go just the ones who would neither stay stuck, nor be
+  stopped, nor risk dying with their container.
+- One of those gets "That frees" just if all that one of its threads waits for is stopped, and no
+  rival for its lock, tracer or unseen holder could keep that thread waiting.
+- A process is taken to end at a plain `kill` just if its signal settings and tracers make that sure.
+
+Choosing the fewest and the youngest is only tested, as are who's said to take turns, and the text
+of the commands.
+
+**Looking.** The compiler checks that the program can't change a file, start a process or send a
+signal. It's proved to read only the files that `ProcFile.path` in src/kernel.stet names, and
+otherwise it can only list folders and ask where links lead. That those names never lead to the
+job's own files is only tested.
+
+**The tests** draw whole jobs of up to six processes, with pipes, locks, children, threads and hidden
+processes, or one that exits in the middle of a look. They take each from a fake /proc to the report,
+and compare that with a model in src/world.tests. They also draw mixes of signal settings and lock
+queues. Containers and `hidepid` are only tried on the fake /proc.
+
+The scripts in test/, which need Python 3, run real jobs, carry out the advice, and check that the
+stopped are gone and the freed have left their waits. They also check that looking drains no byte
+and doesn't wake the job.
