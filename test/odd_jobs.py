@@ -95,6 +95,19 @@ for command in PING_PONG, CHURN:
             assert code in (NO_DEADLOCK, POSSIBLE, UNCLEAR), report
         await_report(job, NO_DEADLOCK, "read or wrote")
 
+# While a redirection lasts, a shell keeps its own output under another descriptor. The parent has
+# left its copy of the write end open, so if the shell's is missed, it seems to wait for itself.
+REDIRECTING = "while ((SECONDS < 200)); do read line < /etc/passwd > /dev/null; done; echo done"
+with running(python(f"""
+read_end, write_end = os.pipe()
+subprocess.Popen(['bash', '-c', {REDIRECTING!r}], stdout=write_end)
+os.read(read_end, 1)
+""")) as job:
+    await_report(job, NO_DEADLOCK, "lead to bash")
+    for _ in range(200):
+        code, report = examine(job, interval="1ms")
+        assert code == NO_DEADLOCK, report
+
 # Without its capabilities, the tool sees as little of root's jobs as an ordinary user would.
 if os.getuid() == 0 and shutil.which("setpriv"):
     with running(sample("deadlocked/export.py")) as job:
