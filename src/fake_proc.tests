@@ -106,6 +106,10 @@ fn FakeProc.visible(self, id: Int) -> read FakeTask {
   task
 }
 
+fn FakeProc.threads_of(self, pid: Int) -> List<Int> {
+  @tasks.filter_map((id, task) => if task.pid == pid { id } else { none })
+}
+
 fn FakeProc.opened(self, id: Int, fd: Int) -> FakeFile {
   @visible(id).files.get(fd) else fail Unseen.gone
 }
@@ -115,7 +119,7 @@ fn FakeProc.file(self, task: Int, file: TaskFile) -> Text {
   if @hides_details and found.unseen == :hidden { fail Unseen.hidden }
   flags = if found.is_kernel_thread { 0x200000 } else { 0 }
   match file {
-    :stat => "{task} ({found.name}) S {found.parent} 0 {found.session} 0 0 {flags}{" 0".repeat(12)} {found.started}"
+    :stat => "{task} ({found.name}) S {found.parent} 0 {found.session} 0 0 {flags}{" 0".repeat(10)} {@threads_of(found.pid).size} 0 {found.started}"
     :status => """
       State:\t{found.state}
       TracerPid:\t{found.tracer}
@@ -144,7 +148,7 @@ pub FakeProc is Proc {
   fn list(self, folder: ProcFolder) -> Proc.list {
     match folder {
       :processes => :ok(@tasks.filter((id, task) => id == task.pid).keys().sorted())
-      :threads(pid) => :ok(@tasks.filter((_, task) => task.pid == pid).keys())
+      :threads(pid) => :ok(@threads_of(pid))
       :descriptors(task) => {
         count = @visible(task).files.size catch why { return :failed(why) }
         :ok(List.filled_by(count, fd => fd))

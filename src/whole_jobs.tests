@@ -1,7 +1,7 @@
 // Draws whole jobs, takes each from /proc to the report, and compares that with the model.
-import random
+import random { Rng }
 import ./diagnosis { Verdict, diagnose }
-import ./fake_proc { FakeProc }
+import ./fake_proc { FakeFile, FakeProc }
 import ./kernel { FileId, Proc, ProcFile, ProcFolder }
 import ./look { first_look, watch }
 import ./report { render }
@@ -239,6 +239,65 @@ test "a process's timer isn't overlooked because it exits while it's being read"
   changes_at = each(0..=3 * reads_per_look(before))
   with Proc = Changing { before: before.as_proc(), after: after.as_proc(), changes_at } {
     expect look_at(before).0 != :deadlock
+  }
+}
+
+// A machine on which one thread moves its process's files between descriptors, a few times in each
+// look. It never lets go of any.
+type Restless { machine: FakeProc, mover: Int, rng: Rng, moves: Int = 0 }
+
+const moves_per_look = 5
+
+fn Restless.move_files(edit self) {
+  pid = @machine.tasks[@mover].pid
+  for _, edit task in @machine.tasks {
+    if task.pid != pid { continue }
+    half = task.files.size / 2
+    for fd in 0..half { task.files.swap(fd, fd + half) }
+  }
+
+  @machine.tasks[@mover].switches += 1
+  @moves += 1
+}
+
+Restless is Proc {
+  fn list(self, folder: ProcFolder) -> Proc.list {
+    with Proc = @machine { Proc.list(folder) }
+  }
+
+  fn identify(self, task: Int, fd: Int) -> FileId {
+    with Proc = @machine { Proc.identify(task, fd) }
+  }
+
+  fn path_of(self, task: Int, fd: Int) -> Text? {
+    with Proc = @machine { Proc.path_of(task, fd) }
+  }
+
+  fn read(edit self, file: ProcFile) -> Proc.read {
+    if file is :locks { @moves = 0 }
+    is_watched = file is :fdinfo(task, _) and task == @machine.tasks[@mover].pid
+    if is_watched and @moves < moves_per_look and @rng.chance(0.3) { @move_files() }
+    with Proc = @machine { Proc.read(file) }
+  }
+}
+
+test "moving a file to another descriptor during a look doesn't change the verdict" (seed: u64) {
+  var world = any_world(seed)
+  var rng = random.new(world.processes.size + seed)
+  pid = rng.choice(world.processes.keys()) else panic("no world is empty")
+  is_main_thread = rng.chance(0.5)
+  world.processes[pid].threads = if is_main_thread { [:sleep] } else { [:join, :sleep] }
+
+  var machine = world.as_proc()
+  if not machine.tasks.has(pid) { return }
+  for _, edit task in machine.tasks {
+    if task.pid != pid { continue }
+    task.files += List.filled(task.files.size, FakeFile { inode: 500, is_pipe: false })
+  }
+
+  at_rest = examine(world).0
+  with Proc = Restless { machine, mover: if is_main_thread { pid } else { pid + 100 }, rng } {
+    expect look_at(world).0 == at_rest
   }
 }
 
