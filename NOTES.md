@@ -16,6 +16,9 @@
   to, and the report says so. That's wrong if the job sent one of them the file through a socket.
 - Where /proc leaves processes out, as with `hidepid`, a member that waits for any child or catches
   SIGCHLD may have a child that isn't seen, so its cycle is only a possible deadlock.
+- A process that may have run while its descriptors were read has the lowest 256 read five more
+  times, and counts as holding every file that was seen. So one that moves a file between
+  descriptors, as a shell does, is only missed if it dodges all six readings.
 - A cycle through a named pipe is only a possible deadlock, since anyone could open that pipe later.
 - A process may time out if it has a POSIX timer, or catches SIGALRM but not SIGVTALRM, and its cycle
   is then only a possible deadlock. One that catches both, as bash does, or doesn't catch SIGALRM,

@@ -6,6 +6,11 @@ import ./procfs { Descriptor, Stat, Status }
 
 const max_listings = 20
 
+// How often a busy process's descriptors are read again, and how many of them. Redirections use the
+// lowest numbers, and a server may have a great many more.
+const rereadings = 5
+const max_reread = 256
+
 pub data Entry {
   stat: Stat,
   status: Status,
@@ -93,9 +98,23 @@ fn Census.add(edit self, pid: Int) {
 
   task = live else return
   if stat.is_kernel_thread { return }
-  for fd in kernel.list(:descriptors(task)) {
-    descriptor = read_descriptor(task, fd) catch :gone { continue }
-    @openings.get_or_insert(descriptor.inode, []).push(Opening { pid, descriptor })
+  var found = Set<Descriptor>()
+  @add_openings(pid, kernel.list(:descriptors(task)), edit found)
+
+  // A file is missed if it moves to a descriptor that has already been read, as a shell's output
+  // does at each redirection. Only a process that ran meanwhile can have moved one.
+  if stat.threads <= 1 and status.state is not :running and read_status(pid) == status { return }
+  for _ in 0..rereadings {
+    @add_openings(pid, kernel.list(:descriptors(task)).first_items(max_reread), edit found)
+  }
+}
+
+fn Census.add_openings(edit self, pid: Int, fds: [Int], edit found: Set<Descriptor>) {
+  for fd in fds {
+    descriptor = read_descriptor(@entries[pid].task, fd) catch :gone { continue }
+    if found.add(descriptor) {
+      @openings.get_or_insert(descriptor.inode, []).push(Opening { pid, descriptor })
+    }
   }
 }
 

@@ -11,6 +11,7 @@ pub data Stat {
   parent: Int,
   session: Int,
   started: Int,  // clock ticks since boot, which tell apart two processes with the same ID
+  threads: Int = 1,
   is_kernel_thread: Bool = false,
 }
 
@@ -25,6 +26,7 @@ pub fn parse_stat(text: Str) -> Stat? {
     parent: try fields[1].to_int(),
     session: try fields[3].to_int(),
     started: try fields[19].to_int(),
+    threads: try fields[17].to_int(),
     is_kernel_thread: ((try fields[6].to_int()) & kernel_thread_flag) != 0,
   }
 }
