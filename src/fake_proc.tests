@@ -24,10 +24,16 @@ pub data FakeFile {
   is_pipe: Bool = true,
   path: Text? = none,
   lock: Text? = none,
+  details: Text = "",  // what fdinfo adds for this kind of file
 }
 
 pub fn read_end(inode: Int) -> FakeFile { FakeFile { inode, flags: "00" } }
 pub fn write_end(inode: Int) -> FakeFile { FakeFile { inode, flags: "01" } }
+
+// A Unix socket, with this many files in it that haven't been received yet.
+pub fn socket(files: Int) -> FakeFile {
+  FakeFile { inode: 600, mount: 9, device: 9, is_pipe: false, details: "scm_fds: {files}\n" }
+}
 
 // The file /run/lock, through which this lock is held.
 pub fn lock_file(lock: Text? = none) -> FakeFile {
@@ -141,7 +147,7 @@ fn FakeProc.file(self, task: Int, file: TaskFile) -> Text {
 fn FakeProc.fdinfo(self, task: Int, fd: Int) -> Text {
   file = @opened(task, fd)
   lock = file.lock.map(line => "lock:\t1: {line}") else ""
-  "flags:\t{file.flags}\nmnt_id:\t{file.mount}\nino:\t{file.inode}\n{lock}"
+  "flags:\t{file.flags}\nmnt_id:\t{file.mount}\nino:\t{file.inode}\n{file.details}{lock}"
 }
 
 pub FakeProc is Proc {

@@ -62,11 +62,17 @@ fn is_legible(world: World) -> Bool {
     and not has_pair(world.held, (a, b) => a.kind != :posix and look_alike(a, b))
 }
 
+fn has_files_on_their_way(world: World) -> Bool {
+  world.processes.any((_, process) => process.has_unreceived_files)
+}
+
 // Whether nothing that the look leaves out could matter to the job.
 fn is_in_plain_sight(world: World) -> Bool {
-  world.secrecy == :files and world.processes.all((pid, process) => {
-    (pid < top or not process.is_hidden) and (world.job().has(pid) or process.trigger != :sigchld)
-  })
+  world.secrecy == :files
+    and not has_files_on_their_way(world)
+    and world.processes.all((pid, process) => {
+      (pid < top or not process.is_hidden) and (world.job().has(pid) or process.trigger != :sigchld)
+    })
 }
 
 test "a stuck job is reported, and as a deadlock just if there's no doubt" (seed: u64) {
@@ -158,6 +164,8 @@ test "the report says what it couldn't see, and doesn't call that healthy" (seed
   expect report.contains("couldn't be read.")
     == (world.hides_anyone() and world.secrecy != :existence)
   expect report.contains("/proc leaves out") == (world.secrecy != :files)
+  expect report.contains("Files that were sent")
+    == world.visible().any(pid => world.processes[pid].has_unreceived_files)
 
   opaque = Set.of(world.processes.keys()).filter(pid => {
     world.processes[pid].is_hidden or world.processes[pid].threads.has(:poll)
@@ -167,7 +175,9 @@ test "the report says what it couldn't see, and doesn't call that healthy" (seed
   admission = report.lines().first_where(line => line.contains("who could wake")) else ""
   expect named_in(admission).has_all(unfollowed) or admission.ends_with(" or 2 others.")
   if not unfollowed.is_empty() { expect verdict != :no_deadlock }
-  if opaque.is_empty() and is_legible(world) { expect verdict != :unclear }
+  if opaque.is_empty() and is_legible(world) and not has_files_on_their_way(world) {
+    expect verdict != :unclear
+  }
 }
 
 // A machine that turns into another after some of its files have been read.

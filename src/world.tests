@@ -3,7 +3,7 @@
 import random { Rng }
 import ./fake_proc {
   FakeFile, FakeProc, flocking, joining_thread, lock_file, ofd_locking, polling, posix_locking,
-  read_end, reading, sleeping, waiting_for, waiting_for_any_child, write_end, writing,
+  read_end, reading, sleeping, socket, waiting_for, waiting_for_any_child, write_end, writing,
 }
 
 // The job and its visible neighbors descend from one shell. The daemon is older, and is hidden.
@@ -45,6 +45,7 @@ pub data Process {
   threads: List<Call> = [:sleep],
   trigger: Trigger? = none,
   is_hidden: Bool = false,
+  has_unreceived_files: Bool = false,  // its pipes and open-file locks are still in a socket
   wakings: Int = 0,
 }
 
@@ -271,6 +272,12 @@ pub fn draw_world(edit rng: Rng) -> World {
     world.processes[pid].threads = calls
   }
 
+  if rng.chance(0.15) {
+    edit receiver = world.processes[family[rng.below(family.size)]]
+    receiver.threads = [:sleep]
+    receiver.has_unreceived_files = true
+  }
+
   world.settle()
   world
 }
@@ -296,13 +303,19 @@ fn World.pipe_end(self, at: Int, is_for_writing: Bool) -> FakeFile {
 }
 
 fn World.files_of(self, pid: Int) -> List<FakeFile> {
-  var files = @held.filter(held => held.owners.has(pid)).map(held => held.opened(held.line()))
+  held = @held.filter(lock => lock.owners.has(pid))
+  if @processes[pid].has_unreceived_files {
+    posix = held.filter(lock => lock.kind == :posix)
+    return posix.map(lock => lock.opened(lock.line())) + [socket(1)]
+  }
+
+  var files = held.map(lock => lock.opened(lock.line()))
   for at, pipe in @pipes {
     if pipe.readers.has(pid) { files.push(@pipe_end(at, false)) }
     if pipe.writers.has(pid) { files.push(@pipe_end(at, true)) }
   }
 
-  files
+  files + [socket(0)]
 }
 
 // Returns the call as /proc shows it, and opens the file that it needs.
