@@ -14,6 +14,8 @@
   by inheritance: it's a holder's parent, is in a holder's session, or may descend from a holder's
   oldest visible ancestor. Init, other daemons and whatever is outside a container are assumed not
   to, and the report says so. That's wrong if the job sent one of them the file through a socket.
+- So do files that were sent through a socket and not yet received, if the receiver is in a holder's
+  session, or is a holder or its parent, or descends from one. Init doesn't count as a parent.
 - Where /proc leaves processes out, as with `hidepid`, a member that waits for any child or catches
   SIGCHLD may have a child that isn't seen, so its cycle is only a possible deadlock.
 - A process that may have run while its descriptors were read has the lowest 256 read five more

@@ -22,9 +22,10 @@ pub data Opening { pid: Int, descriptor: Descriptor }
 
 // How much of the machine a census saw.
 pub data Coverage {
-  hidden: Set<Int> = Set(),        // processes whose open files couldn't be read
+  hidden: Set<Int> = Set(),  // processes whose open files couldn't be read
+  receivers: Set<Int> = Set(),  // those that were sent files by a socket, and don't have them yet
   is_list_filtered: Bool = false,  // /proc leaves out other users' processes, by `hidepid`
-  is_unsettled: Bool = false,      // new processes kept coming faster than they could be read
+  is_unsettled: Bool = false,  // new processes kept coming faster than they could be read
 }
 
 pub type Census {
@@ -48,6 +49,11 @@ pub fn Census.may_omit_processes(self) -> Bool {
   @coverage.is_list_filtered
     or @coverage.is_unsettled
     or @coverage.hidden.any(pid => not @entries.has(pid))
+}
+
+// Whether anyone at all may have an open file that wasn't seen.
+pub fn Census.may_omit_files(self) -> Bool {
+  @may_omit_processes() or not @coverage.hidden.is_empty() or not @coverage.receivers.is_empty()
 }
 
 // Only the machine's outermost PID namespace has the kernel's threads in it.
@@ -112,6 +118,7 @@ fn Census.add(edit self, pid: Int) {
 fn Census.add_openings(edit self, pid: Int, fds: [Int], edit found: Set<Descriptor>) {
   for fd in fds {
     descriptor = read_descriptor(@entries[pid].task, fd) catch :gone { continue }
+    if descriptor.has_unreceived_files { @coverage.receivers.add(pid) }
     if found.add(descriptor) {
       @openings.get_or_insert(descriptor.inode, []).push(Opening { pid, descriptor })
     }

@@ -1,6 +1,6 @@
-// Whether a process whose open files are hidden might share a pipe or a lock. Nearly every machine
-// hides some, and most of them are daemons that have nothing to do with the job. Open files spread
-// by inheritance, so this goes by the family tree. It can't allow for one that's sent by a socket.
+// Whether a process whose open files are hidden, or still in a socket, might share a pipe or a
+// lock. Nearly every machine hides some, and most of them are daemons that have nothing to do with
+// the job. So this goes by the family tree, and can't allow for a file that's sent to a stranger.
 import ./census { Census }
 
 const init = 1
@@ -9,6 +9,9 @@ const init = 1
 pub fn may_have_hidden_holder(census: Census, holders: [Int]) -> Bool {
   coverage = census.coverage
   if coverage.is_list_filtered or coverage.is_unsettled { return true }
+  if coverage.receivers.any(receiver => holders.any(holder => is_near(census, receiver, holder))) {
+    return true
+  }
 
   // Init is the parent of every service and orphan, so that's no sign that it shares their files.
   hidden = coverage.hidden.keys().filter(pid => pid != init)
@@ -23,6 +26,13 @@ pub fn may_have_hidden_holder(census: Census, holders: [Int]) -> Bool {
       or sessions.has(entry.stat.session)
       or founders.any(founder => may_descend_from(census, pid, founder))
   })
+}
+
+// Whether the process is in the holder's session, or is the holder or its parent, or is below them.
+fn is_near(census: Census, pid: Int, holder: Int) -> Bool {
+  stat = census.entries[holder].stat
+  census.entries[pid].stat.session == stat.session
+    or lineage(census, pid).has(if stat.parent > init { stat.parent } else { holder })
 }
 
 fn oldest_visible_ancestor(census: Census, pid: Int) -> Int {

@@ -1,5 +1,5 @@
 import ./census { take_census }
-import ./fake_proc { FakeProc, sleeping }
+import ./fake_proc { FakeProc, sleeping, socket }
 import ./kernel { Proc }
 
 // Processes start in the order of their IDs.
@@ -45,6 +45,15 @@ test "a hidden parent may have handed the file down, unless it's init" {
   expect is_in_doubt([20, 30])
   Proc.tasks[20].parent = 1
   expect not is_in_doubt([20, 30])
+}
+
+test "a file that's still in a socket may be the job's, if it was sent to someone near" {
+  (parent, session, is_near) = each((30, 40, true), (20, 40, true), (1, 30, true), (1, 40, false))
+  Proc.start(40, "worker", parent, sleeping, [socket(0)])
+  Proc.tasks[40].session = session
+  expect not is_in_doubt()
+  Proc.tasks[40].files = [socket(1)]
+  expect is_in_doubt() == is_near
 }
 
 test "anyone may have, if /proc doesn't list them all" {

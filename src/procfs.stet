@@ -77,7 +77,8 @@ pub data Descriptor {
   inode: u64,
   can_read: Bool,
   can_write: Bool,
-  locks: List<Lock>,  // those that are held through it
+  locks: List<Lock>,                   // those that are held through it
+  has_unreceived_files: Bool = false,  // it's a socket, and open files are queued in it
 }
 
 pub fn parse_fdinfo(fd: Int, text: Str) -> Descriptor? {
@@ -90,6 +91,7 @@ pub fn parse_fdinfo(fd: Int, text: Str) -> Descriptor? {
     can_read: is_usable and (flags & 3) is 0 | 2,
     can_write: is_usable and (flags & 3) is 1 | 2,
     locks: text.split('\n').filter_map(line => locks.parse_lock(try line.strip_prefix("lock:"))),
+    has_unreceived_files: number(text, "scm_fds:") is some(count) and count > 0,
   }
 }
 

@@ -133,7 +133,7 @@ fn explain(doubt: Doubt, who: Str) -> Text {
     :timer => "{who} may have set a timer that will end its wait."
     :named_pipe => "{who} is waiting on a named pipe, which any other process could still open."
     :signal_handler => "{who} catches signals, and a handler might write to that pipe."
-    :unseen_holders => "A process that couldn't be seen might hold the same pipe or lock."
+    :unseen_holders => "Someone might hold the same pipe or lock where it couldn't be seen."
     :unseen_child => "{who} might be woken by a child that couldn't be seen."
   }
 }
@@ -237,6 +237,11 @@ fn unseen(diagnosis: Diagnosis) -> List<Text> {
         "The verdict assumes that no hidden process outside the job's family shares its files."
       )
     }
+  }
+
+  if not look.coverage.receivers.is_empty() {
+    receivers = names_of(look, look.coverage.receivers.keys().sorted())
+    lines.push("Files that were sent to {receivers} are still in a socket, and couldn't be seen.")
   }
 
   if look.coverage.is_list_filtered {

@@ -137,7 +137,7 @@ test "with a hidden process in the job, the same story is only possible" {
   Proc.start_hidden(20, 10)
   report = report_on(10)
   expect report.starts_with("Possible deadlock: export (10) and gzip (11)")
-  expect report.contains("A process that couldn't be seen might hold the same pipe or lock.")
+  expect report.contains("Someone might hold the same pipe or lock where it couldn't be seen.")
   expect report.contains("The open files of 1 process couldn't be read.")
   expect report.contains("`kill 11`")
   expect report.contains("Look again afterwards, since a freed process can get stuck anew.\n\n")

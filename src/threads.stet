@@ -212,8 +212,7 @@ fn may_be_blocked_unseen(
 
   // Of two locks that look alike, the descriptors that were found may all be for the same one.
   has_twins = Set.of(in_the_way).size < in_the_way.size
-  is_anyone_unseen = census.may_omit_processes() or not census.coverage.hidden.is_empty()
-  in_the_way.any(held => not found.has(held)) or (has_twins and is_anyone_unseen)
+  in_the_way.any(held => not found.has(held)) or (has_twins and census.may_omit_files())
 }
 
 fn is_in_the_way(census: Census, own: Descriptor, request: Lock, held: Lock) -> Bool {
