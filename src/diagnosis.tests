@@ -1,4 +1,7 @@
-import ./fake_proc { FakeProc, polling, read_end, reading, sleeping, write_end, writing }
+import ./fake_proc {
+  FakeProc, lock_file, lock_line, ofd_locking, polling, read_end, reading, sleeping, write_end,
+  writing,
+}
 import ./kernel { Proc }
 import ./look { next_look, watch }
 
@@ -22,6 +25,16 @@ test "a hidden process or an unseen reader is a dead end, and isn't stuck" {
   Proc.tasks[10].unseen = :hidden
   expect examine().dead_ends() == [10, 11]
   expect examine().stuck.is_empty()
+}
+
+test "an upgrade that waits for an unseen reader isn't waiting for its own copy of the file" {
+  lock = lock_line("OFDLCK", "READ", -1)
+  Proc.start(10, "upgrader", 1, ofd_locking(0), [lock_file(lock), lock_file(lock)])
+  Proc.start_hidden(3, 1)
+  Proc.tasks[3].started = 3
+  Proc.tasks[1].unseen = :hidden
+  Proc.lock_lines = [lock, lock, "-> {lock_line("OFDLCK", "WRITE", -1)}"]
+  expect examine().verdict() != :deadlock
 }
 
 test "busy processes that are caught waiting for each other aren't suspected" {
