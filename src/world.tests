@@ -22,16 +22,22 @@ pub data Claim {
   bytes: (Int, Int),
   taker: Int,
   owners: List<Int>,
+  upgradable: Int? = none,  // names an open file that both holds a lock and asks for one
 }
 
 pub fn Claim.shuts_out(self, other: Claim) -> Bool {
   if @file != other.file or not (@is_exclusive or other.is_exclusive) { return false }
+  if @upgradable is not none and @upgradable == other.upgradable { return false }
   match (@kind, other.kind) {
     (:flock, :flock) => true
     (:flock, _) | (_, :flock) => false
     (:posix, :posix) if @taker == other.taker => false
     else => max(@bytes.0, other.bytes.0) <= min(@bytes.1, other.bytes.1)
   }
+}
+
+fn Claim.is_upgraded_by(self, wanted: Claim) -> Bool {
+  wanted.upgradable is not none and @upgradable == wanted.upgradable
 }
 
 // A full pipe blocks its writers, and an empty one its readers.
@@ -77,7 +83,11 @@ pub fn World.obstacles(self, pid: Int, call: Call) -> List<List<Int>> {
 
 // A POSIX lock is the process's, so taking the same one again changes nothing.
 fn World.grant(edit self, lock: Claim) {
-  if lock.kind != :posix or not @held.has(lock) { @held.push(lock) }
+  if edit @held.first_where(held => held.is_upgraded_by(lock)) is some(held) {
+    held.is_exclusive = true
+  } else if lock.kind != :posix or not @held.has(lock) {
+    @held.push(lock)
+  }
 }
 
 // Lets every call return that can. The thread then sleeps, and keeps any lock that it was granted.
@@ -222,6 +232,24 @@ fn World.draw_call(edit self, edit rng: Rng, style: Style, pid: Int) -> Call {
   }
 }
 
+// Gives the process an open-file read lock, which others may have inherited, and asks to make that
+// exclusive. Someone else has a read lock that looks just the same.
+fn World.draw_upgrade(edit self, edit rng: Rng, pid: Int, family: [Int]) {
+  others = Claim {
+    file: 0,
+    kind: :open_file,
+    is_exclusive: false,
+    bytes: (5, 5),
+    taker: pid,
+    owners: rng.sample(@processes.keys(), 1),
+  }
+
+  owners = Set.of([pid] + draw_some(edit rng, family)).keys()
+  own = Claim { ..others, owners, upgradable: pid }
+  @held += [others, own]
+  @processes[pid].threads = [:lock(Claim { ..own, is_exclusive: true })]
+}
+
 pub fn draw_world(edit rng: Rng) -> World {
   var world = World {}
   style = Style {
@@ -272,6 +300,7 @@ pub fn draw_world(edit rng: Rng) -> World {
     world.processes[pid].threads = calls
   }
 
+  if rng.chance(0.1) { world.draw_upgrade(edit rng, family[rng.below(family.size)], family) }
   if rng.chance(0.15) {
     edit receiver = world.processes[family[rng.below(family.size)]]
     receiver.threads = [:sleep]
@@ -319,15 +348,19 @@ fn World.files_of(self, pid: Int) -> List<FakeFile> {
 }
 
 // Returns the call as /proc shows it, and opens the file that it needs.
-fn World.syscall(self, call: Call, edit files: List<FakeFile>) -> Text {
+fn World.syscall(self, pid: Int, call: Call, edit files: List<FakeFile>) -> Text {
   match call {
     :sleep => sleeping
     :poll => polling
     :join => joining_thread
-    :wait(child) => child.map(pid => waiting_for(pid)) else waiting_for_any_child
+    :wait(child) => child.map(id => waiting_for(id)) else waiting_for_any_child
     :transfer(at) => {
       fd = files.find(@pipe_end(at, @pipes[at].is_full)) else panic("it holds its own end")
       if @pipes[at].is_full { writing(fd) } else { reading(fd) }
+    }
+    :lock(wanted) if wanted.upgradable is not none => {
+      own = @held.filter(held => held.owners.has(pid))
+      ofd_locking(own.find_where(held => held.is_upgraded_by(wanted)) else panic("it holds that"))
     }
     :lock(wanted) => {
       files.push(wanted.opened())
@@ -353,7 +386,7 @@ pub fn World.as_proc(self) -> FakeProc {
   machine.tasks[shell].started = shell
   for pid, process in @processes {
     var files = @files_of(pid)
-    calls = process.threads.map(call => @syscall(call, edit files))
+    calls = process.threads.map(call => @syscall(pid, call, edit files))
     machine.start(pid, "p", process.parent, calls[0], files)
     edit task = machine.tasks[pid]
     task.started = pid
