@@ -21,6 +21,8 @@
 - A process that may have run while its descriptors were read has the lowest 256 read five more
   times, and counts as holding every file that was seen. So one that moves a file between
   descriptors, as a shell does, is only missed if it dodges all six readings.
+- A cycle through the upgrade of an open-file read lock is only a possible deadlock if another lock
+  looks just like the upgrader's own, since /proc doesn't show who holds which.
 - A cycle through a named pipe is only a possible deadlock, since anyone could open that pipe later.
 - A process may time out if it has a POSIX timer, or catches SIGALRM but not SIGVTALRM, and its cycle
   is then only a possible deadlock. One that catches both, as bash does, or doesn't catch SIGALRM,

@@ -155,12 +155,22 @@ fn Thread.follow_lock(edit self, census: Census, pid: Int, own: Descriptor, requ
     if others.is_empty() and own.locks.any(held => held.conflicts_with(request)) { continue }
     blockers.push(others)
     if may_be_blocked_unseen(census, own, request, others) { @may_have_hidden_blocker = true }
+
+    // If a lock in its way looks just like its own, all who seem to hold that may only be sharing
+    // this open file, while the real holder is out of sight.
+    if others.any((held, _) => held.kind == request.kind and own.locks.has(held)) {
+      @may_have_hidden_helper = true
+    }
+
     @request = if @request is none { :exactly(Lock { ..request, pid }) } else { :one_like(request) }
   }
 
   // A POSIX lock isn't inherited, so it has no holder but the one that's seen.
-  @may_have_hidden_helper = blockers.any(found => found.any((held, _) => held.kind != :posix))
-    and may_have_hidden_holder(census, openings.map(opening => opening.pid))
+  if blockers.any(found => found.any((held, _) => held.kind != :posix))
+      and may_have_hidden_holder(census, openings.map(opening => opening.pid)) {
+    @may_have_hidden_helper = true
+  }
+
   @target = Target { inode: own.inode, path: Proc.path_of(@id, own.fd) }
   @needs = if blockers.is_empty() or blockers.any(found => found.is_empty()) {
     [need_from([])]

@@ -66,10 +66,19 @@ fn has_files_on_their_way(world: World) -> Bool {
   world.processes.any((_, process) => process.has_unreceived_files)
 }
 
+// /proc then looks just as it would if someone who shares the upgrader's file held the other lock.
+fn hides_an_upgraders_twin(world: World) -> Bool {
+  hidden = world.held.filter(held => not world.visible().has_any(Set.of(held.owners)))
+  world.requests().any(wanted => {
+    wanted.upgradable is not none and hidden.any(held => held.bytes == wanted.bytes)
+  })
+}
+
 // Whether nothing that the look leaves out could matter to the job.
 fn is_in_plain_sight(world: World) -> Bool {
   world.secrecy == :files
     and not has_files_on_their_way(world)
+    and not hides_an_upgraders_twin(world)
     and world.processes.all((pid, process) => {
       (pid < top or not process.is_hidden) and (world.job().has(pid) or process.trigger != :sigchld)
     })

@@ -300,7 +300,10 @@ pub fn draw_world(edit rng: Rng) -> World {
     world.processes[pid].threads = calls
   }
 
-  if rng.chance(0.1) { world.draw_upgrade(edit rng, family[rng.below(family.size)], family) }
+  if rng.chance(0.1) {
+    world.draw_upgrade(edit rng, family[rng.below(family.size)], family)
+  }
+
   if rng.chance(0.15) {
     edit receiver = world.processes[family[rng.below(family.size)]]
     receiver.threads = [:sleep]
