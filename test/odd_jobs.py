@@ -35,6 +35,12 @@ check(
     r"cat .* held up too",
 )
 
+# A wait by pidfd is for that child alone, however busy the others are.
+check(python(CAT + """
+subprocess.Popen(['sleep', '60'])
+os.waitid(os.P_PIDFD, os.pidfd_open(cat.pid), os.WEXITED)
+"""), DEADLOCK, r"is waiting for cat \(\d+\) to exit")
+
 # The parent is in its own way, so it doesn't matter that the child it also waits for may time out.
 check(python("""
 def share():
