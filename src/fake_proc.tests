@@ -9,6 +9,8 @@ pub const joining_thread = "202 0x5500 0x189"
 pub fn reading(fd: Int) -> Text { "0 {fd.hex(1)}" }
 pub fn writing(fd: Int) -> Text { "1 {fd.hex(1)}" }
 pub fn waiting_for(pid: Int) -> Text { "61 {pid.hex(1)}" }
+pub fn waiting_by_id(pid: Int) -> Text { "247 0x1 {pid.hex(1)}" }
+pub fn waiting_by_pidfd(fd: Int) -> Text { "247 0x3 {fd.hex(1)}" }
 pub fn posix_locking(fd: Int) -> Text { "72 {fd.hex(1)} 0x7" }
 pub fn ofd_locking(fd: Int) -> Text { "72 {fd.hex(1)} 0x26" }
 
@@ -33,6 +35,10 @@ pub fn write_end(inode: Int) -> FakeFile { FakeFile { inode, flags: "01" } }
 // A Unix socket, with this many files in it that haven't been received yet.
 pub fn socket(files: Int) -> FakeFile {
   FakeFile { inode: 600, mount: 9, device: 9, is_pipe: false, details: "scm_fds: {files}\n" }
+}
+
+pub fn pidfd(pid: Int) -> FakeFile {
+  FakeFile { inode: 700, mount: 8, device: 8, is_pipe: false, details: "Pid:\t{pid}\n" }
 }
 
 // The file /run/lock, through which this lock is held.

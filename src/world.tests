@@ -2,8 +2,8 @@
 // or not, and shares no code with the program.
 import random { Rng }
 import ./fake_proc {
-  FakeFile, FakeProc, flocking, joining_thread, lock_file, ofd_locking, polling, posix_locking,
-  read_end, reading, sleeping, socket, waiting_for, waiting_for_any_child, write_end, writing,
+  FakeFile, FakeProc, flocking, joining_thread, lock_file, ofd_locking, pidfd, polling, posix_locking,
+  read_end, reading, sleeping, socket, waiting_by_id, waiting_by_pidfd, waiting_for, waiting_for_any_child, write_end, writing,
 }
 
 // The job and its visible neighbors descend from one shell. The daemon is older, and is hidden.
@@ -44,6 +44,7 @@ fn Claim.is_upgraded_by(self, wanted: Claim) -> Bool {
 pub data Pipe { readers: List<Int>, writers: List<Int>, is_full: Bool, is_named: Bool }
 
 pub type Call = sleep | poll | join | transfer(pipe: Int) | wait(child: Int?) | lock(Claim)
+pub type WaitCall = wait4 | waitid | pidfd
 pub type Trigger = timer | sigalrm | sigchld | sigusr1
 
 pub data Process {
@@ -52,6 +53,7 @@ pub data Process {
   trigger: Trigger? = none,
   is_hidden: Bool = false,
   has_unreceived_files: Bool = false,  // its pipes and open-file locks are still in a socket
+  waits_by: WaitCall = :wait4,
   wakings: Int = 0,
 }
 
@@ -269,6 +271,7 @@ pub fn draw_world(edit rng: Rng) -> World {
       parent: if pid == top or rng.chance(0.2) { shell } else { rng.between(top, pid - 1) },
       trigger: if rng.chance(0.2) { rng.choice(Trigger.all) } else { none },
       is_hidden: has_secrets and pid != top and rng.chance(0.25),
+      waits_by: WaitCall.all[rng.below(3)],
     }
   }
 
@@ -356,7 +359,15 @@ fn World.syscall(self, pid: Int, call: Call, edit files: List<FakeFile>) -> Text
     :sleep => sleeping
     :poll => polling
     :join => joining_thread
-    :wait(child) => child.map(id => waiting_for(id)) else waiting_for_any_child
+    :wait(none) => waiting_for_any_child
+    :wait(some(child)) => match @processes[pid].waits_by {
+      :wait4 => waiting_for(child)
+      :waitid => waiting_by_id(child)
+      :pidfd => {
+        files.push(pidfd(child))
+        waiting_by_pidfd(files.size - 1)
+      }
+    }
     :transfer(at) => {
       fd = files.find(@pipe_end(at, @pipes[at].is_full)) else panic("it holds its own end")
       if @pipes[at].is_full { writing(fd) } else { reading(fd) }
