@@ -30,6 +30,7 @@
 - That someone could kill a process, as `timeout` does, doesn't count as a way out of its cycle.
 - A cycle is only a possible deadlock if a member catches SIGCHLD and has a child that isn't stuck,
   or reads its own pipe and has a signal handler that might write to it.
+- A wait for a process group counts as a wait for any child.
 - Threads that only wait for each other, as on a mutex, are unclear, and not deadlocked.
 - A deadlock is reported even if the rest of the job is still working, or a doubtful cycle runs
   through it. Only the certain part is called a deadlock, and the advice breaks both.

@@ -5,6 +5,9 @@ import ./signals { Handlers }
 
 pub type Direction = reading | writing
 
+// Whom a parent is waiting for. An ID is the one in the parent's own PID namespace.
+pub type Child = any_child | with_id(Int) | with_pidfd(fd: Int)
+
 pub type Activity =
   | running
   | exited
@@ -14,7 +17,7 @@ pub type Activity =
   | on_timer
   | on_pipe(fd: Int, Direction)
   | on_other_file(fd: Int, Direction)  // such as a socket or a terminal
-  | on_child(pid: Int?)  // by its ID in the waiter's PID namespace, or none for any child
+  | on_child(Child)
   | on_flock(fd: Int, is_exclusive: Bool)
   | on_range_lock(fd: Int, LockKind)
   | on_own_threads
@@ -67,6 +70,7 @@ fn Call.has_number(self, numbering: Numbering, number: Int) -> Bool {
 
 // These have the kernel's names and values.
 const p_pid = 1
+const p_pidfd = 3
 const lock_ex = 2
 const f_setlkw = 7
 const f_ofd_setlkw = 38
@@ -102,11 +106,13 @@ fn from_call(call: Call, arguments: [u64; 6], wchan: Str, handlers: Handlers) ->
     :splice if wchan == "pipe_wait_writable" => :on_pipe(c_int(arguments[2]), :writing)
     :sendfile if wchan == "pipe_wait_writable" => :on_pipe(first, :writing)
 
-    // A wait for a process group or a pidfd counts as one for any child, which can only add
-    // helpers.
-    :wait4 => :on_child(if first > 0 { first } else { none })
-    :waitid => :on_child(if first == p_pid { second } else { none })
-    :sigsuspend if handlers.expects_only_children() => :on_child(none)
+    :wait4 if first > 0 => :on_child(:with_id(first))
+    :waitid if first == p_pid => :on_child(:with_id(second))
+    :waitid if first == p_pidfd => :on_child(:with_pidfd(second))
+
+    // A wait for a process group counts as one for any child, since any of them could join it.
+    :wait4 | :waitid => :on_child(:any_child)
+    :sigsuspend if handlers.expects_only_children() => :on_child(:any_child)
     :sigsuspend | :sigtimedwait | :pause => :on_signal
 
     :flock => :on_flock(first, (second & lock_ex) != 0)

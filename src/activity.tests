@@ -31,11 +31,12 @@ test "reads and writes" {
 }
 
 test "waits for children" {
-  expect asleep_in("61 0x91e") == :on_child(2334)
-  expect asleep_in("61 {each("0xffffffff", "0xffffffffffffffff", "0x0")}") == :on_child(none)
-  expect asleep_in("247 0x1 0x10") == :on_child(16)
-  expect asleep_in("247 0x3 0x10") == :on_child(none)
-  expect asleep_in("130", caught: 0x10002) == :on_child(none)
+  expect asleep_in("61 0x91e") == :on_child(:with_id(2334))
+  expect asleep_in("61 {each("0xffffffff", "0xffffffffffffffff", "0x0")}") == :on_child(:any_child)
+  expect asleep_in("247 0x1 0x10") == :on_child(:with_id(16))
+  expect asleep_in("247 0x3 0x10") == :on_child(:with_pidfd(16))
+  expect asleep_in(each("247 0x0", "247 0x2 0x10")) == :on_child(:any_child)
+  expect asleep_in("130", caught: 0x10002) == :on_child(:any_child)
   expect asleep_in("130", caught: 0x10202) == :on_signal
 }
 

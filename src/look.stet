@@ -179,7 +179,7 @@ fn read_process(
   bytes_moved = procfs.parse_io(kernel.read_text(:of(entry.task, :io))) catch _ { none }
 
   heeds_any_child = entry.status.handlers.notices_children()
-    or threads.any(thread => thread.activity is :on_child(none))
+    or threads.any(thread => thread.activity is :on_child(:any_child))
 
   Sighting {
     stat: entry.stat,

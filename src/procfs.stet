@@ -79,6 +79,7 @@ pub data Descriptor {
   can_write: Bool,
   locks: List<Lock>,                   // those that are held through it
   has_unreceived_files: Bool = false,  // it's a socket, and open files are queued in it
+  process: Int? = none,                // whom it stands for, if it's a pidfd
 }
 
 pub fn parse_fdinfo(fd: Int, text: Str) -> Descriptor? {
@@ -92,6 +93,7 @@ pub fn parse_fdinfo(fd: Int, text: Str) -> Descriptor? {
     can_write: is_usable and (flags & 3) is 1 | 2,
     locks: text.split('\n').filter_map(line => locks.parse_lock(try line.strip_prefix("lock:"))),
     has_unreceived_files: number(text, "scm_fds:") is some(count) and count > 0,
+    process: field(text, "Pid:")?.to_int(),
   }
 }
 

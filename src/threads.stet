@@ -1,5 +1,5 @@
 // Reads one thread, and finds the processes that could end its wait.
-import ./activity { Activity, Direction, Numbering }
+import ./activity { Activity, Child, Direction, Numbering }
 import ./census { Census, Opening, read_descriptor, read_status }
 import ./inheritance { may_have_hidden_holder }
 import ./kernel { Proc, Unseen }
@@ -92,22 +92,25 @@ fn Thread.find_needs(edit self, census: Census, pid: Int) {
   }
 }
 
-fn child_need(census: Census, pid: Int, thread: Int, wanted: Int?) -> Need {
-  // A process in a container knows its children by their IDs there.
-  depth = census.entries[pid].status.inner_pids.size
-
+fn child_need(census: Census, pid: Int, thread: Int, wanted: Child) -> Need {
   // A tracer's wait also ends when anything that it traces stops.
-  children = Set.of(census.children_of(pid) + census.tracees_of(thread)).filter(child => {
-    known_as = if depth == 0 {
-      child
-    } else {
-      census.entries[child].status.inner_pids.get(depth - 1)
+  children = Set.of(census.children_of(pid) + census.tracees_of(thread)).keys().sorted()
+  helpers = match wanted {
+    :any_child => children
+    :with_id(id) => children.filter(child => id_known_to(census, pid, child) == id)
+    :with_pidfd(fd) => {
+      process = read_descriptor(thread, fd).process
+      children.filter(child => process == child)
     }
+  }
 
-    wanted is none or wanted == known_as
-  })
+  Need { helpers, may_repeat: true }
+}
 
-  Need { helpers: children.keys().sorted(), may_repeat: true }
+// A process in a container knows its children by their IDs there.
+fn id_known_to(census: Census, parent: Int, child: Int) -> Int? {
+  depth = census.entries[parent].status.inner_pids.size
+  if depth == 0 { child } else { census.entries[child].status.inner_pids.get(depth - 1) }
 }
 
 fn Thread.follow_pipe(edit self, census: Census, fd: Int, direction: Direction) {

@@ -2,8 +2,9 @@
 // or not, and shares no code with the program.
 import random { Rng }
 import ./fake_proc {
-  FakeFile, FakeProc, flocking, joining_thread, lock_file, ofd_locking, pidfd, polling, posix_locking,
-  read_end, reading, sleeping, socket, waiting_by_id, waiting_by_pidfd, waiting_for, waiting_for_any_child, write_end, writing,
+  FakeFile, FakeProc, flocking, joining_thread, lock_file, ofd_locking, pidfd, polling,
+  posix_locking, read_end, reading, sleeping, socket, waiting_by_id, waiting_by_pidfd, waiting_for,
+  waiting_for_any_child, write_end, writing,
 }
 
 // The job and its visible neighbors descend from one shell. The daemon is older, and is hidden.
