@@ -37,6 +37,19 @@ test "an upgrade that waits for an unseen reader isn't waiting for its own copy 
   expect examine().verdict() != :deadlock
 }
 
+test "nor is it taken to be waiting for whoever blocks a stranger's request" {
+  shared_lock = lock_line("OFDLCK", "READ", -1, "5 5")
+  other_byte = lock_line("OFDLCK", "WRITE", -1, "0 0")
+  Proc.start(10, "upgrader", 1, ofd_locking(0), [lock_file(shared_lock), read_end(7)])
+  Proc.start(11, "child", 10, writing(0), [write_end(7), lock_file(other_byte)])
+  Proc.start_hidden(3, 1)
+  Proc.tasks[3].started = 3
+  Proc.tasks[1].unseen = :hidden
+  Proc.lock_lines = [shared_lock, shared_lock, other_byte, "-> {other_byte}"]
+  Proc.lock_lines.push("-> {lock_line("OFDLCK", "WRITE", -1, "5 5")}")
+  expect examine().verdict() == :unclear
+}
+
 test "busy processes that are caught waiting for each other aren't suspected" {
   Proc.start(10, "ping", 1, reading(0), [read_end(7), write_end(8)])
   Proc.start(11, "pong", 10, reading(0), [read_end(8), write_end(7)])
