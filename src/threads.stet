@@ -153,11 +153,13 @@ fn Thread.follow_lock(edit self, census: Census, pid: Int, own: Descriptor, requ
   var blockers = List<Map<Lock, List<Int>>>()
   for request in on_file_of(holders, requests) {
     others = holders.filter((held, _) => is_in_the_way(census, own, request, held))
+    has_unseen_blocker = may_be_blocked_unseen(census, own, request, others)
 
     // A request that only this thread's own locks are in the way of is someone else's.
-    if others.is_empty() and own.locks.any(held => held.conflicts_with(request)) { continue }
+    is_unblocked = others.is_empty() and not has_unseen_blocker
+    if is_unblocked and own.locks.any(held => held.conflicts_with(request)) { continue }
     blockers.push(others)
-    if may_be_blocked_unseen(census, own, request, others) { @may_have_hidden_blocker = true }
+    if has_unseen_blocker { @may_have_hidden_blocker = true }
 
     // If a lock in its way looks just like its own, all who seem to hold that may only be sharing
     // this open file, while the real holder is out of sight.
