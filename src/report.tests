@@ -198,6 +198,28 @@ test "a slow job's report says where the waits lead, and suggests stopping nobod
   expect not report.contains("kill")
 }
 
+const loose_cycle = "  Some waits go around a cycle, through export (10) and gzip (11)."
+  + " It isn't known to hold up the job for good, but if the job stays silent, start there."
+
+test "a cycle isn't denied because one of its processes has a spare thread, as Go's all do" {
+  (call, headline) = each(
+    (sleeping, "No deadlock: the waits lead to export (10)."),
+    (polling, "Unclear: some of the job's waits couldn't be followed."),
+  )
+
+  Proc.start_export()
+  Proc.start_thread(12, 10, call)
+  expect report_on(10).starts_with("{headline}\n{loose_cycle}\n\n")
+}
+
+test "nor because it has only just closed, or a signal handler writes a heartbeat" {
+  Proc.start_export()
+  looks = two_looks()
+  Proc.tasks[10].bytes_moved += 1
+  Proc.tasks[10].switches += 1
+  expect report_after(looks).starts_with("No deadlock: the job can still move.\n{loose_cycle}\n\n")
+}
+
 test "says whose wait couldn't be followed, and that a container hides the rest" {
   Proc.start_export()
   Proc.tasks[10].call = polling
