@@ -96,6 +96,20 @@ test "a stuck job is reported, and as a deadlock just if there's no doubt" (seed
   if is_in_plain_sight(world) and is_doomed { expect verdict == :deadlock }
 }
 
+test "a report that suggests nothing still names any cycle in the job, and denies none" (
+  seed: u64,
+) {
+  world = any_world(seed)
+  (verdict, report) = examine(world)
+  if verdict is :deadlock | :possible_deadlock { return }
+  if world.hides_anyone() or has_files_on_their_way(world) or not is_legible(world) { return }
+
+  on_cycles = Set.of(world.processes.keys()).filter(pid => world.is_on_a_cycle(pid))
+  named = named_in(report.lines().first_where(line => line.contains("go around a cycle")) else "")
+  expect on_cycles.has_all(named) and named.has_all(on_cycles.intersection(world.job()))
+  if not named.is_empty() { expect not report.lines()[0].contains("cycle") }
+}
+
 // What a report says of one cycle.
 data Advice { members: Set<Int> = Set(), stop: Set<Int> = Set(), freed: Set<Int> = Set() }
 

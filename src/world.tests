@@ -169,6 +169,18 @@ fn World.left_over(self, group: Set<Int>, counts_ways_out: Bool) -> Set<Int> {
   still
 }
 
+// Whether the process's waits lead back to it, even if they lead elsewhere too.
+pub fn World.is_on_a_cycle(self, pid: Int) -> Bool {
+  var reached = Set<Int>()
+  for _ in 0..@processes.size {
+    for waiter in [pid] + reached.keys() {
+      for call in @processes[waiter].threads { reached.extend(@obstacles(waiter, call).join([])) }
+    }
+  }
+
+  reached.has(pid)
+}
+
 // Those in the group who wait only for each other.
 pub fn World.stalled(self, group: Set<Int>) -> Set<Int> { @left_over(group, false) }
 
