@@ -31,7 +31,11 @@ It looks three times, a second apart. `--looks 5 --interval 10s` watches for lon
 | 1 | Deadlock | Nobody outside a cycle can break it, and nobody in it ran between the looks. |
 | 2 | | It couldn't look or report, as when there's no such process. |
 | 3 | Possible deadlock | There's a cycle, but a timer, a signal handler or someone unseen might break it. |
-| 4 | Unclear | No cycle was found, but some waits couldn't be followed. |
+| 4 | Unclear | No cycle is known to hold up the job, but some waits couldn't be followed. |
+
+"No deadlock" doesn't promise that the job will finish. A deadlocked Go program gets it, since one
+of its threads always sleeps on a timer, and so does a deadlocked shell with a live background job.
+The report's second line then names the cycle.
 
 ## The advice
 Each process to be stopped gets a command that ends it:

@@ -57,6 +57,18 @@ pub fn Look.job(self) -> List<Int> {
   @processes.filter_map((pid, process) => if process.is_in_job { pid } else { none }).sorted()
 }
 
+// The processes whose waits lead back to them, even if they lead elsewhere too.
+pub fn Look.on_cycles(self) -> List<Int> {
+  pids = @processes.keys()
+  edges = pids.flat_map(pid => {
+    @processes[pid].helpers().filter(helper => @processes.has(helper)).map(helper => (pid, helper))
+  })
+
+  graph.strongly_connected_components(pids, edges)
+    .filter(members => members.size > 1 or @processes[members[0]].helpers().has(members[0]))
+    .join([])
+}
+
 // Finds the same process, and not a later one that was given its ID.
 pub fn Look.find(self, pid: Int, started: Int) -> read Sighting? {
   process = try @processes.get(pid)

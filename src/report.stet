@@ -21,7 +21,7 @@ pub fn render(diagnosis: Diagnosis) -> Text {
   others = everyone.filter(pid => not in_cycles.has(pid))
 
   var sections = cycles.map(cycle => cycle_section(diagnosis, cycle))
-  if cycles.is_empty() { sections.push("{headline_without_cycle(diagnosis)}\n") }
+  if cycles.is_empty() { sections.push(opening_without_advice(diagnosis)) }
   sections.push(
     section(
       if cycles.is_empty() { "What each process is doing:" } else { "The other processes:" },
@@ -42,13 +42,29 @@ fn in_order(look: Look, pids: [Int]) -> List<Int> {
   pids.sorted_by(pid => (not look.processes[pid].is_in_job, look.processes[pid].stat.started, pid))
 }
 
-fn headline_without_cycle(diagnosis: Diagnosis) -> Text {
+// Waits may go around a cycle that isn't suspected, because they also lead somewhere else.
+fn opening_without_advice(diagnosis: Diagnosis) -> Text {
+  look = diagnosis.last_look()
+  circling = in_order(look, look.on_cycles())
+  title = headline(diagnosis, has_cycle: not circling.is_empty())
+  if circling.is_empty() { return "{title}\n" }
+  section(title, [
+    "Some waits go around a cycle, through {names_of(look, circling)}."
+      + " It isn't known to hold up the job for good, but if the job stays silent, start there.",
+  ])
+}
+
+fn headline(diagnosis: Diagnosis, has_cycle: Bool) -> Text {
   look = diagnosis.last_look()
   if look.job().is_empty() {
     return "No deadlock: the job ended while it was being watched."
   }
 
   if diagnosis.verdict() is :unclear {
+    if has_cycle {
+      return "Unclear: some of the job's waits couldn't be followed."
+    }
+
     return "Unclear: no cycle was found, but some of the job's waits couldn't be followed."
   }
 
@@ -58,10 +74,12 @@ fn headline_without_cycle(diagnosis: Diagnosis) -> Text {
   })
 
   if ends.is_empty() {
+    if has_cycle { return "No deadlock: the job can still move." }
     return "No deadlock: nothing in the job is waiting in a cycle."
   }
 
-  "No deadlock: the waits lead to {names_of(look, in_order(look, ends))}, and not around a cycle."
+  lead = "No deadlock: the waits lead to {names_of(look, in_order(look, ends))}"
+  if has_cycle { "{lead}." } else { "{lead}, and not around a cycle." }
 }
 
 // If only a part of a cycle is beyond doubt, only that part is called a deadlock.
