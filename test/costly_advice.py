@@ -18,7 +18,7 @@ def cost_of(code):
         report = await_report(job, DEADLOCK, EVERYONE, f"Stop .* and {SIZE - 5} others")
         before = cpu_seconds()
         examine(job)
-        cost = cpu_seconds() - before
+        cost = round(cpu_seconds() - before, 1)
         follow_advice(job, report)
         return cost
 
@@ -31,5 +31,27 @@ for _ in range({SIZE}):
     subprocess.Popen(['cat'], stdin=read_end, pass_fds=[write_end])
 """
 plain = cost_of(POOL + "os.close(write_end); os.wait()")
-tangled = cost_of(POOL + "os.wait()")
-assert tangled < 5 * plain, f"the pool took {tangled:.1f}s, and a plain one {plain:.1f}s"
+
+INHERITED_LOCK = f"""
+lock = open('lock', 'w')
+fcntl.flock(lock, fcntl.LOCK_EX)
+for _ in range({SIZE}):
+    subprocess.Popen(['flock', 'lock', 'true'], pass_fds=[lock.fileno()])
+os.wait()
+"""
+
+# Each shell has a shared lock, and a child that wants the file to itself. Stopping that child does
+# free its shell, but nobody else.
+UPGRADERS = f"""
+(ready, announcer), (gate, opener) = os.pipe(), os.pipe()
+script = 'exec 9> shared; flock -s 9; echo; read _; flock shared true; exit'
+for _ in range({SIZE // 2}):
+    subprocess.Popen(['sh', '-c', script], stdin=gate, stdout=announcer)
+    os.read(ready, 1)
+os.close(opener)
+os.wait()
+"""
+
+jobs = {"pool": POOL + "os.wait()", "inherited lock": INHERITED_LOCK, "upgraders": UPGRADERS}
+costs = {name: cost_of(code) for name, code in jobs.items()}
+assert max(costs.values()) < 5 * plain, f"they took {costs}, and a plain pool {plain:.1f}s"
