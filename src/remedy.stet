@@ -2,6 +2,7 @@
 import ./diagnosis { Diagnosis }
 import ./look { Look }
 import ./rules { may_lose_its_container, outlasts, stays_stuck }
+import ./tangle { Tangle }
 import ./wait_graph { Need, Wait, WaitGraph, are_up_to, is_closed, stuck_among }
 
 pub data Remedy { stop: Set<Int>, freed: List<Int> }
@@ -66,9 +67,11 @@ fn first_that_breaks(waits: WaitGraph, cycle: Set<Int>, ranked: [List<Int>]) -> 
     if cycle.has_all(part) and stays_stuck(waits, part, result) { part.is_empty() }
   }
 
+  // The tangle quickly passes over the choices that fail, and the proved check has the last word.
+  tangle = Tangle(waits, cycle)
   for choice in ranked {
     stop = Set.of(choice)
-    if still_stuck(waits, cycle, stop).is_empty() { return stop }
+    if tangle.is_undone_by(stop) and still_stuck(waits, cycle, stop).is_empty() { return stop }
   }
 
   panic("stopping a whole cycle leaves none of it")
@@ -95,7 +98,7 @@ fn choices(waits: WaitGraph, cycle: Set<Int>) -> List<List<Int>> {
     for need in waits.waits[pid].flat_map(wait => wait.needs) {
       if not need.is_up_to(cycle) { continue }
       found.add(need.helpers)
-      for part in at_worst(need) { found.add(part.helpers) }
+      for part in need.at_worst() { found.add(part.helpers) }
     }
   }
 
@@ -112,11 +115,6 @@ fn harm(look: Look, stop: [Int]) -> (Int, Int, Int, Int) {
   oldest = stop.min_by(pid => look.processes[pid].stat.started) else panic("no choice is empty")
   outsiders = stop.count(pid => not look.processes[pid].is_in_job)
   (stop.size, outsiders, -look.processes[oldest].stat.started, -oldest)
-}
-
-// Supposes that whoever may go back to wait for the other helpers does so.
-fn at_worst(need: Need) -> List<Need> {
-  if need.may_repeat { need.helpers.map(helper => Need { helpers: [helper] }) } else { [need] }
 }
 
 // Who in the group might still be stuck once these processes had exited.
@@ -168,5 +166,5 @@ fn what_is_left(need: Need, stopped: Set<Int>) -> List<Need> {
     result.any(left => left.is_up_to(group)) == outlasts(need, stopped, group)
   }
 
-  at_worst(Need { ..need, helpers: need.helpers.filter(helper => not stopped.has(helper)) })
+  Need { ..need, helpers: need.helpers.filter(helper => not stopped.has(helper)) }.at_worst()
 }

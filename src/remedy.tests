@@ -1,14 +1,16 @@
+import random
 import ./diagnosis { diagnose }
 import ./fake_proc {
   FakeProc, read_end, reading, waiting_for, waiting_for_any_child, write_end, writing,
 }
 import ./kernel { Proc }
 import ./look { watch }
+import ./world { draw_world, top }
 
 with Proc = FakeProc.new()
 
-fn remedies(top: Int = 10) -> List<Remedy> {
-  found = diagnose(watch(:x86_64, top, 3, 1s))
+fn remedies(root: Int = 10) -> List<Remedy> {
+  found = diagnose(watch(:x86_64, root, 3, 1s))
   found.cycles.map(cycle => suggest(found, cycle)).sorted_by(remedy => remedy.stop.key_at(0))
 }
 
@@ -67,4 +69,19 @@ test "doesn't promise to free a process that another deadlock would still hold" 
 
   expect remedies()
     == [Remedy { stop: Set.of([11]), freed: [] }, Remedy { stop: Set.of([12]), freed: [] }]
+}
+
+test "the quick trial of a choice agrees with the proved one" (seed: u64) {
+  var rng = random.stream(seed, each(0..20))
+  with Proc = draw_world(edit rng).as_proc() {
+    found = diagnose(watch(:x86_64, top, 3, 1s))
+    for cycle in found.cycles {
+      tangle = Tangle(found.waits, cycle)
+      var subsets: List<List<Int>> = [[]]
+      for pid in cycle { subsets += subsets.map(subset => subset + [pid]) }
+      for stop in subsets.map(subset => Set.of(subset)) {
+        expect tangle.is_undone_by(stop) == still_stuck(found.waits, cycle, stop).is_empty()
+      }
+    }
+  }
 }

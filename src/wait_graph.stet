@@ -21,6 +21,11 @@ pub fn Need.is_up_to(self, group: Set<Int>) -> Bool {
   not @helpers.is_empty() and @helpers.all(helper => group.has(helper))
 }
 
+// Supposes that whoever may go back to wait for the other helpers does so.
+pub fn Need.at_worst(self) -> List<Need> {
+  if @may_repeat { @helpers.map(helper => Need { helpers: [helper] }) } else { [copy self] }
+}
+
 pub fn are_up_to(waits: [Wait], group: Set<Int>) -> Bool {
   not waits.is_empty() and waits.all(wait => wait.needs.any(need => need.is_up_to(group)))
 }
