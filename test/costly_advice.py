@@ -2,7 +2,7 @@
 # Where stopping any one process wouldn't help, finding that out mustn't cost much more than looking.
 import resource
 
-from harness import DEADLOCK, await_report, examine, follow_advice, python, running
+from harness import DEADLOCK, await_report, examine, follow_advice, python, run_alone, running
 
 SIZE = 1000
 EVERYONE = rf"(?m)^Commands:\n(.*\n){{{SIZE + 1}}}"
@@ -22,6 +22,8 @@ def cost_of(code):
         follow_advice(job, report)
         return cost
 
+
+run_alone()
 
 # Every worker has inherited the queue's write end. If the parent has closed its own, it's outside
 # the cycle, and there's only one choice to try.

@@ -1,5 +1,6 @@
 """Starts real jobs, and runs the built program on them."""
 import contextlib
+import fcntl
 import glob
 import os
 import pathlib
@@ -11,6 +12,15 @@ import time
 
 NO_DEADLOCK, DEADLOCK, POSSIBLE, UNCLEAR = 0, 1, 3, 4
 JOBS = os.path.join(os.path.dirname(os.path.abspath(__file__)), "..", "jobs")
+
+# The scripts run side by side, and the tool reads every process on the machine.
+MACHINE = open(__file__)
+fcntl.flock(MACHINE, fcntl.LOCK_SH)
+
+
+def run_alone():
+    """Waits until no other script is running, and keeps them out."""
+    fcntl.flock(MACHINE, fcntl.LOCK_EX)
 
 
 def sample(name):
@@ -52,7 +62,8 @@ def await_report(job, verdict, *patterns):
     while True:
         code, report = examine(job)
         assert verdict == DEADLOCK or code != DEADLOCK, report
-        if code == verdict and all(re.search(pattern, report) for pattern in patterns):
+        is_settled = "kept starting faster" not in report  # Or the advice would promise less.
+        if code == verdict and is_settled and all(re.search(text, report) for text in patterns):
             return report
         assert time.monotonic() < deadline, f"expected {verdict} and {patterns}, but got:\n{report}"
 
