@@ -1,5 +1,21 @@
 # Notes
 
+## Open questions
+1. Should "Deadlock" be said when an alarm might end it? /proc doesn't show alarms, so a process that
+   has called `alarm(30)` with no handler is called deadlocked, though it's about to die. So is a
+   cycle under `timeout`. Allowing for every alarm would make every deadlock only "possible".
+2. Should a cycle with a spare thread or child be a possible deadlock? The spec's own deadlock, written
+   in Go, exits with 0, as does a deadlocked bash script with a live background job, and in Java it's
+   unclear. The report names the cycle. Exiting with 3 would also flag jobs that are only slow.
+3. Is it worth reading every thread's descriptors? A thread that has called `unshare(CLONE_FILES)`
+   may hold a pipe unseen, and its slow job is then called deadlocked, against rule 1. That's rare,
+   and reading them all would multiply the cost of a look by the number of threads.
+4. May strangers be assumed not to share the job's files? If the job sent a file to an unrelated daemon
+   that's hidden, or hasn't received it yet, a slow job can be called deadlocked, against rule 1.
+   Without that assumption, an ordinary user would never get more than "possible".
+5. Should the advice stop more where locks look alike? If one process took several shared locks and
+   handed them out, they count as one, so the advice may leave a smaller deadlock for the next look.
+
 ## Rules that must always hold
 1. A job that's merely slow is never called deadlocked.
 2. It's a deadlock only if nobody outside the cycle could break it.

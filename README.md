@@ -51,7 +51,8 @@ wants a conflicting lock. Otherwise one sentence for the file says who would tak
 unseen may hold its pipe or lock, a waiter only "could" be freed.
 
 The advice only covers the waits that it saw. A freed process can get stuck anew, as when a shell
-reports its child's death into the same full pipe, so look again afterwards.
+reports its child's death into the same full pipe, so look again afterwards. Shared locks that look
+alike in /proc count as one, so the advice may also leave part of a cycle through them stuck.
 
 ## What it can see
 It needs Linux 5.14 or later. It has only been run on x86-64, though it also knows the system calls
@@ -61,6 +62,9 @@ kernel hides even your own job's system calls.
 It names a wait in poll, select or epoll, on a socket, or in opening a named pipe, but doesn't follow
 it. /proc doesn't show whether `alarm` has been called, so it judges that by the signal handlers.
 NOTES.md says what it assumes of those, and of hidden processes.
+
+/proc can't show all of a busy process's descriptors at one instant, so it reads them several times.
+It takes a process's threads to share them, and doesn't see a file that only one thread has.
 
 In a container, /proc/locks leaves out the queue for an flock whose taker has exited. There it can
 only count the waiters whose system calls it can read.
@@ -103,10 +107,11 @@ otherwise it can only list folders and ask where links lead. That those names ne
 job's own files is only tested.
 
 **The tests** draw whole jobs of up to six processes, with pipes, locks, children, threads and hidden
-processes, or one that exits in the middle of a look. They take each from a fake /proc to the report,
-and compare that with a model in src/world.tests. They also draw mixes of signal settings and lock
-queues. Containers and `hidepid` are only tried on the fake /proc.
+processes. A process may have files waiting in a socket, or move them or exit in the middle of a look.
+They take each from a fake /proc to the report, and compare that with a model in src/world.tests.
+They also draw mixes of signal settings and lock queues. Containers and `hidepid` are only tried on
+the fake /proc.
 
 The scripts in test/, which need Python 3, run real jobs, carry out the advice, and check that the
 stopped are gone and the freed have left their waits. They also check that looking drains no byte
-and doesn't wake the job.
+and doesn't wake the job, and that the advice for 1,000 processes costs little more than looking.
