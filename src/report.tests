@@ -1,7 +1,7 @@
 import ./diagnosis { diagnose }
 import ./fake_proc {
   FakeFile, FakeProc, flocking, lock_file, lock_line, polling, posix_locking, read_end, reading,
-  sleeping, waiting_for, waiting_for_any_child, write_end, writing,
+  sleeping, socket, waiting_for, waiting_for_any_child, write_end, writing,
 }
 import ./kernel { Proc }
 import ./look { next_look, watch }
@@ -141,6 +141,15 @@ test "with a hidden process in the job, the same story is only possible" {
   expect report.contains("The open files of 1 process couldn't be read.")
   expect report.contains("`kill 11`")
   expect report.contains("Look again afterwards, since a freed process can get stuck anew.\n\n")
+}
+
+test "a pipe may be on its way to a stranger, and the doubt says to whom" {
+  Proc.start(10, "sh", 1, waiting_for(11))
+  Proc.start(11, "client", 10, reading(0), [read_end(7), write_end(7)])
+  Proc.start(20, "daemon", 1, sleeping, [socket(1)])
+  report = report_on(10)
+  expect report.starts_with("Possible deadlock: client (11) is waiting for itself.")
+  expect report.contains("  It may be among the files that process 20 has yet to receive.\n\nTo ")
 }
 
 test "a deadlock is certain even if a doubtful cycle runs through it" {

@@ -76,19 +76,6 @@ signal.signal(signal.SIGCHLD, lambda *_: cat.stdin.close())
 cat.wait()
 """), POSSIBLE, "might act when sleep")
 
-# The worker is too busy to take the pipe's write end out of its socket, so no descriptor shows it.
-check(python("""
-import socket
-boss, worker = socket.socketpair()
-if os.fork() == 0:
-    time.sleep(60)
-    os.write(socket.recv_fds(worker, 1, 1)[1][0], b'!')
-    os._exit(0)
-read_end, write_end = os.pipe()
-socket.send_fds(boss, [b'!'], [write_end])
-os.read(read_end, 1)
-"""), POSSIBLE, "might hold the same pipe", "Files that were sent to .* couldn't be seen")
-
 # A wait that /proc doesn't spell out.
 check(python(HOLD + "subprocess.run(['flock', 'lock', 'true'], capture_output=True)"), UNCLEAR,
       "waiting for a lock", "who could wake python")
