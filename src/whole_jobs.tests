@@ -203,6 +203,21 @@ test "the report says what it couldn't see, and doesn't call that healthy" (seed
   }
 }
 
+// The lines below each "Why that isn't certain".
+fn doubts_in(report: Str) -> List<Text> {
+  report.split_text("\n\n").filter_map(part => "{try part.strip_prefix("Why that isn't certain:")}")
+}
+
+test "a doubt about who holds a file names all who have yet to receive one" (seed: u64) {
+  world = any_world(seed)
+  receivers = world.visible().filter(pid => world.processes[pid].has_unreceived_files)
+  for doubts in doubts_in(examine(world).1) {
+    lines = doubts.lines().filter(line => line.ends_with("has yet to receive."))
+    named = named_in(lines.join("").replace("process ", "(").replace(" has", ")"))
+    expect named == if doubts.contains("might hold the same pipe") { receivers } else { Set() }
+  }
+}
+
 // A machine that turns into another after some of its files have been read.
 type Changing { before: FakeProc, after: FakeProc, reads: Int = 0, changes_at: Int }
 

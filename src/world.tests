@@ -8,8 +8,10 @@ import ./fake_proc {
 }
 
 // The job and its visible neighbors descend from one shell. The daemon is older, and is hidden.
+// The stranger is no relation either, but can be seen.
 pub const top = 10
 const shell = 5
+const stranger = 4
 const daemon = 3
 const exited_taker = 77
 
@@ -265,6 +267,19 @@ fn World.draw_upgrade(edit self, edit rng: Rng, pid: Int, family: [Int]) {
   @processes[pid].threads = [:lock(Claim { ..own, is_exclusive: true })]
 }
 
+// Sends the stranger copies of some pipe ends and open-file locks, which it has yet to receive.
+fn World.draw_stranger(edit self, edit rng: Rng) {
+  @processes[stranger] = Process { parent: 1, has_unreceived_files: true }
+  for edit pipe in @pipes {
+    if rng.chance(0.5) { pipe.readers.push(stranger) }
+    if rng.chance(0.5) { pipe.writers.push(stranger) }
+  }
+
+  for edit held in @held {
+    if held.kind != :posix and rng.chance(0.5) { held.owners.push(stranger) }
+  }
+}
+
 pub fn draw_world(edit rng: Rng) -> World {
   var world = World {}
   style = Style {
@@ -326,6 +341,7 @@ pub fn draw_world(edit rng: Rng) -> World {
     receiver.has_unreceived_files = true
   }
 
+  if rng.chance(0.08) { world.draw_stranger(edit rng) }
   world.settle()
   world
 }
@@ -417,7 +433,7 @@ pub fn World.as_proc(self) -> FakeProc {
     machine.start(pid, "p", process.parent, calls[0], files)
     edit task = machine.tasks[pid]
     task.started = pid
-    task.session = if pid == daemon { daemon } else { shell }
+    task.session = if pid < shell { pid } else { shell }
     task.switches += process.wakings
     if process.is_hidden { task.unseen = :hidden }
     match process.trigger {
