@@ -11,7 +11,7 @@
    may hold a pipe unseen, and its slow job is then called deadlocked, against rule 1. That's rare,
    and reading them all would multiply the cost of a look by the number of threads.
 4. May strangers be assumed not to share the job's files? If the job sent a file to an unrelated daemon
-   that's hidden, or hasn't received it yet, a slow job can be called deadlocked, against rule 1.
+   that's hidden, a slow job can be called deadlocked, against rule 1.
    Without that assumption, an ordinary user would never get more than "possible".
 5. Should the advice stop more where locks look alike? If one process took several shared locks and
    handed them out, they count as one, so the advice may leave a smaller deadlock for the next look.
@@ -30,8 +30,8 @@
   by inheritance: it's a holder's parent, is in a holder's session, or may descend from a holder's
   oldest visible ancestor. Init, other daemons and whatever is outside a container are assumed not
   to, and the report says so. That's wrong if the job sent one of them the file through a socket.
-- So do files that were sent through a socket and not yet received, if the receiver is in a holder's
-  session, or is a holder or its parent, or descends from one. Init doesn't count as a parent.
+- Files that are seen waiting in anyone's socket cast the same doubt, which names the receiver. Those
+  of process 1 only count if it's in a holder's session.
 - Where /proc leaves processes out, as with `hidepid`, a member that waits for any child or catches
   SIGCHLD may have a child that isn't seen, so its cycle is only a possible deadlock.
 - A process that may have run while its descriptors were read has the lowest 256 read five more

@@ -1,6 +1,6 @@
 // Whether a process whose open files are hidden, or still in a socket, might share a pipe or a
 // lock. Nearly every machine hides some, and most of them are daemons that have nothing to do with
-// the job. So this goes by the family tree, and can't allow for a file that's sent to a stranger.
+// the job. So for those this goes by the family tree, and can't allow for a file that was sent.
 import ./census { Census }
 
 const init = 1
@@ -9,9 +9,7 @@ const init = 1
 pub fn may_have_hidden_holder(census: Census, holders: [Int]) -> Bool {
   coverage = census.coverage
   if coverage.is_list_filtered or coverage.is_unsettled { return true }
-  if coverage.receivers.any(receiver => holders.any(holder => is_near(census, receiver, holder))) {
-    return true
-  }
+  if not possible_receivers(census, holders).is_empty() { return true }
 
   // Init is the parent of every service and orphan, so that's no sign that it shares their files.
   hidden = coverage.hidden.keys().filter(pid => pid != init)
@@ -28,11 +26,12 @@ pub fn may_have_hidden_holder(census: Census, holders: [Int]) -> Bool {
   })
 }
 
-// Whether the process is in the holder's session, or is the holder or its parent, or is below them.
-fn is_near(census: Census, pid: Int, holder: Int) -> Bool {
-  stat = census.entries[holder].stat
-  census.entries[pid].stat.session == stat.session
-    or lineage(census, pid).has(if stat.parent > init { stat.parent } else { holder })
+// Those in whose sockets the file may be waiting. Init only counts if it's in a holder's session.
+pub fn possible_receivers(census: Census, holders: [Int]) -> List<Int> {
+  census.coverage.receivers.keys().filter(pid => {
+    session = census.entries[pid].stat.session
+    pid != init or holders.any(holder => census.entries[holder].stat.session == session)
+  })
 }
 
 fn oldest_visible_ancestor(census: Census, pid: Int) -> Int {

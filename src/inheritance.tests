@@ -47,13 +47,21 @@ test "a hidden parent may have handed the file down, unless it's init" {
   expect not is_in_doubt([20, 30])
 }
 
-test "a file that's still in a socket may be the job's, if it was sent to someone near" {
-  (parent, session, is_near) = each((30, 40, true), (20, 40, true), (1, 30, true), (1, 40, false))
+test "a file that's still in a socket may be the job's, whoever it was sent to" {
+  (parent, session) = each((30, 40), (20, 40), (1, 30), (1, 40))
   Proc.start(40, "worker", parent, sleeping, [socket(0)])
   Proc.tasks[40].session = session
   expect not is_in_doubt()
   Proc.tasks[40].files = [socket(1)]
-  expect is_in_doubt() == is_near
+  expect is_in_doubt()
+}
+
+test "but one in init's socket only counts if init is in a holder's session" {
+  Proc.tasks[1].unseen = none
+  Proc.tasks[1].files = [socket(1)]
+  expect not is_in_doubt()
+  Proc.tasks[30].session = 1
+  expect is_in_doubt()
 }
 
 test "anyone may have, if /proc doesn't list them all" {

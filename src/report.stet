@@ -129,6 +129,14 @@ fn doubts(diagnosis: Diagnosis, members: [Int]) -> List<Text> {
     if doubted.is_empty() { none } else { explain(doubt, names_of(look, doubted, "or")) }
   })
 
+  receivers =
+    members.flat_map(pid => look.processes[pid].threads.flat_map(thread => thread.receivers))
+  for pid in Set.of(receivers) {
+    lines.push(
+      "That pipe or lock may be among the files that {name_of(look, pid)} has yet to receive."
+    )
+  }
+
   for pid in members {
     live = look.processes[pid].watched_children.filter(child => not diagnosis.stuck.has(child))
     if live.is_empty() { continue }

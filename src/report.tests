@@ -149,7 +149,7 @@ test "a pipe may be on its way to a stranger, and the doubt says to whom" {
   Proc.start(20, "daemon", 1, sleeping, [socket(1)])
   report = report_on(10)
   expect report.starts_with("Possible deadlock: client (11) is waiting for itself.")
-  expect report.contains("  It may be among the files that process 20 has yet to receive.\n\nTo ")
+  expect report.contains("may be among the files that process 20 has yet to receive.\n\nTo ")
 }
 
 test "a deadlock is certain even if a doubtful cycle runs through it" {

@@ -1,7 +1,7 @@
 // Reads one thread, and finds the processes that could end its wait.
 import ./activity { Activity, Child, Direction, Numbering }
 import ./census { Census, Opening, read_descriptor, read_status }
-import ./inheritance { may_have_hidden_holder }
+import ./inheritance { may_have_hidden_holder, possible_receivers }
 import ./kernel { Proc, Unseen }
 import ./locks { Lock, LockKind }
 import ./procfs { Descriptor }
@@ -22,8 +22,9 @@ pub data Thread {
   target: Target? = none,
   needs: List<Need> = [],
   request: Request? = none,
-  may_have_hidden_helper: Bool = false,   // someone unseen may share the pipe, or a lock in its way
+  may_have_hidden_helper: Bool = false,  // someone unseen may share the pipe, or a lock in its way
   may_have_hidden_blocker: Bool = false,  // someone unseen may have another lock in its way
+  receivers: List<Int> = [],  // those who may have that pipe or lock waiting in a socket
   blocks_sigterm: Bool = false,
   tracer: Int? = none,
 }
@@ -127,8 +128,14 @@ fn Thread.follow_pipe(edit self, census: Census, fd: Int, direction: Direction) 
   })
 
   @target = Target { inode: own.inode, path: Proc.path_of(@id, fd) }
-  @may_have_hidden_helper = may_have_hidden_holder(census, openings.map(opening => opening.pid))
+  @allow_for_unseen_holders(census, openings)
   @needs = [need_from(other_ends.map(opening => opening.pid))]
+}
+
+fn Thread.allow_for_unseen_holders(edit self, census: Census, openings: [Opening]) {
+  holders = openings.map(opening => opening.pid)
+  if may_have_hidden_holder(census, holders) { @may_have_hidden_helper = true }
+  @receivers = possible_receivers(census, holders)
 }
 
 // A call's byte range is in its own memory, so this looks for it in /proc/locks. That doesn't name
@@ -171,9 +178,8 @@ fn Thread.follow_lock(edit self, census: Census, pid: Int, own: Descriptor, requ
   }
 
   // A POSIX lock isn't inherited, so it has no holder but the one that's seen.
-  if blockers.any(found => found.any((held, _) => held.kind != :posix))
-      and may_have_hidden_holder(census, openings.map(opening => opening.pid)) {
-    @may_have_hidden_helper = true
+  if blockers.any(found => found.any((held, _) => held.kind != :posix)) {
+    @allow_for_unseen_holders(census, openings)
   }
 
   @target = Target { inode: own.inode, path: Proc.path_of(@id, own.fd) }
