@@ -1,7 +1,7 @@
 import ./diagnosis { diagnose }
 import ./fake_proc {
-  FakeFile, FakeProc, flocking, lock_file, lock_line, polling, posix_locking, read_end, reading,
-  sleeping, socket, waiting_for, waiting_for_any_child, write_end, writing,
+  FakeFile, FakeProc, flocking, joining_thread, lock_file, lock_line, polling, posix_locking,
+  read_end, reading, sleeping, socket, waiting_for, waiting_for_any_child, write_end, writing,
 }
 import ./kernel { Proc }
 import ./look { next_look, watch }
@@ -150,6 +150,16 @@ test "a pipe may be on its way to a stranger, and the doubt says to whom" {
   report = report_on(10)
   expect report.starts_with("Possible deadlock: client (11) is waiting for itself.")
   expect report.contains("may be among the files that process 20 has yet to receive.\n\nTo ")
+}
+
+test "a pipe counts even if only one thread of a process holds it" {
+  Proc.start(10, "parent", 1, reading(0), [read_end(7), write_end(7)])
+  Proc.start(11, "child", 10, joining_thread, [read_end(7)])
+  Proc.start_thread(12, 11, sleeping)
+  Proc.tasks[12].files.push(write_end(7))
+  report = report_on(10)
+  expect report.starts_with("No deadlock: the waits lead to child (11).")
+  expect report.contains("only parent (10) itself and child (11) can write to that pipe.")
 }
 
 test "a deadlock is certain even if a doubtful cycle runs through it" {
