@@ -323,7 +323,7 @@ Restless is Proc {
 
   fn read(edit self, file: ProcFile) -> Proc.read {
     if file is :locks { @moves = 0 }
-    is_watched = file is :fdinfo(task, _) and task == @machine.tasks[@mover].pid
+    is_watched = file is :fdinfo(task, _) and [@mover, @machine.tasks[@mover].pid].has(task)
     if is_watched and @moves < moves_per_look and @rng.chance(0.3) { @move_files() }
     with Proc = @machine { Proc.read(file) }
   }

@@ -56,6 +56,7 @@ pub data Process {
   trigger: Trigger? = none,
   is_hidden: Bool = false,
   has_unreceived_files: Bool = false,  // its pipes and open-file locks are still in a socket
+  has_unshared_files: Bool = false,  // each of its threads holds only some of them
   waits_by: WaitCall = :wait4,
   wakings: Int = 0,
 }
@@ -299,6 +300,7 @@ pub fn draw_world(edit rng: Rng) -> World {
       parent: if pid == top or rng.chance(0.2) { shell } else { rng.between(top, pid - 1) },
       trigger: if rng.chance(0.2) { rng.choice(Trigger.all) } else { none },
       is_hidden: has_secrets and pid != top and rng.chance(0.25),
+      has_unshared_files: rng.chance(0.5),
       waits_by: WaitCall.all[rng.below(3)],
     }
   }
@@ -339,6 +341,12 @@ pub fn draw_world(edit rng: Rng) -> World {
     edit receiver = world.processes[family[rng.below(family.size)]]
     receiver.threads = [:sleep]
     receiver.has_unreceived_files = true
+  }
+
+  if rng.chance(0.1) {
+    edit sleeper = world.processes[family[rng.below(family.size)]]
+    sleeper.threads = [:join, :sleep]
+    sleeper.has_unshared_files = true
   }
 
   if rng.chance(0.08) { world.draw_stranger(edit rng) }
@@ -422,6 +430,18 @@ pub fn World.requests(self) -> List<Claim> {
   })
 }
 
+// Deals the files out among the threads, each of which also keeps the one that it's waiting on.
+// Something else takes the place of the rest, so that all the threads list the same descriptors.
+fn unshare(edit machine: FakeProc, threads: [Int]) {
+  for at, id in threads {
+    edit task = machine.tasks[id]
+    for fd in 0..task.files.size {
+      if fd % threads.size == at or "{task.call} ".contains(" {fd.hex(1)} ") { continue }
+      task.files[fd] = FakeFile { inode: 500, is_pipe: false }
+    }
+  }
+}
+
 pub fn World.as_proc(self) -> FakeProc {
   var machine = FakeProc.new()
   machine.tasks[1].started = 1
@@ -445,6 +465,11 @@ pub fn World.as_proc(self) -> FakeProc {
     }
 
     for at in 1..calls.size { machine.start_thread(pid + 100 * at, pid, calls[at]) }
+
+    // Outside the job, the program may take threads to share their descriptors.
+    if process.has_unshared_files and @job().has(pid) {
+      unshare(edit machine, List.filled_by(calls.size, at => pid + 100 * at))
+    }
   }
 
   if @hides_anyone() { machine.tasks[1].unseen = :hidden }
