@@ -7,9 +7,6 @@
 2. Should a cycle with a spare thread or child be a possible deadlock? The spec's own deadlock, written
    in Go, exits with 0, as does a deadlocked bash script with a live background job, and in Java it's
    unclear. The report names the cycle. Exiting with 3 would also flag jobs that are only slow.
-3. Is it worth reading every thread's descriptors? A thread that has called `unshare(CLONE_FILES)`
-   may hold a pipe unseen, and its slow job is then called deadlocked, against rule 1. That's rare,
-   and reading them all would multiply the cost of a look by the number of threads.
 4. May strangers be assumed not to share the job's files? If the job sent a file to an unrelated daemon
    that's hidden, a slow job can be called deadlocked, against rule 1.
    Without that assumption, an ordinary user would never get more than "possible".
@@ -36,7 +33,8 @@
   SIGCHLD may have a child that isn't seen, so its cycle is only a possible deadlock.
 - A process that may have run while its descriptors were read has the lowest 256 read five more
   times, and counts as holding every file that was seen. So one that moves a file between
-  descriptors, as a shell does, is only missed if it dodges all six readings.
+  descriptors, as a shell does, is only missed if it dodges all six readings. In the job, a
+  process's other threads share another 256 between them, with at least 16 each.
 - A cycle through the upgrade of an open-file read lock is only a possible deadlock if another lock
   looks just like the upgrader's own, since /proc doesn't show who holds which.
 - A cycle through a named pipe is only a possible deadlock, since anyone could open that pipe later.

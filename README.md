@@ -64,7 +64,9 @@ it. /proc doesn't show whether `alarm` has been called, so it judges that by the
 NOTES.md says what it assumes of those, and of hidden processes.
 
 /proc can't show all of a busy process's descriptors at one instant, so it reads them several times.
-It takes a process's threads to share them, and doesn't see a file that only one thread has.
+In the job it reads every thread's, which takes about a second a look for 200 threads with 500
+descriptors. Outside the job it takes a process's threads to share them, and doesn't see a file that
+only one thread has.
 
 In a container, /proc/locks leaves out the queue for an flock whose taker has exited. There it can
 only count the waiters whose system calls it can read.
@@ -107,10 +109,10 @@ otherwise it can only list folders and ask where links lead. That those names ne
 job's own files is only tested.
 
 **The tests** draw whole jobs of up to six processes, with pipes, locks, children, threads and hidden
-processes. A process may have files waiting in a socket, or move them or exit in the middle of a look.
-They take each from a fake /proc to the report, and compare that with a model in src/world.tests.
-They also draw mixes of signal settings and lock queues. Containers and `hidepid` are only tried on
-the fake /proc.
+processes. A process may have files waiting in a socket or dealt out among its threads, and may move
+them or exit in the middle of a look. They take each from a fake /proc to the report, and compare
+that with a model in src/world.tests. They also draw mixes of signal settings and lock queues.
+Containers and `hidepid` are only tried on the fake /proc.
 
 The scripts in test/, which need Python 3, run real jobs, carry out the advice, and check that the
 stopped are gone and the freed have left their waits. They also check that looking drains no byte

@@ -1,5 +1,6 @@
 // Every process on the machine, and what it has open. It isn't enough to look at the job, since
 // anyone might hold the other end of its pipes.
+import graph
 import ./kernel { Unseen }
 import ./locks { LockTable }
 import ./procfs { Descriptor, Stat, Status }
@@ -10,6 +11,7 @@ const max_listings = 20
 // lowest numbers, and a server may have a great many more.
 const rereadings = 5
 const max_reread = 256
+const min_reread = 16  // for each of a process's other threads, which share one more such allowance
 
 pub data Entry {
   stat: Stat,
@@ -18,7 +20,8 @@ pub data Entry {
   has_exited: Bool,
 }
 
-pub data Opening { pid: Int, descriptor: Descriptor }
+// The task is one of the process's threads that has this descriptor.
+pub data Opening { pid: Int, task: Int, descriptor: Descriptor }
 
 // How much of the machine a census saw.
 pub data Coverage {
@@ -35,9 +38,14 @@ pub type Census {
   children: Map<Int, List<Int>> = Map(),
   tracees: Map<Int, List<Int>> = Map(),
   openings: Map<u64, List<Opening>> = Map(),
+  descriptors: Map<Int, Set<Descriptor>> = Map(),  // those of each process's openings
 }
 
 pub fn Census.children_of(self, pid: Int) -> [Int] { @children.get(pid) else [] }
+
+pub fn Census.with_descendants(self, roots: [Int]) -> Set<Int> {
+  graph.reachable(roots.filter(pid => @entries.has(pid)), pid => @children_of(pid))
+}
 
 pub fn Census.tracees_of(self, task: Int) -> [Int] { @tracees.get(task) else [] }
 
@@ -61,8 +69,9 @@ pub fn Census.is_in_container(self) -> Bool {
   not @coverage.is_list_filtered and not @entries.any((_, entry) => entry.stat.is_kernel_thread)
 }
 
-pub fn take_census() -> Census {
-  var census = Census {}, listed = Set<Int>()
+// A thread may have descriptors of its own. Those are only read in the job and its descendants.
+pub fn take_census(job: [Int] = []) -> Census {
+  var census = Census {}, listed = Set<Int>(), searched = Set<Int>()
   census.coverage.is_unsettled = true
 
   // A process may pass a pipe to a new child and exit before it's read, so list them again until
@@ -77,6 +86,13 @@ pub fn take_census() -> Census {
     listed.extend(newcomers)
     for pid in newcomers {
       census.add(pid) catch why {
+        if why is :hidden { census.coverage.hidden.add(pid) }
+      }
+    }
+
+    for pid in census.with_descendants(job) {
+      if not searched.add(pid) { continue }
+      census.add_other_threads(pid) catch why {
         if why is :hidden { census.coverage.hidden.add(pid) }
       }
     }
@@ -104,23 +120,44 @@ fn Census.add(edit self, pid: Int) {
 
   task = live else return
   if stat.is_kernel_thread { return }
-  var found = Set<Descriptor>()
-  @add_openings(pid, kernel.list(:descriptors(task)), edit found)
+  @add_openings(pid, task, kernel.list(:descriptors(task)))
 
   // A file is missed if it moves to a descriptor that has already been read, as a shell's output
   // does at each redirection. Only a process that ran meanwhile can have moved one.
-  if stat.threads <= 1 and status.state is not :running and read_status(pid) == status { return }
-  for _ in 0..rereadings {
-    @add_openings(pid, kernel.list(:descriptors(task)).first_items(max_reread), edit found)
+  if stat.threads > 1 or may_have_run(task, status) { @reread(pid, task, max_reread) }
+}
+
+// /proc doesn't show which threads share their descriptors, so each one's have to be read.
+fn Census.add_other_threads(edit self, pid: Int) {
+  if @entries[pid].stat.threads <= 1 { return }
+  others = kernel.list(:threads(pid)).filter(id => id != pid and id != @entries[pid].task)
+  for task in others {
+    @add_thread(pid, task, max(max_reread / others.size, min_reread)) catch :gone { continue }
   }
 }
 
-fn Census.add_openings(edit self, pid: Int, fds: [Int], edit found: Set<Descriptor>) {
+fn Census.add_thread(edit self, pid: Int, task: Int, reread_limit: Size) {
+  status = read_status(task)
+  @add_openings(pid, task, kernel.list(:descriptors(task)))
+  if may_have_run(task, status) { @reread(pid, task, reread_limit) }
+}
+
+fn may_have_run(task: Int, since: Status) -> Bool {
+  since.state is :running or read_status(task) != since
+}
+
+fn Census.reread(edit self, pid: Int, task: Int, limit: Size) {
+  for _ in 0..rereadings {
+    @add_openings(pid, task, kernel.list(:descriptors(task)).first_items(limit))
+  }
+}
+
+fn Census.add_openings(edit self, pid: Int, task: Int, fds: [Int]) {
   for fd in fds {
-    descriptor = read_descriptor(@entries[pid].task, fd) catch :gone { continue }
+    descriptor = read_descriptor(task, fd) catch :gone { continue }
     if descriptor.has_unreceived_files { @coverage.receivers.add(pid) }
-    if found.add(descriptor) {
-      @openings.get_or_insert(descriptor.inode, []).push(Opening { pid, descriptor })
+    if @descriptors.get_or_insert(pid, Set()).add(descriptor) {
+      @openings.get_or_insert(descriptor.inode, []).push(Opening { pid, task, descriptor })
     }
   }
 }

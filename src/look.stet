@@ -93,13 +93,12 @@ pub fn Look.wait_graph(self) -> WaitGraph {
 }
 
 pub fn first_look(numbering: Numbering, top: Int) -> Look {
-  census = take_census()
-  look_from(census, numbering, [top].filter(pid => census.entries.has(pid)))
+  look_from(take_census([top]), numbering, [top])
 }
 
 // A process stays in the job even if its parent has exited since the last look.
 pub fn next_look(numbering: Numbering, last: Look) -> Look {
-  census = take_census()
+  census = take_census(last.job())
   survivors = last.job().filter(pid => {
     census.entries.get(pid)?.stat.started == last.processes[pid].stat.started
   })
@@ -108,7 +107,7 @@ pub fn next_look(numbering: Numbering, last: Look) -> Look {
 }
 
 fn look_from(census: Census, numbering: Numbering, roots: [Int]) -> Look {
-  job = graph.reachable(roots, pid => census.children_of(pid))
+  job = census.with_descendants(roots)
   var look = Look { coverage: census.coverage, is_in_container: census.is_in_container() }
   var pending = job.keys()
   while pending.pop() is some(pid) {

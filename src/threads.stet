@@ -150,7 +150,7 @@ fn range_requests(census: Census, pid: Int, own: Descriptor, kind: LockKind) -> 
 // The thread has made one of these requests.
 fn Thread.follow_lock(edit self, census: Census, pid: Int, own: Descriptor, requests: [Lock]) {
   var openings = openings_of(census, @id, own)
-  if edit openings.first_where(opening => opening.pid == pid and opening.descriptor.fd == own.fd)
+  if edit openings.first_where(opening => opening.pid == pid and opening.descriptor == own)
       is some(waiter) {
     // It isn't waiting for the lock that it's upgrading.
     waiter.descriptor.locks.retain(held => requests.all(request => request.kind != held.kind))
@@ -257,9 +257,7 @@ fn is_own(census: Census, own: Descriptor, request: Lock, held: Lock) -> Bool {
 fn openings_of(census: Census, task: Int, own: Descriptor) -> List<Opening> {
   census.openings_numbered(own.inode).filter(opening => {
     if opening.descriptor.mount == own.mount { return true }
-    file = Proc.identify(census.entries[opening.pid].task, opening.descriptor.fd) catch :gone {
-      return false
-    }
+    file = Proc.identify(opening.task, opening.descriptor.fd) catch :gone { return false }
 
     file == Proc.identify(task, own.fd)
   })

@@ -18,6 +18,18 @@ test "a pipe's waiter needs anyone with the other end of that very pipe" {
   expect helpers(11) == [[10, 20, 23]]
 }
 
+test "a thread's own descriptor is told from another thread's with the same number" {
+  Proc.start(10, "waiter", 1, sleeping, [lock_file(lock_line("FLOCK", "WRITE", 10))])
+  Proc.start_thread(12, 10, flocking(0))
+  Proc.tasks[12].files = [lock_file()]
+  expect read_thread(census.take_census([10]), :x86_64, 10, 12).needs == [Need { helpers: [10] }]
+
+  // Now it has a pipe there, by way of a bind mount.
+  Proc.tasks[12].files = [FakeFile { inode: 7, mount: 6 }]
+  Proc.start(11, "reader", 10, reading(0), [read_end(7)])
+  expect read_thread(census.take_census([10]), :x86_64, 11, 11).needs == [Need { helpers: [10] }]
+}
+
 test "a read of something else isn't taken for a pipe" {
   Proc.start(10, "client", 1, reading(0), [FakeFile { inode: 7, is_pipe: false }])
   expect main_thread(10).activity == :on_other_file(0, :reading)

@@ -56,7 +56,7 @@ pub data Process {
   trigger: Trigger? = none,
   is_hidden: Bool = false,
   has_unreceived_files: Bool = false,  // its pipes and open-file locks are still in a socket
-  has_unshared_files: Bool = false,  // each of its threads holds only some of them
+  has_unshared_files: Bool = false,    // each of its threads holds only some of them
   waits_by: WaitCall = :wait4,
   wakings: Int = 0,
 }

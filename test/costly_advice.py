@@ -1,24 +1,17 @@
 #!/usr/bin/env python3
 # Where stopping any one process wouldn't help, finding that out mustn't cost much more than looking.
-import resource
-
-from harness import DEADLOCK, await_report, examine, follow_advice, python, run_alone, running
+from harness import (
+    DEADLOCK, await_report, cost_of_examining, follow_advice, python, run_alone, running,
+)
 
 SIZE = 1000
 EVERYONE = rf"(?m)^Commands:\n(.*\n){{{SIZE + 1}}}"
 
 
-def cpu_seconds():
-    usage = resource.getrusage(resource.RUSAGE_CHILDREN)
-    return usage.ru_utime + usage.ru_stime
-
-
 def cost_of(code):
     with running(python(code)) as job:
         report = await_report(job, DEADLOCK, EVERYONE, f"Stop .* and {SIZE - 5} others")
-        before = cpu_seconds()
-        examine(job)
-        cost = round(cpu_seconds() - before, 1)
+        cost = cost_of_examining(job)
         follow_advice(job, report)
         return cost
 

@@ -5,6 +5,7 @@ import glob
 import os
 import pathlib
 import re
+import resource
 import signal
 import subprocess
 import sys
@@ -54,6 +55,17 @@ def examine(job, interval="50ms", wrapper=()):
     run = subprocess.run(command, capture_output=True, encoding="utf-8", timeout=120)
     assert run.stderr == "", run.stderr
     return run.returncode, run.stdout
+
+
+def cpu_seconds():
+    usage = resource.getrusage(resource.RUSAGE_CHILDREN)
+    return usage.ru_utime + usage.ru_stime
+
+
+def cost_of_examining(job):
+    before = cpu_seconds()
+    examine(job)
+    return round(cpu_seconds() - before, 1)
 
 
 def await_report(job, verdict, *patterns):

@@ -1,6 +1,8 @@
 #!/usr/bin/env python3
 # Real jobs in which a thread has descriptors of its own.
-from harness import DEADLOCK, NO_DEADLOCK, check, python
+from harness import (
+    DEADLOCK, NO_DEADLOCK, await_report, check, cost_of_examining, python, run_alone, running,
+)
 
 # The parent reads its own pipe. In the child, only one thread still has the write end.
 JOB = """
@@ -29,3 +31,25 @@ check(python(JOB.format(pause="time.sleep(100)")), NO_DEADLOCK, CHILD_CAN_WRITE)
 
 # If that thread reads the pipe too, stopping the parent alone would leave it stuck.
 check(python(JOB.format(pause="os.read(read_end, 1)")), DEADLOCK, CHILD_CAN_WRITE, r"kill \d+ \d+")
+
+
+def cost_of(start):
+    with running(python(f"""
+pipes = [os.pipe() for _ in range(250)]
+def doze(pause):
+    for _ in range(int(200 / pause)): time.sleep(pause)
+    os._exit(0)
+for _ in range(199): {start}
+open('/proc/self/comm', 'wb', 0).write(b'ready')
+time.sleep(200)
+""")) as job:
+        await_report(job, NO_DEADLOCK, r"ready \(")
+        return cost_of_examining(job)
+
+
+run_alone()
+
+# With 500 descriptors, 200 busy threads cost little more than as many idle processes: a few seconds.
+threads = cost_of("threading.Thread(target=doze, args=[0.005]).start()")
+processes = cost_of("os.fork() or doze(200)")
+assert threads < 2 * processes, f"the threads took {threads}s, and the processes {processes}s"
