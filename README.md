@@ -80,6 +80,7 @@ src/rules.stet defines their terms.
   looks, could only be released by each other, and had the same waits and context switch counts.
 - No member of that group has a timer, a wait on a named pipe, or a signal handler that NOTES.md
   counts as a way out. Each was cleared of unseen holders and children by a look after the first.
+- All who are named after "Deadlock:" are in that group.
 - If there's such a group, and its byte counts held still in the last two looks, the verdict is
   always "Deadlock".
 - Processes that could move one after another, however slowly, are never in the stuck group. That
@@ -88,8 +89,8 @@ src/rules.stet defines their terms.
   its threads is running or it moved data.
 
 Reading /proc into those waits is only tested, and so is judging whether someone unseen may hold a
-file or be a child. So are the rest of the choice among the other verdicts, and which of the stuck
-are named as a cycle.
+file or be a child. So are the rest of the choice among the other verdicts, and that those who are
+named form a cycle.
 
 **Proved of the advice:**
 - Only members of the cycle are stopped. That no part of the cycle stays stuck is checked on every

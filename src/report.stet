@@ -7,6 +7,7 @@ import ./diagnosis { Diagnosis, bytes_moved }
 import ./look { Look }
 import ./outlook { foresee }
 import ./remedy { Remedy, suggest }
+import ./rules { is_stuck_for_good }
 import ./sentences { describe, label, listed, locked_file, name_of, names_of, printable, release }
 import ./sigterm { Response }
 
@@ -84,6 +85,10 @@ fn headline(diagnosis: Diagnosis, has_cycle: Bool) -> Text {
 
 // If only a part of a cycle is beyond doubt, only that part is called a deadlock.
 fn told_cycles(diagnosis: Diagnosis, cycle: Set<Int>) -> List<Set<Int>> {
+  claim if diagnosis.is_deadlock(cycle) {
+    every told in result { diagnosis.doomed.has_all(told) }
+  }
+
   core = diagnosis.core(cycle)
   if core.is_empty() or core == cycle { [cycle] } else { diagnosis.waits.cycles(core) }
 }
@@ -92,29 +97,38 @@ fn told_cycles(diagnosis: Diagnosis, cycle: Set<Int>) -> List<Set<Int>> {
 fn cycle_section(diagnosis: Diagnosis, cycle: Set<Int>) -> Text {
   advice = advise(diagnosis.last_look(), suggest(diagnosis, cycle))
   if diagnosis.is_deadlock(cycle) {
-    evidence =
-      "Nobody else can end these waits, and they lasted through all {diagnosis.looks.size} looks."
     stories =
-      told_cycles(diagnosis, cycle).map(told => story(diagnosis, "Deadlock", told, [evidence]))
+      told_cycles(diagnosis, cycle).map(told => deadlock_story(diagnosis, around(diagnosis, told)))
     return (stories + [section("To break it:", advice)]).join("\n")
   }
 
+  members = around(diagnosis, cycle)
   [
-    story(diagnosis, "Possible deadlock", cycle),
-    section("Why that isn't certain:", doubts(diagnosis, around(diagnosis, cycle))),
+    story(diagnosis.last_look(), "Possible deadlock", members),
+    section("Why that isn't certain:", doubts(diagnosis, members)),
     section("To break it, if it does turn out to be stuck:", advice),
   ].join("\n")
 }
 
 // A cycle's members, in the order that their waits lead from one to the next.
 fn around(diagnosis: Diagnosis, cycle: Set<Int>) -> List<Int> {
+  claim every pid in result { cycle.has(pid) }
+
   first = in_order(diagnosis.last_look(), cycle.keys())[0]
   graph.reachable([first], pid => diagnosis.waits.blockers(pid, cycle)).into_list()
 }
 
-fn story(diagnosis: Diagnosis, verdict: Str, cycle: Set<Int>, ending: [Text] = []) -> Text {
-  look = diagnosis.last_look()
-  members = around(diagnosis, cycle)
+fn deadlock_story(diagnosis: Diagnosis, members: [Int]) -> Text {
+  // All who are named after "Deadlock:" are stuck beyond doubt.
+  proved require is_stuck_for_good(diagnosis.looks, diagnosis.doomed)
+  proved require every pid in members { diagnosis.doomed.has(pid) }
+
+  story(diagnosis.last_look(), "Deadlock", members, [
+    "Nobody else can end these waits, and they lasted through all {diagnosis.looks.size} looks.",
+  ])
+}
+
+fn story(look: Look, verdict: Str, members: [Int], ending: [Text] = []) -> Text {
   waiting = if members.size == 1 { "is waiting for itself" } else { "are waiting for each other" }
   section(
     "{verdict}: {names_of(look, members)} {waiting}.",

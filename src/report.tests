@@ -175,6 +175,14 @@ test "a deadlock is certain even if a doubtful cycle runs through it" {
   expect report.contains("`kill 10`")
 }
 
+test "a reader that catches SIGALRM isn't named in its sibling's deadlock" {
+  Proc.start(10, "parent", 1, flocking(0), [lock_file(), write_end(7)])
+  Proc.start(11, "a", 10, reading(0), [read_end(7), lock_file(lock_line("FLOCK", "READ", 11))])
+  Proc.start(12, "b", 10, reading(0), [read_end(7), lock_file(lock_line("FLOCK", "READ", 12))])
+  Proc.tasks[12].caught = 0x2000
+  expect report_on(10).starts_with("Deadlock: parent (10) and a (11) are waiting for each other.")
+}
+
 test "a job isn't called deadlocked for another's deadlock, if it may only be slow" {
   Proc.start(10, "job", 1, writing(0), [write_end(8)])
   Proc.start(20, "parent", 1, waiting_for(21), [

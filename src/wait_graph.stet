@@ -202,7 +202,9 @@ pub spec fn takes_in(look: WaitGraph, part: Set<Int>, pids: [Int], group: Set<In
 
 // The cycles whose members wait for nobody else in the group.
 fn WaitGraph.last_cycles(self, group: Set<Int>) -> List<Set<Int>> {
-  claim every cycle in result { has_its_blockers(self, cycle, group) }
+  claim every cycle in result {
+    group.has_all(cycle) and has_its_blockers(self, cycle, group)
+  }
 
   pids = group.keys().sorted()
   edges = pids.flat_map(pid => @blockers(pid, group).map(blocker => (pid, blocker)))
@@ -216,9 +218,10 @@ fn WaitGraph.last_cycles(self, group: Set<Int>) -> List<Set<Int>> {
 }
 
 fn WaitGraph.waits_within(self, part: Set<Int>, group: Set<Int>) -> Bool {
-  claim if result { has_its_blockers(self, part, group) }
+  claim if result { group.has_all(part) and has_its_blockers(self, part, group) }
 
   for pid in part {
+    if not group.has(pid) { return false }
     if not @blockers(pid, group).all(blocker => part.has(blocker)) { return false }
   }
 
@@ -227,6 +230,8 @@ fn WaitGraph.waits_within(self, part: Set<Int>, group: Set<Int>) -> Bool {
 
 // Returns the cycles in a group from `stuck_among`, leaving out those who only queue behind one.
 pub fn WaitGraph.cycles(self, stuck: Set<Int>) -> List<Set<Int>> {
+  claim every cycle in result { stuck.has_all(cycle) }
+
   // No closed group is missed.
   claim every group: Set<Int> {
     if not group.is_empty() and stuck.has_all(group) and is_closed([self], group) {
@@ -236,6 +241,7 @@ pub fn WaitGraph.cycles(self, stuck: Set<Int>) -> List<Set<Int>> {
 
   var cycles = List<Set<Int>>(), rest = stuck
   while not rest.is_empty() {
+    invariant stuck.has_all(rest) and every cycle in cycles { stuck.has_all(cycle) }
     invariant every group: Set<Int> {
       if stuck.has_all(group) and is_closed([self], group) {
         rest.has_all(group) or any cycle in cycles { has_share_of(self, cycle, group) }
