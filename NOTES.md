@@ -50,7 +50,7 @@
   through it. Only the certain part is called a deadlock, and the advice breaks both.
 - A process outside the job is shown only if the job's waits lead to it, and a deadlock among such
   processes only if it holds up the job. If the job's own wait for them might end, by a timer or
-  someone unseen, it's only a possible deadlock.
+  someone unseen, it's only a possible deadlock, and the report says whose wait that is, and why.
 - A process stays in the job if its parent exits during the looks.
 - The suggestion prefers fewer processes, then the job's own, and then the youngest. It assumes that
   a parent that waits for any child will go on to wait for the rest.

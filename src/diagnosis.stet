@@ -1,4 +1,5 @@
 // What several looks at a job add up to.
+import graph
 import ./deadlock { deadlocked, min_looks, stood_still }
 import ./look { Look, Sighting, is_graph_of }
 import ./rules {
@@ -162,6 +163,17 @@ pub fn Diagnosis.core(self, cycle: Set<Int>) -> Set<Int> {
 }
 
 pub fn Diagnosis.is_deadlock(self, cycle: Set<Int>) -> Bool { not @core(cycle).is_empty() }
+
+// All whose waits lead to these processes, and the others who keep those waiting.
+pub fn Diagnosis.queue_for(self, members: [Int]) -> Set<Int> {
+  var waiters = Map<Int, List<Int>>()
+  for pid in @stuck {
+    for blocker in @waits.blockers(pid, @stuck) { waiters.get_or_insert(blocker, []).push(pid) }
+  }
+
+  behind = graph.reachable(members, pid => waiters.get(pid) else [])
+  @waits.holding_up(behind.keys(), @stuck)
+}
 
 pub fn Diagnosis.verdict(self) -> Verdict {
   claim if result == :deadlock {

@@ -137,21 +137,50 @@ fn story(look: Look, verdict: Str, members: [Int], ending: [Text] = []) -> Text 
 }
 
 fn doubts(diagnosis: Diagnosis, members: [Int]) -> List<Text> {
+  if diagnosis.doomed.has_all(Set.of(members)) {
+    return ["The cycle is stuck for good, but the job's own wait for it might still end."]
+      + waiters_doubts(diagnosis, members)
+  }
+
+  lines = doubts_about(diagnosis, members)
+  if lines.is_empty() { ["Not every look ruled out help from outside the cycle."] } else { lines }
+}
+
+// Says whose wait might end, on the way from the job to a cycle, and why.
+fn waiters_doubts(diagnosis: Diagnosis, members: [Int]) -> List<Text> {
+  look = diagnosis.last_look()
+  waiters = in_order(look, diagnosis.queue_for(members).difference(diagnosis.doomed).keys())
+  var lines = doubts_about(diagnosis, waiters)
+
+  // That's the one doubt whose words name nobody.
+  sharers = doubted(diagnosis, waiters, :unseen_holders)
+  if not sharers.is_empty() {
+    lines.push("Whoever holds it unseen could end the wait of {names_of(look, sharers, "or")}.")
+  }
+
+  if not lines.is_empty() { return lines }
+  ["Not every look ruled out help for {names_of(look, waiters, "or")} from outside the cycle."]
+}
+
+fn doubted(diagnosis: Diagnosis, pids: [Int], doubt: Doubt) -> List<Int> {
+  pids.filter(pid => has_doubt(diagnosis.looks, pid, diagnosis.last_look().processes[pid], doubt))
+}
+
+fn doubts_about(diagnosis: Diagnosis, pids: [Int]) -> List<Text> {
   look = diagnosis.last_look()
   var lines = Doubt.all.filter_map(doubt => {
-    doubted = members.filter(pid => has_doubt(diagnosis.looks, pid, look.processes[pid], doubt))
-    if doubted.is_empty() { none } else { explain(doubt, names_of(look, doubted, "or")) }
+    found = doubted(diagnosis, pids, doubt)
+    if found.is_empty() { none } else { explain(doubt, names_of(look, found, "or")) }
   })
 
-  receivers =
-    members.flat_map(pid => look.processes[pid].threads.flat_map(thread => thread.receivers))
+  receivers = pids.flat_map(pid => look.processes[pid].threads.flat_map(thread => thread.receivers))
   for pid in Set.of(receivers) {
     lines.push(
       "That pipe or lock may be among the files that {name_of(look, pid)} has yet to receive."
     )
   }
 
-  for pid in members {
+  for pid in pids {
     live = look.processes[pid].watched_children.filter(child => not diagnosis.stuck.has(child))
     if live.is_empty() { continue }
     lines.push(
@@ -159,12 +188,7 @@ fn doubts(diagnosis: Diagnosis, members: [Int]) -> List<Text> {
     )
   }
 
-  if not lines.is_empty() { return lines }
-  if diagnosis.doomed.has_all(Set.of(members)) {
-    return ["The cycle is stuck for good, but the job's own wait for it might still end."]
-  }
-
-  ["Not every look ruled out help from outside the cycle."]
+  lines
 }
 
 fn explain(doubt: Doubt, who: Str) -> Text {

@@ -200,6 +200,60 @@ test "a job isn't called deadlocked for another's deadlock, if it may only be sl
   expect report.contains("stuck for good, but the job's own wait for it might still end.")
 }
 
+fn FakeProc.start_flock_behind_a_deadlock(edit self) {
+  @start(10, "flock", 1, flocking(0), [lock_file()])
+  held = lock_file(lock_line("FLOCK", "WRITE", 20))
+  @start(20, "holder", 1, waiting_for(21), [held, read_end(7)])
+  @start(21, "seq", 20, writing(0), [write_end(7)])
+}
+
+fn doubts_on(top: Int) -> List<Text> {
+  part = report_on(top).cut_text("Why that isn't certain:\n").1 else panic("there's no doubt")
+  part.cut_text("\n\n").0.lines().map(line => "{line.trim()}")
+}
+
+const stuck_for_good = "The cycle is stuck for good, but the job's own wait for it might still end."
+
+test "says whose wait for a deadlock might end, and why" {
+  Proc.start_flock_behind_a_deadlock()
+  Proc.tasks[10].caught = 0x2000
+  expected: List<Text> = [stuck_for_good, "flock (10) may have set a timer that will end its wait."]
+  expect doubts_on(10) == expected
+
+  // The top process has no doubt of its own, and its other child isn't waiting for this cycle.
+  Proc.start(9, "sh", 1, waiting_for(10))
+  Proc.tasks[10].parent = 9
+  Proc.start(11, "loner", 9, reading(0), [read_end(8), write_end(8)])
+  Proc.tasks[11].timers = "ID: 0"
+  expect report_on(9).contains("{expected.join("\n  ")}\n\n")
+}
+
+test "says whose wait someone unseen might end" {
+  Proc.start_flock_behind_a_deadlock()
+  Proc.start(10, "job", 1, writing(0), [write_end(8)])
+  Proc.tasks[20].files.push(read_end(8))
+  Proc.start_hidden(3, 1)
+  Proc.tasks[3].started = 3
+  Proc.tasks[3].session = 10
+  Proc.tasks[1].unseen = :hidden
+  expect doubts_on(10) == [
+    stuck_for_good,
+    "Someone might hold the same pipe or lock where it couldn't be seen.",
+    "Whoever holds it unseen could end the wait of job (10).",
+  ]
+}
+
+test "or whose wait had another way out in the first look" {
+  Proc.start_flock_behind_a_deadlock()
+  Proc.start(30, "sharer", 1, sleeping, [Proc.tasks[20].files[0]])
+  var looks = watch(:x86_64, 10, 1, 1s)
+  Proc.tasks.swap_remove(30)
+  looks.push(next_look(:x86_64, looks[0]))
+  expect report_after(looks).contains(
+    "{stuck_for_good}\n  Not every look ruled out help for flock (10) from outside the cycle.\n"
+  )
+}
+
 test "where /proc leaves processes out, says that a parent may have another child" {
   Proc.start_export()
   Proc.tasks[10].call = waiting_for_any_child

@@ -218,6 +218,17 @@ test "a doubt about who holds a file names all who have yet to receive one" (see
   }
 }
 
+test "a doubt about the job's wait for a deadlock says whose it is" (seed: u64) {
+  world = any_world(seed)
+  for doubts in doubts_in(examine(world).1) {
+    reasons = doubts.cut_text("the job's own wait for it might still end.").1 else continue
+    expect not named_in(reasons).is_empty()
+    for pid in named_in(reasons.lines().first_where(line => line.contains("a timer")) else "") {
+      expect world.processes[pid].trigger is some(:timer | :sigalrm)
+    }
+  }
+}
+
 // A machine that turns into another after some of its files have been read.
 type Changing { before: FakeProc, after: FakeProc, reads: Int = 0, changes_at: Int }
 

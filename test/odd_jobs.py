@@ -76,6 +76,12 @@ signal.signal(signal.SIGCHLD, lambda *_: cat.stdin.close())
 cat.wait()
 """), POSSIBLE, "might act when sleep")
 
+# The deadlock is someone else's, and the job will give up waiting for it.
+with running(python(HOLD + CAT + "cat.wait()")) as holder:
+    await_report(holder, DEADLOCK)
+    check(["flock", "-w", "100", "lock", "true"], POSSIBLE,
+          r"might still end.\n  flock \(\d+\) may have set a timer that will end its wait")
+
 # A wait that /proc doesn't spell out.
 check(python(HOLD + "subprocess.run(['flock', 'lock', 'true'], capture_output=True)"), UNCLEAR,
       "waiting for a lock", "who could wake python")
