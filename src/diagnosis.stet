@@ -4,6 +4,7 @@ import ./deadlock { deadlocked, min_looks, stood_still }
 import ./look { Look, Sighting, is_graph_of }
 import ./rules {
   has_job_member, has_steady_count, is_blocked_by, is_hidden, is_real_deadlock, is_stuck_for_good,
+  stalls_the_job,
 }
 import ./threads { Thread }
 import ./wait_graph {
@@ -182,6 +183,11 @@ pub fn Diagnosis.verdict(self) -> Verdict {
 
   claim every group: Set<Int> {
     if is_real_deadlock(@looks, group) { result == :deadlock }
+  }
+
+  // A spare thread or child can't hide a cycle, unless it's running at every look.
+  claim every group: Set<Int> {
+    if stalls_the_job(@looks, group) { result is :deadlock | :possible_deadlock }
   }
 
   // "No deadlock" is never said while a process is hidden, unless that was seen to move data.

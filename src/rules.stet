@@ -132,6 +132,68 @@ pub spec fn is_real_deadlock(looks: [Look], group: Set<Int>) -> Bool {
     }
 }
 
+// Every look found this thread of the process in the same wait, and it never woke in between.
+pub spec fn never_woke(looks: [Look], pid: Int, last: Sighting, thread: Thread) -> Bool {
+  opaque
+  every look in looks {
+    look.processes.get(pid) is some(seen)
+      and seen.stat.started == last.stat.started
+      and any other in seen.threads {
+        other.id == thread.id
+          and other.switches == thread.switches
+          and other.activity == thread.activity
+          and other.target == thread.target
+      }
+  }
+}
+
+pub spec fn has_busy_thread(looks: [Look], pid: Int, last: Sighting) -> Bool {
+  opaque
+  any thread in last.threads {
+    every look in looks {
+      look.processes.get(pid) is some(seen)
+        and any other in seen.threads { other.id == thread.id and other.activity is :running }
+    }
+  }
+}
+
+pub spec fn is_busy(looks: [Look], pid: Int) -> Bool {
+  opaque
+  every look in looks {
+    look.processes.get(pid) is some(seen)
+      and any thread in seen.threads { thread.activity is :running }
+  }
+}
+
+// The need leads to another member, and can't be met without a member. A wait for any child counts
+// if none of the children outside the group was running at every look.
+pub spec fn takes_a_member(looks: [Look], pid: Int, need: Need, group: Set<Int>) -> Bool {
+  (any helper in need.helpers { helper != pid and group.has(helper) })
+    and every helper in need.helpers {
+      group.has(helper) or (need.may_repeat and not is_busy(looks, helper))
+    }
+}
+
+// One of its threads has waited for the group all along, and no spare was running at every look.
+pub spec fn is_stalled_by(looks: [Look], pid: Int, group: Set<Int>) -> Bool {
+  looks.size > 0
+    and looks[looks.size - 1].processes.get(pid) is some(last)
+    and not has_busy_thread(looks, pid, last)
+    and any thread in last.threads {
+      never_woke(looks, pid, last, thread)
+        and any need in thread.needs { takes_a_member(looks, pid, need, group) }
+    }
+}
+
+// At least a possible deadlock. As each waits for another, they're cycles of two or more and those
+// behind them, and some are in the job.
+pub spec fn stalls_the_job(looks: [Look], group: Set<Int>) -> Bool {
+  opaque
+  looks.size > 0
+    and has_job_member(looks[looks.size - 1], group)
+    and every pid in group { is_stalled_by(looks, pid, group) }
+}
+
 // Once these processes had exited, the need would still be up to the group. A parent that waits for
 // any child is taken to go on and wait for the rest.
 pub spec fn outlasts(need: Need, stopped: Set<Int>, group: Set<Int>) -> Bool {

@@ -90,9 +90,13 @@ test "a stuck job is reported, and as a deadlock just if there's no doubt" (seed
   is_stalled = world.job().has_any(world.stalled(world.visible()))
   is_doomed = world.job().has_any(world.doomed(world.visible()))
   if not is_doomed { expect verdict != :deadlock }
-  if not is_stalled and is_in_plain_sight(world) { expect verdict != :possible_deadlock }
+  may_be_idled = world.is_idled(excused: world.stalled(world.visible()))
+  if not is_stalled and not may_be_idled and is_in_plain_sight(world) {
+    expect verdict != :possible_deadlock
+  }
+
   if not is_legible(world) { return }
-  if is_stalled { expect verdict is :deadlock | :possible_deadlock }
+  if is_stalled or world.is_idled() { expect verdict is :deadlock | :possible_deadlock }
   if is_in_plain_sight(world) and is_doomed { expect verdict == :deadlock }
 }
 
@@ -131,6 +135,11 @@ fn advice_in(report: Str) -> List<Advice> {
   found
 }
 
+// Whether the rest could all move with no help from a spare.
+fn is_broken_by(world: World, members: Set<Int>, stop: Set<Int>) -> Bool {
+  world.without_spares(members).without(stop).stalled(members.difference(stop)).is_empty()
+}
+
 test "the advice breaks its cycle, and frees just whom it says, whoever wins a lock" (seed: u64) {
   world = any_world(seed)
   (verdict, report) = examine(world)
@@ -149,7 +158,8 @@ test "the advice breaks its cycle, and frees just whom it says, whoever wins a l
     if not is_legible(world) { continue }
     expect after.stalled(advice.members.difference(advice.stop)).is_empty()
     if is_in_plain_sight(world) {
-      held_up = world.job().intersection(world.stalled(world.visible()))
+      expect is_broken_by(world, advice.members, advice.stop)
+      held_up = world.job().intersection(world.stalled(world.visible())).union(advice.members)
       expect advice.freed.has_all(freed.intersection(held_up))
     }
   }
@@ -170,13 +180,15 @@ test "of the holders whose exit would break a cycle, it stops the fewest, the jo
   if has_doubt or not is_legible(world) or not is_in_plain_sight(world) { return }
   for advice in advice_in(examine(world).1) {
     members = advice.members
+    is_part_of_more =
+      world.idle_cycles().any(cycle => cycle.has_any(members) and not members.has_all(cycle))
+    if is_part_of_more { continue }
     calls = members.keys().flat_map(pid => world.processes[pid].threads.map(call => (pid, call)))
     if calls.any(((_, call)) => call is :wait(none)) { continue }
     choices = calls.flat_map(((pid, call)) => world.obstacles(pid, call)).map(pids => Set.of(pids))
-    enough = (choices + [members]).filter(stop => {
-      members.has_all(stop) and world.without(stop).stalled(members.difference(stop)).is_empty()
-    })
-
+    enough = (choices + [members]).filter(
+      stop => members.has_all(stop) and is_broken_by(world, members, stop)
+    )
     expect enough.map(stop => cost(world, stop)).min() == cost(world, advice.stop)
   }
 }
@@ -191,7 +203,8 @@ test "the report says what it couldn't see, and doesn't call that healthy" (seed
     == world.visible().any(pid => world.processes[pid].has_unreceived_files)
 
   opaque = Set.of(world.processes.keys()).filter(pid => {
-    world.processes[pid].is_hidden or world.processes[pid].threads.has(:poll)
+    process = world.processes[pid]
+    process.is_hidden or (process.threads.has(:poll) and not process.threads.has(:spin))
   })
 
   unfollowed = opaque.intersection(world.job())
@@ -225,6 +238,61 @@ test "a doubt about the job's wait for a deadlock says whose it is" (seed: u64) 
     expect not named_in(reasons).is_empty()
     for pid in named_in(reasons.lines().first_where(line => line.contains("a timer")) else "") {
       expect world.processes[pid].trigger is some(:timer | :sigalrm)
+    }
+  }
+}
+
+test "each cycle in the job is told, with its spares, and no spare child is stopped" (seed: u64) {
+  world = any_world(seed)
+  (_, report) = examine(world)
+
+  // Only the certain part of a deadlock's cycle is told.
+  if not is_legible(world) or report.starts_with("Deadlock:") { return }
+  told = advice_in(report)
+  for cycle in world.idle_cycles().filter(cycle => cycle.has_any(world.job())) {
+    expect told.any(advice => advice.members.has_all(cycle))
+  }
+
+  for at, doubts in doubts_in(report) {
+    members = told[at].members
+    expect members.has_all(told[at].stop)
+    if doubts.contains("The cycle is stuck for good") { continue }
+    expect named_where(doubts, "has another thread")
+      == members.filter(pid => world.processes[pid].threads.size > 1)
+
+    for pid in members {
+      children = Set.of(world.children(pid)).intersection(world.visible())
+      if world.processes[pid].threads.has(:wait(none)) and children.has_any(members) {
+        expect named_where(doubts, "is outside the cycle").has_all(children.difference(members))
+      }
+    }
+  }
+}
+
+fn named_where(doubts: Str, words: Str) -> Set<Int> {
+  named_in(doubts.lines().filter(line => line.contains(words)).join(""))
+}
+
+test "a thread that moves data between the looks is as much a spare as one asleep" (seed: u64) {
+  world = any_world(seed)
+  if not is_legible(world) { return }
+  var rng = random.new(world.processes.size + seed)
+  pid = rng.choice(world.visible().keys()) else panic("the top process is visible")
+  at = rng.below(world.processes[pid].threads.size)
+  if world.processes[pid].threads[at] is :spin { return }
+
+  changes_at = 2 * reads_per_look(world) + 1
+  var asleep = copy world
+  asleep.processes[pid].threads[at] = :sleep
+  expected = examine(asleep).0
+
+  var later = world.as_proc()
+  later.tasks[pid + 100 * at].switches += 1
+  later.tasks[pid].bytes_moved += 1
+  with Proc = Changing { before: world.as_proc(), after: later, changes_at } {
+    verdict = look_at(world).0
+    if verdict is :deadlock | :possible_deadlock or expected is :deadlock | :possible_deadlock {
+      expect verdict == expected
     }
   }
 }
@@ -365,7 +433,15 @@ test "the drawn jobs often get each verdict, and advice that frees someone" {
   var rng = random.new(1)
   reports = List.filled_by(300, _ => examine(draw_world(edit rng)))
   for verdict in Verdict.all { expect reports.count(report => report.0 == verdict) >= 20 }
-  for words in ["That frees", "take turns", "could free", "outside the job", "A thread of"] {
+  for words in [
+    "That frees",
+    "take turns",
+    "could free",
+    "outside the job",
+    "A thread of",
+    "has another thread",
+    "is outside the cycle",
+  ] {
     expect reports.count(report => report.1.contains(words)) >= 5
   }
 }

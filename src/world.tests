@@ -46,7 +46,7 @@ fn Claim.is_upgraded_by(self, wanted: Claim) -> Bool {
 // A full pipe blocks its writers, and an empty one its readers.
 pub data Pipe { readers: List<Int>, writers: List<Int>, is_full: Bool, is_named: Bool }
 
-pub type Call = sleep | poll | join | transfer(pipe: Int) | wait(child: Int?) | lock(Claim)
+pub type Call = sleep | poll | join | spin | transfer(pipe: Int) | wait(child: Int?) | lock(Claim)
 pub type WaitCall = wait4 | waitid | pidfd
 pub type Trigger = timer | sigalrm | sigchld | sigusr1
 
@@ -78,7 +78,7 @@ pub fn World.children(self, parent: Int) -> List<Int> {
 // For each thing in a call's way, those who could remove it. It's empty if the call can return.
 pub fn World.obstacles(self, pid: Int, call: Call) -> List<List<Int>> {
   found: List<List<Int>> = match call {
-    :sleep | :poll | :join => []
+    :sleep | :poll | :join | :spin => []
     :transfer(at) => [if @pipes[at].is_full { @pipes[at].readers } else { @pipes[at].writers }]
     :wait(wanted) => [@children(pid).filter(child => wanted is none or wanted == child)]
     :lock(wanted) => @held.filter(held => held.shuts_out(wanted)).map(held => held.owners)
@@ -100,7 +100,7 @@ fn World.grant(edit self, lock: Claim) {
 pub fn World.settle(edit self) {
   for pid in @processes.keys() {
     for at, call in copy @processes[pid].threads {
-      if call is :sleep | :poll | :join or not @obstacles(pid, call).is_empty() { continue }
+      if call is :sleep | :poll | :join | :spin or not @obstacles(pid, call).is_empty() { continue }
       if call is :lock(granted) { @grant(granted) }
       @processes[pid].threads[at] = :sleep
       @processes[pid].wakings += 1
@@ -132,7 +132,7 @@ pub fn World.is_ended_by(self, stop: Set<Int>, pid: Int, call: Call) -> Bool {
   after = @without(stop)
   left = after.obstacles(pid, call)
   match call {
-    :sleep | :poll | :join => false
+    :sleep | :poll | :join | :spin => false
     :transfer(_) => left.is_empty()
     :wait(_) => left != @obstacles(pid, call) and left.join([]).all(child => not @lists(child))
     :lock(wanted) => left.is_empty()
@@ -189,6 +189,81 @@ pub fn World.stalled(self, group: Set<Int>) -> Set<Int> { @left_over(group, fals
 
 // Those of them whom nothing else could wake either.
 pub fn World.doomed(self, group: Set<Int>) -> Set<Int> { @left_over(group, true) }
+
+fn World.spins(self, pid: Int) -> Bool {
+  @processes[pid].threads.has(:spin) and not @processes[pid].is_hidden
+}
+
+// The members without whom one of the process's waits can't end, if its spares do nothing. There
+// are none if one of those spares is running.
+fn World.needed_by(self, pid: Int, members: Set<Int>) -> List<Int> {
+  if @spins(pid) { return [] }
+  @processes[pid].threads.flat_map(call => @obstacles(pid, call).flat_map(pids => {
+    outside = pids.filter(other => not members.has(other))
+    counts = if call is :wait(none) {
+      not outside.any(child => @spins(child))
+    } else {
+      outside.is_empty()
+    }
+
+    pids.filter(other => counts and members.has(other))
+  }))
+}
+
+fn World.led_to(self, pid: Int, members: Set<Int>) -> Set<Int> {
+  var reached = Set<Int>(), pending = @needed_by(pid, members)
+  while pending.pop() is some(next) {
+    if reached.add(next) { pending.extend(@needed_by(next, members)) }
+  }
+
+  reached
+}
+
+// Every group of visible processes in which each needs a member.
+fn World.needy_groups(self) -> List<Set<Int>> {
+  var subsets: List<List<Int>> = [[]]
+  for pid in @visible() {
+    if not @needed_by(pid, @visible()).is_empty() {
+      subsets += subsets.map(some_of => some_of + [pid])
+    }
+  }
+
+  subsets
+    .map(pids => Set.of(pids))
+    .filter(group => group.all(pid => not @needed_by(pid, group).is_empty()))
+}
+
+// The cycles of two or more that are at least a possible deadlock, if they hold up the job.
+pub fn World.idle_cycles(self) -> List<Set<Int>> {
+  @needy_groups()
+    .filter(group => group.size >= 2 and group.all(pid => @led_to(pid, group) == group))
+}
+
+// Whether the job's waits lead to such a cycle, through a group that has no other way to move but
+// by its spares. Those who are `excused` needn't lead to one themselves.
+pub fn World.is_idled(self, excused: Set<Int> = Set()) -> Bool {
+  on_cycles = Set.of(@idle_cycles().flat_map(cycle => cycle.keys()))
+  @needy_groups().any(group => {
+    behind = group.filter(pid => @led_to(pid, group).has_any(on_cycles))
+    behind.has_any(@job()) and behind.union(excused).has_all(group)
+  })
+}
+
+// The world in which these processes have no spare threads or children.
+pub fn World.without_spares(self, members: Set<Int>) -> World {
+  var world = copy self
+  for pid, edit process in world.processes {
+    if members.has(process.parent) and not members.has(pid) { process.parent = 1 }
+  }
+
+  for pid in members {
+    world.processes[pid].threads = @processes[pid].threads.filter(call => {
+      world.obstacles(pid, call).any(pids => members.has_all(Set.of(pids)))
+    })
+  }
+
+  world
+}
 
 pub fn World.visible(self) -> Set<Int> {
   Set.of(@processes.keys()).filter(pid => not @processes[pid].is_hidden)
@@ -281,6 +356,18 @@ fn World.draw_stranger(edit self, edit rng: Rng) {
   }
 }
 
+// Gives a process another thread or, if there's room, has it wait for any child and start one.
+fn World.draw_spare(edit self, edit rng: Rng, family: [Int]) {
+  pid = family[rng.below(family.size)]
+  call: Call = if rng.chance(0.3) { :spin } else if rng.chance(0.3) { :poll } else { :sleep }
+  if family.size < 6 and not @children(pid).is_empty() {
+    @processes[pid].threads = [:wait(none)]
+    @processes[top + family.size] = Process { parent: pid, threads: [call] }
+  } else {
+    @processes[pid].threads.push(call)
+  }
+}
+
 pub fn draw_world(edit rng: Rng) -> World {
   var world = World {}
   style = Style {
@@ -350,6 +437,7 @@ pub fn draw_world(edit rng: Rng) -> World {
   }
 
   if rng.chance(0.08) { world.draw_stranger(edit rng) }
+  if rng.chance(0.3) { world.draw_spare(edit rng, family) }
   world.settle()
   world
 }
@@ -393,7 +481,7 @@ fn World.files_of(self, pid: Int) -> List<FakeFile> {
 // Returns the call as /proc shows it, and opens the file that it needs.
 fn World.syscall(self, pid: Int, call: Call, edit files: List<FakeFile>) -> Text {
   match call {
-    :sleep => sleeping
+    :sleep | :spin => sleeping
     :poll => polling
     :join => joining_thread
     :wait(none) => waiting_for_any_child
@@ -465,6 +553,9 @@ pub fn World.as_proc(self) -> FakeProc {
     }
 
     for at in 1..calls.size { machine.start_thread(pid + 100 * at, pid, calls[at]) }
+    for at, call in process.threads {
+      if call is :spin { machine.tasks[pid + 100 * at].state = "R" }
+    }
 
     // Outside the job, the program may take threads to share their descriptors.
     if process.has_unshared_files and @job().has(pid) {
