@@ -4,9 +4,6 @@
 1. Should "Deadlock" be said when an alarm might end it? /proc doesn't show alarms, so a process that
    has called `alarm(30)` with no handler is called deadlocked, though it's about to die. So is a
    cycle under `timeout`. Allowing for every alarm would make every deadlock only "possible".
-2. Should a cycle with a spare thread or child be a possible deadlock? The spec's own deadlock, written
-   in Go, exits with 0, as does a deadlocked bash script with a live background job, and in Java it's
-   unclear. The report names the cycle. Exiting with 3 would also flag jobs that are only slow.
 4. May strangers be assumed not to share the job's files? If the job sent a file to an unrelated daemon
    that's hidden, a slow job can be called deadlocked, against rule 1.
    Without that assumption, an ordinary user would never get more than "possible".
@@ -21,6 +18,8 @@
 5. I'm told what couldn't be seen, and what's unseen never counts as stuck.
 6. Stopping what the report suggests frees what it says it frees, whoever wins a lock.
 7. Once I've carried out the advice as written, every process that it told me to stop is gone.
+8. A cycle that a spare might break is never called a deadlock. One that fits the rule for spares
+   below never gets "No deadlock" or "Unclear".
 
 ## Other rules
 - A hidden process's files make a cycle a possible deadlock only if it could share the pipe or lock
@@ -44,6 +43,15 @@
 - That someone could kill a process, as `timeout` does, doesn't count as a way out of its cycle.
 - A cycle is only a possible deadlock if a member catches SIGCHLD and has a child that isn't stuck,
   or reads its own pipe and has a signal handler that might write to it.
+- A cycle of two or more, in the job or holding it up, is at least a possible deadlock if each member
+  has a thread that slept through all the looks in a wait that can't end without a member, and no
+  spare was running at every look. A wait for any child counts if one child is a member.
+- A spare is a member's other thread, or a child outside the cycle whose exit would end its wait. A
+  child counts as running if any of its threads is. Each spare gets a line of its own among the doubts.
+- Such a cycle holds up a process that waits for it on the same terms, spares and all, or one that has
+  moved no data and has no other way to move. So a job with a spare thread that waits for someone
+  else's deadlock of two or more is a possible deadlock.
+- A parent that also waits for a spare child only "could" be freed, as it may go on to wait for that.
 - A wait for a process group counts as a wait for any child.
 - Threads that only wait for each other, as on a mutex, are unclear, and not deadlocked.
 - A deadlock is reported even if the rest of the job is still working, or a doubtful cycle runs

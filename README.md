@@ -30,12 +30,17 @@ It looks three times, a second apart. `--looks 5 --interval 10s` watches for lon
 | 0 | No deadlock | The waits lead to a process that's working, sleeping or suspended. |
 | 1 | Deadlock | Nobody outside a cycle can break it, and nobody in it ran between the looks. |
 | 2 | | It couldn't look or report, as when there's no such process. |
-| 3 | Possible deadlock | There's a cycle, but a timer, a signal handler or someone unseen might break it. |
+| 3 | Possible deadlock | There's a cycle, but a spare thread or child, a timer, a signal handler or someone unseen might break it. |
 | 4 | Unclear | No cycle is known to hold up the job, but some waits couldn't be followed. |
 
-"No deadlock" doesn't promise that the job will finish. A deadlocked Go program gets it, since one
-of its threads always sleeps on a timer, and so does a deadlocked shell with a live background job.
-The report's second line then names the cycle.
+/proc can't show what a process's other threads will do, or its other children if it waits for any.
+So a cycle with such a spare is a "Possible deadlock", as a deadlocked Go or Java program is, or a
+shell with a background job. A job that's only idle can look the same, like one that feeds a filter
+now and then. Watching for longer than its pauses tells them apart.
+
+"No deadlock" doesn't promise that the job will finish. A cycle gets it if a spare is running at
+every look, and so does a lone process that waits for itself while another thread sleeps. The
+report's second line then names the cycle.
 
 ## The advice
 Each process to be stopped gets a command that ends it:
@@ -83,7 +88,9 @@ src/rules.stet defines their terms.
 - All who are named after "Deadlock:" are in that group.
 - If there's such a group, and its byte counts held still in the last two looks, the verdict is
   always "Deadlock".
-- Processes that could move one after another, however slowly, are never in the stuck group. That
+- A cycle that fits the rule for spares in NOTES.md always gets "Deadlock" or "Possible deadlock", if
+  some of the job is in it, or has slept through the looks in waits that lead to it.
+- Processes that could move one after another, however slowly, are never in the deadlocked group. That
   includes one that waits only for someone unseen, and one whose wait is hidden or isn't followed.
 - It's never "No deadlock" while a process in the last look has a hidden thread, unless another of
   its threads is running or it moved data.
@@ -93,8 +100,8 @@ file or be a child. So are the rest of the choice among the other verdicts, and 
 named form a cycle.
 
 **Proved of the advice:**
-- Only members of the cycle are stopped. That no part of the cycle stays stuck is checked on every
-  call, by a check that's proved.
+- Only members of the cycle are stopped, and so never its spare child. That no part of the cycle stays
+  stuck, even if no spare acts, is checked on every call, by a check that's proved.
 - Of those who are held up, it takes as let go just the ones who would neither stay stuck, nor be
   stopped, nor risk dying with their container.
 - One of those gets "That frees" just if all that one of its threads waits for is stopped, and no

@@ -90,7 +90,7 @@ fn is_unchanged(before: Sighting, after: Sighting) -> Bool {
     and every at in 0..before.threads.size { is_same_wait(before.threads[at], after.threads[at]) }
 }
 
-fn is_same_wait(before: Thread, after: Thread) -> Bool {
+pub fn is_same_wait(before: Thread, after: Thread) -> Bool {
   before.id == after.id
     and before.switches == after.switches
     and before.activity == after.activity

@@ -6,6 +6,7 @@ import ./rules {
   has_job_member, has_steady_count, is_blocked_by, is_hidden, is_real_deadlock, is_stuck_for_good,
   stalls_the_job,
 }
+import ./spares { find_stalls }
 import ./threads { Thread }
 import ./wait_graph {
   WaitGraph, has_share_of, is_closed, share_is_closed, smaller_group_has_no_other_blockers,
@@ -32,10 +33,44 @@ pub type Diagnosis {
   claim @confirmed.is_empty() or has_job_member(@looks[@looks.size - 1], @doomed)
   claim is_graph_of(@looks[@looks.size - 1], @waits)
   claim is_closed([@waits], @confirmed)
-  claim @confirmed.is_empty() or any cycle in @cycles { has_share_of(@waits, cycle, @confirmed) }
+  claim @confirmed.is_empty() or any cycle in @cycles { has_core_in(@waits, cycle, @confirmed) }
+  claim every group: Set<Int> {
+    if stalls_the_job(@looks, group) { not @cycles.is_empty() }
+  }
+
   claim every group: Set<Int> {
     if is_real_deadlock(@looks, group) { not @confirmed.is_empty() }
   }
+
+// Some of the cycle are in the group, and only wait for each other.
+spec fn has_core_in(waits: WaitGraph, cycle: Set<Int>, group: Set<Int>) -> Bool {
+  opaque
+  any part: Set<Int> {
+    not part.is_empty() and cycle.has_all(part) and group.has_all(part) and is_closed([waits], part)
+  }
+}
+
+// A proof can't use `intersection`, which isn't known to return.
+spec fn share_of(part: Set<Int>, group: Set<Int>) -> Set<Int> {
+  claim every pid: Int { result.has(pid) == (part.has(pid) and group.has(pid)) }
+
+  var share = copy part
+  share.retain(pid => group.has(pid))
+  share
+}
+
+proof fn share_is_a_core(waits: WaitGraph, part: Set<Int>, cycle: Set<Int>, group: Set<Int>) {
+  require is_closed([waits], group)
+  claim if cycle.has_all(part) and has_share_of(waits, part, group) {
+    has_core_in(waits, cycle, group)
+  }
+
+  if cycle.has_all(part) and has_share_of(waits, part, group) {
+    share = share_of(part, group)
+    share_is_closed(waits, part, group, share)
+    prove not share.is_empty() and cycle.has_all(share) and group.has_all(share)
+  }
+}
 
 // Two busy processes that take turns on a pair of pipes may each be caught waiting for the other.
 // So nobody who has just moved data is even suspected.
@@ -87,12 +122,12 @@ pub fn diagnose(take looks: List<Look>) -> Diagnosis {
   waits = looks[looks.size - 1].wait_graph()
   job = looks[looks.size - 1].job()
   suspected = suspects(looks)
-  stuck = waits.holding_up(job, suspected)
-  cycles = waits.cycles(stuck)
+  blocked = waits.holding_up(job, suspected)
+  plain = waits.cycles(blocked)
 
   doomed = deadlocked(looks)
   confirmed = confirm(waits, job, suspected, doomed)
-  prove stuck.has_all(confirmed)
+  prove blocked.has_all(confirmed)
   prove every group: Set<Int> {
     if is_real_deadlock(looks, group) { not confirmed.is_empty() }
   } by {
@@ -104,7 +139,59 @@ pub fn diagnose(take looks: List<Look>) -> Diagnosis {
     prove any pid in job { group.has(pid) }
   }
 
+  // Leaving out the spares finds most of those cycles again, and may find more.
+  stalls = find_stalls(looks, quiet_in(looks[looks.size - 2..]))
+  added = stalls.cycles.filter(cycle => not plain.any(known => known.has_all(cycle)))
+  cycles = joined(plain, added)
+  prove if not stalls.cycles.is_empty() { not cycles.is_empty() } by {
+    prove added.has(stalls.cycles[0]) or any known in plain { known.has_all(stalls.cycles[0]) }
+  }
+
+  prove every part in plain {
+    every cycle in cycles {
+      if cycle.has_all(part) and has_share_of(waits, part, confirmed) {
+        has_core_in(waits, cycle, confirmed)
+      }
+    }
+  } by {
+    share_is_a_core(waits, part, cycle, confirmed)
+  }
+
+  stuck = blocked.union(if added.is_empty() { Set() } else { stalls.held })
   Diagnosis { looks, waits, stuck, cycles, doomed, confirmed }
+}
+
+// Cycles that share a member count as one, so that one piece of advice breaks them all.
+fn joined(cycles: [Set<Int>], added: [Set<Int>]) -> List<Set<Int>> {
+  claim every cycle in cycles { is_part_of(cycle, result) }
+  claim added.is_empty() or not result.is_empty()
+
+  var found = copy cycles
+  for at, cycle in added {
+    invariant every known in cycles { is_part_of(known, found) }
+    invariant at == 0 or not found.is_empty()
+
+    found = joined_with(found, cycle)
+  }
+
+  found
+}
+
+fn joined_with(cycles: [Set<Int>], added: Set<Int>) -> List<Set<Int>> {
+  claim not result.is_empty() and every cycle in cycles { is_part_of(cycle, result) }
+
+  var apart = List<Set<Int>>(), whole = copy added
+  for at, cycle in cycles {
+    invariant every done in cycles[..at] { whole.has_all(done) or is_part_of(done, apart) }
+
+    if cycle.has_any(added) { whole.add_all(cycle) } else { apart.push(cycle) }
+  }
+
+  apart + [whole]
+}
+
+spec fn is_part_of(part: Set<Int>, cycles: [Set<Int>]) -> Bool {
+  any cycle in cycles { cycle.has_all(part) }
 }
 
 // Returns the doomed suspects who hold up the job, by a chain of waits that are all beyond doubt.
@@ -151,29 +238,28 @@ pub fn Diagnosis.last_look(self) -> read Look { @looks[@looks.size - 1] }
 pub fn Diagnosis.core(self, cycle: Set<Int>) -> Set<Int> {
   claim cycle.has_all(result) and @doomed.has_all(result)
   claim every pid in result { is_blocked_by(@last_look().processes[pid], result) }
-  claim if has_share_of(@waits, cycle, @confirmed) { not result.is_empty() }
+  claim if has_core_in(@waits, cycle, @confirmed) { not result.is_empty() }
 
-  share = cycle.intersection(@confirmed)
-  prove if has_share_of(@waits, cycle, @confirmed) {
-    not share.is_empty() and is_closed([@waits], share)
-  } by {
-    share_is_closed(@waits, cycle, @confirmed, share)
-  }
-
-  stuck_among([@waits], share)
+  stuck_among([@waits], cycle.intersection(@confirmed))
 }
 
 pub fn Diagnosis.is_deadlock(self, cycle: Set<Int>) -> Bool { not @core(cycle).is_empty() }
 
 // All whose waits lead to these processes, and the others who keep those waiting.
 pub fn Diagnosis.queue_for(self, members: [Int]) -> Set<Int> {
+  waits = @waits.within(@stuck)
   var waiters = Map<Int, List<Int>>()
   for pid in @stuck {
-    for blocker in @waits.blockers(pid, @stuck) { waiters.get_or_insert(blocker, []).push(pid) }
+    for blocker in waits.blockers(pid, @stuck) { waiters.get_or_insert(blocker, []).push(pid) }
   }
 
   behind = graph.reachable(members, pid => waiters.get(pid) else [])
-  @waits.holding_up(behind.keys(), @stuck)
+  waits.holding_up(behind.keys(), @stuck)
+}
+
+// Whether it's in or behind a cycle, with no spare that could move.
+pub fn Diagnosis.is_held_up(self, pid: Int) -> Bool {
+  @stuck.has(pid) and @waits.is_held_by(pid, @stuck)
 }
 
 pub fn Diagnosis.verdict(self) -> Verdict {
@@ -196,7 +282,7 @@ pub fn Diagnosis.verdict(self) -> Verdict {
   }
 
   for at, cycle in @cycles {
-    invariant every earlier in @cycles[..at] { not has_share_of(@waits, earlier, @confirmed) }
+    invariant every earlier in @cycles[..at] { not has_core_in(@waits, earlier, @confirmed) }
 
     if @is_deadlock(cycle) { return :deadlock }
   }

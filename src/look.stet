@@ -41,6 +41,18 @@ pub fn Sighting.helpers(self) -> List<Int> {
   @threads.flat_map(thread => thread.needs.flat_map(need => need.helpers))
 }
 
+pub fn Sighting.has_spare_thread(self) -> Bool {
+  @threads.count(thread => thread.activity is not :exited) > 1
+}
+
+// The children outside the group whose exit would end a wait for one that's in it.
+pub fn Sighting.spare_children(self, group: Set<Int>) -> Set<Int> {
+  awaited = @threads
+    .flat_map(thread => thread.needs)
+    .filter(need => need.may_repeat and need.helpers.any(child => group.has(child)))
+  Set.of(awaited.flat_map(need => need.helpers)).difference(group)
+}
+
 pub data Look {
   processes: Map<Int, Sighting> = Map(),
   vanished: Map<Int, Stat> = Map(),  // those that exited while they were being read

@@ -1,17 +1,19 @@
 // Chooses which processes to stop, by trying each choice on the graph.
 import ./diagnosis { Diagnosis }
 import ./look { Look }
-import ./rules { may_lose_its_container, outlasts, stays_stuck }
+import ./rules { may_lose_its_container, outlasts, stays_stalled, stays_stuck }
 import ./tangle { Tangle }
 import ./wait_graph { Need, Wait, WaitGraph, are_up_to, is_closed, stuck_among }
 
 pub data Remedy { stop: Set<Int>, freed: List<Int> }
 
 pub fn suggest(diagnosis: Diagnosis, cycle: Set<Int>) -> Remedy {
-  // Only members of the cycle are stopped, and no part of it stays stuck.
+  require diagnosis.stuck.has_all(cycle)
+
+  // Only members of the cycle are stopped, and no part of it stays stuck, even if no spare acts.
   claim cycle.has_all(result.stop)
   claim every part: Set<Int> {
-    if cycle.has_all(part) and stays_stuck(diagnosis.waits, part, result.stop) { part.is_empty() }
+    if stays_stalled(diagnosis.waits, cycle, part, result.stop) { part.is_empty() }
   }
 
   // The freed were held up, survive, and aren't left in another deadlock.
@@ -20,25 +22,27 @@ pub fn suggest(diagnosis: Diagnosis, cycle: Set<Int>) -> Remedy {
   }
 
   claim every part: Set<Int> {
-    if diagnosis.stuck.has_all(part) and stays_stuck(diagnosis.waits, part, result.stop) {
+    if stays_stalled(diagnosis.waits, diagnosis.stuck, part, result.stop) {
       every pid in result.freed { not part.has(pid) }
     }
   }
 
   // Any other survivor who was held up would still be stuck.
   claim any rest: Set<Int> {
-    stays_stuck(diagnosis.waits, rest, result.stop) and every pid in diagnosis.stuck {
-      if survives(diagnosis.last_look(), pid, result.stop) {
-        result.freed.has(pid) or rest.has(pid)
+    stays_stalled(diagnosis.waits, diagnosis.stuck, rest, result.stop)
+      and every pid in diagnosis.stuck {
+        if survives(diagnosis.last_look(), pid, result.stop) {
+          result.freed.has(pid) or rest.has(pid)
+        }
       }
-    }
   }
 
   look = diagnosis.last_look()
-  ranked = choices(diagnosis.waits, cycle).sorted_by(choice => harm(look, choice))
-  stop = first_that_breaks(diagnosis.waits, cycle, ranked)
-  unstuck = diagnosis.stuck.difference(still_stuck(diagnosis.waits, diagnosis.stuck, stop))
-  Remedy { stop, freed: survivors(look, unstuck, stop) }
+  waits = diagnosis.waits.within(cycle)
+  ranked = choices(waits, cycle).sorted_by(choice => harm(look, choice))
+  stop = first_that_breaks(waits, cycle, ranked)
+  left = still_stuck(diagnosis.waits.within(diagnosis.stuck), diagnosis.stuck, stop)
+  Remedy { stop, freed: survivors(look, diagnosis.stuck.difference(left), stop) }
 }
 
 spec fn survives(look: Look, pid: Int, stop: Set<Int>) -> Bool {

@@ -76,11 +76,12 @@ test "the quick trial of a choice agrees with the proved one" (seed: u64) {
   with Proc = draw_world(edit rng).as_proc() {
     found = diagnose(watch(:x86_64, top, 3, 1s))
     for cycle in found.cycles {
-      tangle = Tangle(found.waits, cycle)
+      waits = found.waits.within(cycle)
+      tangle = Tangle(waits, cycle)
       var subsets: List<List<Int>> = [[]]
       for pid in cycle { subsets += subsets.map(subset => subset + [pid]) }
       for stop in subsets.map(subset => Set.of(subset)) {
-        expect tangle.is_undone_by(stop) == still_stuck(found.waits, cycle, stop).is_empty()
+        expect tangle.is_undone_by(stop) == still_stuck(waits, cycle, stop).is_empty()
       }
     }
   }

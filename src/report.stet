@@ -10,6 +10,7 @@ import ./remedy { Remedy, suggest }
 import ./rules { is_stuck_for_good }
 import ./sentences { describe, label, listed, locked_file, name_of, names_of, printable, release }
 import ./sigterm { Response }
+import ./spares { slept_through }
 
 const command_columns = 120
 
@@ -115,7 +116,8 @@ fn around(diagnosis: Diagnosis, cycle: Set<Int>) -> List<Int> {
   claim every pid in result { cycle.has(pid) }
 
   first = in_order(diagnosis.last_look(), cycle.keys())[0]
-  graph.reachable([first], pid => diagnosis.waits.blockers(pid, cycle)).into_list()
+  waits = diagnosis.waits.within(cycle)
+  graph.reachable([first], pid => waits.blockers(pid, cycle)).into_list()
 }
 
 fn deadlock_story(diagnosis: Diagnosis, members: [Int]) -> Text {
@@ -137,20 +139,22 @@ fn story(look: Look, verdict: Str, members: [Int], ending: [Text] = []) -> Text 
 }
 
 fn doubts(diagnosis: Diagnosis, members: [Int]) -> List<Text> {
-  if diagnosis.doomed.has_all(Set.of(members)) {
-    return ["The cycle is stuck for good, but the job's own wait for it might still end."]
-      + waiters_doubts(diagnosis, members)
+  cycle = Set.of(members)
+  if members.all(pid => diagnosis.doomed.has(pid) and diagnosis.waits.is_held_by(pid, cycle)) {
+    waiters = diagnosis.queue_for(members).difference(diagnosis.doomed).keys()
+    if not waiters.is_empty() {
+      return waiters_doubts(diagnosis, in_order(diagnosis.last_look(), waiters))
+    }
   }
 
-  lines = doubts_about(diagnosis, members)
+  lines = doubts_about(diagnosis, members, cycle)
   if lines.is_empty() { ["Not every look ruled out help from outside the cycle."] } else { lines }
 }
 
-// Says whose wait might end, on the way from the job to a cycle, and why.
-fn waiters_doubts(diagnosis: Diagnosis, members: [Int]) -> List<Text> {
+// Says whose wait might end, on the way from the job to a deadlock, and why.
+fn waiters_doubts(diagnosis: Diagnosis, waiters: [Int]) -> List<Text> {
   look = diagnosis.last_look()
-  waiters = in_order(look, diagnosis.queue_for(members).difference(diagnosis.doomed).keys())
-  var lines = doubts_about(diagnosis, waiters)
+  var lines = doubts_about(diagnosis, waiters, diagnosis.stuck)
 
   // That's the one doubt whose words name nobody.
   sharers = doubted(diagnosis, waiters, :unseen_holders)
@@ -158,15 +162,29 @@ fn waiters_doubts(diagnosis: Diagnosis, members: [Int]) -> List<Text> {
     lines.push("Whoever holds it unseen could end the wait of {names_of(look, sharers, "or")}.")
   }
 
-  if not lines.is_empty() { return lines }
-  ["Not every look ruled out help for {names_of(look, waiters, "or")} from outside the cycle."]
+  if lines.is_empty() {
+    who = names_of(look, waiters, "or")
+    lines.push("Not every look ruled out help for {who} from outside the cycle.")
+  }
+
+  ["The cycle is stuck for good, but the job's own wait for it might still end."] + lines
 }
 
 fn doubted(diagnosis: Diagnosis, pids: [Int], doubt: Doubt) -> List<Int> {
-  pids.filter(pid => has_doubt(diagnosis.looks, pid, diagnosis.last_look().processes[pid], doubt))
+  pids.filter(pid => {
+    process = diagnosis.last_look().processes[pid]
+
+    // A spare thread may wake, and is a doubt of its own.
+    is_excused = doubt is :woke and process.has_spare_thread() and process.threads.any(thread => {
+      not thread.needs.is_empty() and slept_through(diagnosis.looks, pid, process, thread)
+    })
+
+    not is_excused and has_doubt(diagnosis.looks, pid, process, doubt)
+  })
 }
 
-fn doubts_about(diagnosis: Diagnosis, pids: [Int]) -> List<Text> {
+// Why these processes might not go on waiting for the group.
+fn doubts_about(diagnosis: Diagnosis, pids: [Int], group: Set<Int>) -> List<Text> {
   look = diagnosis.last_look()
   var lines = Doubt.all.filter_map(doubt => {
     found = doubted(diagnosis, pids, doubt)
@@ -180,12 +198,30 @@ fn doubts_about(diagnosis: Diagnosis, pids: [Int]) -> List<Text> {
     )
   }
 
-  for pid in pids {
-    live = look.processes[pid].watched_children.filter(child => not diagnosis.stuck.has(child))
-    if live.is_empty() { continue }
-    lines.push(
-      "{name_of(look, pid)} catches SIGCHLD, and might act when {names_of(look, live, "or")} exits."
-    )
+  lines + pids.flat_map(pid => spare_doubts(diagnosis, pid, group))
+}
+
+// Each spare has a line of its own, since a long list of names would be cut short.
+fn spare_doubts(diagnosis: Diagnosis, pid: Int, group: Set<Int>) -> List<Text> {
+  look = diagnosis.last_look()
+  process = look.processes[pid]
+  name = name_of(look, pid)
+  var lines = List<Text>()
+  if process.has_spare_thread() {
+    lines.push("{name} has another thread, which might yet end the wait.")
+  }
+
+  spares = process.spare_children(group)
+  for child in spares {
+    lines.push("{name_of(look, child)} is outside the cycle, and its exit would wake {name}.")
+  }
+
+  live = process.watched_children.filter(child => {
+    not group.has(child) and not spares.has(child) and not diagnosis.is_held_up(child)
+  })
+
+  if not live.is_empty() {
+    lines.push("{name} catches SIGCHLD, and might act when {names_of(look, live, "or")} exits.")
   }
 
   lines
@@ -267,7 +303,7 @@ fn describe_with_progress(diagnosis: Diagnosis, pid: Int) -> List<Text> {
   process = look.processes[pid]
   moved = bytes_moved(diagnosis.looks, pid)
   is_running = process.threads.any(thread => thread.activity is :running)
-  remark: Text = if diagnosis.stuck.has(pid) {
+  remark: Text = if diagnosis.is_held_up(pid) {
     " So it's held up too."
   } else if moved > 0 {
     " It read or wrote {Int(moved).with_commas()} byte{if moved == 1 { "" } else { "s" }} between the looks."

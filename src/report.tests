@@ -282,14 +282,16 @@ test "a slow job's report says where the waits lead, and suggests stopping nobod
 const loose_cycle = "  Some waits go around a cycle, through export (10) and gzip (11)."
   + " It isn't known to hold up the job for good, but if the job stays silent, start there."
 
-test "a cycle isn't denied because one of its processes has a spare thread, as Go's all do" {
+test "a cycle isn't denied because one of its processes has a thread that's always running" {
   (call, headline) = each(
     (sleeping, "No deadlock: the waits lead to export (10)."),
     (polling, "Unclear: some of the job's waits couldn't be followed."),
   )
 
   Proc.start_export()
-  Proc.start_thread(12, 10, call)
+  Proc.start_thread(12, 10, sleeping)
+  Proc.tasks[12].state = "R"
+  Proc.start(13, "bystander", 10, call)
   expect report_on(10).starts_with("{headline}\n{loose_cycle}\n\n")
 }
 

@@ -4,7 +4,7 @@ import ./locks { Lock }
 import ./look { Look, Sighting }
 import ./procfs { Status }
 import ./threads { Thread }
-import ./wait_graph { Need, WaitGraph }
+import ./wait_graph { Need, Wait, WaitGraph }
 
 // Bits of a SigCgt mask. Runtimes catch the routine signals without being asked.
 const sigalrm: u64 = 0x2000
@@ -168,6 +168,7 @@ pub spec fn is_busy(looks: [Look], pid: Int) -> Bool {
 // The need leads to another member, and can't be met without a member. A wait for any child counts
 // if none of the children outside the group was running at every look.
 pub spec fn takes_a_member(looks: [Look], pid: Int, need: Need, group: Set<Int>) -> Bool {
+  opaque
   (any helper in need.helpers { helper != pid and group.has(helper) })
     and every helper in need.helpers {
       group.has(helper) or (need.may_repeat and not is_busy(looks, helper))
@@ -211,6 +212,45 @@ pub spec fn stays_stuck(graph: WaitGraph, group: Set<Int>, stopped: Set<Int>) ->
       and every wait in waits {
         any need in wait.needs { outlasts(need, stopped, group) }
       }
+  }
+}
+
+// It can't end without one of these, or it's a wait for any child and one of these is a child.
+pub spec fn is_wait_for(wait: Wait, members: Set<Int>) -> Bool {
+  any need in wait.needs {
+    is_left_to(need, members)
+      or (need.may_repeat and any child in need.helpers { members.has(child) })
+  }
+}
+
+pub spec fn goes_on(wait: Wait, stopped: Set<Int>, group: Set<Int>) -> Bool {
+  any need in wait.needs { outlasts(need, stopped, group) }
+}
+
+// A thread that isn't waiting for the members is a spare, and is left out.
+pub spec fn all_go_on(
+  waits: [Wait],
+  members: Set<Int>,
+  stopped: Set<Int>,
+  group: Set<Int>,
+) -> Bool {
+  opaque
+  (any wait in waits { goes_on(wait, stopped, group) }) and every wait in waits {
+    goes_on(wait, stopped, group) or not is_wait_for(wait, members)
+  }
+}
+
+// Like `stays_stuck`, for some of the members, if no spare did anything.
+pub spec fn stays_stalled(
+  graph: WaitGraph,
+  members: Set<Int>,
+  group: Set<Int>,
+  stopped: Set<Int>,
+) -> Bool {
+  members.has_all(group) and every pid in group {
+    not stopped.has(pid)
+      and graph.waits.get(pid) is some(waits)
+      and all_go_on(waits, members, stopped, group)
   }
 }
 

@@ -91,6 +91,15 @@ test "a filter between two threads is only suspected while it's given nothing" {
   expect report_after(looks).starts_with("No deadlock:")
 }
 
+test "a cycle that moves data just as the last look ends isn't said to be stuck for good" {
+  Proc.start_export()
+  looks = two_looks()
+  Proc.tasks[11].bytes_moved += 1
+  report = report_after(looks)
+  expect report.starts_with(export_cycle)
+  expect report.contains("certain:\n  Not every look ruled out help from outside the cycle.\n\n")
+}
+
 test "a lone process with a spare thread is no cycle" {
   Proc.start(10, "loner", 1, reading(0), [read_end(7), write_end(7)])
   Proc.start_thread(12, 10, sleeping)

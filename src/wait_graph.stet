@@ -1,6 +1,7 @@
 // Who waits on whom, and which processes can therefore never move again. This module knows nothing
 // about pipes, locks or /proc.
 import graph
+import ./rules { all_go_on, goes_on, is_wait_for, stays_stalled, stays_stuck }
 
 // Something that a thread is waiting for. Any one of the helpers could supply it. If there are
 // none, whoever could is out of sight, so it may be supplied at any time.
@@ -34,6 +35,57 @@ pub fn are_up_to(waits: [Wait], group: Set<Int>) -> Bool {
 pub fn WaitGraph.is_held_by(self, pid: Int, group: Set<Int>) -> Bool {
   waits = @waits.get(pid) else return false
   are_up_to(waits, group)
+}
+
+// The group's waits for each other. Its members' spare threads and children are left out.
+pub fn WaitGraph.within(self, group: Set<Int>) -> WaitGraph {
+  claim every part: Set<Int> {
+    every stopped: Set<Int> {
+      if group.has_all(part) and group.has_all(stopped) {
+        stays_stuck(result, part, stopped) == stays_stalled(self, group, part, stopped)
+      }
+    }
+  }
+
+  var waits = Map<Int, List<Wait>>()
+  for pid in group { waits[pid] = without_spares(@waits[pid], group) }
+  WaitGraph { waits }
+}
+
+fn without_spares(waits: [Wait], group: Set<Int>) -> List<Wait> {
+  claim every part: Set<Int> {
+    every stopped: Set<Int> {
+      if group.has_all(part) and group.has_all(stopped) {
+        (result.size > 0 and every wait in result { goes_on(wait, stopped, part) })
+          == all_go_on(waits, group, stopped, part)
+      }
+    }
+  }
+
+  waits.filter_map(wait => wait.within(group))
+}
+
+fn Wait.within(self, group: Set<Int>) -> Wait? {
+  claim (result is not none) == is_wait_for(self, group)
+  claim every part: Set<Int> {
+    every stopped: Set<Int> {
+      if group.has_all(part) and group.has_all(stopped) {
+        goes_on(self, stopped, part) == (result is some(wait) and goes_on(wait, stopped, part))
+      }
+    }
+  }
+
+  needs = @needs.map(need => need.within(group))
+  if needs.any(need => need.is_up_to(group)) { Wait { needs } } else { none }
+}
+
+fn Need.within(self, group: Set<Int>) -> Need {
+  claim result.may_repeat == @may_repeat
+  claim every helper: Int {
+    result.helpers.has(helper) == (@helpers.has(helper) and (not @may_repeat or group.has(helper)))
+  }
+
+  Need { ..self, helpers: @helpers.filter(helper => not @may_repeat or group.has(helper)) }
 }
 
 // Nobody outside the group can release any of its members.

@@ -90,7 +90,14 @@ test "a stuck job is reported, and as a deadlock just if there's no doubt" (seed
   is_stalled = world.job().has_any(world.stalled(world.visible()))
   is_doomed = world.job().has_any(world.doomed(world.visible()))
   if not is_doomed { expect verdict != :deadlock }
-  may_be_idled = world.is_idled(excused: world.stalled(world.visible()))
+
+  // Where locks look alike, a process that only waits for itself may seem to wait for others too.
+  may_be_idled = if is_legible(world) {
+    world.is_idled(excused: world.stalled(world.visible()))
+  } else {
+    world.needy_groups().any(group => group.has_any(world.job()))
+  }
+
   if not is_stalled and not may_be_idled and is_in_plain_sight(world) {
     expect verdict != :possible_deadlock
   }

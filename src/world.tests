@@ -219,10 +219,10 @@ fn World.led_to(self, pid: Int, members: Set<Int>) -> Set<Int> {
   reached
 }
 
-// Every group of visible processes in which each needs a member.
-fn World.needy_groups(self) -> List<Set<Int>> {
+// Every group in which each needs a member, among those whose files can all be seen.
+pub fn World.needy_groups(self) -> List<Set<Int>> {
   var subsets: List<List<Int>> = [[]]
-  for pid in @visible() {
+  for pid in @visible().filter(pid => not @processes[pid].has_unreceived_files) {
     if not @needed_by(pid, @visible()).is_empty() {
       subsets += subsets.map(some_of => some_of + [pid])
     }

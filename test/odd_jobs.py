@@ -61,7 +61,7 @@ fcntl.flock(open('shared', 'w'), fcntl.LOCK_EX)
 """), DEADLOCK, "is waiting for itself", "empty pipe .* held up too")
 
 # Cycles, or near cycles, that will end by themselves.
-check(python(CAT + "threading.Timer(60, cat.stdin.close).start(); cat.wait()"), NO_DEADLOCK,
+check(python(CAT + "threading.Timer(60, cat.stdin.close).start(); cat.wait()"), POSSIBLE,
       "waiting for cat", "timer")
 check(python(HOLD + "subprocess.run(['flock', '-w', '60', 'lock', 'true'])"), POSSIBLE, "a timer")
 check(["sh", "-c", "mkfifo inbox; read line <> inbox"], POSSIBLE, "named pipe", "/inbox")
