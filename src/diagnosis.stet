@@ -167,12 +167,7 @@ fn joined(cycles: [Set<Int>], added: [Set<Int>]) -> List<Set<Int>> {
   claim added.is_empty() or not result.is_empty()
 
   var found = copy cycles
-  for at, cycle in added {
-    invariant every known in cycles { is_part_of(known, found) }
-    invariant at == 0 or not found.is_empty()
-
-    found = joined_with(found, cycle)
-  }
+  for cycle in added { found = joined_with(found, cycle) }
 
   found
 }

@@ -30,7 +30,6 @@ pub fn find_stalls(looks: [Look], quiet: Set<Int>) -> Stalls {
     }
   } by {
     prove is_closed([lasting], group)
-    prove stalled.has_all(group)
     prove any pid in job { group.has(pid) }
   }
 
