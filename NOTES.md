@@ -1,15 +1,5 @@
 # Notes
 
-## Open questions
-1. Should "Deadlock" be said when an alarm might end it? /proc doesn't show alarms, so a process that
-   has called `alarm(30)` with no handler is called deadlocked, though it's about to die. So is a
-   cycle under `timeout`. Allowing for every alarm would make every deadlock only "possible".
-4. May strangers be assumed not to share the job's files? If the job sent a file to an unrelated daemon
-   that's hidden, a slow job can be called deadlocked, against rule 1.
-   Without that assumption, an ordinary user would never get more than "possible".
-5. Should the advice stop more where locks look alike? If one process took several shared locks and
-   handed them out, they count as one, so the advice may leave a smaller deadlock for the next look.
-
 ## Rules that must always hold
 1. A job that's merely slow is never called deadlocked.
 2. It's a deadlock only if nobody outside the cycle could break it.
@@ -25,7 +15,8 @@
 - A hidden process's files make a cycle a possible deadlock only if it could share the pipe or lock
   by inheritance: it's a holder's parent, is in a holder's session, or may descend from a holder's
   oldest visible ancestor. Init, other daemons and whatever is outside a container are assumed not
-  to, and the report says so. That's wrong if the job sent one of them the file through a socket.
+  to, and the report says so. That's the limit of rules 1 and 2: if a hidden stranger was sent the
+  file through a socket, a slow job can be called deadlocked.
 - Files that are seen waiting in anyone's socket cast the same doubt, which names the receiver. Those
   of process 1 only count if it's in a holder's session.
 - Where /proc leaves processes out, as with `hidepid`, a member that waits for any child or catches
@@ -40,7 +31,8 @@
 - A process may time out if it has a POSIX timer, or catches SIGALRM but not SIGVTALRM, and its cycle
   is then only a possible deadlock. One that catches both, as bash does, or doesn't catch SIGALRM,
   is assumed to have no alarm set.
-- That someone could kill a process, as `timeout` does, doesn't count as a way out of its cycle.
+- Dying is no way out of a cycle, whether by an alarm that isn't caught or by `timeout`. Such a cycle
+  is still a deadlock.
 - A cycle is only a possible deadlock if a member catches SIGCHLD and has a child that isn't stuck,
   or reads its own pipe and has a signal handler that might write to it.
 - A cycle of two or more, in the job or holding it up, is at least a possible deadlock if each member
@@ -62,6 +54,8 @@
 - A process stays in the job if its parent exits during the looks.
 - The suggestion prefers fewer processes, then the job's own, and then the youngest. It assumes that
   a parent that waits for any child will go on to wait for the rest.
+- Shared locks that look alike count as one, and no more are stopped on their account. So the advice
+  may leave a smaller deadlock for the next look.
 - A process blocks SIGTERM only if all its live threads do, and then gets `kill -KILL` even if it has
   a handler. A container's first process counts as ignoring SIGTERM unless it catches it.
 - A traced process gets `kill` and then `kill -KILL`, since its tracer may hold back the signal. Its

@@ -38,8 +38,8 @@ So a cycle with such a spare is a "Possible deadlock", as a deadlocked Go or Jav
 shell with a background job. A job that's only idle can look the same, like one that feeds a filter
 now and then. Watching for longer than its pauses tells them apart.
 
-"No deadlock" doesn't promise that the job will finish. A cycle gets it if a spare is running at
-every look, and so does a lone process that waits for itself while another thread sleeps. The
+"No deadlock" doesn't promise that the job will finish. A cycle can get it if a spare is running at
+every look, and so can a lone process that waits for itself while another thread sleeps. The
 report's second line then names the cycle.
 
 ## The advice
@@ -66,7 +66,11 @@ kernel hides even your own job's system calls.
 
 It names a wait in poll, select or epoll, on a socket, or in opening a named pipe, but doesn't follow
 it. /proc doesn't show whether `alarm` has been called, so it judges that by the signal handlers.
-NOTES.md says what it assumes of those, and of hidden processes.
+A cycle that's about to die by an uncaught alarm, or by `timeout`, is still a "Deadlock".
+
+A hidden process outside the job's family is assumed not to share its files. But files that are seen
+waiting in the socket of any process but process 1 make a cycle through a pipe or an inherited lock
+only a "Possible deadlock". NOTES.md has the details.
 
 /proc can't show all of a busy process's descriptors at one instant, so it reads them several times.
 In the job it reads every thread's, which takes about a second a look for 200 threads with 500
@@ -89,15 +93,16 @@ src/rules.stet defines their terms.
 - If there's such a group, and its byte counts held still in the last two looks, the verdict is
   always "Deadlock".
 - A cycle that fits the rule for spares in NOTES.md always gets "Deadlock" or "Possible deadlock", if
-  some of the job is in it, or has slept through the looks in waits that lead to it.
+  some of the job is in it, or waits for it on the same terms. A job that wakes while it waits for
+  such a cycle is only tested.
 - Processes that could move one after another, however slowly, are never in the deadlocked group. That
   includes one that waits only for someone unseen, and one whose wait is hidden or isn't followed.
 - It's never "No deadlock" while a process in the last look has a hidden thread, unless another of
   its threads is running or it moved data.
 
 Reading /proc into those waits is only tested, and so is judging whether someone unseen may hold a
-file or be a child. So are the rest of the choice among the other verdicts, and that those who are
-named form a cycle.
+file or be a child. So are the rest of the choice among the other verdicts, that those who are
+named form a cycle, and the reasons given for a doubt.
 
 **Proved of the advice:**
 - Only members of the cycle are stopped, and so never its spare child. That no part of the cycle stays
@@ -116,7 +121,7 @@ signal. It's proved to read only the files that `ProcFile.path` in src/kernel.st
 otherwise it can only list folders and ask where links lead. That those names never lead to the
 job's own files is only tested.
 
-**The tests** draw whole jobs of up to six processes, with pipes, locks, children, threads and hidden
+**The tests** draw whole jobs of up to six processes, with pipes, locks, children, spares and hidden
 processes. A process may have files waiting in a socket or dealt out among its threads, and may move
 them or exit in the middle of a look. They take each from a fake /proc to the report, and compare
 that with a model in src/world.tests. They also draw mixes of signal settings and lock queues.
