@@ -138,8 +138,17 @@ fn Census.add_other_threads(edit self, pid: Int) {
 
 fn Census.add_thread(edit self, pid: Int, task: Int, reread_limit: Size) {
   status = read_status(task)
-  @add_openings(pid, task, kernel.list(:descriptors(task)))
-  if may_have_run(task, status) { @reread(pid, task, reread_limit) }
+  fds = kernel.list(:descriptors(task))
+  @add_openings(pid, task, fds)
+  if not may_have_run(task, status) { return }
+  if fds.size <= max_reread {
+    @reread(pid, task, reread_limit)
+  } else {
+    // Listing so many again would cost far more than trying the lowest numbers.
+    for _ in 0..rereadings {
+      @add_openings(pid, task, List.filled_by(reread_limit, fd => fd))
+    }
+  }
 }
 
 fn may_have_run(task: Int, since: Status) -> Bool {

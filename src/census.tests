@@ -54,3 +54,13 @@ test "notices a container, and a /proc that hides other users" {
   Proc.tasks.swap_remove(1)
   expect take_census().coverage.is_list_filtered
 }
+
+test "a busy thread's many descriptors are listed once, and the lowest are still read six times" {
+  Proc.start(10, "server", 1, sleeping, List.filled(500, read_end(7)))
+  Proc.start_thread(12, 10, sleeping)
+  Proc.tasks[12].state = "R"
+  _ = take_census([10])
+  expect Proc.list.calls.count(call => call.args.folder == :descriptors(12)) == 1
+  expect Proc.read.calls.count(call => call.args.file == :fdinfo(12, 255)) == 6
+  expect Proc.read.calls.count(call => call.args.file == :fdinfo(12, 256)) == 1
+}

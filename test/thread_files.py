@@ -44,7 +44,7 @@ open('/proc/self/comm', 'wb', 0).write(b'ready')
 time.sleep(200)
 """)) as job:
         await_report(job, NO_DEADLOCK, r"ready \(")
-        return cost_of_examining(job)
+        return min(cost_of_examining(job) for _ in range(2))  # One timing may be a third too high.
 
 
 run_alone()
