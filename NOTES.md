@@ -1,15 +1,22 @@
 # Notes
 
+## Open questions
+- Should an outsider's event wait be followed when the job has none of its own? The ticket says that
+  jobs with no event wait get the same report as before. I took that to mean none among those whom
+  the job's waits lead to, so a job that's held up by an outsider in poll gets the new report.
+
 ## Rules that must always hold
-1. A job that's merely slow is never called deadlocked.
+1. A job that's merely slow is never called deadlocked, whatever it waits in.
 2. It's a deadlock only if nobody outside the cycle could break it.
 3. It's a deadlock only if the same waits last through several looks.
-4. Looking never disturbs my job: no byte is drained, and no signal is sent.
+4. Looking never disturbs my job: no byte is drained, no signal is sent, no event wait is woken,
+   and no event is used up.
 5. I'm told what couldn't be seen, and what's unseen never counts as stuck.
 6. Stopping what the report suggests frees what it says it frees, whoever wins a lock.
 7. Once I've carried out the advice as written, every process that it told me to stop is gone.
 8. A cycle that a spare might break is never called a deadlock. One that fits the rule for spares
    below never gets "No deadlock" or "Unclear".
+9. A wrong guess at what a process is watching never makes "Deadlock" or "That frees" untrue.
 
 ## Other rules
 - A hidden process's files make a cycle a possible deadlock only if it could share the pipe or lock
@@ -70,3 +77,24 @@
   doesn't show who made which open-file request, or when flock waiters may share one open file.
 - A list of more than six names is cut to five and a count, and a command to 120 columns. Every `kill`
   command is whole, and those who take SIGTERM alike share one.
+
+## Other rules for event waits
+An event wait is one in poll, select or epoll. README.md says who can end one, and what the doubts are.
+- It counts in the rule for spares only if all who can end it are members. None of them is a spare.
+- The waiter itself is never among those who can end it, even if it holds both ends of a pipe.
+- A poll or select of no descriptors watches no pipe or socket, even if it has no time limit.
+- A one-shot registration that has fired isn't watched. One whose descriptor has been closed still is.
+- A pipe with nobody in sight at its other end counts as having an unseen holder if anyone's files
+  are hidden, in a container, or if a level-triggered epoll watches it. Otherwise it's closed, and
+  is no doubt. A hidden process 1 only counts if it's a holder's parent.
+- Someone at the other end of a pipe is free unless it would be stuck for good along with the cycle,
+  as `tee` is in `job | tee log`. An outsider isn't shown just for holding such a pipe.
+- A folder, a file of /proc or /sys, and a file on a network or FUSE mount aren't ordinary files on
+  disk, so each is a doubt for poll and select. A file on tmpfs is ordinary.
+- Another process whose epoll has just the same registrations may share that epoll. If it's free,
+  that's a doubt, and either way the waiter only "could" be freed.
+- An outsider that's shown only for a wait with a socket doesn't make the verdict "Unclear", unless
+  it's hidden.
+- The advice takes an event waiter to go on waiting until each of those who can end its wait has been
+  stopped or let go. It gets "That frees" only if all of them are stopped, and that closes a pipe that
+  its epoll watches and that it has open. Otherwise it only "could" be freed.
