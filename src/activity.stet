@@ -8,6 +8,12 @@ pub type Direction = reading | writing
 // Whom a parent is waiting for. An ID is the one in the parent's own PID namespace.
 pub type Child = any_child | with_id(Int) | with_pidfd(fd: Int)
 
+// Where an event wait's list of descriptors is.
+pub type Watchlist =
+  | in_memory  // of the job, which stays unread, as with poll and select
+  | empty
+  | in_epoll(fd: Int)
+
 pub type Activity =
   | running
   | exited
@@ -23,7 +29,7 @@ pub type Activity =
   | on_own_threads
   | on_signal
   | opening_pipe
-  | polling
+  | on_events(Watchlist, has_time_limit: Bool)
   | on_unknown(kernel_function: Text)
   | hidden
 
@@ -59,6 +65,8 @@ table Call        | x86_64: Int | generic: Int? {
   pselect         | 270         | 72
   epoll_wait      | 232         | none
   epoll_pwait     | 281         | 22
+  epoll_pwait2    | 441         | 441
+  restart_syscall | 219         | 128
 }
 
 fn Call.has_number(self, numbering: Numbering, number: Int) -> Bool {
@@ -122,9 +130,23 @@ fn from_call(call: Call, arguments: [u64; 6], wchan: Str, handlers: Handlers) ->
     :futex if arguments[3] != 0 => :on_timer
     :futex if (second & futex_private_flag) != 0 => :on_own_threads
     :nanosleep | :clock_nanosleep => :on_timer
-    :poll | :ppoll | :select | :pselect | :epoll_wait | :epoll_pwait => :polling
-    :splice | :sendfile | :fcntl | :futex => none
+
+    // A time limit is either a count of milliseconds, or the address of a time.
+    :poll => polling(second, c_int(arguments[2]) >= 0)
+    :ppoll => polling(second, arguments[2] != 0)
+    :select | :pselect => polling(first, arguments[4] != 0)
+    :epoll_wait | :epoll_pwait => :on_events(:in_epoll(first), c_int(arguments[3]) >= 0)
+    :epoll_pwait2 => :on_events(:in_epoll(first), arguments[3] != 0)
+
+    // A poll that was suspended goes on under this number, with the same arguments.
+    :restart_syscall if wchan.contains("poll") => from_call(:poll, arguments, wchan, handlers)
+    :splice | :sendfile | :fcntl | :futex | :restart_syscall => none
   }
+}
+
+fn polling(descriptors: Int, has_time_limit: Bool) -> Activity {
+  if descriptors != 0 { return :on_events(:in_memory, has_time_limit) }
+  if has_time_limit { :on_timer } else { :on_events(:empty, false) }
 }
 
 // An int fills only the low half of its register.

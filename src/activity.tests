@@ -27,7 +27,34 @@ test "reads and writes" {
   expect asleep_in("275 0x3 0x0 0x4", "pipe_wait_writable") == :on_pipe(4, :writing)
   expect asleep_in("275 0x3 0x0 0x4", "sk_wait_data") == :on_unknown("sk_wait_data")
   expect asleep_in("257", "wait_for_partner") == :opening_pipe
-  expect asleep_in("7") == :polling
+}
+
+test "each event wait says where its list is, and whether it has a time limit" {
+  (call, forever, limited, list): (Str, Str, Str, Watchlist) = each(
+    ("7 0x5500 0x2", "0xffffffff", "0x186a0", :in_memory),
+    ("7 0x5500 0x2", "0xffffffffffffff00", "0x1", :in_memory),
+    ("271 0x5500 0x2", "0x0", "0x7ffdffffffff", :in_memory),
+    ("23 0x4 0x5500 0x0 0x0", "0x0", "0x7f00", :in_memory),
+    ("270 0x4 0x5500 0x0 0x0", "0x0 0x7f00", "0x7f00", :in_memory),
+    ("232 0x9 0x5500 0x1", "0xffffffff", "0x186a0", :in_epoll(9)),
+    ("281 0x9 0x5500 0x1", "0xffffffff", "0x186a0", :in_epoll(9)),
+    ("441 0x9 0x5500 0x1", "0x0", "0x7ffdffffffff", :in_epoll(9)),
+  )
+
+  expect asleep_in("{call} {forever}") == :on_events(list, false)
+  expect asleep_in("{call} {limited}") == :on_events(list, true)
+}
+
+test "a poll or select of no descriptors is a timer, if it has a time limit" {
+  expect asleep_in(each("7 0x0 0x0 0x64", "271 0x0 0x0 0x7f00", "270 0x0 0x0 0x0 0x0 0x7f00"))
+    == :on_timer
+  expect asleep_in(each("7 0x0 0x0 0xffffffff", "23")) == :on_events(:empty, false)
+}
+
+test "a call that goes on after being suspended is told by where it sleeps" {
+  expect asleep_in("219 0x5500 0x1 0xffffffff", "do_sys_poll") == :on_events(:in_memory, false)
+  expect asleep_in("219 0x5500 0x1 0xffffffff", "do_nanosleep") == :on_timer
+  expect asleep_in("219 0x5500 0x1 0xffffffff", "futex_wait") == :on_unknown("futex_wait")
 }
 
 test "waits for children" {

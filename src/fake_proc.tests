@@ -3,7 +3,7 @@ import ./kernel { FileId, Proc, ProcFile, ProcFolder, TaskFile, Unseen }
 
 pub const sleeping = "230"
 pub const waiting_for_any_child = "61 0xffffffff"
-pub const polling = "7"
+pub const polling = "7 0x5500 0x1 0xffffffff"
 pub const joining_thread = "202 0x5500 0x189"
 
 pub fn reading(fd: Int) -> Text { "0 {fd.hex(1)}" }

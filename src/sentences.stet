@@ -76,7 +76,8 @@ fn doing(look: Look, pid: Int, thread: Thread) -> Text {
     :on_own_threads => "is waiting for another of its threads"
     :on_signal => "is waiting for a signal"
     :opening_pipe => "is waiting for someone to open the other end of a named pipe"
-    :polling => "is waiting for events, with poll or select"
+    :on_events(:in_epoll(_), _) => "is waiting for events, with epoll"
+    :on_events(_, _) => "is waiting for events, with poll or select"
     :on_unknown(function) if function == "0" => "is waiting for something unknown"
     :on_unknown(function) => "is waiting in the kernel function {printable(function)}"
     :hidden => "is doing something that the system hides"
