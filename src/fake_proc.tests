@@ -1,5 +1,5 @@
 // A machine for tests, which answers in the text that Linux would.
-import ./kernel { FileId, Proc, ProcFile, ProcFolder, TaskFile, Unseen }
+import ./kernel { FileId, FileKind, Proc, ProcFile, ProcFolder, TaskFile, Unseen }
 
 pub const sleeping = "230"
 pub const waiting_for_any_child = "61 0xffffffff"
@@ -23,7 +23,7 @@ pub data FakeFile {
   flags: Text = "02",
   mount: Int = 1,
   device: Int = 1,
-  is_pipe: Bool = true,
+  kind: FileKind = :pipe,
   path: Text? = none,
   lock: Text? = none,
   details: Text = "",  // what fdinfo adds for this kind of file
@@ -34,16 +34,19 @@ pub fn write_end(inode: Int) -> FakeFile { FakeFile { inode, flags: "01" } }
 
 // A Unix socket, with this many files in it that haven't been received yet.
 pub fn socket(files: Int) -> FakeFile {
-  FakeFile { inode: 600, mount: 9, device: 9, is_pipe: false, details: "scm_fds: {files}\n" }
+  FakeFile { inode: 600, mount: 9, device: 9, kind: :socket, details: "scm_fds: {files}\n" }
 }
 
 pub fn pidfd(pid: Int) -> FakeFile {
-  FakeFile { inode: 700, mount: 8, device: 8, is_pipe: false, details: "Pid:\t{pid}\n" }
+  FakeFile { inode: 700, mount: 8, device: 8, kind: :other, details: "Pid:\t{pid}\n" }
 }
+
+pub const dev_null = FakeFile { inode: 800, mount: 7, device: 7, kind: :null_device }
+pub const terminal = FakeFile { inode: 801, mount: 7, device: 7, kind: :other }
 
 // The file /run/lock, through which this lock is held.
 pub fn lock_file(lock: Text? = none) -> FakeFile {
-  FakeFile { inode: 99, mount: 2, device: 2, is_pipe: false, path: "/run/lock", lock }
+  FakeFile { inode: 99, mount: 2, device: 2, kind: :regular, path: "/run/lock", lock }
 }
 
 pub fn lock_line(kind: Str, mode: Str, pid: Int, bytes: Str = "0 EOF") -> Text {
@@ -74,6 +77,7 @@ pub data FakeTask {
 pub data FakeProc {
   tasks: Map<Int, FakeTask> = Map(),
   lock_lines: List<Text> = [],
+  file_systems: List<Text> = List.filled(4, "btrfs"),  // by mount
   hides_details: Bool = false,  // even a hidden process's stat and status, as with hidepid=1
 }
 
@@ -147,6 +151,11 @@ fn FakeProc.file(self, task: Int, file: TaskFile) -> Text {
     :cmdline => "{found.name}\u{0}"
     :io => "rchar: {@visible(task).bytes_moved}\nwchar: 0"
     :timers => @visible(task).timers
+    :mountinfo => List
+      .filled_by(@file_systems.size, mount => {
+        "{mount} 0 0:{mount} / /mnt rw shared:1 - {@file_systems[mount]} none rw"
+      })
+      .join("\n")
   }
 }
 
@@ -178,7 +187,7 @@ pub FakeProc is Proc {
 
   fn identify(self, task: Int, fd: Int) -> FileId {
     file = @opened(task, fd)
-    FileId { device: file.device, inode: file.inode, is_pipe: file.is_pipe }
+    FileId { device: file.device, inode: file.inode, kind: file.kind }
   }
 
   fn path_of(self, task: Int, fd: Int) -> Text? { @opened(task, fd).path }

@@ -6,7 +6,7 @@ import io
 
 pub type Unseen = gone | hidden
 
-pub type TaskFile = stat | status | syscall | wchan | cmdline | io | timers
+pub type TaskFile = stat | status | syscall | wchan | cmdline | io | timers | mountinfo
 
 // A `task` is the ID of a process or of any thread, since /proc answers to both.
 pub type ProcFile = of(task: Int, TaskFile) | fdinfo(task: Int, fd: Int) | locks
@@ -21,7 +21,9 @@ pub fn ProcFile.path(self) -> Path {
   }
 }
 
-pub data FileId { device: Int, inode: Int, is_pipe: Bool }
+pub type FileKind = pipe | socket | regular | null_device | other
+
+pub data FileId { device: Int, inode: Int, kind: FileKind }
 
 pub port Proc {
   list(folder: ProcFolder) readonly within forever -> ok(List<Int>) | failed(Unseen)
@@ -76,7 +78,15 @@ pub Linux is Proc {
   fn identify(self, task: Int, fd: Int) -> FileId {
     found = file_details.metadata(link(task, fd), true) catch e { fail why_unseen(task, e) }
     metadata = found else fail Unseen.gone
-    FileId { device: metadata.device, inode: metadata.inode, is_pipe: metadata.kind == :pipe }
+    kind: FileKind = match metadata.kind {
+      :pipe => :pipe
+      :socket => :socket
+      :file => :regular
+      :char_device if metadata.major == 1 and metadata.minor == 3 => :null_device
+      else => :other
+    }
+
+    FileId { device: metadata.device, inode: metadata.inode, kind }
   }
 
   fn path_of(self, task: Int, fd: Int) -> Text? {

@@ -115,7 +115,7 @@ fn id_known_to(census: Census, parent: Int, child: Int) -> Int? {
 }
 
 fn Thread.follow_pipe(edit self, census: Census, fd: Int, direction: Direction) {
-  if not Proc.identify(@id, fd).is_pipe {
+  if Proc.identify(@id, fd).kind is not :pipe {
     @activity = :on_other_file(fd, direction)
     return
   }

@@ -31,7 +31,7 @@ test "a thread's own descriptor is told from another thread's with the same numb
 }
 
 test "a read of something else isn't taken for a pipe" {
-  Proc.start(10, "client", 1, reading(0), [FakeFile { inode: 7, is_pipe: false }])
+  Proc.start(10, "client", 1, reading(0), [FakeFile { inode: 7, kind: :regular }])
   expect main_thread(10).activity == :on_other_file(0, :reading)
   expect helpers(10).is_empty()
 }

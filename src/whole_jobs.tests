@@ -426,7 +426,7 @@ test "moving a file to another descriptor during a look doesn't change the verdi
   if not machine.tasks.has(pid) { return }
   for _, edit task in machine.tasks {
     if task.pid != pid { continue }
-    task.files += List.filled(task.files.size, FakeFile { inode: 500, is_pipe: false })
+    task.files += List.filled(task.files.size, FakeFile { inode: 500, kind: :regular })
   }
 
   at_rest = examine(world).0

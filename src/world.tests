@@ -525,7 +525,7 @@ fn unshare(edit machine: FakeProc, threads: [Int]) {
     edit task = machine.tasks[id]
     for fd in 0..task.files.size {
       if fd % threads.size == at or "{task.call} ".contains(" {fd.hex(1)} ") { continue }
-      task.files[fd] = FakeFile { inode: 500, is_pipe: false }
+      task.files[fd] = FakeFile { inode: 500, kind: :regular }
     }
   }
 }
