@@ -6,6 +6,12 @@ import ./signals { Handlers, includes_sigterm }
 const kernel_thread_flag = 0x200000  // PF_KTHREAD
 const path_only_flag = 0o10000000    // O_PATH
 
+// Bits of an epoll registration.
+const epoll_input = 0x41              // EPOLLIN and EPOLLRDNORM
+const epoll_output = 0x104            // EPOLLOUT and EPOLLWRNORM
+const epoll_armed = 0x18              // EPOLLERR and EPOLLHUP, which only a spent one-shot lacks
+const epoll_edge_triggered = 1 << 31  // EPOLLET
+
 pub data Stat {
   name: Text,
   parent: Int,
@@ -80,6 +86,7 @@ pub data Descriptor {
   locks: List<Lock>,                   // those that are held through it
   has_unreceived_files: Bool = false,  // it's a socket, and open files are queued in it
   process: Int? = none,                // whom it stands for, if it's a pidfd
+  registrations: Text = "",            // an epoll's, which are only parsed if it's waited on
 }
 
 pub fn parse_fdinfo(fd: Int, text: Str) -> Descriptor? {
@@ -94,7 +101,45 @@ pub fn parse_fdinfo(fd: Int, text: Str) -> Descriptor? {
     locks: text.split('\n').filter_map(line => locks.parse_lock(try line.strip_prefix("lock:"))),
     has_unreceived_files: number(text, "scm_fds:") is some(count) and count > 0,
     process: field(text, "Pid:")?.to_int(),
+    registrations: text[text.find_bytes("tfd:") else text.size..],
   }
+}
+
+// A file that an epoll is watching. It stays registered even if that descriptor is closed.
+pub data Registration {
+  fd: Int,
+  device: u64,  // as `stat` gives it
+  inode: u64,
+  for_reading: Bool,
+  for_writing: Bool,
+  is_edge_triggered: Bool,
+}
+
+// Reads lines such as "tfd: 3 events: 19 data: 3  pos:0 ino:1a08 sdev:12".
+pub fn parse_registrations(text: Str) -> List<Registration>? {
+  var found = List<Registration>()
+  for line in text.lines() {
+    ["tfd:", fd, "events:", mask, "data:", _, _, inode, device, ..] =
+      line.words().list() else return none
+    events = try mask.bytes.parse_digits_u64(16)
+    if (events & epoll_armed) == 0 { continue }
+    found.push(Registration {
+      fd: try fd.to_int(),
+      device: as_in_stat(try number(device, "sdev:", 16)),
+      inode: try number(inode, "ino:", 16),
+      for_reading: (events & epoll_input) != 0,
+      for_writing: (events & epoll_output) != 0,
+      is_edge_triggered: (events & epoll_edge_triggered) != 0,
+    })
+  }
+
+  found.sorted_by(registration => registration.fd)
+}
+
+// The kernel has 12 bits of a device's major number above 20 of its minor, and `stat` puts them
+// between the minor's lowest 8 and the rest.
+fn as_in_stat(device: u64) -> u64 {
+  (device & 0xff) | (((device >> 20) & 0xfff) << 8) | ((device & 0xfff00) << 12)
 }
 
 // Returns how many bytes the process has read and written in all.

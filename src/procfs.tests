@@ -34,6 +34,38 @@ test "an O_PATH descriptor is neither end of a pipe" {
     is some(Descriptor { can_read: false, can_write: false, .. })
 }
 
+const epoll_text = """
+  tfd:       12 events: 8000001c data:     7f0000000c  pos:0 ino:1a0a sdev:fe00101
+  tfd:       14 events: 40000000 data:                e  pos:0 ino:1a0c sdev:12
+  tfd:        3 events:       19 data:                3  pos:0 ino:1a08 sdev:12
+
+  """
+
+test "an epoll lists what's registered, but for a one-shot that has fired" {
+  epoll =
+    parse_fdinfo(9, "flags:\t02\nmnt_id:\t21\nino:\t1041\n{epoll_text}") else panic("it's valid")
+  reader = Registration {
+    fd: 3,
+    device: 0x12,
+    inode: 0x1a08,
+    for_reading: true,
+    for_writing: false,
+    is_edge_triggered: false,
+  }
+
+  writer = Registration {
+    fd: 12,
+    device: 0x10fe01,
+    inode: 0x1a0a,
+    for_reading: false,
+    for_writing: true,
+    is_edge_triggered: true,
+  }
+
+  expect parse_registrations(epoll.registrations) == [reader, writer]
+  expect parse_registrations("") == [] and parse_registrations("tfd: 3 events: 19") is none
+}
+
 test "the three forms of a syscall file" {
   expect parse_syscall(syscall_text) == :blocked(61, [0xffffffffffffffff, 16, 0, 0, 2, 1])
   expect parse_syscall("-1 0x7ffd 0x7fe3\n") == :blocked(-1, [0; 6])
@@ -48,11 +80,18 @@ test "empty files aren't understood" {
 }
 
 test "damaged text never makes a parser panic" (position: u16, new_byte: u8?) {
-  for sample in [stat_text[..], status_text[..], fdinfo_text[..], syscall_text[..]] {
+  for sample in [
+    stat_text[..],
+    status_text[..],
+    fdinfo_text[..],
+    syscall_text[..],
+    epoll_text[..],
+  ] {
     var bytes = copy sample.bytes
     index = Int(position) % bytes.size
     if new_byte is some(byte) { bytes[index] = byte } else { bytes.truncate(index) }
     text = bytes.utf8_lossy()
     _ = (parse_stat(text), parse_status(text), parse_fdinfo(0, text), parse_syscall(text))
+    _ = parse_registrations(text)
   }
 }
