@@ -38,7 +38,7 @@ pub type Census {
   children: Map<Int, List<Int>> = Map(),
   tracees: Map<Int, List<Int>> = Map(),
   openings: Map<u64, List<Opening>> = Map(),
-  descriptors: Map<Int, Set<Descriptor>> = Map(),  // those of each process's openings
+  descriptors: Map<Int, Map<Descriptor, Int>> = Map(),  // each process's, with a task that has it
 }
 
 pub fn Census.children_of(self, pid: Int) -> [Int] { @children.get(pid) else [] }
@@ -51,6 +51,17 @@ pub fn Census.tracees_of(self, task: Int) -> [Int] { @tracees.get(task) else [] 
 
 // Files on different file systems may have the same number.
 pub fn Census.openings_numbered(self, inode: u64) -> [Opening] { @openings.get(inode) else [] }
+
+pub fn Census.openings_by(self, pid: Int) -> List<Opening> {
+  known = @descriptors.get(pid) else return []
+  known.map((descriptor, task) => Opening { pid, task, descriptor })
+}
+
+// The children whose exit would run a signal handler in this process.
+pub fn Census.watched_children(self, pid: Int) -> List<Int> {
+  if not @entries[pid].status.handlers.notices_children() { return [] }
+  @children_of(pid).filter(child => not @entries[child].has_exited)
+}
 
 // Whether there may be a process of which nothing is known, not even its parent.
 pub fn Census.may_omit_processes(self) -> Bool {
@@ -165,9 +176,10 @@ fn Census.add_openings(edit self, pid: Int, task: Int, fds: [Int]) {
   for fd in fds {
     descriptor = read_descriptor(task, fd) catch :gone { continue }
     if descriptor.has_unreceived_files { @coverage.receivers.add(pid) }
-    if @descriptors.get_or_insert(pid, Set()).add(descriptor) {
-      @openings.get_or_insert(descriptor.inode, []).push(Opening { pid, task, descriptor })
-    }
+    edit known = @descriptors.get_or_insert(pid, Map())
+    if known.has(descriptor) { continue }
+    known[descriptor] = task
+    @openings.get_or_insert(descriptor.inode, []).push(Opening { pid, task, descriptor })
   }
 }
 

@@ -6,6 +6,7 @@ pub const waiting_for_any_child = "61 0xffffffff"
 pub const polling = "7 0x5500 0x1 0xffffffff"
 pub const joining_thread = "202 0x5500 0x189"
 
+pub fn epolling(fd: Int, limit: Str = "0xffffffff") -> Text { "232 {fd.hex(1)} 0x5500 0x1 {limit}" }
 pub fn reading(fd: Int) -> Text { "0 {fd.hex(1)}" }
 pub fn writing(fd: Int) -> Text { "1 {fd.hex(1)}" }
 pub fn waiting_for(pid: Int) -> Text { "61 {pid.hex(1)}" }
@@ -39,6 +40,19 @@ pub fn socket(files: Int) -> FakeFile {
 
 pub fn pidfd(pid: Int) -> FakeFile {
   FakeFile { inode: 700, mount: 8, device: 8, kind: :other, details: "Pid:\t{pid}\n" }
+}
+
+// Events that an epoll may be asked for. The kernel adds those for errors and hangups.
+pub const input = 0x19
+pub const output = 0x1c
+pub const edge_triggered = 0x80000000
+
+pub fn registration(fd: Int, file: FakeFile, events: Int = input) -> Text {
+  "tfd: {fd} events: {events.hex(1)} data: 0  pos:0 ino:{file.inode.hex(1)} sdev:{file.device.hex(1)}\n"
+}
+
+pub fn epoll(registrations: Str) -> FakeFile {
+  FakeFile { inode: 701, mount: 8, device: 8, kind: :other, details: registrations }
 }
 
 pub const dev_null = FakeFile { inode: 800, mount: 7, device: 7, kind: :null_device }
@@ -108,6 +122,21 @@ pub fn FakeProc.start_hidden(edit self, pid: Int, parent: Int) {
 
 pub fn FakeProc.start_thread(edit self, id: Int, pid: Int, call: Str) {
   @tasks[id] = FakeTask { ..@tasks[pid], call }
+}
+
+// Gives the process a new epoll that watches these descriptors, and has it wait on that.
+pub fn FakeProc.wait_in_epoll(edit self, id: Int, fds: [Int], events: Int = input) {
+  edit task = @tasks[id]
+  task.call = epolling(task.files.size)
+  task.files.push(epoll(fds.map(fd => registration(fd, task.files[fd], events)).join("")))
+}
+
+// A script holds the lock, and polls the output and errors of a child that wants it. Those are
+// pipes 7 and 8, at its descriptors 4 and 5.
+pub fn FakeProc.start_capture(edit self) {
+  held = lock_file(lock_line("FLOCK", "WRITE", 10))
+  @start(10, "script", 1, polling, [dev_null, dev_null, dev_null, held, read_end(7), read_end(8)])
+  @start(11, "flock", 10, flocking(3), [dev_null, write_end(7), write_end(8), lock_file()])
 }
 
 // The spec's deadlock, through pipe 7.

@@ -214,9 +214,7 @@ fn read_process(
     command: command.replace("\u{0}", " ").words().list().join(" "),
     bytes_moved,
     has_timer,
-    watched_children: census.children_of(pid).filter(child => {
-      entry.status.handlers.notices_children() and not census.entries[child].has_exited
-    }),
+    watched_children: census.watched_children(pid),
     may_await_unseen_child: heeds_any_child and census.may_omit_processes(),
   }
 }

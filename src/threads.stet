@@ -254,7 +254,7 @@ fn is_own(census: Census, own: Descriptor, request: Lock, held: Lock) -> Bool {
 
 // Returns every descriptor on the machine that leads to the same file as this one. It only asks the
 // file system where the numbers leave a doubt, since a dead network mount would never answer.
-fn openings_of(census: Census, task: Int, own: Descriptor) -> List<Opening> {
+pub fn openings_of(census: Census, task: Int, own: Descriptor) -> List<Opening> {
   census.openings_numbered(own.inode).filter(opening => {
     if opening.descriptor.mount == own.mount { return true }
     file = Proc.identify(opening.task, opening.descriptor.fd) catch :gone { return false }

@@ -1,0 +1,147 @@
+// What a wait in poll, select or epoll could be watching, and who can end it.
+import ./activity { Direction, Watchlist }
+import ./census { Census, Opening, read_descriptor }
+import ./kernel { Proc, Unseen }
+import ./mounts { Mounts, Source, read_mounts }
+import ./procfs { Descriptor, Registration }
+import ./threads { openings_of }
+
+const standard_input = 0
+const standard_error = 2
+
+pub data PipeEnd {
+  fd: Int,
+  direction: Direction,
+  peers: List<Int>,  // the other processes that hold the other end
+}
+
+pub data Events {
+  // These can end the wait. For poll and select, the pipes are a guess.
+  awaited: List<PipeEnd> = [],
+  children: List<Int> = [],
+
+  // If there are any, the wait may be for anyone on the network.
+  sockets: List<Int> = [],
+}
+
+pub fn Events.helpers(self) -> List<Int> {
+  Set.of(@awaited.flat_map(pipe => pipe.peers) + @children).keys().sorted()
+}
+
+// What a descriptor leads to, and for a pipe, who holds each end.
+data Finding { source: Source, readers: List<Int> = [], writers: List<Int> = [] }
+
+// One process's event waits. Its threads mostly watch the same things, which are looked up once.
+pub type Survey {
+  pid: Int,
+  mounts: Mounts,
+  findings: Map<Opening, Finding> = Map(),
+  known: Map<(Watchlist, Descriptor?), Frozen<Events>> = Map(),
+}
+
+pub fn Survey.new(census: Census, pid: Int) -> Survey {
+  Survey { pid, mounts: read_mounts(census.entries[pid].task) }
+}
+
+pub fn Survey.events(edit self, census: Census, thread: Int, list: Watchlist) -> Frozen<Events> {
+  if census.coverage.hidden.has(@pid) { fail Unseen.hidden }
+  epoll = if list is :in_epoll(fd) { read_descriptor(thread, fd) } else { none }
+  if @known.get((list, epoll)) is some(events) { return events }
+
+  var events = Events { children: census.watched_children(@pid) }
+  if epoll is some(descriptor) { @add_registered(census, descriptor, edit events) }
+  if list is :in_memory { @add_all_open(census, edit events) }
+  frozen = Frozen.of(events)
+  @known[(list, epoll)] = frozen
+  frozen
+}
+
+fn Survey.add_all_open(edit self, census: Census, edit events: Events) {
+  for opening in census.openings_by(@pid) {
+    descriptor = opening.descriptor
+    found = @find(census, opening)
+    match found.source {
+      :pipe if descriptor.can_read => events.add(@end_of(found, descriptor.fd, :reading))
+      :socket if descriptor.fd > standard_error => events.sockets.push_unique(descriptor.fd)
+      else => {}
+    }
+  }
+
+  if events.awaited.any(pipe => pipe.fd != standard_input) {
+    events.awaited.retain(pipe => pipe.fd != standard_input)
+  }
+}
+
+fn Survey.add_registered(edit self, census: Census, epoll: Descriptor, edit events: Events) {
+  registrations = procfs.parse_registrations(epoll.registrations) else fail Unseen.hidden
+  for registration in registrations {
+    opening = registered_file(census, @pid, registration) else continue
+    fd = if opening.pid == @pid { opening.descriptor.fd } else { registration.fd }
+    found = @find(census, opening)
+    match found.source {
+      :pipe => for direction in directions(opening.descriptor, registration) {
+        events.add(@end_of(found, fd, direction))
+      }
+      :socket => events.sockets.push(fd)
+      else => {}
+    }
+  }
+}
+
+// If its descriptor has been closed, the file lives on in a copy, which may be another process's.
+fn registered_file(census: Census, pid: Int, registration: Registration) -> Opening? {
+  openings = census.openings_numbered(registration.inode)
+  if openings.first_where(held => held.pid == pid and held.descriptor.fd == registration.fd)
+      is some(opening) {
+    return opening
+  }
+
+  openings.sorted_by(held => held.pid != pid).first_where(held => {
+    fits = (registration.for_reading and held.descriptor.can_read)
+      or (registration.for_writing and held.descriptor.can_write)
+    if not fits { return false }
+    file = Proc.identify(held.task, held.descriptor.fd) catch _ { return false }
+    u64.of(file.device) == registration.device
+  })
+}
+
+// Whatever was asked for, an epoll reports that the other end has closed.
+fn directions(descriptor: Descriptor, registration: Registration) -> List<Direction> {
+  Direction.all.filter(direction => match direction {
+    :reading => descriptor.can_read and (registration.for_reading or not descriptor.can_write)
+    :writing => descriptor.can_write and (registration.for_writing or not descriptor.can_read)
+  })
+}
+
+fn Survey.find(edit self, census: Census, opening: Opening) -> Finding {
+  if @findings.get(opening) is some(found) { return found }
+
+  // Of one that has been closed since the census, nothing is known.
+  found = examine(census, @mounts, opening) catch :gone { Finding { source: :other } }
+  @findings[opening] = found
+  found
+}
+
+fn examine(census: Census, mounts: Mounts, opening: Opening) -> Finding {
+  source = mounts.source_of(opening.task, opening.descriptor.fd, opening.descriptor.mount)
+  if source is not :pipe { return Finding { source } }
+  ends = openings_of(census, opening.task, opening.descriptor)
+  Finding {
+    source,
+    readers: owners(ends.filter(end => end.descriptor.can_read)),
+    writers: owners(ends.filter(end => end.descriptor.can_write)),
+  }
+}
+
+fn owners(openings: [Opening]) -> List<Int> {
+  Set.of(openings.map(opening => opening.pid)).keys().sorted()
+}
+
+fn Survey.end_of(self, pipe: Finding, fd: Int, direction: Direction) -> PipeEnd {
+  holders = if direction is :reading { pipe.writers } else { pipe.readers }
+  PipeEnd { fd, direction, peers: holders.filter(holder => holder != @pid) }
+}
+
+fn Events.add(edit self, take pipe: PipeEnd) {
+  if not pipe.peers.is_empty() { @awaited.push(pipe) }
+}
