@@ -4,6 +4,7 @@ import ./kernel { FileId, FileKind, Proc, ProcFile, ProcFolder, TaskFile, Unseen
 pub const sleeping = "230"
 pub const waiting_for_any_child = "61 0xffffffff"
 pub const polling = "7 0x5500 0x1 0xffffffff"
+pub const pausing = "34"
 pub const joining_thread = "202 0x5500 0x189"
 
 pub fn epolling(fd: Int, limit: Str = "0xffffffff") -> Text { "232 {fd.hex(1)} 0x5500 0x1 {limit}" }

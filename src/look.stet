@@ -9,13 +9,19 @@ import ./procfs { Stat }
 import ./rules { is_blocked_by }
 import ./signals { Handlers }
 import ./sigterm { Response, response_of }
-import ./threads { Thread, read_thread }
+import ./threads { Thread, follow_events, read_thread }
 import ./wait_graph { Wait, WaitGraph, are_up_to }
+
+// Why a look took in a process.
+pub type Role =
+  | awaited    // it's in the job, or the job's waits are followed to it
+  | mentioned  // it can end a wait that isn't followed
 
 pub data Sighting {
   stat: Stat,
   is_in_job: Bool,
   threads: List<Thread>,
+  role: Role = :awaited,
   handlers: Handlers = Handlers {},
   on_sigterm: Response = :exits,
   inner_pids: List<Int> = [],  // its IDs in the PID namespaces below ours
@@ -37,9 +43,12 @@ pub fn Sighting.waits(self) -> List<Wait> {
   @leading_threads().map(thread => Wait { needs: thread.needs })
 }
 
-pub fn Sighting.helpers(self) -> List<Int> {
+// Those to whom its waits are followed.
+pub fn Sighting.awaited(self) -> List<Int> {
   @threads.flat_map(thread => thread.needs.flat_map(need => need.helpers))
 }
+
+pub fn Sighting.helpers(self) -> List<Int> { @threads.flat_map(thread => thread.helpers()) }
 
 pub fn Sighting.has_spare_thread(self) -> Bool {
   @threads.count(thread => thread.activity is not :exited) > 1
@@ -121,13 +130,28 @@ pub fn next_look(numbering: Numbering, last: Look) -> Look {
 fn look_from(census: Census, numbering: Numbering, roots: [Int]) -> Look {
   job = census.with_descendants(roots)
   var look = Look { coverage: census.coverage, is_in_container: census.is_in_container() }
-  var pending = job.keys()
+  look.take_in(census, numbering, job, job.keys(), :awaited)
+  helpers = look.processes.map((_, process) => process.helpers()).join([])
+  look.take_in(census, numbering, job, helpers, :mentioned)
+  look.awaited = awaited_locks(census, numbering, look.processes)
+  look
+}
+
+// Adds these processes, and all whom their waits lead to.
+fn Look.take_in(
+  edit self,
+  census: Census,
+  numbering: Numbering,
+  job: Set<Int>,
+  take pending: List<Int>,
+  role: Role,
+) {
   while pending.pop() is some(pid) {
-    if look.processes.has(pid) or look.vanished.has(pid) { continue }
+    if @processes.has(pid) or @vanished.has(pid) { continue }
     entry = census.entries.get(pid) else continue  // It's known only by its ID, on a lock.
     process = read_process(census, numbering, pid, entry, job.has(pid)) catch why {
       if why is :gone {
-        look.vanished[pid] = entry.stat
+        @vanished[pid] = entry.stat
         continue
       }
 
@@ -135,12 +159,9 @@ fn look_from(census: Census, numbering: Numbering, roots: [Int]) -> Look {
       Sighting { stat: entry.stat, is_in_job: job.has(pid), threads: [unread] }
     }
 
-    pending.extend(process.helpers())
-    look.processes[pid] = process
+    pending.extend(if role is :awaited { process.awaited() } else { process.helpers() })
+    @processes[pid] = Sighting { ..process, role }
   }
-
-  look.awaited = awaited_locks(census, numbering, look.processes)
-  look
 }
 
 // Returns the requests in /proc/locks, completed with what the threads show.
@@ -191,7 +212,8 @@ fn read_process(
   // A kernel may be built without this file. A process that has just exited shows no timer either,
   // so the threads have to be read afterwards, to tell the two apart.
   has_timer = (not kernel.read_text(:of(entry.task, :timers)).is_empty()) catch :gone { false }
-  threads = read_threads(census, numbering, pid)
+  var threads = read_threads(census, numbering, pid)
+  follow_events(census, pid, edit threads)
 
   // Reading a command line takes a lock on the process's memory, which one that's wedged in the
   // kernel may be holding.

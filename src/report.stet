@@ -70,7 +70,14 @@ fn headline(diagnosis: Diagnosis, has_cycle: Bool) -> Text {
     return "Unclear: no cycle was found, but some of the job's waits couldn't be followed."
   }
 
-  awaited = Set.of(look.processes.map((_, process) => process.helpers()).flat_map(pids => pids))
+  awaited = Set.of(
+    look.processes
+      .filter_map((_, process) => {
+        if process.role is :awaited { process.awaited() } else { none }
+      })
+      .join([])
+  )
+
   ends = awaited.keys().filter(pid => {
     diagnosis.waits.waits.get(pid) is some(waits) and waits.any(wait => wait.needs.is_empty())
   })

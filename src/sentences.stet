@@ -1,6 +1,7 @@
 // Says in plain English what a process is doing.
 import printf
-import ./activity { Direction }
+import ./activity { Direction, Watchlist }
+import ./events { Events }
 import ./look { Look }
 import ./threads { Thread }
 
@@ -76,8 +77,7 @@ fn doing(look: Look, pid: Int, thread: Thread) -> Text {
     :on_own_threads => "is waiting for another of its threads"
     :on_signal => "is waiting for a signal"
     :opening_pipe => "is waiting for someone to open the other end of a named pipe"
-    :on_events(:in_epoll(_), _) => "is waiting for events, with epoll"
-    :on_events(_, _) => "is waiting for events, with poll or select"
+    :on_events(list, _) => on_events(look, list, thread)
     :on_unknown(function) if function == "0" => "is waiting for something unknown"
     :on_unknown(function) => "is waiting in the kernel function {printable(function)}"
     :hidden => "is doing something that the system hides"
@@ -92,6 +92,36 @@ fn on_pipe(pipe: Str, direction: Direction, other_end: Text?) -> Text {
 
   holders = other_end else return "{wait} ({pipe}), but nobody in sight can {verb} that pipe"
   "{wait} ({pipe}), and only {holders} can {verb} that pipe"
+}
+
+fn on_events(look: Look, list: Watchlist, thread: Thread) -> Text {
+  call = if list is :in_epoll(_) { "epoll" } else { "poll or select" }
+  wait = "is waiting for events, with {call}"
+  events = thread.events else return wait
+  wanted = wanted_events(look, events.value)
+  if wanted.is_empty() { return wait }
+  "{wait}, {if list is :in_memory { "probably " } else { "" }}{wanted.join(", or ")}"
+}
+
+fn wanted_events(look: Look, events: Events) -> List<Text> {
+  by_peers = events.awaited.group_by(pipe => (pipe.direction, copy pipe.peers))
+  pipes = by_peers.map(((direction, peers), ends) => {
+    verb = if direction is :reading { "write to" } else { "read" }
+    fds = descriptor_names(ends.map(pipe => pipe.fd))
+    "for {names_of(look, peers, "or")} to {verb} a pipe ({fds})"
+  })
+
+  var wanted = List<Text>()
+  if not pipes.is_empty() { wanted.push(listed(pipes, "or")) }
+  if not events.children.is_empty() {
+    wanted.push("for {names_of(look, events.children, "or")} to exit")
+  }
+
+  if not events.sockets.is_empty() {
+    wanted.push("for a socket ({descriptor_names(events.sockets)})")
+  }
+
+  wanted
 }
 
 fn lock_holders(look: Look, pid: Int, thread: Thread) -> Text {
@@ -120,6 +150,10 @@ fn descriptor_name(fd: Int) -> Text {
     2 => "its standard error"
     else => "its descriptor {fd}"
   }
+}
+
+pub fn descriptor_names(fds: [Int]) -> Text {
+  listed(Set.of(fds).keys().sorted().map(fd => descriptor_name(fd)), "or")
 }
 
 // What would end a thread's wait, once those it's waiting for had been stopped.

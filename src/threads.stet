@@ -1,6 +1,7 @@
 // Reads one thread, and finds the processes that could end its wait.
 import ./activity { Activity, Child, Direction, Numbering }
 import ./census { Census, Opening, read_descriptor, read_status }
+import ./events { Events, Survey }
 import ./inheritance { may_have_hidden_holder, possible_receivers }
 import ./kernel { Proc, Unseen }
 import ./locks { Lock, LockKind }
@@ -22,11 +23,17 @@ pub data Thread {
   target: Target? = none,
   needs: List<Need> = [],
   request: Request? = none,
+  events: Frozen<Events>? = none,
   may_have_hidden_helper: Bool = false,  // someone unseen may share the pipe, or a lock in its way
   may_have_hidden_blocker: Bool = false,  // someone unseen may have another lock in its way
   receivers: List<Int> = [],  // those who may have that pipe or lock waiting in a socket
   blocks_sigterm: Bool = false,
   tracer: Int? = none,
+}
+
+// Those who are seen to be able to end its wait, even if that isn't followed.
+pub fn Thread.helpers(self) -> List<Int> {
+  if @events is some(events) { events.helpers() } else { @needs.flat_map(need => need.helpers) }
 }
 
 // Whether its wait might outlast all the helpers that are seen.
@@ -90,6 +97,22 @@ fn Thread.find_needs(edit self, census: Census, pid: Int) {
       @follow_lock(census, pid, own, range_requests(census, pid, own, kind))
     }
     else => {}
+  }
+}
+
+// This is done for all of a process's threads at once, so that they can share one survey.
+pub fn follow_events(census: Census, pid: Int, edit threads: [Thread]) {
+  if not threads.any(thread => thread.activity is :on_events(_, _)) { return }
+  var survey = Survey(census, pid)
+  for edit thread in threads { thread.follow_events(census, edit survey) }
+}
+
+fn Thread.follow_events(edit self, census: Census, edit survey: Survey) {
+  :on_events(list, _) = @activity else return
+  @events = survey.events(census, @id, list) catch why {
+    // Another thread may have closed the epoll, and the wait goes on regardless.
+    if why is :hidden { @activity = :hidden }
+    return
   }
 }
 

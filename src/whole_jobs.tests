@@ -211,7 +211,7 @@ test "the report says what it couldn't see, and doesn't call that healthy" (seed
 
   opaque = Set.of(world.processes.keys()).filter(pid => {
     process = world.processes[pid]
-    process.is_hidden or (process.threads.has(:poll) and not process.threads.has(:spin))
+    process.is_hidden or (process.threads.has(:pause) and not process.threads.has(:spin))
   })
 
   unfollowed = opaque.intersection(world.job())

@@ -2,7 +2,7 @@
 // or not, and shares no code with the program.
 import random { Rng }
 import ./fake_proc {
-  FakeFile, FakeProc, flocking, joining_thread, lock_file, ofd_locking, pidfd, polling,
+  FakeFile, FakeProc, flocking, joining_thread, lock_file, ofd_locking, pidfd, pausing,
   posix_locking, read_end, reading, sleeping, socket, waiting_by_id, waiting_by_pidfd, waiting_for,
   waiting_for_any_child, write_end, writing,
 }
@@ -46,7 +46,7 @@ fn Claim.is_upgraded_by(self, wanted: Claim) -> Bool {
 // A full pipe blocks its writers, and an empty one its readers.
 pub data Pipe { readers: List<Int>, writers: List<Int>, is_full: Bool, is_named: Bool }
 
-pub type Call = sleep | poll | join | spin | transfer(pipe: Int) | wait(child: Int?) | lock(Claim)
+pub type Call = sleep | pause | join | spin | transfer(pipe: Int) | wait(child: Int?) | lock(Claim)
 pub type WaitCall = wait4 | waitid | pidfd
 pub type Trigger = timer | sigalrm | sigchld | sigusr1
 
@@ -78,7 +78,7 @@ pub fn World.children(self, parent: Int) -> List<Int> {
 // For each thing in a call's way, those who could remove it. It's empty if the call can return.
 pub fn World.obstacles(self, pid: Int, call: Call) -> List<List<Int>> {
   found: List<List<Int>> = match call {
-    :sleep | :poll | :join | :spin => []
+    :sleep | :pause | :join | :spin => []
     :transfer(at) => [if @pipes[at].is_full { @pipes[at].readers } else { @pipes[at].writers }]
     :wait(wanted) => [@children(pid).filter(child => wanted is none or wanted == child)]
     :lock(wanted) => @held.filter(held => held.shuts_out(wanted)).map(held => held.owners)
@@ -100,7 +100,10 @@ fn World.grant(edit self, lock: Claim) {
 pub fn World.settle(edit self) {
   for pid in @processes.keys() {
     for at, call in copy @processes[pid].threads {
-      if call is :sleep | :poll | :join | :spin or not @obstacles(pid, call).is_empty() { continue }
+      if call is :sleep | :pause | :join | :spin or not @obstacles(pid, call).is_empty() {
+        continue
+      }
+
       if call is :lock(granted) { @grant(granted) }
       @processes[pid].threads[at] = :sleep
       @processes[pid].wakings += 1
@@ -132,7 +135,7 @@ pub fn World.is_ended_by(self, stop: Set<Int>, pid: Int, call: Call) -> Bool {
   after = @without(stop)
   left = after.obstacles(pid, call)
   match call {
-    :sleep | :poll | :join | :spin => false
+    :sleep | :pause | :join | :spin => false
     :transfer(_) => left.is_empty()
     :wait(_) => left != @obstacles(pid, call) and left.join([]).all(child => not @lists(child))
     :lock(wanted) => left.is_empty()
@@ -307,7 +310,7 @@ fn World.draw_call(edit self, edit rng: Rng, style: Style, pid: Int) -> Call {
   children = @children(pid)
   match rng.below(20) {
     0 => :sleep
-    1 => :poll
+    1 => :pause
     2..=7 if not children.is_empty() =>
       :wait(if rng.chance(0.5) { rng.choice(children) } else { none })
     _ if pid != daemon and rng.chance(style.pipe_share) => {
@@ -359,7 +362,7 @@ fn World.draw_stranger(edit self, edit rng: Rng) {
 // Gives a process another thread or, if there's room, has it wait for any child and start one.
 fn World.draw_spare(edit self, edit rng: Rng, family: [Int]) {
   pid = family[rng.below(family.size)]
-  call: Call = if rng.chance(0.3) { :spin } else if rng.chance(0.3) { :poll } else { :sleep }
+  call: Call = if rng.chance(0.3) { :spin } else if rng.chance(0.3) { :pause } else { :sleep }
   if family.size < 6 and not @children(pid).is_empty() {
     @processes[pid].threads = [:wait(none)]
     @processes[top + family.size] = Process { parent: pid, threads: [call] }
@@ -482,7 +485,7 @@ fn World.files_of(self, pid: Int) -> List<FakeFile> {
 fn World.syscall(self, pid: Int, call: Call, edit files: List<FakeFile>) -> Text {
   match call {
     :sleep | :spin => sleeping
-    :poll => polling
+    :pause => pausing
     :join => joining_thread
     :wait(none) => waiting_for_any_child
     :wait(some(child)) => match @processes[pid].waits_by {
