@@ -58,7 +58,7 @@ pub fn Sighting.has_spare_thread(self) -> Bool {
 pub fn Sighting.spare_children(self, group: Set<Int>) -> Set<Int> {
   awaited = @threads
     .flat_map(thread => thread.needs)
-    .filter(need => need.may_repeat and need.helpers.any(child => group.has(child)))
+    .filter(need => need.kind.has_spares and need.helpers.any(child => group.has(child)))
   Set.of(awaited.flat_map(need => need.helpers)).difference(group)
 }
 

@@ -171,7 +171,7 @@ pub spec fn takes_a_member(looks: [Look], pid: Int, need: Need, group: Set<Int>)
   opaque
   (any helper in need.helpers { helper != pid and group.has(helper) })
     and every helper in need.helpers {
-      group.has(helper) or (need.may_repeat and not is_busy(looks, helper))
+      group.has(helper) or (need.kind is :children and not is_busy(looks, helper))
     }
 }
 
@@ -196,10 +196,10 @@ pub spec fn stalls_the_job(looks: [Look], group: Set<Int>) -> Bool {
 }
 
 // Once these processes had exited, the need would still be up to the group. A parent that waits for
-// any child is taken to go on and wait for the rest.
+// any child is taken to go on and wait for the rest, and so is an event waiter.
 pub spec fn outlasts(need: Need, stopped: Set<Int>, group: Set<Int>) -> Bool {
   (any helper in need.helpers { group.has(helper) and not stopped.has(helper) })
-    and (need.may_repeat
+    and (need.kind is :children | :events
       or every helper in need.helpers { group.has(helper) or stopped.has(helper) })
 }
 
@@ -219,7 +219,7 @@ pub spec fn stays_stuck(graph: WaitGraph, group: Set<Int>, stopped: Set<Int>) ->
 pub spec fn is_wait_for(wait: Wait, members: Set<Int>) -> Bool {
   any need in wait.needs {
     is_left_to(need, members)
-      or (need.may_repeat and any child in need.helpers { members.has(child) })
+      or (need.kind is :children and any child in need.helpers { members.has(child) })
   }
 }
 
@@ -235,7 +235,7 @@ pub spec fn all_go_on(
   group: Set<Int>,
 ) -> Bool {
   opaque
-  (any wait in waits { goes_on(wait, stopped, group) }) and every wait in waits {
+  (any wait in waits { is_wait_for(wait, members) }) and every wait in waits {
     goes_on(wait, stopped, group) or not is_wait_for(wait, members)
   }
 }

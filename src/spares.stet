@@ -121,7 +121,7 @@ fn on_others(looks: [Look], pid: Int, need: Need) -> List<Need> {
 
   others = need.helpers.filter(helper => helper != pid)
   if others.is_empty() { return [] }
-  if not need.may_repeat { return [copy need] }
+  if not need.kind.has_spares { return [copy need] }
   busy = need.helpers.filter(child => is_always_running(looks, child))
   others.map(child => Need { helpers: busy + [child] })
 }

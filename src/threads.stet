@@ -128,7 +128,7 @@ fn child_need(census: Census, pid: Int, thread: Int, wanted: Child) -> Need {
     }
   }
 
-  Need { helpers, may_repeat: true }
+  Need { helpers, kind: :children }
 }
 
 // A process in a container knows its children by their IDs there.

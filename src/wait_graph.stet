@@ -3,14 +3,17 @@
 import graph
 import ./rules { all_go_on, goes_on, is_wait_for, stays_stalled, stays_stuck }
 
+// A need may repeat if one helper is enough to wake the thread, but it may go back to wait for the
+// rest, as a shell does for each stage of a pipeline. Its helpers outside a cycle may be spares.
+pub table NeedKind | may_repeat: Bool | has_spares: Bool {
+  pipe_or_lock     | false            | false
+  children         | true             | true
+  events           | true             | false
+}
+
 // Something that a thread is waiting for. Any one of the helpers could supply it. If there are
 // none, whoever could is out of sight, so it may be supplied at any time.
-pub data Need {
-  helpers: List<Int>,
-  // One helper is enough to wake the thread, but it may go back to wait for the rest, as a shell
-  // does for each stage of a pipeline.
-  may_repeat: Bool = false,
-}
+pub data Need { helpers: List<Int>, kind: NeedKind = :pipe_or_lock }
 
 // A thread goes on once all of its needs are met. One that can go on by itself has none.
 pub data Wait { needs: List<Need> }
@@ -24,7 +27,7 @@ pub fn Need.is_up_to(self, group: Set<Int>) -> Bool {
 
 // Supposes that whoever may go back to wait for the other helpers does so.
 pub fn Need.at_worst(self) -> List<Need> {
-  if @may_repeat { @helpers.map(helper => Need { helpers: [helper] }) } else { [copy self] }
+  if @kind.may_repeat { @helpers.map(helper => Need { helpers: [helper] }) } else { [copy self] }
 }
 
 pub fn are_up_to(waits: [Wait], group: Set<Int>) -> Bool {
@@ -70,7 +73,8 @@ fn Wait.within(self, group: Set<Int>) -> Wait? {
   claim every part: Set<Int> {
     every stopped: Set<Int> {
       if group.has_all(part) and group.has_all(stopped) {
-        goes_on(self, stopped, part) == (result is some(wait) and goes_on(wait, stopped, part))
+        (is_wait_for(self, group) and goes_on(self, stopped, part))
+          == (result is some(wait) and goes_on(wait, stopped, part))
       }
     }
   }
@@ -80,12 +84,13 @@ fn Wait.within(self, group: Set<Int>) -> Wait? {
 }
 
 fn Need.within(self, group: Set<Int>) -> Need {
-  claim result.may_repeat == @may_repeat
+  claim result.kind == @kind
   claim every helper: Int {
-    result.helpers.has(helper) == (@helpers.has(helper) and (not @may_repeat or group.has(helper)))
+    result.helpers.has(helper)
+      == (@helpers.has(helper) and (not @kind.has_spares or group.has(helper)))
   }
 
-  Need { ..self, helpers: @helpers.filter(helper => not @may_repeat or group.has(helper)) }
+  Need { ..self, helpers: @helpers.filter(helper => not @kind.has_spares or group.has(helper)) }
 }
 
 // Nobody outside the group can release any of its members.

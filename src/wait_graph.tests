@@ -66,3 +66,15 @@ test "the stuck are those left when everyone who can move has" (threads: List<(F
   expect cycles.is_empty() == left.is_empty()
   for cycle in cycles { expect stuck_among([look], cycle) == cycle }
 }
+
+test "a child outside a group is a spare, but any other helper outside it makes the thread one" {
+  (kind, left): (NeedKind, List<Wait>) = each(
+    (:children, [Wait { needs: [Need { helpers: [2], kind: :children }] }]),
+    (:events, []),
+    (:pipe_or_lock, []),
+  )
+
+  var look = graph_of([(2, [[1]]), (3, [])])
+  look.waits[1] = [Wait { needs: [Need { helpers: [2, 3], kind }] }]
+  expect look.within(Set.of([1, 2])).waits[1] == left
+}
