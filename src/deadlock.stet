@@ -2,7 +2,8 @@
 import ./look { Look, Sighting }
 import ./rules {
   depends_only_on, has_no_unseen_child, has_no_unseen_holder, has_no_way_out, is_always_still,
-  is_stuck_for_good, may_time_out, may_wake_itself, never_ran, waits_on_named_pipe,
+  is_stuck_for_good, may_get_an_event, may_time_out, may_wake_itself, never_ran,
+  waits_on_named_pipe,
 }
 import ./threads { Thread }
 import ./wait_graph { Need, Wait, WaitGraph, are_up_to, is_closed, stuck_among }
@@ -12,7 +13,7 @@ import ./wait_graph { Need, Wait, WaitGraph, are_up_to, is_closed, stuck_among }
 pub const min_looks = 3
 
 // A reason why a process might not stay in its wait, though all that it waits for are stuck.
-pub type Doubt = woke | timer | named_pipe | signal_handler | unseen_holders | unseen_child
+pub type Doubt = woke | timer | named_pipe | signal_handler | event | unseen_holders | unseen_child
 
 pub fn has_doubt(looks: [Look], pid: Int, process: Sighting, doubt: Doubt) -> Bool {
   require looks.size > 0
@@ -21,6 +22,7 @@ pub fn has_doubt(looks: [Look], pid: Int, process: Sighting, doubt: Doubt) -> Bo
     :timer => may_time_out(process)
     :named_pipe => waits_on_named_pipe(process)
     :signal_handler => may_wake_itself(pid, process)
+    :event => may_get_an_event(process)
     :unseen_holders => not has_no_unseen_holder(looks, pid)
     :unseen_child => not has_no_unseen_child(looks, pid)
   }
@@ -33,6 +35,8 @@ pub fn has_doubt(looks: [Look], pid: Int, process: Sighting, doubt: Doubt) -> Bo
     // A handler that writes to the process's own pipe is a usual way to wait for a signal.
     :signal_handler => process.handlers.expects_any_signal()
       and process.threads.any(thread => reads_own_pipe(thread, pid))
+
+    :event => process.threads.any(thread => not stray_events(process, thread).is_empty())
 
     // One clear look is enough, since those who stand still give their files to nobody new, and
     // start no child. The first doesn't count, as it's taken before they're seen to stand still.
@@ -69,6 +73,21 @@ fn beyond_doubt(looks: [Look]) -> Set<Int> {
   found
 }
 
+// What might end an event wait, with no help from those at the other ends of its pipes.
+pub type StrayEvent = time_limit | other_file(fd: Int) | named_pipe(fd: Int) | own_pipe(fd: Int)
+
+pub fn stray_events(process: Sighting, thread: Thread) -> List<StrayEvent> {
+  events = thread.followed_events() else return []
+  var found = events.others.map(fd => StrayEvent.other_file(fd))
+  if thread.activity is :on_events(_, true) { found.push(:time_limit) }
+  for pipe in events.pipes {
+    if pipe.is_named { found.push(:named_pipe(pipe.fd)) }
+    if pipe.is_own and process.handlers.expects_any_signal() { found.push(:own_pipe(pipe.fd)) }
+  }
+
+  found
+}
+
 fn is_on_named_pipe(thread: Thread) -> Bool {
   thread.activity is :on_pipe(_, _) and thread.target is some(pipe) and pipe.path is not none
 }
@@ -98,13 +117,15 @@ pub fn is_same_wait(before: Thread, after: Thread) -> Bool {
 }
 
 // A SIGCHLD handler could close a pipe or release a lock, so it counts as one more thread, which
-// waits for any child. That alone doesn't make a process stuck.
+// waits for any child, or for anyone who might end an event wait that was guessed wrongly. That
+// alone doesn't make a process stuck.
 fn waits_with_handler(process: Sighting) -> List<Wait> {
   claim every group: Set<Int> { are_up_to(result, group) == depends_only_on(process, group) }
 
   waits = process.waits()
-  if waits.is_empty() or process.watched_children.is_empty() { return waits }
-  waits + [Wait { needs: [Need { helpers: process.watched_children }] }]
+  wakers = process.watched_children + process.event_wakers()
+  if waits.is_empty() or wakers.is_empty() { return waits }
+  waits + [Wait { needs: [Need { helpers: wakers }] }]
 }
 
 fn graph_with_handlers(look: Look) -> WaitGraph {

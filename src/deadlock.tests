@@ -1,5 +1,5 @@
 import ./fake_proc {
-  FakeProc, joining_thread, lock_file, lock_line, polling, posix_locking, read_end, reading,
+  FakeProc, joining_thread, lock_file, lock_line, pausing, posix_locking, read_end, reading,
   sleeping, waiting_for, waiting_for_any_child, write_end, writing,
 }
 import ./kernel { Proc }
@@ -24,7 +24,7 @@ test "it's no deadlock if there's any way out" {
   Proc.start_export()
   match each(WayOut.all) {
     :outsider => Proc.start(20, "reader", 1, sleeping, [read_end(7)])
-    :thread => Proc.start_thread(12, 10, polling)
+    :thread => Proc.start_thread(12, 10, pausing)
     :timer => Proc.tasks[10].timers = "ID: 0"
     :alarm => Proc.tasks[10].caught = 0x2000
     :named_pipe => Proc.tasks[11].files[0].path = "/run/fifo"

@@ -318,7 +318,7 @@ fn leads_out_of_sight(thread: Thread, is_still: Bool) -> Bool {
     :on_pipe(_, _) | :on_flock(_, _) | :on_range_lock(_, _) => is_unmatched
     :on_child(_) => is_unmatched and is_still  // Otherwise the child is newer than the census.
     :uninterruptible => is_still
-    :on_events(_, _) => true
+    :on_events(_, _) => thread.needs.is_empty()
     :on_other_file(_, _) | :on_signal | :opening_pipe | :on_unknown(_) | :hidden => true
   }
 }

@@ -1,5 +1,5 @@
 import ./fake_proc {
-  FakeProc, lock_file, lock_line, ofd_locking, polling, read_end, reading, sleeping, write_end,
+  FakeProc, lock_file, lock_line, ofd_locking, pausing, read_end, reading, sleeping, write_end,
   writing,
 }
 import ./kernel { Proc }
@@ -14,7 +14,7 @@ test "each verdict" {
   expect examine().verdict() == :deadlock
   Proc.tasks[10].timers = "ID: 0"
   expect examine().verdict() == :possible_deadlock
-  Proc.tasks[10].call = polling
+  Proc.tasks[10].call = pausing
   expect examine().verdict() == :unclear
   Proc.tasks[10].call = sleeping
   expect examine().verdict() == :no_deadlock

@@ -1,7 +1,8 @@
 // Waits in poll, select and epoll, from /proc to the report.
 import ./diagnosis { diagnose }
 import ./fake_proc {
-  FakeProc, dev_null, polling, read_end, reading, sleeping, socket, terminal, write_end,
+  FakeProc, dev_null, edge_triggered, epolling, flocking, input, lock_file, output, polling,
+  read_end, reading, sleeping, socket, terminal, waiting_for, write_end,
 }
 import ./kernel { Proc }
 import ./look { next_look, watch }
@@ -39,4 +40,168 @@ test "an outsider who could end it is shown, but has no say in the verdict" {
 
   Proc.tasks[20].call = sleeping
   expect report_now().starts_with("Unclear:")
+}
+
+const cycle = "script (10) and flock (11) are waiting for each other.\n"
+
+// The lines below "Why that isn't certain", in a report of a possible deadlock.
+fn doubts_now() -> List<Text> {
+  report = report_now()
+  expect report.starts_with("Possible deadlock: {cycle}")
+  rest = report.cut_text("Why that isn't certain:\n").1 else panic("there are no doubts")
+  rest.cut_text("\n\n").0.lines().map(line => "{line.trim()}")
+}
+
+test "a script that polls a child who wants its lock is deadlocked" {
+  Proc.start_capture()
+  expect report_now() == """
+    Deadlock: script (10) and flock (11) are waiting for each other.
+      script (10) is waiting for events, with poll or select, probably for flock (11) to write to a pipe (its descriptor 4 or its descriptor 5).
+      flock (11) is waiting for a lock on /run/lock, and only script (10) can release that lock.
+      Nobody else can end these waits, and they lasted through all 3 looks.
+
+    To break it:
+      Stop flock (11), with `kill 11`.
+      In turn, that could free script (10).
+      What's stopped won't finish its work, so check the job's output.
+      Look again afterwards, since a freed process can get stuck anew.
+
+    Commands:
+           10  script
+           11  flock
+
+    """
+}
+
+test "a time limit is a doubt" {
+  Proc.start_capture()
+  Proc.wait_in_epoll(10, [4, 5])
+  Proc.tasks[10].call = epolling(6, limit: "0x186a0")
+  expect doubts_now() == ["script (10) has a time limit on its wait for events."]
+}
+
+test "so is a sleeping thread" {
+  Proc.start_capture()
+  Proc.start_thread(12, 10, sleeping)
+  expect doubts_now() == ["script (10) has another thread, which might yet end the wait."]
+}
+
+test "any other descriptor is a doubt for poll, and for epoll only if it's registered" {
+  (file, what) = each(
+    (terminal, "something that can't be followed, such as a terminal or a socket"),
+    (socket(0), "something that can't be followed, such as a terminal or a socket"),
+    (write_end(9), "a pipe with someone at its other end who might still move"),
+  )
+
+  Proc.start_capture()
+  Proc.tasks[10].files[1] = file
+  Proc.start(20, "outsider", 1, sleeping, [read_end(9)])
+  expect doubts_now() == ["script (10) could be woken by its standard output: {what}."]
+  expect not report_now().contains("outsider")
+  Proc.wait_in_epoll(10, [4, 5])
+  expect report_now().starts_with("Deadlock: {cycle}")
+  Proc.wait_in_epoll(10, [1, 4, 5])
+  expect not report_now().starts_with("Deadlock:")
+}
+
+test "the standard input that the guess left out is a doubt, unless it's from a member" {
+  Proc.start_capture()
+  Proc.tasks[10].files[0] = read_end(9)
+  Proc.tasks[11].files.push(write_end(9))
+  expect report_now().starts_with("Deadlock:")
+  Proc.start(20, "feeder", 1, sleeping, [write_end(9)])
+  expect doubts_now() is [doubt] and doubt.contains("its standard input: a pipe with someone")
+}
+
+test "a named pipe is a doubt, and so is its own if it catches signals" {
+  Proc.start_capture()
+  Proc.tasks[10].files += [read_end(9), write_end(9)]
+  expect report_now().starts_with("Deadlock:")
+  Proc.tasks[10].caught = 0x200
+  Proc.tasks[10].files[5].path = "/run/fifo"
+  if each(true, false) { Proc.wait_in_epoll(10, [4, 5, 6, 7]) }
+  expect doubts_now() == [
+    "script (10) could be woken by its descriptor 5: a named pipe, which any other process could still open.",
+    "script (10) catches signals, and a handler might write to its own pipe (its descriptor 6 or its descriptor 7).",
+  ]
+}
+
+type Blindness = stranger | parent_init | container | level_triggered
+
+test "a pipe with nobody at its other end is closed, unless someone might be out of sight" {
+  Proc.start_capture()
+  Proc.tasks[10].files[0] = read_end(9)
+  Proc.tasks[10].parent = 5
+  Proc.start(5, "sh", 1, waiting_for(10))
+  Proc.tasks[1].unseen = :hidden
+  expect report_now().starts_with("Deadlock:")
+  match each(Blindness.all) {
+    :stranger => {
+      Proc.start_hidden(3, 1)
+      Proc.tasks[3].started = 3
+    }
+    :parent_init => Proc.tasks[10].parent = 1
+    :container => _ = Proc.tasks.swap_remove(2)
+    :level_triggered => {
+      Proc.wait_in_epoll(10, [0, 4], input | edge_triggered)
+      expect report_now().starts_with("Deadlock:")
+      Proc.wait_in_epoll(10, [0, 4])
+    }
+  }
+
+  expect doubts_now() == [
+    "Someone might hold the same pipe or lock where it couldn't be seen.",
+    "script (10) could be woken by its standard input: a pipe whose other end may be out of sight.",
+  ]
+}
+
+test "a slow child is no deadlock, and a leftover daemon is named" {
+  Proc.start(10, "script", 1, polling, [dev_null, read_end(7)])
+  (parent, name) = each((10, "sleep (11)"), (1, "sleep (11, outside the job)"))
+  Proc.start(11, "sleep", parent, sleeping, [write_end(7)])
+  report = report_now()
+  expect report.starts_with("No deadlock: the waits lead to {name}, and not around a cycle.")
+  expect report.ends_with("11  sleep\n")
+}
+
+test "a second child that can move is no spare, but a way out" {
+  Proc.start_capture()
+  Proc.start(12, "sleep", 10, sleeping, [write_end(9)])
+  if each(true, false) {
+    Proc.tasks[10].files.push(read_end(9))
+  } else {
+    Proc.tasks[10].caught = 0x10000
+  }
+
+  expect report_now().starts_with(
+    "No deadlock: the waits lead to sleep (12).\n"
+      + "  Some waits go around a cycle, through script (10) and flock (11)."
+  )
+}
+
+test "stopping one of two children would leave it waiting for the other" {
+  Proc.start_capture()
+  Proc.tasks[10].files.push(read_end(9))
+  Proc.start(12, "flock", 10, flocking(1), [write_end(9), lock_file()])
+  expect report_now().contains("""
+    To break it:
+      Stop script (10), with `kill 10`.
+      The lock on /run/lock would be released, and flock (11) and flock (12) would take turns, in no set order.
+    """)
+}
+
+test "a wait for room in a pipe is followed in epoll, and isn't guessed for poll" {
+  Proc.start_capture()
+  Proc.tasks[10].files.truncate(4)
+  Proc.tasks[10].files.push(write_end(9))
+  Proc.tasks[11].files[0] = read_end(9)
+  expect report_now().starts_with("Unclear: no cycle was found")
+  Proc.wait_in_epoll(10, [4], output)
+  expect report_now().starts_with("Deadlock: {cycle}")
+}
+
+test "nor is a wait on nothing but its own pipe" {
+  Proc.start(10, "loner", 1, polling, [read_end(7), write_end(7)])
+  if each(true, false) { Proc.wait_in_epoll(10, [0]) }
+  expect report_now().contains("It isn't known who could wake loner (10).")
 }

@@ -1,6 +1,7 @@
 // What a wait in poll, select or epoll could be watching, and who can end it.
 import ./activity { Direction, Watchlist }
 import ./census { Census, Opening, read_descriptor }
+import ./inheritance { may_have_hidden_holder, may_have_holder_afar, possible_receivers }
 import ./kernel { Proc, Unseen }
 import ./mounts { Mounts, Source, read_mounts }
 import ./procfs { Descriptor, Registration }
@@ -12,7 +13,11 @@ const standard_error = 2
 pub data PipeEnd {
   fd: Int,
   direction: Direction,
-  peers: List<Int>,  // the other processes that hold the other end
+  peers: List<Int>,    // the other processes that hold the other end
+  is_own: Bool,        // this process holds it too
+  holders: List<Int>,  // of either end
+  is_named: Bool,
+  may_lead_out_of_sight: Bool,  // nobody is seen at the other end, which may not be closed
 }
 
 pub data Events {
@@ -22,14 +27,28 @@ pub data Events {
 
   // If there are any, the wait may be for anyone on the network.
   sockets: List<Int> = [],
+
+  // All else that it could be watching, and that might wake it. This doesn't depend on the guess.
+  pipes: List<PipeEnd> = [],  // the awaited too
+  others: List<Int> = [],     // descriptors that aren't followed, such as a terminal
+  may_have_hidden_peer: Bool = false,
+  receivers: List<Int> = [],  // those who may have one of the pipes waiting in a socket
 }
 
 pub fn Events.helpers(self) -> List<Int> {
   Set.of(@awaited.flat_map(pipe => pipe.peers) + @children).keys().sorted()
 }
 
+// All who might wake it, whatever it's really watching.
+pub fn Events.wakers(self) -> List<Int> { @pipes.flat_map(pipe => pipe.peers) }
+
 // What a descriptor leads to, and for a pipe, who holds each end.
-data Finding { source: Source, readers: List<Int> = [], writers: List<Int> = [] }
+data Finding {
+  source: Source,
+  readers: List<Int> = [],
+  writers: List<Int> = [],
+  is_named: Bool = false,
+}
 
 // One process's event waits. Its threads mostly watch the same things, which are looked up once.
 pub type Survey {
@@ -51,6 +70,13 @@ pub fn Survey.events(edit self, census: Census, thread: Int, list: Watchlist) ->
   var events = Events { children: census.watched_children(@pid) }
   if epoll is some(descriptor) { @add_registered(census, descriptor, edit events) }
   if list is :in_memory { @add_all_open(census, edit events) }
+  if not events.pipes.is_empty() {
+    holders = Set.of(events.pipes.flat_map(pipe => pipe.holders)).keys()
+    events.receivers = possible_receivers(census, holders)
+    events.may_have_hidden_peer = may_have_hidden_holder(census, holders)
+      or events.pipes.any(pipe => pipe.may_lead_out_of_sight)
+  }
+
   frozen = Frozen.of(events)
   @known[(list, epoll)] = frozen
   frozen
@@ -61,12 +87,22 @@ fn Survey.add_all_open(edit self, census: Census, edit events: Events) {
     descriptor = opening.descriptor
     found = @find(census, opening)
     match found.source {
-      :pipe if descriptor.can_read => events.add(@end_of(found, descriptor.fd, :reading))
-      :socket if descriptor.fd > standard_error => events.sockets.push_unique(descriptor.fd)
-      else => {}
+      :pipe => {
+        if descriptor.can_read {
+          events.pipes.push(@end_of(census, found, descriptor.fd, :reading))
+        }
+
+        if descriptor.can_write {
+          events.pipes.push(@end_of(census, found, descriptor.fd, :writing))
+        }
+      }
+      :socket if descriptor.fd > standard_error => events.sockets.push(descriptor.fd)
+      :socket | :other => events.others.push(descriptor.fd)
+      :inert => {}
     }
   }
 
+  events.awaited = events.pipes.filter(pipe => pipe.direction is :reading and pipe.counts())
   if events.awaited.any(pipe => pipe.fd != standard_input) {
     events.awaited.retain(pipe => pipe.fd != standard_input)
   }
@@ -75,17 +111,30 @@ fn Survey.add_all_open(edit self, census: Census, edit events: Events) {
 fn Survey.add_registered(edit self, census: Census, epoll: Descriptor, edit events: Events) {
   registrations = procfs.parse_registrations(epoll.registrations) else fail Unseen.hidden
   for registration in registrations {
-    opening = registered_file(census, @pid, registration) else continue
+    opening = registered_file(census, @pid, registration) else {
+      events.others.push(registration.fd)
+      continue
+    }
+
     fd = if opening.pid == @pid { opening.descriptor.fd } else { registration.fd }
     found = @find(census, opening)
     match found.source {
       :pipe => for direction in directions(opening.descriptor, registration) {
-        events.add(@end_of(found, fd, direction))
+        var pipe = @end_of(census, found, fd, direction)
+
+        // If the other end had closed, a level-triggered wait would have returned.
+        if pipe.is_unmatched() and not registration.is_edge_triggered {
+          pipe.may_lead_out_of_sight = true
+        }
+
+        events.pipes.push(pipe)
       }
       :socket => events.sockets.push(fd)
-      else => {}
+      :inert | :other => events.others.push(fd)  // An epoll refuses a file that's always ready.
     }
   }
+
+  events.awaited = events.pipes.filter(pipe => pipe.counts())
 }
 
 // If its descriptor has been closed, the file lives on in a copy, which may be another process's.
@@ -130,6 +179,7 @@ fn examine(census: Census, mounts: Mounts, opening: Opening) -> Finding {
     source,
     readers: owners(ends.filter(end => end.descriptor.can_read)),
     writers: owners(ends.filter(end => end.descriptor.can_write)),
+    is_named: Proc.path_of(opening.task, opening.descriptor.fd) is not none,
   }
 }
 
@@ -137,11 +187,20 @@ fn owners(openings: [Opening]) -> List<Int> {
   Set.of(openings.map(opening => opening.pid)).keys().sorted()
 }
 
-fn Survey.end_of(self, pipe: Finding, fd: Int, direction: Direction) -> PipeEnd {
-  holders = if direction is :reading { pipe.writers } else { pipe.readers }
-  PipeEnd { fd, direction, peers: holders.filter(holder => holder != @pid) }
+fn Survey.end_of(self, census: Census, found: Finding, fd: Int, direction: Direction) -> PipeEnd {
+  across = if direction is :reading { found.writers } else { found.readers }
+  holders = found.readers + found.writers
+  PipeEnd {
+    fd,
+    direction,
+    peers: across.filter(holder => holder != @pid),
+    is_own: across.has(@pid),
+    holders,
+    is_named: found.is_named,
+    may_lead_out_of_sight: across.is_empty() and may_have_holder_afar(census, holders),
+  }
 }
 
-fn Events.add(edit self, take pipe: PipeEnd) {
-  if not pipe.peers.is_empty() { @awaited.push(pipe) }
-}
+fn PipeEnd.counts(self) -> Bool { not @peers.is_empty() }
+
+fn PipeEnd.is_unmatched(self) -> Bool { @peers.is_empty() and not @is_own }

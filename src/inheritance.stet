@@ -26,6 +26,13 @@ pub fn may_have_hidden_holder(census: Census, holders: [Int]) -> Bool {
   })
 }
 
+// For a pipe with nobody in sight at its other end, even a stranger is a likely holder.
+pub fn may_have_holder_afar(census: Census, holders: [Int]) -> Bool {
+  census.is_in_container() or census.coverage.hidden.any(pid => {
+    pid != init or holders.any(holder => census.entries[holder].stat.parent == init)
+  })
+}
+
 // Those in whose sockets the file may be waiting. Init only counts if it's in a holder's session.
 pub fn possible_receivers(census: Census, holders: [Int]) -> List<Int> {
   census.coverage.receivers.keys().filter(pid => {

@@ -50,6 +50,11 @@ pub fn Sighting.awaited(self) -> List<Int> {
 
 pub fn Sighting.helpers(self) -> List<Int> { @threads.flat_map(thread => thread.helpers()) }
 
+// All who might end one of its event waits, whatever that's really watching.
+pub fn Sighting.event_wakers(self) -> List<Int> {
+  @threads.flat_map(thread => thread.followed_events()?.wakers() else [])
+}
+
 pub fn Sighting.has_spare_thread(self) -> Bool {
   @threads.count(thread => thread.activity is not :exited) > 1
 }

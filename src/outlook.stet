@@ -83,6 +83,7 @@ fn is_released(look: Look, thread: Thread, stopped: Set<Int>) -> Bool {
   not thread.needs.is_empty()
     and thread.needs.all(need => need.is_up_to(stopped))
     and not waits_on_tracer(look, thread)
+    and thread.activity is not :on_events(_, _)
 }
 
 // A child's exit is reported to its tracer first, and only reaches the parent if that collects it.

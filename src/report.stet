@@ -2,13 +2,15 @@
 import graph
 import unicode
 import ./contest { Contest }
-import ./deadlock { Doubt, has_doubt, stood_still }
+import ./deadlock { Doubt, has_doubt, stood_still, stray_events }
 import ./diagnosis { Diagnosis, bytes_moved }
 import ./look { Look }
 import ./outlook { foresee }
 import ./remedy { Remedy, suggest }
 import ./rules { is_stuck_for_good }
-import ./sentences { describe, label, listed, locked_file, name_of, names_of, printable, release }
+import ./sentences {
+  describe, descriptor_names, label, listed, locked_file, name_of, names_of, printable, release,
+}
 import ./sigterm { Response }
 import ./spares { slept_through }
 
@@ -205,7 +207,52 @@ fn doubts_about(diagnosis: Diagnosis, pids: [Int], group: Set<Int>) -> List<Text
     )
   }
 
-  lines + pids.flat_map(pid => spare_doubts(diagnosis, pid, group))
+  lines
+    + pids.flat_map(pid => event_doubts(look, pid, group))
+    + pids.flat_map(pid => spare_doubts(diagnosis, pid, group))
+}
+
+// What else might end the process's event waits, if the stuck never move.
+fn event_doubts(look: Look, pid: Int, stuck: Set<Int>) -> List<Text> {
+  process = look.processes[pid]
+  name = name_of(look, pid)
+  var lines = List<Text>(), others = List<Int>(), named = List<Int>(), own = List<Int>()
+  for event in Set.of(process.threads.flat_map(thread => stray_events(process, thread))) {
+    match event {
+      :time_limit => lines.push("{name} has a time limit on its wait for events.")
+      :other_file(fd) => others.push(fd)
+      :named_pipe(fd) => named.push(fd)
+      :own_pipe(fd) => own.push(fd)
+    }
+  }
+
+  var free = List<Int>(), unseen = List<Int>()
+  for thread in process.threads {
+    events = thread.followed_events() else continue
+    for pipe in events.pipes {
+      if pipe.peers.any(peer => not stuck.has(peer)) { free.push(pipe.fd) }
+      if pipe.may_lead_out_of_sight { unseen.push(pipe.fd) }
+    }
+  }
+
+  for (fds, what) in [
+    (others, "something that can't be followed, such as a terminal or a socket"),
+    (free, "a pipe with someone at its other end who might still move"),
+    (unseen, "a pipe whose other end may be out of sight"),
+    (named, "a named pipe, which any other process could still open"),
+  ] {
+    if not fds.is_empty() {
+      lines.push("{name} could be woken by {descriptor_names(fds)}: {what}.")
+    }
+  }
+
+  if not own.is_empty() {
+    lines.push(
+      "{name} catches signals, and a handler might write to its own pipe ({descriptor_names(own)})."
+    )
+  }
+
+  lines
 }
 
 // Each spare has a line of its own, since a long list of names would be cut short.
@@ -234,12 +281,13 @@ fn spare_doubts(diagnosis: Diagnosis, pid: Int, group: Set<Int>) -> List<Text> {
   lines
 }
 
-fn explain(doubt: Doubt, who: Str) -> Text {
+fn explain(doubt: Doubt, who: Str) -> Text? {
   match doubt {
     :woke => "{who} ran between two of the looks. Look again."
     :timer => "{who} may have set a timer that will end its wait."
     :named_pipe => "{who} is waiting on a named pipe, which any other process could still open."
     :signal_handler => "{who} catches signals, and a handler might write to that pipe."
+    :event => none  // These name descriptors, so each process has lines of its own.
     :unseen_holders => "Someone might hold the same pipe or lock where it couldn't be seen."
     :unseen_child => "{who} might be woken by a child that couldn't be seen."
   }

@@ -1,7 +1,8 @@
 import ./diagnosis { diagnose }
 import ./fake_proc {
-  FakeFile, FakeProc, flocking, joining_thread, lock_file, lock_line, polling, posix_locking,
-  read_end, reading, sleeping, socket, waiting_for, waiting_for_any_child, write_end, writing,
+  FakeFile, FakeProc, flocking, joining_thread, lock_file, lock_line, pausing, polling,
+  posix_locking, read_end, reading, sleeping, socket, waiting_for, waiting_for_any_child, write_end,
+  writing,
 }
 import ./kernel { Proc }
 import ./look { next_look, watch }
@@ -305,7 +306,7 @@ test "nor because it has only just closed, or a signal handler writes a heartbea
 
 test "says whose wait couldn't be followed, and that a container hides the rest" {
   Proc.start_export()
-  Proc.tasks[10].call = polling
+  Proc.tasks[10].call = pausing
   Proc.tasks.swap_remove(2)
   report = report_on(10)
   expect report.starts_with("Unclear:") and report.contains("who could wake export (10).")

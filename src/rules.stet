@@ -28,9 +28,20 @@ pub spec fn is_blocked_by(process: Sighting, group: Set<Int>) -> Bool {
   }
 }
 
-// Nor could an outsider's exit run its SIGCHLD handler.
+// Only members hold the other ends of the pipes that it could be watching, whatever was guessed.
+pub spec fn hears_only_from(thread: Thread, group: Set<Int>) -> Bool {
+  if thread.needs.size > 0 and thread.events is some(events) {
+    every pipe in events.pipes {
+      every peer in pipe.peers { group.has(peer) }
+    }
+  }
+}
+
+// Nor could an outsider run its SIGCHLD handler by exiting, or wake it with an event.
 pub spec fn depends_only_on(process: Sighting, group: Set<Int>) -> Bool {
-  is_blocked_by(process, group) and every child in process.watched_children { group.has(child) }
+  is_blocked_by(process, group)
+    and (every child in process.watched_children { group.has(child) })
+    and every thread in process.threads { hears_only_from(thread, group) }
 }
 
 // It's the same process, and none of its threads ran or changed its wait.
@@ -69,6 +80,18 @@ pub spec fn may_wake_itself(pid: Int, process: Sighting) -> Bool {
   }
 }
 
+// An event wait might end with no help from those at the other ends of its pipes.
+pub spec fn may_get_an_event(process: Sighting) -> Bool {
+  catches_signals = (process.handlers.mask & ~routine_signals) != 0
+  any thread in process.threads {
+    thread.needs.size > 0
+      and thread.events is some(events)
+      and (thread.activity is :on_events(_, true)
+        or events.others.size > 0
+        or any pipe in events.pipes { pipe.is_named or (pipe.is_own and catches_signals) })
+  }
+}
+
 // Some look after the first showed that nobody unseen holds its pipes or locks.
 pub spec fn has_no_unseen_holder(looks: [Look], pid: Int) -> Bool {
   any at in 1..looks.size {
@@ -91,6 +114,7 @@ pub spec fn has_no_way_out(looks: [Look], pid: Int, last: Sighting) -> Bool {
     and not may_time_out(last)
     and not waits_on_named_pipe(last)
     and not may_wake_itself(pid, last)
+    and not may_get_an_event(last)
     and has_no_unseen_holder(looks, pid)
     and has_no_unseen_child(looks, pid)
 }
@@ -315,6 +339,7 @@ pub spec fn loses_its_obstacles(look: Look, thread: Thread, stopped: Set<Int>) -
   thread.needs.size > 0
     and (every need in thread.needs { is_left_to(need, stopped) })
     and not hears_after_tracer(look, thread)
+    and thread.activity is not :on_events(_, _)
 }
 
 // Its wait ends when these processes exit, whoever wins a lock and whatever the unseen do.

@@ -1,8 +1,8 @@
 // Cycles that a spare thread or child might break, from /proc to the report.
 import ./diagnosis { diagnose }
 import ./fake_proc {
-  FakeProc, flocking, joining_thread, lock_file, lock_line, polling, read_end, reading, sleeping,
-  waiting_for, waiting_for_any_child, write_end, writing,
+  FakeProc, flocking, joining_thread, lock_file, lock_line, pausing, polling, read_end, reading,
+  sleeping, waiting_for, waiting_for_any_child, write_end, writing,
 }
 import ./kernel { Proc }
 import ./look { Look, next_look, watch }
@@ -28,9 +28,9 @@ fn FakeProc.start_coproc(edit self) {
 
 const export_cycle = "Possible deadlock: export (10) and gzip (11) are waiting for each other.\n"
 
-test "a spare thread makes a deadlock only possible, whether it sleeps, polls or writes a log" {
+test "a spare thread makes a deadlock only possible, whether it sleeps, pauses or writes a log" {
   Proc.start_export()
-  Proc.start_thread(12, 10, each(sleeping, polling))
+  Proc.start_thread(12, 10, each(sleeping, pausing))
   looks = two_looks()
   state = each("S", "R")
   if each(true, false) {

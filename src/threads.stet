@@ -36,6 +36,10 @@ pub fn Thread.helpers(self) -> List<Int> {
   if @events is some(events) { events.helpers() } else { @needs.flat_map(need => need.helpers) }
 }
 
+pub fn Thread.followed_events(self) -> read Events? {
+  if @needs.is_empty() { none } else { (try @events).value }
+}
+
 // Whether its wait might outlast all the helpers that are seen.
 pub fn Thread.may_wait_on_unseen(self) -> Bool {
   @may_have_hidden_helper or @may_have_hidden_blocker
@@ -109,11 +113,20 @@ pub fn follow_events(census: Census, pid: Int, edit threads: [Thread]) {
 
 fn Thread.follow_events(edit self, census: Census, edit survey: Survey) {
   :on_events(list, _) = @activity else return
-  @events = survey.events(census, @id, list) catch why {
+  events = survey.events(census, @id, list) catch why {
     // Another thread may have closed the epoll, and the wait goes on regardless.
     if why is :hidden { @activity = :hidden }
     return
   }
+
+  @events = events
+  helpers = events.helpers()
+
+  // A slow download mustn't look like even a possible deadlock.
+  if helpers.is_empty() or not events.sockets.is_empty() { return }
+  @needs = [Need { helpers, kind: :events }]
+  @may_have_hidden_helper = events.may_have_hidden_peer
+  @receivers = events.receivers
 }
 
 fn child_need(census: Census, pid: Int, thread: Int, wanted: Child) -> Need {

@@ -83,8 +83,11 @@ with running(python(HOLD + CAT + "cat.wait()")) as holder:
           r"might still end.\n  flock \(\d+\) may have set a timer that will end its wait")
 
 # A wait that /proc doesn't spell out.
-check(python(HOLD + "subprocess.run(['flock', 'lock', 'true'], capture_output=True)"), UNCLEAR,
-      "waiting for a lock", "who could wake python")
+check(python(HOLD + """
+import socket
+connection = socket.socketpair()
+subprocess.run(['flock', 'lock', 'true'], capture_output=True)
+"""), UNCLEAR, "waiting for a lock", "who could wake python")
 
 with running(sample("deadlocked/export.py")) as job:
     await_report(job, DEADLOCK)

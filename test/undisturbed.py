@@ -7,7 +7,7 @@ import struct
 import subprocess
 import termios
 
-from harness import UNCLEAR, await_report, examine, python, running
+from harness import NO_DEADLOCK, UNCLEAR, await_report, examine, python, running
 
 
 def condition(job):
@@ -32,7 +32,7 @@ signal.pthread_sigmask(signal.SIG_BLOCK, signal.valid_signals())
 os.write(1, bytes(range(256)) * 8192)
 """)
 with subprocess.Popen(WRITER, stdout=subprocess.PIPE) as job:
-    await_report(job, UNCLEAR, "full pipe")  # Its reader, this script, is in poll.
+    await_report(job, NO_DEADLOCK, "full pipe")  # Its reader, this script, is polling the tool.
     queued = unread_bytes(job.stdout)
     expect_undisturbed(job)
     assert unread_bytes(job.stdout) == queued
