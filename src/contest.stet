@@ -91,7 +91,7 @@ pub fn find_contests(
     .group_by(request => request.file())
     .map((_, requests) => {
       involved = released.filter(thread => is_among(thread, requests))
-      shown = look.processes.keys().filter(pid => {
+      shown = look.shown().filter(pid => {
         not stopped.has(pid)
           and look.processes[pid].threads.any(thread => is_among(thread, requests))
       })

@@ -167,3 +167,17 @@ pub fn deadlocked(looks: [Look]) -> Set<Int> {
   if looks.size < min_looks { return Set() }
   stuck_among(graphs_of(looks), beyond_doubt(looks))
 }
+
+// Returns the group, and all who would be stuck for good if it were.
+pub fn stuck_along_with(looks: [Look], group: Set<Int>) -> Set<Int> {
+  require looks.size > 0
+
+  var graphs = graphs_of(looks)
+  for edit graph in graphs {
+    for pid in group {
+      graph.waits[pid] = [Wait { needs: [Need { helpers: [pid] }] }]
+    }
+  }
+
+  stuck_among(graphs, beyond_doubt(looks).union(group))
+}

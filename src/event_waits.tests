@@ -205,3 +205,41 @@ test "nor is a wait on nothing but its own pipe" {
   if each(true, false) { Proc.wait_in_epoll(10, [0]) }
   expect report_now().contains("It isn't known who could wake loner (10).")
 }
+
+// Outside the job, the script's output goes through tee to gzip.
+fn FakeProc.start_logged_capture(edit self) {
+  @start_capture()
+  @tasks[10].files[1] = write_end(20)
+  @start(20, "tee", 1, reading(0), [read_end(20), write_end(21)])
+  @start(21, "gzip", 1, reading(0), [read_end(21)])
+}
+
+test "an outsider who only waits for the cycle isn't free, and isn't shown" {
+  Proc.start_logged_capture()
+  report = report_now()
+  expect report.starts_with("Deadlock: {cycle}") and not report.contains("tee")
+  Proc.tasks[11].timers = "ID: 0"
+  expect doubts_now() == ["flock (11) may have set a timer that will end its wait."]
+}
+
+test "but is free if anything else could get it going" {
+  Proc.start_logged_capture()
+  match each(0..3) {
+    0 => Proc.tasks[20].timers = "ID: 0"
+    1 => Proc.start_thread(22, 20, sleeping)
+    else => Proc.start(22, "other writer", 1, sleeping, [write_end(20)])
+  }
+
+  expect doubts_now() is [doubt] and doubt.contains("its standard output: a pipe with someone")
+}
+
+test "what such an outsider is doing doesn't touch the report on a slow job" {
+  Proc.start_logged_capture()
+  Proc.tasks[11].call = sleeping
+  expected = report_now()
+  expect expected.starts_with("No deadlock: the waits lead to flock (11), and not")
+  Proc.tasks[20].files += [terminal, read_end(30), write_end(30), read_end(31)]
+  fd = each(2, 3, 5)
+  Proc.tasks[20].call = reading(fd)
+  expect report_now() == expected
+}

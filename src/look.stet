@@ -16,6 +16,7 @@ import ./wait_graph { Wait, WaitGraph, are_up_to }
 pub type Role =
   | awaited    // it's in the job, or the job's waits are followed to it
   | mentioned  // it can end a wait that isn't followed
+  | bystander  // an event wait might hear from it, so it matters whether it's stuck. It isn't shown
 
 pub data Sighting {
   stat: Stat,
@@ -83,9 +84,13 @@ pub fn Look.job(self) -> List<Int> {
   @processes.filter_map((pid, process) => if process.is_in_job { pid } else { none }).sorted()
 }
 
+pub fn Look.shown(self) -> List<Int> {
+  @processes.keys().filter(pid => @processes[pid].role is not :bystander)
+}
+
 // The processes whose waits lead back to them, even if they lead elsewhere too.
 pub fn Look.on_cycles(self) -> List<Int> {
-  pids = @processes.keys()
+  pids = @shown()
   edges = pids.flat_map(pid => {
     @processes[pid].helpers().filter(helper => @processes.has(helper)).map(helper => (pid, helper))
   })
@@ -138,6 +143,8 @@ fn look_from(census: Census, numbering: Numbering, roots: [Int]) -> Look {
   look.take_in(census, numbering, job, job.keys(), :awaited)
   helpers = look.processes.map((_, process) => process.helpers()).join([])
   look.take_in(census, numbering, job, helpers, :mentioned)
+  wakers = look.processes.map((_, process) => process.event_wakers()).join([])
+  look.take_in(census, numbering, job, wakers, :bystander)
   look.awaited = awaited_locks(census, numbering, look.processes)
   look
 }
@@ -151,12 +158,13 @@ fn Look.take_in(
   take pending: List<Int>,
   role: Role,
 ) {
+  var tried = Set<Int>()
   while pending.pop() is some(pid) {
-    if @processes.has(pid) or @vanished.has(pid) { continue }
+    if @processes.has(pid) or @vanished.has(pid) or not tried.add(pid) { continue }
     entry = census.entries.get(pid) else continue  // It's known only by its ID, on a lock.
     process = read_process(census, numbering, pid, entry, job.has(pid)) catch why {
       if why is :gone {
-        @vanished[pid] = entry.stat
+        if role is not :bystander { @vanished[pid] = entry.stat }
         continue
       }
 
@@ -164,7 +172,15 @@ fn Look.take_in(
       Sighting { stat: entry.stat, is_in_job: job.has(pid), threads: [unread] }
     }
 
-    pending.extend(if role is :awaited { process.awaited() } else { process.helpers() })
+    match role {
+      :awaited => pending.extend(process.awaited())
+      :mentioned => pending.extend(process.helpers())
+
+      // Whoever is left out of a look counts as free.
+      :bystander if process.leading_threads().any(thread => thread.needs.is_empty()) => continue
+      :bystander => pending.extend(process.awaited() + process.event_wakers())
+    }
+
     @processes[pid] = Sighting { ..process, role }
   }
 }

@@ -2,7 +2,7 @@
 import graph
 import unicode
 import ./contest { Contest }
-import ./deadlock { Doubt, has_doubt, stood_still, stray_events }
+import ./deadlock { Doubt, has_doubt, stood_still, stray_events, stuck_along_with }
 import ./diagnosis { Diagnosis, bytes_moved }
 import ./look { Look }
 import ./outlook { foresee }
@@ -21,7 +21,7 @@ pub fn render(diagnosis: Diagnosis) -> Text {
   cycles = diagnosis.cycles.sorted_by(cycle => not diagnosis.is_deadlock(cycle))
   in_cycles =
     Set.of(cycles.flat_map(cycle => told_cycles(diagnosis, cycle)).flat_map(told => told.keys()))
-  everyone = in_order(look, look.processes.keys())
+  everyone = in_order(look, look.shown())
   others = everyone.filter(pid => not in_cycles.has(pid))
 
   var sections = cycles.map(cycle => cycle_section(diagnosis, cycle))
@@ -207,8 +207,10 @@ fn doubts_about(diagnosis: Diagnosis, pids: [Int], group: Set<Int>) -> List<Text
     )
   }
 
+  hears_outsiders = pids.any(pid => not group.has_all(Set.of(look.processes[pid].event_wakers())))
+  stuck = if hears_outsiders { stuck_along_with(diagnosis.looks, group) } else { copy group }
   lines
-    + pids.flat_map(pid => event_doubts(look, pid, group))
+    + pids.flat_map(pid => event_doubts(look, pid, stuck))
     + pids.flat_map(pid => spare_doubts(diagnosis, pid, group))
 }
 
