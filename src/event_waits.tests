@@ -243,3 +243,52 @@ test "what such an outsider is doing doesn't touch the report on a slow job" {
   Proc.tasks[20].call = reading(fd)
   expect report_now() == expected
 }
+
+const sure = "That frees script (10): it would see the other end of a pipe close."
+const unsure = "Stop flock (11), with `kill 11`.\n  In turn, that could free script (10)."
+
+test "an epoll waiter is surely freed if one of its pipes would close" {
+  Proc.start_capture()
+  Proc.wait_in_epoll(10, [4, 5])
+  if each(true, false) { Proc.tasks[10].files.push(write_end(7)) }
+  report = report_now()
+  expect report.starts_with("Deadlock: {cycle}") and not report.contains("probably")
+  expect report.contains("Stop flock (11), with `kill 11`.\n  {sure}")
+}
+
+type Snag = own_end | only_children | borrowed_end | hidden_holder | shared_epoll
+
+test "and otherwise only could be" {
+  Proc.start_capture()
+  Proc.wait_in_epoll(10, [4])
+  match each(Snag.all) {
+    :own_end => Proc.tasks[10].files.push(write_end(7))
+    :only_children => {
+      Proc.tasks[10].caught = 0x10000
+      Proc.wait_in_epoll(10, [])
+    }
+    :borrowed_end => {
+      Proc.tasks[10].files[4] = dev_null
+      Proc.tasks[11].files.push(read_end(7))
+    }
+    :hidden_holder => Proc.start_hidden(20, 10)
+    :shared_epoll => {
+      same_epoll = copy Proc.tasks[10].files[6]
+      Proc.start(20, "twin", 1, sleeping, [same_epoll])
+    }
+  }
+
+  expect report_now().contains(unsure)
+}
+
+test "someone free who shares the epoll is a doubt" {
+  Proc.start_capture()
+  Proc.wait_in_epoll(10, [4])
+  Proc.start(12, "twin", 10, sleeping, [read_end(8)])
+  Proc.wait_in_epoll(12, [0])
+  Proc.tasks[12].call = sleeping
+  expect report_now().starts_with("Deadlock:")
+  Proc.tasks[12].files[1] = Proc.tasks[10].files[6]
+  expect doubts_now()
+    == ["script (10) may share its epoll with twin (12), who could give it something new to watch."]
+}

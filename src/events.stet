@@ -17,6 +17,7 @@ pub data PipeEnd {
   is_own: Bool,        // this process holds it too
   holders: List<Int>,  // of either end
   is_named: Bool,
+  is_borrowed: Bool = false,    // its epoll watches an end that only other processes have open
   may_lead_out_of_sight: Bool,  // nobody is seen at the other end, which may not be closed
 }
 
@@ -31,6 +32,7 @@ pub data Events {
   // All else that it could be watching, and that might wake it. This doesn't depend on the guess.
   pipes: List<PipeEnd> = [],  // the awaited too
   others: List<Int> = [],     // descriptors that aren't followed, such as a terminal
+  sharers: List<Int> = [],    // other processes that may have the same epoll, and could add to it
   may_have_hidden_peer: Bool = false,
   receivers: List<Int> = [],  // those who may have one of the pipes waiting in a socket
 }
@@ -40,7 +42,7 @@ pub fn Events.helpers(self) -> List<Int> {
 }
 
 // All who might wake it, whatever it's really watching.
-pub fn Events.wakers(self) -> List<Int> { @pipes.flat_map(pipe => pipe.peers) }
+pub fn Events.wakers(self) -> List<Int> { @pipes.flat_map(pipe => pipe.peers) + @sharers }
 
 // What a descriptor leads to, and for a pipe, who holds each end.
 data Finding {
@@ -121,6 +123,7 @@ fn Survey.add_registered(edit self, census: Census, epoll: Descriptor, edit even
     match found.source {
       :pipe => for direction in directions(opening.descriptor, registration) {
         var pipe = @end_of(census, found, fd, direction)
+        pipe.is_borrowed = opening.pid != @pid
 
         // If the other end had closed, a level-triggered wait would have returned.
         if pipe.is_unmatched() and not registration.is_edge_triggered {
@@ -135,6 +138,12 @@ fn Survey.add_registered(edit self, census: Census, epoll: Descriptor, edit even
   }
 
   events.awaited = events.pipes.filter(pipe => pipe.counts())
+
+  // Every epoll has the same inode, so only what's registered can tell them apart.
+  if registrations.is_empty() { return }
+  events.sharers = owners(census.openings_numbered(epoll.inode).filter(other => {
+    other.pid != @pid and other.descriptor.registrations == epoll.registrations
+  }))
 }
 
 // If its descriptor has been closed, the file lives on in a copy, which may be another process's.

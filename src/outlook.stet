@@ -2,7 +2,9 @@
 import ./contest { Contest, contested_requests, find_contests, is_among }
 import ./locks { Lock }
 import ./look { Look }
-import ./rules { hears_after_tracer, is_surely_freed, loses_its_obstacles, may_lose_its_lock }
+import ./rules {
+  hears_after_tracer, is_surely_freed, loses_its_obstacles, may_lose_its_lock, sees_a_pipe_close,
+}
 import ./threads { Thread }
 
 pub type Prospect =
@@ -83,7 +85,19 @@ fn is_released(look: Look, thread: Thread, stopped: Set<Int>) -> Bool {
   not thread.needs.is_empty()
     and thread.needs.all(need => need.is_up_to(stopped))
     and not waits_on_tracer(look, thread)
-    and thread.activity is not :on_events(_, _)
+    and (thread.activity is not :on_events(_, _) or gets_a_hangup(thread, stopped))
+}
+
+// A guess promises nothing, and nor does a child's exit, since SIGCHLD may be blocked.
+fn gets_a_hangup(thread: Thread, stopped: Set<Int>) -> Bool {
+  claim result == sees_a_pipe_close(thread, stopped)
+
+  if thread.activity is not :on_events(:in_epoll(_), _) { return false }
+  events = thread.events else return false
+  events.sharers.all(sharer => stopped.has(sharer)) and events.pipes.any(pipe => {
+    is_closed = not pipe.peers.is_empty() and pipe.peers.all(peer => stopped.has(peer))
+    is_closed and not pipe.is_own and not pipe.is_borrowed
+  })
 }
 
 // A child's exit is reported to its tracer first, and only reaches the parent if that collects it.

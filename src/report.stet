@@ -228,9 +228,10 @@ fn event_doubts(look: Look, pid: Int, stuck: Set<Int>) -> List<Text> {
     }
   }
 
-  var free = List<Int>(), unseen = List<Int>()
+  var free = List<Int>(), unseen = List<Int>(), sharers = Set<Int>()
   for thread in process.threads {
     events = thread.followed_events() else continue
+    sharers.extend(events.sharers.filter(sharer => not stuck.has(sharer)))
     for pipe in events.pipes {
       if pipe.peers.any(peer => not stuck.has(peer)) { free.push(pipe.fd) }
       if pipe.may_lead_out_of_sight { unseen.push(pipe.fd) }
@@ -246,6 +247,11 @@ fn event_doubts(look: Look, pid: Int, stuck: Set<Int>) -> List<Text> {
     if not fds.is_empty() {
       lines.push("{name} could be woken by {descriptor_names(fds)}: {what}.")
     }
+  }
+
+  if not sharers.is_empty() {
+    who = names_of(look, sharers.keys(), "or")
+    lines.push("{name} may share its epoll with {who}, who could give it something new to watch.")
   }
 
   if not own.is_empty() {

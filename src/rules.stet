@@ -28,10 +28,11 @@ pub spec fn is_blocked_by(process: Sighting, group: Set<Int>) -> Bool {
   }
 }
 
-// Only members hold the other ends of the pipes that it could be watching, whatever was guessed.
+// Only members share its epoll, or hold the other ends of the pipes that it could be watching,
+// whatever was guessed.
 pub spec fn hears_only_from(thread: Thread, group: Set<Int>) -> Bool {
   if thread.needs.size > 0 and thread.events is some(events) {
-    every pipe in events.pipes {
+    (every sharer in events.sharers { group.has(sharer) }) and every pipe in events.pipes {
       every peer in pipe.peers { group.has(peer) }
     }
   }
@@ -333,13 +334,27 @@ pub spec fn hears_after_tracer(look: Look, parent: Thread) -> Bool {
   }
 }
 
+// It's in epoll, so this is no guess. A registered pipe that it has open would lose every holder of
+// its other end, and no other process would be left to take that event.
+pub spec fn sees_a_pipe_close(thread: Thread, stopped: Set<Int>) -> Bool {
+  thread.activity is :on_events(:in_epoll(_), _)
+    and thread.events is some(events)
+    and (every sharer in events.sharers { stopped.has(sharer) })
+    and any pipe in events.pipes {
+      not pipe.is_own
+        and not pipe.is_borrowed
+        and pipe.peers.size > 0
+        and every peer in pipe.peers { stopped.has(peer) }
+    }
+}
+
 // All that it's seen to wait for goes with these processes.
 pub spec fn loses_its_obstacles(look: Look, thread: Thread, stopped: Set<Int>) -> Bool {
   opaque
   thread.needs.size > 0
     and (every need in thread.needs { is_left_to(need, stopped) })
     and not hears_after_tracer(look, thread)
-    and thread.activity is not :on_events(_, _)
+    and if thread.activity is :on_events(_, _) { sees_a_pipe_close(thread, stopped) }
 }
 
 // Its wait ends when these processes exit, whoever wins a lock and whatever the unseen do.

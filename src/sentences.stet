@@ -163,6 +163,7 @@ pub fn release(thread: Thread) -> Text? {
     :on_pipe(_, :reading) => "would reach the end of its input"
     :on_pipe(_, :writing) => "would get a broken pipe, which ends most programs"
     :on_flock(_, _) | :on_range_lock(_, _) => "could take the lock on {locked_file(thread)}"
+    :on_events(_, _) => "would see the other end of a pipe close"
     else => none
   }
 }
