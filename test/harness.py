@@ -34,12 +34,12 @@ def python(code):
 
 
 @contextlib.contextmanager
-def running(command):
+def running(command, stdout=subprocess.DEVNULL):
     job = subprocess.Popen(
         command,
         start_new_session=True,
         stdin=subprocess.DEVNULL,
-        stdout=subprocess.DEVNULL,
+        stdout=stdout,
         env={**os.environ, "TMPDIR": os.getcwd()},
     )
     try:

@@ -23,8 +23,10 @@ check(
     "In turn, that could free lock_order.sh",
 )
 check(sample("deadlocked/nested_lock.sh"), DEADLOCK, r"only nested_lock.sh \(\d+\) can release")
+check(sample("deadlocked/captured_lock.py"), DEADLOCK, "probably for flock", "could free python3")
 
 check(sample("slow/pipeline.sh"), NO_DEADLOCK, "lead to sleep", "gzip .* a full pipe")
 check(sample("slow/quiet_query.sh"), NO_DEADLOCK, "lead to sleep", "gzip .* an empty pipe")
 check(sample("slow/lock_queue.sh"), NO_DEADLOCK, "lead to sleep", "is waiting for a lock")
 check(sample("slow/late_reader.py"), NO_DEADLOCK, "waiting for gzip", "full pipe .* outside the job")
+check(sample("slow/leftover_daemon.py"), NO_DEADLOCK, r"lead to sleep \(\d+, outside the job\)")

@@ -3,6 +3,7 @@
 import fcntl
 import os
 import re
+import signal
 import struct
 import subprocess
 import termios
@@ -47,3 +48,21 @@ os.open('inbox', os.O_WRONLY)
 with running(OPENER) as job:
     await_report(job, UNCLEAR, "to open the other end")
     expect_undisturbed(job)
+
+# Each of these has an event waiting that it isn't watching, and that only comes once.
+for wait in "select.select([pipe], [], [])", "poll.poll()", "epoll.poll()":
+    with running(python(f"""
+import select
+signal.signal(signal.SIGUSR1, lambda *_: os._exit(len(spare.poll(0)) + len(os.read(news, 9))))
+pipe = subprocess.Popen(['sleep', '100'], stdout=subprocess.PIPE).stdout
+poll, epoll, spare = select.poll(), select.epoll(), select.epoll()
+for watcher in poll, epoll: watcher.register(pipe, select.POLLIN)
+news, announcer = os.pipe()
+spare.register(news, select.EPOLLIN | select.EPOLLET | select.EPOLLONESHOT)
+os.write(announcer, b'!')
+{wait}
+""")) as job:
+        await_report(job, NO_DEADLOCK, "for sleep .* to write to a pipe")
+        expect_undisturbed(job)
+        job.send_signal(signal.SIGUSR1)
+        assert job.wait(timeout=30) == 2
