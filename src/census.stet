@@ -1,7 +1,7 @@
 // Every process on the machine, and what it has open. It isn't enough to look at the job, since
 // anyone might hold the other end of its pipes.
 import graph
-import ./kernel { Unseen }
+import ./kernel { Proc, Unseen }
 import ./locks { LockTable }
 import ./procfs { Descriptor, Stat, Status }
 
@@ -39,6 +39,7 @@ pub type Census {
   tracees: Map<Int, List<Int>> = Map(),
   openings: Map<u64, List<Opening>> = Map(),
   descriptors: Map<Int, Map<Descriptor, Int>> = Map(),  // each process's, with a task that has it
+  epolls: Map<(Int, Int), u64> = Map(),  // the inode of each, by its process and descriptor
 }
 
 pub fn Census.children_of(self, pid: Int) -> [Int] { @children.get(pid) else [] }
@@ -174,13 +175,22 @@ fn Census.reread(edit self, pid: Int, task: Int, limit: Size) {
 
 fn Census.add_openings(edit self, pid: Int, task: Int, fds: [Int]) {
   for fd in fds {
+    if @is_known_epoll(pid, task, fd) { continue }
     descriptor = read_descriptor(task, fd) catch :gone { continue }
+    if not descriptor.registrations.is_empty() { @epolls[(pid, fd)] = descriptor.inode }
     if descriptor.has_unreceived_files { @coverage.receivers.add(pid) }
     edit known = @descriptors.get_or_insert(pid, Map())
     if known.has(descriptor) { continue }
     known[descriptor] = task
     @openings.get_or_insert(descriptor.inode, []).push(Opening { pid, task, descriptor })
   }
+}
+
+// An epoll's fdinfo has a line for all that it watches, which is too much to read for each thread.
+fn Census.is_known_epoll(self, pid: Int, task: Int, fd: Int) -> Bool {
+  inode = @epolls.get((pid, fd)) else return false
+  file = Proc.identify(task, fd) catch _ { return false }
+  file.kind is :other and u64.of(file.inode) == inode
 }
 
 pub fn read_status(task: Int) -> Status {

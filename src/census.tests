@@ -64,3 +64,12 @@ test "a busy thread's many descriptors are listed once, and the lowest are still
   expect Proc.read.calls.count(call => call.args.file == :fdinfo(12, 255)) == 6
   expect Proc.read.calls.count(call => call.args.file == :fdinfo(12, 256)) == 1
 }
+
+test "an epoll is read just once, but a thread may have something else at that descriptor" {
+  Proc.start(10, "server", 1, sleeping, [read_end(6)])
+  Proc.wait_in_epoll(10, [0])
+  for id in 11..=12 { Proc.start_thread(id, 10, sleeping) }
+  Proc.tasks[12].files[1] = read_end(7)
+  expect take_census([10]).openings_numbered(7).map(opening => opening.task) == [12]
+  expect Proc.read.calls.count(call => call.args.file is :fdinfo(10 | 11, 1)) == 1
+}

@@ -1,5 +1,5 @@
 #!/usr/bin/env python3
-# Real jobs in which a thread has descriptors of its own.
+# Real jobs in which a thread has descriptors of its own, and what many threads cost.
 from harness import (
     DEADLOCK, NO_DEADLOCK, await_report, check, cost_of_examining, python, run_alone, running,
 )
@@ -53,3 +53,31 @@ run_alone()
 threads = cost_of("threading.Thread(target=doze, args=[0.005]).start()")
 processes = cost_of("os.fork() or doze(200)")
 assert threads < 2 * processes, f"the threads took {threads}s, and the processes {processes}s"
+
+
+def cost_of_event_waits(call, children, setup):
+    with running(python(f"""
+import select
+os.dup2(os.open(os.devnull, os.O_WRONLY), 2)
+lock = open('lock', 'w')
+fcntl.flock(lock, fcntl.LOCK_EX)
+flocks = [subprocess.Popen(['flock', 'lock', 'true'], stdout=subprocess.PIPE) for _ in range({children})]
+def watching():
+    watcher = select.{call}()
+    for flock in flocks: watcher.register(flock.stdout, select.POLLIN)
+    return watcher
+watchers = {setup}
+for watcher in watchers[1:]: threading.Thread(target=watcher.poll).start()
+watchers[0].poll()
+""")) as job:
+        await_report(job, DEADLOCK, "Stop python3")
+        return cost_of_examining(job)
+
+
+# Nor do 200 threads in event waits cost much more, even if each has an epoll that watches it all.
+costs = [
+    cost_of_event_waits("poll", 500, "[watching() for _ in range(200)]"),
+    cost_of_event_waits("epoll", 500, "[watching()] * 200"),
+    cost_of_event_waits("epoll", 300, "[watching() for _ in range(200)]"),
+]
+assert max(costs) < 3 * processes, f"the event waits took {costs}, and the processes {processes}s"
