@@ -4,6 +4,7 @@ import ./kernel { FileId, FileKind, Proc, ProcFile, ProcFolder, TaskFile, Unseen
 pub const sleeping = "230"
 pub const waiting_for_any_child = "61 0xffffffff"
 pub const polling = "7 0x5500 0x1 0xffffffff"
+pub const polling_for_a_while = "7 0x5500 0x1 0x186a0"
 pub const pausing = "34"
 pub const joining_thread = "202 0x5500 0x189"
 
@@ -48,8 +49,8 @@ pub const input = 0x19
 pub const output = 0x1c
 pub const edge_triggered = 0x80000000
 
-pub fn registration(fd: Int, file: FakeFile, events: Int = input) -> Text {
-  "tfd: {fd} events: {events.hex(1)} data: 0  pos:0 ino:{file.inode.hex(1)} sdev:{file.device.hex(1)}\n"
+pub fn registration(fd: Int, file: FakeFile, events: Int = input, tag: Int = 0) -> Text {
+  "tfd: {fd} events: {events.hex(1)} data: {tag}  pos:0 ino:{file.inode.hex(1)} sdev:{file.device.hex(1)}\n"
 }
 
 pub fn epoll(registrations: Str) -> FakeFile {

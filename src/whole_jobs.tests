@@ -192,7 +192,10 @@ test "of the holders whose exit would break a cycle, it stops the fewest, the jo
     if is_part_of_more { continue }
     calls = members.keys().flat_map(pid => world.processes[pid].threads.map(call => (pid, call)))
     if calls.any(((_, call)) => call is :wait(none)) { continue }
-    choices = calls.flat_map(((pid, call)) => world.obstacles(pid, call)).map(pids => Set.of(pids))
+    patient = World { ..world, is_patient: true }
+    choices = calls
+      .flat_map(((pid, call)) => world.obstacles(pid, call) + patient.obstacles(pid, call))
+      .map(pids => Set.of(pids))
     enough = (choices + [members]).filter(
       stop => members.has_all(stop) and is_broken_by(world, members, stop)
     )
@@ -211,7 +214,11 @@ test "the report says what it couldn't see, and doesn't call that healthy" (seed
 
   opaque = Set.of(world.processes.keys()).filter(pid => {
     process = world.processes[pid]
-    process.is_hidden or (process.threads.has(:pause) and not process.threads.has(:spin))
+    is_unfollowed = process.threads.any(call => {
+      call is :pause | :events(_) and world.obstacles(pid, call).is_empty()
+    })
+
+    process.is_hidden or (is_unfollowed and not process.threads.has(:spin))
   })
 
   unfollowed = opaque.intersection(world.job())
@@ -448,6 +455,9 @@ test "the drawn jobs often get each verdict, and advice that frees someone" {
     "A thread of",
     "has another thread",
     "is outside the cycle",
+    "probably for",
+    "with epoll, for",
+    "could be woken by",
   ] {
     expect reports.count(report => report.1.contains(words)) >= 5
   }

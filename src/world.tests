@@ -2,9 +2,10 @@
 // or not, and shares no code with the program.
 import random { Rng }
 import ./fake_proc {
-  FakeFile, FakeProc, flocking, joining_thread, lock_file, ofd_locking, pidfd, pausing,
-  posix_locking, read_end, reading, sleeping, socket, waiting_by_id, waiting_by_pidfd, waiting_for,
-  waiting_for_any_child, write_end, writing,
+  FakeFile, FakeProc, dev_null, epoll, epolling, flocking, input, output, polling,
+  polling_for_a_while, registration, terminal, joining_thread, lock_file, ofd_locking, pidfd,
+  pausing, posix_locking, read_end, reading, sleeping, socket, waiting_by_id, waiting_by_pidfd,
+  waiting_for, waiting_for_any_child, write_end, writing,
 }
 
 // The job and its visible neighbors descend from one shell. The daemon is older, and is hidden.
@@ -46,7 +47,28 @@ fn Claim.is_upgraded_by(self, wanted: Claim) -> Bool {
 // A full pipe blocks its writers, and an empty one its readers.
 pub data Pipe { readers: List<Int>, writers: List<Int>, is_full: Bool, is_named: Bool }
 
-pub type Call = sleep | pause | join | spin | transfer(pipe: Int) | wait(child: Int?) | lock(Claim)
+pub data End { pipe: Int, is_for_writing: Bool }
+
+// A wait in epoll or poll. Nobody can tell which of its descriptors a poll is really watching.
+pub data Watch {
+  is_epoll: Bool,
+  has_time_limit: Bool,
+  ends: List<End> = [],  // those that are registered, or guessed
+  registers_extra: Bool = false,
+}
+
+pub type Extra = socket | terminal | null
+
+pub type Call =
+  | sleep
+  | pause
+  | join
+  | spin
+  | transfer(pipe: Int)
+  | wait(child: Int?)
+  | lock(Claim)
+  | events(Watch)
+
 pub type WaitCall = wait4 | waitid | pidfd
 pub type Trigger = timer | sigalrm | sigchld | sigusr1
 
@@ -58,6 +80,7 @@ pub data Process {
   has_unreceived_files: Bool = false,  // its pipes and open-file locks are still in a socket
   has_unshared_files: Bool = false,    // each of its threads holds only some of them
   waits_by: WaitCall = :wait4,
+  extra: Extra = :socket,  // one more descriptor, above 2
   wakings: Int = 0,
 }
 
@@ -69,10 +92,65 @@ pub data World {
   pipes: List<Pipe> = [],
   held: List<Claim> = [],
   secrecy: Secrecy = :files,
+  is_patient: Bool = false,  // an event waiter goes on waiting until it has heard from everyone
 }
 
 pub fn World.children(self, parent: Int) -> List<Int> {
   @processes.keys().filter(pid => @processes[pid].parent == parent)
+}
+
+fn World.ends_held_by(self, pid: Int) -> List<End> {
+  var ends = List<End>()
+  for pipe, holders in @pipes {
+    if holders.readers.has(pid) { ends.push(End { pipe, is_for_writing: false }) }
+    if holders.writers.has(pid) { ends.push(End { pipe, is_for_writing: true }) }
+  }
+
+  ends
+}
+
+fn World.across(self, end: End) -> [Int] {
+  if end.is_for_writing { @pipes[end.pipe].readers } else { @pipes[end.pipe].writers }
+}
+
+fn World.guess(self, pid: Int) -> List<End> {
+  ends = @ends_held_by(pid)
+    .filter(end => not end.is_for_writing and @across(end).any(writer => writer != pid))
+  others = ends.filter(end => @files_of(pid)[0] != @pipe_end(end.pipe, false))
+  if others.is_empty() { ends } else { others }
+}
+
+fn World.enders(self, pid: Int, watch: Watch) -> List<Int> {
+  children = @children(pid).filter(_ => @processes[pid].trigger == :sigchld)
+  holders = watch.ends.flat_map(end => @across(end).filter(holder => holder != pid))
+  Set.of(holders + children).keys()
+}
+
+fn World.may_watch(self, pid: Int, watch: Watch, extra: Extra) -> Bool {
+  @processes[pid].extra == extra and (watch.registers_extra or not watch.is_epoll)
+}
+
+fn World.sees_a_hangup(self, watch: Watch) -> Bool {
+  watch.is_epoll and watch.ends.any(end => @across(end).is_empty())
+}
+
+// Whether it might wake though none of these moved, whatever it's really watching.
+fn World.may_wake(self, pid: Int, watch: Watch, still: Set<Int>) -> Bool {
+  process = @processes[pid]
+  has_odd_file = process.threads.any(call => {
+    call is :events(Watch { is_epoll: true, .. })
+      or (call is :wait(some(_)) and process.waits_by == :pidfd)
+  })
+
+  ends = if watch.is_epoll { copy watch.ends } else { @ends_held_by(pid) }
+  watch.has_time_limit
+    or @may_watch(pid, watch, :terminal)
+    or (has_odd_file and not watch.is_epoll)
+    or ends.any(end => {
+      @pipes[end.pipe].is_named
+        or not still.has_all(Set.of(@across(end)))
+        or (process.trigger is not none and @across(end).has(pid))
+    })
 }
 
 // For each thing in a call's way, those who could remove it. It's empty if the call can return.
@@ -82,6 +160,9 @@ pub fn World.obstacles(self, pid: Int, call: Call) -> List<List<Int>> {
     :transfer(at) => [if @pipes[at].is_full { @pipes[at].readers } else { @pipes[at].writers }]
     :wait(wanted) => [@children(pid).filter(child => wanted is none or wanted == child)]
     :lock(wanted) => @held.filter(held => held.shuts_out(wanted)).map(held => held.owners)
+    :events(watch) if @may_watch(pid, watch, :socket) => []
+    :events(watch) if @is_patient => @enders(pid, watch).map(ender => [ender])
+    :events(watch) => [@enders(pid, watch)]
   }
 
   found.filter(pids => not pids.is_empty())
@@ -100,13 +181,21 @@ fn World.grant(edit self, lock: Claim) {
 pub fn World.settle(edit self) {
   for pid in @processes.keys() {
     for at, call in copy @processes[pid].threads {
-      if call is :sleep | :pause | :join | :spin or not @obstacles(pid, call).is_empty() {
-        continue
+      can_return = match call {
+        :sleep | :pause | :join | :spin => false
+        :events(watch) => @sees_a_hangup(watch)
+        else => @obstacles(pid, call).is_empty()
       }
 
+      if not can_return { continue }
       if call is :lock(granted) { @grant(granted) }
       @processes[pid].threads[at] = :sleep
       @processes[pid].wakings += 1
+    }
+
+    guess = @guess(pid)
+    for edit call in @processes[pid].threads {
+      if edit call is :events(watch) and not watch.is_epoll { watch.ends = guess }
     }
   }
 }
@@ -137,6 +226,8 @@ pub fn World.is_ended_by(self, stop: Set<Int>, pid: Int, call: Call) -> Bool {
   match call {
     :sleep | :pause | :join | :spin => false
     :transfer(_) => left.is_empty()
+    :events(watch) =>
+      left.is_empty() and not @obstacles(pid, call).is_empty() and after.sees_a_hangup(watch)
     :wait(_) => left != @obstacles(pid, call) and left.join([]).all(child => not @lists(child))
     :lock(wanted) => left.is_empty()
       and not after.requests().any(rival => rival.taker != pid and rival.shuts_out(wanted))
@@ -155,6 +246,7 @@ fn World.has_way_out(self, pid: Int, still: Set<Int>) -> Bool {
   process.trigger is some(:timer | :sigalrm)
     or (process.trigger == :sigchld and not still.has_all(Set.of(@children(pid))))
     or process.threads.any(call => {
+      if call is :events(watch) { return @may_wake(pid, watch, still) }
       :transfer(at) = call else return false
       pipe = @pipes[at]
       pipe.is_named or (process.trigger is not none and not pipe.is_full and pipe.writers.has(pid))
@@ -180,7 +272,10 @@ pub fn World.is_on_a_cycle(self, pid: Int) -> Bool {
   var reached = Set<Int>()
   for _ in 0..@processes.size {
     for waiter in [pid] + reached.keys() {
-      for call in @processes[waiter].threads { reached.extend(@obstacles(waiter, call).join([])) }
+      for call in @processes[waiter].threads {
+        reached.extend(@obstacles(waiter, call).join([]))
+        if call is :events(watch) { reached.extend(@enders(waiter, watch)) }
+      }
     }
   }
 
@@ -252,7 +347,8 @@ pub fn World.is_idled(self, excused: Set<Int> = Set()) -> Bool {
   })
 }
 
-// The world in which these processes have no spare threads or children.
+// The world in which these processes have no spare threads or children, and go on waiting for
+// events.
 pub fn World.without_spares(self, members: Set<Int>) -> World {
   var world = copy self
   for pid, edit process in world.processes {
@@ -261,10 +357,17 @@ pub fn World.without_spares(self, members: Set<Int>) -> World {
 
   for pid in members {
     world.processes[pid].threads = @processes[pid].threads.filter(call => {
-      world.obstacles(pid, call).any(pids => members.has_all(Set.of(pids)))
+      obstacles = if call is :events(_) {
+        @obstacles(pid, call)
+      } else {
+        world.obstacles(pid, call)
+      }
+
+      obstacles.any(pids => members.has_all(Set.of(pids)))
     })
   }
 
+  world.is_patient = true
   world
 }
 
@@ -371,6 +474,25 @@ fn World.draw_spare(edit self, edit rng: Rng, family: [Int]) {
   }
 }
 
+// Puts one of a process's threads in epoll or poll, and has the process read a pipe.
+fn World.draw_event_wait(edit self, edit rng: Rng, pid: Int) {
+  at = rng.below(@processes[pid].threads.size)
+  if @processes[pid].has_unreceived_files { return }
+  if rng.chance(0.5) { @pipes[rng.below(@pipes.size)].readers.push_unique(pid) }
+
+  var watch = Watch { is_epoll: rng.chance(0.5), has_time_limit: rng.chance(0.1) }
+  extra: Extra = if rng.chance(0.8) { :null } else if rng.chance(0.5) { :socket } else { :terminal }
+  if watch.is_epoll {
+    watch.ends = @ends_held_by(pid).filter(_ => rng.chance(0.7))
+    watch.registers_extra = extra != :null and rng.chance(0.5)
+  }
+
+  edit process = @processes[pid]
+  process.threads[at] = :events(watch)
+  process.extra = extra
+  if rng.chance(0.1) { process.trigger = :sigchld }
+}
+
 pub fn draw_world(edit rng: Rng) -> World {
   var world = World {}
   style = Style {
@@ -441,6 +563,10 @@ pub fn draw_world(edit rng: Rng) -> World {
 
   if rng.chance(0.08) { world.draw_stranger(edit rng) }
   if rng.chance(0.3) { world.draw_spare(edit rng, family) }
+  if rng.chance(0.4) {
+    for pid in draw_some(edit rng, family) { world.draw_event_wait(edit rng, pid) }
+  }
+
   world.settle()
   world
 }
@@ -478,7 +604,16 @@ fn World.files_of(self, pid: Int) -> List<FakeFile> {
     if pipe.writers.has(pid) { files.push(@pipe_end(at, true)) }
   }
 
-  files + [socket(0)]
+  files.grow_to(3, dev_null)
+  files + [@extra_of(pid)]
+}
+
+fn World.extra_of(self, pid: Int) -> FakeFile {
+  match @processes[pid].extra {
+    :socket => socket(0)
+    :terminal => terminal
+    :null => dev_null
+  }
 }
 
 // Returns the call as /proc shows it, and opens the file that it needs.
@@ -499,6 +634,22 @@ fn World.syscall(self, pid: Int, call: Call, edit files: List<FakeFile>) -> Text
     :transfer(at) => {
       fd = files.find(@pipe_end(at, @pipes[at].is_full)) else panic("it holds its own end")
       if @pipes[at].is_full { writing(fd) } else { reading(fd) }
+    }
+    :events(watch) if not watch.is_epoll => if watch.has_time_limit {
+      polling_for_a_while
+    } else {
+      polling
+    }
+    :events(watch) => {
+      var watched = watch.ends.map(end => @pipe_end(end.pipe, end.is_for_writing))
+      if watch.registers_extra { watched.push(@extra_of(pid)) }
+      lines = watched.map(file => {
+        fd = files.find(file) else panic("it registered its own files")
+        registration(fd, file, if file.flags == "01" { output } else { input }, tag: pid)
+      })
+
+      files.push(epoll(lines.join("")))
+      epolling(files.size - 1, if watch.has_time_limit { "0x186a0" } else { "0xffffffff" })
     }
     :lock(wanted) if wanted.upgradable is not none => {
       own = @held.filter(held => held.owners.has(pid))
