@@ -1,8 +1,8 @@
 // Decides when waiting in a cycle may be called a deadlock.
 import ./look { Look, Sighting }
 import ./rules {
-  depends_only_on, has_no_unseen_child, has_no_unseen_holder, has_no_way_out, is_always_still,
-  is_stuck_for_good, may_get_an_event, may_time_out, may_wake_itself, never_ran,
+  catches_on_purpose, depends_only_on, has_no_unseen_child, has_no_unseen_holder, has_no_way_out,
+  is_always_still, is_stuck_for_good, may_get_an_event, may_time_out, may_wake_itself, never_ran,
   waits_on_named_pipe,
 }
 import ./threads { Thread }
@@ -22,7 +22,7 @@ pub fn has_doubt(looks: [Look], pid: Int, process: Sighting, doubt: Doubt) -> Bo
     :timer => may_time_out(process)
     :named_pipe => waits_on_named_pipe(process)
     :signal_handler => may_wake_itself(pid, process)
-    :event => may_get_an_event(process)
+    :event => any thread in process.threads { may_get_an_event(process, thread) }
     :unseen_holders => not has_no_unseen_holder(looks, pid)
     :unseen_child => not has_no_unseen_child(looks, pid)
   }
@@ -33,8 +33,8 @@ pub fn has_doubt(looks: [Look], pid: Int, process: Sighting, doubt: Doubt) -> Bo
     :named_pipe => process.threads.any(thread => is_on_named_pipe(thread))
 
     // A handler that writes to the process's own pipe is a usual way to wait for a signal.
-    :signal_handler => process.handlers.expects_any_signal()
-      and process.threads.any(thread => reads_own_pipe(thread, pid))
+    :signal_handler =>
+      has_handler(process) and process.threads.any(thread => reads_own_pipe(thread, pid))
 
     :event => process.threads.any(thread => not stray_events(process, thread).is_empty())
 
@@ -77,15 +77,23 @@ fn beyond_doubt(looks: [Look]) -> Set<Int> {
 pub type StrayEvent = time_limit | other_file(fd: Int) | named_pipe(fd: Int) | own_pipe(fd: Int)
 
 pub fn stray_events(process: Sighting, thread: Thread) -> List<StrayEvent> {
+  claim result.is_empty() != may_get_an_event(process, thread)
+
   events = thread.followed_events() else return []
   var found = events.others.map(fd => StrayEvent.other_file(fd))
   if thread.activity is :on_events(_, true) { found.push(:time_limit) }
   for pipe in events.pipes {
     if pipe.is_named { found.push(:named_pipe(pipe.fd)) }
-    if pipe.is_own and process.handlers.expects_any_signal() { found.push(:own_pipe(pipe.fd)) }
+    if pipe.is_own and has_handler(process) { found.push(:own_pipe(pipe.fd)) }
   }
 
   found
+}
+
+fn has_handler(process: Sighting) -> Bool {
+  claim result == catches_on_purpose(process)
+
+  process.handlers.expects_any_signal()
 }
 
 fn is_on_named_pipe(thread: Thread) -> Bool {

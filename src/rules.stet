@@ -74,23 +74,29 @@ pub spec fn waits_on_named_pipe(process: Sighting) -> Bool {
   }
 }
 
+pub spec fn catches_on_purpose(process: Sighting) -> Bool {
+  opaque
+  (process.handlers.mask & ~routine_signals) != 0
+}
+
 // It catches a signal on purpose, and reads a pipe that the handler could write to.
 pub spec fn may_wake_itself(pid: Int, process: Sighting) -> Bool {
-  (process.handlers.mask & ~routine_signals) != 0 and any thread in process.threads {
+  catches_on_purpose(process) and any thread in process.threads {
     thread.activity is :on_pipe(_, :reading) and any need in thread.needs { need.helpers.has(pid) }
   }
 }
 
-// An event wait might end with no help from those at the other ends of its pipes.
-pub spec fn may_get_an_event(process: Sighting) -> Bool {
-  catches_signals = (process.handlers.mask & ~routine_signals) != 0
-  any thread in process.threads {
-    thread.needs.size > 0
-      and thread.events is some(events)
-      and (thread.activity is :on_events(_, true)
-        or events.others.size > 0
-        or any pipe in events.pipes { pipe.is_named or (pipe.is_own and catches_signals) })
-  }
+// Its event wait might end with no help from those at the other ends of its pipes. This covers all
+// that it could be watching, and not just what was guessed.
+pub spec fn may_get_an_event(process: Sighting, thread: Thread) -> Bool {
+  opaque
+  thread.needs.size > 0
+    and thread.events is some(events)
+    and (thread.activity is :on_events(_, true)
+      or events.others.size > 0
+      or any pipe in events.pipes {
+        pipe.is_named or (pipe.is_own and catches_on_purpose(process))
+      })
 }
 
 // Some look after the first showed that nobody unseen holds its pipes or locks.
@@ -115,7 +121,7 @@ pub spec fn has_no_way_out(looks: [Look], pid: Int, last: Sighting) -> Bool {
     and not may_time_out(last)
     and not waits_on_named_pipe(last)
     and not may_wake_itself(pid, last)
-    and not may_get_an_event(last)
+    and (every thread in last.threads { not may_get_an_event(last, thread) })
     and has_no_unseen_holder(looks, pid)
     and has_no_unseen_child(looks, pid)
 }

@@ -112,6 +112,10 @@ pub fn follow_events(census: Census, pid: Int, edit threads: [Thread]) {
 }
 
 fn Thread.follow_events(edit self, census: Census, edit survey: Survey) {
+  // A wait that may be for a socket needs nobody, so it can't be in a cycle. Any other wait that's
+  // followed keeps what it could be watching, for the doubts.
+  claim if @needs != old @needs { @events is some(events) and events.sockets.is_empty() }
+
   :on_events(list, _) = @activity else return
   events = survey.events(census, @id, list) catch why {
     // Another thread may have closed the epoll, and the wait goes on regardless.
