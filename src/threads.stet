@@ -5,7 +5,7 @@ import ./events { Events, Survey }
 import ./inheritance { may_have_hidden_holder, possible_receivers }
 import ./kernel { Proc, Unseen }
 import ./locks { Lock, LockKind }
-import ./procfs { Descriptor }
+import ./procfs { Descriptor, Status }
 import ./wait_graph { Need }
 
 // The pipe or the locked file that a thread is waiting on.
@@ -128,6 +128,16 @@ fn Thread.follow_events(edit self, census: Census, edit survey: Survey) {
 
   // A slow download mustn't look like even a possible deadlock.
   if helpers.is_empty() or not events.sockets.is_empty() { return }
+
+  // If it has woken since it was read, it may have closed whatever woke it.
+  status = some(read_status(@id)) catch _ { none }
+  some(Status { state: :sleeping, switches, .. }) = status else {
+    @activity = :running
+    @events = none
+    return
+  }
+
+  @switches = switches
   @needs = [Need { helpers, kind: :events }]
   @may_have_hidden_helper = events.may_have_hidden_peer
   @receivers = events.receivers

@@ -1,7 +1,7 @@
 // Draws whole jobs, takes each from /proc to the report, and compares that with the model.
 import random { Rng }
 import ./diagnosis { Verdict, diagnose }
-import ./fake_proc { FakeFile, FakeProc }
+import ./fake_proc { FakeFile, FakeProc, dev_null, epoll, read_end, registration, terminal }
 import ./kernel { FileId, Proc, ProcFile, ProcFolder }
 import ./look { first_look, watch }
 import ./report { render }
@@ -380,6 +380,29 @@ test "a process's timer isn't overlooked because it exits while it's being read"
   changes_at = each(0..=3 * reads_per_look(before))
   with Proc = Changing { before: before.as_proc(), after: after.as_proc(), changes_at } {
     expect look_at(before).0 != :deadlock
+  }
+}
+
+test "nor is what ended an event wait, though the process has let go of that since" {
+  var before = FakeProc.new()
+  before.start_capture()
+  before.tasks[10].files[0] = terminal
+  if each(true, false) { before.wait_in_epoll(10, [0, 4]) }
+
+  var after = copy before
+  after.tasks[10].state = "R"
+  after.tasks[10].files[0] = dev_null
+  if after.tasks[10].files.size > 6 {
+    after.tasks[10].files[6] = epoll(registration(4, read_end(7)))
+  }
+
+  per_look = with Proc = before {
+    _ = first_look(:x86_64, top)
+    Proc.read.calls.size
+  }
+
+  with Proc = Changing { before, after, changes_at: each(2 * per_look..=3 * per_look) } {
+    expect diagnose(watch(:x86_64, top, 3, 1s)).verdict() != :deadlock
   }
 }
 
