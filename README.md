@@ -1,7 +1,8 @@
 # why-stuck
 
 Explains why a job is hung. Given its top process ID, it reads /proc, works out who is waiting on
-whom through pipes, file locks and child processes, and says which process to stop.
+whom through pipes, file locks and child processes, even in poll, select or epoll, and says which
+process to stop.
 
     stet build                      # writes tmp/main
     jobs/deadlocked/export.py &
@@ -30,7 +31,7 @@ It looks three times, a second apart. `--looks 5 --interval 10s` watches for lon
 | 0 | No deadlock | The waits lead to a process that's working, sleeping or suspended. |
 | 1 | Deadlock | Nobody outside a cycle can break it, and nobody in it ran between the looks. |
 | 2 | | It couldn't look or report, as when there's no such process. |
-| 3 | Possible deadlock | There's a cycle, but a spare thread or child, a timer, a signal handler or someone unseen might break it. |
+| 3 | Possible deadlock | There's a cycle, but a spare thread or child, a timer, a signal handler, another descriptor or someone unseen might break it. |
 | 4 | Unclear | No cycle is known to hold up the job, but some waits couldn't be followed. |
 
 /proc can't show what a process's other threads will do, or its other children if it waits for any.
@@ -41,6 +42,33 @@ now and then. Watching for longer than its pauses tells them apart.
 "No deadlock" doesn't promise that the job will finish. A cycle can get it if a spare is running at
 every look, and so can a lone process that waits for itself while another thread sleeps. The
 report's second line then names the cycle.
+
+## Waits in poll, select and epoll
+A script that captures a child's output and errors together waits in one of these, and so does
+parallel make. Who can end such a wait:
+
+| Call | Who |
+|-|-|
+| epoll | Whoever holds the other end of a pipe that's registered with it |
+| poll or select | A guess: whoever can write to a pipe that the process has open for reading. Its standard input is left out if another such pipe counts |
+| All three | Any live child, if the process catches SIGCHLD |
+
+A pipe counts only if another process in sight holds its other end. If nobody is left, the wait isn't
+followed. A poll or select of no descriptors with a time limit is sleeping on a timer.
+
+Poll and select keep their list in the job's memory, which stays unread, so the report says
+"probably". The guess misses a wait for room in a pipe, which may leave a deadlock "Unclear". It also
+counts a pipe that's open but isn't watched. So it may name the wrong process, or say "No deadlock"
+because someone who can move holds that pipe. The report's second line then names any cycle.
+
+"Deadlock" doesn't rest on the guess. It needs a wait with no time limit, and nothing that could wake
+it among all that it could be watching. For epoll that's what's registered. For poll and select it's
+every open descriptor but ordinary files on disk and /dev/null. So a script that polls while it has a
+terminal open gets only "Possible deadlock", and the report names the descriptor.
+
+A wait that may be for a socket isn't followed, since a slow download mustn't look like a deadlock.
+That's an epoll with a socket registered, or a poll or select in a process that has one above
+descriptor 2. The report still names the socket, whoever else can end the wait, and any cycle.
 
 ## The advice
 Each process to be stopped gets a command that ends it:
@@ -55,6 +83,9 @@ Each process to be stopped gets a command that ends it:
 wants a conflicting lock. Otherwise one sentence for the file says who would take turns. If someone
 unseen may hold its pipe or lock, a waiter only "could" be freed.
 
+An event waiter is taken to go on waiting for its other pipes and children. It gets "That frees" only
+if all who can end its wait are stopped, and that closes a pipe that its epoll watches.
+
 The advice only covers the waits that it saw. A freed process can get stuck anew, as when a shell
 reports its child's death into the same full pipe, so look again afterwards. Shared locks that look
 alike in /proc count as one, so the advice may also leave part of a cycle through them stuck.
@@ -64,8 +95,8 @@ It needs Linux 5.14 or later. It has only been run on x86-64, though it also kno
 of arm64 and riscv64. Run it as root if you can: where Yama restricts ptrace, as on Ubuntu, the
 kernel hides even your own job's system calls.
 
-It names a wait in poll, select or epoll, on a socket, or in opening a named pipe, but doesn't follow
-it. /proc doesn't show whether `alarm` has been called, so it judges that by the signal handlers.
+It names a wait on a socket, or in opening a named pipe, but doesn't follow it. /proc doesn't show
+whether `alarm` has been called, so it judges that by the signal handlers.
 A cycle that's about to die by an uncaught alarm, or by `timeout`, is still a "Deadlock".
 
 A hidden process outside the job's family is assumed not to share its files. But files that are seen
@@ -89,6 +120,9 @@ src/rules.stet defines their terms.
   looks, could only be released by each other, and had the same waits and context switch counts.
 - No member of that group has a timer, a wait on a named pipe, or a signal handler that NOTES.md
   counts as a way out. Each was cleared of unseen holders and children by a look after the first.
+- No member's event wait has a time limit. Of the descriptors that it was found to be able to watch,
+  guessed or not, none is a named pipe, its own pipe if it catches signals, a pipe with anyone outside
+  the group at its other end, or something that isn't followed.
 - All who are named after "Deadlock:" are in that group.
 - If there's such a group, and its byte counts held still in the last two looks, the verdict is
   always "Deadlock".
@@ -101,8 +135,9 @@ src/rules.stet defines their terms.
   its threads is running or it moved data.
 
 Reading /proc into those waits is only tested, and so is judging whether someone unseen may hold a
-file or be a child. So are the rest of the choice among the other verdicts, that those who are
-named form a cycle, and the reasons given for a doubt.
+file or be a child. So are the guess, finding what an event wait could be watching, the rest of the
+choice among the other verdicts, that those who are named form a cycle, and the reasons given for a
+doubt.
 
 **Proved of the advice:**
 - Only members of the cycle are stopped, and so never its spare child. That no part of the cycle stays
@@ -110,7 +145,8 @@ named form a cycle, and the reasons given for a doubt.
 - Of those who are held up, it takes as let go just the ones who would neither stay stuck, nor be
   stopped, nor risk dying with their container.
 - One of those gets "That frees" just if all that one of its threads waits for is stopped, and no
-  rival for its lock, tracer or unseen holder could keep that thread waiting.
+  rival for its lock, tracer or unseen holder could keep that thread waiting. If that's an event
+  wait, it also has to be in epoll, with a pipe that would close. So it's never a guessed one.
 - A process is taken to end at a plain `kill` just if its signal settings and tracers make that sure.
 
 Choosing the fewest and the youngest is only tested, as are who's said to take turns, and the text
@@ -121,12 +157,13 @@ signal. It's proved to read only the files that `ProcFile.path` in src/kernel.st
 otherwise it can only list folders and ask where links lead. That those names never lead to the
 job's own files is only tested.
 
-**The tests** draw whole jobs of up to six processes, with pipes, locks, children, spares and hidden
-processes. A process may have files waiting in a socket or dealt out among its threads, and may move
-them or exit in the middle of a look. They take each from a fake /proc to the report, and compare
-that with a model in src/world.tests. They also draw mixes of signal settings and lock queues.
-Containers and `hidepid` are only tried on the fake /proc.
+**The tests** draw whole jobs of up to six processes, with pipes, locks, children, event waits,
+spares and hidden processes. A process may have files waiting in a socket or dealt out among its
+threads, and may move them or exit in the middle of a look. They take each from a fake /proc to the
+report, and compare that with a model in src/world.tests. They also draw mixes of signal settings and
+lock queues. Containers, `hidepid` and network mounts are only tried on the fake /proc.
 
 The scripts in test/, which need Python 3, run real jobs, carry out the advice, and check that the
-stopped are gone and the freed have left their waits. They also check that looking drains no byte
-and doesn't wake the job, and that the advice for 1,000 processes costs little more than looking.
+stopped are gone and the freed have left their waits. They also check that looking drains no byte,
+uses up no event and doesn't wake the job, that the advice for 1,000 processes costs little more than
+looking, and that 200 threads in event waits cost little more than 200 idle processes.
