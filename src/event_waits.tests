@@ -222,6 +222,13 @@ test "an outsider who only waits for the cycle isn't free, and isn't shown" {
   expect doubts_now() == ["flock (11) may have set a timer that will end its wait."]
 }
 
+test "nor is one that catches SIGCHLD, if its children only wait for the cycle too" {
+  Proc.start_logged_capture()
+  Proc.tasks[20].caught = 0x10000
+  Proc.tasks[21].parent = 20
+  expect report_now().starts_with("Deadlock: {cycle}")
+}
+
 test "but is free if anything else could get it going" {
   Proc.start_logged_capture()
   match each(0..3) {

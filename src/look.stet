@@ -178,7 +178,8 @@ fn Look.take_in(
 
       // Whoever is left out of a look counts as free.
       :bystander if process.leading_threads().any(thread => thread.needs.is_empty()) => continue
-      :bystander => pending.extend(process.awaited() + process.event_wakers())
+      :bystander =>
+        pending.extend(process.awaited() + process.event_wakers() + process.watched_children)
     }
 
     @processes[pid] = Sighting { ..process, role }

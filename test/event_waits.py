@@ -117,8 +117,13 @@ MAKE = ["sh", "-c", "exec env -u MAKEFLAGS flock -o l make -j2 2> /dev/null"]
 with open("Makefile", "w") as makefile:
     makefile.write("all: a b c\na b c:\n\tflock l true\n")
 with running(MAKE) as job:
-    await_report(job, POSSIBLE, r"\APossible deadlock: flock \S+ make \S+ flock \S+ and flock",
-                 only_doubt(r"make \(\d+\) catches signals, .* its own pipe"))
+    own_pipe = r"make \(\d+\) catches signals, .* its own pipe"
+    members = r"\APossible deadlock: flock \S+ make \S+ flock \S+ and flock"
+    report = await_report(job, POSSIBLE, members, own_pipe)
+
+    # Make also keeps a pipe that has no writer, which is a doubt where more than init is unseen.
+    if not re.search(r"a container|files of \d+ processes", report):
+        assert re.search(only_doubt(own_pipe), report), report
 with open("Makefile", "w") as makefile:
     makefile.write("all: a b c\na b c:\n\tsleep 100\n")
 check(MAKE, NO_DEADLOCK, r"the waits lead to sleep \S+ and sleep")
