@@ -1,9 +1,8 @@
 # Notes
 
 ## Open questions
-- Should an outsider's event wait be followed when the job has none of its own? The ticket says that
-  jobs with no event wait get the same report as before. I took that to mean none among those whom
-  the job's waits lead to, so a job that's held up by an outsider in poll gets the new report.
+- Should `--tail` read a log on a network or FUSE mount? It doesn't, and the entry says why, since a
+  dead server would hang the whole report, and a FUSE server may be part of the job.
 
 ## Rules that must always hold
 1. A job that's merely slow is never called deadlocked, whatever it waits in.
@@ -17,6 +16,9 @@
 8. A cycle that a spare might break is never called a deadlock. One that fits the rule for spares
    below never gets "No deadlock" or "Unclear".
 9. A wrong guess at what a process is watching never makes "Deadlock" or "That frees" untrue.
+10. A line of output that's shown comes from what the process really has open, and never from
+    something else with the same name.
+11. `--tail` changes no verdict, advice or exit code, and without it the report has no such section.
 
 ## Other rules
 - A hidden process's files make a cycle a possible deadlock only if it could share the pipe or lock
@@ -80,6 +82,7 @@
 
 ## Other rules for event waits
 An event wait is one in poll, select or epoll. README.md says who can end one, and what the doubts are.
+- An outsider's is followed if the job's waits lead to it, even if the job has none of its own.
 - It counts in the rule for spares only if all who can end it are members. None of them is a spare.
 - The waiter itself is never among those who can end it, even if it holds both ends of a pipe.
 - A poll or select of no descriptors watches no pipe or socket, even if it has no time limit.
@@ -98,3 +101,17 @@ An event wait is one in poll, select or epoll. README.md says who can end one, a
 - The advice takes an event waiter to go on waiting until each of those who can end its wait has been
   stopped or let go. It gets "That frees" only if all of them are stopped, and that closes a pipe that
   its epoll watches and that it has open. Otherwise it only "could" be freed.
+
+## Other rules for `--tail`
+- A place is one file, pipe or device, whatever names it was opened by. Its entry comes with the first
+  process that writes there, and one process's output comes before its errors.
+- A descriptor 1 or 2 that isn't open for writing counts as closed. Those of every thread count.
+- A process whose descriptors are hidden, or that exits or redirects one just as it's read, is named
+  in a last line. The section then doesn't say that the job has no output.
+- Rule 4 outranks showing a line. A file isn't opened if the job has a lease on it, or if anyone whom
+  the look took in may be watching for it to be opened or read, by inotify or fanotify. Any such watch
+  counts if the file's folder can't be found, and so does one on a whole mount.
+- A time in the future isn't given as an age.
+- A tab or a NUL in a line counts as a space, as in a command. Spaces at a line's ends are dropped, and
+  those inside it are kept.
+- A line that reaches back to the start of the last 64 KiB is shown from there, and the entry says so.
