@@ -1,5 +1,7 @@
 // A machine for tests, which answers in the text that Linux would.
-import ./kernel { FileId, FileKind, Proc, ProcFile, ProcFolder, TaskFile, Unseen }
+import ./kernel {
+  FileId, FileKind, FileState, OutputFiles, Proc, ProcFile, ProcFolder, TaskFile, Unseen,
+}
 
 pub const sleeping = "230"
 pub const waiting_for_any_child = "61 0xffffffff"
@@ -30,6 +32,8 @@ pub data FakeFile {
   path: Text? = none,
   lock: Text? = none,
   details: Text = "",  // what fdinfo adds for this kind of file
+  contents: List<u8> = [],
+  modified: Moment = Moment.epoch(),
 }
 
 pub fn read_end(inode: Int) -> FakeFile { FakeFile { inode, flags: "00" } }
@@ -63,6 +67,11 @@ pub const terminal = FakeFile { inode: 801, mount: 7, device: 7, kind: :other }
 // The file /run/lock, through which this lock is held.
 pub fn lock_file(lock: Text? = none) -> FakeFile {
   FakeFile { inode: 99, mount: 2, device: 2, kind: :regular, path: "/run/lock", lock }
+}
+
+// An ordinary file that's open for writing.
+pub fn log_file(inode: Int, path: Text?, contents: [u8] = []) -> FakeFile {
+  FakeFile { inode, flags: "01", mount: 2, device: 2, kind: :regular, path, contents }
 }
 
 pub fn lock_line(kind: Str, mode: Str, pid: Int, bytes: Str = "0 EOF") -> Text {
@@ -222,4 +231,16 @@ pub FakeProc is Proc {
   }
 
   fn path_of(self, task: Int, fd: Int) -> Text? { @opened(task, fd).path }
+}
+
+pub FakeProc is OutputFiles {
+  fn inspect(self, task: Int, fd: Int) -> FileState {
+    file = @opened(task, fd)
+    FileState {
+      id: @identify(task, fd),
+      modified: file.modified,
+      is_terminal: file.inode == terminal.inode,
+      has_blocks: not file.contents.is_empty(),
+    }
+  }
 }

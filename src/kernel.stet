@@ -3,6 +3,7 @@
 // could wake a process that's waiting on a pipe.
 import file_details
 import io
+import unix { Metadata }
 
 pub type Unseen = gone | hidden
 
@@ -32,6 +33,18 @@ pub port Proc {
 
   // Returns none for an anonymous pipe or a deleted file.
   path_of(task: Int, fd: Int) -> Text? fails Unseen
+}
+
+pub data FileState {
+  id: FileId,
+  modified: Moment,
+  is_terminal: Bool = false,
+  has_blocks: Bool = false,  // it takes up space, as no file that the kernel makes up does
+}
+
+// What `--tail` needs besides. The looks never use it.
+pub port OutputFiles {
+  inspect(task: Int, fd: Int) -> FileState fails Unseen
 }
 
 // Returns the numbers in a folder, in order.
@@ -75,19 +88,7 @@ pub Linux is Proc {
     :ok(bytes.utf8_lossy())
   }
 
-  fn identify(self, task: Int, fd: Int) -> FileId {
-    found = file_details.metadata(link(task, fd), true) catch e { fail why_unseen(task, e) }
-    metadata = found else fail Unseen.gone
-    kind: FileKind = match metadata.kind {
-      :pipe => :pipe
-      :socket => :socket
-      :file => :regular
-      :char_device if metadata.major == 1 and metadata.minor == 3 => :null_device
-      else => :other
-    }
-
-    FileId { device: metadata.device, inode: metadata.inode, kind }
-  }
+  fn identify(self, task: Int, fd: Int) -> FileId { id_of(metadata_at(task, fd)) }
 
   fn path_of(self, task: Int, fd: Int) -> Text? {
     io.real_path(link(task, fd)) catch e {
@@ -95,6 +96,36 @@ pub Linux is Proc {
       fail why_unseen(task, e)
     }
   }
+}
+
+pub Linux is OutputFiles {
+  fn inspect(self, task: Int, fd: Int) -> FileState {
+    metadata = metadata_at(task, fd)
+    FileState {
+      id: id_of(metadata),
+      modified: metadata.modified.moment(),
+      // Consoles, serial lines and pseudo-terminals. /dev/tty stands for any of them.
+      is_terminal: metadata.kind is :char_device and metadata.major is 4 | 136..=143,
+      has_blocks: metadata.blocks > 0,
+    }
+  }
+}
+
+fn metadata_at(task: Int, fd: Int) -> Metadata {
+  found = file_details.metadata(link(task, fd), true) catch e { fail why_unseen(task, e) }
+  found else fail Unseen.gone
+}
+
+fn id_of(metadata: Metadata) -> FileId {
+  kind: FileKind = match metadata.kind {
+    :pipe => :pipe
+    :socket => :socket
+    :file => :regular
+    :char_device if metadata.major == 1 and metadata.minor == 3 => :null_device
+    else => :other
+  }
+
+  FileId { device: metadata.device, inode: metadata.inode, kind }
 }
 
 // The kernel makes these links, and they lead to wherever the process has a file open.

@@ -88,6 +88,11 @@ pub fn Look.shown(self) -> List<Int> {
   @processes.keys().filter(pid => @processes[pid].role is not :bystander)
 }
 
+// The job's own come first, and parents before their children.
+pub fn in_order(look: Look, pids: [Int]) -> List<Int> {
+  pids.sorted_by(pid => (not look.processes[pid].is_in_job, look.processes[pid].stat.started, pid))
+}
+
 // The processes whose waits lead back to them, even if they lead elsewhere too.
 pub fn Look.on_cycles(self) -> List<Int> {
   pids = @shown()

@@ -9,9 +9,10 @@ import unix { Process }
 import ./activity { numbering_of }
 import ./deadlock { min_looks }
 import ./diagnosis { diagnose }
-import ./kernel { Linux, Proc, ProcFile }
+import ./kernel { Linux, OutputFiles, Proc, ProcFile }
 import ./look { Interrupted, NoSuchProcess, watch }
 import ./report
+import ./tail { last_output }
 
 // Looking changes no file, and starts or signals no process.
 claim never uses files except [files.read]
@@ -44,6 +45,7 @@ data Options {
   top: Pid,
   looks: LookCount = 3,     // how many times to look
   interval: Interval = 1s,  // the pause between looks
+  tail: Bool,               // show the last thing that the job said, and when
 }
 
 Options is cli.Cli {
@@ -58,7 +60,7 @@ fn main() -> u8 {
   numbering =
     numbering_of(machine) else return give_up("the system calls of {machine} aren't known")
 
-  with Proc = Linux {} {
+  with Proc, OutputFiles = Linux {} {
     looks = watch(numbering, options.top, options.looks, options.interval) catch e {
       return give_up(match e {
         NoSuchProcess(missing) if missing.may_be_hidden =>
@@ -70,7 +72,11 @@ fn main() -> u8 {
     }
 
     diagnosis = diagnose(looks)
-    io.write_stdout(report.render(diagnosis)) catch e { return give_up("the report was lost: {e}") }
+    tail: List<Text> = if options.tail { last_output(diagnosis.last_look()) } else { [] }
+    io.write_stdout(report.render(diagnosis, tail)) catch e {
+      return give_up("the report was lost: {e}")
+    }
+
     diagnosis.verdict().exit_code
   }
 }

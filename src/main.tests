@@ -36,6 +36,16 @@ test "reports on a process" with scenarios {
   })
 }
 
+test "--tail adds a section just before the commands, and changes nothing else" with scenarios {
+  with_one_sleeper(() => {
+    plain = run_on_x86("1")
+    section = "Last output:\n  The job has no output to show.\n\n"
+    stdout = plain.stdout.replace("Commands:", "{section}Commands:")
+    expect not plain.stdout.contains("Last output")
+    expect run_on_x86("1 --tail") == CommandResult { ..plain, stdout }
+  })
+}
+
 test "refuses a missing process, and too few looks" with scenarios {
   with_one_sleeper(() => {
     expect run_on_x86("7")

@@ -1,5 +1,5 @@
 // Tells what a descriptor leads to, as far as that matters to a wait for events.
-import ./kernel { Proc }
+import ./kernel { FileId, Proc }
 
 pub type Source =
   | pipe
@@ -31,17 +31,25 @@ fn parse_mount(line: Str) -> (u64, Text)? {
   (try head.cut(' ').0.to_u64(), "{(try tail).cut(' ').0}")
 }
 
+pub fn Mounts.file_system(self, mount: u64) -> Text? { try @file_systems.get(mount) }
+
+pub fn is_served(file_system: Str) -> Bool { served.any(prefix => file_system.starts_with(prefix)) }
+
+pub fn is_ordinary(file: FileId, file_system: Str) -> Bool {
+  has_disk = (file.device & 0xfff00) != 0  // the bits of its major number
+  file.kind is :regular and (has_disk or diskless.has(file_system))
+}
+
 pub fn Mounts.source_of(self, task: Int, fd: Int, mount: u64) -> Source {
   file_system = @file_systems.get(mount) else ""
-  if served.any(prefix => file_system.starts_with(prefix)) { return :other }
+  if is_served(file_system) { return :other }
 
   file = Proc.identify(task, fd)
-  has_disk = (file.device & 0xfff00) != 0  // the bits of its major number
   match file.kind {
     :pipe => :pipe
     :socket => :socket
     :null_device => :inert
-    :regular if has_disk or diskless.has(file_system) => :inert
+    :regular if is_ordinary(file, file_system) => :inert
     :regular | :other => :other
   }
 }

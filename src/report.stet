@@ -4,7 +4,7 @@ import unicode
 import ./contest { Contest }
 import ./deadlock { Doubt, has_doubt, stood_still, stray_events, stuck_along_with }
 import ./diagnosis { Diagnosis, bytes_moved }
-import ./look { Look }
+import ./look { Look, in_order }
 import ./outlook { foresee }
 import ./remedy { Remedy, suggest }
 import ./rules { is_stuck_for_good }
@@ -16,7 +16,8 @@ import ./spares { slept_through }
 
 const command_columns = 120
 
-pub fn render(diagnosis: Diagnosis) -> Text {
+// `last_output` has the lines of that section, if it was asked for.
+pub fn render(diagnosis: Diagnosis, last_output: [Text] = []) -> Text {
   look = diagnosis.last_look()
   cycles = diagnosis.cycles.sorted_by(cycle => not diagnosis.is_deadlock(cycle))
   in_cycles =
@@ -33,17 +34,13 @@ pub fn render(diagnosis: Diagnosis) -> Text {
     )
   )
   sections.push(section("What couldn't be seen:", unseen(diagnosis)))
+  sections.push(section("Last output:", last_output))
   sections.push(section("Commands:", everyone.map(pid => command_line(look, pid))))
   sections.filter(text => not text.is_empty()).join("\n")
 }
 
 fn section(title: Str, lines: [Text]) -> Text {
   if lines.is_empty() { "" } else { "{title}\n  {lines.join("\n  ")}\n" }
-}
-
-// The job's own come first, and parents before their children.
-fn in_order(look: Look, pids: [Int]) -> List<Int> {
-  pids.sorted_by(pid => (not look.processes[pid].is_in_job, look.processes[pid].stat.started, pid))
 }
 
 // Waits may go around a cycle that isn't suspected, because they also lead somewhere else.
