@@ -1,6 +1,7 @@
+import sim
 import ./fake_proc {
   FakeFile, FakeProc, dev_null, flocking, lock_file, lock_line, log_file, read_end, sleeping,
-  socket, waiting_for, write_end,
+  socket, terminal, waiting_for, write_end,
 }
 import ./kernel { OutputFiles, Proc }
 import ./look { first_look }
@@ -85,4 +86,37 @@ test "a server is never asked about a log" {
   Proc.start_writer(log_file(50, "/log"), log_file(50, "/log"))
   expect headings() == ["/log, from job (10):"]
   expect OutputFiles.inspect never called
+}
+
+fn time_of(file: FakeFile, age: Duration) -> Text {
+  sim.set_max_delay(0ms)  // Or the file would grow older during the look.
+  var machine = FakeProc.new()
+  machine.start_writer(FakeFile { ..file, modified: Clock.now() - age })
+  with Proc, OutputFiles = machine { section()[1].trim() }
+}
+
+test "an age is rounded down to its largest unit" {
+  (age, words) = each(
+    (0s, "0 seconds"),
+    (1999ms, "1 second"),
+    (59999ms, "59 seconds"),
+    (60s, "1 minute"),
+    (3599s, "59 minutes"),
+    (1h, "1 hour"),
+    (200m, "3 hours"),
+    (86399s, "23 hours"),
+    (24h, "1 day"),
+    (24h * 1500, "1,500 days"),
+  )
+
+  expect time_of(log_file(50, "/log"), age) == "Last written {words} ago."
+}
+
+test "an age is only given where it can be trusted" {
+  log = log_file(50, "/log")
+  expect time_of(log, each(-1ms, -24h * 9999)) == "No time is shown: it's dated in the future."
+  expect time_of(FakeFile { ..write_end(7), path: "/fifo" }, 2m) == "Last written 2 minutes ago."
+  expect time_of(terminal, 2m) == "Last written 2 minutes ago, or up to 8 seconds later."
+  expect time_of(each(write_end(7), socket(0), FakeFile { ..log, mount: 50 }), 2m)
+    == "No time is shown: Linux doesn't reliably record when it's written."
 }
