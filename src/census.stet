@@ -35,6 +35,7 @@ pub type Census {
   pub readonly entries: Map<Int, Entry> = Map(),
   pub readonly coverage: Coverage = Coverage {},
   pub readonly lock_table: LockTable? = none,
+  pub readonly watchers: List<Opening> = [],  // each inotify and fanotify
   children: Map<Int, List<Int>> = Map(),
   tracees: Map<Int, List<Int>> = Map(),
   openings: Map<u64, List<Opening>> = Map(),
@@ -182,6 +183,7 @@ fn Census.add_openings(edit self, pid: Int, task: Int, fds: [Int]) {
     edit known = @descriptors.get_or_insert(pid, Map())
     if known.has(descriptor) { continue }
     known[descriptor] = task
+    if descriptor.has_watches { @watchers.push(Opening { pid, task, descriptor }) }
     @openings.get_or_insert(descriptor.inode, []).push(Opening { pid, task, descriptor })
   }
 }

@@ -61,6 +61,13 @@ pub fn epoll(registrations: Str) -> FakeFile {
   FakeFile { inode: 701, mount: 8, device: 8, kind: :other, details: registrations }
 }
 
+pub fn inotify(inode: Int, mask: Int) -> FakeFile {
+  details = "inotify wd:1 ino:{inode.hex(1)} sdev:2 mask:{mask.hex(1)} ignored_mask:0\n"
+  FakeFile { inode: 702, flags: "00", mount: 8, device: 8, kind: :other, details }
+}
+
+pub const root_folder = 40  // the inode of the only folder that can be found
+
 pub const dev_null = FakeFile { inode: 800, mount: 7, device: 7, kind: :null_device }
 pub const terminal = FakeFile { inode: 801, mount: 7, device: 7, kind: :other }
 
@@ -242,5 +249,9 @@ pub FakeProc is OutputFiles {
       is_terminal: file.inode == terminal.inode,
       has_blocks: not file.contents.is_empty(),
     }
+  }
+
+  fn folder_of(self, _file: FileId, path: Str) -> Int? {
+    if path.count("/") == 1 { root_folder } else { none }
   }
 }

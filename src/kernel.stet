@@ -45,6 +45,10 @@ pub data FileState {
 // What `--tail` needs besides. The looks never use it.
 pub port OutputFiles {
   inspect(task: Int, fd: Int) -> FileState fails Unseen
+
+  // Returns the inode of the folder that has this file at this path. It's none if the path leads
+  // somewhere else from here, as a container's may.
+  folder_of(file: FileId, path: Str) -> Int?
 }
 
 // Returns the numbers in a folder, in order.
@@ -109,11 +113,22 @@ pub Linux is OutputFiles {
       has_blocks: metadata.blocks > 0,
     }
   }
+
+  fn folder_of(self, file: FileId, path: Str) -> Int? {
+    if id_of(try metadata_named(path)) != file { return none }
+    metadata_named(path.cut_last('/').0)?.inode
+  }
 }
 
 fn metadata_at(task: Int, fd: Int) -> Metadata {
   found = file_details.metadata(link(task, fd), true) catch e { fail why_unseen(task, e) }
   found else fail Unseen.gone
+}
+
+fn metadata_named(path: Str) -> Metadata? {
+  root: Path = "/"
+  inside = if path.is_empty() { root } else { try root.inside(path.trim_prefix("/")) }
+  file_details.metadata(inside, false) catch _ { none }
 }
 
 fn id_of(metadata: Metadata) -> FileId {

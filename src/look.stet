@@ -2,7 +2,7 @@
 import graph
 import tasks
 import ./activity { Numbering }
-import ./census { Census, Coverage, Entry, take_census }
+import ./census { Census, Coverage, Entry, Opening, take_census }
 import ./kernel
 import ./locks { Lock }
 import ./procfs { Stat }
@@ -72,6 +72,7 @@ pub data Look {
   processes: Map<Int, Sighting> = Map(),
   vanished: Map<Int, Stat> = Map(),  // those that exited while they were being read
   awaited: List<Lock> = [],          // the requests for locks of the whole machine
+  watchers: List<Opening> = [],      // its processes' inotify and fanotify descriptors
   coverage: Coverage = Coverage {},
   is_in_container: Bool = false,
 }
@@ -151,6 +152,7 @@ fn look_from(census: Census, numbering: Numbering, roots: [Int]) -> Look {
   wakers = look.processes.map((_, process) => process.event_wakers()).join([])
   look.take_in(census, numbering, job, wakers, :bystander)
   look.awaited = awaited_locks(census, numbering, look.processes)
+  look.watchers = census.watchers.filter(watcher => look.processes.has(watcher.pid))
   look
 }
 

@@ -12,6 +12,10 @@ const epoll_output = 0x104            // EPOLLOUT and EPOLLWRNORM
 const epoll_armed = 0x18              // EPOLLERR and EPOLLHUP, which only a spent one-shot lacks
 const epoll_edge_triggered = 1 << 31  // EPOLLET
 
+// The events that reading a file causes: ACCESS, CLOSE_NOWRITE and OPEN, which inotify and fanotify
+// number alike, and fanotify's OPEN_PERM, ACCESS_PERM and PRE_ACCESS.
+const reading_events = 0x130031
+
 pub data Stat {
   name: Text,
   parent: Int,
@@ -83,10 +87,12 @@ pub data Descriptor {
   inode: u64,
   can_read: Bool,
   can_write: Bool,
-  locks: List<Lock>,                   // those that are held through it
+  locks: List<Lock>,  // those that are held through it
   has_unreceived_files: Bool = false,  // it's a socket, and open files are queued in it
-  process: Int? = none,                // whom it stands for, if it's a pidfd
-  registrations: Text = "",            // an epoll's, which are only parsed if it's waited on
+  process: Int? = none,  // whom it stands for, if it's a pidfd
+  registrations: Text = "",  // an epoll's, which are only parsed if it's waited on
+  has_watches: Bool = false,  // it's an inotify or a fanotify, which is only parsed for `--tail`
+  has_lease: Bool = false,  // its holder gets a signal if anyone else opens the file
 }
 
 pub fn parse_fdinfo(fd: Int, text: Str) -> Descriptor? {
@@ -102,6 +108,8 @@ pub fn parse_fdinfo(fd: Int, text: Str) -> Descriptor? {
     has_unreceived_files: number(text, "scm_fds:") is some(count) and count > 0,
     process: field(text, "Pid:")?.to_int(),
     registrations: text[text.find_bytes("tfd:") else text.size..],
+    has_watches: text.contains("notify "),
+    has_lease: text.contains(" LEASE "),
   }
 }
 
@@ -140,6 +148,23 @@ pub fn parse_registrations(text: Str) -> List<Registration>? {
 // between the minor's lowest 8 and the rest.
 fn as_in_stat(device: u64) -> u64 {
   (device & 0xff) | (((device >> 20) & 0xfff) << 8) | ((device & 0xfff00) << 12)
+}
+
+// A watch on a folder also hears of the files in it.
+pub type Watch = on_inode(u64) | on_anything
+
+// Returns those that would hear a file being read, from lines such as "inotify wd:1 ino:98 sdev:12
+// mask:fff" or "fanotify mnt_id:20 mflags:0 mask:20".
+pub fn parse_read_watches(text: Str) -> List<Watch> {
+  text.split('\n').filter_map(line => {
+    fields = line.replace(" ", "\n")
+    if ((try number(fields, "mask:", 16)) & reading_events) == 0 { return none }
+    if number(fields, "ino:", 16) is some(inode) {
+      Watch.on_inode(inode)
+    } else {
+      Watch.on_anything
+    }
+  })
 }
 
 // Returns how many bytes the process has read and written in all.
