@@ -1,6 +1,7 @@
 // A machine for tests, which answers in the text that Linux would.
 import ./kernel {
-  FileId, FileKind, FileState, OutputFiles, Proc, ProcFile, ProcFolder, TaskFile, Unseen,
+  Ending, Unread, FileId, FileKind, FileState, OutputFiles, Proc, ProcFile, ProcFolder, TaskFile,
+  Unseen,
 }
 
 pub const sleeping = "230"
@@ -33,6 +34,7 @@ pub data FakeFile {
   lock: Text? = none,
   details: Text = "",  // what fdinfo adds for this kind of file
   contents: List<u8> = [],
+  unread: Unread? = none,  // why its contents can't be read
   modified: Moment = Moment.epoch(),
 }
 
@@ -249,6 +251,14 @@ pub FakeProc is OutputFiles {
       is_terminal: file.inode == terminal.inode,
       has_blocks: not file.contents.is_empty(),
     }
+  }
+
+  fn read_ending(self, task: Int, fd: Int, expected: FileId) -> Ending {
+    file = @opened(task, fd) catch _ { fail Unread.changed }
+    if file.inode != expected.inode { fail Unread.changed }
+    if file.unread is some(why) { fail why }
+    bytes = file.contents.last_items(65536)
+    Ending { bytes, is_whole: bytes == file.contents, modified: file.modified, path: file.path }
   }
 
   fn folder_of(self, _file: FileId, path: Str) -> Int? {

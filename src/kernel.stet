@@ -1,9 +1,9 @@
 // The only way that this program reaches the machine. It reads the files of /proc that are named
-// here. It asks what a descriptor leads to, but never opens that for reading or writing, which
-// could wake a process that's waiting on a pipe.
+// here. It asks what a descriptor leads to, but doesn't open that, which could wake a process
+// that's waiting on a pipe. The one exception is an ordinary file that `--tail` reads.
 import file_details
 import io
-import unix { Metadata }
+import unix { FileInfo, Metadata }
 
 pub type Unseen = gone | hidden
 
@@ -42,9 +42,19 @@ pub data FileState {
   has_blocks: Bool = false,  // it takes up space, as no file that the kernel makes up does
 }
 
+pub const ending_kib = 64
+
+// The last bytes of a file.
+pub data Ending { bytes: List<u8>, is_whole: Bool, modified: Moment, path: Text? }
+
+pub type Unread = changed | denied | failed
+
 // What `--tail` needs besides. The looks never use it.
 pub port OutputFiles {
   inspect(task: Int, fd: Int) -> FileState fails Unseen
+
+  // Fails with :changed if the descriptor no longer leads to this file.
+  read_ending(task: Int, fd: Int, file: FileId) -> Ending fails Unread
 
   // Returns the inode of the folder that has this file at this path. It's none if the path leads
   // somewhere else from here, as a container's may.
@@ -114,9 +124,33 @@ pub Linux is OutputFiles {
     }
   }
 
+  fn read_ending(self, task: Int, fd: Int, file: FileId) -> Ending {
+    ending_of(task, fd, file) catch io.Error(e) {
+      fail match e.reason {
+        :missing | :not_file | :is_folder => Unread.changed
+        :denied => Unread.denied
+        else => Unread.failed
+      }
+    }
+  }
+
   fn folder_of(self, file: FileId, path: Str) -> Int? {
     if id_of(try metadata_named(path)) != file { return none }
     metadata_named(path.cut_last('/').0)?.inode
+  }
+}
+
+// The link leads to the very file that's open, whatever has become of its name.
+fn ending_of(task: Int, fd: Int, expected: FileId) -> Ending {
+  file = file_details.open_regular_file(link(task, fd))
+  metadata = file_details.metadata_of(file)
+  if id_of(metadata) != expected { fail Unread.changed }
+  size = min(metadata.size, ending_kib * 1024)
+  Ending {
+    bytes: file.read_exact(metadata.size - size, size) else fail Unread.changed,
+    is_whole: size == metadata.size,
+    modified: metadata.modified.moment(),
+    path: if FileInfo.real_path_of(file.handle) is :ok(path) { path } else { none },
   }
 }
 

@@ -19,14 +19,15 @@ claim never uses files except [files.read]
 claim never uses programs
 claim never uses unix.ProcessControl
 
-// Nor does it open the job's pipes. Of these calls only `io.read` opens a file, and it's only given
-// the files that describe a process or the machine's locks.
+// Apart from the logs that `--tail` reads, only `io.read` opens a file, and it's only given the
+// files that describe a process or the machine's locks.
 claim never uses files except [
   io.read,
   io.list_names,
   io.exists,
   io.real_path,
   file_details.metadata,
+  kernel.ending_of,
 ]
 
 claim before io.read(path, _) {

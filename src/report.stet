@@ -1,6 +1,5 @@
 // Lays out the report: the verdict, each cycle and how to break it, the rest, and what was unseen.
 import graph
-import unicode
 import ./contest { Contest }
 import ./deadlock { Doubt, has_doubt, stood_still, stray_events, stuck_along_with }
 import ./diagnosis { Diagnosis, bytes_moved }
@@ -9,12 +8,11 @@ import ./outlook { foresee }
 import ./remedy { Remedy, suggest }
 import ./rules { is_stuck_for_good }
 import ./sentences {
-  describe, descriptor_names, label, listed, locked_file, name_of, names_of, printable, release,
+  describe, descriptor_names, label, listed, locked_file, name_of, names_of, printable_line,
+  release,
 }
 import ./sigterm { Response }
 import ./spares { slept_through }
-
-const command_columns = 120
 
 // `last_output` has the lines of that section, if it was asked for.
 pub fn render(diagnosis: Diagnosis, last_output: [Text] = []) -> Text {
@@ -422,5 +420,5 @@ fn unseen(diagnosis: Diagnosis) -> List<Text> {
 fn command_line(look: Look, pid: Int) -> Text {
   process = look.processes[pid]
   command: Text = if process.command.is_empty() { "[{process.stat.name}]" } else { process.command }
-  "{"{pid}".pad_start(7)}  {unicode.truncate(printable(command), command_columns)}"
+  "{"{pid}".pad_start(7)}  {printable_line(command)}"
 }

@@ -1,14 +1,18 @@
 // Says in plain English what a process is doing.
 import printf
+import unicode
 import ./activity { Direction, Watchlist }
 import ./events { Events }
 import ./look { Look }
 import ./threads { Thread }
 
 const max_names = 5
+const line_columns = 120
 
 // Names and paths are chosen by the job, and mustn't be able to add lines or drive the terminal.
 pub fn printable(text: Str) -> Text { printf.replace_control_chars(text) }
+
+pub fn printable_line(text: Str) -> Text { unicode.truncate(printable(text), line_columns) }
 
 pub fn label(name: Str, pid: Int) -> Text { "{printable(name)} ({pid})" }
 

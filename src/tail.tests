@@ -1,7 +1,7 @@
 import sim
 import ./fake_proc {
-  FakeFile, FakeProc, dev_null, flocking, lock_file, lock_line, log_file, read_end, sleeping,
-  socket, terminal, waiting_for, write_end,
+  FakeFile, FakeProc, dev_null, flocking, inotify, lock_file, lock_line, log_file, read_end,
+  sleeping, socket, terminal, waiting_for, write_end,
 }
 import ./kernel { OutputFiles, Proc }
 import ./look { first_look }
@@ -119,4 +119,89 @@ test "an age is only given where it can be trusted" {
   expect time_of(terminal, 2m) == "Last written 2 minutes ago, or up to 8 seconds later."
   expect time_of(each(write_end(7), socket(0), FakeFile { ..log, mount: 50 }), 2m)
     == "No time is shown: Linux doesn't reliably record when it's written."
+}
+
+test "an entry gives the place, its writers, the time and the line" {
+  Proc.start_writer(
+    FakeFile { ..log_file(50, "/log", "start\nexported 40 rows\n"), modified: Clock.now() - 200m },
+    FakeFile { ..log_file(51, none, "oops"), modified: Clock.now() - 50h },
+  )
+
+  expect section() == [
+    "/log, from job (10):",
+    "  Last written 3 hours ago.",
+    "  Last line: exported 40 rows",
+    "A file that has been deleted, from job (10):",
+    "  Last written 2 days ago.",
+    "  Last line: oops",
+  ]
+}
+
+fn line_of(contents: [u8]) -> Text {
+  var machine = FakeProc.new()
+  machine.start_writer(log_file(50, "/log", contents))
+  with Proc, OutputFiles = machine { section()[2].trim() }
+}
+
+test "a line is cut and made safe" {
+  expect line_of(concat(["\u{1b}[2J", [u8(0xff)], "x".repeat(300)]))
+    == "Last line: \u{fffd}[2J\u{fffd}{"x".repeat(114)}…"
+}
+
+test "no contents can add a line to the report, or drive the terminal" (contents: List<u8>) {
+  expect line_of(contents).char_list().all(char => not char.is_unsafe_to_print())
+}
+
+test "the entry says where the search stopped" {
+  expect line_of("") == "Found no line in it."
+  expect line_of("old\n{"\n".repeat(70_000)}") == "Found no line in its last 64 KiB."
+  expect line_of("older{"\n".repeat(65_534)}") == "Last line, whose start may be missing: er"
+  expect line_of("{"x".repeat(70_000)}\nnew") == "Last line: new"
+}
+
+test "a file that takes up space is read even if its mount is unknown, as a memfd's is" {
+  Proc.start_writer(FakeFile { ..log_file(50, none, "said"), mount: 50 })
+  expect section()[2] == "  Last line: said"
+}
+
+test "only an ordinary file is opened, and only if nobody would notice" {
+  Proc.file_systems[0] = "proc"
+  Proc.file_systems[3] = "nfs4"
+  Proc.start(11, "watcher", 10, sleeping, [inotify(51, 0x20)])
+  log = log_file(50, "/log")
+  (file, why) = each(
+    (write_end(7), "reading a pipe"),
+    (FakeFile { ..write_end(7), path: "/fifo" }, "reading a pipe"),
+    (socket(0), "what's sent to a socket"),
+    (terminal, "what's sent to a terminal"),
+    (FakeFile { ..log, kind: :other }, "it isn't an ordinary file"),
+    (FakeFile { ..log, mount: 0, path: "/proc/kmsg" }, "it isn't an ordinary file"),
+    (FakeFile { ..log, mount: 3 }, "it's on a network"),
+    (FakeFile { ..log, lock: "LEASE  ACTIVE    WRITE 10 fe:00:50 0 EOF" }, "opening it would"),
+    (log_file(51, "/watched"), "reading it might wake"),
+  )
+
+  Proc.start_writer(file)
+  expect section()[2].starts_with("  No line is shown: {why}")
+  expect OutputFiles.read_ending never called
+}
+
+test "a file that can't be read still has its time, and the report goes on" {
+  (unread, why) = each(
+    (Unread.denied, "this user isn't allowed to read it"),
+    (Unread.failed, "reading it failed"),
+    (Unread.changed, "it was closed or cut short just as it was being read"),
+  )
+
+  closed = FakeFile { ..log_file(50, "/out", "secret"), unread, modified: Clock.now() - 5m }
+  Proc.start_writer(closed, log_file(51, "/err", "next"))
+  lines = section()
+  expect lines[1] == "  Last written 5 minutes ago." and lines[2] == "  No line is shown: {why}."
+  expect lines[5] == "  Last line: next"
+}
+
+test "if one writer has just closed the file, it's read through another" {
+  log = log_file(50, "/log", "said")
+  Proc.start_writer(FakeFile { ..log, unread: :changed }, log)
+  expect section()[2] == "  Last line: said"
 }
