@@ -50,11 +50,19 @@ def running(command, stdout=subprocess.DEVNULL):
         job.wait()
 
 
-def examine(job, interval="50ms", wrapper=()):
-    command = [*wrapper, os.environ["PROGRAM"], "--interval", interval, str(job.pid)]
+def examine(job, interval="50ms", wrapper=(), options=()):
+    command = [*wrapper, os.environ["PROGRAM"], "--interval", interval, *options, str(job.pid)]
     run = subprocess.run(command, capture_output=True, encoding="utf-8", timeout=120)
     assert run.stderr == "", run.stderr
     return run.returncode, run.stdout
+
+
+def last_output(job, verdict=NO_DEADLOCK):
+    """The lines of the section that --tail adds."""
+    code, report = examine(job, options=["--tail"])
+    assert code == verdict, report
+    section = re.search(r"\n\nLast output:\n(.*)\n\nCommands:\n", report, re.S)
+    return [line.strip() for line in section[1].split("\n")]
 
 
 def cpu_seconds():

@@ -8,7 +8,7 @@ import struct
 import subprocess
 import termios
 
-from harness import NO_DEADLOCK, UNCLEAR, await_report, examine, python, running
+from harness import NO_DEADLOCK, UNCLEAR, await_report, examine, last_output, python, running
 
 
 def condition(job):
@@ -20,6 +20,7 @@ def expect_undisturbed(job):
     before = condition(job)
     for _ in range(5):
         examine(job)
+        examine(job, options=["--tail"])
     assert condition(job) == before
 
 
@@ -66,3 +67,32 @@ os.write(announcer, b'!')
         expect_undisturbed(job)
         job.send_signal(signal.SIGUSR1)
         assert job.wait(timeout=30) == 2
+
+# Merely opening these jobs' logs would signal the first, and wake the others.
+WATCH = """
+import ctypes
+libc = ctypes.CDLL(None)
+events = libc.inotify_init()
+os.makedirs('elsewhere', exist_ok=True)
+assert libc.inotify_add_watch(events, b'{}', {}) > 0
+os.read(events, 999)
+"""
+IN_ACCESS, IN_MODIFY, IN_OPEN = 0x1, 0x2, 0x20
+os.mkdir("logs")
+for wait, shown in [
+    ("fcntl.fcntl(1, fcntl.F_SETLEASE, fcntl.F_WRLCK); signal.pause()", "break a lease"),
+    (WATCH.format("logs/log", IN_ACCESS), "might wake"),
+    (WATCH.format("logs", IN_OPEN), "might wake"),
+    (WATCH.format("logs/log", IN_MODIFY), "Last line: said"),
+    (WATCH.format("elsewhere", IN_OPEN), "Last line: said"),
+]:
+    with running(python(f"""
+for fd in 1, 2: os.dup2(os.open(os.devnull, os.O_WRONLY), fd)
+os.dup2(os.open('logs/log', os.O_WRONLY | os.O_CREAT), 1)
+os.write(1, b'said')
+{wait}
+""")) as job:
+        await_report(job, UNCLEAR, "for a signal|isn't a pipe")
+        expect_undisturbed(job)
+        assert shown in last_output(job, UNCLEAR)[2]
+        assert job.poll() is None
