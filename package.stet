@@ -2,7 +2,7 @@ stet 55 sha384:26ddffcae810c9e652173bd82c143449b901fbec22662ef3d37be99e9c436ea6b
 
 // All that this program may access. If its code needs more, stet check says what to add.
 limits src/main.stet
-  // It only reads files in /proc, but it asks about the targets of the links in /proc/PID/fd, and
-  // those may be anywhere.
+  // A look only reads /proc, but it asks about the targets of the links in /proc/PID/fd, and
+  // `--tail` reads some of them. Those may be anywhere.
   may read anything
   only src/kernel may use files

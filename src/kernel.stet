@@ -13,7 +13,7 @@ pub type TaskFile = stat | status | syscall | wchan | cmdline | io | timers | mo
 pub type ProcFile = of(task: Int, TaskFile) | fdinfo(task: Int, fd: Int) | locks
 pub type ProcFolder = processes | threads(task: Int) | descriptors(task: Int)
 
-// These are the only files that are ever opened, so none may be a link to something of the job's.
+// These are the only files that a look opens, so none may be a link to something of the job's.
 pub fn ProcFile.path(self) -> Path {
   match self {
     :of(task, which) => "/proc/{task}/{which.name}"
@@ -142,6 +142,28 @@ pub Linux is OutputFiles {
 
 // The link leads to the very file that's open, whatever has become of its name.
 fn ending_of(task: Int, fd: Int, expected: FileId) -> Ending {
+  // It opens nothing by name, and takes no byte from any file but the one that was found there.
+  claim never uses files except [
+    file_details.open_regular_file,
+    file_details.metadata_of,
+    io.File.read_exact,
+    FileInfo.real_path_of,
+  ]
+
+  claim before file_details.open_regular_file(path) { path == link(task, fd) }
+  claim file_details.open_regular_file.calls.size <= 1
+  claim before io.File.read_exact(_, _, _) {
+    last file_details.metadata_of returned found
+      and found.device == expected.device
+      and found.inode == expected.inode
+  }
+
+  // A huge log costs no more than a small one.
+  claim io.File.read_exact.calls.size <= 1
+  claim before io.File.read_exact(_, at, count) {
+    count <= 65_536 and last file_details.metadata_of returned found and at + count == found.size
+  }
+
   file = file_details.open_regular_file(link(task, fd))
   metadata = file_details.metadata_of(file)
   if id_of(metadata) != expected { fail Unread.changed }

@@ -34,6 +34,14 @@ claim before io.read(path, _) {
   any file: ProcFile { path == file.path() }
 }
 
+// No log is opened without `--tail`, or before the verdict has been reached.
+claim never uses kernel.ending_of except [OutputFiles.read_ending]
+claim never uses OutputFiles.read_ending except [tail.read_output]
+
+claim before OutputFiles.read_ending(_, _, _) {
+  diagnose returned _ and any cli.read<Options>(_, _, _, _, _) returned options { options.tail }
+}
+
 type Pid = Int where it > 0, "must be a process ID"
 type LookCount = Int where it >= min_looks, "must be at least 3"
 type Interval = Duration where it > 0s, "must be more than 0s"
@@ -73,8 +81,8 @@ fn main() -> u8 {
     }
 
     diagnosis = diagnose(looks)
-    tail: List<Text> = if options.tail { last_output(diagnosis.last_look()) } else { [] }
-    io.write_stdout(report.render(diagnosis, tail)) catch e {
+    said: List<Text> = if options.tail { last_output(diagnosis.last_look()) } else { [] }
+    io.write_stdout(report.render(diagnosis, said)) catch e {
       return give_up("the report was lost: {e}")
     }
 

@@ -21,6 +21,10 @@ pub fn last_output(look: Look) -> List<Text> {
 type Reading = ending(Ending) | not_a_file(Kind) | would_disturb(Listener) | unread(Unread)
 
 fn read_output(output: Output, watches: Set<Watch>) -> Reading {
+  claim before OutputFiles.read_ending(_, _, _) {
+    output[0].kind is :file and last listener_to returned none
+  }
+
   kind = output[0].kind
   if kind is not :file { return :not_a_file(kind) }
   if listener_to(output, watches) is some(listener) { return :would_disturb(listener) }
