@@ -2,9 +2,10 @@
 import random { Rng }
 import ./diagnosis { Verdict, diagnose }
 import ./fake_proc { FakeFile, FakeProc, dev_null, epoll, read_end, registration, terminal }
-import ./kernel { FileId, Proc, ProcFile, ProcFolder }
+import ./kernel { FileId, OutputFiles, Proc, ProcFile, ProcFolder }
 import ./look { first_look, watch }
 import ./report { render }
+import ./tail { last_output }
 import ./world { Claim, Pipe, Process, World, draw_world, top }
 
 const worlds_per_seed = 50
@@ -462,6 +463,16 @@ test "moving a file to another descriptor during a look doesn't change the verdi
   at_rest = examine(world).0
   with Proc = Restless { machine, mover: if is_main_thread { pid } else { pid + 100 }, rng } {
     expect look_at(world).0 == at_rest
+  }
+}
+
+test "--tail adds a section about the job alone, and leaves the rest as it was" (seed: u64) {
+  with Proc, OutputFiles = any_world(seed).as_proc() {
+    diagnosis = diagnose(watch(:x86_64, top, 3, 1s))
+    lines = last_output(diagnosis.last_look())
+    section = "Last output:\n  {lines.join("\n  ")}\n\n"
+    expect render(diagnosis, lines) == render(diagnosis).replace("Commands:", "{section}Commands:")
+    expect Set.of(diagnosis.last_look().job()).has_all(named_in(section))
   }
 }
 

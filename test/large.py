@@ -2,7 +2,7 @@
 # Jobs of many processes. Pass a number to try another size.
 import sys
 
-from harness import DEADLOCK, NO_DEADLOCK, check, python
+from harness import DEADLOCK, NO_DEADLOCK, await_report, check, last_output, python, running
 
 size = int(sys.argv[1]) if len(sys.argv) > 1 else 300
 
@@ -39,3 +39,18 @@ os.write(os.pipe()[1], bytes(4 << 20))
 """
 check(python("MODE = '-x'" + QUEUE), DEADLOCK, f"and {size - 5} others would take turns, in")
 check(python("MODE = '-s'" + QUEUE), DEADLOCK, rf"(  That frees flock .*\n){{{size}}}")
+
+# Each worker has a log of its own, and they all share the one for errors.
+LOGGERS = f"""
+os.dup2(os.open('errors', os.O_WRONLY | os.O_CREAT), 2)
+for number in range({size}):
+    with open(f'log{{number}}', 'w') as log:
+        print('x' * 70_000, f'step {{number}}', sep='\\n', file=log, flush=True)
+        subprocess.Popen(['sleep', '300'], stdout=log)
+time.sleep(300)
+"""
+with running(python(LOGGERS)) as job:
+    await_report(job, NO_DEADLOCK, r"python\S* \(\d+\) is sleeping")
+    lines = last_output(job)
+    assert lines[0].endswith(f"and {size - 4} others:"), lines[0]
+    assert sorted(lines[5::3]) == sorted(f"Last line: step {number}" for number in range(size))
