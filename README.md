@@ -43,6 +43,35 @@ now and then. Watching for longer than its pauses tells them apart.
 every look, and so can a lone process that waits for itself while another thread sleeps. The
 report's second line then names the cycle.
 
+## The last thing that the job said
+`--tail` adds a section before the commands, with an entry for each place where the job sends its
+standard output or standard error, apart from /dev/null. It changes no verdict, advice or exit code.
+
+    Last output:
+      /var/log/export.log, from sh (9127) and sleep (9129):
+        Last written 3 hours ago.
+        Last line: exported 40 rows
+
+The line is the last one that isn't blank in the last 64 KiB, finished or not, and a carriage return
+ends a line too. It's cut to 120 columns and made safe to print. It's read from the file that the
+process has open, even if that has been renamed or deleted. What a program still holds in its own
+buffer can't be seen.
+
+Where the time or the line can't be given, the entry says why:
+
+| Place | Time | Line |
+|-|-|-|
+| An ordinary file | Yes | Yes |
+| One that you may not read, or that the job has a lease on or watches for readers | Yes | No |
+| A named pipe | Yes | No |
+| A terminal | To within 8 seconds | No |
+| Any other pipe, a socket, a device, or a file of /proc or /sys | No | No |
+| A file on a network or FUSE mount, whose server might never answer | No | No |
+
+Reading a log may update its access time. /proc doesn't show a watch that was set by the old
+`F_NOTIFY`, so that would hear the read. And if a process redirects a descriptor in the instant
+between its being checked and opened, whatever is there now is opened and closed again, unread.
+
 ## Waits in poll, select and epoll
 A script that captures a child's output and errors together waits in one of these, and so does
 parallel make. Who can end such a wait:
@@ -153,9 +182,19 @@ Choosing the fewest and the youngest is only tested, as are who's said to take t
 of the commands.
 
 **Looking.** The compiler checks that the program can't change a file, start a process or send a
-signal. It's proved to read only the files that `ProcFile.path` in src/kernel.stet names, and
-otherwise it can only list folders and ask where links lead. That those names never lead to the
-job's own files is only tested.
+signal. Without `--tail` it's proved to read only the files that `ProcFile.path` in src/kernel.stet
+names, and otherwise it can only list folders and ask where links lead. That those names never lead
+to the job's own files is only tested.
+
+**Proved of `--tail`:**
+- A log is only opened after the verdict has been reached, and only if it was taken for an ordinary
+  file on which no lease or watch was found.
+- It's opened through a process's descriptor, and not by its name. It's only read if it has the
+  device and inode that were asked for, and then once, for at most its last 64 KiB.
+- A number of seconds is rounded down to the largest unit that fits.
+
+Finding the places, their kinds, and the leases and watches is only tested. So are picking the line,
+making it safe, and that the rest of the report stays the same.
 
 **The tests** draw whole jobs of up to six processes, with pipes, locks, children, event waits,
 spares and hidden processes. A process may have files waiting in a socket or dealt out among its
@@ -166,4 +205,5 @@ lock queues. Containers, `hidepid` and network mounts are only tried on the fake
 The scripts in test/, which need Python 3, run real jobs, carry out the advice, and check that the
 stopped are gone and the freed have left their waits. They also check that looking drains no byte,
 uses up no event and doesn't wake the job, that the advice for 1,000 processes costs little more than
-looking, and that 200 threads in event waits cost little more than 200 idle processes.
+looking, and that 200 threads in event waits cost little more than 200 idle processes. They try `--tail` on
+pipes, sockets and terminals, on logs that are renamed, deleted, leased or watched, and on one of 50 GB.
