@@ -50,7 +50,7 @@ for number in range({size}):
 time.sleep(300)
 """
 with running(python(LOGGERS)) as job:
-    await_report(job, NO_DEADLOCK, r"python\S* \(\d+\) is sleeping")
+    await_report(job, NO_DEADLOCK, rf"\({job.pid}\) is sleeping")
     lines = last_output(job)
     assert lines[0].endswith(f"and {size - 4} others:"), lines[0]
     assert sorted(lines[5::3]) == sorted(f"Last line: step {number}" for number in range(size))
