@@ -3,6 +3,9 @@
 ## Open questions
 - Should `--tail` read a log on a network or FUSE mount? It doesn't, and the entry says why, since a
   dead server would hang the whole report, and a FUSE server may be part of the job.
+- Are these two gaps in rule 4 acceptable for `--tail`? I know of no way to close them. A watch set by
+  `F_NOTIFY` can't be seen, and would hear a log being read. And a descriptor that's redirected to a
+  pipe in the instant after it was checked has that pipe opened and closed, though never read.
 
 ## Rules that must always hold
 1. A job that's merely slow is never called deadlocked, whatever it waits in.
