@@ -119,7 +119,8 @@ with open("Makefile", "w") as makefile:
 with running(MAKE) as job:
     own_pipe = r"make \(\d+\) catches signals, .* its own pipe"
     members = r"\APossible deadlock: flock \S+ make \S+ flock \S+ and flock"
-    report = await_report(job, POSSIBLE, members, own_pipe)
+    has_settled = r"(?s)\A(?!.*ran between two of the looks)"
+    report = await_report(job, POSSIBLE, members, own_pipe, has_settled)
 
     # Make also keeps a pipe that has no writer, which is a doubt where more than init is unseen.
     if not re.search(r"a container|files of \d+ processes", report):
