@@ -141,60 +141,68 @@ In a container, /proc/locks leaves out the queue for an flock whose taker has ex
 only count the waiters whose system calls it can read.
 
 ## What's proved, and what's only tested
-The proofs start from the waits that the looks found, and stop before the report's wording.
-src/rules.stet defines their terms.
+The proofs start from the waits that the looks found, and stop before the report's wording. Reading
+/proc into those waits is only tested. That includes who holds a pipe or a lock, whether someone unseen
+may hold it or be a child, and what an event wait could be watching. src/rules.stet defines the terms,
+and REVIEWS.md has jobs that get a wrong report in spite of the proofs.
 
 **Proved of the verdict:**
-- It's "Deadlock" only if some of the job is in a group whose members, in each of at least three
-  looks, could only be released by each other, and had the same waits and context switch counts.
-- No member of that group has a timer, a wait on a named pipe, or a signal handler that NOTES.md
-  counts as a way out. Each was cleared of unseen holders and children by a look after the first.
-- No member's event wait has a time limit. Of the descriptors that it was found to be able to watch,
-  guessed or not, none is a named pipe, its own pipe if it catches signals, a pipe with anyone outside
-  the group at its other end, or something that isn't followed.
+- It's "Deadlock" only if some of the job is in a stuck group. In each of at least three looks, the
+  group's members waited only for each other, and none of them ran in between.
+- No member waits on a named pipe, or shows a sign of a timer or a signal handler that NOTES.md counts
+  as a way out. Those signs miss some alarms and most signals from other processes, so a job that one
+  of those would wake can still get "Deadlock".
+- For each member, some look after the first found no sign of an unseen holder or child.
+- No member's event wait has a time limit, or could be watching anything but unnamed pipes that have
+  nobody outside the group at the other end. Its own pipe is ruled out too, if it catches signals.
+  None of this rests on the guess.
 - All who are named after "Deadlock:" are in that group.
 - If there's such a group, and its byte counts held still in the last two looks, the verdict is
   always "Deadlock".
 - A cycle that fits the rule for spares in NOTES.md always gets "Deadlock" or "Possible deadlock", if
-  some of the job is in it, or waits for it on the same terms. A job that wakes while it waits for
-  such a cycle is only tested.
-- Processes that could move one after another, however slowly, are never in the deadlocked group. That
-  includes one that waits only for someone unseen, and one whose wait is hidden or isn't followed.
+  some of the job is in it, or has slept through the looks waiting for it.
+- Processes that could move one after another, however slowly, are never in the stuck group. Nor is
+  one that waits only for someone unseen, or whose wait is hidden or isn't followed.
 - It's never "No deadlock" while a process in the last look has a hidden thread, unless another of
   its threads is running or it moved data.
 
-Reading /proc into those waits is only tested, and so is judging whether someone unseen may hold a
-file or be a child. So are the guess, finding what an event wait could be watching, the rest of the
-choice among the other verdicts, that those who are named form a cycle, and the reasons given for a
-doubt.
+The rest of the choice among the verdicts is only tested. So are the reasons given for a doubt, and
+that those who are named form a cycle. They may not, if several wait for different bytes of one file,
+since each is then taken to wait for all who block any of them. That can also hide a real deadlock.
 
 **Proved of the advice:**
-- Only members of the cycle are stopped, and so never its spare child. That no part of the cycle stays
-  stuck, even if no spare acts, is checked on every call, by a check that's proved.
-- Of those who are held up, it takes as let go just the ones who would neither stay stuck, nor be
-  stopped, nor risk dying with their container.
-- One of those gets "That frees" just if all that one of its threads waits for is stopped, and no
-  rival for its lock, tracer or unseen holder could keep that thread waiting. If that's an event
-  wait, it also has to be in epoll, with a pipe that would close. So it's never a guessed one.
-- A process is taken to end at a plain `kill` just if its signal settings and tracers make that sure.
+- Only members of the cycle are stopped, and so never its spare child.
+- The advice should leave no part of the cycle stuck. A proved check of that runs on every call, but it
+  assumes that any process that can move again will end the waits for its pipes and locks. If that
+  process just exits, others who inherited the same pipe or lock can stay stuck.
+- On that assumption, a held-up process counts as let go just if it wouldn't stay stuck, isn't
+  stopped, and can't die with its container. It may still die with its parent, if it has asked to.
+- Such a process gets "That frees" just if all that one of its threads waits for is stopped, and no
+  rival for its lock, tracer or unseen holder could keep that thread waiting. An event wait also has
+  to be in epoll, with a pipe that would close, so a guessed one never gets it.
+- The advice relies on a plain `kill` alone just if /proc shows that the process doesn't catch, ignore
+  or block SIGTERM, isn't traced, and isn't first in its container. That doesn't prove that it will
+  end: one that takes SIGTERM by `sigwait` looks the same, and may survive.
 
 Choosing the fewest and the youngest is only tested, as are who's said to take turns, and the text
 of the commands.
 
 **Looking.** The compiler checks that the program can't change a file, start a process or send a
 signal. Without `--tail` it's proved to read only the files that `ProcFile.path` in src/kernel.stet
-names, and otherwise it can only list folders and ask where links lead. That those names never lead
-to the job's own files is only tested.
+names. Otherwise it can only list folders, and ask where a link leads and what's there. That those
+names never lead to the job's own files is only tested.
 
 **Proved of `--tail`:**
 - A log is only opened after the verdict has been reached, and only if it was taken for an ordinary
   file on which no lease or watch was found.
-- It's opened through a process's descriptor, and not by its name. It's only read if it has the
-  device and inode that were asked for, and then once, for at most its last 64 KiB.
-- A number of seconds is rounded down to the largest unit that fits.
+- It's only read if the file that was opened has the device and inode that were asked for, so another
+  file with the same name can't be read in its place.
+- Each opening reads once, and at most the last 64 KiB.
+- An age in seconds is rounded down to the largest unit that fits.
 
-Finding the places, their kinds, and the leases and watches is only tested. So are picking the line,
-making it safe, and that the rest of the report stays the same.
+Finding the places, their paths and kinds, and the leases and watches is only tested. So are opening a
+log through the process's descriptor, picking the line, making it safe, and that the rest of the
+report stays the same.
 
 **The tests** draw whole jobs of up to six processes, with pipes, locks, children, event waits,
 spares and hidden processes. A process may have files waiting in a socket or dealt out among its
