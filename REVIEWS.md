@@ -104,3 +104,103 @@ Others:
   with no advice. For `timeout` the report says "no cycle was found".
 - While another job took and dropped hundreds of locks without pause, a plain `lockf` deadlock was
   "Unclear" in 5 of 60 runs, and only possible in 6.
+
+## 2027-01-07, a second review, of commit 7b170a5
+The code is the same as above, so those five bugs are still open. I looked where that review didn't.
+
+- **Jobs:** xz, zstd, tar, sort, git, Perl, Go, Java, cargo, C threads, jobs on a terminal, descriptors
+  that are closed during a wait, mapped lock files, and paths that are very long or aren't UTF-8.
+- **Drawn jobs:** 1,200 of two to six real processes, with pipes, whole-file locks of all three kinds,
+  threads, select and epoll. None made it panic, nobody named after "Deadlock:" moved later, and all
+  who got "That frees" left their waits once I'd carried out the advice.
+- **Sizes:** 2,000 waiters for one flock took 8 s, 2,000 readers of one pipe 3 s, and a holder of
+  20,000 byte locks 3 s. Two slower cases are among the gaps.
+- **Still not tried:** containers, `hidepid`, network mounts, other users and other processors.
+
+### Bugs, worst first
+**6. When xz is blocked on a full pipe, the report invents a cycle and misses the real one.** xz waits
+for room in `poll`. README.md admits that the guess misses such a wait, but not these results. This is
+SPEC.md's own story, with xz as the compressor:
+
+    from subprocess import PIPE, Popen
+    xz = Popen(['xz', '-0'], stdin=PIPE, stdout=PIPE)
+    Popen(['head', '-c', '3M', '/dev/urandom'], stdout=xz.stdin)
+    xz.stdin.close(); xz.wait()
+
+- Right: the script and xz are waiting for each other, and xz is the one to stop. Or else "Unclear".
+  xz can't be waiting for head to write, since the report itself says that their pipe is full.
+- Seen: "Possible deadlock: xz and head are waiting for each other", and "Stop head". After that
+  `kill`, the script and xz were still stuck, and looking again gave "Unclear", with no advice.
+- With this filter in place of xz, the same false cycle and advice get a flat "Deadlock:", against
+  NOTES.md's rule 9. The job is deadlocked, but head isn't in the cycle, and the script isn't named in it.
+
+      import os, select
+      os.set_blocking(1, False)
+      while data := os.read(0, 4096):
+          select.select([], [1], []); os.write(1, data)
+
+- If the feeder is `sh -c 'head -c 160000 /dev/urandom; exec sleep 1000'`, the same deadlock gets exit
+  0 and "No deadlock: the waits lead to sleep, and not around a cycle". README.md says that the second
+  line then names any cycle, but there's no such line.
+- A pipeline that's merely slow gets "Possible deadlock", exit 3, and advice to kill xz:
+
+      sh -c 'head -c 3M /dev/urandom | xz -0 | (sleep 10; cat >out.xz)' &
+
+  Left alone, it finishes. After the `kill`, it exits 0 with `out.xz` cut short. With gzip it gets "No
+  deadlock", which is right. `xz -d` gets exit 3 too, and so does a reader that's seen to move data.
+
+**7. A slow job gets "Deadlock" if a descriptor is closed and reused while a thread is reading it.**
+
+    import os, subprocess, threading, time
+    step = subprocess.Popen(['sleep', '10'], stdout=subprocess.PIPE, bufsize=0)
+    reader = threading.Thread(target=step.stdout.read, args=(1,)); reader.start()
+    time.sleep(0.2); step.stdout.close()  # gives up on its output
+    next_pipe = os.pipe()
+    reader.join()
+
+- Right: anything but "Deadlock" (rules 1 and 2). The thread is still reading sleep's pipe, and the job
+  exits 0 by itself after ten seconds.
+- Seen: exit 1, "Deadlock: python3 is waiting for itself", "only python3 itself can write to that
+  pipe", and a `kill` for it.
+- Without `next_pipe`, the report says "python3 is running", though both its threads are asleep.
+- That also hides a real cycle. Run `cat` with `stdin=subprocess.PIPE` in place of sleep, and replace
+  the last two lines by `step.wait()`. It gets exit 0 and "No deadlock: the waits lead to python3". No
+  spare is really running, so by rule 8 it's at least a possible deadlock.
+
+**8. "That frees" is said of workers that the advice kills, if the job leads a terminal's session.**
+Unlike bug 4, the job asks for nothing special, and /proc does show the session and its terminal. Run
+this by `script -qc 'exec python3 job.py' /dev/null`, and look at python3:
+
+    import os, subprocess
+    workers = [subprocess.Popen(['sort', '-o', f'out{i}'], stdin=subprocess.PIPE) for i in (1, 2)]
+    for worker in workers: os.write(worker.stdin.fileno(), b'row\n')
+    os.wait()
+
+- Right: no promise that the sorts go on (rule 6). The leader's exit sends them SIGHUP.
+- Seen: "Stop python3", and for each sort, "That frees" it: "it would reach the end of its input".
+  After that `kill`, `out1` and `out2` were empty. With no terminal, the report is the same, and both
+  files get their row.
+
+**9. "That frees" is said of a waiter whose lock is also kept by a mapping.** In C, A takes an flock on
+`db`, maps the file, forks B, and closes its own descriptor. B keeps its copy, and reads a pipe that
+only A can write to. A then opens `db` again, and waits for the flock.
+
+- Right: no promise that stopping B frees A (rule 6), since A's mapping keeps the lock too.
+- Seen: "Stop" B, and "That frees" A: "it could take the lock". After that `kill`, A stayed in the same
+  wait, and looking again gave "Unclear", with "its holder couldn't be found".
+
+### Gaps for the owner to decide
+- A healthy script that logs by a common idiom gets "Possible deadlock", and advice to kill tee, during
+  any step whose output goes elsewhere. README.md only warns of a job that "feeds a filter now and
+  then": `bash -c 'exec > >(tee log) 2>&1; sleep 100 >out 2>err; echo done'`.
+- On a busy machine, a plain deadlock is never confirmed. Beside 1,000 idle processes and three shell
+  loops that run `/bin/true`, `flock l flock l true` was only a possible deadlock in all of 20 runs.
+- A script with 1,500 threads, each in `subprocess.run(…, capture_output=True)`, took 110 s, and one
+  with 500 took 18 s. That's about the rate that README.md gives. Waiters for different bytes of one
+  file, by open-file locks, took 4 s for 400, 15 s for 800 and 51 s for 1,200.
+- A C thread in `pthread_join` isn't taken to be waiting for its own threads. So a program that joins a
+  sleeping worker is "Unclear", and so is one whose worker reads a pipe that only it can write to.
+- A background job that was suspended for reading its terminal is told that `kill -CONT` "would resume
+  it". It's suspended again at once, and the report doesn't mention the terminal.
+- `--tail` counts a line of nothing but escape codes. So a log that ends in `error: disk full`, a newline
+  and a colour reset shows only `�[0m`. A progress meter that has cleared its line shows `�[K`.
