@@ -2,7 +2,7 @@
 import ./diagnosis { diagnose }
 import ./fake_proc {
   FakeProc, dev_null, edge_triggered, epolling, flocking, input, lock_file, output, polling,
-  read_end, reading, sleeping, socket, terminal, waiting_for, write_end,
+  read_end, reading, sleeping, socket, terminal, waiting_for, write_end, writing,
 }
 import ./kernel { Proc }
 import ./look { next_look, watch }
@@ -298,4 +298,22 @@ test "someone free who shares the epoll is a doubt" {
   Proc.tasks[12].files[1] = Proc.tasks[10].files[6]
   expect doubts_now()
     == ["script (10) may share its epoll with twin (12), who could give it something new to watch."]
+}
+
+// The script waits for xz, and never reads its output. Head is blocked writing to xz's input.
+fn FakeProc.start_compression(edit self) {
+  @start(10, "script", 1, waiting_for(11), [read_end(8)])
+  @start(11, "xz", 10, polling, [read_end(7), write_end(8)])
+  @start(12, "head", 10, writing(1), [dev_null, write_end(7)])
+}
+
+test "a poll whose input is full is probably waiting for room in its output" {
+  Proc.start_compression()
+  report = report_now()
+  expect report.starts_with("""
+    Deadlock: script (10) and xz (11) are waiting for each other.
+      script (10) is waiting for xz (11) to exit.
+      xz (11) is waiting for events, with poll or select, probably for script (10) to read a pipe (its standard output).
+    """)
+  expect report.contains("Stop xz (11), with `kill 11`.\n  That frees script (10)")
 }
