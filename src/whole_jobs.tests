@@ -1,11 +1,13 @@
 // Draws whole jobs, takes each from /proc to the report, and compares that with the model.
 import random { Rng }
+import ./activity { Direction }
 import ./diagnosis { Verdict, diagnose }
 import ./fake_proc { FakeFile, FakeProc, dev_null, epoll, read_end, registration, terminal }
 import ./kernel { FileId, OutputFiles, Proc, ProcFile, ProcFolder }
 import ./look { first_look, watch }
 import ./report { render }
 import ./tail { last_output }
+import ./threads { Thread }
 import ./world { Claim, Pipe, Process, World, draw_world, top }
 
 const worlds_per_seed = 50
@@ -120,6 +122,34 @@ test "a report that suggests nothing still names any cycle in the job, and denie
   named = named_in(report.lines().first_where(line => line.contains("go around a cycle")) else "")
   expect on_cycles.has_all(named) and named.has_all(on_cycles.intersection(world.job()))
   if not named.is_empty() { expect not report.lines()[0].contains("cycle") }
+}
+
+// The pipes that a thread is said to be waiting at, each with its descriptor.
+fn said_to_wait_at(thread: Thread) -> List<(Int, Direction)> {
+  if thread.activity is :on_pipe(fd, direction) { return [(fd, direction)] }
+  events = thread.events else return []
+  events.awaited.map(pipe => (pipe.fd, pipe.direction))
+}
+
+test "no guess waits for more in a pipe that's shown to be full, or for room in an empty one" (
+  seed: u64,
+) {
+  world = any_world(seed)
+  look = with Proc = world.as_proc() { first_look(:x86_64, top) }
+  var shown = Set<(Int, Direction)>(), guessed = Set<(Int, Direction)>()
+  for pid in look.shown() {
+    for thread in look.processes[pid].threads {
+      for (fd, direction) in said_to_wait_at(thread) {
+        end = world.end_at(pid, fd) else panic("{pid} has no pipe at {fd}")
+        shown.add((end.pipe, direction))
+        if thread.activity is :on_events(:in_memory, _) { guessed.add((end.pipe, direction)) }
+      }
+    }
+  }
+
+  for (pipe, direction) in guessed {
+    expect not shown.has((pipe, if direction is :reading { :writing } else { :reading }))
+  }
 }
 
 // What a report says of one cycle.
@@ -490,6 +520,7 @@ test "the drawn jobs often get each verdict, and advice that frees someone" {
     "has another thread",
     "is outside the cycle",
     "probably for",
+    "to read a pipe (its standard output)",
     "with epoll, for",
     "could be woken by",
   ] {

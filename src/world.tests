@@ -81,6 +81,7 @@ pub data Process {
   has_unshared_files: Bool = false,    // each of its threads holds only some of them
   waits_by: WaitCall = :wait4,
   extra: Extra = :socket,  // one more descriptor, above 2
+  output: Int? = none,     // a pipe whose write end it has moved to descriptor 1
   wakings: Int = 0,
 }
 
@@ -113,11 +114,44 @@ fn World.across(self, end: End) -> [Int] {
   if end.is_for_writing { @pipes[end.pipe].readers } else { @pipes[end.pipe].writers }
 }
 
+// Whether someone in sight is waiting for room at a write end, or is surely waiting for more at a
+// read end.
+fn World.is_waited_at(self, end: End) -> Bool {
+  @visible().any(pid => @processes[pid].threads.any(call => match call {
+    :transfer(at) => end == End { pipe: at, is_for_writing: @pipes[at].is_full }
+    :events(watch) => watch.ends.has(end) and (watch.is_epoll or end.is_for_writing)
+    else => false
+  }))
+}
+
+pub fn World.end_at(self, pid: Int, fd: Int) -> End? {
+  file = @files_of(pid).get(fd)
+  @ends_held_by(pid).first_where(end => file == @pipe_end(end.pipe, end.is_for_writing))
+}
+
 fn World.guess(self, pid: Int) -> List<End> {
-  ends = @ends_held_by(pid)
+  process = @processes[pid]
+  inputs = @ends_held_by(pid)
     .filter(end => not end.is_for_writing and @across(end).any(writer => writer != pid))
-  others = ends.filter(end => @files_of(pid)[0] != @pipe_end(end.pipe, false))
-  if others.is_empty() { ends } else { others }
+  ends = inputs.filter(end => not @is_waited_at(End { ..end, is_for_writing: true }))
+  others = ends.filter(end => @end_at(pid, 0) != end)
+  if not ends.is_empty() {
+    return if others.is_empty() { ends } else { others }
+  }
+
+  hears_children = process.trigger == :sigchld and not @children(pid).is_empty()
+  if inputs.is_empty() or hears_children or process.extra == :socket { return [] }
+  stdout = @end_at(pid, 1) else return []
+  may_lack_room = stdout.is_for_writing
+    and @across(stdout).any(reader => reader != pid)
+    and not @is_waited_at(End { ..stdout, is_for_writing: false })
+  if may_lack_room { [stdout] } else { [] }
+}
+
+fn World.set_guess(edit self, pid: Int, guess: [End]) {
+  for edit call in @processes[pid].threads {
+    if edit call is :events(watch) and not watch.is_epoll { watch.ends = copy guess }
+  }
 }
 
 fn World.enders(self, pid: Int, watch: Watch) -> List<Int> {
@@ -193,10 +227,12 @@ pub fn World.settle(edit self) {
       @processes[pid].wakings += 1
     }
 
-    guess = @guess(pid)
-    for edit call in @processes[pid].threads {
-      if edit call is :events(watch) and not watch.is_epoll { watch.ends = guess }
-    }
+    @set_guess(pid, [])
+  }
+
+  // One process's wait for room may change the next one's guess.
+  for _ in 0..@processes.size {
+    for pid in @processes.keys() { @set_guess(pid, @guess(pid)) }
   }
 }
 
@@ -493,6 +529,34 @@ fn World.draw_event_wait(edit self, edit rng: Rng, pid: Int) {
   if rng.chance(0.1) { process.trigger = :sigchld }
 }
 
+// Makes a pipeline of some of the family. The first is blocked on a full pipe, those in the middle
+// are in poll, and the last may be doing anything.
+fn World.draw_pipeline(edit self, edit rng: Rng, family: [Int]) {
+  able = family.filter(pid => not @processes[pid].has_unreceived_files)
+  if able.size < 3 { return }
+  var stages = rng.sample(able, rng.between(3, min(able.size, 4)))
+  rng.shuffle(edit stages)
+  for at, pid in stages[..stages.size - 1] {
+    pipe = @pipes.size
+    @pipes.push(Pipe { readers: [stages[at + 1]], writers: [pid], is_full: true, is_named: false })
+    edit process = @processes[pid]
+    process.output = pipe
+    process.extra = :null
+    process.threads = [
+      if at == 0 {
+        :transfer(pipe)
+      } else {
+        :events(Watch { is_epoll: false, has_time_limit: false })
+      },
+    ]
+  }
+
+  if rng.chance(0.2) {
+    @pipes[@pipes.size - 1].is_full = false
+    @processes[stages[stages.size - 1]].threads = [:transfer(@pipes.size - 1)]
+  }
+}
+
 pub fn draw_world(edit rng: Rng) -> World {
   var world = World {}
   style = Style {
@@ -567,6 +631,7 @@ pub fn draw_world(edit rng: Rng) -> World {
     for pid in draw_some(edit rng, family) { world.draw_event_wait(edit rng, pid) }
   }
 
+  if rng.chance(0.15) { world.draw_pipeline(edit rng, family) }
   world.settle()
   world
 }
@@ -605,6 +670,10 @@ fn World.files_of(self, pid: Int) -> List<FakeFile> {
   }
 
   files.grow_to(3, dev_null)
+  if @processes[pid].output is some(pipe) {
+    files.swap(1, files.find(@pipe_end(pipe, true)) else panic("it holds its own output"))
+  }
+
   files + [@extra_of(pid)]
 }
 
@@ -652,8 +721,8 @@ fn World.syscall(self, pid: Int, call: Call, edit files: List<FakeFile>) -> Text
       epolling(files.size - 1, if watch.has_time_limit { "0x186a0" } else { "0xffffffff" })
     }
     :lock(wanted) if wanted.upgradable is not none => {
-      own = @held.filter(held => held.owners.has(pid))
-      ofd_locking(own.find_where(held => held.is_upgraded_by(wanted)) else panic("it holds that"))
+      own = @held.first_where(held => held.is_upgraded_by(wanted)) else panic("it holds that")
+      ofd_locking(files.find(own.opened(own.line())) else panic("it has that open"))
     }
     :lock(wanted) => {
       files.push(wanted.opened())
