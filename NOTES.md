@@ -1,6 +1,9 @@
 # Notes
 
 ## Open questions
+- Should a poll that has no input pipe at all be taken to want room in its standard output, as when xz
+  reads a file? It isn't, so that deadlock is "Unclear". Any program that polls its terminal would
+  otherwise seem to be waiting for whoever reads its output.
 - Should `--tail` read a log on a network or FUSE mount? It doesn't, and the entry says why, since a
   dead server would hang the whole report, and a FUSE server may be part of the job.
 - Are these two gaps in rule 4 acceptable for `--tail`? I know of no way to close them. A watch set by
@@ -22,6 +25,7 @@
 10. A line of output that's shown comes from what the process really has open, and never from
     something else with the same name.
 11. `--tail` changes no verdict, advice or exit code, and without it the report has no such section.
+12. No guess has a process waiting for more in a pipe that the report shows to be full.
 
 ## Other rules
 - A hidden process's files make a cycle a possible deadlock only if it could share the pipe or lock
@@ -88,6 +92,10 @@ An event wait is one in poll, select or epoll. README.md says who can end one, a
 - An outsider's is followed if the job's waits lead to it, even if the job has none of its own.
 - It counts in the rule for spares only if all who can end it are members. None of them is a spare.
 - The waiter itself is never among those who can end it, even if it holds both ends of a pipe.
+- A pipe is known to be full if a writer is blocked on it, waits for room in it with a level-triggered
+  epoll, or is guessed to be waiting for room in it. That writer needn't be in the job.
+- A wait for room isn't guessed if the process may be waiting for a child or a socket. Nor is it if a
+  reader is blocked on that pipe, since that would make a false cycle, against rule 9.
 - A poll or select of no descriptors watches no pipe or socket, even if it has no time limit.
 - A one-shot registration that has fired isn't watched. One whose descriptor has been closed still is.
 - A pipe with nobody in sight at its other end counts as having an unseen holder if anyone's files

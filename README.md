@@ -79,16 +79,25 @@ parallel make. Who can end such a wait:
 | Call | Who |
 |-|-|
 | epoll | Whoever holds the other end of a pipe that's registered with it |
-| poll or select | A guess: whoever can write to a pipe that the process has open for reading. Its standard input is left out if another such pipe counts |
+| poll or select | A guess: whoever can write to a pipe that the process has open for reading, unless a writer is blocked on that pipe. Its standard input is left out if another such pipe counts |
+| poll or select, if full pipes leave nobody | A guess that it wants room in its standard output, as xz does: whoever can read that, if it's a pipe and isn't seen to be empty |
 | All three | Any live child, if the process catches SIGCHLD |
 
 A pipe counts only if another process in sight holds its other end. If nobody is left, the wait isn't
 followed. A poll or select of no descriptors with a time limit is sleeping on a timer.
 
 Poll and select keep their list in the job's memory, which stays unread, so the report says
-"probably". The guess misses a wait for room in a pipe, which may leave a deadlock "Unclear". It also
-counts a pipe that's open but isn't watched. So it may name the wrong process, or say "No deadlock"
-because someone who can move holds that pipe. The report's second line then names any cycle.
+"probably". The guess counts a pipe that's open but isn't watched. So it may name the wrong process,
+or say "No deadlock" because someone who can move holds that pipe. The report's second line then
+names any cycle that the guessed waits go around.
+
+/proc doesn't show how full a pipe is, so the guess still misses a wait for room unless a writer is
+seen to be blocked on the process's input. A cycle through that wait then isn't named at all:
+- If xz's feeder is idle, xz is taken to be waiting for it, and a deadlock through xz's output gets
+  "No deadlock". If the feeder waits in poll, or in an edge-triggered epoll as Go does, the two may
+  be named as a cycle.
+- If xz reads a file, or its feeder has exited, the wait isn't followed, and the job is "Unclear".
+  Nor is a wait for room in any descriptor but standard output.
 
 "Deadlock" doesn't rest on the guess. It needs a wait with no time limit, and nothing that could wake
 it among all that it could be watching. For epoll that's what's registered. For poll and select it's
@@ -210,7 +219,7 @@ threads, and may move them or exit in the middle of a look. They take each from 
 report, and compare that with a model in src/world.tests. They also draw mixes of signal settings and
 lock queues. Containers, `hidepid` and network mounts are only tried on the fake /proc.
 
-The scripts in test/, which need Python 3, run real jobs, carry out the advice, and check that the
+The scripts in test/, which need Python 3 and xz, run real jobs, carry out the advice, and check that the
 stopped are gone and the freed have left their waits. They also check that looking drains no byte,
 uses up no event and doesn't wake the job, that the advice for 1,000 processes costs little more than
 looking, and that 200 threads in event waits cost little more than 200 idle processes. They try `--tail` on

@@ -317,3 +317,40 @@ test "a poll whose input is full is probably waiting for room in its output" {
     """)
   expect report.contains("Stop xz (11), with `kill 11`.\n  That frees script (10)")
 }
+
+test "so is the next one in a pipeline, and the waits lead on to a slow reader" {
+  Proc.start_compression()
+  Proc.tasks[10].files = []
+  Proc.start(13, "unxz", 10, polling, [read_end(8), write_end(9)])
+  Proc.start(14, "sleep", 10, sleeping, [read_end(9)])
+  report = report_now()
+  expect report.starts_with("No deadlock: the waits lead to sleep (14), and not around a cycle.")
+  expect report.contains("probably for sleep (14) to read a pipe (its standard output).")
+}
+
+test "a feeder outside the job counts, though no wait leads to it" {
+  Proc.start_compression()
+  Proc.tasks[12].parent = 1
+  report = report_now()
+  expect report.starts_with("Deadlock: script (10) and xz (11)") and not report.contains("head")
+}
+
+test "a feeder in epoll shows that the pipe is full, unless it might sleep though there's room" {
+  Proc.start_compression()
+  (events, is_full) = each((output, true), (output | edge_triggered, false), (input, false))
+  Proc.wait_in_epoll(12, [1], events)
+  expect report_now().contains("probably for head (12) to write") != is_full
+}
+
+test "it isn't followed if its output is no pipe, or is seen to be empty" {
+  Proc.start_compression()
+  if each(true, false) {
+    Proc.tasks[11].files[1] = dev_null
+  } else {
+    Proc.tasks[10].call = reading(0)
+  }
+
+  report = report_now()
+  expect report.starts_with("Unclear: no cycle was found")
+  expect report.contains("xz (11) is waiting for events, with poll or select.\n")
+}

@@ -1,16 +1,17 @@
 // What a wait in poll, select or epoll could be watching, and who can end it.
 import ./activity { Direction, Watchlist }
 import ./census { Census, Opening, read_descriptor }
+import ./guess { Levels, guess }
 import ./inheritance { may_have_hidden_holder, may_have_holder_afar, possible_receivers }
-import ./kernel { Proc, Unseen }
+import ./kernel { FileId, Proc, Unseen }
 import ./mounts { Mounts, Source, read_mounts }
 import ./procfs { Descriptor, Registration }
 import ./threads { openings_of }
 
-const standard_input = 0
 const standard_error = 2
 
 pub data PipeEnd {
+  id: FileId,
   fd: Int,
   direction: Direction,
   peers: List<Int>,    // the other processes that hold the other end
@@ -18,6 +19,7 @@ pub data PipeEnd {
   holders: List<Int>,  // of either end
   is_named: Bool,
   is_borrowed: Bool = false,    // its epoll watches an end that only other processes have open
+  is_unready: Bool = false,     // its epoll would have returned, if this could be read or written
   may_lead_out_of_sight: Bool,  // nobody is seen at the other end, which may not be closed
 }
 
@@ -39,6 +41,11 @@ pub data Events {
 
 pub fn Events.helpers(self) -> List<Int> {
   Set.of(@awaited.flat_map(pipe => pipe.peers) + @children).keys().sorted()
+}
+
+// A slow download mustn't look like even a possible deadlock.
+pub fn Events.is_followed(self) -> Bool {
+  @sockets.is_empty() and not (@awaited.is_empty() and @children.is_empty())
 }
 
 // All who might wake it, whatever it's really watching.
@@ -89,13 +96,13 @@ fn Survey.add_all_open(edit self, census: Census, edit events: Events) {
     descriptor = opening.descriptor
     found = @find(census, opening)
     match found.source {
-      :pipe => {
+      :pipe(id) => {
         if descriptor.can_read {
-          events.pipes.push(@end_of(census, found, descriptor.fd, :reading))
+          events.pipes.push(@end_of(census, found, id, descriptor.fd, :reading))
         }
 
         if descriptor.can_write {
-          events.pipes.push(@end_of(census, found, descriptor.fd, :writing))
+          events.pipes.push(@end_of(census, found, id, descriptor.fd, :writing))
         }
       }
       :socket if descriptor.fd > standard_error => events.sockets.push(descriptor.fd)
@@ -104,10 +111,7 @@ fn Survey.add_all_open(edit self, census: Census, edit events: Events) {
     }
   }
 
-  events.awaited = events.pipes.filter(pipe => pipe.direction is :reading and pipe.counts())
-  if events.awaited.any(pipe => pipe.fd != standard_input) {
-    events.awaited.retain(pipe => pipe.fd != standard_input)
-  }
+  events.awaited = guess(events, Levels {})
 }
 
 fn Survey.add_registered(edit self, census: Census, epoll: Descriptor, edit events: Events) {
@@ -121,9 +125,10 @@ fn Survey.add_registered(edit self, census: Census, epoll: Descriptor, edit even
     fd = if opening.pid == @pid { opening.descriptor.fd } else { registration.fd }
     found = @find(census, opening)
     match found.source {
-      :pipe => for direction in directions(opening.descriptor, registration) {
-        var pipe = @end_of(census, found, fd, direction)
+      :pipe(id) => for direction in directions(opening.descriptor, registration) {
+        var pipe = @end_of(census, found, id, fd, direction)
         pipe.is_borrowed = opening.pid != @pid
+        pipe.is_unready = asks_for(registration, direction) and not registration.is_edge_triggered
 
         // If the other end had closed, a level-triggered wait would have returned.
         if pipe.is_unmatched() and not registration.is_edge_triggered {
@@ -163,6 +168,10 @@ fn registered_file(census: Census, pid: Int, registration: Registration) -> Open
   })
 }
 
+fn asks_for(registration: Registration, direction: Direction) -> Bool {
+  if direction is :reading { registration.for_reading } else { registration.for_writing }
+}
+
 // Whatever was asked for, an epoll reports that the other end has closed.
 fn directions(descriptor: Descriptor, registration: Registration) -> List<Direction> {
   Direction.all.filter(direction => match direction {
@@ -182,7 +191,7 @@ fn Survey.find(edit self, census: Census, opening: Opening) -> Finding {
 
 fn examine(census: Census, mounts: Mounts, opening: Opening) -> Finding {
   source = mounts.source_of(opening.task, opening.descriptor.fd, opening.descriptor.mount)
-  if source is not :pipe { return Finding { source } }
+  if source is not :pipe(_) { return Finding { source } }
   ends = openings_of(census, opening.task, opening.descriptor)
   Finding {
     source,
@@ -196,10 +205,18 @@ fn owners(openings: [Opening]) -> List<Int> {
   Set.of(openings.map(opening => opening.pid)).keys().sorted()
 }
 
-fn Survey.end_of(self, census: Census, found: Finding, fd: Int, direction: Direction) -> PipeEnd {
+fn Survey.end_of(
+  self,
+  census: Census,
+  found: Finding,
+  id: FileId,
+  fd: Int,
+  direction: Direction,
+) -> PipeEnd {
   across = if direction is :reading { found.writers } else { found.readers }
   holders = found.readers + found.writers
   PipeEnd {
+    id,
     fd,
     direction,
     peers: across.filter(holder => holder != @pid),
@@ -210,6 +227,6 @@ fn Survey.end_of(self, census: Census, found: Finding, fd: Int, direction: Direc
   }
 }
 
-fn PipeEnd.counts(self) -> Bool { not @peers.is_empty() }
+pub fn PipeEnd.counts(self) -> Bool { not @peers.is_empty() }
 
 fn PipeEnd.is_unmatched(self) -> Bool { @peers.is_empty() and not @is_own }

@@ -7,6 +7,7 @@ import ./kernel
 import ./locks { Lock }
 import ./procfs { Stat }
 import ./rules { is_blocked_by }
+import ./sightings { Sightings }
 import ./signals { Handlers }
 import ./sigterm { Response, response_of }
 import ./threads { Thread, follow_events, read_thread }
@@ -146,37 +147,26 @@ pub fn next_look(numbering: Numbering, last: Look) -> Look {
 fn look_from(census: Census, numbering: Numbering, roots: [Int]) -> Look {
   job = census.with_descendants(roots)
   var look = Look { coverage: census.coverage, is_in_container: census.is_in_container() }
-  look.take_in(census, numbering, job, job.keys(), :awaited)
+  var sightings = Sightings(census, numbering, job)
+  look.take_in(edit sightings, job.keys(), :awaited)
   helpers = look.processes.map((_, process) => process.helpers()).join([])
-  look.take_in(census, numbering, job, helpers, :mentioned)
+  look.take_in(edit sightings, helpers, :mentioned)
   wakers = look.processes.map((_, process) => process.event_wakers()).join([])
-  look.take_in(census, numbering, job, wakers, :bystander)
+  look.take_in(edit sightings, wakers, :bystander)
   look.awaited = awaited_locks(census, numbering, look.processes)
   look.watchers = census.watchers.filter(watcher => look.processes.has(watcher.pid))
   look
 }
 
 // Adds these processes, and all whom their waits lead to.
-fn Look.take_in(
-  edit self,
-  census: Census,
-  numbering: Numbering,
-  job: Set<Int>,
-  take pending: List<Int>,
-  role: Role,
-) {
+fn Look.take_in(edit self, edit sightings: Sightings, take pending: List<Int>, role: Role) {
   var tried = Set<Int>()
   while pending.pop() is some(pid) {
     if @processes.has(pid) or @vanished.has(pid) or not tried.add(pid) { continue }
-    entry = census.entries.get(pid) else continue  // It's known only by its ID, on a lock.
-    process = read_process(census, numbering, pid, entry, job.has(pid)) catch why {
-      if why is :gone {
-        if role is not :bystander { @vanished[pid] = entry.stat }
-        continue
-      }
-
-      unread = Thread { id: pid, switches: entry.status.switches, activity: :hidden }
-      Sighting { stat: entry.stat, is_in_job: job.has(pid), threads: [unread] }
+    if not sightings.census.entries.has(pid) { continue }  // It's known only by its ID, on a lock.
+    process = sightings.of(pid) else {
+      if role is not :bystander { @vanished[pid] = sightings.census.entries[pid].stat }
+      continue
     }
 
     match role {
@@ -231,7 +221,7 @@ fn read_threads(census: Census, numbering: Numbering, pid: Int) -> List<Thread> 
   })
 }
 
-fn read_process(
+pub fn read_process(
   census: Census,
   numbering: Numbering,
   pid: Int,

@@ -2,7 +2,7 @@
 import ./kernel { FileId, Proc }
 
 pub type Source =
-  | pipe
+  | pipe(FileId)
   | socket
   // an ordinary file on disk or /dev/null, which is always ready and so is never waited for
   | inert
@@ -46,7 +46,7 @@ pub fn Mounts.source_of(self, task: Int, fd: Int, mount: u64) -> Source {
 
   file = Proc.identify(task, fd)
   match file.kind {
-    :pipe => :pipe
+    :pipe => :pipe(file)
     :socket => :socket
     :null_device => :inert
     :regular if is_ordinary(file, file_system) => :inert

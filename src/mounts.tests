@@ -10,7 +10,7 @@ fn source(file: FakeFile, file_system: Str = "btrfs") -> Source {
 }
 
 test "each kind of descriptor" {
-  expect source(read_end(7)) == :pipe
+  expect source(read_end(7)) == :pipe(FileId { device: 1, inode: 7, kind: :pipe })
   expect source(socket(0)) == :socket
   expect source(each(dev_null, lock_file())) == :inert
   expect source(terminal) == :other

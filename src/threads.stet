@@ -2,8 +2,9 @@
 import ./activity { Activity, Child, Direction, Numbering }
 import ./census { Census, Opening, read_descriptor, read_status }
 import ./events { Events, Survey }
+import ./guess { Levels, guess }
 import ./inheritance { may_have_hidden_holder, possible_receivers }
-import ./kernel { Proc, Unseen }
+import ./kernel { FileId, Proc, Unseen }
 import ./locks { Lock, LockKind }
 import ./procfs { Descriptor, Status }
 import ./wait_graph { Need }
@@ -21,6 +22,7 @@ pub data Thread {
   switches: u64,
   activity: Activity,
   target: Target? = none,
+  pipe: FileId? = none,  // the one that it's reading or writing
   needs: List<Need> = [],
   request: Request? = none,
   events: Frozen<Events>? = none,
@@ -112,10 +114,6 @@ pub fn follow_events(census: Census, pid: Int, edit threads: [Thread]) {
 }
 
 fn Thread.follow_events(edit self, census: Census, edit survey: Survey) {
-  // A wait that may be for a socket needs nobody, so it can't be in a cycle. Any other wait that's
-  // followed keeps what it could be watching, for the doubts.
-  claim if @needs != old @needs { @events is some(events) and events.sockets.is_empty() }
-
   :on_events(list, _) = @activity else return
   events = survey.events(census, @id, list) catch why {
     // Another thread may have closed the epoll, and the wait goes on regardless.
@@ -123,24 +121,59 @@ fn Thread.follow_events(edit self, census: Census, edit survey: Survey) {
     return
   }
 
-  @events = events
-  helpers = events.helpers()
-
-  // A slow download mustn't look like even a possible deadlock.
-  if helpers.is_empty() or not events.sockets.is_empty() { return }
-
   // If it has woken since it was read, it may have closed whatever woke it.
-  status = some(read_status(@id)) catch _ { none }
-  some(Status { state: :sleeping, switches, .. }) = status else {
-    @activity = :running
-    @events = none
-    return
+  if events.is_followed() {
+    status = some(read_status(@id)) catch _ { none }
+    some(Status { state: :sleeping, switches, .. }) = status else {
+      @activity = :running
+      return
+    }
+
+    @switches = switches
   }
 
-  @switches = switches
-  @needs = [Need { helpers, kind: :events }]
-  @may_have_hidden_helper = events.may_have_hidden_peer
-  @receivers = events.receivers
+  @wait_for(events)
+}
+
+fn Thread.wait_for(edit self, events: Frozen<Events>) {
+  // A wait that may be for a socket needs nobody, so it can't be in a cycle. Any other wait that's
+  // followed keeps what it could be watching, for the doubts.
+  claim if not @needs.is_empty() { @events is some(kept) and kept.sockets.is_empty() }
+
+  is_followed = events.is_followed()
+  @events = events
+  @needs = if is_followed { [Need { helpers: events.helpers(), kind: :events }] } else { [] }
+  @may_have_hidden_helper = is_followed and events.may_have_hidden_peer
+  @receivers = if is_followed { events.receivers } else { [] }
+}
+
+pub fn Thread.is_guessed(self) -> Bool {
+  @activity is :on_events(:in_memory, _) and @events is not none
+}
+
+// Notes the pipes that its wait proves to be full or empty.
+pub fn Thread.note_levels(self, edit levels: Levels) {
+  if @activity is :on_pipe(_, direction) and @pipe is some(id) { levels.note_wait(id, direction) }
+  if @activity is :on_events(:in_epoll(_), _) and @events is some(events) {
+    for pipe in events.pipes {
+      if pipe.is_unready { levels.note_wait(pipe.id, pipe.direction) }
+    }
+  }
+}
+
+// Guesses again for a process's threads in poll or select, which all share one guess.
+pub fn revise_guess(edit threads: [Thread], edit levels: Levels) {
+  events = threads.first_where(thread => thread.is_guessed())?.events else return
+  awaited = guess(events.value, levels)
+  if awaited == events.awaited { return }
+  for pipe in awaited {
+    if pipe.direction is :writing { levels.full.add(pipe.id) }
+  }
+
+  revised = Frozen.of(Events { ..events.value, awaited })
+  for edit thread in threads {
+    if thread.is_guessed() { thread.wait_for(revised) }
+  }
 }
 
 fn child_need(census: Census, pid: Int, thread: Int, wanted: Child) -> Need {
@@ -165,7 +198,8 @@ fn id_known_to(census: Census, parent: Int, child: Int) -> Int? {
 }
 
 fn Thread.follow_pipe(edit self, census: Census, fd: Int, direction: Direction) {
-  if Proc.identify(@id, fd).kind is not :pipe {
+  file = Proc.identify(@id, fd)
+  if file.kind is not :pipe {
     @activity = :on_other_file(fd, direction)
     return
   }
@@ -178,6 +212,7 @@ fn Thread.follow_pipe(edit self, census: Census, fd: Int, direction: Direction) 
   })
 
   @target = Target { inode: own.inode, path: Proc.path_of(@id, fd) }
+  @pipe = file
   @allow_for_unseen_holders(census, openings)
   @needs = [need_from(other_ends.map(opening => opening.pid))]
 }
