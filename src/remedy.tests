@@ -1,7 +1,8 @@
 import random
 import ./diagnosis { diagnose }
 import ./fake_proc {
-  FakeProc, read_end, reading, waiting_for, waiting_for_any_child, write_end, writing,
+  FakeProc, flocking, lock_file, lock_line, read_end, reading, waiting_for, waiting_for_any_child,
+  write_end, writing,
 }
 import ./kernel { Proc }
 import ./look { watch }
@@ -43,6 +44,17 @@ test "stops several where no one process is enough" {
   }
 
   expect remedies() == [Remedy { stop: Set.of([11, 12]), freed: [10] }]
+}
+
+test "stops those who have inherited the lock that they wait for, and not their parent" {
+  held = lock_file(lock_line("FLOCK", "WRITE", 10))
+  Proc.start(10, "flock", 1, waiting_for(11), [held])
+  Proc.start(11, "xargs", 10, waiting_for_any_child, [held])
+  for pid in 12..=13 {
+    Proc.start(pid, "flock", 11, flocking(1), [held, lock_file()])
+  }
+
+  expect remedies() == [Remedy { stop: Set.of([12, 13]), freed: [10, 11] }]
 }
 
 test "doesn't say that it frees those who would die with a container's first process" {

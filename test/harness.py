@@ -88,6 +88,12 @@ def await_report(job, verdict, *patterns):
         assert time.monotonic() < deadline, f"expected {verdict} and {patterns}, but got:\n{report}"
 
 
+def named(report, pattern):
+    """The IDs of the processes that are named in the lines that have this pattern."""
+    lines = [line for line in report.splitlines() if re.search(pattern, line)]
+    return set(re.findall(r"\((\d+)[,)]", "".join(lines)))
+
+
 def waits_of(pid):
     """The system calls that a process's threads are in. There are none once it has exited."""
     calls = []
