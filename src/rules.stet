@@ -226,12 +226,11 @@ pub spec fn stalls_the_job(looks: [Look], group: Set<Int>) -> Bool {
     and every pid in group { is_stalled_by(looks, pid, group) }
 }
 
-// Once these processes had exited, the need would still be up to the group. A parent that waits for
-// any child is taken to go on and wait for the rest, and so is an event waiter.
+// Once these processes had exited, the need would still be up to the group, even if all the others
+// just exited too. A pipe or a lock lasts as long as any of its holders. A parent that waits for any
+// child is taken to go on and wait for the rest, and so is an event waiter.
 pub spec fn outlasts(need: Need, stopped: Set<Int>, group: Set<Int>) -> Bool {
-  (any helper in need.helpers { group.has(helper) and not stopped.has(helper) })
-    and (need.kind is :children | :events
-      or every helper in need.helpers { group.has(helper) or stopped.has(helper) })
+  any helper in need.helpers { group.has(helper) and not stopped.has(helper) }
 }
 
 // The group would survive them, and its members would go on waiting for each other.

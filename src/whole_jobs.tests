@@ -153,7 +153,13 @@ test "no guess waits for more in a pipe that's shown to be full, or for room in 
 }
 
 // What a report says of one cycle.
-data Advice { members: Set<Int> = Set(), stop: Set<Int> = Set(), freed: Set<Int> = Set() }
+data Advice {
+  members: Set<Int> = Set(),
+  stop: Set<Int> = Set(),
+  freed: Set<Int> = Set(),
+  hopeful: Set<Int> = Set(),  // those who could be freed, or would take turns
+  stranded: Set<Int> = Set(),
+}
 
 fn advice_in(report: Str) -> List<Advice> {
   var found = List<Advice>(), advice = Advice {}
@@ -165,6 +171,10 @@ fn advice_in(report: Str) -> List<Advice> {
       advice.stop.extend(command.words().filter_map(word => word.to_int()))
     } else if line.starts_with("  That frees ") {
       advice.freed.add_all(named_in(line.cut(':').0))
+    } else if line.contains("could free") or line.contains("would take turns") {
+      advice.hopeful.add_all(named_in(line))
+    } else if line.contains("stay stuck") {
+      advice.stranded.add_all(named_in(line))
     } else if line.starts_with("  Look again afterwards") {
       found.push(replace(edit advice, Advice {}))
     }
@@ -173,9 +183,13 @@ fn advice_in(report: Str) -> List<Advice> {
   found
 }
 
-// Whether the rest could all move with no help from a spare.
+// Whether the rest would all be freed with no help from a spare, even if each then just exits.
 fn is_broken_by(world: World, members: Set<Int>, stop: Set<Int>) -> Bool {
-  world.without_spares(members).without(stop).stalled(members.difference(stop)).is_empty()
+  bare = world.without_spares(members)
+  rest = members.difference(stop)
+  bare.stranded(rest).is_empty() and not rest.any(pid => {
+    bare.processes[pid].threads.any(call => bare.outlasts(pid, call, Set.of([pid])))
+  })
 }
 
 test "the advice breaks its cycle, and frees just whom it says, whoever wins a lock" (seed: u64) {
@@ -203,12 +217,34 @@ test "the advice breaks its cycle, and frees just whom it says, whoever wins a l
   }
 }
 
+test "whoever the advice would leave stuck is named as such, and never as freed" (seed: u64) {
+  world = any_world(seed)
+  if not is_legible(world) or not is_in_plain_sight(world) { return }
+  told = advice_in(examine(world).1)
+  held_up = world.job().intersection(world.stalled(world.visible()))
+  var stopped = Set<Int>(), named = Set<Int>()
+  for advice in told {
+    left = world.stranded(held_up.difference(advice.stop))
+    expect not left.has_any(advice.freed.union(advice.hopeful))
+    expect not advice.stranded.has_any(advice.freed.union(advice.hopeful).union(advice.stop))
+    for pid in advice.stranded {
+      rest = world.visible().difference(advice.stop.union(advice.freed).union(advice.hopeful))
+      expect world.processes[pid].threads.any(call => world.outlasts(pid, call, rest))
+    }
+
+    stopped.add_all(advice.stop)
+    named.add_all(advice.stranded)
+  }
+
+  expect named.has_all(world.stranded(held_up.difference(stopped)))
+}
+
 // Processes start in the order of their IDs.
 fn cost(world: World, stop: Set<Int>) -> (Int, Int, Int) {
   (stop.size, stop.difference(world.job()).size, -stop.keys().sorted()[0])
 }
 
-test "of the holders whose exit would break a cycle, it stops the fewest, the job's, the youngest" (
+test "of all whose exit would break a cycle, it stops the fewest, the job's, the youngest" (
   seed: u64,
 ) {
   world = any_world(seed)
@@ -221,15 +257,9 @@ test "of the holders whose exit would break a cycle, it stops the fewest, the jo
     is_part_of_more =
       world.idle_cycles().any(cycle => cycle.has_any(members) and not members.has_all(cycle))
     if is_part_of_more { continue }
-    calls = members.keys().flat_map(pid => world.processes[pid].threads.map(call => (pid, call)))
-    if calls.any(((_, call)) => call is :wait(none)) { continue }
-    patient = World { ..world, is_patient: true }
-    choices = calls
-      .flat_map(((pid, call)) => world.obstacles(pid, call) + patient.obstacles(pid, call))
-      .map(pids => Set.of(pids))
-    enough = (choices + [members]).filter(
-      stop => members.has_all(stop) and is_broken_by(world, members, stop)
-    )
+    var choices: List<List<Int>> = [[]]
+    for pid in members { choices += choices.map(choice => choice + [pid]) }
+    enough = choices.map(pids => Set.of(pids)).filter(stop => is_broken_by(world, members, stop))
     expect enough.map(stop => cost(world, stop)).min() == cost(world, advice.stop)
   }
 }
@@ -515,6 +545,7 @@ test "the drawn jobs often get each verdict, and advice that frees someone" {
     "That frees",
     "take turns",
     "could free",
+    "stay stuck",
     "outside the job",
     "A thread of",
     "has another thread",

@@ -129,8 +129,11 @@ pub fn World.end_at(self, pid: Int, fd: Int) -> End? {
   @ends_held_by(pid).first_where(end => file == @pipe_end(end.pipe, end.is_for_writing))
 }
 
+fn World.hears_children(self, pid: Int) -> Bool {
+  @processes[pid].trigger == :sigchld and not @children(pid).is_empty()
+}
+
 fn World.guess(self, pid: Int) -> List<End> {
-  process = @processes[pid]
   inputs = @ends_held_by(pid)
     .filter(end => not end.is_for_writing and @across(end).any(writer => writer != pid))
   ends = inputs.filter(end => not @is_waited_at(End { ..end, is_for_writing: true }))
@@ -139,8 +142,7 @@ fn World.guess(self, pid: Int) -> List<End> {
     return if others.is_empty() { ends } else { others }
   }
 
-  hears_children = process.trigger == :sigchld and not @children(pid).is_empty()
-  if inputs.is_empty() or hears_children or process.extra == :socket { return [] }
+  if inputs.is_empty() or @hears_children(pid) or @processes[pid].extra == :socket { return [] }
   stdout = @end_at(pid, 1) else return []
   may_lack_room = stdout.is_for_writing
     and @across(stdout).any(reader => reader != pid)
@@ -323,6 +325,31 @@ pub fn World.stalled(self, group: Set<Int>) -> Set<Int> { @left_over(group, fals
 
 // Those of them whom nothing else could wake either.
 pub fn World.doomed(self, group: Set<Int>) -> Set<Int> { @left_over(group, true) }
+
+// Whether a call would go on for ever, if these stayed as they are and all the others just exited.
+pub fn World.outlasts(self, pid: Int, call: Call, left: Set<Int>) -> Bool {
+  holders = @obstacles(pid, call).join([])
+  if call is :events(watch) and not holders.is_empty() and not @hears_children(pid) {
+    if watch.ends.all(end => left.has_any(Set.of(@across(end)))) { return true }
+  }
+
+  left.has_any(Set.of(holders))
+}
+
+// Who's left of the group, if the rest have gone and each one exits as soon as a wait of its ends.
+pub fn World.stranded(self, group: Set<Int>) -> Set<Int> {
+  var left = copy group
+  for _ in 0..group.size {
+    for pid in left.keys() {
+      calls = @processes[pid].threads.filter(call => call is not :join)
+      if calls.is_empty() or not calls.all(call => @outlasts(pid, call, left)) {
+        left.swap_remove(pid)
+      }
+    }
+  }
+
+  left
+}
 
 fn World.spins(self, pid: Int) -> Bool {
   @processes[pid].threads.has(:spin) and not @processes[pid].is_hidden
