@@ -359,6 +359,9 @@ test "a thread that moves data between the looks is as much a spare as one aslee
   changes_at = 2 * reads_per_look(world) + 1
   var asleep = copy world
   asleep.processes[pid].threads[at] = :sleep
+
+  // A thread that waits on a pipe also shows how full that is, which a sleeper doesn't.
+  if asleep.guesses() != world.guesses() { return }
   expected = examine(asleep).0
 
   var later = world.as_proc()

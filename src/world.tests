@@ -150,6 +150,8 @@ fn World.guess(self, pid: Int) -> List<End> {
   if may_lack_room { [stdout] } else { [] }
 }
 
+pub fn World.guesses(self) -> List<List<End>> { @processes.keys().map(pid => @guess(pid)) }
+
 fn World.set_guess(edit self, pid: Int, guess: [End]) {
   for edit call in @processes[pid].threads {
     if edit call is :events(watch) and not watch.is_epoll { watch.ends = copy guess }
