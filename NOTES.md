@@ -26,6 +26,7 @@
     something else with the same name.
 11. `--tail` changes no verdict, advice or exit code, and without it the report has no such section.
 12. No guess has a process waiting for more in a pipe that the report shows to be full.
+13. The advice breaks the whole cycle, even if every process that it frees just exits.
 
 ## Other rules
 - A hidden process's files make a cycle a possible deadlock only if it could share the pipe or lock
@@ -70,8 +71,14 @@
 - A process stays in the job if its parent exits during the looks.
 - The suggestion prefers fewer processes, then the job's own, and then the youngest. It assumes that
   a parent that waits for any child will go on to wait for the rest.
-- Shared locks that look alike count as one, and no more are stopped on their account. So the advice
-  may leave a smaller deadlock for the next look.
+- Every choice is tried if at most 12 members would be left stuck once those who have to be stopped had
+  gone. Beyond that, the advice may stop more than the fewest.
+- A member has to be stopped if any of its threads waits for a lock or a pipe end that it holds itself,
+  and that only members hold. Otherwise it's freed as soon as one of its waits for the cycle ends.
+- Shared locks that look alike can't be told from one that was inherited, so all their holders have to
+  be stopped or freed.
+- A piece of advice names those whom it would leave stuck if their waits lead to its cycle, even if the
+  advice for another cycle would then free them. One whose wait is in doubt only "may" stay stuck.
 - A process blocks SIGTERM only if all its live threads do, and then gets `kill -KILL` even if it has
   a handler. A container's first process counts as ignoring SIGTERM unless it catches it.
 - A traced process gets `kill` and then `kill -KILL`, since its tracer may hold back the signal. Its
@@ -112,6 +119,8 @@ An event wait is one in poll, select or epoll. README.md says who can end one, a
 - The advice takes an event waiter to go on waiting until each of those who can end its wait has been
   stopped or let go. It gets "That frees" only if all of them are stopped, and that closes a pipe that
   its epoll watches and that it has open. Otherwise it only "could" be freed.
+- If it holds the other end of every pipe that it waits for, and no child's exit would wake it, no
+  other process's exit can free it. So if it's a member, it has to be stopped.
 
 ## Other rules for `--tail`
 - A place is one file, pipe or device, whatever names it was opened by. Its entry comes with the first

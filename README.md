@@ -109,6 +109,10 @@ That's an epoll with a socket registered, or a poll or select in a process that 
 descriptor 2. The report still names the socket, whoever else can end the wait, and any cycle.
 
 ## The advice
+The advice breaks the whole cycle even if each process that it frees just exits, without writing or
+unlocking anything. So a member that itself holds the lock or the pipe end that it waits for is always
+stopped. Anyone behind the cycle who would stay stuck gets a line that says so.
+
 Each process to be stopped gets a command that ends it:
 
 | What it does with SIGTERM | Command |
@@ -125,8 +129,7 @@ An event waiter is taken to go on waiting for its other pipes and children. It g
 if all who can end its wait are stopped, and that closes a pipe that its epoll watches.
 
 The advice only covers the waits that it saw. A freed process can get stuck anew, as when a shell
-reports its child's death into the same full pipe, so look again afterwards. Shared locks that look
-alike in /proc count as one, so the advice may also leave part of a cycle through them stuck.
+reports its child's death into the same full pipe, so look again afterwards.
 
 ## What it can see
 It needs Linux 5.14 or later. It has only been run on x86-64, though it also knows the system calls
@@ -181,11 +184,12 @@ since each is then taken to wait for all who block any of them. That can also hi
 
 **Proved of the advice:**
 - Only members of the cycle are stopped, and so never its spare child.
-- The advice should leave no part of the cycle stuck. A proved check of that runs on every call, but it
-  assumes that any process that can move again will end the waits for its pipes and locks. If that
-  process just exits, others who inherited the same pipe or lock can stay stuck.
-- On that assumption, a held-up process counts as let go just if it wouldn't stay stuck, isn't
-  stopped, and can't die with its container. It may still die with its parent, if it has asked to.
+- The advice leaves no part of the cycle stuck, even if each freed process just exits. That's checked
+  on every call, by a proved check.
+- A member is always stopped if it's among those whom one of its waits needs, and the others are
+  members too.
+- A held-up process counts as let go just if it wouldn't stay stuck, isn't stopped, and can't die with
+  its container. It may still die with its parent, if it has asked to.
 - Such a process gets "That frees" just if all that one of its threads waits for is stopped, and no
   rival for its lock, tracer or unseen holder could keep that thread waiting. An event wait also has
   to be in epoll, with a pipe that would close, so a guessed one never gets it.
@@ -193,8 +197,8 @@ since each is then taken to wait for all who block any of them. That can also hi
   or block SIGTERM, isn't traced, and isn't first in its container. That doesn't prove that it will
   end: one that takes SIGTERM by `sigwait` looks the same, and may survive.
 
-Choosing the fewest and the youngest is only tested, as are who's said to take turns, and the text
-of the commands.
+Choosing the fewest and the youngest is only tested, as are who's said to take turns or to stay stuck,
+and the text of the commands.
 
 **Looking.** The compiler checks that the program can't change a file, start a process or send a
 signal. Without `--tail` it's proved to read only the files that `ProcFile.path` in src/kernel.stet

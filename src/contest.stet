@@ -81,9 +81,10 @@ fn compete(request: Lock, other: Lock, stopped: Set<Int>) -> Bool {
 }
 
 // Returns a contest for each file where one of the released threads could lose to a survivor.
+// Those who are left out are never shown in one.
 pub fn find_contests(
   look: Look,
-  stopped: Set<Int>,
+  left_out: Set<Int>,
   released: [Thread],
   contested: [Lock],
 ) -> List<Contest> {
@@ -92,7 +93,7 @@ pub fn find_contests(
     .map((_, requests) => {
       involved = released.filter(thread => is_among(thread, requests))
       shown = look.shown().filter(pid => {
-        not stopped.has(pid)
+        not left_out.has(pid)
           and look.processes[pid].threads.any(thread => is_among(thread, requests))
       })
 

@@ -240,16 +240,20 @@ pub fn Diagnosis.core(self, cycle: Set<Int>) -> Set<Int> {
 
 pub fn Diagnosis.is_deadlock(self, cycle: Set<Int>) -> Bool { not @core(cycle).is_empty() }
 
-// All whose waits lead to these processes, and the others who keep those waiting.
-pub fn Diagnosis.queue_for(self, members: [Int]) -> Set<Int> {
+// These processes, and all whose waits lead to them.
+pub fn Diagnosis.behind(self, members: [Int]) -> Set<Int> {
   waits = @waits.within(@stuck)
   var waiters = Map<Int, List<Int>>()
   for pid in @stuck {
     for blocker in waits.blockers(pid, @stuck) { waiters.get_or_insert(blocker, []).push(pid) }
   }
 
-  behind = graph.reachable(members, pid => waiters.get(pid) else [])
-  waits.holding_up(behind.keys(), @stuck)
+  graph.reachable(members, pid => waiters.get(pid) else [])
+}
+
+// Those, and the others who keep them waiting.
+pub fn Diagnosis.queue_for(self, members: [Int]) -> Set<Int> {
+  @waits.within(@stuck).holding_up(@behind(members).keys(), @stuck)
 }
 
 // Whether it's in or behind a cycle, with no spare that could move.

@@ -263,13 +263,19 @@ test "an epoll waiter is surely freed if one of its pipes would close" {
   expect report.contains("Stop flock (11), with `kill 11`.\n  {sure}")
 }
 
-type Snag = own_end | only_children | borrowed_end | hidden_holder | shared_epoll
+test "one that holds the other end of all its pipes has to be stopped" {
+  Proc.start_capture()
+  Proc.tasks[10].files += [write_end(7), write_end(8)]
+  if each(true, false) { Proc.wait_in_epoll(10, [4, 5]) }
+  expect report_now().contains("Stop script (10), with `kill 10`.\n  That frees flock (11)")
+}
+
+type Snag = only_children | borrowed_end | hidden_holder | shared_epoll
 
 test "and otherwise only could be" {
   Proc.start_capture()
   Proc.wait_in_epoll(10, [4])
   match each(Snag.all) {
-    :own_end => Proc.tasks[10].files.push(write_end(7))
     :only_children => {
       Proc.tasks[10].caught = 0x10000
       Proc.wait_in_epoll(10, [])

@@ -7,6 +7,7 @@ import ./kernel { FileId, Proc, Unseen }
 import ./mounts { Mounts, Source, read_mounts }
 import ./procfs { Descriptor, Registration }
 import ./threads { openings_of }
+import ./wait_graph { Need }
 
 const standard_error = 2
 
@@ -24,6 +25,8 @@ pub data PipeEnd {
 }
 
 pub data Events {
+  waiter: Int,
+
   // These can end the wait. For poll and select, the pipes are a guess.
   awaited: List<PipeEnd> = [],
   children: List<Int> = [],
@@ -41,6 +44,13 @@ pub data Events {
 
 pub fn Events.helpers(self) -> List<Int> {
   Set.of(@awaited.flat_map(pipe => pipe.peers) + @children).keys().sorted()
+}
+
+// Those who would all have to exit to end it. If it holds the other end of each of its pipes
+// itself, none would close without it.
+pub fn Events.need(self) -> Need {
+  is_in_own_way = @children.is_empty() and @awaited.all(pipe => pipe.is_own)
+  Need { helpers: if is_in_own_way { @helpers() + [@waiter] } else { @helpers() }, kind: :events }
 }
 
 // A slow download mustn't look like even a possible deadlock.
@@ -76,7 +86,7 @@ pub fn Survey.events(edit self, census: Census, thread: Int, list: Watchlist) ->
   epoll = if list is :in_epoll(fd) { read_descriptor(thread, fd) } else { none }
   if @known.get((list, epoll)) is some(events) { return events }
 
-  var events = Events { children: census.watched_children(@pid) }
+  var events = Events { waiter: @pid, children: census.watched_children(@pid) }
   if epoll is some(descriptor) { @add_registered(census, descriptor, edit events) }
   if list is :in_memory { @add_all_open(census, edit events) }
   if not events.pipes.is_empty() {

@@ -47,7 +47,7 @@ pub fn Sighting.waits(self) -> List<Wait> {
 
 // Those to whom its waits are followed.
 pub fn Sighting.awaited(self) -> List<Int> {
-  @threads.flat_map(thread => thread.needs.flat_map(need => need.helpers))
+  @threads.flat_map(thread => if thread.needs.is_empty() { [] } else { thread.helpers() })
 }
 
 pub fn Sighting.helpers(self) -> List<Int> { @threads.flat_map(thread => thread.helpers()) }

@@ -14,7 +14,8 @@ pub type Prospect =
 
 pub data Outlook { prospects: List<(Int, Prospect)>, contests: List<Contest> }
 
-pub fn foresee(look: Look, stopped: Set<Int>, pids: [Int]) -> Outlook {
+// The unpromised may compete for a lock, but aren't named among those who would get a turn.
+pub fn foresee(look: Look, stopped: Set<Int>, pids: [Int], unpromised: Set<Int>) -> Outlook {
   claim result.prospects.size == pids.size
   claim every at, pid in pids {
     result.prospects[at].0 == pid and is_true_of(result.prospects[at].1, look, pid, stopped)
@@ -29,7 +30,10 @@ pub fn foresee(look: Look, stopped: Set<Int>, pids: [Int]) -> Outlook {
     prospects.push((pid, prospect_of(look, pid, stopped, contested)))
   }
 
-  Outlook { prospects, contests: find_contests(look, stopped, released, contested) }
+  Outlook {
+    prospects,
+    contests: find_contests(look, stopped.union(unpromised), released, contested),
+  }
 }
 
 // A process is said to be freed just if one of its threads surely is.

@@ -1,19 +1,28 @@
 // Chooses which processes to stop, by trying each choice on the graph.
 import ./diagnosis { Diagnosis }
 import ./look { Look }
-import ./rules { may_lose_its_container, outlasts, stays_stalled, stays_stuck }
+import ./rules { is_in_its_own_way, may_lose_its_container, outlasts, stays_stalled, stays_stuck }
 import ./tangle { Tangle }
 import ./wait_graph { Need, Wait, WaitGraph, are_up_to, is_closed, stuck_among }
 
-pub data Remedy { stop: Set<Int>, freed: List<Int> }
+pub data Remedy {
+  stop: Set<Int>,
+  freed: List<Int>,
+  stranded: Set<Int> = Set(),  // those who would stay stuck, behind this cycle or another
+}
 
 pub fn suggest(diagnosis: Diagnosis, cycle: Set<Int>) -> Remedy {
   require diagnosis.stuck.has_all(cycle)
 
-  // Only members of the cycle are stopped, and no part of it stays stuck, even if no spare acts.
+  // Only members of the cycle are stopped. No part of it stays stuck, even if no spare acts and
+  // each process that's freed just exits.
   claim cycle.has_all(result.stop)
   claim every part: Set<Int> {
     if stays_stalled(diagnosis.waits, cycle, part, result.stop) { part.is_empty() }
+  }
+
+  claim every pid in cycle {
+    if is_in_its_own_way(diagnosis.waits, pid, cycle) { result.stop.has(pid) }
   }
 
   // The freed were held up, survive, and aren't left in another deadlock.
@@ -23,26 +32,44 @@ pub fn suggest(diagnosis: Diagnosis, cycle: Set<Int>) -> Remedy {
 
   claim every part: Set<Int> {
     if stays_stalled(diagnosis.waits, diagnosis.stuck, part, result.stop) {
-      every pid in result.freed { not part.has(pid) }
+      result.stranded.has_all(part) and every pid in result.freed { not part.has(pid) }
     }
   }
 
-  // Any other survivor who was held up would still be stuck.
-  claim any rest: Set<Int> {
-    stays_stalled(diagnosis.waits, diagnosis.stuck, rest, result.stop)
-      and every pid in diagnosis.stuck {
-        if survives(diagnosis.last_look(), pid, result.stop) {
-          result.freed.has(pid) or rest.has(pid)
-        }
-      }
+  // Any other survivor who was held up is among the stranded, and those would still be stuck.
+  claim stays_stalled(diagnosis.waits, diagnosis.stuck, result.stranded, result.stop)
+  claim every pid in diagnosis.stuck {
+    if survives(diagnosis.last_look(), pid, result.stop) {
+      result.freed.has(pid) or result.stranded.has(pid)
+    }
   }
 
   look = diagnosis.last_look()
-  waits = diagnosis.waits.within(cycle)
-  ranked = choices(waits, cycle).sorted_by(choice => harm(look, choice))
-  stop = first_that_breaks(waits, cycle, ranked)
-  left = still_stuck(diagnosis.waits.within(diagnosis.stuck), diagnosis.stuck, stop)
-  Remedy { stop, freed: survivors(look, diagnosis.stuck.difference(left), stop) }
+  hopeless = in_their_own_way(diagnosis.waits, cycle)
+  stop = least_that_breaks(look, diagnosis.waits.within(cycle), cycle, hopeless)
+  stranded = still_stuck(diagnosis.waits.within(diagnosis.stuck), diagnosis.stuck, stop)
+  Remedy { stop, freed: survivors(look, diagnosis.stuck.difference(stranded), stop), stranded }
+}
+
+fn in_their_own_way(waits: WaitGraph, cycle: Set<Int>) -> Set<Int> {
+  claim every pid: Int {
+    result.has(pid) == (cycle.has(pid) and is_in_its_own_way(waits, pid, cycle))
+  }
+
+  var found = Set<Int>()
+  for pid in cycle {
+    if waits_for_itself(waits, pid, cycle) { found.add(pid) }
+  }
+
+  found
+}
+
+fn waits_for_itself(waits: WaitGraph, pid: Int, cycle: Set<Int>) -> Bool {
+  claim result == is_in_its_own_way(waits, pid, cycle)
+
+  waits.waits[pid].any(
+    wait => wait.needs.any(need => need.helpers.has(pid) and need.is_up_to(cycle))
+  )
 }
 
 spec fn survives(look: Look, pid: Int, stop: Set<Int>) -> Bool {
@@ -62,23 +89,41 @@ fn survivors(look: Look, group: Set<Int>, stop: Set<Int>) -> List<Int> {
   found.keys().sorted()
 }
 
-fn first_that_breaks(waits: WaitGraph, cycle: Set<Int>, ranked: [List<Int>]) -> Set<Int> {
-  claim any choice in ranked {
-    every pid in result { choice.has(pid) }
-  }
-
+// Returns the hopeless, and the least harmful choice of others that it takes to break the cycle.
+fn least_that_breaks(
+  look: Look,
+  waits: WaitGraph,
+  cycle: Set<Int>,
+  hopeless: Set<Int>,
+) -> Set<Int> {
+  proved require cycle.has_all(hopeless)
+  claim cycle.has_all(result) and result.has_all(hopeless)
   claim every part: Set<Int> {
     if cycle.has_all(part) and stays_stuck(waits, part, result) { part.is_empty() }
   }
 
-  // The tangle quickly passes over the choices that fail, and the proved check has the last word.
-  tangle = Tangle(waits, cycle)
-  for choice in ranked {
-    stop = Set.of(choice)
-    if tangle.is_undone_by(stop) and still_stuck(waits, cycle, stop).is_empty() { return stop }
+  // The tangle proposes, and the proved check has the last word.
+  others = least_that_undoes(look, Tangle(waits, still_stuck(waits, cycle, hopeless)))
+  stop = hopeless.union(others.intersection(cycle))
+  if not breaks(waits, cycle, stop) { panic("the tangle has the same waits") }
+  stop
+}
+
+fn breaks(waits: WaitGraph, cycle: Set<Int>, stop: Set<Int>) -> Bool {
+  claim every part: Set<Int> {
+    if result and cycle.has_all(part) and stays_stuck(waits, part, stop) { part.is_empty() }
   }
 
-  panic("stopping a whole cycle leaves none of it")
+  still_stuck(waits, cycle, stop).is_empty()
+}
+
+fn least_that_undoes(look: Look, tangle: Tangle) -> Set<Int> {
+  dearest_first = tangle.members.keys().sorted_by(pid => harm(look, [pid])).reversed()
+  ranked = tangle.choices(dearest_first).sorted_by(choice => harm(look, choice))
+  Set.of(
+    ranked.first_where(choice => tangle.is_undone_by(Set.of(choice)))
+      else panic("some choice undoes it")
+  )
 }
 
 // A PID namespace ends with its first process. Only its depth is known, and not who else is in it.
@@ -91,34 +136,11 @@ fn may_die_with(look: Look, pid: Int, stop: Set<Int>) -> Bool {
   })
 }
 
-// A pipe or a lock outlasts all but the last of its holders, so they have to be stopped together.
-fn choices(waits: WaitGraph, cycle: Set<Int>) -> List<List<Int>> {
-  claim every choice in result { is_within(choice, cycle) }
-
-  var found = Set<List<Int>>()
-  for pid in cycle {
-    invariant every choice in found { is_within(choice, cycle) }
-
-    for need in waits.waits[pid].flat_map(wait => wait.needs) {
-      if not need.is_up_to(cycle) { continue }
-      found.add(need.helpers)
-      for part in need.at_worst() { found.add(part.helpers) }
-    }
-  }
-
-  found.add(cycle.keys().sorted())
-  found.into_list()
-}
-
-spec fn is_within(pids: [Int], group: Set<Int>) -> Bool {
-  every pid in pids { group.has(pid) }
-}
-
 // Prefers fewer processes, then the job's own, and then the youngest, who have the least to lose.
-fn harm(look: Look, stop: [Int]) -> (Int, Int, Int, Int) {
-  oldest = stop.min_by(pid => look.processes[pid].stat.started) else panic("no choice is empty")
+fn harm(look: Look, stop: [Int]) -> (Int, Int, List<(Int, Int)>) {
   outsiders = stop.count(pid => not look.processes[pid].is_in_job)
-  (stop.size, outsiders, -look.processes[oldest].stat.started, -oldest)
+  ages = stop.map(pid => (-look.processes[pid].stat.started, -pid))
+  (stop.size, outsiders, ages.sorted().reversed())
 }
 
 // Who in the group might still be stuck once these processes had exited.
@@ -170,5 +192,5 @@ fn what_is_left(need: Need, stopped: Set<Int>) -> List<Need> {
     result.any(left => left.is_up_to(group)) == outlasts(need, stopped, group)
   }
 
-  Need { ..need, helpers: need.helpers.filter(helper => not stopped.has(helper)) }.at_worst()
+  need.helpers.filter(helper => not stopped.has(helper)).map(helper => Need { helpers: [helper] })
 }

@@ -79,8 +79,23 @@ test "doesn't promise to free a process that another deadlock would still hold" 
     Proc.start(pid, "loner", 10, reading(0), [read_end(pid), write_end(pid)])
   }
 
-  expect remedies()
-    == [Remedy { stop: Set.of([11]), freed: [] }, Remedy { stop: Set.of([12]), freed: [] }]
+  expect remedies() == [
+    Remedy { stop: Set.of([11]), freed: [], stranded: Set.of([10, 12]) },
+    Remedy { stop: Set.of([12]), freed: [], stranded: Set.of([10, 11]) },
+  ]
+}
+
+// Each parent waits for its child, which wants a lock that all the parents share.
+test "where no one wait's end is enough, it still stops only the younger of each pair" {
+  pairs = each(3, 20)
+  Proc.start(10, "pool", 1, waiting_for_any_child)
+  for pid in 11..11 + pairs {
+    held = lock_file(lock_line("FLOCK", "READ", pid))
+    Proc.start(pid, "parent", 10, waiting_for(pid + 100), [held])
+    Proc.start(pid + 100, "flock", pid, flocking(0), [lock_file()])
+  }
+
+  expect remedies().map(remedy => remedy.stop) == [Set.of(List.filled_by(pairs, at => 111 + at))]
 }
 
 test "the quick trial of a choice agrees with the proved one" (seed: u64) {

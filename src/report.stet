@@ -5,7 +5,7 @@ import ./deadlock { Doubt, has_doubt, stood_still, stray_events, stuck_along_wit
 import ./diagnosis { Diagnosis, bytes_moved }
 import ./look { Look, in_order }
 import ./outlook { foresee }
-import ./remedy { Remedy, suggest }
+import ./remedy { suggest }
 import ./rules { is_stuck_for_good }
 import ./sentences {
   describe, descriptor_names, label, listed, locked_file, name_of, names_of, printable_line,
@@ -100,7 +100,7 @@ fn told_cycles(diagnosis: Diagnosis, cycle: Set<Int>) -> List<Set<Int>> {
 
 // The advice is for the whole cycle, or it might leave the doubtful part stuck.
 fn cycle_section(diagnosis: Diagnosis, cycle: Set<Int>) -> Text {
-  advice = advise(diagnosis.last_look(), suggest(diagnosis, cycle))
+  advice = advise(diagnosis, cycle)
   if diagnosis.is_deadlock(cycle) {
     stories =
       told_cycles(diagnosis, cycle).map(told => deadlock_story(diagnosis, around(diagnosis, told)))
@@ -296,14 +296,16 @@ fn explain(doubt: Doubt, who: Str) -> Text? {
   }
 }
 
-fn advise(look: Look, remedy: Remedy) -> List<Text> {
+fn advise(diagnosis: Diagnosis, cycle: Set<Int>) -> List<Text> {
+  look = diagnosis.last_look()
+  remedy = suggest(diagnosis, cycle)
   stopped = remedy.stop
   var lines = Response.all.filter_map(response => {
     pids = stopped.keys().sorted().filter(pid => look.processes[pid].on_sigterm == response)
     if pids.is_empty() { none } else { how_to_stop(look, pids, response) }
   })
 
-  outlook = foresee(look, stopped, in_order(look, remedy.freed))
+  outlook = foresee(look, stopped, in_order(look, remedy.freed), remedy.stranded)
   var later = List<Int>()
   for (pid, prospect) in outlook.prospects {
     match prospect {
@@ -319,6 +321,13 @@ fn advise(look: Look, remedy: Remedy) -> List<Text> {
   lines.append(outlook.contests.map(contest => turns(look, contest)))
   if not later.is_empty() {
     lines.push("In turn, that could free {names_of(look, later)}.")
+  }
+
+  // Those who only wait for another cycle are left to its advice. Each of the rest has a line of
+  // its own, since the job's top process may be gone by the next look.
+  for pid in in_order(look, remedy.stranded.intersection(diagnosis.behind(cycle.keys())).keys()) {
+    would = if diagnosis.doomed.has(pid) { "would" } else { "may" }
+    lines.push("That isn't enough for {name_of(look, pid)}, which {would} stay stuck.")
   }
 
   lines.push("What's stopped won't finish its work, so check the job's output.")

@@ -126,6 +126,23 @@ test "nor of a lock that someone unseen also has in the way" {
   expect report_on(10).contains("with `kill 10`.\n  In turn, that could free w (11).")
 }
 
+test "whoever would stay stuck behind the cycle is named, however many there are" {
+  Proc.start_export()
+  Proc.tasks[10].files.push(write_end(8))
+  for pid in 12..20 {
+    Proc.start(pid, "cat", 10, reading(0), [read_end(8), write_end(8)])
+  }
+
+  (timers, would) = each(("", "would"), ("ID: 0", "may"))
+  Proc.tasks[19].timers = timers
+  report = report_on(10)
+  expect report.contains("`kill 11`.\n  That frees export (10)")
+    and not report.contains("could free")
+  for pid in 12..20 {
+    expect report.contains("  That isn't enough for cat ({pid}), which {would} stay stuck.\n")
+  }
+}
+
 test "no command is given for process 1, since none would end it" {
   Proc.start(1, "server", 0, writing(1), [read_end(7), write_end(7)])
   report = report_on(1)

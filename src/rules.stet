@@ -227,8 +227,8 @@ pub spec fn stalls_the_job(looks: [Look], group: Set<Int>) -> Bool {
 }
 
 // Once these processes had exited, the need would still be up to the group, even if all the others
-// just exited too. A pipe or a lock lasts as long as any of its holders. A parent that waits for any
-// child is taken to go on and wait for the rest, and so is an event waiter.
+// just exited too. A pipe or a lock lasts as long as any of its holders. A parent that waits for
+// any child is taken to go on and wait for the rest, and so is an event waiter.
 pub spec fn outlasts(need: Need, stopped: Set<Int>, group: Set<Int>) -> Bool {
   any helper in need.helpers { group.has(helper) and not stopped.has(helper) }
 }
@@ -242,6 +242,14 @@ pub spec fn stays_stuck(graph: WaitGraph, group: Set<Int>, stopped: Set<Int>) ->
       and every wait in waits {
         any need in wait.needs { outlasts(need, stopped, group) }
       }
+  }
+}
+
+// It holds the very lock or pipe end that one of its threads is waiting for the members to let go
+// of.
+pub spec fn is_in_its_own_way(graph: WaitGraph, pid: Int, members: Set<Int>) -> Bool {
+  graph.waits.get(pid) is some(waits) and any wait in waits {
+    any need in wait.needs { need.helpers.has(pid) and is_left_to(need, members) }
   }
 }
 

@@ -1,58 +1,63 @@
-// A cycle's waits, indexed by helper. Trying a choice of whom to stop then costs only as much as
+// A cycle's waits, indexed by helper. Trying a choice of whom to stop then costs little more than
 // that choice sets in motion, where a cycle of a thousand processes may have a million links.
 import ./wait_graph { WaitGraph }
 
-// a need that's up to the cycle, and how many could meet it
-data Strand { knot: Int, helpers: Int }
-data Knot { pid: Int, strands: Int }  // a wait, and how many of its needs are up to the cycle
+// Finding the fewest takes a trial of every choice, and their number doubles with each member.
+const max_for_every_choice = 12
+
+// A wait, which lasts until all of these members have exited.
+data Knot { pid: Int, helpers: List<Int> }
 
 pub type Tangle {
-  members: Int,
+  pub readonly members: Set<Int>,
   knots: List<Knot> = [],
-  strands: List<Strand> = [],
   by_helper: Map<Int, List<Int>> = Map(),
 }
 
-pub fn Tangle.new(graph: WaitGraph, cycle: Set<Int>) -> Tangle {
-  var tangle = Tangle { members: cycle.size }
-  for pid in cycle {
+pub fn Tangle.new(graph: WaitGraph, members: Set<Int>) -> Tangle {
+  var tangle = Tangle { members }
+  for pid in members {
     for wait in graph.waits[pid] {
-      needs = wait.needs.flat_map(need => need.at_worst()).filter(need => need.is_up_to(cycle))
-      for need in needs {
-        for helper in need.helpers {
-          tangle.by_helper.get_or_insert(helper, []).push(tangle.strands.size)
-        }
-
-        tangle.strands.push(Strand { knot: tangle.knots.size, helpers: need.helpers.size })
+      helpers = Set.of(wait.needs.flat_map(need => need.helpers)).intersection(members)
+      for helper in helpers {
+        tangle.by_helper.get_or_insert(helper, []).push(tangle.knots.size)
       }
 
-      tangle.knots.push(Knot { pid, strands: needs.size })
+      tangle.knots.push(Knot { pid, helpers: helpers.keys().sorted() })
     }
   }
 
   tangle
 }
 
-// Whether all the rest could move once these members had exited.
+// Whether all the rest would be freed, if these members exited and then each who's freed did.
 pub fn Tangle.is_undone_by(self, stop: Set<Int>) -> Bool {
-  var loose = copy stop, pending = stop.keys()
-  var met = Set<Int>(), helpers_stopped = Map<Int, Int>(), strands_met = Map<Int, Int>()
+  var gone = copy stop, pending = stop.keys(), awaited = @knots.map(knot => knot.helpers.size)
   while pending.pop() is some(helper) {
     for at in @by_helper.get(helper) else [] {
-      strand = @strands[at]
-
-      // Any helper that moves can meet a need, but of those that exit only the last does.
-      if stop.has(helper) {
-        helpers_stopped.increment(at)
-        if helpers_stopped[at] < strand.helpers { continue }
-      }
-
-      if not met.add(at) { continue }
-      strands_met.increment(strand.knot)
-      knot = @knots[strand.knot]
-      if strands_met[strand.knot] == knot.strands and loose.add(knot.pid) { pending.push(knot.pid) }
+      awaited[at] -= 1
+      if awaited[at] == 0 and gone.add(@knots[at].pid) { pending.push(@knots[at].pid) }
     }
   }
 
-  loose.size == @members
+  gone.size == @members.size
+}
+
+// Returns the choices that are worth trying, at least one of which undoes it. `dearest_first` has
+// all the members.
+pub fn Tangle.choices(self, dearest_first: [Int]) -> List<List<Int>> {
+  if @members.size <= max_for_every_choice {
+    var subsets: List<List<Int>> = [[]]
+    for pid in @members { subsets += subsets.map(subset => subset + [pid]) }
+    return subsets
+  }
+
+  // Ending one wait is nearly always enough. In case it isn't, spare each member who can be spared.
+  var needed = copy @members
+  for pid in dearest_first {
+    needed.swap_remove(pid)
+    if not @is_undone_by(needed) { needed.add(pid) }
+  }
+
+  Set.of(@knots.map(knot => knot.helpers)).into_list() + [needed.keys()]
 }

@@ -142,7 +142,7 @@ fn Thread.wait_for(edit self, events: Frozen<Events>) {
 
   is_followed = events.is_followed()
   @events = events
-  @needs = if is_followed { [Need { helpers: events.helpers(), kind: :events }] } else { [] }
+  @needs = if is_followed { [events.need()] } else { [] }
   @may_have_hidden_helper = is_followed and events.may_have_hidden_peer
   @receivers = if is_followed { events.receivers } else { [] }
 }

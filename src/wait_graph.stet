@@ -3,12 +3,11 @@
 import graph
 import ./rules { all_go_on, goes_on, is_wait_for, stays_stalled, stays_stuck }
 
-// A need may repeat if one helper is enough to wake the thread, but it may go back to wait for the
-// rest, as a shell does for each stage of a pipeline. Its helpers outside a cycle may be spares.
-pub table NeedKind | may_repeat: Bool | has_spares: Bool {
-  pipe_or_lock     | false            | false
-  children         | true             | true
-  events           | true             | false
+// A wait for any child has spares: the children outside a cycle, whose exit would end it too.
+pub table NeedKind | has_spares: Bool {
+  pipe_or_lock     | false
+  children         | true
+  events           | false
 }
 
 // Something that a thread is waiting for. Any one of the helpers could supply it. If there are
@@ -23,11 +22,6 @@ pub data WaitGraph { waits: Map<Int, List<Wait>> }
 
 pub fn Need.is_up_to(self, group: Set<Int>) -> Bool {
   not @helpers.is_empty() and @helpers.all(helper => group.has(helper))
-}
-
-// Supposes that whoever may go back to wait for the other helpers does so.
-pub fn Need.at_worst(self) -> List<Need> {
-  if @kind.may_repeat { @helpers.map(helper => Need { helpers: [helper] }) } else { [copy self] }
 }
 
 pub fn are_up_to(waits: [Wait], group: Set<Int>) -> Bool {

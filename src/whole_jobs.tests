@@ -205,10 +205,8 @@ test "the advice breaks its cycle, and frees just whom it says, whoever wins a l
 
     expect freed.has_all(advice.freed)
 
-    // Two locks that look alike are taken for one, so a smaller cycle may be left for the next
-    // look.
-    if not is_legible(world) { continue }
     expect after.stalled(advice.members.difference(advice.stop)).is_empty()
+    if not is_legible(world) { continue }
     if is_in_plain_sight(world) {
       expect is_broken_by(world, advice.members, advice.stop)
       held_up = world.job().intersection(world.stalled(world.visible())).union(advice.members)

@@ -8,9 +8,9 @@ SIZE = 1000
 EVERYONE = rf"(?m)^Commands:\n(.*\n){{{SIZE + 1}}}"
 
 
-def cost_of(code):
+def cost_of(code, stopped=SIZE):
     with running(python(code)) as job:
-        report = await_report(job, DEADLOCK, EVERYONE, f"Stop .* and {SIZE - 5} others")
+        report = await_report(job, DEADLOCK, EVERYONE, f"Stop .* and {stopped - 5} others")
         cost = cost_of_examining(job)
         follow_advice(job, report)
         return cost
@@ -39,7 +39,7 @@ os.wait()
 # free its shell, but nobody else.
 UPGRADERS = f"""
 (ready, announcer), (gate, opener) = os.pipe(), os.pipe()
-script = 'exec 9> shared; flock -s 9; echo; read _; flock shared true; exit'
+script = 'exec 9> shared; flock -s 9; echo; read _; flock shared true ' + REDIRECTION + '; exit'
 for _ in range({SIZE // 2}):
     subprocess.Popen(['sh', '-c', script], stdin=gate, stdout=announcer)
     os.read(ready, 1)
@@ -47,6 +47,10 @@ os.close(opener)
 os.wait()
 """
 
-jobs = {"pool": POOL + "os.wait()", "inherited lock": INHERITED_LOCK, "upgraders": UPGRADERS}
-costs = {name: cost_of(code) for name, code in jobs.items()}
+costs = {
+    "pool": cost_of(POOL + "os.wait()"),
+    "inherited lock": cost_of(INHERITED_LOCK),
+    "upgraders": cost_of("REDIRECTION = ''" + UPGRADERS, SIZE // 2),
+    "upgraders that inherit nothing": cost_of("REDIRECTION = '9>&-'" + UPGRADERS, SIZE // 2),
+}
 assert max(costs.values()) < 5 * plain, f"they took {costs}, and a plain pool {plain:.1f}s"
