@@ -66,6 +66,18 @@ test "a slow child is a way out only for a parent that catches SIGCHLD" {
   expect found() == [10, 11]
 }
 
+test "SIGUSR1 or SIGUSR2 is a way out for one who catches it, if any of the job could send it" {
+  Proc.start_export()
+  pid = each(10, 11)
+  signal: u64 = each(0x200, 0x800)
+  Proc.tasks[pid].caught = signal
+  expect found() == [10, 11]
+  Proc.start(12, "helper", 10, sleeping)
+  expect found() == []
+  Proc.tasks[12].state = "Z"
+  expect found() == [10, 11]
+}
+
 test "threads that only wait for each other aren't deadlocked, even with a SIGCHLD handler" {
   Proc.start_export()
   Proc.tasks[10].call = joining_thread

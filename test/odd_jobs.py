@@ -76,6 +76,13 @@ signal.signal(signal.SIGCHLD, lambda *_: cat.stdin.close())
 cat.wait()
 """), POSSIBLE, "might act when sleep")
 
+# A helper will have the script close the pipe. It takes both the helper and the handler.
+HANDLER = "signal.signal(signal.SIGUSR1, lambda *_: cat.stdin.close())\n"
+check(python(CAT + HANDLER + "subprocess.Popen(['sh', '-c', 'sleep 100; kill -USR1 $PPID']); cat.wait()"),
+      POSSIBLE, r"isn't certain:\n  python3 \(\d+\) catches SIGUSR1, .* sh \(\d+\) or sleep \(\d+\)")
+check(python(CAT + HANDLER + "cat.wait()"), DEADLOCK)
+check(python(CAT + "helper = subprocess.Popen(['sleep', '100']); cat.wait()"), DEADLOCK, "sleeping")
+
 # The deadlock is someone else's, and the job will give up waiting for it.
 with running(python(HOLD + CAT + "cat.wait()")) as holder:
     await_report(holder, DEADLOCK)
