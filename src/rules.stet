@@ -7,6 +7,8 @@ import ./threads { Thread }
 import ./wait_graph { Need, Wait, WaitGraph }
 
 // Bits of a SigCgt mask. Runtimes catch the routine signals without being asked.
+const sigusr1: u64 = 0x200
+const sigusr2: u64 = 0x800
 const sigalrm: u64 = 0x2000
 const sigterm: u64 = 0x4000
 const sigvtalrm: u64 = 0x2000000
@@ -43,6 +45,29 @@ pub spec fn depends_only_on(process: Sighting, group: Set<Int>) -> Bool {
   is_blocked_by(process, group)
     and (every child in process.watched_children { group.has(child) })
     and every thread in process.threads { hears_only_from(thread, group) }
+}
+
+spec fn is_alive(process: Sighting) -> Bool {
+  any thread in process.threads { thread.activity is not :exited }
+}
+
+pub spec fn catches_user_signal(process: Sighting) -> Bool {
+  opaque
+  (process.handlers.mask & (sigusr1 | sigusr2)) != 0
+}
+
+// The group has every process of the job that could still send a signal.
+pub spec fn has_all_senders(look: Look, group: Set<Int>) -> Bool {
+  every pid, process in look.processes {
+    if process.is_in_job and is_alive(process) { group.has(pid) }
+  }
+}
+
+// Nor could any of the job outside the group run its handler for SIGUSR1 or SIGUSR2.
+pub spec fn is_shut_in(look: Look, pid: Int, group: Set<Int>) -> Bool {
+  look.processes.has(pid)
+    and depends_only_on(look.processes[pid], group)
+    and if catches_user_signal(look.processes[pid]) { has_all_senders(look, group) }
 }
 
 // It's the same process, and none of its threads ran or changed its wait.
@@ -133,9 +158,7 @@ pub spec fn is_stuck_for_good(looks: [Look], group: Set<Int>) -> Bool {
     looks.size >= 3
       and looks[looks.size - 1].processes.get(pid) is some(last)
       and has_no_way_out(looks, pid, last)
-      and every look in looks {
-        look.processes.has(pid) and depends_only_on(look.processes[pid], group)
-      }
+      and every look in looks { is_shut_in(look, pid, group) }
   }
 }
 

@@ -315,6 +315,21 @@ test "a doubt about the job's wait for a deadlock says whose it is" (seed: u64) 
   }
 }
 
+test "a doubt about a signal names one who catches it, and those of the job who could send it" (
+  seed: u64,
+) {
+  world = any_world(seed)
+  for doubts in doubts_in(examine(world).1) {
+    for line in doubts.lines() {
+      (catcher, some(senders)) = line.cut_text(" catches SIGUSR") else continue
+      [pid] = named_in(catcher).keys() else panic("{line} doesn't name one catcher")
+      expect world.processes[pid].trigger == if senders[0] == '1' { :sigusr1 } else { :sigusr2 }
+      expect not named_in(senders).is_empty() and world.job().has_all(named_in(senders))
+      expect not named_in(senders).has(pid)
+    }
+  }
+}
+
 test "each cycle in the job is told, with its spares, and no spare child is stopped" (seed: u64) {
   world = any_world(seed)
   (_, report) = examine(world)
@@ -555,6 +570,7 @@ test "the drawn jobs often get each verdict, and advice that frees someone" {
     "to read a pipe (its standard output)",
     "with epoll, for",
     "could be woken by",
+    "catches SIGUSR",
   ] {
     expect reports.count(report => report.1.contains(words)) >= 5
   }

@@ -70,7 +70,7 @@ pub type Call =
   | events(Watch)
 
 pub type WaitCall = wait4 | waitid | pidfd
-pub type Trigger = timer | sigalrm | sigchld | sigusr1
+pub type Trigger = timer | sigalrm | sigchld | sigusr1 | sigusr2
 
 pub data Process {
   parent: Int,
@@ -285,6 +285,7 @@ fn World.has_way_out(self, pid: Int, still: Set<Int>) -> Bool {
   process = @processes[pid]
   process.trigger is some(:timer | :sigalrm)
     or (process.trigger == :sigchld and not still.has_all(Set.of(@children(pid))))
+    or (process.trigger is some(:sigusr1 | :sigusr2) and not still.has_all(@job()))
     or process.threads.any(call => {
       if call is :events(watch) { return @may_wake(pid, watch, still) }
       :transfer(at) = call else return false
@@ -660,6 +661,11 @@ pub fn draw_world(edit rng: Rng) -> World {
     for pid in draw_some(edit rng, family) { world.draw_event_wait(edit rng, pid) }
   }
 
+  if rng.chance(0.2) {
+    signal: Trigger = if rng.chance(0.5) { :sigusr1 } else { :sigusr2 }
+    for pid in draw_some(edit rng, family) { world.processes[pid].trigger = signal }
+  }
+
   if rng.chance(0.15) { world.draw_pipeline(edit rng, family) }
   world.settle()
   world
@@ -802,6 +808,7 @@ pub fn World.as_proc(self) -> FakeProc {
       some(:sigalrm) => task.caught = 0x2000
       some(:sigchld) => task.caught = 0x10000
       some(:sigusr1) => task.caught = 0x200
+      some(:sigusr2) => task.caught = 0x800
     }
 
     for at in 1..calls.size { machine.start_thread(pid + 100 * at, pid, calls[at]) }
