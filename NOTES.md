@@ -52,6 +52,9 @@
   is still a deadlock.
 - A cycle is only a possible deadlock if a member catches SIGCHLD and has a child that isn't stuck,
   or reads its own pipe and has a signal handler that might write to it.
+- For SIGUSR1 and SIGUSR2, a process of the job is stuck only if that's beyond doubt, and one that has
+  exited sends nothing. Catching every fatal signal counts, as bash does for a trap on EXIT. The same
+  doubt applies to anyone else whose staying stuck the verdict rests on.
 - A cycle of two or more, in the job or holding it up, is at least a possible deadlock if each member
   has a thread that slept through all the looks in a wait that can't end without a member, and no
   spare was running at every look. A wait for any child counts if one child is a member.

@@ -140,6 +140,11 @@ It names a wait on a socket, or in opening a named pipe, but doesn't follow it. 
 whether `alarm` has been called, so it judges that by the signal handlers.
 A cycle that's about to die by an uncaught alarm, or by `timeout`, is still a "Deadlock".
 
+Nor does /proc show who is going to send a signal. If a member catches SIGUSR1 or SIGUSR2, and some of
+the job outside the cycle isn't stuck, it's only a "Possible deadlock". But a cycle is still a
+"Deadlock" if such a signal would come from outside the job, or from a process that /proc leaves out,
+or if what would break it is a handler for some other signal, such as SIGHUP or SIGTERM.
+
 A hidden process outside the job's family is assumed not to share its files. But files that are seen
 waiting in the socket of any process but process 1 make a cycle through a pipe or an inherited lock
 only a "Possible deadlock". NOTES.md has the details.
@@ -162,8 +167,10 @@ and REVIEWS.md has jobs that get a wrong report in spite of the proofs.
 - It's "Deadlock" only if some of the job is in a stuck group. In each of at least three looks, the
   group's members waited only for each other, and none of them ran in between.
 - No member waits on a named pipe, or shows a sign of a timer or a signal handler that NOTES.md counts
-  as a way out. Those signs miss some alarms and most signals from other processes, so a job that one
-  of those would wake can still get "Deadlock".
+  as a way out. Those signs miss some alarms and signals, as said above, so a job that one of those
+  would wake can still get "Deadlock".
+- If a member catches SIGUSR1 or SIGUSR2, every live process that a look found in the job is in the
+  group too.
 - For each member, some look after the first found no sign of an unseen holder or child.
 - No member's event wait has a time limit, or could be watching anything but unnamed pipes that have
   nobody outside the group at the other end. Its own pipe is ruled out too, if it catches signals.

@@ -1,9 +1,9 @@
 // Decides when waiting in a cycle may be called a deadlock.
 import ./look { Look, Sighting }
 import ./rules {
-  catches_on_purpose, depends_only_on, has_no_unseen_child, has_no_unseen_holder, has_no_way_out,
-  is_always_still, is_stuck_for_good, may_get_an_event, may_time_out, may_wake_itself, never_ran,
-  waits_on_named_pipe,
+  catches_on_purpose, catches_user_signal, depends_only_on, has_all_senders, is_shut_in,
+  has_no_unseen_child, has_no_unseen_holder, has_no_way_out, is_always_still, is_stuck_for_good,
+  may_get_an_event, may_time_out, may_wake_itself, never_ran, waits_on_named_pipe,
 }
 import ./threads { Thread }
 import ./wait_graph { Need, Wait, WaitGraph, are_up_to, is_closed, stuck_among }
@@ -136,16 +136,45 @@ fn waits_with_handler(process: Sighting) -> List<Wait> {
   waits + [Wait { needs: [Need { helpers: wakers }] }]
 }
 
+fn heeds_user_signal(process: Sighting) -> Bool {
+  claim result == catches_user_signal(process)
+
+  not process.handlers.user_signals().is_empty()
+}
+
+// A handler for SIGUSR1 or SIGUSR2 likewise waits for any of those who could send that.
+fn with_senders(take waits: List<Wait>, senders: [Int]) -> List<Wait> {
+  claim every group: Set<Int> {
+    are_up_to(result, group)
+      == (are_up_to(old waits, group) and every pid in senders { group.has(pid) })
+  }
+
+  if waits.is_empty() or senders.is_empty() { return waits }
+  waits + [Wait { needs: [Need { helpers: copy senders }] }]
+}
+
+fn all_waits_of(look: Look, pid: Int, senders: [Int]) -> List<Wait> {
+  proved require every group: Set<Int> {
+    (every sender in senders { group.has(sender) }) == has_all_senders(look, group)
+  }
+
+  claim every group: Set<Int> { are_up_to(result, group) == is_shut_in(look, pid, group) }
+
+  process = look.processes[pid]
+  waits = waits_with_handler(process)
+  if heeds_user_signal(process) { with_senders(waits, senders) } else { waits }
+}
+
 fn graph_with_handlers(look: Look) -> WaitGraph {
   claim every pid: Int {
     every group: Set<Int> {
-      result.is_held_by(pid, group)
-        == (look.processes.has(pid) and depends_only_on(look.processes[pid], group))
+      result.is_held_by(pid, group) == is_shut_in(look, pid, group)
     }
   }
 
+  senders = look.senders()
   var waits = Map<Int, List<Wait>>()
-  for pid, process in look.processes { waits[pid] = waits_with_handler(process) }
+  for pid, _ in look.processes { waits[pid] = all_waits_of(look, pid, senders) }
   WaitGraph { waits }
 }
 

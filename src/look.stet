@@ -6,7 +6,7 @@ import ./census { Census, Coverage, Entry, Opening, take_census }
 import ./kernel
 import ./locks { Lock }
 import ./procfs { Stat }
-import ./rules { is_blocked_by }
+import ./rules { has_all_senders, is_blocked_by }
 import ./sightings { Sightings }
 import ./signals { Handlers }
 import ./sigterm { Response, response_of }
@@ -84,6 +84,15 @@ pub fn Look.job(self) -> List<Int> {
   }
 
   @processes.filter_map((pid, process) => if process.is_in_job { pid } else { none }).sorted()
+}
+
+// The job's processes that could still send a signal.
+pub fn Look.senders(self) -> List<Int> {
+  claim every group: Set<Int> {
+    (every pid in result { group.has(pid) }) == has_all_senders(self, group)
+  }
+
+  @job().filter(pid => @processes[pid].threads.any(thread => thread.activity is not :exited))
 }
 
 pub fn Look.shown(self) -> List<Int> {

@@ -202,11 +202,24 @@ fn doubts_about(diagnosis: Diagnosis, pids: [Int], group: Set<Int>) -> List<Text
     )
   }
 
-  hears_outsiders = pids.any(pid => not group.has_all(Set.of(look.processes[pid].event_wakers())))
+  catchers = pids.filter(pid => not look.processes[pid].handlers.user_signals().is_empty())
+  hears_outsiders = not catchers.is_empty()
+    or pids.any(pid => not group.has_all(Set.of(look.processes[pid].event_wakers())))
   stuck = if hears_outsiders { stuck_along_with(diagnosis.looks, group) } else { copy group }
   lines
+    + signal_doubts(look, catchers, stuck)
     + pids.flat_map(pid => event_doubts(look, pid, stuck))
     + pids.flat_map(pid => spare_doubts(diagnosis, pid, group))
+}
+
+fn signal_doubts(look: Look, catchers: [Int], stuck: Set<Int>) -> List<Text> {
+  free = look.senders().filter(pid => not stuck.has(pid))
+  if free.is_empty() { return [] }
+  senders = names_of(look, in_order(look, free), "or")
+  catchers.map(pid => {
+    signals = listed(look.processes[pid].handlers.user_signals())
+    "{name_of(look, pid)} catches {signals}, which {senders} might yet send it."
+  })
 }
 
 // What else might end the process's event waits, if the stuck never move.

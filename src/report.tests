@@ -161,6 +161,18 @@ test "with a hidden process in the job, the same story is only possible" {
   expect report.contains("Look again afterwards, since a freed process can get stuck anew.\n\n")
 }
 
+test "a doubt about SIGUSR1 names those of the job who aren't stuck" {
+  Proc.start_export()
+  Proc.tasks[10].caught = 0xa00
+  Proc.tasks[10].files.push(write_end(8))
+  Proc.start(12, "logger", 10, reading(0), [read_end(8)])
+  Proc.start(20, "stranger", 1, sleeping)
+  expect report_on(10).starts_with("Deadlock:")
+  Proc.start(13, "helper", 10, sleeping)
+  expect doubts_on(10)
+    == ["export (10) catches SIGUSR1 and SIGUSR2, which helper (13) might yet send it."]
+}
+
 test "a pipe may be on its way to a stranger, and the doubt says to whom" {
   Proc.start(10, "sh", 1, waiting_for(11))
   Proc.start(11, "client", 10, reading(0), [read_end(7), write_end(7)])

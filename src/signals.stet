@@ -9,7 +9,9 @@ table Signal  | number: Int {
   abort       | 6
   bus         | 7
   arithmetic  | 8
+  user_1      | 10
   segfault    | 11
+  user_2      | 12
   pipe        | 13
   alarm       | 14
   terminate   | 15
@@ -55,6 +57,14 @@ pub fn Handlers.expects_alarm(self) -> Bool { @catches(:alarm) and not @catches(
 pub fn Handlers.notices_children(self) -> Bool { @catches(:child) }
 
 pub fn Handlers.catches_sigterm(self) -> Bool { @catches(:terminate) }
+
+// Those of the signals that are set aside for programs to send each other.
+pub fn Handlers.user_signals(self) -> List<Text> {
+  var names = List<Text>()
+  if @catches(:user_1) { names.push("SIGUSR1") }
+  if @catches(:user_2) { names.push("SIGUSR2") }
+  names
+}
 
 pub fn Handlers.expects_any_signal(self) -> Bool { not @catches_only(routine) }
 

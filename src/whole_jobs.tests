@@ -321,9 +321,11 @@ test "a doubt about a signal names one who catches it, and those of the job who 
   world = any_world(seed)
   for doubts in doubts_in(examine(world).1) {
     for line in doubts.lines() {
-      (catcher, some(senders)) = line.cut_text(" catches SIGUSR") else continue
+      (catcher, some(senders)) = line.cut_text(", which ") else continue
+      if not catcher.contains(" catches SIGUSR") { continue }
       [pid] = named_in(catcher).keys() else panic("{line} doesn't name one catcher")
-      expect world.processes[pid].trigger == if senders[0] == '1' { :sigusr1 } else { :sigusr2 }
+      expect world.processes[pid].trigger
+        == if catcher.ends_with("1") { :sigusr1 } else { :sigusr2 }
       expect not named_in(senders).is_empty() and world.job().has_all(named_in(senders))
       expect not named_in(senders).has(pid)
     }
