@@ -94,6 +94,7 @@ pub data FakeTask {
   session: Int,
   call: Text,
   files: List<FakeFile>,  // by descriptor
+  terminal: Int = 0,  // its session's
   state: Text = "S",
   started: Int = 100,
   switches: Int = 1,
@@ -184,7 +185,7 @@ fn FakeProc.file(self, task: Int, file: TaskFile) -> Text {
   if @hides_details and found.unseen == :hidden { fail Unseen.hidden }
   flags = if found.is_kernel_thread { 0x200000 } else { 0 }
   match file {
-    :stat => "{task} ({found.name}) S {found.parent} 0 {found.session} 0 0 {flags}{" 0".repeat(10)} {@threads_of(found.pid).size} 0 {found.started}"
+    :stat => "{task} ({found.name}) S {found.parent} 0 {found.session} {found.terminal} 0 {flags}{" 0".repeat(10)} {@threads_of(found.pid).size} 0 {found.started}"
     :status => """
       State:\t{found.state}
       TracerPid:\t{found.tracer}

@@ -143,6 +143,26 @@ test "whoever would stay stuck behind the cycle is named, however many there are
   }
 }
 
+test "those in a terminal's session may be ended along with its leader, unless they ignore SIGHUP" {
+  Proc.start(10, "script", 1, writing(1), [read_end(7), write_end(7), write_end(8)])
+  for pid in 11..=12 { Proc.start(pid, "sort", 10, reading(0), [read_end(8)]) }
+  Proc.start(13, "logger", 10, reading(0), [read_end(8)])
+  Proc.start(20, "orphan", 1, sleeping)
+  for pid in [10, 11, 12, 20] {
+    Proc.tasks[pid].session = 10
+    Proc.tasks[pid].terminal = 0x8800
+  }
+
+  Proc.tasks[12].ignored = 1
+  expect report_on(10).contains("""
+      Stop script (10), with `kill 10`.
+      That ends a terminal's session, so sort (11) and process 20 may be ended too, by SIGHUP.
+      That frees sort (12): it would reach the end of its input.
+      That frees logger (13): it would reach the end of its input.
+      What's stopped
+    """)
+}
+
 test "no command is given for process 1, since none would end it" {
   Proc.start(1, "server", 0, writing(1), [read_end(7), write_end(7)])
   report = report_on(1)
