@@ -159,6 +159,7 @@ data Advice {
   freed: Set<Int> = Set(),
   hopeful: Set<Int> = Set(),  // those who could be freed, or would take turns
   stranded: Set<Int> = Set(),
+  warned: Set<Int> = Set(),  // those who may be ended too
 }
 
 fn advice_in(report: Str) -> List<Advice> {
@@ -175,6 +176,8 @@ fn advice_in(report: Str) -> List<Advice> {
       advice.hopeful.add_all(named_in(line))
     } else if line.contains("stay stuck") {
       advice.stranded.add_all(named_in(line))
+    } else if line.contains("may be ended too") {
+      advice.warned.extend(line.split_in(ascii_set(" (),")).filter_map(word => word.to_int()))
     } else if line.starts_with("  Look again afterwards") {
       found.push(replace(edit advice, Advice {}))
     }
@@ -210,7 +213,9 @@ test "the advice breaks its cycle, and frees just whom it says, whoever wins a l
     if is_in_plain_sight(world) {
       expect is_broken_by(world, advice.members, advice.stop)
       held_up = world.job().intersection(world.stalled(world.visible())).union(advice.members)
-      expect advice.freed.has_all(freed.intersection(held_up))
+      expect advice.freed.has_all(
+        freed.intersection(held_up).difference(world.hung_up_by(advice.stop))
+      )
     }
   }
 }
@@ -235,6 +240,15 @@ test "whoever the advice would leave stuck is named as such, and never as freed"
   }
 
   expect named.has_all(world.stranded(held_up.difference(stopped)))
+}
+
+test "whoever the advice may kill by a hangup is warned of, and never named as freed" (seed: u64) {
+  world = any_world(seed)
+  for advice in advice_in(examine(world).1) {
+    hung_up = world.hung_up_by(advice.stop)
+    expect not hung_up.has_any(advice.freed.union(advice.hopeful))
+    expect advice.warned == hung_up.filter(pid => world.lists(pid))
+  }
 }
 
 // Processes start in the order of their IDs.
@@ -564,6 +578,7 @@ test "the drawn jobs often get each verdict, and advice that frees someone" {
     "take turns",
     "could free",
     "stay stuck",
+    "may be ended too",
     "outside the job",
     "A thread of",
     "has another thread",

@@ -82,6 +82,8 @@ pub data Process {
   waits_by: WaitCall = :wait4,
   extra: Extra = :socket,  // one more descriptor, above 2
   output: Int? = none,     // a pipe whose write end it has moved to descriptor 1
+  leader: Int? = none,     // of its session, if that isn't the one that it was born into
+  ignores_sighup: Bool = false,
   wakings: Int = 0,
 }
 
@@ -93,6 +95,7 @@ pub data World {
   pipes: List<Pipe> = [],
   held: List<Claim> = [],
   secrecy: Secrecy = :files,
+  has_terminals: Bool = false,  // each session has one
   is_patient: Bool = false,  // an event waiter goes on waiting until it has heard from everyone
 }
 
@@ -256,6 +259,14 @@ pub fn World.without(self, gone: Set<Int>) -> World {
   for edit held in world.held { held.owners.retain(pid => not gone.has(pid)) }
   world.held.retain(held => not held.owners.is_empty())
   world
+}
+
+// The others who may die of SIGHUP when these processes exit.
+pub fn World.hung_up_by(self, gone: Set<Int>) -> Set<Int> {
+  Set.of(@processes.keys()).difference(gone).filter(pid => {
+    process = @processes[pid]
+    @has_terminals and not process.ignores_sighup and process.leader is some(id) and gone.has(id)
+  })
 }
 
 // Whether stopping these processes ends a call, whoever wins a lock. A parent that sees one child
@@ -443,7 +454,7 @@ pub fn World.visible(self) -> Set<Int> {
 
 pub fn World.hides_anyone(self) -> Bool { @visible().size < @processes.size }
 
-fn World.lists(self, pid: Int) -> Bool { @secrecy == :files or not @processes[pid].is_hidden }
+pub fn World.lists(self, pid: Int) -> Bool { @secrecy == :files or not @processes[pid].is_hidden }
 
 // The top process's descendants, as far as /proc lets them be traced.
 pub fn World.job(self) -> Set<Int> {
@@ -587,6 +598,17 @@ fn World.draw_pipeline(edit self, edit rng: Rng, family: [Int]) {
   }
 }
 
+// Has one of the family lead a session, which most of its descendants stay in.
+fn World.draw_session(edit self, edit rng: Rng, family: [Int]) {
+  leader = family[if rng.chance(0.5) { 0 } else { rng.below(family.size) }]
+  @has_terminals = rng.chance(0.8)
+  for pid in family {
+    is_heir = @processes.get(@processes[pid].parent)?.leader == leader and rng.chance(0.9)
+    if pid == leader or is_heir { @processes[pid].leader = leader }
+    @processes[pid].ignores_sighup = rng.chance(0.3)
+  }
+}
+
 pub fn draw_world(edit rng: Rng) -> World {
   var world = World {}
   style = Style {
@@ -667,6 +689,7 @@ pub fn draw_world(edit rng: Rng) -> World {
   }
 
   if rng.chance(0.15) { world.draw_pipeline(edit rng, family) }
+  if rng.chance(0.3) { world.draw_session(edit rng, family) }
   world.settle()
   world
 }
@@ -799,7 +822,9 @@ pub fn World.as_proc(self) -> FakeProc {
     machine.start(pid, "p", process.parent, calls[0], files)
     edit task = machine.tasks[pid]
     task.started = pid
-    task.session = if pid < shell { pid } else { shell }
+    task.session = process.leader else if pid < shell { pid } else { shell }
+    if @has_terminals { task.terminal = 0x8800 }
+    if process.ignores_sighup { task.ignored = 1 }
     task.switches += process.wakings
     if process.is_hidden { task.unseen = :hidden }
     match process.trigger {
