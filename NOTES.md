@@ -91,6 +91,8 @@
 - Process 1 gets no command, since none would end it. The advice is to stop its container or machine.
 - Stopping process 1, or a container's first process, ends all in its container. So nobody who's as
   deep in containers as it is gets named as freed.
+- The warning of a hangup names everyone alive in the session who doesn't ignore SIGHUP, held up or not,
+  and in the job or not. Catching or blocking it isn't enough.
 - Only different processes compete for a lock. If two threads of one do, that process is freed.
 - Where /proc can't tell whether waiters would compete, they're said to take turns. That's so when it
   doesn't show who made which open-file request, or when flock waiters may share one open file.

@@ -125,6 +125,10 @@ Each process to be stopped gets a command that ends it:
 wants a conflicting lock. Otherwise one sentence for the file says who would take turns. If someone
 unseen may hold its pipe or lock, a waiter only "could" be freed.
 
+If a process to be stopped leads a session that has a terminal, its exit may send SIGHUP to the others
+in that session. They count as freed only if they ignore that, and the advice warns that the rest may be
+ended too.
+
 An event waiter is taken to go on waiting for its other pipes and children. It gets "That frees" only
 if all who can end its wait are stopped, and that closes a pipe that its epoll watches.
 
@@ -196,7 +200,8 @@ since each is then taken to wait for all who block any of them. That can also hi
 - A member is always stopped if it's among those whom one of its waits needs, and the others are
   members too.
 - A held-up process counts as let go just if it wouldn't stay stuck, isn't stopped, and can't die with
-  its container. It may still die with its parent, if it has asked to.
+  its container or by a hangup. Finding who is open to a hangup is only tested. It may still die with its
+  parent, if it has asked to.
 - Such a process gets "That frees" just if all that one of its threads waits for is stopped, and no
   rival for its lock, tracer or unseen holder could keep that thread waiting. An event wait also has
   to be in epoll, with a pipe that would close, so a guessed one never gets it.

@@ -65,6 +65,17 @@ pub fn Census.watched_children(self, pid: Int) -> List<Int> {
   @children_of(pid).filter(child => not @entries[child].has_exited)
 }
 
+// Those whom this process's exit may end by SIGHUP, since it leads their terminal's session. Only
+// the foreground's are sure to get that, but a shell passes it on to the rest.
+pub fn Census.exposed_to_hangup(self, leader: Int) -> List<Int> {
+  stat = @entries[leader].stat
+  if stat.session != leader or not stat.has_terminal { return [] }
+  @entries.filter_map((pid, entry) => {
+    is_spared = pid == leader or entry.has_exited or entry.status.ignores_sighup
+    if entry.stat.session == leader and not is_spared { pid } else { none }
+  })
+}
+
 // Whether there may be a process of which nothing is known, not even its parent.
 pub fn Census.may_omit_processes(self) -> Bool {
   @coverage.is_list_filtered

@@ -94,7 +94,7 @@ pub data FakeTask {
   session: Int,
   call: Text,
   files: List<FakeFile>,  // by descriptor
-  terminal: Int = 0,  // its session's
+  terminal: Int = 0,      // its session's
   state: Text = "S",
   started: Int = 100,
   switches: Int = 1,

@@ -32,6 +32,7 @@ pub data Sighting {
   has_timer: Bool = false,
   watched_children: List<Int> = [],  // those whose exit would run a signal handler here
   may_await_unseen_child: Bool = false,
+  exposed_to_hangup: List<Int> = [],  // those whom its exit may end by SIGHUP
 }
 
 // A thread that only waits for the others can't move until one of those does, so it's left out.
@@ -266,6 +267,7 @@ pub fn read_process(
     has_timer,
     watched_children: census.watched_children(pid),
     may_await_unseen_child: heeds_any_child and census.may_omit_processes(),
+    exposed_to_hangup: census.exposed_to_hangup(pid),
   }
 }
 

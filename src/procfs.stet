@@ -1,7 +1,7 @@
 // Parsers for the files that /proc has for each process. Each returns none for text that it doesn't
 // understand.
 import ./locks { Lock }
-import ./signals { Handlers, includes_sigterm }
+import ./signals { Handlers, includes_sighup, includes_sigterm }
 
 const kernel_thread_flag = 0x200000  // PF_KTHREAD
 const path_only_flag = 0o10000000    // O_PATH
@@ -23,6 +23,7 @@ pub data Stat {
   started: Int,  // clock ticks since boot, which tell apart two processes with the same ID
   threads: Int = 1,
   is_kernel_thread: Bool = false,
+  has_terminal: Bool = false,  // its session has one
 }
 
 pub fn parse_stat(text: Str) -> Stat? {
@@ -38,6 +39,7 @@ pub fn parse_stat(text: Str) -> Stat? {
     started: try fields[19].to_int(),
     threads: try fields[17].to_int(),
     is_kernel_thread: ((try fields[6].to_int()) & kernel_thread_flag) != 0,
+    has_terminal: (try fields[4].to_int()) != 0,
   }
 }
 
@@ -58,6 +60,7 @@ pub data Status {
   switches: u64,  // how often the thread has left the CPU, so it can't run unnoticed
   tracer: Int,
   handlers: Handlers,
+  ignores_sighup: Bool = false,
   ignores_sigterm: Bool = false,
   blocks_sigterm: Bool = false,  // in this thread, as each has a mask of its own
   inner_pids: List<Int>,         // its IDs in the PID namespaces below ours, outermost first
@@ -66,6 +69,7 @@ pub data Status {
 pub fn parse_status(text: Str) -> Status? {
   voluntary = try number(text, "voluntary_ctxt_switches:")
   forced = try number(text, "nonvoluntary_ctxt_switches:")
+  ignored = try number(text, "SigIgn:", 16)
 
   // A kernel that's built without PID namespaces has no such line.
   inner_pids = (field(text, "NStgid:") else "").cut('\t').1 else ""
@@ -74,7 +78,8 @@ pub fn parse_status(text: Str) -> Status? {
     switches: try voluntary.checked_add(forced),
     tracer: try (try field(text, "TracerPid:")).to_int(),
     handlers: Handlers { mask: try number(text, "SigCgt:", 16) },
-    ignores_sigterm: includes_sigterm(try number(text, "SigIgn:", 16)),
+    ignores_sighup: includes_sighup(ignored),
+    ignores_sigterm: includes_sigterm(ignored),
     blocks_sigterm: includes_sigterm(try number(text, "SigBlk:", 16)),
     inner_pids: inner_pids.words().filter_map(word => word.to_int()),
   }

@@ -1,7 +1,9 @@
 // Chooses which processes to stop, by trying each choice on the graph.
 import ./diagnosis { Diagnosis }
 import ./look { Look }
-import ./rules { is_in_its_own_way, may_lose_its_container, outlasts, stays_stalled, stays_stuck }
+import ./rules {
+  is_in_its_own_way, may_be_hung_up, may_lose_its_container, outlasts, stays_stalled, stays_stuck,
+}
 import ./tangle { Tangle }
 import ./wait_graph { Need, Wait, WaitGraph, are_up_to, is_closed, stuck_among }
 
@@ -9,6 +11,8 @@ pub data Remedy {
   stop: Set<Int>,
   freed: List<Int>,
   stranded: Set<Int> = Set(),  // those who would stay stuck, behind this cycle or another
+  // the others who may be ended too, along with their terminal's session
+  hung_up: Set<Int> = Set(),
 }
 
 pub fn suggest(diagnosis: Diagnosis, cycle: Set<Int>) -> Remedy {
@@ -44,11 +48,27 @@ pub fn suggest(diagnosis: Diagnosis, cycle: Set<Int>) -> Remedy {
     }
   }
 
+  claim every pid: Int {
+    result.hung_up.has(pid)
+      == (not result.stop.has(pid) and may_be_hung_up(diagnosis.last_look(), pid, result.stop))
+  }
+
   look = diagnosis.last_look()
   hopeless = in_their_own_way(diagnosis.waits, cycle)
   stop = least_that_breaks(look, diagnosis.waits.within(cycle), cycle, hopeless)
   stranded = still_stuck(diagnosis.waits.within(diagnosis.stuck), diagnosis.stuck, stop)
-  Remedy { stop, freed: survivors(look, diagnosis.stuck.difference(stranded), stop), stranded }
+  freed = survivors(look, diagnosis.stuck.difference(stranded), stop)
+  Remedy { stop, freed, stranded, hung_up: hung_up_by(look, stop) }
+}
+
+fn hung_up_by(look: Look, stop: Set<Int>) -> Set<Int> {
+  claim every pid: Int {
+    result.has(pid) == (not stop.has(pid) and may_be_hung_up(look, pid, stop))
+  }
+
+  var found = Set<Int>()
+  for leader in stop { found.extend(look.processes[leader].exposed_to_hangup) }
+  found.difference(stop)
 }
 
 fn in_their_own_way(waits: WaitGraph, cycle: Set<Int>) -> Set<Int> {
@@ -73,7 +93,10 @@ fn waits_for_itself(waits: WaitGraph, pid: Int, cycle: Set<Int>) -> Bool {
 }
 
 spec fn survives(look: Look, pid: Int, stop: Set<Int>) -> Bool {
-  not stop.has(pid) and not may_lose_its_container(look, pid, stop)
+  opaque
+  not stop.has(pid)
+    and not may_lose_its_container(look, pid, stop)
+    and not may_be_hung_up(look, pid, stop)
 }
 
 fn survivors(look: Look, group: Set<Int>, stop: Set<Int>) -> List<Int> {
@@ -83,10 +106,18 @@ fn survivors(look: Look, group: Set<Int>, stop: Set<Int>) -> List<Int> {
 
   var found = Set<Int>()
   for pid in group {
-    if not stop.has(pid) and not may_die_with(look, pid, stop) { found.add(pid) }
+    if is_survivor(look, pid, stop) { found.add(pid) }
   }
 
   found.keys().sorted()
+}
+
+fn is_survivor(look: Look, pid: Int, stop: Set<Int>) -> Bool {
+  claim result == survives(look, pid, stop)
+
+  not stop.has(pid)
+    and not may_die_with(look, pid, stop)
+    and not stop.any(leader => look.processes[leader].exposed_to_hangup.has(pid))
 }
 
 // Returns the hopeless, and the least harmful choice of others that it takes to break the cycle.

@@ -318,7 +318,13 @@ fn advise(diagnosis: Diagnosis, cycle: Set<Int>) -> List<Text> {
     if pids.is_empty() { none } else { how_to_stop(look, pids, response) }
   })
 
-  outlook = foresee(look, stopped, in_order(look, remedy.freed), remedy.stranded)
+  if not remedy.hung_up.is_empty() {
+    who = names_of(look, remedy.hung_up.keys().sorted())
+    lines.push("That ends a terminal's session, so {who} may be ended too, by SIGHUP.")
+  }
+
+  unpromised = remedy.stranded.union(remedy.hung_up)
+  outlook = foresee(look, stopped, in_order(look, remedy.freed), unpromised)
   var later = List<Int>()
   for (pid, prospect) in outlook.prospects {
     match prospect {

@@ -327,6 +327,14 @@ pub spec fn may_lose_its_container(look: Look, pid: Int, stopped: Set<Int>) -> B
   }
 }
 
+// One of the stopped leads its terminal's session, and it doesn't ignore SIGHUP.
+pub spec fn may_be_hung_up(look: Look, pid: Int, stopped: Set<Int>) -> Bool {
+  opaque
+  any leader in stopped {
+    look.processes.get(leader) is some(process) and process.exposed_to_hangup.has(pid)
+  }
+}
+
 pub spec fn may_be_request_of(thread: Thread, lock: Lock) -> Bool {
   match thread.request {
     none => false

@@ -37,6 +37,8 @@ const routine: List<Signal> = [
 // Reads a mask such as the SigIgn or SigBlk line of a status.
 pub fn includes_sigterm(mask: u64) -> Bool { (mask & bit(:terminate)) != 0 }
 
+pub fn includes_sighup(mask: u64) -> Bool { (mask & bit(:hangup)) != 0 }
+
 // The signals that a process has handlers for, as in the SigCgt line of its status.
 pub data Handlers { mask: u64 = 0 }
 

@@ -96,7 +96,7 @@ pub data World {
   held: List<Claim> = [],
   secrecy: Secrecy = :files,
   has_terminals: Bool = false,  // each session has one
-  is_patient: Bool = false,  // an event waiter goes on waiting until it has heard from everyone
+  is_patient: Bool = false,     // an event waiter goes on waiting until it has heard from everyone
 }
 
 pub fn World.children(self, parent: Int) -> List<Int> {
@@ -598,13 +598,12 @@ fn World.draw_pipeline(edit self, edit rng: Rng, family: [Int]) {
   }
 }
 
-// Has one of the family lead a session, which most of its descendants stay in.
+// Has one of the family lead a session, which most of the younger ones are in.
 fn World.draw_session(edit self, edit rng: Rng, family: [Int]) {
-  leader = family[if rng.chance(0.5) { 0 } else { rng.below(family.size) }]
+  leader = family[rng.below(family.size - 1)]
   @has_terminals = rng.chance(0.8)
   for pid in family {
-    is_heir = @processes.get(@processes[pid].parent)?.leader == leader and rng.chance(0.9)
-    if pid == leader or is_heir { @processes[pid].leader = leader }
+    if pid == leader or (pid > leader and rng.chance(0.9)) { @processes[pid].leader = leader }
     @processes[pid].ignores_sighup = rng.chance(0.3)
   }
 }
@@ -689,7 +688,7 @@ pub fn draw_world(edit rng: Rng) -> World {
   }
 
   if rng.chance(0.15) { world.draw_pipeline(edit rng, family) }
-  if rng.chance(0.3) { world.draw_session(edit rng, family) }
+  if rng.chance(0.4) { world.draw_session(edit rng, family) }
   world.settle()
   world
 }

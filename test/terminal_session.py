@@ -20,7 +20,7 @@ for setup, survives in (TERMINAL, False), (TERMINAL + IGNORE, True), ("", True):
         output.write_text("")
     with running(python(setup + SORTS)) as job:
         report = await_report(job, DEADLOCK, r"\ADeadlock: python3 \S+ sort \S+ and sort")
-        sorts = named(report, r"^  sort \(")
+        sorts = named(report, r"\ADeadlock:") - {str(job.pid)}
         assert named(report, "  Stop ") == {str(job.pid)}, report
         assert named(report, "That frees|could free") == (sorts if survives else set()), report
         assert named(report, "may be ended too") & sorts == (set() if survives else sorts), report
