@@ -1,0 +1,73 @@
+#!/usr/bin/env python3
+# Real jobs in which /proc doesn't show who asked for which bytes of a file.
+import os
+import re
+import subprocess
+
+from harness import (
+    DEADLOCK, NO_DEADLOCK, POSSIBLE, await_report, comes_true, named, python, running, waits_of,
+)
+
+WORKERS = """
+def lock(file, byte):
+    fcntl.fcntl(file, fcntl.F_OFD_SETLKW, struct.pack('hhqqi4x', fcntl.F_WRLCK, 0, byte, 1, 0))
+(ready, announcer), (gate, opener) = os.pipe(), os.pipe()
+for first, second in PAIRS:
+    if os.fork() == 0:
+        file = open('db', 'a')
+        lock(file, first)
+        os.write(announcer, b'!')
+        os.read(gate, 1)
+        lock(file, second)
+        time.sleep(100)
+        os._exit(0)
+    os.read(ready, 1)
+os.write(opener, bytes(len(PAIRS)))
+for _ in PAIRS: os.wait()
+"""
+HAS_SETTLED = r"(?s)\A(?!.*(ran between|read or wrote|empty pipe|is running))"
+NAMES_FILE = r"What couldn't be seen:\n(  .*\n)*  .*which bytes of /\S+/db"
+
+
+def is_waiting_for_a_lock(pid):
+    return any(call.split()[2:3] == ["0x26"] for call in waits_of(pid))  # F_OFD_SETLKW
+
+
+def check(pairs, verdict, is_unseen):
+    """Any cycle is that of the first two workers."""
+    with running(python(f"PAIRS = {pairs}" + WORKERS)) as job:
+        waiting = sum(first != second for first, second in pairs)
+        report = await_report(job, verdict, HAS_SETTLED, rf"(?s)(waiting for a lock.*){{{waiting}}}")
+        assert bool(re.search(NAMES_FILE, report)) == is_unseen, report
+        assert ("may be waiting for" in report) == is_unseen, report
+        assert ("can release that lock" in report) != is_unseen, report
+        if verdict != NO_DEADLOCK:
+            with open(f"/proc/{job.pid}/task/{job.pid}/children") as listing:
+                cycle = listing.read().split()[:2]
+            assert named(report, r"\A(Possible d|D)eadlock:") >= set(cycle), report
+            subprocess.run(re.search(r"`(kill .*?)`", report)[1], shell=True, check=True)
+            assert comes_true(lambda: not any(map(is_waiting_for_a_lock, cycle))), report
+    os.remove("db")  # The next case mustn't queue behind a worker that's still dying.
+
+
+check([(0, 1), (1, 0), (5, 5), (6, 5)], POSSIBLE, is_unseen=True)
+check([(0, 1), (1, 0), (2, 0), (3, 2)], DEADLOCK, is_unseen=True)
+check([(0, 1), (1, 0)], DEADLOCK, is_unseen=False)
+check([(0, 0), (1, 0), (2, 1)], NO_DEADLOCK, is_unseen=False)
+
+# A POSIX request names its process, but not its thread.
+with running(python("""
+(ready, announcer), (request, requester) = os.pipe(), os.pipe()
+file = open('db', 'a')
+for byte, wait in (5, lambda: time.sleep(100)), (0, lambda: os.read(request, 1)):
+    if os.fork() == 0:
+        os.close(requester)
+        fcntl.lockf(file, fcntl.LOCK_EX, 1, byte)
+        os.write(announcer, b'!')
+        wait()
+        os._exit(0)
+    os.read(ready, 1)
+threading.Thread(target=fcntl.lockf, args=[file, fcntl.LOCK_EX, 1, 5]).start()
+fcntl.lockf(file, fcntl.LOCK_EX, 1, 0)
+""")) as job:
+    await_report(job, POSSIBLE, NAMES_FILE, "is waiting to read an empty pipe", "has another thread")
