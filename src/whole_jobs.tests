@@ -50,19 +50,21 @@ test "whoever is called deadlocked can never move, whatever the unseen do" (seed
   }
 }
 
-// /proc doesn't show whose an open-file lock is, or which of a process's threads made a request.
-fn look_alike(a: Claim, b: Claim) -> Bool {
-  a.file == b.file and a.kind == b.kind and (a.kind == :open_file or a.taker == b.taker)
-}
-
 fn has_pair(claims: [Claim], is_pair: fn(Claim, Claim) -> Bool) -> Bool {
   any at, later in claims { claims[..at].any(earlier => is_pair(earlier, later)) }
 }
 
-// Whether /proc shows who is in the way of each wait.
+// Whether /proc shows who holds each lock.
+fn shows_holders(world: World) -> Bool {
+  not has_pair(world.held, (a, b) => {
+    a.kind != :posix and a.looks_like(b) and (a.kind == :flock or a.bytes == b.bytes)
+  })
+}
+
+// Whether it also shows who is in the way of each wait.
 fn is_legible(world: World) -> Bool {
-  not has_pair(world.requests(), (a, b) => a.kind != :flock and look_alike(a, b))
-    and not has_pair(world.held, (a, b) => a.kind != :posix and look_alike(a, b))
+  shows_holders(world)
+    and not has_pair(world.requests(), (a, b) => a.kind != :flock and a.looks_like(b))
 }
 
 fn has_files_on_their_way(world: World) -> Bool {
@@ -94,20 +96,45 @@ test "a stuck job is reported, and as a deadlock just if there's no doubt" (seed
   is_doomed = world.job().has_any(world.doomed(world.visible()))
   if not is_doomed { expect verdict != :deadlock }
 
+  widened = world.with_every_request()
+
   // Where locks look alike, a process that only waits for itself may seem to wait for others too.
   may_be_idled = if is_legible(world) {
     world.is_idled(excused: world.stalled(world.visible()))
   } else {
-    world.needy_groups().any(group => group.has_any(world.job()))
+    widened.needy_groups().any(group => group.has_any(world.job()))
   }
 
   if not is_stalled and not may_be_idled and is_in_plain_sight(world) {
     expect verdict != :possible_deadlock
   }
 
-  if not is_legible(world) { return }
+  if not shows_holders(world) { return }
   if is_stalled or world.is_idled() { expect verdict is :deadlock | :possible_deadlock }
-  if is_in_plain_sight(world) and is_doomed { expect verdict == :deadlock }
+
+  // That's so whoever asked for which bytes.
+  if is_in_plain_sight(world) and world.job().has_any(widened.doomed(world.visible())) {
+    expect verdict == :deadlock
+  }
+}
+
+test "who is in a lock's way is told truly, or as a doubt that names the file" (seed: u64) {
+  world = any_world(seed)
+  if not shows_holders(world) or not is_in_plain_sight(world) or world.hides_anyone() { return }
+  (_, report) = examine(world)
+  unseen = report.cut_text("What couldn't be seen:").1 else ""
+  for line in report.lines() {
+    (waiter, some(rest)) = line.cut_text(" is waiting for a lock on ") else continue
+    [pid] = named_in(waiter).keys() else panic("{line} doesn't name one waiter")
+    locks = world.processes[pid].threads.filter(call => call is :lock(_))
+    holders = locks.map(call => Set.of(world.obstacles(pid, call).join([])))
+    if rest.contains("may be waiting for") {
+      expect holders.any(pids => named_in(rest).has_all(pids))
+      expect unseen.contains("which bytes of {rest.cut(',').0}")
+    } else {
+      expect holders.has(named_in(rest))
+    }
+  }
 }
 
 test "a report that suggests nothing still names any cycle in the job, and denies none" (
@@ -209,9 +236,9 @@ test "the advice breaks its cycle, and frees just whom it says, whoever wins a l
     expect freed.has_all(advice.freed)
 
     expect after.stalled(advice.members.difference(advice.stop)).is_empty()
-    if not is_legible(world) { continue }
-    if is_in_plain_sight(world) {
-      expect is_broken_by(world, advice.members, advice.stop)
+    if not shows_holders(world) or not is_in_plain_sight(world) { continue }
+    expect is_broken_by(world, advice.members, advice.stop)
+    if is_legible(world) {
       held_up = world.job().intersection(world.stalled(world.visible())).union(advice.members)
       expect advice.freed.has_all(
         freed.intersection(held_up).difference(world.hung_up_by(advice.stop))
@@ -571,13 +598,14 @@ test "--tail adds a section about the job alone, and leaves the rest as it was" 
 // A change to the drawing mustn't leave the tests above with nothing to check.
 test "the drawn jobs often get each verdict, and advice that frees someone" {
   var rng = random.new(1)
-  reports = List.filled_by(300, _ => examine(draw_world(edit rng)))
-  for verdict in Verdict.all { expect reports.count(report => report.0 == verdict) >= 20 }
+  reports = List.filled_by(900, _ => examine(draw_world(edit rng)))
+  for verdict in Verdict.all { expect reports.count(report => report.0 == verdict) >= 60 }
   for words in [
     "That frees",
     "take turns",
     "could free",
     "stay stuck",
+    "which bytes",
     "may be ended too",
     "outside the job",
     "A thread of",
@@ -589,6 +617,6 @@ test "the drawn jobs often get each verdict, and advice that frees someone" {
     "could be woken by",
     "catches SIGUSR",
   ] {
-    expect reports.count(report => report.1.contains(words)) >= 5
+    expect reports.count(report => report.1.contains(words)) >= 15
   }
 }

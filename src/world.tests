@@ -40,6 +40,11 @@ pub fn Claim.shuts_out(self, other: Claim) -> Bool {
   }
 }
 
+// /proc doesn't show whose an open-file lock is, or which of a process's threads made a request.
+pub fn Claim.looks_like(self, other: Claim) -> Bool {
+  @file == other.file and @kind == other.kind and (@kind == :open_file or @taker == other.taker)
+}
+
 fn Claim.is_upgraded_by(self, wanted: Claim) -> Bool {
   wanted.upgradable is not none and @upgradable == wanted.upgradable
 }
@@ -448,6 +453,23 @@ pub fn World.without_spares(self, members: Set<Int>) -> World {
   world
 }
 
+// The world in which a thread that waits for some bytes has a twin for each request that /proc
+// doesn't tell from its own, and that would keep it waiting too.
+pub fn World.with_every_request(self) -> World {
+  var world = copy self
+  for pid, edit process in world.processes {
+    for call in @processes[pid].threads {
+      :lock(own) = call else continue
+      for other in @requests().filter(other => own.kind != :flock and own.looks_like(other)) {
+        twin = Call.lock(Claim { ..own, bytes: other.bytes, is_exclusive: other.is_exclusive })
+        if not @obstacles(pid, twin).is_empty() { process.threads.push_unique(twin) }
+      }
+    }
+  }
+
+  world
+}
+
 pub fn World.visible(self) -> Set<Int> {
   Set.of(@processes.keys()).filter(pid => not @processes[pid].is_hidden)
 }
@@ -608,6 +630,29 @@ fn World.draw_session(edit self, edit rng: Rng, family: [Int]) {
   }
 }
 
+// Gives each of the family a byte of its own, and has most of them ask for one or two of the
+// others.
+fn World.draw_byte_workers(edit self, edit rng: Rng, family: [Int]) {
+  locks = family.map(pid => {
+    Claim {
+      file: 1,
+      kind: :open_file,
+      is_exclusive: true,
+      bytes: (pid, pid),
+      taker: pid,
+      owners: [pid],
+    }
+  })
+
+  for at, own in locks {
+    @held.push(own)
+    if @processes[own.taker].has_unreceived_files or rng.chance(0.25) { continue }
+    first = family[(at + rng.between(1, family.size - 1)) % family.size]
+    bytes = (first, if rng.chance(0.2) and first + 1 != own.taker { first + 1 } else { first })
+    @processes[own.taker].threads = [:lock(Claim { ..own, bytes })]
+  }
+}
+
 pub fn draw_world(edit rng: Rng) -> World {
   var world = World {}
   style = Style {
@@ -687,6 +732,7 @@ pub fn draw_world(edit rng: Rng) -> World {
     for pid in draw_some(edit rng, family) { world.processes[pid].trigger = signal }
   }
 
+  if rng.chance(0.1) { world.draw_byte_workers(edit rng, family) }
   if rng.chance(0.15) { world.draw_pipeline(edit rng, family) }
   if rng.chance(0.4) { world.draw_session(edit rng, family) }
   world.settle()
