@@ -44,6 +44,8 @@
   process's other threads share another 256 between them, with at least 16 each.
 - A cycle through the upgrade of an open-file read lock is only a possible deadlock if another lock
   looks just like the upgrader's own, since /proc doesn't show who holds which.
+- Where it isn't known which bytes a thread asked for, the advice and the rule for spares allow for
+  every request that it may have made. That's also so of one process's threads that wait for POSIX locks.
 - A cycle through a named pipe is only a possible deadlock, since anyone could open that pipe later.
 - A process may time out if it has a POSIX timer, or catches SIGALRM but not SIGVTALRM, and its cycle
   is then only a possible deadlock. One that catches both, as bash does, or doesn't catch SIGALRM,

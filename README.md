@@ -31,7 +31,7 @@ It looks three times, a second apart. `--looks 5 --interval 10s` watches for lon
 | 0 | No deadlock | The waits lead to a process that's working, sleeping or suspended. |
 | 1 | Deadlock | Nobody outside a cycle can break it, and nobody in it ran between the looks. |
 | 2 | | It couldn't look or report, as when there's no such process. |
-| 3 | Possible deadlock | There's a cycle, but a spare thread or child, a timer, a signal handler, another descriptor or someone unseen might break it. |
+| 3 | Possible deadlock | There's a cycle, but a spare thread or child, a timer, a signal handler, another descriptor or someone unseen might break it. Or it depends on who asked for which bytes of a file. |
 | 4 | Unclear | No cycle is known to hold up the job, but some waits couldn't be followed. |
 
 /proc can't show what a process's other threads will do, or its other children if it waits for any.
@@ -108,6 +108,18 @@ A wait that may be for a socket isn't followed, since a slow download mustn't lo
 That's an epoll with a socket registered, or a poll or select in a process that has one above
 descriptor 2. The report still names the socket, whoever else can end the wait, and any cycle.
 
+## Locks on some bytes of a file
+/proc lists the bytes that are being waited for, but not which thread asked for them, or for an
+open-file lock which process. Where that changes who is waited for, "What couldn't be seen" names the
+file, and the report only says whom each waiter "may" be waiting for.
+
+It's then a "Deadlock" if the cycle is there whoever asked for what, and a "Possible deadlock" if those
+requests could form one. So a queue that's merely slow can look like a possible deadlock. Someone who
+only queues behind the cycle may be named in it, and may be stopped.
+
+A request that's the only one that some waiter can have made is ruled out for the others. Beyond that,
+each waiter is judged by itself, so a "Possible deadlock" may need two to have made the same request.
+
 ## The advice
 The advice breaks the whole cycle even if each process that it frees just exits, without writing or
 unlocking anything. So a member that itself holds the lock or the pipe end that it waits for is always
@@ -169,7 +181,8 @@ and REVIEWS.md has jobs that get a wrong report in spite of the proofs.
 
 **Proved of the verdict:**
 - It's "Deadlock" only if some of the job is in a stuck group. In each of at least three looks, the
-  group's members waited only for each other, and none of them ran in between.
+  group's members waited only for each other, and none of them ran in between. That holds for each
+  request for a lock that a member may have made, though finding those is only tested.
 - No member waits on a named pipe, or shows a sign of a timer or a signal handler that NOTES.md counts
   as a way out. Those signs miss some alarms and signals, as said above, so a job that one of those
   would wake can still get "Deadlock".
@@ -190,8 +203,7 @@ and REVIEWS.md has jobs that get a wrong report in spite of the proofs.
   its threads is running or it moved data.
 
 The rest of the choice among the verdicts is only tested. So are the reasons given for a doubt, and
-that those who are named form a cycle. They may not, if several wait for different bytes of one file,
-since each is then taken to wait for all who block any of them. That can also hide a real deadlock.
+that those who are named form a cycle, which they may not if it's unknown who asked for which bytes.
 
 **Proved of the advice:**
 - Only members of the cycle are stopped, and so never its spare child.

@@ -1,12 +1,12 @@
 // What several looks at a job add up to.
 import graph
 import ./deadlock { deadlocked, min_looks, stood_still }
-import ./look { Look, Sighting, is_graph_of }
+import ./look { Look, Sighting, is_graph_of, is_possible_graph_of }
 import ./rules {
   has_job_member, has_steady_count, is_blocked_by, is_hidden, is_real_deadlock, is_stuck_for_good,
   stalls_the_job,
 }
-import ./spares { find_stalls }
+import ./spares { Stalls, find_stalls }
 import ./threads { Thread }
 import ./wait_graph {
   WaitGraph, has_share_of, is_closed, share_is_closed, smaller_group_has_no_other_blockers,
@@ -22,7 +22,9 @@ pub table Verdict   | exit_code: u8 {
 
 pub type Diagnosis {
   pub readonly looks: List<Look>,
-  pub readonly waits: WaitGraph,        // in the last look
+  pub readonly waits: WaitGraph,  // in the last look
+  // the same, if each has asked for all the bytes that it may have
+  pub readonly possible_waits: WaitGraph,
   pub readonly stuck: Set<Int>,         // all who are in or behind one of the cycles
   pub readonly cycles: List<Set<Int>>,  // those that hold up the job, confirmed or not
   pub readonly doomed: Set<Int>,        // all who are stuck beyond doubt
@@ -32,6 +34,7 @@ pub type Diagnosis {
   claim @doomed.has_all(@confirmed)
   claim @confirmed.is_empty() or has_job_member(@looks[@looks.size - 1], @doomed)
   claim is_graph_of(@looks[@looks.size - 1], @waits)
+  claim is_possible_graph_of(@looks[@looks.size - 1], @possible_waits)
   claim is_closed([@waits], @confirmed)
   claim @confirmed.is_empty() or any cycle in @cycles { has_core_in(@waits, cycle, @confirmed) }
   claim every group: Set<Int> {
@@ -140,7 +143,7 @@ pub fn diagnose(take looks: List<Look>) -> Diagnosis {
   }
 
   // Leaving out the spares finds most of those cycles again, and may find more.
-  stalls = find_stalls(looks, quiet_in(looks[looks.size - 2..]))
+  stalls = doubtful_cycles(looks)
   added = stalls.cycles.filter(cycle => not plain.any(known => known.has_all(cycle)))
   cycles = joined(plain, added)
   prove if not stalls.cycles.is_empty() { not cycles.is_empty() } by {
@@ -158,7 +161,26 @@ pub fn diagnose(take looks: List<Look>) -> Diagnosis {
   }
 
   stuck = blocked.union(if added.is_empty() { Set() } else { stalls.held })
-  Diagnosis { looks, waits, stuck, cycles, doomed, confirmed }
+  possible_waits = looks[looks.size - 1].possible_graph()
+  Diagnosis { looks, waits, possible_waits, stuck, cycles, doomed, confirmed }
+}
+
+// The cycles that a spare might break, and those that depend on who asked for which bytes of a
+// file.
+fn doubtful_cycles(looks: [Look]) -> Stalls {
+  require looks.size >= 2
+  claim every group: Set<Int> {
+    if stalls_the_job(looks, group) { not result.cycles.is_empty() }
+  }
+
+  recent = looks[looks.size - 2..]
+  quiet = quiet_in(recent)
+  stalls = find_stalls(looks, quiet)
+  if not recent[1].processes.any((_, process) => process.is_ambiguous()) { return stalls }
+
+  graphs = [recent[0].possible_graph(), recent[1].possible_graph()]
+  held = graphs[1].holding_up(recent[1].job(), stuck_among(graphs, quiet))
+  Stalls { cycles: stalls.cycles + graphs[1].cycles(held), held: stalls.held.union(held) }
 }
 
 // Cycles that share a member count as one, so that one piece of advice breaks them all.

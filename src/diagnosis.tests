@@ -37,7 +37,7 @@ test "an upgrade that waits for an unseen reader isn't waiting for its own copy 
   expect examine().verdict() != :deadlock
 }
 
-test "nor is it taken to be waiting for whoever blocks a stranger's request" {
+test "and it only may be waiting for whoever blocks a stranger's request" {
   shared_lock = lock_line("OFDLCK", "READ", -1, "5 5")
   other_byte = lock_line("OFDLCK", "WRITE", -1, "0 0")
   Proc.start(10, "upgrader", 1, ofd_locking(0), [lock_file(shared_lock), read_end(7)])
@@ -47,7 +47,7 @@ test "nor is it taken to be waiting for whoever blocks a stranger's request" {
   Proc.tasks[1].unseen = :hidden
   Proc.lock_lines = [shared_lock, shared_lock, other_byte, "-> {other_byte}"]
   Proc.lock_lines.push("-> {lock_line("OFDLCK", "WRITE", -1, "5 5")}")
-  expect examine().verdict() == :unclear
+  expect examine().verdict() == :possible_deadlock and examine().dead_ends() == [10]
 }
 
 test "busy processes that are caught waiting for each other aren't suspected" {

@@ -6,7 +6,7 @@ import ./census { Census, Coverage, Entry, Opening, take_census }
 import ./kernel
 import ./locks { Lock }
 import ./procfs { Stat }
-import ./rules { has_all_senders, is_blocked_by }
+import ./rules { has_all_senders, is_blocked_by, may_be_blocked_by }
 import ./sightings { Sightings }
 import ./signals { Handlers }
 import ./sigterm { Response, response_of }
@@ -40,11 +40,23 @@ pub fn Sighting.leading_threads(self) -> List<Thread> {
   @threads.filter(thread => thread.activity is not :exited | :on_own_threads)
 }
 
-pub fn Sighting.waits(self) -> List<Wait> {
-  claim every group: Set<Int> { are_up_to(result, group) == is_blocked_by(self, group) }
+// A thread whose request for a lock isn't known has one wait, for all that it may have asked for.
+pub fn Sighting.possible_waits(self) -> List<Wait> {
+  claim every group: Set<Int> { are_up_to(result, group) == may_be_blocked_by(self, group) }
 
   @leading_threads().map(thread => Wait { needs: thread.needs })
 }
+
+// Here such a thread also has a wait for each request, so it can move if any of those would let it.
+pub fn Sighting.waits(self) -> List<Wait> {
+  claim every group: Set<Int> { are_up_to(result, group) == is_blocked_by(self, group) }
+
+  waits = @possible_waits()
+  if waits.is_empty() { return [] }
+  waits + @threads.flat_map(thread => thread.alternatives).map(needs => Wait { needs })
+}
+
+pub fn Sighting.is_ambiguous(self) -> Bool { @threads.any(thread => thread.is_ambiguous()) }
 
 // Those to whom its waits are followed.
 pub fn Sighting.awaited(self) -> List<Int> {
@@ -140,6 +152,24 @@ pub fn Look.wait_graph(self) -> WaitGraph {
   WaitGraph { waits }
 }
 
+pub spec fn is_possible_graph_of(look: Look, graph: WaitGraph) -> Bool {
+  opaque
+  every pid: Int {
+    every group: Set<Int> {
+      graph.is_held_by(pid, group)
+        == (look.processes.has(pid) and may_be_blocked_by(look.processes[pid], group))
+    }
+  }
+}
+
+pub fn Look.possible_graph(self) -> WaitGraph {
+  claim is_possible_graph_of(self, result)
+
+  var waits = Map<Int, List<Wait>>()
+  for pid, process in @processes { waits[pid] = process.possible_waits() }
+  WaitGraph { waits }
+}
+
 pub fn first_look(numbering: Numbering, top: Int) -> Look {
   look_from(take_census([top]), numbering, [top])
 }
@@ -163,6 +193,7 @@ fn look_from(census: Census, numbering: Numbering, roots: [Int]) -> Look {
   look.take_in(edit sightings, helpers, :mentioned)
   wakers = look.processes.map((_, process) => process.event_wakers()).join([])
   look.take_in(edit sightings, wakers, :bystander)
+  look.match_requests(census)
   look.awaited = awaited_locks(census, numbering, look.processes)
   look.watchers = census.watchers.filter(watcher => look.processes.has(watcher.pid))
   look
@@ -190,6 +221,30 @@ fn Look.take_in(edit self, edit sightings: Sightings, take pending: List<Int>, r
     }
 
     @processes[pid] = Sighting { ..process, role }
+  }
+}
+
+// If a thread can only have made one of the requests that name no process, nobody else made that.
+fn Look.match_requests(edit self, census: Census) {
+  listed = census.lock_table?.awaited else return
+  var matched = Set<Lock>()
+  while @processes.any((_, process) => process.is_ambiguous()) {
+    var unmatched = Map<Lock, Int>()
+    for request in listed { unmatched.increment(request) }
+    for _, process in @processes {
+      for thread in process.threads {
+        if thread.request is some(:exactly(lock)) and lock.kind == :open_file {
+          unmatched.get_or_insert(Lock { ..lock, pid: -1 }, 0) -= 1
+        }
+      }
+    }
+
+    known = matched.size
+    matched.extend(listed.filter(request => unmatched[request] <= 0))
+    if matched.size == known { return }
+    for pid, edit process in @processes {
+      for edit thread in process.threads { thread.rule_out(census, pid, matched) }
+    }
   }
 }
 

@@ -47,8 +47,9 @@ fn opening_without_advice(diagnosis: Diagnosis) -> Text {
   circling = in_order(look, look.on_cycles())
   title = headline(diagnosis, has_cycle: not circling.is_empty())
   if circling.is_empty() { return "{title}\n" }
+  go = if circling.any(pid => look.processes[pid].is_ambiguous()) { "may go" } else { "go" }
   section(title, [
-    "Some waits go around a cycle, through {names_of(look, circling)}."
+    "Some waits {go} around a cycle, through {names_of(look, circling)}."
       + " It isn't known to hold up the job for good, but if the job stays silent, start there.",
   ])
 }
@@ -67,14 +68,11 @@ fn headline(diagnosis: Diagnosis, has_cycle: Bool) -> Text {
     return "Unclear: no cycle was found, but some of the job's waits couldn't be followed."
   }
 
-  awaited = Set.of(
-    look.processes
-      .filter_map((_, process) => {
-        if process.role is :awaited { process.awaited() } else { none }
-      })
-      .join([])
-  )
+  followed = look.processes.filter_map((pid, process) => {
+    if process.role is :awaited { pid } else { none }
+  })
 
+  awaited = Set.of(followed.flat_map(pid => look.processes[pid].awaited()))
   ends = awaited.keys().filter(pid => {
     diagnosis.waits.waits.get(pid) is some(waits) and waits.any(wait => wait.needs.is_empty())
   })
@@ -84,7 +82,10 @@ fn headline(diagnosis: Diagnosis, has_cycle: Bool) -> Text {
     return "No deadlock: nothing in the job is waiting in a cycle."
   }
 
-  lead = "No deadlock: the waits lead to {names_of(look, in_order(look, ends))}"
+  sure = followed.filter(pid => not look.processes[pid].is_ambiguous())
+  is_sure = Set.of(sure.flat_map(pid => look.processes[pid].awaited())).has_all(Set.of(ends))
+  who = names_of(look, in_order(look, ends))
+  lead = "No deadlock: the waits {if is_sure { "lead" } else { "may lead" }} to {who}"
   if has_cycle { "{lead}." } else { "{lead}, and not around a cycle." }
 }
 
@@ -135,11 +136,25 @@ fn deadlock_story(diagnosis: Diagnosis, members: [Int]) -> Text {
 }
 
 fn story(look: Look, verdict: Str, members: [Int], ending: [Text] = []) -> Text {
-  waiting = if members.size == 1 { "is waiting for itself" } else { "are waiting for each other" }
+  (verb, whom) = if members.size == 1 { ("is", "itself") } else { ("are", "each other") }
+  is_sure = unsure_requests(look, members, Set.of(members)).is_empty()
   section(
-    "{verdict}: {names_of(look, members)} {waiting}.",
+    "{verdict}: {names_of(look, members)} {if is_sure { verb } else { "may be" }} waiting for {whom}.",
     members.flat_map(pid => describe(look, pid)) + ending,
   )
+}
+
+// For each file, names those who may have asked for bytes that the group doesn't keep from them.
+fn unsure_requests(look: Look, pids: [Int], group: Set<Int>) -> List<(Text, Text)> {
+  var waiters = Map<Text, Set<Int>>()
+  for pid in pids {
+    for thread in look.processes[pid].threads {
+      if thread.alternatives.all(needs => needs.any(need => need.is_up_to(group))) { continue }
+      waiters.get_or_insert(locked_file(thread), Set()).add(pid)
+    }
+  }
+
+  waiters.map((file, unsure) => (file, names_of(look, unsure.keys(), "or")))
 }
 
 fn doubts(diagnosis: Diagnosis, members: [Int]) -> List<Text> {
@@ -199,6 +214,12 @@ fn doubts_about(diagnosis: Diagnosis, pids: [Int], group: Set<Int>) -> List<Text
   for pid in Set.of(receivers) {
     lines.push(
       "That pipe or lock may be among the files that {name_of(look, pid)} has yet to receive."
+    )
+  }
+
+  for (file, who) in unsure_requests(look, pids, group) {
+    lines.push(
+      "It couldn't be seen who asked for which bytes of {file}, so {who} may be waiting for someone else."
     )
   }
 
@@ -345,7 +366,8 @@ fn advise(diagnosis: Diagnosis, cycle: Set<Int>) -> List<Text> {
   // Those who only wait for another cycle are left to its advice. Each of the rest has a line of
   // its own, since the job's top process may be gone by the next look.
   for pid in in_order(look, remedy.stranded.intersection(diagnosis.behind(cycle.keys())).keys()) {
-    would = if diagnosis.doomed.has(pid) { "would" } else { "may" }
+    is_sure = diagnosis.doomed.has(pid) and not look.processes[pid].is_ambiguous()
+    would = if is_sure { "would" } else { "may" }
     lines.push("That isn't enough for {name_of(look, pid)}, which {would} stay stuck.")
   }
 
@@ -410,6 +432,12 @@ fn unseen(diagnosis: Diagnosis) -> List<Text> {
   dead_ends = diagnosis.dead_ends()
   if not dead_ends.is_empty() {
     lines.push("It isn't known who could wake {names_of(look, dead_ends, "or")}.")
+  }
+
+  for (file, who) in unsure_requests(look, in_order(look, look.shown()), Set()) {
+    lines.push(
+      "It isn't known who asked for which bytes of {file}, and so who is in the way of {who}."
+    )
   }
 
   vanished = diagnosis.vanished().map((pid, name) => label(name, pid))

@@ -21,11 +21,21 @@ pub spec fn is_left_to(need: Need, group: Set<Int>) -> Bool {
 
 spec fn acts_for_itself(thread: Thread) -> Bool { thread.activity is not :exited | :on_own_threads }
 
-// None of its threads can go on until a member of the group does.
-pub spec fn is_blocked_by(process: Sighting, group: Set<Int>) -> Bool {
+// None of its threads can go on until a member of the group does, if each that's waiting for a lock
+// has asked for the worst that it may have.
+pub spec fn may_be_blocked_by(process: Sighting, group: Set<Int>) -> Bool {
   (any thread in process.threads { acts_for_itself(thread) }) and every thread in process.threads {
     if acts_for_itself(thread) {
       any need in thread.needs { is_left_to(need, group) }
+    }
+  }
+}
+
+// That's so whoever asked for which bytes.
+pub spec fn is_blocked_by(process: Sighting, group: Set<Int>) -> Bool {
+  may_be_blocked_by(process, group) and every thread in process.threads {
+    every needs in thread.alternatives {
+      any need in needs { is_left_to(need, group) }
     }
   }
 }

@@ -129,6 +129,17 @@ fn wanted_events(look: Look, events: Events) -> List<Text> {
 }
 
 fn lock_holders(look: Look, pid: Int, thread: Thread) -> Text {
+  if thread.is_ambiguous() {
+    seen = who(look, pid, Set.of(thread.helpers()).keys().sorted(), "or")
+    unseen = if thread.needs.any(need => need.helpers.is_empty()) {
+      ", or someone unseen,"
+    } else {
+      ""
+    }
+
+    return "and may be waiting for {seen}{unseen} to release it"
+  }
+
   if thread.needs.any(need => need.helpers.is_empty()) { return "but its holder couldn't be found" }
   holders = thread.needs.map(need => who(look, pid, need.helpers, "or"))
   if holders is [only] { return "and only {only} can release that lock" }

@@ -24,6 +24,11 @@ pub data Thread {
   target: Target? = none,
   pipe: FileId? = none,  // the one that it's reading or writing
   needs: List<Need> = [],
+
+  // If /proc doesn't show which bytes it asked for, what each request that it may have made would
+  // need. Its `needs` are then all of those together, though only some of them are really its own.
+  alternatives: List<List<Need>> = [],
+
   request: Request? = none,
   events: Frozen<Events>? = none,
   may_have_hidden_helper: Bool = false,  // someone unseen may share the pipe, or a lock in its way
@@ -37,6 +42,8 @@ pub data Thread {
 pub fn Thread.helpers(self) -> List<Int> {
   if @events is some(events) { events.helpers() } else { @needs.flat_map(need => need.helpers) }
 }
+
+pub fn Thread.is_ambiguous(self) -> Bool { not @alternatives.is_empty() }
 
 pub fn Thread.followed_events(self) -> read Events? {
   if @needs.is_empty() { none } else { (try @events).value }
@@ -98,10 +105,7 @@ fn Thread.find_needs(edit self, census: Census, pid: Int) {
       own = read_descriptor(@id, fd)
       @follow_lock(census, pid, own, [Lock { kind: :flock, is_exclusive, pid, inode: own.inode }])
     }
-    :on_range_lock(fd, kind) => {
-      own = read_descriptor(@id, fd)
-      @follow_lock(census, pid, own, range_requests(census, pid, own, kind))
-    }
+    :on_range_lock(fd, kind) => @follow_range_lock(census, pid, fd, kind)
     else => {}
   }
 }
@@ -225,11 +229,30 @@ fn Thread.allow_for_unseen_holders(edit self, census: Census, openings: [Opening
 
 // A call's byte range is in its own memory, so this looks for it in /proc/locks. That doesn't name
 // the thread, or for an :open_file lock the process, so several requests may fit.
-fn range_requests(census: Census, pid: Int, own: Descriptor, kind: LockKind) -> List<Lock> {
+fn Thread.follow_range_lock(
+  edit self,
+  census: Census,
+  pid: Int,
+  fd: Int,
+  kind: LockKind,
+  ruled_out: Set<Lock> = Set(),
+) {
+  own = read_descriptor(@id, fd)
   lock_table = census.lock_table else fail Unseen.hidden
-  Set.of(lock_table.awaited.filter(request => {
+  requests = Set.of(lock_table.awaited.filter(request => {
     request.kind == kind and request.inode == own.inode and (kind != :posix or request.pid == pid)
-  })).keys()
+  }))
+
+  @follow_lock(census, pid, own, requests.difference(ruled_out).keys())
+}
+
+// Narrows down what it may have asked for, given requests that are known to be other threads'.
+pub fn Thread.rule_out(edit self, census: Census, pid: Int, requests: Set<Lock>) {
+  :on_range_lock(fd, kind) = @activity else return
+  if not @is_ambiguous() or not requests.any(request => @may_have_asked_for(request)) { return }
+  var narrowed = Thread { ..self, request: none }
+  narrowed.follow_range_lock(census, pid, fd, kind, requests) catch _ { return }
+  self = narrowed
 }
 
 // The thread has made one of these requests.
@@ -268,13 +291,36 @@ fn Thread.follow_lock(edit self, census: Census, pid: Int, own: Descriptor, requ
   }
 
   @target = Target { inode: own.inode, path: Proc.path_of(@id, own.fd) }
-  @needs = if blockers.is_empty() or blockers.any(found => found.is_empty()) {
+  possible = Set.of(blockers.map(found => needs_to_pass(found))).into_list()
+  @needs = if possible.is_empty() { [need_from([])] } else { Set.of(possible.join([])).into_list() }
+  @alternatives = []
+  if possible.any(needs => needs.size < @needs.size) {
+    @needs.sort_by(need => need.helpers[..])
+    @alternatives = merged(possible)
+  }
+}
+
+// Requests that each have one lock in their way count as one, which any of their holders could let
+// through. That says the same, and a file may have a thousand of them.
+fn merged(alternatives: [List<Need>]) -> List<List<Need>> {
+  var helpers = List<Int>(), rest = List<List<Need>>()
+  for needs in alternatives {
+    if needs is [only] and not only.helpers.is_empty() {
+      helpers.extend(only.helpers)
+    } else {
+      rest.push(needs)
+    }
+  }
+
+  if not helpers.is_empty() { rest.push([need_from(helpers)]) }
+  rest
+}
+
+fn needs_to_pass(locks: Map<Lock, List<Int>>) -> List<Need> {
+  if locks.is_empty() {
     [need_from([])]
-  } else if blockers is [only] {
-    Set.of(only.map((_, pids) => need_from(pids))).keys()
   } else {
-    // It's not known which request is this thread's, so anyone who blocks one might release it.
-    [need_from(blockers.flat_map(found => found.values().flat_map(pids => pids)))]
+    Set.of(locks.map((_, pids) => need_from(pids))).keys()
   }
 }
 

@@ -105,7 +105,8 @@ test "requests that name no process are told apart by whose locks block them" {
   third = lock_line("OFDLCK", "WRITE", -1, "12 12")
   Proc.start(12, "worker", 1, sleeping, [lock_file(third)])
   Proc.lock_lines += [third, "-> {third}"]
-  expect helpers(10) == [[11, 12]]
+  expect main_thread(10).alternatives == [[Need { helpers: [11, 12] }]]
+  expect helpers(10) == [[11], [12]]
 }
 
 test "an upgrade waits for another open file's identical read lock" {
