@@ -22,6 +22,12 @@ fn with_one_sleeper(scene: fn()) {
       ("/proc/1/wchan", "hrtimer_nanosleep"),
       ("/proc/1/cmdline", "sleep\u{0}60\u{0}"),
       ("/proc/1/fdinfo/0", "flags:\t02\nmnt_id:\t1\nino:\t3\n"),
+      ("/proc/2/stat", "2 (kthreadd) S 0 0 0 0 -1 2129984{" 0".repeat(13)}"),
+      ("/proc/2/status", status),
+      ("/proc/2/task/2/status", status),
+      ("/proc/2/syscall", "0{" 0x0".repeat(8)}"),
+      ("/proc/2/wchan", "kthreadd"),
+      ("/proc/2/cmdline", ""),
     ],
     scene,
   )
@@ -52,6 +58,13 @@ test "refuses a missing process, and too few looks" with scenarios {
       == CommandResult { exit_code: 2, stderr: "why-stuck: there's no process 7\n" }
     expect run_command(each("", "0", "x", "1 -n 2", "1 -i 0s")).exit_code == 2
     expect run_command("--help").stdout.contains("usage")
+  })
+}
+
+test "refuses a kernel thread" with scenarios {
+  with_one_sleeper(() => {
+    expect run_on_x86("2")
+      == CommandResult { exit_code: 2, stderr: "why-stuck: 2 is a kernel thread, and not a job\n" }
   })
 }
 

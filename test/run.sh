@@ -25,5 +25,12 @@ expect_text out "($$) is waiting for"
 expect_exit 2 "$PROGRAM" 99999999
 expect_text err "there's no process 99999999"
 
+# A container has none in sight.
+if grep -qs '^2 (kthreadd)' /proc/2/stat; then
+  expect_exit 2 "$PROGRAM" 2
+  expect_text err "is a kernel thread"
+  [ ! -s out ]
+fi
+
 expect_exit 0 "$PROGRAM" --help
 expect_text out usage
