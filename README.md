@@ -30,7 +30,7 @@ It looks three times, a second apart. `--looks 5 --interval 10s` watches for lon
 |-|-|-|
 | 0 | No deadlock | The waits lead to a process that's working, sleeping or suspended. |
 | 1 | Deadlock | Nobody outside a cycle can break it, and nobody in it ran between the looks. |
-| 2 | | It couldn't look or report, as when there's no such process. |
+| 2 | | It couldn't look or report, as when there's no such process, or it's a kernel thread. |
 | 3 | Possible deadlock | There's a cycle, but a spare thread or child, a timer, a signal handler, another descriptor or someone unseen might break it. Or it depends on who asked for which bytes of a file. |
 | 4 | Unclear | No cycle is known to hold up the job, but some waits couldn't be followed. |
 

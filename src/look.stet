@@ -327,15 +327,17 @@ pub fn read_process(
 }
 
 pub data NoSuchProcess { may_be_hidden: Bool }
+pub data KernelThread {}
 pub data Interrupted {}
 
 pub fn watch(numbering: Numbering, top: Int, count: Int, interval: Duration) -> List<Look> {
   first = first_look(numbering, top)
-  if not first.processes.has(top) and not first.vanished.has(top) {
-    fail NoSuchProcess {
-      may_be_hidden: first.coverage.is_list_filtered or first.coverage.hidden.has(top),
-    }
+  stat = first.processes.get(top)?.stat else first.vanished.get(top) else fail NoSuchProcess {
+    may_be_hidden: first.coverage.is_list_filtered or first.coverage.hidden.has(top),
   }
+
+  // It makes no system calls, though /proc shows it in one.
+  if stat.is_kernel_thread { fail KernelThread {} }
 
   var looks: List<Look> = [first]
   while looks.size < count {

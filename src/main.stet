@@ -10,7 +10,7 @@ import ./activity { numbering_of }
 import ./deadlock { min_looks }
 import ./diagnosis { diagnose }
 import ./kernel { Linux, OutputFiles, Proc, ProcFile }
-import ./look { Interrupted, NoSuchProcess, watch }
+import ./look { Interrupted, KernelThread, NoSuchProcess, watch }
 import ./report
 import ./tail { last_output }
 
@@ -75,6 +75,7 @@ fn main() -> u8 {
         NoSuchProcess(missing) if missing.may_be_hidden =>
           "there's no process {options.top}, or it's hidden from this user"
         NoSuchProcess(_) => "there's no process {options.top}"
+        KernelThread(_) => "{options.top} is a kernel thread, and not a job"
         kernel.Unseen(_) => "can't list the processes in /proc"
         Interrupted(_) => "interrupted"
       })
