@@ -1,8 +1,9 @@
 // Reads the processes for one look. Each is read just once, so that a guess at what a poll is
 // watching rests on the very waits that the report shows.
-import ./activity { Numbering }
+import ./activity { Direction, Numbering }
 import ./census { Census }
 import ./guess { Levels }
+import ./kernel { FileId }
 import ./look { Sighting, read_process }
 import ./threads { Thread, revise_guess }
 
@@ -21,15 +22,17 @@ pub fn Sightings.new(census: Census, numbering: Numbering, job: Set<Int>) -> Sig
 // Returns none if the process has exited since the census.
 pub fn Sightings.of(edit self, pid: Int) -> Sighting? {
   // Whoever is at the other end of a poller's pipes has a bearing on the guess, and may poll too.
-  var pollers = List<Int>(), pending: List<Int> = [pid]
+  var pollers = List<Int>(), pending: List<Int> = [pid], followed = Set<(FileId, Direction)>()
   while pending.pop() is some(next) {
     if @known.has(next) { continue }
     @known[next] = @read_one(next)
     process = @known[next] else continue
     for thread in process.threads { thread.note_levels(edit @levels) }
-    poller = process.threads.first_where(thread => thread.is_guessed()) else continue
+    events = process.threads.first_where(thread => thread.is_guessed())?.events else continue
     pollers.push(next)
-    pending.extend(poller.events?.wakers() else [])
+    for pipe in events.pipes {
+      if followed.add((pipe.id, pipe.direction)) { pending.extend(pipe.peers) }
+    }
   }
 
   // One that's waiting for room shows that the next one's input is full.

@@ -168,6 +168,7 @@ pub fn Thread.note_levels(self, edit levels: Levels) {
 // Guesses again for a process's threads in poll or select, which all share one guess.
 pub fn revise_guess(edit threads: [Thread], edit levels: Levels) {
   events = threads.first_where(thread => thread.is_guessed())?.events else return
+  if not events.pipes.any(pipe => levels.full.has(pipe.id)) { return }
   awaited = guess(events.value, levels)
   if awaited == events.awaited { return }
   for pipe in awaited {
