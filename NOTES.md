@@ -4,18 +4,13 @@
 - Should a poll that has no input pipe at all be taken to want room in its standard output, as when xz
   reads a file? It isn't, so that deadlock is "Unclear". Any program that polls its terminal would
   otherwise seem to be waiting for whoever reads its output.
-- Should `--tail` read a log on a network or FUSE mount? It doesn't, and the entry says why, since a
-  dead server would hang the whole report, and a FUSE server may be part of the job.
-- Are these two gaps in rule 4 acceptable for `--tail`? I know of no way to close them. A watch set by
-  `F_NOTIFY` can't be seen, and would hear a log being read. And a descriptor that's redirected to a
-  pipe in the instant after it was checked has that pipe opened and closed, though never read.
 
 ## Rules that must always hold
 1. A job that's merely slow is never called deadlocked, whatever it waits in.
 2. It's a deadlock only if nobody outside the cycle could break it.
 3. It's a deadlock only if the same waits last through several looks.
 4. Looking never disturbs my job: no byte is drained, no signal is sent, no event wait is woken,
-   and no event is used up.
+   and no event is used up. The only exceptions are the two for `--tail` that README.md gives.
 5. I'm told what couldn't be seen, and what's unseen never counts as stuck.
 6. Stopping what the report suggests frees what it says it frees, whoever wins a lock.
 7. Once I've carried out the advice as written, every process that it told me to stop is gone.

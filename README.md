@@ -69,8 +69,9 @@ Where the time or the line can't be given, the entry says why:
 | A file on a network or FUSE mount, whose server might never answer | No | No |
 
 Reading a log may update its access time. /proc doesn't show a watch that was set by the old
-`F_NOTIFY`, so that would hear the read. And if a process redirects a descriptor in the instant
-between its being checked and opened, whatever is there now is opened and closed again, unread.
+`F_NOTIFY`, so that would hear the read. Its signal can end the job, since SIGIO kills a process that
+doesn't catch or ignore it. And if a process redirects a descriptor in the instant between its being
+checked and opened, whatever is there now is opened and closed again, unread.
 
 ## Waits in poll, select and epoll
 A script that captures a child's output and errors together waits in one of these, and so does
