@@ -1,9 +1,9 @@
 # Notes
 
 ## Open questions
-- Should a poll that has no input pipe at all be taken to want room in its standard output, as when xz
-  reads a file? It isn't, so that deadlock is "Unclear". Any program that polls its terminal would
-  otherwise seem to be waiting for whoever reads its output.
+- Should a poll that has no input pipe at all be taken to want room in its standard output, as when
+  xz reads a file? It isn't, so that deadlock is "Unclear". Any program that polls its terminal
+  would otherwise seem to be waiting for whoever reads its output.
 
 ## Rules that must always hold
 1. A job that's merely slow is never called deadlocked, whatever it waits in.
@@ -40,7 +40,8 @@
 - A cycle through the upgrade of an open-file read lock is only a possible deadlock if another lock
   looks just like the upgrader's own, since /proc doesn't show who holds which.
 - Where it isn't known which bytes a thread asked for, the advice and the rule for spares allow for
-  every request that it may have made. That's also so of one process's threads that wait for POSIX locks.
+  every request that it may have made. That's also so of one process's threads that wait for POSIX
+  locks.
 - A cycle through a named pipe is only a possible deadlock, since anyone could open that pipe later.
 - A process may time out if it has a POSIX timer, or catches SIGALRM but not SIGVTALRM, and its cycle
   is then only a possible deadlock. One that catches both, as bash does, or doesn't catch SIGALRM,
@@ -49,9 +50,9 @@
   is still a deadlock.
 - A cycle is only a possible deadlock if a member catches SIGCHLD and has a child that isn't stuck,
   or reads its own pipe and has a signal handler that might write to it.
-- For SIGUSR1 and SIGUSR2, a process of the job is stuck only if that's beyond doubt, and one that has
-  exited sends nothing. Catching every fatal signal counts, as bash does for a trap on EXIT. The same
-  doubt applies to anyone else whose staying stuck the verdict rests on.
+- For SIGUSR1 and SIGUSR2, a process of the job is stuck only if that's beyond doubt, and one that
+  has exited sends nothing. Catching every fatal signal counts, as bash does for a trap on EXIT. The
+  same doubt applies to anyone else whose staying stuck the verdict rests on.
 - A cycle of two or more, in the job or holding it up, is at least a possible deadlock if each member
   has a thread that slept through all the looks in a wait that can't end without a member, and no
   spare was running at every look. A wait for any child counts if one child is a member.
@@ -71,14 +72,16 @@
 - A process stays in the job if its parent exits during the looks.
 - The suggestion prefers fewer processes, then the job's own, and then the youngest. It assumes that
   a parent that waits for any child will go on to wait for the rest.
-- Every choice is tried if at most 12 members would be left stuck once those who have to be stopped had
-  gone. Beyond that, the advice may stop more than the fewest.
-- A member has to be stopped if any of its threads waits for a lock or a pipe end that it holds itself,
-  and that only members hold. Otherwise it's freed as soon as one of its waits for the cycle ends.
-- Shared locks that look alike can't be told from one that was inherited, so all their holders have to
-  be stopped or freed.
-- A piece of advice names those whom it would leave stuck if their waits lead to its cycle, even if the
-  advice for another cycle would then free them. One whose wait is in doubt only "may" stay stuck.
+- Every choice is tried if at most 12 members would be left stuck once those who have to be stopped
+  had gone. Beyond that, the advice may stop more than the fewest.
+- A member has to be stopped if any of its threads waits for a lock or a pipe end that it holds
+  itself, and that only members hold. Otherwise it's freed as soon as one of its waits for the cycle
+  ends.
+- Shared locks that look alike can't be told from one that was inherited, so all their holders have
+  to be stopped or freed.
+- A piece of advice names those whom it would leave stuck if their waits lead to its cycle, even if
+  the advice for another cycle would then free them. One whose wait is in doubt only "may" stay
+  stuck.
 - A process blocks SIGTERM only if all its live threads do, and then gets `kill -KILL` even if it has
   a handler. A container's first process counts as ignoring SIGTERM unless it catches it.
 - A traced process gets `kill` and then `kill -KILL`, since its tracer may hold back the signal. Its
@@ -88,8 +91,8 @@
 - Process 1 gets no command, since none would end it. The advice is to stop its container or machine.
 - Stopping process 1, or a container's first process, ends all in its container. So nobody who's as
   deep in containers as it is gets named as freed.
-- The warning of a hangup names everyone alive in the session who doesn't ignore SIGHUP, held up or not,
-  and in the job or not. Catching or blocking it isn't enough.
+- The warning of a hangup names everyone alive in the session who doesn't ignore SIGHUP, held up or
+  not, and in the job or not. Catching or blocking it isn't enough.
 - Only different processes compete for a lock. If two threads of one do, that process is freed.
 - Where /proc can't tell whether waiters would compete, they're said to take turns. That's so when it
   doesn't show who made which open-file request, or when flock waiters may share one open file.
@@ -101,10 +104,11 @@ An event wait is one in poll, select or epoll. README.md says who can end one, a
 - An outsider's is followed if the job's waits lead to it, even if the job has none of its own.
 - It counts in the rule for spares only if all who can end it are members. None of them is a spare.
 - The waiter itself is never among those who can end it, even if it holds both ends of a pipe.
-- A pipe is known to be full if a writer is blocked on it, waits for room in it with a level-triggered
-  epoll, or is guessed to be waiting for room in it. That writer needn't be in the job.
-- A wait for room isn't guessed if the process may be waiting for a child or a socket. Nor is it if a
-  reader is blocked on that pipe, since that would make a false cycle, against rule 9.
+- A pipe is known to be full if a writer is blocked on it, waits for room in it with a
+  level-triggered epoll, or is guessed to be waiting for room in it. That writer needn't be in the
+  job.
+- A wait for room isn't guessed if the process may be waiting for a child or a socket. Nor is it if
+  a reader is blocked on that pipe, since that would make a false cycle, against rule 9.
 - A poll or select of no descriptors watches no pipe or socket, even if it has no time limit.
 - A one-shot registration that has fired isn't watched. One whose descriptor has been closed still is.
 - A pipe with nobody in sight at its other end counts as having an unseen holder if anyone's files

@@ -69,9 +69,9 @@ Where the time or the line can't be given, the entry says why:
 | A file on a network or FUSE mount, whose server might never answer | No | No |
 
 Reading a log may update its access time. /proc doesn't show a watch that was set by the old
-`F_NOTIFY`, so that would hear the read. Its signal can end the job, since SIGIO kills a process that
-doesn't catch or ignore it. And if a process redirects a descriptor in the instant between its being
-checked and opened, whatever is there now is opened and closed again, unread.
+`F_NOTIFY`, so that would hear the read. Its signal can end the job, since SIGIO kills a process
+that doesn't catch or ignore it. And if a process redirects a descriptor in the instant between its
+being checked and opened, whatever is there now is opened and closed again, unread.
 
 ## Waits in poll, select and epoll
 A script that captures a child's output and errors together waits in one of these, and so does
@@ -95,8 +95,8 @@ names any cycle that the guessed waits go around.
 /proc doesn't show how full a pipe is, so the guess still misses a wait for room unless a writer is
 seen to be blocked on the process's input. A cycle through that wait then isn't named at all:
 - If xz's feeder is idle, xz is taken to be waiting for it, and a deadlock through xz's output gets
-  "No deadlock". If the feeder waits in poll, or in an edge-triggered epoll as Go does, the two may
-  be named as a cycle.
+  "No deadlock". If the feeder waits for room in an edge-triggered epoll, as Go does, the two may be
+  wrongly named as a cycle.
 - If xz reads a file, or its feeder has exited, the wait isn't followed, and the job is "Unclear".
   Nor is a wait for room in any descriptor but standard output.
 
@@ -111,20 +111,22 @@ descriptor 2. The report still names the socket, whoever else can end the wait, 
 
 ## Locks on some bytes of a file
 /proc lists the bytes that are being waited for, but not which thread asked for them, or for an
-open-file lock which process. Where that changes who is waited for, "What couldn't be seen" names the
-file, and the report only says whom each waiter "may" be waiting for.
+open-file lock which process. Where that changes who is waited for, "What couldn't be seen" names
+the file, and the report only says whom each waiter "may" be waiting for.
 
-It's then a "Deadlock" if the cycle is there whoever asked for what, and a "Possible deadlock" if those
-requests could form one. So a queue that's merely slow can look like a possible deadlock. Someone who
-only queues behind the cycle may be named in it, and may be stopped.
+It's then a "Deadlock" if the cycle is there whoever asked for what, and a "Possible deadlock" if
+those requests could form one. So a queue that's merely slow can look like a possible deadlock.
+Someone who only queues behind the cycle may be named in it, and may be stopped.
 
-A request that's the only one that some waiter can have made is ruled out for the others. Beyond that,
-each waiter is judged by itself, so a "Possible deadlock" may need two to have made the same request.
+A request that's the only one that some waiter can have made is ruled out for the others. Beyond
+that, each waiter is judged by itself, so in rare cases "Possible deadlock" is said where matching
+up all the requests would have settled it.
 
 ## The advice
 The advice breaks the whole cycle even if each process that it frees just exits, without writing or
-unlocking anything. So a member that itself holds the lock or the pipe end that it waits for is always
-stopped. Anyone behind the cycle who would stay stuck gets a line that says so.
+unlocking anything. So a member that itself holds the lock or the pipe end that it waits for is
+stopped. For an event waiter that has to be so of all its pipes, with no child whose exit would wake
+it. Anyone behind the cycle who would stay stuck gets a line that says so.
 
 Each process to be stopped gets a command that ends it:
 
@@ -138,9 +140,9 @@ Each process to be stopped gets a command that ends it:
 wants a conflicting lock. Otherwise one sentence for the file says who would take turns. If someone
 unseen may hold its pipe or lock, a waiter only "could" be freed.
 
-If a process to be stopped leads a session that has a terminal, its exit may send SIGHUP to the others
-in that session. They count as freed only if they ignore that, and the advice warns that the rest may be
-ended too.
+If a process to be stopped leads a session that has a terminal, its exit may send SIGHUP to the
+others in that session. They count as freed only if they ignore that, and the advice warns that the
+rest may be ended too.
 
 An event waiter is taken to go on waiting for its other pipes and children. It gets "That frees" only
 if all who can end its wait are stopped, and that closes a pipe that its epoll watches.
@@ -157,10 +159,10 @@ It names a wait on a socket, or in opening a named pipe, but doesn't follow it. 
 whether `alarm` has been called, so it judges that by the signal handlers.
 A cycle that's about to die by an uncaught alarm, or by `timeout`, is still a "Deadlock".
 
-Nor does /proc show who is going to send a signal. If a member catches SIGUSR1 or SIGUSR2, and some of
-the job outside the cycle isn't stuck, it's only a "Possible deadlock". But a cycle is still a
-"Deadlock" if such a signal would come from outside the job, or from a process that /proc leaves out,
-or if what would break it is a handler for some other signal, such as SIGHUP or SIGTERM.
+Nor does /proc show who is going to send a signal. If a member catches SIGUSR1 or SIGUSR2, and some
+of the job outside the cycle isn't stuck, it's only a "Possible deadlock". But a cycle is still a
+"Deadlock" if such a signal would come from outside the job, or from a process that /proc leaves
+out, or if what would break it is a handler for some other signal, such as SIGHUP or SIGTERM.
 
 A hidden process outside the job's family is assumed not to share its files. But files that are seen
 waiting in the socket of any process but process 1 make a cycle through a pipe or an inherited lock
@@ -176,9 +178,10 @@ only count the waiters whose system calls it can read.
 
 ## What's proved, and what's only tested
 The proofs start from the waits that the looks found, and stop before the report's wording. Reading
-/proc into those waits is only tested. That includes who holds a pipe or a lock, whether someone unseen
-may hold it or be a child, and what an event wait could be watching. src/rules.stet defines the terms,
-and REVIEWS.md has jobs that get a wrong report in spite of the proofs.
+/proc into those waits is only tested. That includes who holds a pipe or a lock, whether someone
+unseen may hold it or be a child, what an event wait could be watching, and which pipes are full.
+src/rules.stet defines the terms, and REVIEWS.md has jobs that get a wrong report in spite of the
+proofs.
 
 **Proved of the verdict:**
 - It's "Deadlock" only if some of the job is in a stuck group. In each of at least three looks, the
@@ -208,13 +211,13 @@ that those who are named form a cycle, which they may not if it's unknown who as
 
 **Proved of the advice:**
 - Only members of the cycle are stopped, and so never its spare child.
-- The advice leaves no part of the cycle stuck, even if each freed process just exits. That's checked
-  on every call, by a proved check.
-- A member is always stopped if it's among those whom one of its waits needs, and the others are
-  members too.
-- A held-up process counts as let go just if it wouldn't stay stuck, isn't stopped, and can't die with
-  its container or by a hangup. Finding who is open to a hangup is only tested. It may still die with its
-  parent, if it has asked to.
+- The advice leaves no part of the cycle stuck, even if each freed process just exits. That's
+  checked on every call, by a proved check.
+- A member is always stopped if it was found to hold a lock or a pipe end that it waits for, and
+  only members hold that. Finding that of an event waiter is only tested.
+- A held-up process counts as let go just if it wouldn't stay stuck, isn't stopped, and can't die
+  with its container or by a hangup. It may still die with its parent, if it has asked to. Finding
+  whom a hangup may end is only tested.
 - Such a process gets "That frees" just if all that one of its threads waits for is stopped, and no
   rival for its lock, tracer or unseen holder could keep that thread waiting. An event wait also has
   to be in epoll, with a pipe that would close, so a guessed one never gets it.
@@ -222,8 +225,8 @@ that those who are named form a cycle, which they may not if it's unknown who as
   or block SIGTERM, isn't traced, and isn't first in its container. That doesn't prove that it will
   end: one that takes SIGTERM by `sigwait` looks the same, and may survive.
 
-Choosing the fewest and the youngest is only tested, as are who's said to take turns or to stay stuck,
-and the text of the commands.
+Choosing the fewest and the youngest is only tested, as are who's said to take turns or to stay
+stuck, and the text of the commands.
 
 **Looking.** The compiler checks that the program can't change a file, start a process or send a
 signal. Without `--tail` it's proved to read only the files that `ProcFile.path` in src/kernel.stet
@@ -243,13 +246,16 @@ log through the process's descriptor, picking the line, making it safe, and that
 report stays the same.
 
 **The tests** draw whole jobs of up to six processes, with pipes, locks, children, event waits,
-spares and hidden processes. A process may have files waiting in a socket or dealt out among its
-threads, and may move them or exit in the middle of a look. They take each from a fake /proc to the
-report, and compare that with a model in src/world.tests. They also draw mixes of signal settings and
-lock queues. Containers, `hidepid` and network mounts are only tried on the fake /proc.
+signal handlers, terminals, spares and hidden processes. A process may have files waiting in a
+socket or dealt out among its threads, and may move them or exit in the middle of a look. They take
+each from a fake /proc to the report, and compare that with a model in src/world.tests. They also
+draw mixes of signal settings and lock queues. Containers, `hidepid` and network mounts are only
+tried on the fake /proc.
 
-The scripts in test/, which need Python 3 and xz, run real jobs, carry out the advice, and check that the
-stopped are gone and the freed have left their waits. They also check that looking drains no byte,
-uses up no event and doesn't wake the job, that the advice for 1,000 processes costs little more than
-looking, and that 200 threads in event waits cost little more than 200 idle processes. They try `--tail` on
-pipes, sockets and terminals, on logs that are renamed, deleted, leased or watched, and on one of 50 GB.
+The scripts in test/, which need Python 3 and xz, run real jobs, carry out the advice, and check
+that the stopped are gone and the freed have left their waits. For inherited locks and pipes, they
+check that nobody is left but those who were said to stay stuck. They also check that looking drains
+no byte, uses up no event and doesn't wake the job, that the advice for 1,000 processes costs little
+more than looking, and that 200 threads in event waits cost little more than 200 idle processes.
+They try `--tail` on pipes, sockets and terminals, on logs that are renamed, deleted, leased or
+watched, and on one of 50 GB.

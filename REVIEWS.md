@@ -1,4 +1,6 @@
 # Reviews
+Bugs 2, 4, 5, 7 and 9 are still open. Bugs 1, 3, 6 and 8 have been fixed, and so has the gap about
+SIGUSR1. README.md gives the limits that remain of 3 and 6.
 
 ## 2027-01-07, of commit 4ec5051
 I ran the built program on real jobs, and carried out its advice on the first two bugs below.

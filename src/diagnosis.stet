@@ -22,13 +22,12 @@ pub table Verdict   | exit_code: u8 {
 
 pub type Diagnosis {
   pub readonly looks: List<Look>,
-  pub readonly waits: WaitGraph,  // in the last look
-  // the same, if each has asked for all the bytes that it may have
-  pub readonly possible_waits: WaitGraph,
-  pub readonly stuck: Set<Int>,         // all who are in or behind one of the cycles
-  pub readonly cycles: List<Set<Int>>,  // those that hold up the job, confirmed or not
-  pub readonly doomed: Set<Int>,        // all who are stuck beyond doubt
-  confirmed: Set<Int>,                  // those of them who as surely hold up the job
+  pub readonly waits: WaitGraph,           // in the last look
+  pub readonly possible_waits: WaitGraph,  // the same, if each has made its worst request
+  pub readonly stuck: Set<Int>,            // all who are in or behind one of the cycles
+  pub readonly cycles: List<Set<Int>>,     // those that hold up the job, confirmed or not
+  pub readonly doomed: Set<Int>,           // all who are stuck beyond doubt
+  confirmed: Set<Int>,                     // those of them who as surely hold up the job
 } where looks.size >= min_looks
   claim is_stuck_for_good(@looks, @doomed)
   claim @doomed.has_all(@confirmed)

@@ -11,8 +11,7 @@ pub data Remedy {
   stop: Set<Int>,
   freed: List<Int>,
   stranded: Set<Int> = Set(),  // those who would stay stuck, behind this cycle or another
-  // the others who may be ended too, along with their terminal's session
-  hung_up: Set<Int> = Set(),
+  hung_up: Set<Int> = Set(),   // those who may be ended too, by SIGHUP
 }
 
 pub fn suggest(diagnosis: Diagnosis, cycle: Set<Int>) -> Remedy {
