@@ -6,7 +6,7 @@ import ./census { Census, Coverage, Entry, Opening, take_census }
 import ./kernel
 import ./locks { Lock }
 import ./procfs { Stat }
-import ./rules { has_all_senders, is_blocked_by, may_be_blocked_by }
+import ./rules { has_all_senders, hears_only_from, is_blocked_by, may_be_blocked_by }
 import ./sightings { Sightings }
 import ./signals { Handlers }
 import ./sigterm { Response, response_of }
@@ -67,7 +67,20 @@ pub fn Sighting.helpers(self) -> List<Int> { @threads.flat_map(thread => thread.
 
 // All who might end one of its event waits, whatever that's really watching.
 pub fn Sighting.event_wakers(self) -> List<Int> {
-  @threads.flat_map(thread => thread.followed_events()?.wakers() else [])
+  claim every group: Set<Int> {
+    (every pid in result { group.has(pid) })
+      == every thread in @threads { hears_only_from(thread, group) }
+  }
+
+  @threads.flat_map(thread => wakers_of(thread))
+}
+
+fn wakers_of(thread: Thread) -> List<Int> {
+  claim every group: Set<Int> {
+    (every pid in result { group.has(pid) }) == hears_only_from(thread, group)
+  }
+
+  thread.followed_events()?.wakers() else []
 }
 
 pub fn Sighting.has_spare_thread(self) -> Bool {

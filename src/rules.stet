@@ -43,6 +43,7 @@ pub spec fn is_blocked_by(process: Sighting, group: Set<Int>) -> Bool {
 // Only members share its epoll, or hold the other ends of the pipes that it could be watching,
 // whatever was guessed.
 pub spec fn hears_only_from(thread: Thread, group: Set<Int>) -> Bool {
+  opaque
   if thread.needs.size > 0 and thread.events is some(events) {
     (every sharer in events.sharers { group.has(sharer) }) and every pipe in events.pipes {
       every peer in pipe.peers { group.has(peer) }
