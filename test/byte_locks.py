@@ -33,17 +33,22 @@ def is_waiting_for_a_lock(pid):
     return any(call.split()[2:3] == ["0x26"] for call in waits_of(pid))  # F_OFD_SETLKW
 
 
+def children_of(job):
+    with open(f"/proc/{job.pid}/task/{job.pid}/children") as listing:
+        return listing.read().split()
+
+
 def check(pairs, verdict, is_unseen):
     """Any cycle is that of the first two workers."""
     with running(python(f"PAIRS = {pairs}" + WORKERS)) as job:
         waiting = sum(first != second for first, second in pairs)
-        report = await_report(job, verdict, HAS_SETTLED, rf"(?s)(waiting for a lock.*){{{waiting}}}")
+        assert comes_true(lambda: sum(map(is_waiting_for_a_lock, children_of(job))) == waiting)
+        report = await_report(job, verdict, HAS_SETTLED)
         assert bool(re.search(NAMES_FILE, report)) == is_unseen, report
         assert ("may be waiting for" in report) == is_unseen, report
         assert ("can release that lock" in report) != is_unseen, report
         if verdict != NO_DEADLOCK:
-            with open(f"/proc/{job.pid}/task/{job.pid}/children") as listing:
-                cycle = listing.read().split()[:2]
+            cycle = children_of(job)[:2]
             assert named(report, r"\A(Possible d|D)eadlock:") >= set(cycle), report
             subprocess.run(re.search(r"`(kill .*?)`", report)[1], shell=True, check=True)
             assert comes_true(lambda: not any(map(is_waiting_for_a_lock, cycle))), report

@@ -11,7 +11,8 @@ from harness import (
 def check(command, size, choose, stranded=()):
     """`choose` picks those to be stopped, and `stranded` has positions, among the job's commands."""
     with running(command) as job:
-        report = await_report(job, DEADLOCK, rf"Commands:\n(.*\n){{{size}}}\Z")
+        has_started = rf"Commands:\n(.*\n){{{size}}}\Z"
+        report = await_report(job, DEADLOCK, has_started, r"(?s)\A(?!.*is running)")
         everyone = re.findall(r"(?m)^ *(\d+)  (.*)", report.split("Commands:")[1])
         assert named(report, "  Stop ") == {pid for pid, _ in choose(everyone)}, report
         left = {everyone[at][0] for at in stranded}
