@@ -5,20 +5,20 @@ import re
 import subprocess
 
 from harness import (
-    DEADLOCK, NO_DEADLOCK, POSSIBLE, await_report, comes_true, named, python, running, waits_of,
+    DEADLOCK, NO_DEADLOCK, POSSIBLE, await_report, children_of, comes_true, named, python, running,
+    waits_of,
 )
+from snippets import LOCK_BYTES
 
-WORKERS = """
-def lock(file, byte):
-    fcntl.fcntl(file, fcntl.F_OFD_SETLKW, struct.pack('hhqqi4x', fcntl.F_WRLCK, 0, byte, 1, 0))
+WORKERS = LOCK_BYTES + """
 (ready, announcer), (gate, opener) = os.pipe(), os.pipe()
 for first, second in PAIRS:
     if os.fork() == 0:
         file = open('db', 'a')
-        lock(file, first)
+        lock_bytes(file, first, first)
         os.write(announcer, b'!')
         os.read(gate, 1)
-        lock(file, second)
+        lock_bytes(file, second, second)
         time.sleep(100)
         os._exit(0)
     os.read(ready, 1)
@@ -33,12 +33,7 @@ def is_waiting_for_a_lock(pid):
     return any(call.split()[2:3] == ["0x26"] for call in waits_of(pid))  # F_OFD_SETLKW
 
 
-def children_of(job):
-    with open(f"/proc/{job.pid}/task/{job.pid}/children") as listing:
-        return listing.read().split()
-
-
-def check(pairs, verdict, is_unseen):
+def check_workers(pairs, verdict, is_unseen):
     """Any cycle is that of the first two workers."""
     with running(python(f"PAIRS = {pairs}" + WORKERS)) as job:
         waiting = sum(first != second for first, second in pairs)
@@ -55,10 +50,10 @@ def check(pairs, verdict, is_unseen):
     os.remove("db")  # The next case mustn't queue behind a worker that's still dying.
 
 
-check([(0, 1), (1, 0), (5, 5), (6, 5)], POSSIBLE, is_unseen=True)
-check([(0, 1), (1, 0), (2, 0), (3, 2)], DEADLOCK, is_unseen=True)
-check([(0, 1), (1, 0)], DEADLOCK, is_unseen=False)
-check([(0, 0), (1, 0), (2, 1)], NO_DEADLOCK, is_unseen=False)
+check_workers([(0, 1), (1, 0), (5, 5), (6, 5)], POSSIBLE, is_unseen=True)
+check_workers([(0, 1), (1, 0), (2, 0), (3, 2)], DEADLOCK, is_unseen=True)
+check_workers([(0, 1), (1, 0)], DEADLOCK, is_unseen=False)
+check_workers([(0, 0), (1, 0), (2, 1)], NO_DEADLOCK, is_unseen=False)
 
 # A POSIX request names its process, but not its thread.
 with running(python("""

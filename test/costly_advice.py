@@ -3,6 +3,7 @@
 from harness import (
     DEADLOCK, await_report, cost_of_examining, follow_advice, python, run_alone, running,
 )
+from snippets import pool_of_cats
 
 SIZE = 1000
 EVERYONE = rf"(?m)^Commands:\n(.*\n){{{SIZE + 1}}}"
@@ -18,13 +19,9 @@ def cost_of(code, stopped=SIZE):
 
 run_alone()
 
-# Every worker has inherited the queue's write end. If the parent has closed its own, it's outside
-# the cycle, and there's only one choice to try.
-POOL = f"""
-read_end, write_end = os.pipe()
-for _ in range({SIZE}):
-    subprocess.Popen(['cat'], stdin=read_end, pass_fds=[write_end])
-"""
+# If the parent has closed its own write end, it's outside the cycle, and there's only one choice to
+# try.
+POOL = pool_of_cats(SIZE)
 plain = cost_of(POOL + "os.close(write_end); os.wait()")
 
 INHERITED_LOCK = f"""

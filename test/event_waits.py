@@ -7,7 +7,7 @@ import socket
 import subprocess
 
 from harness import (
-    DEADLOCK, NO_DEADLOCK, POSSIBLE, UNCLEAR, await_report, follow_advice, python, running,
+    DEADLOCK, NO_DEADLOCK, POSSIBLE, UNCLEAR, await_report, check, python, running,
 )
 
 CALLS = "poll", "select", "epoll"
@@ -38,12 +38,9 @@ def only_doubt(text):
     return rf"isn't certain:\n  [^\n]*{text}[^\n]*\n\n"
 
 
-def check(command, verdict, *patterns, **streams):
-    with running(command, **streams) as job:
-        report = await_report(job, verdict, *patterns)
-        if verdict in (DEADLOCK, POSSIBLE):
-            follow_advice(job, report)
-        return report
+def check_doubted(command, doubt, **streams):
+    """The job is really stuck, but the report has just this one doubt."""
+    check(command, POSSIBLE, only_doubt(doubt), is_stuck=True, **streams)
 
 
 for call in CALLS:
@@ -57,11 +54,11 @@ for call in CALLS:
     )
     assert ("probably" in report) == is_guess, report
 
-    check(waiting_in(call, CAPTURE + "wait(pipes, 100)"), POSSIBLE, only_doubt("a time limit"))
-    check(waiting_in(call, CAPTURE + """
+    check_doubted(waiting_in(call, CAPTURE + "wait(pipes, 100)"), "a time limit")
+    check_doubted(waiting_in(call, CAPTURE + """
 threading.Thread(target=time.sleep, args=[100], daemon=True).start()
 wait(pipes)
-"""), POSSIBLE, only_doubt("has another thread"))
+"""), "has another thread")
 
     # A slow child, and a leftover daemon.
     check(waiting_in(call, "wait(start('sleep', '100'))"), NO_DEADLOCK, "the waits lead to sleep")
@@ -79,8 +76,8 @@ with subprocess.Popen(["sleep", "100"], stdin=subprocess.PIPE) as sleeper:
     try:
         terminal, sockets = os.openpty(), socket.socketpair()
         for output in terminal[1], sockets[1], sleeper.stdin:
-            check(waiting_in("poll", CAPTURE + "wait(pipes)"), POSSIBLE,
-                  only_doubt("its standard output"), stdout=output)
+            check_doubted(waiting_in("poll", CAPTURE + "wait(pipes)"), "its standard output",
+                          stdout=output)
             check(waiting_in("epoll", CAPTURE + "wait(pipes)"), DEADLOCK, stdout=output)
     finally:
         sleeper.kill()
@@ -92,8 +89,8 @@ with subprocess.Popen(["cat"], stdin=subprocess.PIPE) as cat:
         assert "cat (" not in await_report(job, DEADLOCK)
 
 # A file of /proc looks ordinary, but can wake a poll.
-check(waiting_in("poll", CAPTURE + "os.dup2(os.open('/proc/self/mounts', 0), 40); wait(pipes)"),
-      POSSIBLE, only_doubt("its descriptor 40"))
+OPEN_MOUNTS = "os.dup2(os.open('/proc/self/mounts', 0), 40)\n"
+check_doubted(waiting_in("poll", CAPTURE + OPEN_MOUNTS + "wait(pipes)"), "its descriptor 40")
 
 # A poll goes on as another call after it has been suspended.
 with running(waiting_in("poll", CAPTURE + "wait(pipes)")) as job:

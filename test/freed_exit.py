@@ -8,7 +8,7 @@ from harness import (
 )
 
 
-def check(command, size, choose, stranded=()):
+def check_who_is_left(command, size, choose, stranded=()):
     """`choose` picks those to be stopped, and `stranded` has positions, among the job's commands."""
     with running(command) as job:
         has_started = rf"Commands:\n(.*\n){{{size}}}\Z"
@@ -30,13 +30,13 @@ def running_command(text):
 
 
 XARGS = "xargs -P2 -n1 flock l true"
-check(["sh", "-c", f"seq 2 | flock l {XARGS}"], 5, lambda everyone: everyone[3:])
+check_who_is_left(["sh", "-c", f"seq 2 | flock l {XARGS}"], 5, lambda everyone: everyone[3:])
 subprocess.run(["flock", "-n", "l", "true"], check=True)
-check(["sh", "-c", f"seq 2 | flock -o l {XARGS}"], 5, running_command(XARGS))
+check_who_is_left(["sh", "-c", f"seq 2 | flock -o l {XARGS}"], 5, running_command(XARGS))
 subprocess.run(["flock", "-n", "l", "true"], check=True)
 
 # Nobody has closed either end of the pipe.
-check(python("""
+check_who_is_left(python("""
 read_end, _ = os.pipe()
 if os.fork() == 0:
     for _ in range(2):
@@ -49,7 +49,7 @@ os._exit(0)
 """), 4, lambda everyone: everyone[2:])
 
 # The script captures its child's output, but has kept the write end too.
-check(python("""
+check_who_is_left(python("""
 import select
 os.dup2(0, 2)
 lock = open('l', 'w')
@@ -60,7 +60,7 @@ select.select([read_end], [], [])
 """), 2, lambda everyone: everyone[:1])
 
 # Cat only queues behind the cycle, but it has inherited the write end of its own input.
-check(python("""
+check_who_is_left(python("""
 read_end, write_end = os.pipe()
 subprocess.Popen(['cat'], stdin=read_end, pass_fds=[write_end])
 subprocess.Popen(['seq', '900000'], stdout=subprocess.PIPE).wait()

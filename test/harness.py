@@ -94,6 +94,11 @@ def named(report, pattern):
     return set(re.findall(r"\((\d+)[,)]", "".join(lines)))
 
 
+def children_of(job):
+    """The IDs of the top process's children, oldest first."""
+    return pathlib.Path(f"/proc/{job.pid}/task/{job.pid}/children").read_text().split()
+
+
 def waits_of(pid):
     """The system calls that a process's threads are in. There are none once it has exited."""
     calls = []
@@ -132,8 +137,10 @@ def follow_advice(job, report):
     job.wait(timeout=30)
 
 
-def check(command, verdict, *patterns):
-    with running(command) as job:
+def check(command, verdict, *patterns, stdout=subprocess.DEVNULL, is_stuck=False):
+    """Follows the advice if it's a deadlock, or the job is known to be stuck. Returns the report."""
+    with running(command, stdout) as job:
         report = await_report(job, verdict, *patterns)
-        if verdict == DEADLOCK:
+        if verdict == DEADLOCK or is_stuck:
             follow_advice(job, report)
+        return report

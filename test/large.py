@@ -3,6 +3,7 @@
 import sys
 
 from harness import DEADLOCK, NO_DEADLOCK, await_report, check, last_output, python, running
+from snippets import pool_of_cats
 
 size = int(sys.argv[1]) if len(sys.argv) > 1 else 300
 
@@ -19,14 +20,8 @@ for _ in range({size}):
 check(python(CHAIN + "os.read(output, 1)"), DEADLOCK, f"and {size - 4} others are waiting")
 check(python(CHAIN + "time.sleep(300)"), NO_DEADLOCK, "lead to python", "sleeping on a timer")
 
-# Every worker has inherited the queue's write end, so each waits on all of them.
-POOL = f"""
-read_end, write_end = os.pipe()
-for _ in range({size}):
-    subprocess.Popen(['cat'], stdin=read_end, pass_fds=[write_end])
-os.close(write_end)
-os.wait()
-"""
+# Each cat waits on all of them.
+POOL = pool_of_cats(size) + "os.close(write_end); os.wait()"
 check(python(POOL), DEADLOCK, f"Stop .* and {size - 5} others")
 
 # Everyone queues for a lock whose holder is stuck on its own pipe.

@@ -5,6 +5,7 @@ import os
 import re
 
 from harness import DEADLOCK, await_report, follow_advice, python, running
+from snippets import LOCK_BYTES
 
 
 def flock(mode):
@@ -16,18 +17,17 @@ def posix(first, last):
 
 
 def open_file(first, last):
-    span = f"struct.pack('hhqqi4x', fcntl.F_WRLCK, 0, {first}, {last - first + 1}, 0)"
-    return f"fcntl.fcntl(lock, fcntl.F_OFD_SETLKW, {span})"
+    return f"lock_bytes(lock, {first}, {last})"
 
 
 def waiter(request):
     """Keeps the lock once it has it, so that whoever lost goes on waiting."""
-    return python(f"lock = open('lock', 'w'); {request}; time.sleep(300)")
+    return python(LOCK_BYTES + f"lock = open('lock', 'w'); {request}; time.sleep(300)")
 
 
 def expect_advice(held, wanted, freed=0, turns=None, outside=()):
     """The holder is stuck on its own pipe, and has a child for each lock that's wanted."""
-    holder = python(f"""
+    holder = python(LOCK_BYTES + f"""
 lock = open('lock', 'w')
 {held}
 for child in {[waiter(request) for request in wanted]!r}: subprocess.Popen(child)

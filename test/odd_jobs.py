@@ -7,6 +7,7 @@ import signal
 from harness import (
     DEADLOCK, NO_DEADLOCK, POSSIBLE, UNCLEAR, await_report, check, examine, python, running, sample,
 )
+from snippets import LOCK_BYTES
 
 CAT = "cat = subprocess.Popen(['cat'], stdin=subprocess.PIPE)\n"
 HOLD = "lock = open('lock', 'w'); fcntl.flock(lock, fcntl.LOCK_EX)\n"
@@ -19,14 +20,12 @@ lock = open('lock', 'w')
 fcntl.lockf(lock, fcntl.LOCK_EX, 10)
 os.wait() if os.fork() else fcntl.lockf(lock, fcntl.LOCK_EX, 1, 9)
 """), DEADLOCK, "waiting for a lock")
-check(python("""
-def lock(file, byte):
-    fcntl.fcntl(file, fcntl.F_OFD_SETLKW, struct.pack('hhqqi4x', fcntl.F_WRLCK, 0, byte, 1, 0))
+check(python(LOCK_BYTES + """
 files = [open('lock', 'w'), open('lock', 'w')]
-for byte in 0, 1: lock(files[byte], byte)
+for byte in 0, 1: lock_bytes(files[byte], byte, byte)
 me = 1 if os.fork() else 0
 files[1 - me].close()
-lock(files[me], 1 - me)
+lock_bytes(files[me], 1 - me, 1 - me)
 """), DEADLOCK, "could take the lock")
 check(["flock", "twice", "flock", "twice", "true"], DEADLOCK, "itself can release")
 check(

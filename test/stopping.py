@@ -2,7 +2,7 @@
 # Each process to be stopped gets a command that ends it, whatever it does with SIGTERM.
 import re
 
-from harness import DEADLOCK, await_report, follow_advice, python, running
+from harness import DEADLOCK, await_report, children_of, follow_advice, python, running
 
 CATCH = "signal.signal(signal.SIGTERM, lambda *_: None)\n"
 IGNORE = "signal.signal(signal.SIGTERM, signal.SIG_IGN)\n"
@@ -18,8 +18,7 @@ def expect_advice(command, expected, reason=None):
     """In the expected commands, {0} and {1} are the job's children, oldest first."""
     with running(command) as job:
         report = await_report(job, DEADLOCK)
-        with open(f"/proc/{job.pid}/task/{job.pid}/children") as listing:
-            children = listing.read().split()
+        children = children_of(job)
         assert re.findall(r"`(kill .*?)`", report) == [
             line.format(*children) for line in expected
         ], report
