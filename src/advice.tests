@@ -1,20 +1,14 @@
 // Carries out the report's advice on drawn jobs, by Linux's rules, and holds it to its word.
-import ./diagnosis { diagnose }
+import ./examining { report_on, section_of }
 import ./fake_proc {
   FakeFile, FakeProc, flocking, joining_thread, lock_file, lock_line, ofd_locking, posix_locking,
   read_end, waiting_for_any_child, write_end, writing,
 }
 import ./kernel { Proc }
-import ./look { watch }
-import ./report { render }
 
 with Proc = FakeProc.new()
 
-fn advice() -> List<Text> {
-  report = render(diagnose(watch(:x86_64, 10, 3, 1s)))
-  section = report.cut_text("To break it").1 else panic("there's no advice in {report}")
-  section.cut_text("\n\n").0.lines()[1..].map(line => "{line.trim()}")
-}
+fn advice() -> List<Text> { section_of(report_on(10), "To break it") }
 
 fn is_said_to_free(lines: [Text], pid: Int) -> Bool {
   lines.any(line => line.starts_with("That frees") and line.contains("({pid})"))

@@ -1,16 +1,12 @@
 // Waiters whose requests /proc doesn't tell apart, from /proc to the report.
-import ./diagnosis { diagnose }
+import ./examining { report_on }
 import ./fake_proc {
   FakeProc, lock_file, lock_line, ofd_locking, read_end, reading, sleeping, waiting_for_any_child,
   write_end,
 }
 import ./kernel { Proc }
-import ./look { watch }
-import ./report { render }
 
 with Proc = FakeProc.new()
-
-fn report_on(top: Int) -> Text { render(diagnose(watch(:x86_64, top, 3, 1s))) }
 
 // Process 10 waits for any of its workers, from 11 on. Each holds a byte, and may want a range.
 fn FakeProc.start_workers(edit self, workers: [(Int, Str?)]) {

@@ -1,21 +1,20 @@
+import ./examining { take_looks }
 import ./fake_proc {
   FakeProc, joining_thread, lock_file, lock_line, pausing, posix_locking, read_end, reading,
   sleeping, waiting_for, waiting_for_any_child, write_end, writing,
 }
 import ./kernel { Proc }
-import ./look { first_look, watch }
+import ./look { first_look }
 
 with Proc = FakeProc.new()
 
-fn three_looks() -> List<Look> { watch(:x86_64, 10, 3, 1s) }
-
-fn found() -> List<Int> { deadlocked(three_looks()).keys().sorted() }
+fn found() -> List<Int> { deadlocked(take_looks(3)).keys().sorted() }
 
 test "the spec's export is deadlocked, but only after three looks" {
   Proc.start_export()
   Proc.start_thread(12, 11, joining_thread)
   expect found() == [10, 11]
-  expect deadlocked(three_looks()[..2]).is_empty()
+  expect deadlocked(take_looks(3)[..2]).is_empty()
 }
 
 type WayOut = outsider | thread | timer | alarm | named_pipe | hidden_process | stopped
@@ -37,7 +36,7 @@ test "it's no deadlock if there's any way out" {
 
 test "it's no deadlock if one look differs from the others" {
   Proc.start_export()
-  var looks = three_looks()
+  var looks = take_looks(3)
   match each(0..4) {
     0 => Proc.tasks[11].switches += 1
     1 => Proc.tasks[11].started += 1

@@ -1,30 +1,28 @@
+import ./examining { diagnosis_of, take_looks, with_another_look }
 import ./fake_proc {
   FakeProc, lock_file, lock_line, ofd_locking, pausing, read_end, reading, sleeping, write_end,
   writing,
 }
 import ./kernel { Proc }
-import ./look { next_look, watch }
 
 with Proc = FakeProc.new()
 
-fn examine(top: Int = 10) -> Diagnosis { diagnose(watch(:x86_64, top, 3, 1s)) }
-
 test "each verdict" {
   Proc.start_export()
-  expect examine().verdict() == :deadlock
+  expect diagnosis_of(10).verdict() == :deadlock
   Proc.tasks[10].timers = "ID: 0"
-  expect examine().verdict() == :possible_deadlock
+  expect diagnosis_of(10).verdict() == :possible_deadlock
   Proc.tasks[10].call = pausing
-  expect examine().verdict() == :unclear
+  expect diagnosis_of(10).verdict() == :unclear
   Proc.tasks[10].call = sleeping
-  expect examine().verdict() == :no_deadlock
+  expect diagnosis_of(10).verdict() == :no_deadlock
 }
 
 test "a hidden process or an unseen reader is a dead end, and isn't stuck" {
   Proc.start_export()
   Proc.tasks[10].unseen = :hidden
-  expect examine().dead_ends() == [10, 11]
-  expect examine().stuck.is_empty()
+  expect diagnosis_of(10).dead_ends() == [10, 11]
+  expect diagnosis_of(10).stuck.is_empty()
 }
 
 test "an upgrade that waits for an unseen reader isn't waiting for its own copy of the file" {
@@ -34,7 +32,7 @@ test "an upgrade that waits for an unseen reader isn't waiting for its own copy 
   Proc.tasks[3].started = 3
   Proc.tasks[1].unseen = :hidden
   Proc.lock_lines = [lock, lock, "-> {lock_line("OFDLCK", "WRITE", -1)}"]
-  expect examine().verdict() != :deadlock
+  expect diagnosis_of(10).verdict() != :deadlock
 }
 
 test "and it only may be waiting for whoever blocks a stranger's request" {
@@ -47,33 +45,31 @@ test "and it only may be waiting for whoever blocks a stranger's request" {
   Proc.tasks[1].unseen = :hidden
   Proc.lock_lines = [shared_lock, shared_lock, other_byte, "-> {other_byte}"]
   Proc.lock_lines.push("-> {lock_line("OFDLCK", "WRITE", -1, "5 5")}")
-  expect examine().verdict() == :possible_deadlock and examine().dead_ends() == [10]
+  expect diagnosis_of(10).verdict() == :possible_deadlock and diagnosis_of(10).dead_ends() == [10]
 }
 
 test "busy processes that are caught waiting for each other aren't suspected" {
   Proc.start(10, "ping", 1, reading(0), [read_end(7), write_end(8)])
   Proc.start(11, "pong", 10, reading(0), [read_end(8), write_end(7)])
-  var looks = watch(:x86_64, 10, 2, 1s)
+  looks = take_looks(2)
   Proc.tasks[11].switches += 1
   Proc.tasks[11].bytes_moved += 2
-  looks.push(next_look(:x86_64, looks[1]))
-  expect diagnose(looks).verdict() == :no_deadlock
+  expect diagnose(with_another_look(looks)).verdict() == :no_deadlock
 }
 
 test "a deadlock elsewhere counts only if it holds up the job" {
   Proc.start_export()
   Proc.tasks[10].files.push(read_end(8))
   Proc.start(20, "job", 1, writing(0), [write_end(8)])
-  expect examine(20).cycles == [Set.of([10, 11])]
+  expect diagnosis_of(20).cycles == [Set.of([10, 11])]
   Proc.start(30, "other reader", 1, sleeping, [read_end(8)])
-  expect examine(20).verdict() == :no_deadlock
+  expect diagnosis_of(20).verdict() == :no_deadlock
 }
 
 test "a process that exits between looks is remembered" {
   Proc.start_export()
-  var looks = watch(:x86_64, 10, 2, 1s)
+  looks = take_looks(2)
   Proc.tasks.swap_remove(11)
-  looks.push(next_look(:x86_64, looks[1]))
-  diagnosis = diagnose(looks)
+  diagnosis = diagnose(with_another_look(looks))
   expect diagnosis.cycles.is_empty() and diagnosis.vanished().values() == ["gzip"]
 }

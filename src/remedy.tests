@@ -1,17 +1,16 @@
 import random
-import ./diagnosis { diagnose }
+import ./examining { diagnosis_of }
 import ./fake_proc {
   FakeProc, flocking, lock_file, lock_line, read_end, reading, waiting_for, waiting_for_any_child,
   write_end, writing,
 }
 import ./kernel { Proc }
-import ./look { watch }
 import ./world { draw_world, top }
 
 with Proc = FakeProc.new()
 
 fn remedies(root: Int = 10) -> List<Remedy> {
-  found = diagnose(watch(:x86_64, root, 3, 1s))
+  found = diagnosis_of(root)
   found.cycles.map(cycle => suggest(found, cycle)).sorted_by(remedy => remedy.stop.key_at(0))
 }
 
@@ -101,7 +100,7 @@ test "where no one wait's end is enough, it still stops only the younger of each
 test "the quick trial of a choice agrees with the proved one" (seed: u64) {
   var rng = random.stream(seed, each(0..20))
   with Proc = draw_world(edit rng).as_proc() {
-    found = diagnose(watch(:x86_64, top, 3, 1s))
+    found = diagnosis_of(top)
     for cycle in found.cycles {
       waits = found.waits.within(cycle)
       tangle = Tangle(waits, cycle)

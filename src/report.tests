@@ -1,22 +1,12 @@
-import ./diagnosis { diagnose }
+import ./examining { doubts_on, report_after, report_on, take_looks, with_another_look }
 import ./fake_proc {
   FakeFile, FakeProc, flocking, joining_thread, lock_file, lock_line, pausing, polling,
   posix_locking, read_end, reading, sleeping, socket, waiting_for, waiting_for_any_child, write_end,
   writing,
 }
 import ./kernel { Proc }
-import ./look { next_look, watch }
 
 with Proc = FakeProc.new()
-
-fn report_on(top: Int) -> Text { render(diagnose(watch(:x86_64, top, 3, 1s))) }
-
-fn two_looks() -> List<Look> { watch(:x86_64, 10, 2, 1s) }
-
-fn report_after(take looks: List<Look>) -> Text {
-  looks.push(next_look(:x86_64, looks[1]))
-  render(diagnose(looks))
-}
 
 test "the spec's story" {
   Proc.start_export()
@@ -70,7 +60,7 @@ test "those who are stopped together share a command only if they take SIGTERM a
 test "a command ends in SIGKILL, unless SIGTERM is sure to do or nothing would" {
   response = each(Response.all)
   Proc.start_export()
-  line = how_to_stop(two_looks()[0], [10, 11], response)
+  line = how_to_stop(take_looks(2)[0], [10, 11], response)
   expect line.split('`').filter(part => part.starts_with("kill")).last() == match response {
     :exits => some("kill 10 11")
     :is_unkillable => none
@@ -257,11 +247,6 @@ fn FakeProc.start_flock_behind_a_deadlock(edit self) {
   @start(21, "seq", 20, writing(0), [write_end(7)])
 }
 
-fn doubts_on(top: Int) -> List<Text> {
-  part = report_on(top).cut_text("Why that isn't certain:\n").1 else panic("there's no doubt")
-  part.cut_text("\n\n").0.lines().map(line => "{line.trim()}")
-}
-
 const stuck_for_good = "The cycle is stuck for good, but the job's own wait for it might still end."
 
 test "says whose wait for a deadlock might end, and why" {
@@ -296,10 +281,9 @@ test "says whose wait someone unseen might end" {
 test "or whose wait had another way out in the first look" {
   Proc.start_flock_behind_a_deadlock()
   Proc.start(30, "sharer", 1, sleeping, [Proc.tasks[20].files[0]])
-  var looks = watch(:x86_64, 10, 1, 1s)
+  looks = take_looks(1)
   Proc.tasks.swap_remove(30)
-  looks.push(next_look(:x86_64, looks[0]))
-  expect report_after(looks).contains(
+  expect report_after(with_another_look(looks)).contains(
     "{stuck_for_good}\n  Not every look ruled out help for flock (10) from outside the cycle.\n"
   )
 }
@@ -321,7 +305,7 @@ test "a deadlock says what it assumes of unrelated hidden processes" {
 test "a slow job's report says where the waits lead, and suggests stopping nobody" {
   Proc.start_export()
   Proc.tasks[10].call = sleeping
-  looks = two_looks()
+  looks = take_looks(2)
   Proc.tasks[10].bytes_moved += 4096
   report = report_after(looks)
   expect report.starts_with("No deadlock: the waits lead to export (10), and not around a cycle.")
@@ -347,7 +331,7 @@ test "a cycle isn't denied because one of its processes has a thread that's alwa
 
 test "nor because it has only just closed, or a signal handler writes a heartbeat" {
   Proc.start_export()
-  looks = two_looks()
+  looks = take_looks(2)
   Proc.tasks[10].bytes_moved += 1
   Proc.tasks[10].switches += 1
   expect report_after(looks).starts_with("No deadlock: the job can still move.\n{loose_cycle}\n\n")
@@ -364,7 +348,7 @@ test "says whose wait couldn't be followed, and that a container hides the rest"
 
 test "says who vanished" {
   Proc.start_export()
-  looks = two_looks()
+  looks = take_looks(2)
   Proc.tasks.retain((pid, _) => pid < 10)
   expect report_after(looks) == """
     No deadlock: the job ended while it was being watched.

@@ -1,10 +1,11 @@
 // Draws whole jobs, takes each from /proc to the report, and compares that with the model.
 import random { Rng }
 import ./activity { Direction }
-import ./diagnosis { Verdict, diagnose }
+import ./diagnosis { Verdict }
+import ./examining { diagnosis_of }
 import ./fake_proc { FakeFile, FakeProc, dev_null, epoll, read_end, registration, terminal }
 import ./kernel { FileId, OutputFiles, Proc, ProcFile, ProcFolder }
-import ./look { first_look, watch }
+import ./look { first_look }
 import ./report { render }
 import ./tail { last_output }
 import ./threads { Thread }
@@ -21,7 +22,7 @@ fn any_world(seed: u64) -> World {
 fn look_at(world: World) -> (Verdict, Text) {
   for pid, process in world.processes { Console.print("{pid}: {process}") }
   Console.print("{world.pipes} {world.held} {world.secrecy}")
-  diagnosis = diagnose(watch(:x86_64, top, 3, 1s))
+  diagnosis = diagnosis_of(top)
   report = render(diagnosis)
   for line in report.lines() { Console.print(line) }
   (diagnosis.verdict(), report)
@@ -330,15 +331,15 @@ test "the report says what it couldn't see, and doesn't call that healthy" (seed
   }
 }
 
-// The lines below each "Why that isn't certain".
-fn doubts_in(report: Str) -> List<Text> {
+// The text below each "Why that isn't certain".
+fn doubt_sections(report: Str) -> List<Text> {
   report.split_text("\n\n").filter_map(part => "{try part.strip_prefix("Why that isn't certain:")}")
 }
 
 test "a doubt about who holds a file names all who have yet to receive one" (seed: u64) {
   world = any_world(seed)
   receivers = world.visible().filter(pid => world.processes[pid].has_unreceived_files)
-  for doubts in doubts_in(examine(world).1) {
+  for doubts in doubt_sections(examine(world).1) {
     lines = doubts.lines().filter(line => line.ends_with("has yet to receive."))
     named = named_in(lines.join("").replace("process ", "(").replace(" has", ")"))
     expect named == if doubts.contains("might hold the same pipe") { receivers } else { Set() }
@@ -347,7 +348,7 @@ test "a doubt about who holds a file names all who have yet to receive one" (see
 
 test "a doubt about the job's wait for a deadlock says whose it is" (seed: u64) {
   world = any_world(seed)
-  for doubts in doubts_in(examine(world).1) {
+  for doubts in doubt_sections(examine(world).1) {
     reasons = doubts.cut_text("the job's own wait for it might still end.").1 else continue
     expect not named_in(reasons).is_empty()
     for pid in named_in(reasons.lines().first_where(line => line.contains("a timer")) else "") {
@@ -360,7 +361,7 @@ test "a doubt about a signal names one who catches it, and those of the job who 
   seed: u64,
 ) {
   world = any_world(seed)
-  for doubts in doubts_in(examine(world).1) {
+  for doubts in doubt_sections(examine(world).1) {
     for line in doubts.lines() {
       (catcher, some(senders)) = line.cut_text(", which ") else continue
       if not catcher.contains(" catches SIGUSR") { continue }
@@ -384,7 +385,7 @@ test "each cycle in the job is told, with its spares, and no spare child is stop
     expect told.any(advice => advice.members.has_all(cycle))
   }
 
-  for at, doubts in doubts_in(report) {
+  for at, doubts in doubt_sections(report) {
     members = told[at].members
     expect members.has_all(told[at].stop)
     if doubts.contains("The cycle is stuck for good") { continue }
@@ -522,7 +523,7 @@ test "nor is what ended an event wait, though the process has let go of that sin
   }
 
   with Proc = Changing { before, after, changes_at: each(2 * per_look..=3 * per_look) } {
-    expect diagnose(watch(:x86_64, top, 3, 1s)).verdict() != :deadlock
+    expect diagnosis_of(top).verdict() != :deadlock
   }
 }
 
@@ -587,7 +588,7 @@ test "moving a file to another descriptor during a look doesn't change the verdi
 
 test "--tail adds a section about the job alone, and leaves the rest as it was" (seed: u64) {
   with Proc, OutputFiles = any_world(seed).as_proc() {
-    diagnosis = diagnose(watch(:x86_64, top, 3, 1s))
+    diagnosis = diagnosis_of(top)
     lines = last_output(diagnosis.last_look())
     section = "Last output:\n  {lines.join("\n  ")}\n\n"
     expect render(diagnosis, lines) == render(diagnosis).replace("Commands:", "{section}Commands:")
