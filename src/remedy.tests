@@ -1,11 +1,13 @@
 import random
+import ./drawing { draw_world }
 import ./examining { diagnosis_of }
 import ./fake_proc {
   FakeProc, flocking, lock_file, lock_line, read_end, reading, waiting_for, waiting_for_any_child,
   write_end, writing,
 }
 import ./kernel { Proc }
-import ./world { draw_world, top }
+import ./world { top }
+import ./world_proc { as_proc }
 
 with Proc = FakeProc.new()
 
@@ -99,7 +101,7 @@ test "where no one wait's end is enough, it still stops only the younger of each
 
 test "the quick trial of a choice agrees with the proved one" (seed: u64) {
   var rng = random.stream(seed, each(0..20))
-  with Proc = draw_world(edit rng).as_proc() {
+  with Proc = as_proc(draw_world(edit rng)) {
     found = diagnosis_of(top)
     for cycle in found.cycles {
       waits = found.waits.within(cycle)

@@ -2,6 +2,7 @@
 import random { Rng }
 import ./activity { Direction }
 import ./diagnosis { Verdict }
+import ./drawing { draw_world }
 import ./examining { diagnosis_of }
 import ./fake_proc { FakeFile, FakeProc, dev_null, epoll, read_end, registration, terminal }
 import ./kernel { FileId, OutputFiles, Proc, ProcFile, ProcFolder }
@@ -9,7 +10,8 @@ import ./look { first_look }
 import ./report { render }
 import ./tail { last_output }
 import ./threads { Thread }
-import ./world { Claim, Pipe, Process, World, draw_world, top }
+import ./world { Claim, Pipe, Process, World, top }
+import ./world_proc { as_proc }
 
 const worlds_per_seed = 50
 
@@ -29,7 +31,7 @@ fn look_at(world: World) -> (Verdict, Text) {
 }
 
 fn examine(world: World) -> (Verdict, Text) {
-  with Proc = world.as_proc() { look_at(world) }
+  with Proc = as_proc(world) { look_at(world) }
 }
 
 // The processes that a sentence names, as in "p (11)" or "p (12, outside the job)".
@@ -163,7 +165,7 @@ test "no guess waits for more in a pipe that's shown to be full, or for room in 
   seed: u64,
 ) {
   world = any_world(seed)
-  look = with Proc = world.as_proc() { first_look(:x86_64, top) }
+  look = with Proc = as_proc(world) { first_look(:x86_64, top) }
   var shown = Set<(Int, Direction)>(), guessed = Set<(Int, Direction)>()
   for pid in look.shown() {
     for thread in look.processes[pid].threads {
@@ -421,10 +423,10 @@ test "a thread that moves data between the looks is as much a spare as one aslee
   if asleep.guesses() != world.guesses() { return }
   expected = examine(asleep).0
 
-  var later = world.as_proc()
+  var later = as_proc(world)
   later.tasks[pid + 100 * at].switches += 1
   later.tasks[pid].bytes_moved += 1
-  with Proc = Changing { before: world.as_proc(), after: later, changes_at } {
+  with Proc = Changing { before: as_proc(world), after: later, changes_at } {
     verdict = look_at(world).0
     if verdict is :deadlock | :possible_deadlock or expected is :deadlock | :possible_deadlock {
       expect verdict == expected
@@ -459,7 +461,7 @@ Changing is Proc {
 }
 
 fn reads_per_look(world: World) -> Int {
-  with Proc = world.as_proc() {
+  with Proc = as_proc(world) {
     _ = first_look(:x86_64, top)
     Proc.read.calls.size
   }
@@ -476,7 +478,7 @@ test "a process may exit at any point in the looks" (seed: u64) {
   per_look = reads_per_look(before)
   changes_at = rng.between(if leaver == top { per_look + 1 } else { 0 }, 3 * per_look)
   Console.print("{leaver} exits at read {changes_at}, of {per_look} in each look")
-  with Proc = Changing { before: before.as_proc(), after: after.as_proc(), changes_at } {
+  with Proc = Changing { before: as_proc(before), after: as_proc(after), changes_at } {
     (_, report) = look_at(before)
     is_before_last_look = changes_at <= 2 * per_look
     for cycle in called_deadlocked(report) {
@@ -499,7 +501,7 @@ test "a process's timer isn't overlooked because it exits while it's being read"
   before.processes[11] = Process { parent: top, threads: [:transfer(0)], trigger: :timer }
   after = before.without(Set.of([11]))
   changes_at = each(0..=3 * reads_per_look(before))
-  with Proc = Changing { before: before.as_proc(), after: after.as_proc(), changes_at } {
+  with Proc = Changing { before: as_proc(before), after: as_proc(after), changes_at } {
     expect look_at(before).0 != :deadlock
   }
 }
@@ -573,7 +575,7 @@ test "moving a file to another descriptor during a look doesn't change the verdi
   is_main_thread = rng.chance(0.5)
   world.processes[pid].threads = if is_main_thread { [:sleep] } else { [:join, :sleep] }
 
-  var machine = world.as_proc()
+  var machine = as_proc(world)
   if not machine.tasks.has(pid) { return }
   for _, edit task in machine.tasks {
     if task.pid != pid { continue }
@@ -587,7 +589,7 @@ test "moving a file to another descriptor during a look doesn't change the verdi
 }
 
 test "--tail adds a section about the job alone, and leaves the rest as it was" (seed: u64) {
-  with Proc, OutputFiles = any_world(seed).as_proc() {
+  with Proc, OutputFiles = as_proc(any_world(seed)) {
     diagnosis = diagnosis_of(top)
     lines = last_output(diagnosis.last_look())
     section = "Last output:\n  {lines.join("\n  ")}\n\n"

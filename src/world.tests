@@ -1,20 +1,10 @@
 // A model of a machine's processes, pipes and locks, by Linux's rules. It knows everything, hidden
-// or not, and shares no code with the program.
-import random { Rng }
-import ./fake_proc {
-  FakeFile, FakeProc, dev_null, epoll, epolling, flocking, input, output, polling,
-  polling_for_a_while, registration, terminal, joining_thread, lock_file, ofd_locking, pidfd,
-  pausing, posix_locking, read_end, reading, sleeping, socket, waiting_by_id, waiting_by_pidfd,
-  waiting_for, waiting_for_any_child, write_end, writing,
-}
+// or not, and shares no code with the program. drawing.tests draws its worlds, and world_proc.tests
+// shows one as /proc would.
 
-// The job and its visible neighbors descend from one shell. The daemon is older, and is hidden.
-// The stranger is no relation either, but can be seen.
+// The job and its visible neighbors descend from one shell.
 pub const top = 10
-const shell = 5
-const stranger = 4
-const daemon = 3
-const exited_taker = 77
+pub const shell = 5
 
 pub type Kind = flock | posix | open_file
 
@@ -45,7 +35,7 @@ pub fn Claim.looks_like(self, other: Claim) -> Bool {
   @file == other.file and @kind == other.kind and (@kind == :open_file or @taker == other.taker)
 }
 
-fn Claim.is_upgraded_by(self, wanted: Claim) -> Bool {
+pub fn Claim.is_upgraded_by(self, wanted: Claim) -> Bool {
   wanted.upgradable is not none and @upgradable == wanted.upgradable
 }
 
@@ -63,6 +53,9 @@ pub data Watch {
 }
 
 pub type Extra = socket | terminal | null
+
+// What a descriptor leads to. An inbox is a socket with files in it that are yet to be received.
+pub type Opened = lock(Claim) | end(End) | inbox | extra(Extra)
 
 pub type Call =
   | sleep
@@ -108,7 +101,7 @@ pub fn World.children(self, parent: Int) -> List<Int> {
   @processes.keys().filter(pid => @processes[pid].parent == parent)
 }
 
-fn World.ends_held_by(self, pid: Int) -> List<End> {
+pub fn World.ends_held_by(self, pid: Int) -> List<End> {
   var ends = List<End>()
   for pipe, holders in @pipes {
     if holders.readers.has(pid) { ends.push(End { pipe, is_for_writing: false }) }
@@ -132,9 +125,26 @@ fn World.is_waited_at(self, end: End) -> Bool {
   }))
 }
 
+// The process's descriptors, in order, apart from any that it opens for a call.
+pub fn World.descriptors(self, pid: Int) -> List<Opened> {
+  process = @processes[pid]
+  held = @held.filter(lock => lock.owners.has(pid))
+  if process.has_unreceived_files {
+    return held.filter(lock => lock.kind == :posix).map(lock => Opened.lock(lock)) + [:inbox]
+  }
+
+  var opened = held.map(lock => Opened.lock(lock)) + @ends_held_by(pid).map(end => Opened.end(end))
+  opened.grow_to(3, :extra(:null))
+  if process.output is some(pipe) {
+    output = Opened.end(End { pipe, is_for_writing: true })
+    opened.swap(1, opened.find(output) else panic("it holds its own output"))
+  }
+
+  opened + [:extra(process.extra)]
+}
+
 pub fn World.end_at(self, pid: Int, fd: Int) -> End? {
-  file = @files_of(pid).get(fd)
-  @ends_held_by(pid).first_where(end => file == @pipe_end(end.pipe, end.is_for_writing))
+  if @descriptors(pid).get(fd) is some(:end(end)) { end } else { none }
 }
 
 fn World.hears_children(self, pid: Int) -> Bool {
@@ -215,7 +225,7 @@ pub fn World.obstacles(self, pid: Int, call: Call) -> List<List<Int>> {
 }
 
 // A POSIX lock is the process's, so taking the same one again changes nothing.
-fn World.grant(edit self, lock: Claim) {
+pub fn World.grant(edit self, lock: Claim) {
   if edit @held.first_where(held => held.is_upgraded_by(lock)) is some(held) {
     held.is_exclusive = true
   } else if lock.kind != :posix or not @held.has(lock) {
@@ -488,414 +498,8 @@ pub fn World.job(self) -> Set<Int> {
   job
 }
 
-fn draw_some(edit rng: Rng, pids: [Int]) -> List<Int> {
-  rng.sample(pids, if rng.chance(0.7) { 1 } else { 2 })
-}
-
-// Some faults only show where all the waits are alike, so each world leans one way.
-data Style { kinds: List<Kind>, pipe_share: F64 }
-
-fn draw_claim(edit rng: Rng, style: Style, owners: [Int]) -> Claim {
-  kind = style.kinds[rng.below(style.kinds.size)]
-  first = rng.below(2)
-  Claim {
-    file: if rng.chance(0.8) { 0 } else { 1 },
-    kind,
-    is_exclusive: rng.chance(0.5),
-    bytes: (first, rng.between(first, 2)),
-    taker: owners[0],
-    owners: if kind == :posix { [owners[0]] } else { copy owners },
-  }
-}
-
-fn World.draw_call(edit self, edit rng: Rng, style: Style, pid: Int) -> Call {
-  children = @children(pid)
-  match rng.below(20) {
-    0 => :sleep
-    1 => :pause
-    2..=7 if not children.is_empty() =>
-      :wait(if rng.chance(0.5) { rng.choice(children) } else { none })
-    _ if pid != daemon and rng.chance(style.pipe_share) => {
-      at = rng.below(@pipes.size)
-      edit pipe = @pipes[at]
-      if pipe.is_full { pipe.writers.push_unique(pid) } else { pipe.readers.push_unique(pid) }
-      :transfer(at)
-    }
-    else => {
-      // Requests go to a file that's locked, or few would have to wait.
-      wanted = draw_claim(edit rng, style, [pid])
-      aim = rng.choice(@held) else return :lock(wanted)
-      :lock(Claim { ..wanted, file: aim.file, is_exclusive: rng.chance(0.7) })
-    }
-  }
-}
-
-// Gives the process an open-file read lock, which others may have inherited, and asks to make that
-// exclusive. Someone else has a read lock that looks just the same.
-fn World.draw_upgrade(edit self, edit rng: Rng, pid: Int, family: [Int]) {
-  others = Claim {
-    file: 0,
-    kind: :open_file,
-    is_exclusive: false,
-    bytes: (5, 5),
-    taker: pid,
-    owners: rng.sample(@processes.keys(), 1),
-  }
-
-  owners = Set.of([pid] + draw_some(edit rng, family)).keys()
-  own = Claim { ..others, owners, upgradable: pid }
-  @held += [others, own]
-  @processes[pid].threads = [:lock(Claim { ..own, is_exclusive: true })]
-}
-
-// Sends the stranger copies of some pipe ends and open-file locks, which it has yet to receive.
-fn World.draw_stranger(edit self, edit rng: Rng) {
-  @processes[stranger] = Process { parent: 1, has_unreceived_files: true }
-  for edit pipe in @pipes {
-    if rng.chance(0.5) { pipe.readers.push(stranger) }
-    if rng.chance(0.5) { pipe.writers.push(stranger) }
-  }
-
-  for edit held in @held {
-    if held.kind != :posix and rng.chance(0.5) { held.owners.push(stranger) }
-  }
-}
-
-// Gives a process another thread or, if there's room, has it wait for any child and start one.
-fn World.draw_spare(edit self, edit rng: Rng, family: [Int]) {
-  pid = family[rng.below(family.size)]
-  call: Call = if rng.chance(0.3) { :spin } else if rng.chance(0.3) { :pause } else { :sleep }
-  if family.size < 6 and not @children(pid).is_empty() {
-    @processes[pid].threads = [:wait(none)]
-    @processes[top + family.size] = Process { parent: pid, threads: [call] }
-  } else {
-    @processes[pid].threads.push(call)
-  }
-}
-
-// Puts one of a process's threads in epoll or poll, and has the process read a pipe.
-fn World.draw_event_wait(edit self, edit rng: Rng, pid: Int) {
-  at = rng.below(@processes[pid].threads.size)
-  if @processes[pid].has_unreceived_files { return }
-  if rng.chance(0.5) { @pipes[rng.below(@pipes.size)].readers.push_unique(pid) }
-
-  var watch = Watch { is_epoll: rng.chance(0.5), has_time_limit: rng.chance(0.1) }
-  extra: Extra = if rng.chance(0.8) { :null } else if rng.chance(0.5) { :socket } else { :terminal }
-  if watch.is_epoll {
-    watch.ends = @ends_held_by(pid).filter(_ => rng.chance(0.7))
-    watch.registers_extra = extra != :null and rng.chance(0.5)
-  }
-
-  edit process = @processes[pid]
-  process.threads[at] = :events(watch)
-  process.extra = extra
-  if rng.chance(0.1) { process.trigger = :sigchld }
-}
-
-// Makes a pipeline of some of the family. The first is blocked on a full pipe, those in the middle
-// are in poll, and the last may be doing anything.
-fn World.draw_pipeline(edit self, edit rng: Rng, family: [Int]) {
-  able = family.filter(pid => not @processes[pid].has_unreceived_files)
-  if able.size < 3 { return }
-  var stages = rng.sample(able, rng.between(3, min(able.size, 4)))
-  rng.shuffle(edit stages)
-  for at, pid in stages[..stages.size - 1] {
-    pipe = @pipes.size
-    @pipes.push(Pipe { readers: [stages[at + 1]], writers: [pid], is_full: true, is_named: false })
-    edit process = @processes[pid]
-    process.output = pipe
-    process.extra = :null
-    process.threads = [
-      if at == 0 {
-        :transfer(pipe)
-      } else {
-        :events(Watch { is_epoll: false, has_time_limit: false })
-      },
-    ]
-  }
-
-  if rng.chance(0.2) {
-    @pipes[@pipes.size - 1].is_full = false
-    @processes[stages[stages.size - 1]].threads = [:transfer(@pipes.size - 1)]
-  }
-}
-
-// Has one of the family lead a session, which most of the younger ones are in.
-fn World.draw_session(edit self, edit rng: Rng, family: [Int]) {
-  leader = family[rng.below(family.size - 1)]
-  @has_terminals = rng.chance(0.8)
-  for pid in family {
-    if pid == leader or (pid > leader and rng.chance(0.9)) { @processes[pid].leader = leader }
-    @processes[pid].ignores_sighup = rng.chance(0.3)
-  }
-}
-
-// Gives each of the family a byte of its own, and has most of them ask for one or two of the
-// others.
-fn World.draw_byte_workers(edit self, edit rng: Rng, family: [Int]) {
-  locks = family.map(pid => {
-    Claim {
-      file: 1,
-      kind: :open_file,
-      is_exclusive: true,
-      bytes: (pid, pid),
-      taker: pid,
-      owners: [pid],
-    }
-  })
-
-  for at, own in locks {
-    @held.push(own)
-    if @processes[own.taker].has_unreceived_files or rng.chance(0.25) { continue }
-    first = family[(at + rng.between(1, family.size - 1)) % family.size]
-    bytes = (first, if rng.chance(0.2) and first + 1 != own.taker { first + 1 } else { first })
-    @processes[own.taker].threads = [:lock(Claim { ..own, bytes })]
-  }
-}
-
-pub fn draw_world(edit rng: Rng) -> World {
-  var world = World {}
-  style = Style {
-    kinds: rng.sample(Kind.all, rng.between(1, 3)),
-    pipe_share: F64(rng.below(4)) / 4,
-  }
-
-  family = List.filled_by(rng.between(2, 6), at => top + at)
-  has_secrets = rng.chance(0.4)
-  if has_secrets {
-    world.processes[daemon] = Process { parent: 1, is_hidden: true }
-    world.secrecy = if rng.chance(0.5) { :files } else { Secrecy.all[rng.between(1, 2)] }
-  }
-
-  for pid in family {
-    world.processes[pid] = Process {
-      parent: if pid == top or rng.chance(0.2) { shell } else { rng.between(top, pid - 1) },
-      trigger: if rng.chance(0.2) { rng.choice(Trigger.all) } else { none },
-      is_hidden: has_secrets and pid != top and rng.chance(0.25),
-      has_unshared_files: rng.chance(0.5),
-      waits_by: WaitCall.all[rng.below(3)],
-    }
-  }
-
-  for _ in 0..rng.between(1, 3) {
-    world.pipes.push(Pipe {
-      readers: draw_some(edit rng, family),
-      writers: draw_some(edit rng, family),
-      is_full: rng.chance(0.5),
-      is_named: rng.chance(0.1),
-    })
-  }
-
-  for _ in 0..rng.between(1, 6) {
-    owners: List<Int> = if has_secrets and rng.chance(0.2) {
-      [daemon]
-    } else {
-      draw_some(edit rng, family)
-    }
-
-    var lock = draw_claim(edit rng, style, owners)
-    if lock.kind == :flock and rng.chance(0.3) { lock.taker = exited_taker }
-    if not world.held.any(held => held.shuts_out(lock)) { world.grant(lock) }
-  }
-
-  for pid in world.processes.keys() {
-    var calls: List<Call> = [world.draw_call(edit rng, style, pid)]
-    if rng.chance(0.15) { calls.push(world.draw_call(edit rng, style, pid)) }
-    if rng.chance(0.15) { calls.insert(rng.below(2), :join) }
-    world.processes[pid].threads = calls
-  }
-
-  if rng.chance(0.1) {
-    world.draw_upgrade(edit rng, family[rng.below(family.size)], family)
-  }
-
-  if rng.chance(0.15) {
-    edit receiver = world.processes[family[rng.below(family.size)]]
-    receiver.threads = [:sleep]
-    receiver.has_unreceived_files = true
-  }
-
-  if rng.chance(0.1) {
-    edit sleeper = world.processes[family[rng.below(family.size)]]
-    sleeper.threads = [:join, :sleep]
-    sleeper.has_unshared_files = true
-  }
-
-  if rng.chance(0.08) { world.draw_stranger(edit rng) }
-  if rng.chance(0.3) { world.draw_spare(edit rng, family) }
-  if rng.chance(0.4) {
-    for pid in draw_some(edit rng, family) { world.draw_event_wait(edit rng, pid) }
-  }
-
-  if rng.chance(0.2) {
-    signal: Trigger = if rng.chance(0.5) { :sigusr1 } else { :sigusr2 }
-    for pid in draw_some(edit rng, family) { world.processes[pid].trigger = signal }
-  }
-
-  if rng.chance(0.1) { world.draw_byte_workers(edit rng, family) }
-  if rng.chance(0.15) { world.draw_pipeline(edit rng, family) }
-  if rng.chance(0.4) { world.draw_session(edit rng, family) }
-  world.settle()
-  world
-}
-
-// The two locked files have the same inode number, on different disks.
-fn Claim.line(self) -> Text {
-  mode = if @is_exclusive { "WRITE" } else { "READ" }
-  file = "fe:0{@file}:99"
-  match @kind {
-    :flock => "FLOCK  ADVISORY  {mode} {@taker} {file} 0 EOF"
-    :posix => "POSIX  ADVISORY  {mode} {@taker} {file} {@bytes.0} {@bytes.1}"
-    :open_file => "OFDLCK ADVISORY  {mode} -1 {file} {@bytes.0} {@bytes.1}"
-  }
-}
-
-fn Claim.opened(self, lock: Text? = none) -> FakeFile {
-  FakeFile { ..lock_file(lock), mount: 2 + @file, device: 2 + @file, path: "/disk{@file}/lock" }
-}
-
-fn World.pipe_end(self, at: Int, is_for_writing: Bool) -> FakeFile {
-  end = if is_for_writing { write_end(at + 1) } else { read_end(at + 1) }
-  FakeFile { ..end, path: if @pipes[at].is_named { "/run/fifo{at}" } else { none } }
-}
-
-fn World.files_of(self, pid: Int) -> List<FakeFile> {
-  held = @held.filter(lock => lock.owners.has(pid))
-  if @processes[pid].has_unreceived_files {
-    posix = held.filter(lock => lock.kind == :posix)
-    return posix.map(lock => lock.opened(lock.line())) + [socket(1)]
-  }
-
-  var files = held.map(lock => lock.opened(lock.line()))
-  for at, pipe in @pipes {
-    if pipe.readers.has(pid) { files.push(@pipe_end(at, false)) }
-    if pipe.writers.has(pid) { files.push(@pipe_end(at, true)) }
-  }
-
-  files.grow_to(3, dev_null)
-  if @processes[pid].output is some(pipe) {
-    files.swap(1, files.find(@pipe_end(pipe, true)) else panic("it holds its own output"))
-  }
-
-  files + [@extra_of(pid)]
-}
-
-fn World.extra_of(self, pid: Int) -> FakeFile {
-  match @processes[pid].extra {
-    :socket => socket(0)
-    :terminal => terminal
-    :null => dev_null
-  }
-}
-
-// Returns the call as /proc shows it, and opens the file that it needs.
-fn World.syscall(self, pid: Int, call: Call, edit files: List<FakeFile>) -> Text {
-  match call {
-    :sleep | :spin => sleeping
-    :pause => pausing
-    :join => joining_thread
-    :wait(none) => waiting_for_any_child
-    :wait(some(child)) => match @processes[pid].waits_by {
-      :wait4 => waiting_for(child)
-      :waitid => waiting_by_id(child)
-      :pidfd => {
-        files.push(pidfd(child))
-        waiting_by_pidfd(files.size - 1)
-      }
-    }
-    :transfer(at) => {
-      fd = files.find(@pipe_end(at, @pipes[at].is_full)) else panic("it holds its own end")
-      if @pipes[at].is_full { writing(fd) } else { reading(fd) }
-    }
-    :events(watch) if not watch.is_epoll => if watch.has_time_limit {
-      polling_for_a_while
-    } else {
-      polling
-    }
-    :events(watch) => {
-      var watched = watch.ends.map(end => @pipe_end(end.pipe, end.is_for_writing))
-      if watch.registers_extra { watched.push(@extra_of(pid)) }
-      lines = watched.map(file => {
-        fd = files.find(file) else panic("it registered its own files")
-        registration(fd, file, if file.flags == "01" { output } else { input }, tag: pid)
-      })
-
-      files.push(epoll(lines.join("")))
-      epolling(files.size - 1, if watch.has_time_limit { "0x186a0" } else { "0xffffffff" })
-    }
-    :lock(wanted) if wanted.upgradable is not none => {
-      own = @held.first_where(held => held.is_upgraded_by(wanted)) else panic("it holds that")
-      ofd_locking(files.find(own.opened(own.line())) else panic("it has that open"))
-    }
-    :lock(wanted) => {
-      files.push(wanted.opened())
-      match wanted.kind {
-        :flock => flocking(files.size - 1, wanted.is_exclusive)
-        :posix => posix_locking(files.size - 1)
-        :open_file => ofd_locking(files.size - 1)
-      }
-    }
-  }
-}
-
 pub fn World.requests(self) -> List<Claim> {
   @processes.values().flat_map(process => {
     process.threads.filter_map(call => if call is :lock(wanted) { wanted } else { none })
   })
-}
-
-// Deals the files out among the threads, each of which also keeps the one that it's waiting on.
-// Something else takes the place of the rest, so that all the threads list the same descriptors.
-fn unshare(edit machine: FakeProc, threads: [Int]) {
-  for at, id in threads {
-    edit task = machine.tasks[id]
-    for fd in 0..task.files.size {
-      if fd % threads.size == at or "{task.call} ".contains(" {fd.hex(1)} ") { continue }
-      task.files[fd] = FakeFile { inode: 500, kind: :regular }
-    }
-  }
-}
-
-pub fn World.as_proc(self) -> FakeProc {
-  var machine = FakeProc.new()
-  machine.tasks[1].started = 1
-  machine.start(shell, "sh", 1, sleeping)
-  machine.tasks[shell].started = shell
-  for pid, process in @processes {
-    var files = @files_of(pid)
-    calls = process.threads.map(call => @syscall(pid, call, edit files))
-    machine.start(pid, "p", process.parent, calls[0], files)
-    edit task = machine.tasks[pid]
-    task.started = pid
-    task.session = process.leader else if pid < shell { pid } else { shell }
-    if @has_terminals { task.terminal = 0x8800 }
-    if process.ignores_sighup { task.ignored = 1 }
-    task.switches += process.wakings
-    if process.is_hidden { task.unseen = :hidden }
-    match process.trigger {
-      none => {}
-      some(:timer) => task.timers = "ID: 0"
-      some(:sigalrm) => task.caught = 0x2000
-      some(:sigchld) => task.caught = 0x10000
-      some(:sigusr1) => task.caught = 0x200
-      some(:sigusr2) => task.caught = 0x800
-    }
-
-    for at in 1..calls.size { machine.start_thread(pid + 100 * at, pid, calls[at]) }
-    for at, call in process.threads {
-      if call is :spin { machine.tasks[pid + 100 * at].state = "R" }
-    }
-
-    // Outside the job, the program may take threads to share their descriptors.
-    if process.has_unshared_files and @job().has(pid) {
-      unshare(edit machine, List.filled_by(calls.size, at => pid + 100 * at))
-    }
-  }
-
-  if @hides_anyone() { machine.tasks[1].unseen = :hidden }
-  machine.hides_details = @secrecy == :details
-  if @secrecy == :existence { machine.tasks.retain((_, task) => task.unseen is none) }
-  machine.lock_lines =
-    @held.map(held => held.line()) + @requests().map(wanted => "-> {wanted.line()}")
-  machine
 }
