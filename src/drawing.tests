@@ -10,12 +10,96 @@ const stranger = 4
 const daemon = 3
 const exited_taker = 77
 
-fn draw_some(edit rng: Rng, pids: [Int]) -> List<Int> {
-  rng.sample(pids, if rng.chance(0.7) { 1 } else { 2 })
+// What a plain world may be given, in this order. A later one may replace an earlier one's waits.
+table Feature      | chance: F64 {
+  upgrade          | 0.1
+  receiver         | 0.15
+  unshared_sleeper | 0.1
+  stranger         | 0.08
+  spare            | 0.3
+  event_waits      | 0.4
+  user_signal      | 0.2
+  byte_workers     | 0.1
+  pipeline         | 0.15
+  session          | 0.4
 }
 
 // Some faults only show where all the waits are alike, so each world leans one way.
 data Style { kinds: List<Kind>, pipe_share: F64 }
+
+pub fn draw_world(edit rng: Rng) -> World {
+  style = Style {
+    kinds: rng.sample(Kind.all, rng.between(1, 3)),
+    pipe_share: F64(rng.below(4)) / 4,
+  }
+
+  family = List.filled_by(rng.between(2, 6), at => top + at)
+  var world = World {}
+  world.draw_processes(edit rng, family)
+  world.draw_pipes(edit rng, family)
+  world.draw_locks(edit rng, style, family)
+  world.draw_threads(edit rng, style)
+  for feature in Feature.all {
+    if rng.chance(feature.chance) { world.draw_feature(edit rng, feature, family) }
+  }
+
+  world.settle()
+  world
+}
+
+fn draw_one(edit rng: Rng, pids: [Int]) -> Int { pids[rng.below(pids.size)] }
+
+fn draw_some(edit rng: Rng, pids: [Int]) -> List<Int> {
+  rng.sample(pids, if rng.chance(0.7) { 1 } else { 2 })
+}
+
+fn World.draw_processes(edit self, edit rng: Rng, family: [Int]) {
+  has_secrets = rng.chance(0.4)
+  if has_secrets {
+    @processes[daemon] = Process { parent: 1, is_hidden: true }
+    @secrecy = if rng.chance(0.5) { :files } else { Secrecy.all[rng.between(1, 2)] }
+  }
+
+  for pid in family {
+    @processes[pid] = Process {
+      parent: if pid == top or rng.chance(0.2) { shell } else { rng.between(top, pid - 1) },
+      trigger: if rng.chance(0.2) { rng.choice(Trigger.all) } else { none },
+      is_hidden: has_secrets and pid != top and rng.chance(0.25),
+      has_unshared_files: rng.chance(0.5),
+      waits_by: WaitCall.all[rng.below(3)],
+    }
+  }
+}
+
+fn World.draw_pipes(edit self, edit rng: Rng, family: [Int]) {
+  for _ in 0..rng.between(1, 3) {
+    @pipes.push(Pipe {
+      readers: draw_some(edit rng, family),
+      writers: draw_some(edit rng, family),
+      is_full: rng.chance(0.5),
+      is_named: rng.chance(0.1),
+    })
+  }
+}
+
+fn World.draw_locks(edit self, edit rng: Rng, style: Style, family: [Int]) {
+  for _ in 0..rng.between(1, 6) {
+    is_the_daemons = @processes.has(daemon) and rng.chance(0.2)
+    owners: List<Int> = if is_the_daemons { [daemon] } else { draw_some(edit rng, family) }
+    var lock = draw_claim(edit rng, style, owners)
+    if lock.kind == :flock and rng.chance(0.3) { lock.taker = exited_taker }
+    if not @held.any(held => held.shuts_out(lock)) { @grant(lock) }
+  }
+}
+
+fn World.draw_threads(edit self, edit rng: Rng, style: Style) {
+  for pid in @processes.keys() {
+    var calls: List<Call> = [@draw_call(edit rng, style, pid)]
+    if rng.chance(0.15) { calls.push(@draw_call(edit rng, style, pid)) }
+    if rng.chance(0.15) { calls.insert(rng.below(2), :join) }
+    @processes[pid].threads = calls
+  }
+}
 
 fn draw_claim(edit rng: Rng, style: Style, owners: [Int]) -> Claim {
   kind = style.kinds[rng.below(style.kinds.size)]
@@ -52,9 +136,25 @@ fn World.draw_call(edit self, edit rng: Rng, style: Style, pid: Int) -> Call {
   }
 }
 
-// Gives the process an open-file read lock, which others may have inherited, and asks to make that
+fn World.draw_feature(edit self, edit rng: Rng, feature: Feature, family: [Int]) {
+  match feature {
+    :upgrade => @draw_upgrade(edit rng, family)
+    :receiver => @draw_receiver(edit rng, family)
+    :unshared_sleeper => @draw_unshared_sleeper(edit rng, family)
+    :stranger => @draw_stranger(edit rng)
+    :spare => @draw_spare(edit rng, family)
+    :event_waits => @draw_event_waits(edit rng, family)
+    :user_signal => @draw_user_signal(edit rng, family)
+    :byte_workers => @draw_byte_workers(edit rng, family)
+    :pipeline => @draw_pipeline(edit rng, family)
+    :session => @draw_session(edit rng, family)
+  }
+}
+
+// Gives a process an open-file read lock, which others may have inherited, and asks to make that
 // exclusive. Someone else has a read lock that looks just the same.
-fn World.draw_upgrade(edit self, edit rng: Rng, pid: Int, family: [Int]) {
+fn World.draw_upgrade(edit self, edit rng: Rng, family: [Int]) {
+  pid = draw_one(edit rng, family)
   others = Claim {
     file: 0,
     kind: :open_file,
@@ -68,6 +168,20 @@ fn World.draw_upgrade(edit self, edit rng: Rng, pid: Int, family: [Int]) {
   own = Claim { ..others, owners, upgradable: pid }
   @held += [others, own]
   @processes[pid].threads = [:lock(Claim { ..own, is_exclusive: true })]
+}
+
+// Puts a process to sleep before it has taken its files out of a socket.
+fn World.draw_receiver(edit self, edit rng: Rng, family: [Int]) {
+  edit receiver = @processes[draw_one(edit rng, family)]
+  receiver.threads = [:sleep]
+  receiver.has_unreceived_files = true
+}
+
+// Deals a process's files out between a thread that sleeps and one that waits for it.
+fn World.draw_unshared_sleeper(edit self, edit rng: Rng, family: [Int]) {
+  edit sleeper = @processes[draw_one(edit rng, family)]
+  sleeper.threads = [:join, :sleep]
+  sleeper.has_unshared_files = true
 }
 
 // Sends the stranger copies of some pipe ends and open-file locks, which it has yet to receive.
@@ -85,7 +199,7 @@ fn World.draw_stranger(edit self, edit rng: Rng) {
 
 // Gives a process another thread or, if there's room, has it wait for any child and start one.
 fn World.draw_spare(edit self, edit rng: Rng, family: [Int]) {
-  pid = family[rng.below(family.size)]
+  pid = draw_one(edit rng, family)
   call: Call = if rng.chance(0.3) { :spin } else if rng.chance(0.3) { :pause } else { :sleep }
   if family.size < 6 and not @children(pid).is_empty() {
     @processes[pid].threads = [:wait(none)]
@@ -112,6 +226,15 @@ fn World.draw_event_wait(edit self, edit rng: Rng, pid: Int) {
   process.threads[at] = :events(watch)
   process.extra = extra
   if rng.chance(0.1) { process.trigger = :sigchld }
+}
+
+fn World.draw_event_waits(edit self, edit rng: Rng, family: [Int]) {
+  for pid in draw_some(edit rng, family) { @draw_event_wait(edit rng, pid) }
+}
+
+fn World.draw_user_signal(edit self, edit rng: Rng, family: [Int]) {
+  signal: Trigger = if rng.chance(0.5) { :sigusr1 } else { :sigusr2 }
+  for pid in draw_some(edit rng, family) { @processes[pid].trigger = signal }
 }
 
 // Makes a pipeline of some of the family. The first is blocked on a full pipe, those in the middle
@@ -173,90 +296,4 @@ fn World.draw_byte_workers(edit self, edit rng: Rng, family: [Int]) {
     bytes = (first, if rng.chance(0.2) and first + 1 != own.taker { first + 1 } else { first })
     @processes[own.taker].threads = [:lock(Claim { ..own, bytes })]
   }
-}
-
-pub fn draw_world(edit rng: Rng) -> World {
-  var world = World {}
-  style = Style {
-    kinds: rng.sample(Kind.all, rng.between(1, 3)),
-    pipe_share: F64(rng.below(4)) / 4,
-  }
-
-  family = List.filled_by(rng.between(2, 6), at => top + at)
-  has_secrets = rng.chance(0.4)
-  if has_secrets {
-    world.processes[daemon] = Process { parent: 1, is_hidden: true }
-    world.secrecy = if rng.chance(0.5) { :files } else { Secrecy.all[rng.between(1, 2)] }
-  }
-
-  for pid in family {
-    world.processes[pid] = Process {
-      parent: if pid == top or rng.chance(0.2) { shell } else { rng.between(top, pid - 1) },
-      trigger: if rng.chance(0.2) { rng.choice(Trigger.all) } else { none },
-      is_hidden: has_secrets and pid != top and rng.chance(0.25),
-      has_unshared_files: rng.chance(0.5),
-      waits_by: WaitCall.all[rng.below(3)],
-    }
-  }
-
-  for _ in 0..rng.between(1, 3) {
-    world.pipes.push(Pipe {
-      readers: draw_some(edit rng, family),
-      writers: draw_some(edit rng, family),
-      is_full: rng.chance(0.5),
-      is_named: rng.chance(0.1),
-    })
-  }
-
-  for _ in 0..rng.between(1, 6) {
-    owners: List<Int> = if has_secrets and rng.chance(0.2) {
-      [daemon]
-    } else {
-      draw_some(edit rng, family)
-    }
-
-    var lock = draw_claim(edit rng, style, owners)
-    if lock.kind == :flock and rng.chance(0.3) { lock.taker = exited_taker }
-    if not world.held.any(held => held.shuts_out(lock)) { world.grant(lock) }
-  }
-
-  for pid in world.processes.keys() {
-    var calls: List<Call> = [world.draw_call(edit rng, style, pid)]
-    if rng.chance(0.15) { calls.push(world.draw_call(edit rng, style, pid)) }
-    if rng.chance(0.15) { calls.insert(rng.below(2), :join) }
-    world.processes[pid].threads = calls
-  }
-
-  if rng.chance(0.1) {
-    world.draw_upgrade(edit rng, family[rng.below(family.size)], family)
-  }
-
-  if rng.chance(0.15) {
-    edit receiver = world.processes[family[rng.below(family.size)]]
-    receiver.threads = [:sleep]
-    receiver.has_unreceived_files = true
-  }
-
-  if rng.chance(0.1) {
-    edit sleeper = world.processes[family[rng.below(family.size)]]
-    sleeper.threads = [:join, :sleep]
-    sleeper.has_unshared_files = true
-  }
-
-  if rng.chance(0.08) { world.draw_stranger(edit rng) }
-  if rng.chance(0.3) { world.draw_spare(edit rng, family) }
-  if rng.chance(0.4) {
-    for pid in draw_some(edit rng, family) { world.draw_event_wait(edit rng, pid) }
-  }
-
-  if rng.chance(0.2) {
-    signal: Trigger = if rng.chance(0.5) { :sigusr1 } else { :sigusr2 }
-    for pid in draw_some(edit rng, family) { world.processes[pid].trigger = signal }
-  }
-
-  if rng.chance(0.1) { world.draw_byte_workers(edit rng, family) }
-  if rng.chance(0.15) { world.draw_pipeline(edit rng, family) }
-  if rng.chance(0.4) { world.draw_session(edit rng, family) }
-  world.settle()
-  world
 }
