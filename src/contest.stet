@@ -18,7 +18,7 @@ pub fn contested_requests(look: Look, stopped: Set<Int>, released: [Thread]) -> 
     is_among(thread, result) == may_lose_its_lock(look, thread, stopped)
   }
 
-  queue = look.awaited
+  queue = look.requests
   var is_contending = List.filled(queue.size, false)
   for at, request in queue {
     invariant every marked in 0..queue.size {

@@ -327,7 +327,7 @@ fn Diagnosis.is_dead_end(self, pid: Int, process: Sighting) -> Bool {
   if bytes_moved(@looks, pid) > 0 { return false }
   threads = process.leading_threads()
   if threads.any(thread => thread.activity is :running) { return false }
-  if process.role is not :awaited { return threads.any(thread => thread.activity is :hidden) }
+  if process.role is not :followed { return threads.any(thread => thread.activity is :hidden) }
   if threads.is_empty() {
     return process.threads.any(thread => thread.activity is :on_own_threads)
   }

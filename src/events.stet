@@ -28,14 +28,14 @@ pub data Events {
   waiter: Int,
 
   // These can end the wait. For poll and select, the pipes are a guess.
-  awaited: List<PipeEnd> = [],
+  wanted: List<PipeEnd> = [],
   children: List<Int> = [],
 
   // If there are any, the wait may be for anyone on the network.
   sockets: List<Int> = [],
 
   // All else that it could be watching, and that might wake it. This doesn't depend on the guess.
-  pipes: List<PipeEnd> = [],  // the awaited too
+  pipes: List<PipeEnd> = [],  // the wanted too
   others: List<Int> = [],     // descriptors that aren't followed, such as a terminal
   sharers: List<Int> = [],    // other processes that may have the same epoll, and could add to it
   may_have_hidden_peer: Bool = false,
@@ -43,19 +43,19 @@ pub data Events {
 }
 
 pub fn Events.helpers(self) -> List<Int> {
-  Set.of(@awaited.flat_map(pipe => pipe.peers) + @children).keys().sorted()
+  Set.of(@wanted.flat_map(pipe => pipe.peers) + @children).keys().sorted()
 }
 
 // Those who would all have to exit to end it. If it holds the other end of each of its pipes
 // itself, none would close without it.
 pub fn Events.need(self) -> Need {
-  is_in_own_way = @children.is_empty() and @awaited.all(pipe => pipe.is_own)
+  is_in_own_way = @children.is_empty() and @wanted.all(pipe => pipe.is_own)
   Need { helpers: if is_in_own_way { @helpers() + [@waiter] } else { @helpers() }, kind: :events }
 }
 
 // A slow download mustn't look like even a possible deadlock.
 pub fn Events.is_followed(self) -> Bool {
-  @sockets.is_empty() and not (@awaited.is_empty() and @children.is_empty())
+  @sockets.is_empty() and not (@wanted.is_empty() and @children.is_empty())
 }
 
 // All who might wake it, whatever it's really watching.
@@ -121,7 +121,7 @@ fn Survey.add_all_open(edit self, census: Census, edit events: Events) {
     }
   }
 
-  events.awaited = guess(events, Levels {})
+  events.wanted = guess(events, Levels {})
 }
 
 fn Survey.add_registered(edit self, census: Census, epoll: Descriptor, edit events: Events) {
@@ -152,7 +152,7 @@ fn Survey.add_registered(edit self, census: Census, epoll: Descriptor, edit even
     }
   }
 
-  events.awaited = events.pipes.filter(pipe => pipe.counts())
+  events.wanted = events.pipes.filter(pipe => pipe.counts())
 
   // Every epoll has the same inode, so only what's registered can tell them apart.
   if registrations.is_empty() { return }

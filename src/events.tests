@@ -11,8 +11,8 @@ fn events_in(list: Watchlist) -> Frozen<Events> {
   survey.events(census, 10, list)
 }
 
-fn awaited_in(list: Watchlist) -> List<(Int, List<Int>)> {
-  events_in(list).awaited.map(pipe => (pipe.fd, pipe.peers))
+fn wanted_in(list: Watchlist) -> List<(Int, List<Int>)> {
+  events_in(list).wanted.map(pipe => (pipe.fd, pipe.peers))
 }
 
 test "the guess is the pipes that it can read, and that another process can write to" {
@@ -26,16 +26,16 @@ test "the guess is the pipes that it can read, and that another process can writ
   ])
   Proc.start(20, "peer", 1, sleeping, [read_end(6), write_end(7), read_end(8)])
   Proc.start(21, "peer", 1, sleeping, [write_end(7)])
-  expect awaited_in(:in_memory) == [(2, [20, 21])]
-  expect awaited_in(:empty) == []
+  expect wanted_in(:in_memory) == [(2, [20, 21])]
+  expect wanted_in(:empty) == []
 }
 
 test "the guess leaves out standard input just if another pipe counts" {
   Proc.start(10, "poller", 1, polling, [read_end(7), read_end(8), write_end(8)])
   Proc.start(20, "feeder", 1, sleeping, [write_end(7)])
-  expect awaited_in(:in_memory) == [(0, [20])]
+  expect wanted_in(:in_memory) == [(0, [20])]
   Proc.start(21, "child", 10, sleeping, [write_end(8)])
-  expect awaited_in(:in_memory) == [(1, [21])]
+  expect wanted_in(:in_memory) == [(1, [21])]
 }
 
 test "an epoll waits on just what's registered, for reading or writing" {
@@ -43,7 +43,7 @@ test "an epoll waits on just what's registered, for reading or writing" {
   Proc.start(20, "feeder", 1, sleeping, [write_end(7), write_end(9)])
   Proc.start(21, "reader", 1, sleeping, [read_end(8)])
   Proc.wait_in_epoll(10, [0, 1], each(input, output))
-  expect awaited_in(:in_epoll(3)) == [(0, [20]), (1, [21])]
+  expect wanted_in(:in_epoll(3)) == [(0, [20]), (1, [21])]
 }
 
 test "of a pipe that's open both ways, only the way that's registered counts" {
@@ -52,7 +52,7 @@ test "of a pipe that's open both ways, only the way that's registered counts" {
   Proc.start(21, "reader", 1, sleeping, [read_end(7)])
   (events, peer) = each((input, 20), (output, 21))
   Proc.wait_in_epoll(10, [0], events)
-  expect awaited_in(:in_epoll(1)) == [(0, [peer])]
+  expect wanted_in(:in_epoll(1)) == [(0, [peer])]
 }
 
 test "a registration is followed to its file, though its descriptor now leads elsewhere" {
@@ -62,9 +62,9 @@ test "a registration is followed to its file, though its descriptor now leads el
   Proc.start(21, "other feeder", 1, sleeping, [write_end(8), read_end(7)])
   Proc.wait_in_epoll(10, [0])
   Proc.tasks[10].files[0] = read_end(8)
-  expect awaited_in(:in_epoll(1)) == [(0, [20])]
+  expect wanted_in(:in_epoll(1)) == [(0, [20])]
   Proc.tasks[10].files.push(read_end(7))
-  expect awaited_in(:in_epoll(1)) == [(2, [20])]
+  expect wanted_in(:in_epoll(1)) == [(2, [20])]
 }
 
 test "live children count if it catches SIGCHLD" {

@@ -50,7 +50,7 @@ pub fn pidfd(pid: Int) -> FakeFile {
   FakeFile { inode: 700, mount: 8, device: 8, kind: :other, details: "Pid:\t{pid}\n" }
 }
 
-// Events that an epoll may be asked for. The kernel adds those for errors and hangups.
+// Events that an epoll may be asked for. The kernel adds those for errors and a closed end.
 pub const input = 0x19
 pub const output = 0x1c
 pub const edge_triggered = 0x80000000

@@ -19,7 +19,7 @@ pub data Lock {
 }
 
 // The locks of the whole machine.
-pub data LockTable { held: List<Lock> = [], awaited: List<Lock> = [] }
+pub data LockTable { held: List<Lock> = [], requests: List<Lock> = [] }
 
 pub data LockedFile { device: (u64, u64), inode: u64 }
 
@@ -56,7 +56,7 @@ pub fn parse_table(text: Str) -> LockTable {
   var locks = LockTable {}
   for line in text.lines() {
     lock = parse_lock(line) else continue
-    if line.contains("->") { locks.awaited.push(lock) } else { locks.held.push(lock) }
+    if line.contains("->") { locks.requests.push(lock) } else { locks.held.push(lock) }
   }
 
   locks

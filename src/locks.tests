@@ -11,7 +11,7 @@ test "reads holders and nested waiters, and passes over leases" {
     Lock { kind: :flock, is_exclusive: true, pid: 15, device, inode: 99 },
     Lock { kind: :posix, is_exclusive: false, pid: 28, device, inode: 7, last_byte: 4 },
   ]
-  expect locks.awaited == [
+  expect locks.requests == [
     Lock { kind: :flock, is_exclusive: false, pid: 18, device, inode: 99 },
     Lock {
       kind: :open_file,

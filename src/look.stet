@@ -15,7 +15,7 @@ import ./wait_graph { Wait, WaitGraph, are_up_to }
 
 // Why a look took in a process.
 pub type Role =
-  | awaited    // it's in the job, or the job's waits are followed to it
+  | followed   // it's in the job, or the job's waits are followed to it
   | mentioned  // it can end a wait that isn't followed
   | bystander  // an event wait might hear from it, so it matters whether it's stuck. It isn't shown
 
@@ -23,7 +23,7 @@ pub data Sighting {
   stat: Stat,
   is_in_job: Bool,
   threads: List<Thread>,
-  role: Role = :awaited,
+  role: Role = :followed,
   handlers: Handlers = Handlers {},
   on_sigterm: Response = :exits,
   inner_pids: List<Int> = [],  // its IDs in the PID namespaces below ours
@@ -59,7 +59,7 @@ pub fn Sighting.waits(self) -> List<Wait> {
 pub fn Sighting.is_ambiguous(self) -> Bool { @threads.any(thread => thread.is_ambiguous()) }
 
 // Those to whom its waits are followed.
-pub fn Sighting.awaited(self) -> List<Int> {
+pub fn Sighting.followed_helpers(self) -> List<Int> {
   @threads.flat_map(thread => if thread.needs.is_empty() { [] } else { thread.helpers() })
 }
 
@@ -89,16 +89,16 @@ pub fn Sighting.has_spare_thread(self) -> Bool {
 
 // The children outside the group whose exit would end a wait for one that's in it.
 pub fn Sighting.spare_children(self, group: Set<Int>) -> Set<Int> {
-  awaited = @threads
+  waits_for_children = @threads
     .flat_map(thread => thread.needs)
     .filter(need => need.kind.has_spares and need.helpers.any(child => group.has(child)))
-  Set.of(awaited.flat_map(need => need.helpers)).difference(group)
+  Set.of(waits_for_children.flat_map(need => need.helpers)).difference(group)
 }
 
 pub data Look {
   processes: Map<Int, Sighting> = Map(),
   vanished: Map<Int, Stat> = Map(),  // those that exited while they were being read
-  awaited: List<Lock> = [],          // the requests for locks of the whole machine
+  requests: List<Lock> = [],         // for locks, on the whole machine
   watchers: List<Opening> = [],      // its processes' inotify and fanotify descriptors
   coverage: Coverage = Coverage {},
   is_in_container: Bool = false,
@@ -201,13 +201,13 @@ fn look_from(census: Census, numbering: Numbering, roots: [Int]) -> Look {
   job = census.with_descendants(roots)
   var look = Look { coverage: census.coverage, is_in_container: census.is_in_container() }
   var sightings = Sightings(census, numbering, job)
-  look.take_in(edit sightings, job.keys(), :awaited)
+  look.take_in(edit sightings, job.keys(), :followed)
   helpers = look.processes.map((_, process) => process.helpers()).join([])
   look.take_in(edit sightings, helpers, :mentioned)
   wakers = look.processes.map((_, process) => process.event_wakers()).join([])
   look.take_in(edit sightings, wakers, :bystander)
   look.match_requests(census)
-  look.awaited = awaited_locks(census, numbering, look.processes)
+  look.requests = all_requests(census, numbering, look.processes)
   look.watchers = census.watchers.filter(watcher => look.processes.has(watcher.pid))
   look
 }
@@ -224,13 +224,14 @@ fn Look.take_in(edit self, edit sightings: Sightings, take pending: List<Int>, r
     }
 
     match role {
-      :awaited => pending.extend(process.awaited())
+      :followed => pending.extend(process.followed_helpers())
       :mentioned => pending.extend(process.helpers())
 
       // Whoever is left out of a look counts as free.
       :bystander if process.leading_threads().any(thread => thread.needs.is_empty()) => continue
-      :bystander =>
-        pending.extend(process.awaited() + process.event_wakers() + process.watched_children)
+      :bystander => pending.extend(
+        process.followed_helpers() + process.event_wakers() + process.watched_children
+      )
     }
 
     @processes[pid] = Sighting { ..process, role }
@@ -239,7 +240,7 @@ fn Look.take_in(edit self, edit sightings: Sightings, take pending: List<Int>, r
 
 // If a thread can only have made one of the requests that name no process, nobody else made that.
 fn Look.match_requests(edit self, census: Census) {
-  listed = census.lock_table?.awaited else return
+  listed = census.lock_table?.requests else return
   var matched = Set<Lock>()
   while @processes.any((_, process) => process.is_ambiguous()) {
     var unmatched = Map<Lock, Int>()
@@ -262,9 +263,9 @@ fn Look.match_requests(edit self, census: Census) {
 }
 
 // Returns the requests in /proc/locks, completed with what the threads show.
-fn awaited_locks(census: Census, numbering: Numbering, seen: Map<Int, Sighting>) -> List<Lock> {
-  var awaited: List<Lock> = census.lock_table?.awaited else []
-  listed = Set.of(awaited)
+fn all_requests(census: Census, numbering: Numbering, seen: Map<Int, Sighting>) -> List<Lock> {
+  var requests: List<Lock> = census.lock_table?.requests else []
+  listed = Set.of(requests)
   var missing = seen.map((_, process) => missing_from(listed, process.threads)).join([])
 
   // In a container it leaves out an flock whose taker has exited, as `flock 9` does, and the whole
@@ -279,11 +280,11 @@ fn awaited_locks(census: Census, numbering: Numbering, seen: Map<Int, Sighting>)
 
   // It lists an :open_file request, but without its process.
   for request in missing {
-    unnamed = awaited.find(Lock { ..request, pid: -1 })
-    if unnamed is some(at) { awaited[at] = request } else { awaited.push(request) }
+    unnamed = requests.find(Lock { ..request, pid: -1 })
+    if unnamed is some(at) { requests[at] = request } else { requests.push(request) }
   }
 
-  awaited
+  requests
 }
 
 fn missing_from(listed: Set<Lock>, threads: [Thread]) -> List<Lock> {

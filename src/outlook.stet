@@ -89,11 +89,11 @@ fn is_released(look: Look, thread: Thread, stopped: Set<Int>) -> Bool {
   not thread.needs.is_empty()
     and thread.needs.all(need => need.is_up_to(stopped))
     and not waits_on_tracer(look, thread)
-    and (thread.activity is not :on_events(_, _) or gets_a_hangup(thread, stopped))
+    and (thread.activity is not :on_events(_, _) or would_see_a_pipe_close(thread, stopped))
 }
 
 // A guess promises nothing, and nor does a child's exit, since SIGCHLD may be blocked.
-fn gets_a_hangup(thread: Thread, stopped: Set<Int>) -> Bool {
+fn would_see_a_pipe_close(thread: Thread, stopped: Set<Int>) -> Bool {
   claim result == sees_a_pipe_close(thread, stopped)
 
   if thread.activity is not :on_events(:in_epoll(_), _) { return false }

@@ -69,11 +69,11 @@ fn headline(diagnosis: Diagnosis, has_cycle: Bool) -> Text {
   }
 
   followed = look.processes.filter_map((pid, process) => {
-    if process.role is :awaited { pid } else { none }
+    if process.role is :followed { pid } else { none }
   })
 
-  awaited = Set.of(followed.flat_map(pid => look.processes[pid].awaited()))
-  ends = awaited.keys().filter(pid => {
+  helpers = Set.of(followed.flat_map(pid => look.processes[pid].followed_helpers()))
+  ends = helpers.keys().filter(pid => {
     diagnosis.waits.waits.get(pid) is some(waits) and waits.any(wait => wait.needs.is_empty())
   })
 
@@ -83,7 +83,8 @@ fn headline(diagnosis: Diagnosis, has_cycle: Bool) -> Text {
   }
 
   sure = followed.filter(pid => not look.processes[pid].is_ambiguous())
-  is_sure = Set.of(sure.flat_map(pid => look.processes[pid].awaited())).has_all(Set.of(ends))
+  is_sure =
+    Set.of(sure.flat_map(pid => look.processes[pid].followed_helpers())).has_all(Set.of(ends))
   who = names_of(look, in_order(look, ends))
   lead = "No deadlock: the waits {if is_sure { "lead" } else { "may lead" }} to {who}"
   if has_cycle { "{lead}." } else { "{lead}, and not around a cycle." }

@@ -374,8 +374,8 @@ pub spec fn has_rival(queue: [Lock], at: Int, stopped: Set<Int>) -> Bool {
 }
 
 pub spec fn may_lose_its_lock(look: Look, thread: Thread, stopped: Set<Int>) -> Bool {
-  any at, request in look.awaited {
-    may_be_request_of(thread, request) and has_rival(look.awaited, at, stopped)
+  any at, request in look.requests {
+    may_be_request_of(thread, request) and has_rival(look.requests, at, stopped)
   }
 }
 

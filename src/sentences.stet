@@ -108,7 +108,7 @@ fn on_events(look: Look, list: Watchlist, thread: Thread) -> Text {
 }
 
 fn wanted_events(look: Look, events: Events) -> List<Text> {
-  by_peers = events.awaited.group_by(pipe => (pipe.direction, copy pipe.peers))
+  by_peers = events.wanted.group_by(pipe => (pipe.direction, copy pipe.peers))
   pipes = by_peers.map(((direction, peers), ends) => {
     verb = if direction is :reading { "write to" } else { "read" }
     fds = descriptor_names(ends.map(pipe => pipe.fd))

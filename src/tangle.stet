@@ -32,11 +32,11 @@ pub fn Tangle.new(graph: WaitGraph, members: Set<Int>) -> Tangle {
 
 // Whether all the rest would be freed, if these members exited and then each who's freed did.
 pub fn Tangle.is_undone_by(self, stop: Set<Int>) -> Bool {
-  var gone = copy stop, pending = stop.keys(), awaited = @knots.map(knot => knot.helpers.size)
+  var gone = copy stop, pending = stop.keys(), left = @knots.map(knot => knot.helpers.size)
   while pending.pop() is some(helper) {
     for at in @by_helper.get(helper) else [] {
-      awaited[at] -= 1
-      if awaited[at] == 0 and gone.add(@knots[at].pid) { pending.push(@knots[at].pid) }
+      left[at] -= 1
+      if left[at] == 0 and gone.add(@knots[at].pid) { pending.push(@knots[at].pid) }
     }
   }
 

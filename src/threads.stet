@@ -169,13 +169,13 @@ pub fn Thread.note_levels(self, edit levels: Levels) {
 pub fn revise_guess(edit threads: [Thread], edit levels: Levels) {
   events = threads.first_where(thread => thread.is_guessed())?.events else return
   if not events.pipes.any(pipe => levels.full.has(pipe.id)) { return }
-  awaited = guess(events.value, levels)
-  if awaited == events.awaited { return }
-  for pipe in awaited {
+  wanted = guess(events.value, levels)
+  if wanted == events.wanted { return }
+  for pipe in wanted {
     if pipe.direction is :writing { levels.full.add(pipe.id) }
   }
 
-  revised = Frozen.of(Events { ..events.value, awaited })
+  revised = Frozen.of(Events { ..events.value, wanted })
   for edit thread in threads {
     if thread.is_guessed() { thread.wait_for(revised) }
   }
@@ -240,7 +240,7 @@ fn Thread.follow_range_lock(
 ) {
   own = read_descriptor(@id, fd)
   lock_table = census.lock_table else fail Unseen.hidden
-  requests = Set.of(lock_table.awaited.filter(request => {
+  requests = Set.of(lock_table.requests.filter(request => {
     request.kind == kind and request.inode == own.inode and (kind != :posix or request.pid == pid)
   }))
 

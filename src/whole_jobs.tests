@@ -158,7 +158,7 @@ test "a report that suggests nothing still names any cycle in the job, and denie
 fn said_to_wait_at(thread: Thread) -> List<(Int, Direction)> {
   if thread.activity is :on_pipe(fd, direction) { return [(fd, direction)] }
   events = thread.events else return []
-  events.awaited.map(pipe => (pipe.fd, pipe.direction))
+  events.wanted.map(pipe => (pipe.fd, pipe.direction))
 }
 
 test "no guess waits for more in a pipe that's shown to be full, or for room in an empty one" (

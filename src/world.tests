@@ -186,7 +186,7 @@ fn World.may_watch(self, pid: Int, watch: Watch, extra: Extra) -> Bool {
   @processes[pid].extra == extra and (watch.registers_extra or not watch.is_epoll)
 }
 
-fn World.sees_a_hangup(self, watch: Watch) -> Bool {
+fn World.sees_a_pipe_close(self, watch: Watch) -> Bool {
   watch.is_epoll and watch.ends.any(end => @across(end).is_empty())
 }
 
@@ -239,7 +239,7 @@ pub fn World.settle(edit self) {
     for at, call in copy @processes[pid].threads {
       can_return = match call {
         :sleep | :pause | :join | :spin => false
-        :events(watch) => @sees_a_hangup(watch)
+        :events(watch) => @sees_a_pipe_close(watch)
         else => @obstacles(pid, call).is_empty()
       }
 
@@ -293,7 +293,7 @@ pub fn World.is_ended_by(self, stop: Set<Int>, pid: Int, call: Call) -> Bool {
     :sleep | :pause | :join | :spin => false
     :transfer(_) => left.is_empty()
     :events(watch) =>
-      left.is_empty() and not @obstacles(pid, call).is_empty() and after.sees_a_hangup(watch)
+      left.is_empty() and not @obstacles(pid, call).is_empty() and after.sees_a_pipe_close(watch)
     :wait(_) => left != @obstacles(pid, call) and left.join([]).all(child => not @lists(child))
     :lock(wanted) => left.is_empty()
       and not after.requests().any(rival => rival.taker != pid and rival.shuts_out(wanted))
