@@ -2,15 +2,14 @@
 import graph
 import tasks
 import ./activity { Numbering }
-import ./census { Census, Coverage, Entry, Opening, take_census }
-import ./kernel
+import ./census { Census, Coverage, Opening, take_census }
 import ./locks { Lock }
 import ./procfs { Stat }
+import ./reader { Reader, read_threads }
 import ./rules { has_all_senders, hears_only_from, is_blocked_by, may_be_blocked_by }
-import ./sightings { Sightings }
 import ./signals { Handlers }
-import ./sigterm { Response, response_of }
-import ./threads { Thread, follow_events, read_thread }
+import ./sigterm { Response }
+import ./threads { Thread }
 import ./wait_graph { Wait, WaitGraph, are_up_to }
 
 // Why a look took in a process.
@@ -200,12 +199,12 @@ pub fn next_look(numbering: Numbering, last: Look) -> Look {
 fn look_from(census: Census, numbering: Numbering, roots: [Int]) -> Look {
   job = census.with_descendants(roots)
   var look = Look { coverage: census.coverage, is_in_container: census.is_in_container() }
-  var sightings = Sightings(census, numbering, job)
-  look.take_in(edit sightings, job.keys(), :followed)
+  var reader = Reader(census, numbering, job)
+  look.take_in(edit reader, job.keys(), :followed)
   helpers = look.processes.map((_, process) => process.helpers()).join([])
-  look.take_in(edit sightings, helpers, :mentioned)
+  look.take_in(edit reader, helpers, :mentioned)
   wakers = look.processes.map((_, process) => process.event_wakers()).join([])
-  look.take_in(edit sightings, wakers, :bystander)
+  look.take_in(edit reader, wakers, :bystander)
   look.match_requests(census)
   look.requests = all_requests(census, numbering, look.processes)
   look.watchers = census.watchers.filter(watcher => look.processes.has(watcher.pid))
@@ -213,13 +212,13 @@ fn look_from(census: Census, numbering: Numbering, roots: [Int]) -> Look {
 }
 
 // Adds these processes, and all whom their waits lead to.
-fn Look.take_in(edit self, edit sightings: Sightings, take pending: List<Int>, role: Role) {
+fn Look.take_in(edit self, edit reader: Reader, take pending: List<Int>, role: Role) {
   var tried = Set<Int>()
   while pending.pop() is some(pid) {
     if @processes.has(pid) or @vanished.has(pid) or not tried.add(pid) { continue }
-    if not sightings.census.entries.has(pid) { continue }  // It's known only by its ID, on a lock.
-    process = sightings.of(pid) else {
-      if role is not :bystander { @vanished[pid] = sightings.census.entries[pid].stat }
+    if not reader.census.entries.has(pid) { continue }  // It's known only by its ID, on a lock.
+    process = reader.sighting_of(pid) else {
+      if role is not :bystander { @vanished[pid] = reader.census.entries[pid].stat }
       continue
     }
 
@@ -291,53 +290,6 @@ fn missing_from(listed: Set<Lock>, threads: [Thread]) -> List<Lock> {
   threads.filter_map(thread => {
     if thread.request is some(:exactly(lock)) and not listed.has(lock) { lock } else { none }
   })
-}
-
-fn read_threads(census: Census, numbering: Numbering, pid: Int) -> List<Thread> {
-  kernel.list(:threads(pid)).map(id => read_thread(census, numbering, pid, id) catch why {
-    if id == pid or why is :hidden { fail why }
-    Thread { id, switches: 0, activity: :running }  // It has just run, in order to exit.
-  })
-}
-
-pub fn read_process(
-  census: Census,
-  numbering: Numbering,
-  pid: Int,
-  entry: Entry,
-  is_in_job: Bool,
-) -> Sighting {
-  // A kernel may be built without this file. A process that has just exited shows no timer either,
-  // so the threads have to be read afterwards, to tell the two apart.
-  has_timer = (not kernel.read_text(:of(entry.task, :timers)).is_empty()) catch :gone { false }
-  var threads = read_threads(census, numbering, pid)
-  follow_events(census, pid, edit threads)
-
-  // Reading a command line takes a lock on the process's memory, which one that's wedged in the
-  // kernel may be holding.
-  is_wedged = threads.any(thread => thread.activity is :uninterruptible)
-  command = if is_wedged { "" } else { kernel.read_text(:of(entry.task, :cmdline)) }
-
-  // A kernel may be built without this file too, and the diagnosis can do without it.
-  bytes_moved = procfs.parse_io(kernel.read_text(:of(entry.task, :io))) catch _ { none }
-
-  heeds_any_child = entry.status.handlers.notices_children()
-    or threads.any(thread => thread.activity is :on_child(:any_child))
-
-  Sighting {
-    stat: entry.stat,
-    is_in_job,
-    threads,
-    handlers: entry.status.handlers,
-    on_sigterm: response_of(pid, entry.status, threads),
-    inner_pids: entry.status.inner_pids,
-    command: command.replace("\u{0}", " ").words().list().join(" "),
-    bytes_moved,
-    has_timer,
-    watched_children: census.watched_children(pid),
-    may_await_unseen_child: heeds_any_child and census.may_omit_processes(),
-    exposed_to_hangup: census.exposed_to_hangup(pid),
-  }
 }
 
 pub data NoSuchProcess { may_be_hidden: Bool }
