@@ -54,6 +54,17 @@ pub fn Census.tracees_of(self, task: Int) -> [Int] { @tracees.get(task) else [] 
 // Files on different file systems may have the same number.
 pub fn Census.openings_numbered(self, inode: u64) -> [Opening] { @openings.get(inode) else [] }
 
+// Returns every descriptor on the machine that leads to the same file as this one. It only asks the
+// file system where the numbers leave a doubt, since a dead network mount would never answer.
+pub fn Census.openings_of(self, task: Int, own: Descriptor) -> List<Opening> {
+  @openings_numbered(own.inode).filter(opening => {
+    if opening.descriptor.mount == own.mount { return true }
+    file = Proc.identify(opening.task, opening.descriptor.fd) catch :gone { return false }
+
+    file == Proc.identify(task, own.fd)
+  })
+}
+
 pub fn Census.openings_by(self, pid: Int) -> List<Opening> {
   known = @descriptors.get(pid) else return []
   known.map((descriptor, task) => Opening { pid, task, descriptor })

@@ -72,7 +72,7 @@ fn compete(request: Lock, other: Lock, stopped: Set<Int>) -> Bool {
   claim result == are_rivals(request, other, stopped)
     and result == are_rivals(other, request, stopped)
 
-  is_same_waiter = is_named(request) and other.pid == request.pid
+  is_same_waiter = request.names_a_process() and other.pid == request.pid
   request.file() == other.file()
     and other.conflicts_with(request)
     and not is_same_waiter
@@ -109,13 +109,10 @@ pub fn find_contests(
 
 // Each request with no name counts as a process, unless it may be that of one who's shown.
 fn count_others(requests: [Lock], shown: Set<Int>) -> Int {
-  named = Set.of(requests.filter(is_named).map(request => request.pid))
-  unnamed = requests.count(request => not is_named(request))
+  named = Set.of(requests.filter(request => request.names_a_process()).map(request => request.pid))
+  unnamed = requests.count(request => not request.names_a_process())
   named.difference(shown).size + max(unnamed - shown.difference(named).size, 0)
 }
-
-// /proc/locks gives -1 for an :open_file request, and 0 for one from outside our PID namespace.
-fn is_named(request: Lock) -> Bool { request.pid > 0 }
 
 pub fn is_among(thread: Thread, requests: [Lock]) -> Bool {
   requests.any(request => thread.may_have_asked_for(request))

@@ -6,7 +6,6 @@ import ./inheritance { may_have_hidden_holder, may_have_holder_afar, possible_re
 import ./kernel { FileId, Proc, Unseen }
 import ./mounts { Mounts, Source, read_mounts }
 import ./procfs { Descriptor, Registration }
-import ./threads { openings_of }
 import ./wait_graph { Need }
 
 const standard_error = 2
@@ -202,7 +201,7 @@ fn Survey.find(edit self, census: Census, opening: Opening) -> Finding {
 fn examine(census: Census, mounts: Mounts, opening: Opening) -> Finding {
   source = mounts.source_of(opening.task, opening.descriptor.fd, opening.descriptor.mount)
   if source is not :pipe(_) { return Finding { source } }
-  ends = openings_of(census, opening.task, opening.descriptor)
+  ends = census.openings_of(opening.task, opening.descriptor)
   Finding {
     source,
     readers: owners(ends.filter(end => end.descriptor.can_read)),

@@ -8,10 +8,13 @@ pub table LockKind | label: Str {
   open_file        | "OFDLCK"
 }
 
+// What /proc gives in place of a process's ID, for any :open_file lock or request.
+const no_process = -1
+
 pub data Lock {
   kind: LockKind,
   is_exclusive: Bool,
-  pid: Int,  // who asked for it, who may since have exited. It's -1 for :open_file
+  pid: Int,  // who asked for it, who may since have exited. See `names_a_process`
   device: (u64, u64) = (0, 0),  // as locks give it, which isn't always as `stat` does
   inode: u64,
   first_byte: Int = 0,
@@ -21,9 +24,26 @@ pub data Lock {
 // The locks of the whole machine.
 pub data LockTable { held: List<Lock> = [], requests: List<Lock> = [] }
 
+// What a thread that's waiting for a lock has asked for.
+pub type Request =
+  | exactly(Lock)
+  | one_like(Lock)  // any in /proc/locks with the same file, kind and ID
+
+pub fn Request.may_be(self, lock: Lock) -> Bool {
+  match self {
+    :exactly(own) => lock == own
+    :one_like(own) => lock.file() == own.file() and lock.kind == own.kind and lock.pid == own.pid
+  }
+}
+
 pub data LockedFile { device: (u64, u64), inode: u64 }
 
 pub fn Lock.file(self) -> LockedFile { LockedFile { device: @device, inode: @inode } }
+
+// Besides `no_process`, /proc gives 0 for a process that's outside our PID namespace.
+pub fn Lock.names_a_process(self) -> Bool { @pid > 0 }
+
+pub fn Lock.without_process(self) -> Lock { Lock { ..self, pid: no_process } }
 
 // Whether two different owners can't have these locks on one file at once.
 pub fn Lock.conflicts_with(self, other: Lock) -> Bool {

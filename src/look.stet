@@ -5,7 +5,8 @@ import ./activity { Numbering }
 import ./census { Census, Coverage, Opening, take_census }
 import ./locks { Lock }
 import ./procfs { Stat }
-import ./reader { Reader, read_threads }
+import ./reader { Reader }
+import ./requests { all_requests, match_requests }
 import ./rules { has_all_senders, hears_only_from, is_blocked_by, may_be_blocked_by }
 import ./signals { Handlers }
 import ./sigterm { Response }
@@ -205,7 +206,7 @@ fn look_from(census: Census, numbering: Numbering, roots: [Int]) -> Look {
   look.take_in(edit reader, helpers, :mentioned)
   wakers = look.processes.map((_, process) => process.event_wakers()).join([])
   look.take_in(edit reader, wakers, :bystander)
-  look.match_requests(census)
+  match_requests(census, edit look.processes)
   look.requests = all_requests(census, numbering, look.processes)
   look.watchers = census.watchers.filter(watcher => look.processes.has(watcher.pid))
   look
@@ -235,61 +236,6 @@ fn Look.take_in(edit self, edit reader: Reader, take pending: List<Int>, role: R
 
     @processes[pid] = Sighting { ..process, role }
   }
-}
-
-// If a thread can only have made one of the requests that name no process, nobody else made that.
-fn Look.match_requests(edit self, census: Census) {
-  listed = census.lock_table?.requests else return
-  var matched = Set<Lock>()
-  while @processes.any((_, process) => process.is_ambiguous()) {
-    var unmatched = Map<Lock, Int>()
-    for request in listed { unmatched.increment(request) }
-    for _, process in @processes {
-      for thread in process.threads {
-        if thread.request is some(:exactly(lock)) and lock.kind == :open_file {
-          unmatched.get_or_insert(Lock { ..lock, pid: -1 }, 0) -= 1
-        }
-      }
-    }
-
-    known = matched.size
-    matched.extend(listed.filter(request => unmatched[request] <= 0))
-    if matched.size == known { return }
-    for pid, edit process in @processes {
-      for edit thread in process.threads { thread.rule_out(census, pid, matched) }
-    }
-  }
-}
-
-// Returns the requests in /proc/locks, completed with what the threads show.
-fn all_requests(census: Census, numbering: Numbering, seen: Map<Int, Sighting>) -> List<Lock> {
-  var requests: List<Lock> = census.lock_table?.requests else []
-  listed = Set.of(requests)
-  var missing = seen.map((_, process) => missing_from(listed, process.threads)).join([])
-
-  // In a container it leaves out an flock whose taker has exited, as `flock 9` does, and the whole
-  // queue behind it. Those waiters are found among the processes that have the file open.
-  inodes = Set.of(missing.filter(request => request.kind == :flock).map(request => request.inode))
-  openings = inodes.keys().flat_map(inode => census.openings_numbered(inode))
-  for pid in Set.of(openings.map(opening => opening.pid)) {
-    if seen.has(pid) { continue }
-    threads = read_threads(census, numbering, pid) catch _ { continue }
-    missing.append(missing_from(listed, threads))
-  }
-
-  // It lists an :open_file request, but without its process.
-  for request in missing {
-    unnamed = requests.find(Lock { ..request, pid: -1 })
-    if unnamed is some(at) { requests[at] = request } else { requests.push(request) }
-  }
-
-  requests
-}
-
-fn missing_from(listed: Set<Lock>, threads: [Thread]) -> List<Lock> {
-  threads.filter_map(thread => {
-    if thread.request is some(:exactly(lock)) and not listed.has(lock) { lock } else { none }
-  })
 }
 
 pub data NoSuchProcess { may_be_hidden: Bool }

@@ -4,18 +4,14 @@ import ./census { Census, Opening, read_descriptor, read_status }
 import ./events { Events, Survey }
 import ./guess { Levels, guess }
 import ./inheritance { may_have_hidden_holder, possible_receivers }
-import ./kernel { FileId, Proc, Unseen }
-import ./locks { Lock, LockKind }
-import ./procfs { Descriptor, Status }
-import ./wait_graph { Need }
+import ./kernel { FileId, Proc }
+import ./locks { Lock, Request }
+import ./procfs { Status }
+import ./requests { follow_flock, follow_range_lock }
+import ./wait_graph { Need, need_from }
 
 // The pipe or the locked file that a thread is waiting on.
 pub data Target { inode: u64, path: Text? }
-
-// What a thread that's waiting for a lock has asked for.
-pub type Request =
-  | exactly(Lock)
-  | one_like(Lock)  // any in /proc/locks with the same file, kind and ID
 
 pub data Thread {
   id: Int,
@@ -55,12 +51,7 @@ pub fn Thread.may_wait_on_unseen(self) -> Bool {
 }
 
 pub fn Thread.may_have_asked_for(self, lock: Lock) -> Bool {
-  match @request {
-    none => false
-    some(:exactly(own)) => lock == own
-    some(:one_like(own)) =>
-      lock.file() == own.file() and lock.kind == own.kind and lock.pid == own.pid
-  }
+  @request is some(request) and request.may_be(lock)
 }
 
 pub fn read_thread(census: Census, numbering: Numbering, pid: Int, id: Int) -> Thread {
@@ -101,11 +92,8 @@ fn Thread.find_needs(edit self, census: Census, pid: Int) {
   match @activity {
     :on_child(wanted) => @needs = [child_need(census, pid, @id, wanted)]
     :on_pipe(fd, direction) => @follow_pipe(census, fd, direction)
-    :on_flock(fd, is_exclusive) => {
-      own = read_descriptor(@id, fd)
-      @follow_lock(census, pid, own, [Lock { kind: :flock, is_exclusive, pid, inode: own.inode }])
-    }
-    :on_range_lock(fd, kind) => @follow_range_lock(census, pid, fd, kind)
+    :on_flock(fd, is_exclusive) => follow_flock(edit self, census, pid, fd, is_exclusive)
+    :on_range_lock(fd, kind) => follow_range_lock(edit self, census, pid, fd, kind)
     else => {}
   }
 }
@@ -210,7 +198,7 @@ fn Thread.follow_pipe(edit self, census: Census, fd: Int, direction: Direction) 
   }
 
   own = read_descriptor(@id, fd)
-  openings = openings_of(census, @id, own)
+  openings = census.openings_of(@id, own)
   other_ends = openings.filter(opening => match direction {
     :reading => opening.descriptor.can_write
     :writing => opening.descriptor.can_read
@@ -222,177 +210,8 @@ fn Thread.follow_pipe(edit self, census: Census, fd: Int, direction: Direction) 
   @needs = [need_from(other_ends.map(opening => opening.pid))]
 }
 
-fn Thread.allow_for_unseen_holders(edit self, census: Census, openings: [Opening]) {
+pub fn Thread.allow_for_unseen_holders(edit self, census: Census, openings: [Opening]) {
   holders = openings.map(opening => opening.pid)
   if may_have_hidden_holder(census, holders) { @may_have_hidden_helper = true }
   @receivers = possible_receivers(census, holders)
 }
-
-// A call's byte range is in its own memory, so this looks for it in /proc/locks. That doesn't name
-// the thread, or for an :open_file lock the process, so several requests may fit.
-fn Thread.follow_range_lock(
-  edit self,
-  census: Census,
-  pid: Int,
-  fd: Int,
-  kind: LockKind,
-  ruled_out: Set<Lock> = Set(),
-) {
-  own = read_descriptor(@id, fd)
-  lock_table = census.lock_table else fail Unseen.hidden
-  requests = Set.of(lock_table.requests.filter(request => {
-    request.kind == kind and request.inode == own.inode and (kind != :posix or request.pid == pid)
-  }))
-
-  @follow_lock(census, pid, own, requests.difference(ruled_out).keys())
-}
-
-// Narrows down what it may have asked for, given requests that are known to be other threads'.
-pub fn Thread.rule_out(edit self, census: Census, pid: Int, requests: Set<Lock>) {
-  :on_range_lock(fd, kind) = @activity else return
-  if not @is_ambiguous() or not requests.any(request => @may_have_asked_for(request)) { return }
-  var narrowed = Thread { ..self, request: none }
-  narrowed.follow_range_lock(census, pid, fd, kind, requests) catch _ { return }
-  self = narrowed
-}
-
-// The thread has made one of these requests.
-fn Thread.follow_lock(edit self, census: Census, pid: Int, own: Descriptor, requests: [Lock]) {
-  var openings = openings_of(census, @id, own)
-  if edit openings.first_where(opening => opening.pid == pid and opening.descriptor == own)
-      is some(waiter) {
-    // It isn't waiting for the lock that it's upgrading.
-    waiter.descriptor.locks.retain(held => requests.all(request => request.kind != held.kind))
-  }
-
-  holders = lock_holders(census, own.inode, openings)
-  var blockers = List<Map<Lock, List<Int>>>()
-  for request in on_file_of(holders, requests) {
-    others = holders.filter((held, _) => is_in_the_way(census, own, request, held))
-    has_unseen_blocker = may_be_blocked_unseen(census, own, request, others)
-
-    // A request that only this thread's own locks are in the way of is someone else's.
-    is_unblocked = others.is_empty() and not has_unseen_blocker
-    if is_unblocked and own.locks.any(held => held.conflicts_with(request)) { continue }
-    blockers.push(others)
-    if has_unseen_blocker { @may_have_hidden_blocker = true }
-
-    // If a lock in its way looks just like its own, all who seem to hold that may only be sharing
-    // this open file, while the real holder is out of sight.
-    if others.any((held, _) => held.kind == request.kind and own.locks.has(held)) {
-      @may_have_hidden_helper = true
-    }
-
-    @request = if @request is none { :exactly(Lock { ..request, pid }) } else { :one_like(request) }
-  }
-
-  // A POSIX lock isn't inherited, so it has no holder but the one that's seen.
-  if blockers.any(found => found.any((held, _) => held.kind != :posix)) {
-    @allow_for_unseen_holders(census, openings)
-  }
-
-  @target = Target { inode: own.inode, path: Proc.path_of(@id, own.fd) }
-  possible = Set.of(blockers.map(found => needs_to_pass(found))).into_list()
-  @needs = if possible.is_empty() { [need_from([])] } else { Set.of(possible.join([])).into_list() }
-  @alternatives = []
-  if possible.any(needs => needs.size < @needs.size) {
-    @needs.sort_by(need => need.helpers[..])
-    @alternatives = merged(possible)
-  }
-}
-
-// Requests that each have one lock in their way count as one, which any of their holders could let
-// through. That says the same, and a file may have a thousand of them.
-fn merged(alternatives: [List<Need>]) -> List<List<Need>> {
-  var helpers = List<Int>(), rest = List<List<Need>>()
-  for needs in alternatives {
-    if needs is [only] and not only.helpers.is_empty() {
-      helpers.extend(only.helpers)
-    } else {
-      rest.push(needs)
-    }
-  }
-
-  if not helpers.is_empty() { rest.push([need_from(helpers)]) }
-  rest
-}
-
-fn needs_to_pass(locks: Map<Lock, List<Int>>) -> List<Need> {
-  if locks.is_empty() {
-    [need_from([])]
-  } else {
-    Set.of(locks.map((_, pids) => need_from(pids))).keys()
-  }
-}
-
-// Files on different devices may have the same number, and only the locks that are held on this one
-// say which device it's on. A request for an flock was read from the call, so it has none yet.
-fn on_file_of(holders: Map<Lock, List<Int>>, requests: [Lock]) -> List<Lock> {
-  if holders.is_empty() { return [] }
-  device = holders.key_at(0).device
-  requests
-    .filter(request => request.kind == :flock or request.device == device)
-    .map(request => Lock { ..request, device })
-}
-
-// Returns each lock on the file, with all who could release it. That's read from their descriptors,
-// since /proc/locks only names whoever took it, such as a `flock` command that exited long ago.
-fn lock_holders(census: Census, inode: u64, openings: [Opening]) -> Map<Lock, List<Int>> {
-  var holders = Map<Lock, List<Int>>()
-  for opening in openings {
-    for held in opening.descriptor.locks { holders.get_or_insert(held, []).push(opening.pid) }
-  }
-
-  lock_table = census.lock_table else return holders
-  for held in lock_table.held {
-    if held.inode == inode and census.coverage.hidden.has(held.pid) {
-      holders.get_or_insert(held, []).push(held.pid)
-    }
-  }
-
-  holders
-}
-
-// Whether /proc/locks may have a lock in the request's way besides those whose holders were found.
-fn may_be_blocked_unseen(
-  census: Census,
-  own: Descriptor,
-  request: Lock,
-  found: Map<Lock, List<Int>>,
-) -> Bool {
-  lock_table = census.lock_table else return true
-  in_the_way = lock_table.held.filter(held => is_in_the_way(census, own, request, held))
-
-  // Of two locks that look alike, the descriptors that were found may all be for the same one.
-  has_twins = Set.of(in_the_way).size < in_the_way.size
-  in_the_way.any(held => not found.has(held)) or (has_twins and census.may_omit_files())
-}
-
-fn is_in_the_way(census: Census, own: Descriptor, request: Lock, held: Lock) -> Bool {
-  held.file() == request.file()
-    and held.conflicts_with(request)
-    and not is_own(census, own, request, held)
-}
-
-// An owner's locks never block its own request. Two open files may hold read locks that look just
-// alike, and only their number in /proc/locks shows that one is someone else's.
-fn is_own(census: Census, own: Descriptor, request: Lock, held: Lock) -> Bool {
-  if held.kind != request.kind { return false }
-  if held.kind == :posix { return held.pid == request.pid }
-  if not own.locks.has(held) { return false }
-  lock_table = census.lock_table else return true
-  lock_table.held.count(other => other == held) <= 1
-}
-
-// Returns every descriptor on the machine that leads to the same file as this one. It only asks the
-// file system where the numbers leave a doubt, since a dead network mount would never answer.
-pub fn openings_of(census: Census, task: Int, own: Descriptor) -> List<Opening> {
-  census.openings_numbered(own.inode).filter(opening => {
-    if opening.descriptor.mount == own.mount { return true }
-    file = Proc.identify(opening.task, opening.descriptor.fd) catch :gone { return false }
-
-    file == Proc.identify(task, own.fd)
-  })
-}
-
-fn need_from(pids: [Int]) -> Need { Need { helpers: Set.of(pids).keys().sorted() } }

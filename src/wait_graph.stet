@@ -20,6 +20,8 @@ pub data Wait { needs: List<Need> }
 // Each process's waits, by its ID. A process can move if any one of its threads can.
 pub data WaitGraph { waits: Map<Int, List<Wait>> }
 
+pub fn need_from(pids: [Int]) -> Need { Need { helpers: Set.of(pids).keys().sorted() } }
+
 pub fn Need.is_up_to(self, group: Set<Int>) -> Bool {
   not @helpers.is_empty() and @helpers.all(helper => group.has(helper))
 }
