@@ -1,13 +1,13 @@
 // Reads the processes for one look. Each is read just once, so that a guess at what a poll is
 // watching rests on the very waits that the report shows.
-import ./activity { Direction, Numbering }
+import ./activity { Numbering }
 import ./census { Census, Entry }
-import ./guess { Levels }
-import ./kernel { FileId }
+import ./guess { Levels, read_and_settle }
+import ./kernel
 import ./look { Sighting }
 import ./procfs
 import ./sigterm { response_of }
-import ./threads { Thread, follow_events, read_thread, revise_guess }
+import ./threads { Thread, follow_events, read_thread }
 
 pub type Reader {
   pub readonly census: read Census,
@@ -23,38 +23,19 @@ pub fn Reader.new(census: Census, numbering: Numbering, job: Set<Int>) -> Reader
 
 // Returns none if the process has exited since the census.
 pub fn Reader.sighting_of(edit self, pid: Int) -> Sighting? {
-  // Whoever is at the other end of a poller's pipes has a bearing on the guess, and may poll too.
-  var pollers = List<Int>(), pending: List<Int> = [pid], followed = Set<(FileId, Direction)>()
-  while pending.pop() is some(next) {
-    if @known.has(next) { continue }
-    @known[next] = @read_one(next)
-    process = @known[next] else continue
-    for thread in process.threads { thread.note_levels(edit @levels) }
-    events = process.threads.first_where(thread => thread.is_guessed())?.events else continue
-    pollers.push(next)
-    for pipe in events.pipes {
-      if followed.add((pipe.id, pipe.direction)) { pending.extend(pipe.peers) }
-    }
-  }
+  read_and_settle(pid, edit @known, edit @levels, next => {
+    read_if_there(@census, @numbering, next, @job.has(next))
+  })
 
-  // One that's waiting for room shows that the next one's input is full.
-  loop {
-    full = @levels.full.size
-    for poller in pollers {
-      edit process = @known[poller] else panic("a poller has been read")
-      revise_guess(edit process.threads, edit @levels)
-    }
-
-    if @levels.full.size == full { return @known[pid] }
-  }
+  @known[pid]
 }
 
-fn Reader.read_one(self, pid: Int) -> Sighting? {
-  entry = @census.entries[pid]
-  read_process(@census, @numbering, pid, entry, @job.has(pid)) catch why {
+fn read_if_there(census: Census, numbering: Numbering, pid: Int, is_in_job: Bool) -> Sighting? {
+  entry = census.entries[pid]
+  read_process(census, numbering, pid, entry, is_in_job) catch why {
     if why is :gone { return none }
     unread = Thread { id: pid, switches: entry.status.switches, activity: :hidden }
-    Sighting { stat: entry.stat, is_in_job: @job.has(pid), threads: [unread] }
+    Sighting { stat: entry.stat, is_in_job, threads: [unread] }
   }
 }
 

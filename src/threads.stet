@@ -1,13 +1,13 @@
 // Reads one thread, and finds the processes that could end its wait.
 import ./activity { Activity, Child, Direction, Numbering }
 import ./census { Census, Opening, read_descriptor, read_status }
-import ./events { Events, Survey }
-import ./guess { Levels, guess }
+import ./events { Events }
 import ./inheritance { may_have_hidden_holder, possible_receivers }
 import ./kernel { FileId, Proc }
 import ./locks { Lock, Request }
 import ./procfs { Status }
 import ./requests { follow_flock, follow_range_lock }
+import ./survey { Survey }
 import ./wait_graph { Need, need_from }
 
 // The pipe or the locked file that a thread is waiting on.
@@ -127,7 +127,7 @@ fn Thread.follow_events(edit self, census: Census, edit survey: Survey) {
   @wait_for(events)
 }
 
-fn Thread.wait_for(edit self, events: Frozen<Events>) {
+pub fn Thread.wait_for(edit self, events: Frozen<Events>) {
   // A wait that may be for a socket needs nobody, so it can't be in a cycle. Any other wait that's
   // followed keeps what it could be watching, for the doubts.
   claim if not @needs.is_empty() { @events is some(kept) and kept.sockets.is_empty() }
@@ -137,36 +137,6 @@ fn Thread.wait_for(edit self, events: Frozen<Events>) {
   @needs = if is_followed { [events.need()] } else { [] }
   @may_have_hidden_helper = is_followed and events.may_have_hidden_peer
   @receivers = if is_followed { events.receivers } else { [] }
-}
-
-pub fn Thread.is_guessed(self) -> Bool {
-  @activity is :on_events(:in_memory, _) and @events is not none
-}
-
-// Notes the pipes that its wait proves to be full or empty.
-pub fn Thread.note_levels(self, edit levels: Levels) {
-  if @activity is :on_pipe(_, direction) and @pipe is some(id) { levels.note_wait(id, direction) }
-  if @activity is :on_events(:in_epoll(_), _) and @events is some(events) {
-    for pipe in events.pipes {
-      if pipe.is_unready { levels.note_wait(pipe.id, pipe.direction) }
-    }
-  }
-}
-
-// Guesses again for a process's threads in poll or select, which all share one guess.
-pub fn revise_guess(edit threads: [Thread], edit levels: Levels) {
-  events = threads.first_where(thread => thread.is_guessed())?.events else return
-  if not events.pipes.any(pipe => levels.full.has(pipe.id)) { return }
-  wanted = guess(events.value, levels)
-  if wanted == events.wanted { return }
-  for pipe in wanted {
-    if pipe.direction is :writing { levels.full.add(pipe.id) }
-  }
-
-  revised = Frozen.of(Events { ..events.value, wanted })
-  for edit thread in threads {
-    if thread.is_guessed() { thread.wait_for(revised) }
-  }
 }
 
 fn child_need(census: Census, pid: Int, thread: Int, wanted: Child) -> Need {
