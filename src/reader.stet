@@ -1,13 +1,17 @@
 // Reads the processes for one look. Each is read just once, so that a guess at what a poll is
 // watching rests on the very waits that the report shows.
-import ./activity { Numbering }
-import ./census { Census, Entry }
+import ./activity { Activity, Numbering }
+import ./census { Census, Entry, read_status }
+import ./child_waits { child_need }
+import ./event_waits { follow_events }
 import ./guess { Levels, read_and_settle }
 import ./kernel
 import ./look { Sighting }
+import ./pipe_waits { follow_pipe }
 import ./procfs
+import ./requests { follow_flock, follow_range_lock }
 import ./sigterm { response_of }
-import ./threads { Thread, follow_events, read_thread }
+import ./threads { Thread }
 
 pub type Reader {
   pub readonly census: read Census,
@@ -37,13 +41,6 @@ fn read_if_there(census: Census, numbering: Numbering, pid: Int, is_in_job: Bool
     unread = Thread { id: pid, switches: entry.status.switches, activity: :hidden }
     Sighting { stat: entry.stat, is_in_job, threads: [unread] }
   }
-}
-
-pub fn read_threads(census: Census, numbering: Numbering, pid: Int) -> List<Thread> {
-  kernel.list(:threads(pid)).map(id => read_thread(census, numbering, pid, id) catch why {
-    if id == pid or why is :hidden { fail why }
-    Thread { id, switches: 0, activity: :running }  // It has just run, in order to exit.
-  })
 }
 
 fn read_process(
@@ -83,5 +80,56 @@ fn read_process(
     watched_children: census.watched_children(pid),
     may_await_unseen_child: heeds_any_child and census.may_omit_processes(),
     exposed_to_hangup: census.exposed_to_hangup(pid),
+  }
+}
+
+pub fn read_threads(census: Census, numbering: Numbering, pid: Int) -> List<Thread> {
+  kernel.list(:threads(pid)).map(id => read_thread(census, numbering, pid, id) catch why {
+    if id == pid or why is :hidden { fail why }
+    Thread { id, switches: 0, activity: :running }  // It has just run, in order to exit.
+  })
+}
+
+fn read_thread(census: Census, numbering: Numbering, pid: Int, id: Int) -> Thread {
+  // A thread that's hidden, or in a wait that isn't followed, needs nobody. So it can't be stuck.
+  claim if succeeds and not result.needs.is_empty() { is_followed(result.activity) }
+
+  syscall = procfs.parse_syscall(kernel.read_text(:of(id, :syscall))) catch :hidden { none }
+  wchan = kernel.read_text(:of(id, :wchan)) catch _ { "0" }  // Some kernels have no such file.
+
+  // This is read after the call, so that its count of switches shows if the thread has left that.
+  status = read_status(id)
+  doing = activity.decode(numbering, status, syscall, wchan)
+  var thread = Thread {
+    id,
+    switches: status.switches,
+    activity: doing,
+    blocks_sigterm: status.blocks_sigterm,
+    tracer: if status.tracer == 0 { none } else { status.tracer },
+  }
+
+  follow_wait(edit thread, census, pid) catch why {
+    // If the descriptor is gone, the thread has moved on.
+    instead: Activity = if why is :gone { :running } else { :hidden }
+    return Thread { id, switches: status.switches, activity: instead }
+  }
+
+  thread
+}
+
+spec fn is_followed(activity: Activity) -> Bool {
+  activity is :on_child(_) | :on_pipe(_, _) | :on_flock(_, _) | :on_range_lock(_, _)
+}
+
+fn follow_wait(edit thread: Thread, census: Census, pid: Int) {
+  require thread.needs.is_empty()
+  claim if succeeds and not thread.needs.is_empty() { is_followed(thread.activity) }
+
+  match thread.activity {
+    :on_child(wanted) => thread.needs = [child_need(census, pid, thread.id, wanted)]
+    :on_pipe(fd, direction) => follow_pipe(edit thread, census, fd, direction)
+    :on_flock(fd, is_exclusive) => follow_flock(edit thread, census, pid, fd, is_exclusive)
+    :on_range_lock(fd, kind) => follow_range_lock(edit thread, census, pid, fd, kind)
+    else => {}
   }
 }

@@ -2,6 +2,8 @@ import ./fake_proc {
   FakeFile, FakeProc, flocking, lock_file, lock_line, ofd_locking, posix_locking, read_end, reading,
   sleeping, waiting_for, waiting_for_any_child, write_end,
 }
+import ./kernel { Proc }
+import ./wait_graph { Need }
 
 with Proc = FakeProc.new()
 
