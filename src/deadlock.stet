@@ -6,7 +6,9 @@ import ./rules {
   may_get_an_event, may_time_out, may_wake_itself, never_ran, waits_on_named_pipe,
 }
 import ./threads { Thread }
-import ./wait_graph { Need, Wait, WaitGraph, are_up_to, is_closed, stuck_among }
+import ./wait_graph {
+  Need, Wakeup, WaitGraph, are_up_to, is_closed, stuck_among, stuck_if_these_are,
+}
 
 // A look isn't instant. With three, all of the middle one falls in a time when nobody in the cycle
 // ran.
@@ -124,16 +126,23 @@ pub fn is_same_wait(before: Thread, after: Thread) -> Bool {
     and before.target == after.target
 }
 
-// A SIGCHLD handler could close a pipe or release a lock, so it counts as one more thread, which
-// waits for any child, or for anyone who might end an event wait that was guessed wrongly. That
-// alone doesn't make a process stuck.
-fn waits_with_handler(process: Sighting) -> List<Wait> {
+// Adds a wakeup that any of these processes could bring about. That alone doesn't make one stuck.
+fn also_woken_by(take wakeups: List<Wakeup>, pids: [Int]) -> List<Wakeup> {
+  claim every group: Set<Int> {
+    are_up_to(result, group)
+      == (are_up_to(old wakeups, group) and every pid in pids { group.has(pid) })
+  }
+
+  if wakeups.is_empty() or pids.is_empty() { return wakeups }
+  wakeups + [Wakeup { needs: [Need { helpers: copy pids }] }]
+}
+
+// Besides its threads' waits, a child's exit may run a SIGCHLD handler, which could close a pipe or
+// release a lock. And an event wait may hear from someone whom the guess left out.
+fn own_wakeups(process: Sighting) -> List<Wakeup> {
   claim every group: Set<Int> { are_up_to(result, group) == depends_only_on(process, group) }
 
-  waits = process.waits()
-  wakers = process.watched_children + process.event_wakers()
-  if waits.is_empty() or wakers.is_empty() { return waits }
-  waits + [Wait { needs: [Need { helpers: wakers }] }]
+  also_woken_by(process.wakeups(), process.watched_children + process.event_wakers())
 }
 
 fn heeds_user_signal(process: Sighting) -> Bool {
@@ -142,18 +151,8 @@ fn heeds_user_signal(process: Sighting) -> Bool {
   not process.handlers.user_signals().is_empty()
 }
 
-// A handler for SIGUSR1 or SIGUSR2 likewise waits for any of those who could send that.
-fn with_senders(take waits: List<Wait>, senders: [Int]) -> List<Wait> {
-  claim every group: Set<Int> {
-    are_up_to(result, group)
-      == (are_up_to(old waits, group) and every pid in senders { group.has(pid) })
-  }
-
-  if waits.is_empty() or senders.is_empty() { return waits }
-  waits + [Wait { needs: [Need { helpers: copy senders }] }]
-}
-
-fn all_waits_of(look: Look, pid: Int, senders: [Int]) -> List<Wait> {
+// Any of the senders may also run its handler for SIGUSR1 or SIGUSR2.
+fn all_wakeups(look: Look, pid: Int, senders: [Int]) -> List<Wakeup> {
   proved require every group: Set<Int> {
     (every sender in senders { group.has(sender) }) == has_all_senders(look, group)
   }
@@ -161,8 +160,8 @@ fn all_waits_of(look: Look, pid: Int, senders: [Int]) -> List<Wait> {
   claim every group: Set<Int> { are_up_to(result, group) == is_shut_in(look, pid, group) }
 
   process = look.processes[pid]
-  waits = waits_with_handler(process)
-  if heeds_user_signal(process) { with_senders(waits, senders) } else { waits }
+  wakeups = own_wakeups(process)
+  if heeds_user_signal(process) { also_woken_by(wakeups, senders) } else { wakeups }
 }
 
 fn graph_with_handlers(look: Look) -> WaitGraph {
@@ -173,9 +172,9 @@ fn graph_with_handlers(look: Look) -> WaitGraph {
   }
 
   senders = look.senders()
-  var waits = Map<Int, List<Wait>>()
-  for pid, _ in look.processes { waits[pid] = all_waits_of(look, pid, senders) }
-  WaitGraph { waits }
+  var wakeups = Map<Int, List<Wakeup>>()
+  for pid, _ in look.processes { wakeups[pid] = all_wakeups(look, pid, senders) }
+  WaitGraph { wakeups }
 }
 
 fn graphs_of(looks: [Look]) -> List<WaitGraph> { looks.map(look => graph_with_handlers(look)) }
@@ -209,12 +208,5 @@ pub fn deadlocked(looks: [Look]) -> Set<Int> {
 pub fn stuck_along_with(looks: [Look], group: Set<Int>) -> Set<Int> {
   require looks.size > 0
 
-  var graphs = graphs_of(looks)
-  for edit graph in graphs {
-    for pid in group {
-      graph.waits[pid] = [Wait { needs: [Need { helpers: [pid] }] }]
-    }
-  }
-
-  stuck_among(graphs, beyond_doubt(looks).union(group))
+  stuck_if_these_are(graphs_of(looks), group, beyond_doubt(looks).union(group))
 }

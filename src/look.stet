@@ -11,7 +11,7 @@ import ./rules { has_all_senders, hears_only_from, is_blocked_by, may_be_blocked
 import ./signals { Handlers }
 import ./sigterm { Response }
 import ./threads { Thread }
-import ./wait_graph { Wait, WaitGraph, are_up_to }
+import ./wait_graph { Wakeup, WaitGraph, are_up_to }
 
 // Why a look took in a process.
 pub type Role =
@@ -40,20 +40,20 @@ pub fn Sighting.leading_threads(self) -> List<Thread> {
   @threads.filter(thread => thread.activity is not :exited | :on_own_threads)
 }
 
-// A thread whose request for a lock isn't known has one wait, for all that it may have asked for.
-pub fn Sighting.possible_waits(self) -> List<Wait> {
+// A thread whose request for a lock isn't known has one wakeup, for all that it may have asked for.
+pub fn Sighting.possible_wakeups(self) -> List<Wakeup> {
   claim every group: Set<Int> { are_up_to(result, group) == may_be_blocked_by(self, group) }
 
-  @leading_threads().map(thread => Wait { needs: thread.needs })
+  @leading_threads().map(thread => Wakeup { needs: thread.needs })
 }
 
-// Here such a thread also has a wait for each request, so it can move if any of those would let it.
-pub fn Sighting.waits(self) -> List<Wait> {
+// Here such a thread also has one for each request, so it can move if any of those would let it.
+pub fn Sighting.wakeups(self) -> List<Wakeup> {
   claim every group: Set<Int> { are_up_to(result, group) == is_blocked_by(self, group) }
 
-  waits = @possible_waits()
-  if waits.is_empty() { return [] }
-  waits + @threads.flat_map(thread => thread.alternatives).map(needs => Wait { needs })
+  wakeups = @possible_wakeups()
+  if wakeups.is_empty() { return [] }
+  wakeups + @threads.flat_map(thread => thread.alternatives).map(needs => Wakeup { needs })
 }
 
 pub fn Sighting.is_ambiguous(self) -> Bool { @threads.any(thread => thread.is_ambiguous()) }
@@ -160,9 +160,9 @@ pub spec fn is_graph_of(look: Look, graph: WaitGraph) -> Bool {
 pub fn Look.wait_graph(self) -> WaitGraph {
   claim is_graph_of(self, result)
 
-  var waits = Map<Int, List<Wait>>()
-  for pid, process in @processes { waits[pid] = process.waits() }
-  WaitGraph { waits }
+  var wakeups = Map<Int, List<Wakeup>>()
+  for pid, process in @processes { wakeups[pid] = process.wakeups() }
+  WaitGraph { wakeups }
 }
 
 pub spec fn is_possible_graph_of(look: Look, graph: WaitGraph) -> Bool {
@@ -178,9 +178,9 @@ pub spec fn is_possible_graph_of(look: Look, graph: WaitGraph) -> Bool {
 pub fn Look.possible_graph(self) -> WaitGraph {
   claim is_possible_graph_of(self, result)
 
-  var waits = Map<Int, List<Wait>>()
-  for pid, process in @processes { waits[pid] = process.possible_waits() }
-  WaitGraph { waits }
+  var wakeups = Map<Int, List<Wakeup>>()
+  for pid, process in @processes { wakeups[pid] = process.possible_wakeups() }
+  WaitGraph { wakeups }
 }
 
 pub fn first_look(numbering: Numbering, top: Int) -> Look {

@@ -5,7 +5,7 @@ import ./rules {
   is_in_its_own_way, may_be_hung_up, may_lose_its_container, outlasts, stays_stalled, stays_stuck,
 }
 import ./tangle { Tangle }
-import ./wait_graph { Need, Wait, WaitGraph, are_up_to, is_closed, stuck_among }
+import ./wait_graph { Need, Wakeup, WaitGraph, are_up_to, is_closed, stuck_among }
 
 pub data Remedy {
   stop: Set<Int>,
@@ -86,8 +86,8 @@ fn in_their_own_way(waits: WaitGraph, cycle: Set<Int>) -> Set<Int> {
 fn waits_for_itself(waits: WaitGraph, pid: Int, cycle: Set<Int>) -> Bool {
   claim result == is_in_its_own_way(waits, pid, cycle)
 
-  waits.waits[pid].any(
-    wait => wait.needs.any(need => need.helpers.has(pid) and need.is_up_to(cycle))
+  waits.wakeups[pid].any(
+    wakeup => wakeup.needs.any(need => need.helpers.has(pid) and need.is_up_to(cycle))
   )
 }
 
@@ -181,9 +181,9 @@ fn still_stuck(waits: WaitGraph, group: Set<Int>, stopped: Set<Int>) -> Set<Int>
   }
 
   rest = group.difference(stopped)
-  var after = Map<Int, List<Wait>>()
-  for pid in rest { after[pid] = without(waits.waits[pid], stopped) }
-  graph = WaitGraph { waits: after }
+  var after = Map<Int, List<Wakeup>>()
+  for pid in rest { after[pid] = without(waits.wakeups[pid], stopped) }
+  graph = WaitGraph { wakeups: after }
   prove every part: Set<Int> {
     if rest.has_all(part) {
       is_closed([graph], part) == stays_stuck(waits, part, stopped)
@@ -193,17 +193,17 @@ fn still_stuck(waits: WaitGraph, group: Set<Int>, stopped: Set<Int>) -> Set<Int>
   stuck_among([graph], rest)
 }
 
-fn without(waits: [Wait], stopped: Set<Int>) -> List<Wait> {
+fn without(wakeups: [Wakeup], stopped: Set<Int>) -> List<Wakeup> {
   claim every group: Set<Int> {
     are_up_to(result, group)
-      == (waits.size > 0 and every wait in waits {
-        any need in wait.needs { outlasts(need, stopped, group) }
+      == (wakeups.size > 0 and every wakeup in wakeups {
+        any need in wakeup.needs { outlasts(need, stopped, group) }
       })
   }
 
-  var after = List<Wait>()
-  for wait in waits {
-    after.push(Wait { needs: all_that_is_left(wait.needs, stopped) })
+  var after = List<Wakeup>()
+  for wakeup in wakeups {
+    after.push(Wakeup { needs: all_that_is_left(wakeup.needs, stopped) })
   }
 
   after

@@ -74,7 +74,7 @@ fn headline(diagnosis: Diagnosis, has_cycle: Bool) -> Text {
 
   helpers = Set.of(followed.flat_map(pid => look.processes[pid].followed_helpers()))
   ends = helpers.keys().filter(pid => {
-    diagnosis.waits.waits.get(pid) is some(waits) and waits.any(wait => wait.needs.is_empty())
+    diagnosis.waits.wakeups.get(pid) is some(all) and all.any(wakeup => wakeup.needs.is_empty())
   })
 
   if ends.is_empty() {

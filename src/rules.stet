@@ -4,7 +4,7 @@ import ./locks { Lock }
 import ./look { Look, Sighting }
 import ./procfs { Status }
 import ./threads { Thread }
-import ./wait_graph { Need, Wait, WaitGraph }
+import ./wait_graph { Need, Wakeup, WaitGraph }
 
 // Bits of a SigCgt mask. Runtimes catch the routine signals without being asked.
 const sigusr1: u64 = 0x200
@@ -271,10 +271,10 @@ pub spec fn outlasts(need: Need, stopped: Set<Int>, group: Set<Int>) -> Bool {
 pub spec fn stays_stuck(graph: WaitGraph, group: Set<Int>, stopped: Set<Int>) -> Bool {
   every pid in group {
     not stopped.has(pid)
-      and graph.waits.get(pid) is some(waits)
-      and waits.size > 0
-      and every wait in waits {
-        any need in wait.needs { outlasts(need, stopped, group) }
+      and graph.wakeups.get(pid) is some(wakeups)
+      and wakeups.size > 0
+      and every wakeup in wakeups {
+        any need in wakeup.needs { outlasts(need, stopped, group) }
       }
   }
 }
@@ -282,33 +282,33 @@ pub spec fn stays_stuck(graph: WaitGraph, group: Set<Int>, stopped: Set<Int>) ->
 // It holds the very lock or pipe end that one of its threads is waiting for the members to let go
 // of.
 pub spec fn is_in_its_own_way(graph: WaitGraph, pid: Int, members: Set<Int>) -> Bool {
-  graph.waits.get(pid) is some(waits) and any wait in waits {
-    any need in wait.needs { need.helpers.has(pid) and is_left_to(need, members) }
+  graph.wakeups.get(pid) is some(wakeups) and any wakeup in wakeups {
+    any need in wakeup.needs { need.helpers.has(pid) and is_left_to(need, members) }
   }
 }
 
 // It can't end without one of these, or it's a wait for any child and one of these is a child.
-pub spec fn is_wait_for(wait: Wait, members: Set<Int>) -> Bool {
-  any need in wait.needs {
+pub spec fn depends_on(wakeup: Wakeup, members: Set<Int>) -> Bool {
+  any need in wakeup.needs {
     is_left_to(need, members)
       or (need.kind is :children and any child in need.helpers { members.has(child) })
   }
 }
 
-pub spec fn goes_on(wait: Wait, stopped: Set<Int>, group: Set<Int>) -> Bool {
-  any need in wait.needs { outlasts(need, stopped, group) }
+pub spec fn goes_on(wakeup: Wakeup, stopped: Set<Int>, group: Set<Int>) -> Bool {
+  any need in wakeup.needs { outlasts(need, stopped, group) }
 }
 
 // A thread that isn't waiting for the members is a spare, and is left out.
 pub spec fn all_go_on(
-  waits: [Wait],
+  wakeups: [Wakeup],
   members: Set<Int>,
   stopped: Set<Int>,
   group: Set<Int>,
 ) -> Bool {
   opaque
-  (any wait in waits { is_wait_for(wait, members) }) and every wait in waits {
-    goes_on(wait, stopped, group) or not is_wait_for(wait, members)
+  (any wakeup in wakeups { depends_on(wakeup, members) }) and every wakeup in wakeups {
+    goes_on(wakeup, stopped, group) or not depends_on(wakeup, members)
   }
 }
 
@@ -321,8 +321,8 @@ pub spec fn stays_stalled(
 ) -> Bool {
   members.has_all(group) and every pid in group {
     not stopped.has(pid)
-      and graph.waits.get(pid) is some(waits)
-      and all_go_on(waits, members, stopped, group)
+      and graph.wakeups.get(pid) is some(wakeups)
+      and all_go_on(wakeups, members, stopped, group)
   }
 }
 

@@ -7,7 +7,7 @@ import ./rules {
   has_busy_thread, is_busy, is_stalled_by, never_woke, stalls_the_job, takes_a_member,
 }
 import ./threads { Thread }
-import ./wait_graph { Need, Wait, WaitGraph, is_closed, share_is_closed, stuck_among }
+import ./wait_graph { Need, Wakeup, WaitGraph, is_closed, share_is_closed, stuck_among }
 
 pub data Stalls {
   cycles: List<Set<Int>>,  // those of two or more processes that hold up the job
@@ -64,13 +64,13 @@ fn held_by(
 }
 
 fn overlaid(take base: WaitGraph, top: WaitGraph, pids: Set<Int>) -> WaitGraph {
-  claim every pid in pids { result.waits.get(pid) == top.waits.get(pid) }
+  claim every pid in pids { result.wakeups.get(pid) == top.wakeups.get(pid) }
 
-  for pid in pids { base.waits[pid] = top.waits[pid] }
+  for pid in pids { base.wakeups[pid] = top.wakeups[pid] }
   base
 }
 
-// Gives each process one wait, with the needs of all its threads that never woke. So any one of
+// Gives each process one wakeup, with the needs of all its threads that never woke. So any one of
 // those can hold it, unless a spare was running at every look.
 fn stall_graph(looks: [Look]) -> WaitGraph {
   require looks.size > 0
@@ -80,12 +80,12 @@ fn stall_graph(looks: [Look]) -> WaitGraph {
     }
   }
 
-  var waits = Map<Int, List<Wait>>()
+  var wakeups = Map<Int, List<Wakeup>>()
   for pid, process in looks[looks.size - 1].processes {
-    waits[pid] = [Wait { needs: lasting_needs(looks, pid, process) }]
+    wakeups[pid] = [Wakeup { needs: lasting_needs(looks, pid, process) }]
   }
 
-  WaitGraph { waits }
+  WaitGraph { wakeups }
 }
 
 fn lasting_needs(looks: [Look], pid: Int, process: Sighting) -> List<Need> {

@@ -17,8 +17,8 @@ pub type Tangle {
 pub fn Tangle.new(graph: WaitGraph, members: Set<Int>) -> Tangle {
   var tangle = Tangle { members }
   for pid in members {
-    for wait in graph.waits[pid] {
-      helpers = Set.of(wait.needs.flat_map(need => need.helpers)).intersection(members)
+    for wakeup in graph.wakeups[pid] {
+      helpers = Set.of(wakeup.needs.flat_map(need => need.helpers)).intersection(members)
       for helper in helpers {
         tangle.by_helper.get_or_insert(helper, []).push(tangle.knots.size)
       }

@@ -1,7 +1,7 @@
 // Who waits on whom, and which processes can therefore never move again. This module knows nothing
 // about pipes, locks or /proc.
 import graph
-import ./rules { all_go_on, goes_on, is_wait_for, stays_stalled, stays_stuck }
+import ./rules { all_go_on, goes_on, depends_on, stays_stalled, stays_stuck }
 
 // A wait for any child has spares: the children outside a cycle, whose exit would end it too.
 pub table NeedKind | has_spares: Bool {
@@ -14,11 +14,12 @@ pub table NeedKind | has_spares: Bool {
 // none, whoever could is out of sight, so it may be supplied at any time.
 pub data Need { helpers: List<Int>, kind: NeedKind = :pipe_or_lock }
 
-// A thread goes on once all of its needs are met. One that can go on by itself has none.
-pub data Wait { needs: List<Need> }
+// One way in which a process could get going, once all of these needs are met. Each of its threads
+// is one, and has no needs if it can go on by itself. A signal handler may be another.
+pub data Wakeup { needs: List<Need> }
 
-// Each process's waits, by its ID. A process can move if any one of its threads can.
-pub data WaitGraph { waits: Map<Int, List<Wait>> }
+// Each process's wakeups, by its ID. It can move if any one of them can happen.
+pub data WaitGraph { wakeups: Map<Int, List<Wakeup>> }
 
 pub fn need_from(pids: [Int]) -> Need { Need { helpers: Set.of(pids).keys().sorted() } }
 
@@ -26,14 +27,14 @@ pub fn Need.is_up_to(self, group: Set<Int>) -> Bool {
   not @helpers.is_empty() and @helpers.all(helper => group.has(helper))
 }
 
-pub fn are_up_to(waits: [Wait], group: Set<Int>) -> Bool {
-  not waits.is_empty() and waits.all(wait => wait.needs.any(need => need.is_up_to(group)))
+pub fn are_up_to(wakeups: [Wakeup], group: Set<Int>) -> Bool {
+  not wakeups.is_empty() and wakeups.all(wakeup => wakeup.needs.any(need => need.is_up_to(group)))
 }
 
 // Whether the process can't move until a member of the group does.
 pub fn WaitGraph.is_held_by(self, pid: Int, group: Set<Int>) -> Bool {
-  waits = @waits.get(pid) else return false
-  are_up_to(waits, group)
+  wakeups = @wakeups.get(pid) else return false
+  are_up_to(wakeups, group)
 }
 
 // The group's waits for each other. Its members' spare threads and children are left out.
@@ -46,37 +47,37 @@ pub fn WaitGraph.within(self, group: Set<Int>) -> WaitGraph {
     }
   }
 
-  var waits = Map<Int, List<Wait>>()
-  for pid in group { waits[pid] = without_spares(@waits[pid], group) }
-  WaitGraph { waits }
+  var wakeups = Map<Int, List<Wakeup>>()
+  for pid in group { wakeups[pid] = without_spares(@wakeups[pid], group) }
+  WaitGraph { wakeups }
 }
 
-fn without_spares(waits: [Wait], group: Set<Int>) -> List<Wait> {
+fn without_spares(wakeups: [Wakeup], group: Set<Int>) -> List<Wakeup> {
   claim every part: Set<Int> {
     every stopped: Set<Int> {
       if group.has_all(part) and group.has_all(stopped) {
-        (result.size > 0 and every wait in result { goes_on(wait, stopped, part) })
-          == all_go_on(waits, group, stopped, part)
+        (result.size > 0 and every wakeup in result { goes_on(wakeup, stopped, part) })
+          == all_go_on(wakeups, group, stopped, part)
       }
     }
   }
 
-  waits.filter_map(wait => wait.within(group))
+  wakeups.filter_map(wakeup => wakeup.within(group))
 }
 
-fn Wait.within(self, group: Set<Int>) -> Wait? {
-  claim (result is not none) == is_wait_for(self, group)
+fn Wakeup.within(self, group: Set<Int>) -> Wakeup? {
+  claim (result is not none) == depends_on(self, group)
   claim every part: Set<Int> {
     every stopped: Set<Int> {
       if group.has_all(part) and group.has_all(stopped) {
-        (is_wait_for(self, group) and goes_on(self, stopped, part))
-          == (result is some(wait) and goes_on(wait, stopped, part))
+        (depends_on(self, group) and goes_on(self, stopped, part))
+          == (result is some(wakeup) and goes_on(wakeup, stopped, part))
       }
     }
   }
 
   needs = @needs.map(need => need.within(group))
-  if needs.any(need => need.is_up_to(group)) { Wait { needs } } else { none }
+  if needs.any(need => need.is_up_to(group)) { Wakeup { needs } } else { none }
 }
 
 fn Need.within(self, group: Set<Int>) -> Need {
@@ -90,36 +91,53 @@ fn Need.within(self, group: Set<Int>) -> Need {
 }
 
 // Nobody outside the group can release any of its members.
-pub spec fn is_closed(looks: [WaitGraph], group: Set<Int>) -> Bool {
+pub spec fn is_closed(graphs: [WaitGraph], group: Set<Int>) -> Bool {
   every pid in group {
-    every look in looks { look.is_held_by(pid, group) }
+    every waits in graphs { waits.is_held_by(pid, group) }
   }
 }
 
-proof fn larger_group_holds_too(looks: [WaitGraph], group: Set<Int>, larger: Set<Int>) {
-  claim if larger.has_all(group) and is_closed(looks, group) {
+proof fn larger_group_holds_too(graphs: [WaitGraph], group: Set<Int>, larger: Set<Int>) {
+  claim if larger.has_all(group) and is_closed(graphs, group) {
     every pid in group {
-      every look in looks { look.is_held_by(pid, larger) }
+      every waits in graphs { waits.is_held_by(pid, larger) }
     }
   }
 }
 
-// Returns the largest group of candidates who, in every look, could only be released by each other.
-pub fn stuck_among(looks: [WaitGraph], candidates: Set<Int>) -> Set<Int> {
+// Returns the largest group of candidates who, in every graph, could only be released by each
+// other.
+pub fn stuck_among(graphs: [WaitGraph], candidates: Set<Int>) -> Set<Int> {
   claim every pid in result { candidates.has(pid) }
-  claim is_closed(looks, result)
+  claim is_closed(graphs, result)
   claim every group: Set<Int> {
-    if candidates.has_all(group) and is_closed(looks, group) { result.has_all(group) }
+    if candidates.has_all(group) and is_closed(graphs, group) { result.has_all(group) }
+  }
+
+  stuck_if_these_are(graphs, Set(), candidates)
+}
+
+// The same, if those of the candidates who are assumed to be stuck never move.
+pub fn stuck_if_these_are(
+  graphs: [WaitGraph],
+  assumed: Set<Int>,
+  candidates: Set<Int>,
+) -> Set<Int> {
+  claim every pid in result { candidates.has(pid) }
+  claim if assumed.is_empty() { is_closed(graphs, result) }
+  claim every group: Set<Int> {
+    if candidates.has_all(group) and is_closed(graphs, group) { result.has_all(group) }
   }
 
   var stuck = copy candidates
   loop {
-    held = stuck.filter(pid => looks.all(look => look.is_held_by(pid, stuck)))
+    held =
+      stuck.filter(pid => graphs.all(waits => waits.is_held_by(pid, stuck)) or assumed.has(pid))
     if held.has_all(stuck) { return stuck }
     prove every group: Set<Int> {
-      if stuck.has_all(group) and is_closed(looks, group) { held.has_all(group) }
+      if stuck.has_all(group) and is_closed(graphs, group) { held.has_all(group) }
     } by {
-      larger_group_holds_too(looks, group, stuck)
+      larger_group_holds_too(graphs, group, stuck)
     }
 
     stuck = held
@@ -128,74 +146,79 @@ pub fn stuck_among(looks: [WaitGraph], candidates: Set<Int>) -> Set<Int> {
 
 // The process waits for nobody, or one of its threads can get all it needs from those who've moved
 // or from someone unseen.
-spec fn can_follow(look: WaitGraph, pid: Int, moved: [Int]) -> Bool {
-  waits = look.waits.get(pid) else return true
-  waits.size == 0 or any wait in waits {
-    every need in wait.needs {
+spec fn can_follow(waits: WaitGraph, pid: Int, moved: [Int]) -> Bool {
+  wakeups = waits.wakeups.get(pid) else return true
+  wakeups.size == 0 or any wakeup in wakeups {
+    every need in wakeup.needs {
       need.helpers.size == 0 or any helper in need.helpers { moved.has(helper) }
     }
   }
 }
 
 // If processes could move one after another, however long that takes, none of them is called stuck.
-pub proof fn slow_is_never_stuck(looks: [WaitGraph], at: Size, candidates: Set<Int>, order: [Int]) {
-  require at < looks.size
-  require every turn in 0..order.size { can_follow(looks[at], order[turn], order[..turn]) }
-  claim every pid in order { not stuck_among(looks, candidates).has(pid) }
+pub proof fn slow_is_never_stuck(
+  graphs: [WaitGraph],
+  at: Size,
+  candidates: Set<Int>,
+  order: [Int],
+) {
+  require at < graphs.size
+  require every turn in 0..order.size { can_follow(graphs[at], order[turn], order[..turn]) }
+  claim every pid in order { not stuck_among(graphs, candidates).has(pid) }
 
   if order.size > 0 {
-    slow_is_never_stuck(looks, at, candidates, order[..order.size - 1])
+    slow_is_never_stuck(graphs, at, candidates, order[..order.size - 1])
   }
 }
 
 // The blocker is one of those who could meet a need of the process that's up to the group.
-spec fn is_blocker(look: WaitGraph, pid: Int, blocker: Int, group: Set<Int>) -> Bool {
+spec fn is_blocker(waits: WaitGraph, pid: Int, blocker: Int, group: Set<Int>) -> Bool {
   opaque
-  look.waits.get(pid) is some(waits) and any wait in waits {
-    any need in wait.needs { need.is_up_to(group) and need.helpers.has(blocker) }
+  waits.wakeups.get(pid) is some(wakeups) and any wakeup in wakeups {
+    any need in wakeup.needs { need.is_up_to(group) and need.helpers.has(blocker) }
   }
 }
 
 // Whoever in the group keeps a member of the part waiting is in the part too.
-pub spec fn has_its_blockers(look: WaitGraph, part: Set<Int>, group: Set<Int>) -> Bool {
+pub spec fn has_its_blockers(waits: WaitGraph, part: Set<Int>, group: Set<Int>) -> Bool {
   every pid in part {
     every blocker: Int {
-      if is_blocker(look, pid, blocker, group) { part.has(blocker) }
+      if is_blocker(waits, pid, blocker, group) { part.has(blocker) }
     }
   }
 }
 
 // The part has some members of the group, and those wait for no others in it.
-pub spec fn has_share_of(look: WaitGraph, part: Set<Int>, group: Set<Int>) -> Bool {
+pub spec fn has_share_of(waits: WaitGraph, part: Set<Int>, group: Set<Int>) -> Bool {
   opaque
-  part.has_any(group) and has_its_blockers(look, part, group)
+  part.has_any(group) and has_its_blockers(waits, part, group)
 }
 
 pub proof fn smaller_group_has_no_other_blockers(
-  look: WaitGraph,
+  waits: WaitGraph,
   part: Set<Int>,
   group: Set<Int>,
   smaller: Set<Int>,
 ) {
-  require has_its_blockers(look, part, group) and group.has_all(smaller)
-  claim has_its_blockers(look, part, smaller)
+  require has_its_blockers(waits, part, group) and group.has_all(smaller)
+  claim has_its_blockers(waits, part, smaller)
 }
 
 // Those of a closed group who are in such a part would stay stuck without the rest.
-pub proof fn share_is_closed(look: WaitGraph, part: Set<Int>, group: Set<Int>, share: Set<Int>) {
-  require is_closed([look], group) and has_its_blockers(look, part, group)
+pub proof fn share_is_closed(waits: WaitGraph, part: Set<Int>, group: Set<Int>, share: Set<Int>) {
+  require is_closed([waits], group) and has_its_blockers(waits, part, group)
   require every pid: Int { share.has(pid) == (part.has(pid) and group.has(pid)) }
-  claim is_closed([look], share)
+  claim is_closed([waits], share)
 
-  prove every pid in share { look.is_held_by(pid, group) }
+  prove every pid in share { waits.is_held_by(pid, group) }
   prove every pid in share {
-    every wait in look.waits[pid] {
-      every need in wait.needs {
+    every wakeup in waits.wakeups[pid] {
+      every need in wakeup.needs {
         if need.is_up_to(group) { need.is_up_to(share) }
       }
     }
   } by {
-    prove every helper in need.helpers { is_blocker(look, pid, helper, group) }
+    prove every helper in need.helpers { is_blocker(waits, pid, helper, group) }
   }
 }
 
@@ -206,8 +229,8 @@ pub fn WaitGraph.blockers(self, pid: Int, group: Set<Int>) -> List<Int> {
     if is_blocker(self, pid, blocker, group) { result.has(blocker) }
   }
 
-  @waits[pid]
-    .flat_map(wait => wait.needs.filter(need => need.is_up_to(group)))
+  @wakeups[pid]
+    .flat_map(wakeup => wakeup.needs.filter(need => need.is_up_to(group)))
     .flat_map(need => need.helpers)
 }
 
@@ -247,8 +270,8 @@ pub fn WaitGraph.holding_up(self, pids: [Int], group: Set<Int>) -> Set<Int> {
   found
 }
 
-pub spec fn takes_in(look: WaitGraph, part: Set<Int>, pids: [Int], group: Set<Int>) -> Bool {
-  has_its_blockers(look, part, group) and every pid in pids {
+pub spec fn takes_in(waits: WaitGraph, part: Set<Int>, pids: [Int], group: Set<Int>) -> Bool {
+  has_its_blockers(waits, part, group) and every pid in pids {
     if group.has(pid) { part.has(pid) }
   }
 }

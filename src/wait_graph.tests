@@ -1,14 +1,14 @@
 // Each entry is a thread: its process, and the helpers for each of its needs.
 fn graph_of(threads: [(Int, List<List<Int>>)]) -> WaitGraph {
-  var waits = Map<Int, List<Wait>>()
+  var wakeups = Map<Int, List<Wakeup>>()
   for (pid, needs) in threads {
-    waits.get_or_insert(pid, []).push(Wait { needs: needs.map(helpers => Need { helpers }) })
+    wakeups.get_or_insert(pid, []).push(Wakeup { needs: needs.map(helpers => Need { helpers }) })
   }
 
-  WaitGraph { waits }
+  WaitGraph { wakeups }
 }
 
-fn WaitGraph.stuck(self) -> Set<Int> { stuck_among([self], Set.of(@waits.keys())) }
+fn WaitGraph.stuck(self) -> Set<Int> { stuck_among([self], Set.of(@wakeups.keys())) }
 
 fn stuck_in(threads: [(Int, List<List<Int>>)]) -> List<Int> {
   graph_of(threads).stuck().keys().sorted()
@@ -68,13 +68,13 @@ test "the stuck are those left when everyone who can move has" (threads: List<(F
 }
 
 test "a child outside a group is a spare, but any other helper outside it makes the thread one" {
-  (kind, left): (NeedKind, List<Wait>) = each(
-    (:children, [Wait { needs: [Need { helpers: [2], kind: :children }] }]),
+  (kind, left): (NeedKind, List<Wakeup>) = each(
+    (:children, [Wakeup { needs: [Need { helpers: [2], kind: :children }] }]),
     (:events, []),
     (:pipe_or_lock, []),
   )
 
   var look = graph_of([(2, [[1]]), (3, [])])
-  look.waits[1] = [Wait { needs: [Need { helpers: [2, 3], kind }] }]
-  expect look.within(Set.of([1, 2])).waits[1] == left
+  look.wakeups[1] = [Wakeup { needs: [Need { helpers: [2, 3], kind }] }]
+  expect look.within(Set.of([1, 2])).wakeups[1] == left
 }
