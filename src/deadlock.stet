@@ -103,7 +103,8 @@ fn is_on_named_pipe(thread: Thread) -> Bool {
 }
 
 fn reads_own_pipe(thread: Thread, pid: Int) -> Bool {
-  thread.activity is :on_pipe(_, :reading) and thread.needs.any(need => need.helpers.has(pid))
+  thread.activity is :on_pipe(_, :reading)
+    and thread.wait.possible_needs().any(need => need.helpers.has(pid))
 }
 
 // Whether every look found this process in the same waits, and it never ran in between.

@@ -337,13 +337,13 @@ fn Diagnosis.is_dead_end(self, pid: Int, process: Sighting) -> Bool {
 }
 
 fn leads_out_of_sight(thread: Thread, is_still: Bool) -> Bool {
-  is_unmatched = thread.needs.any(need => need.helpers.is_empty())
+  is_unmatched = thread.wait.has_unmatched_need()
   match thread.activity {
     :running | :exited | :stopped | :traced | :on_timer | :on_own_threads => false
     :on_pipe(_, _) | :on_flock(_, _) | :on_range_lock(_, _) => is_unmatched
     :on_child(_) => is_unmatched and is_still  // Otherwise the child is newer than the census.
     :uninterruptible => is_still
-    :on_events(_, _) => thread.needs.is_empty()
+    :on_events(_, _) => not thread.wait.is_followed()
     :on_other_file(_, _) | :on_signal | :opening_pipe | :on_unknown(_) | :hidden => true
   }
 }

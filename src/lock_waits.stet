@@ -3,7 +3,7 @@
 import ./census { Census, Opening }
 import ./locks { Lock }
 import ./procfs { Descriptor }
-import ./threads { Thread }
+import ./threads { Thread, Wait }
 import ./wait_graph { Need, need_from }
 
 // Each lock, with all who could release it.
@@ -99,26 +99,20 @@ pub fn allow_for_the_unseen(
   }
 }
 
-pub fn wait_behind(edit thread: Thread, by_request: [Blockers]) {
+pub fn wait_behind(by_request: [Blockers]) -> Wait {
+  if by_request.is_empty() { return :known([need_from([])]) }
   possible = Set.of(by_request.map(blockers => needs_to_pass(blockers.seen))).into_list()
-  thread.needs = if possible.is_empty() {
-    [need_from([])]
-  } else {
-    Set.of(possible.join([])).into_list()
-  }
-
-  thread.alternatives = []
-  if possible.any(needs => needs.size < thread.needs.size) {
-    thread.needs.sort_by(need => need.helpers[..])
-    thread.alternatives = merged(possible)
-  }
+  var together = Set.of(possible.join([])).into_list()
+  if possible.all(needs => needs.size == together.size) { return :known(together) }
+  together.sort_by(need => need.helpers[..])
+  :ambiguous(together, merged(possible))
 }
 
 // Requests that each have one lock in their way count as one, which any of their holders could let
 // through. That says the same, and a file may have a thousand of them.
-fn merged(alternatives: [List<Need>]) -> List<List<Need>> {
+fn merged(by_request: [List<Need>]) -> List<List<Need>> {
   var helpers = List<Int>(), rest = List<List<Need>>()
-  for needs in alternatives {
+  for needs in by_request {
     if needs is [only] and not only.helpers.is_empty() {
       helpers.extend(only.helpers)
     } else {

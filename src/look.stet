@@ -10,7 +10,7 @@ import ./requests { all_requests, match_requests }
 import ./rules { has_all_senders, hears_only_from, is_blocked_by, may_be_blocked_by }
 import ./signals { Handlers }
 import ./sigterm { Response }
-import ./threads { Thread }
+import ./threads { Thread, Wait }
 import ./wait_graph { Wakeup, WaitGraph, are_up_to }
 
 // Why a look took in a process.
@@ -44,7 +44,7 @@ pub fn Sighting.leading_threads(self) -> List<Thread> {
 pub fn Sighting.possible_wakeups(self) -> List<Wakeup> {
   claim every group: Set<Int> { are_up_to(result, group) == may_be_blocked_by(self, group) }
 
-  @leading_threads().map(thread => Wakeup { needs: thread.needs })
+  @leading_threads().map(thread => Wakeup { needs: thread.wait.possible_needs() })
 }
 
 // Here such a thread also has one for each request, so it can move if any of those would let it.
@@ -53,14 +53,24 @@ pub fn Sighting.wakeups(self) -> List<Wakeup> {
 
   wakeups = @possible_wakeups()
   if wakeups.is_empty() { return [] }
-  wakeups + @threads.flat_map(thread => thread.alternatives).map(needs => Wakeup { needs })
+  wakeups + @threads.flat_map(thread => lucky_wakeups(thread.wait))
 }
 
-pub fn Sighting.is_ambiguous(self) -> Bool { @threads.any(thread => thread.is_ambiguous()) }
+fn lucky_wakeups(wait: Wait) -> List<Wakeup> {
+  :ambiguous(_, by_request) = wait else return []
+  by_request.map(needs => Wakeup { needs })
+}
+
+// Whether it may move with no help from any process.
+pub fn Sighting.has_unfollowed_thread(self) -> Bool {
+  @leading_threads().any(thread => not thread.wait.is_followed())
+}
+
+pub fn Sighting.is_ambiguous(self) -> Bool { @threads.any(thread => thread.wait.is_ambiguous()) }
 
 // Those to whom its waits are followed.
 pub fn Sighting.followed_helpers(self) -> List<Int> {
-  @threads.flat_map(thread => if thread.needs.is_empty() { [] } else { thread.helpers() })
+  @threads.flat_map(thread => if thread.wait.is_followed() { thread.helpers() } else { [] })
 }
 
 pub fn Sighting.helpers(self) -> List<Int> { @threads.flat_map(thread => thread.helpers()) }
@@ -90,7 +100,7 @@ pub fn Sighting.has_spare_thread(self) -> Bool {
 // The children outside the group whose exit would end a wait for one that's in it.
 pub fn Sighting.spare_children(self, group: Set<Int>) -> Set<Int> {
   waits_for_children = @threads
-    .flat_map(thread => thread.needs)
+    .flat_map(thread => thread.wait.possible_needs())
     .filter(need => need.kind.has_spares and need.helpers.any(child => group.has(child)))
   Set.of(waits_for_children.flat_map(need => need.helpers)).difference(group)
 }
@@ -228,7 +238,7 @@ fn Look.take_in(edit self, edit reader: Reader, take pending: List<Int>, role: R
       :mentioned => pending.extend(process.helpers())
 
       // Whoever is left out of a look counts as free.
-      :bystander if process.leading_threads().any(thread => thread.needs.is_empty()) => continue
+      :bystander if process.has_unfollowed_thread() => continue
       :bystander => pending.extend(
         process.followed_helpers() + process.event_wakers() + process.watched_children
       )

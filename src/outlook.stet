@@ -86,8 +86,8 @@ fn released_threads(look: Look, stopped: Set<Int>, pids: [Int]) -> List<Thread> 
 fn is_released(look: Look, thread: Thread, stopped: Set<Int>) -> Bool {
   claim result == loses_its_obstacles(look, thread, stopped)
 
-  not thread.needs.is_empty()
-    and thread.needs.all(need => need.is_up_to(stopped))
+  thread.wait.is_followed()
+    and thread.wait.possible_needs().all(need => need.is_up_to(stopped))
     and not waits_on_tracer(look, thread)
     and (thread.activity is not :on_events(_, _) or would_see_a_pipe_close(thread, stopped))
 }
@@ -108,7 +108,7 @@ fn would_see_a_pipe_close(thread: Thread, stopped: Set<Int>) -> Bool {
 fn waits_on_tracer(look: Look, parent: Thread) -> Bool {
   claim result == hears_after_tracer(look, parent)
 
-  parent.activity is :on_child(_) and parent.needs.any(need => {
+  parent.activity is :on_child(_) and parent.wait.possible_needs().any(need => {
     need.helpers.any(
       child => look.processes[child].threads.any(
         thread => thread.tracer is some(id) and id != parent.id

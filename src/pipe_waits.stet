@@ -22,5 +22,5 @@ pub fn follow_pipe(edit thread: Thread, census: Census, fd: Int, direction: Dire
   thread.target = Target { inode: own.inode, path: Proc.path_of(thread.id, fd) }
   thread.pipe = file
   thread.allow_for_unseen_holders(census, openings)
-  thread.needs = [need_from(other_ends.map(opening => opening.pid))]
+  thread.wait = :known([need_from(other_ends.map(opening => opening.pid))])
 }

@@ -91,8 +91,8 @@ pub fn read_threads(census: Census, numbering: Numbering, pid: Int) -> List<Thre
 }
 
 fn read_thread(census: Census, numbering: Numbering, pid: Int, id: Int) -> Thread {
-  // A thread that's hidden, or in a wait that isn't followed, needs nobody. So it can't be stuck.
-  claim if succeeds and not result.needs.is_empty() { is_followed(result.activity) }
+  // A thread that's hidden, or doing anything else, isn't followed. So it can't be stuck.
+  claim if succeeds and result.wait is not :unfollowed { can_be_followed(result.activity) }
 
   syscall = procfs.parse_syscall(kernel.read_text(:of(id, :syscall))) catch :hidden { none }
   wchan = kernel.read_text(:of(id, :wchan)) catch _ { "0" }  // Some kernels have no such file.
@@ -117,16 +117,16 @@ fn read_thread(census: Census, numbering: Numbering, pid: Int, id: Int) -> Threa
   thread
 }
 
-spec fn is_followed(activity: Activity) -> Bool {
+spec fn can_be_followed(activity: Activity) -> Bool {
   activity is :on_child(_) | :on_pipe(_, _) | :on_flock(_, _) | :on_range_lock(_, _)
 }
 
 fn follow_wait(edit thread: Thread, census: Census, pid: Int) {
-  require thread.needs.is_empty()
-  claim if succeeds and not thread.needs.is_empty() { is_followed(thread.activity) }
+  require thread.wait is :unfollowed
+  claim if succeeds and thread.wait is not :unfollowed { can_be_followed(thread.activity) }
 
   match thread.activity {
-    :on_child(wanted) => thread.needs = [child_need(census, pid, thread.id, wanted)]
+    :on_child(wanted) => thread.wait = :known([child_need(census, pid, thread.id, wanted)])
     :on_pipe(fd, direction) => follow_pipe(edit thread, census, fd, direction)
     :on_flock(fd, is_exclusive) => follow_flock(edit thread, census, pid, fd, is_exclusive)
     :on_range_lock(fd, kind) => follow_range_lock(edit thread, census, pid, fd, kind)

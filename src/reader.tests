@@ -9,7 +9,9 @@ with Proc = FakeProc.new()
 
 fn main_thread(pid: Int) -> Thread { read_thread(census.take_census(), :x86_64, pid, pid) }
 
-fn helpers(pid: Int) -> List<List<Int>> { main_thread(pid).needs.map(need => need.helpers) }
+fn helpers(pid: Int) -> List<List<Int>> {
+  main_thread(pid).wait.possible_needs().map(need => need.helpers)
+}
 
 test "a pipe's waiter needs anyone with the other end of that very pipe" {
   Proc.start_export()
@@ -24,12 +26,14 @@ test "a thread's own descriptor is told from another thread's with the same numb
   Proc.start(10, "waiter", 1, sleeping, [lock_file(lock_line("FLOCK", "WRITE", 10))])
   Proc.start_thread(12, 10, flocking(0))
   Proc.tasks[12].files = [lock_file()]
-  expect read_thread(census.take_census([10]), :x86_64, 10, 12).needs == [Need { helpers: [10] }]
+  expect read_thread(census.take_census([10]), :x86_64, 10, 12).wait
+    == :known([Need { helpers: [10] }])
 
   // Now it has a pipe there, by way of a bind mount.
   Proc.tasks[12].files = [FakeFile { inode: 7, mount: 6 }]
   Proc.start(11, "reader", 10, reading(0), [read_end(7)])
-  expect read_thread(census.take_census([10]), :x86_64, 11, 11).needs == [Need { helpers: [10] }]
+  expect read_thread(census.take_census([10]), :x86_64, 11, 11).wait
+    == :known([Need { helpers: [10] }])
 }
 
 test "a read of something else isn't taken for a pipe" {
@@ -107,7 +111,8 @@ test "requests that name no process are told apart by whose locks block them" {
   third = lock_line("OFDLCK", "WRITE", -1, "12 12")
   Proc.start(12, "worker", 1, sleeping, [lock_file(third)])
   Proc.lock_lines += [third, "-> {third}"]
-  expect main_thread(10).alternatives == [[Need { helpers: [11, 12] }]]
+  expect main_thread(10).wait is :ambiguous(_, by_request)
+    and by_request == [[Need { helpers: [11, 12] }]]
   expect helpers(10) == [[11], [12]]
 }
 

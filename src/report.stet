@@ -74,7 +74,7 @@ fn headline(diagnosis: Diagnosis, has_cycle: Bool) -> Text {
 
   helpers = Set.of(followed.flat_map(pid => look.processes[pid].followed_helpers()))
   ends = helpers.keys().filter(pid => {
-    diagnosis.waits.wakeups.get(pid) is some(all) and all.any(wakeup => wakeup.needs.is_empty())
+    look.processes.get(pid) is some(process) and process.has_unfollowed_thread()
   })
 
   if ends.is_empty() {
@@ -150,7 +150,8 @@ fn unsure_requests(look: Look, pids: [Int], group: Set<Int>) -> List<(Text, Text
   var waiters = Map<Text, Set<Int>>()
   for pid in pids {
     for thread in look.processes[pid].threads {
-      if thread.alternatives.all(needs => needs.any(need => need.is_up_to(group))) { continue }
+      :ambiguous(_, by_request) = thread.wait else continue
+      if by_request.all(needs => needs.any(need => need.is_up_to(group))) { continue }
       waiters.get_or_insert(locked_file(thread), Set()).add(pid)
     }
   }
@@ -196,7 +197,7 @@ fn doubted(diagnosis: Diagnosis, pids: [Int], doubt: Doubt) -> List<Int> {
 
     // A spare thread may wake, and is a doubt of its own.
     is_excused = doubt is :woke and process.has_spare_thread() and process.threads.any(thread => {
-      not thread.needs.is_empty() and slept_through(diagnosis.looks, pid, process, thread)
+      thread.wait.is_followed() and slept_through(diagnosis.looks, pid, process, thread)
     })
 
     not is_excused and has_doubt(diagnosis.looks, pid, process, doubt)

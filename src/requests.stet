@@ -45,7 +45,7 @@ fn follow_one_of(edit thread: Thread, census: Census, pid: Int, own: Descriptor,
   (possible, blockers) = possible_requests(census, own, holders, fitting)
   thread.target = Target { inode: own.inode, path: Proc.path_of(thread.id, own.fd) }
   thread.request = as_request(possible, pid)
-  wait_behind(edit thread, blockers)
+  thread.wait = wait_behind(blockers)
   allow_for_the_unseen(edit thread, census, openings, blockers)
 }
 
@@ -117,7 +117,7 @@ fn accounted_for(listed: [Lock], processes: Map<Int, Sighting>) -> List<Lock> {
 // Narrows down what a thread may have asked for, given requests that are known to be others'.
 fn rule_out(edit thread: Thread, census: Census, pid: Int, matched: Set<Lock>) {
   :on_range_lock(fd, kind) = thread.activity else return
-  if not thread.is_ambiguous() { return }
+  if not thread.wait.is_ambiguous() { return }
   if not matched.any(request => thread.may_have_asked_for(request)) { return }
   var narrowed = copy thread
   follow_range_lock(edit narrowed, census, pid, fd, kind, matched) catch _ { return }

@@ -19,6 +19,14 @@ pub spec fn is_left_to(need: Need, group: Set<Int>) -> Bool {
   need.helpers.size > 0 and every helper in need.helpers { group.has(helper) }
 }
 
+// All that it may need, whichever request it has made.
+pub spec fn needs_of(thread: Thread) -> [Need] {
+  match thread.wait {
+    :unfollowed => []
+    :known(needs) | :ambiguous(needs, _) => needs
+  }
+}
+
 spec fn acts_for_itself(thread: Thread) -> Bool { thread.activity is not :exited | :on_own_threads }
 
 // None of its threads can go on until a member of the group does, if each that's waiting for a lock
@@ -26,7 +34,7 @@ spec fn acts_for_itself(thread: Thread) -> Bool { thread.activity is not :exited
 pub spec fn may_be_blocked_by(process: Sighting, group: Set<Int>) -> Bool {
   (any thread in process.threads { acts_for_itself(thread) }) and every thread in process.threads {
     if acts_for_itself(thread) {
-      any need in thread.needs { is_left_to(need, group) }
+      any need in needs_of(thread) { is_left_to(need, group) }
     }
   }
 }
@@ -34,8 +42,10 @@ pub spec fn may_be_blocked_by(process: Sighting, group: Set<Int>) -> Bool {
 // That's so whoever asked for which bytes.
 pub spec fn is_blocked_by(process: Sighting, group: Set<Int>) -> Bool {
   may_be_blocked_by(process, group) and every thread in process.threads {
-    every needs in thread.alternatives {
-      any need in needs { is_left_to(need, group) }
+    if thread.wait is :ambiguous(_, by_request) {
+      every needs in by_request {
+        any need in needs { is_left_to(need, group) }
+      }
     }
   }
 }
@@ -44,7 +54,7 @@ pub spec fn is_blocked_by(process: Sighting, group: Set<Int>) -> Bool {
 // whatever was guessed.
 pub spec fn hears_only_from(thread: Thread, group: Set<Int>) -> Bool {
   opaque
-  if thread.needs.size > 0 and thread.events is some(events) {
+  if thread.wait is not :unfollowed and thread.events is some(events) {
     (every sharer in events.sharers { group.has(sharer) }) and every pipe in events.pipes {
       every peer in pipe.peers { group.has(peer) }
     }
@@ -118,7 +128,8 @@ pub spec fn catches_on_purpose(process: Sighting) -> Bool {
 // It catches a signal on purpose, and reads a pipe that the handler could write to.
 pub spec fn may_wake_itself(pid: Int, process: Sighting) -> Bool {
   catches_on_purpose(process) and any thread in process.threads {
-    thread.activity is :on_pipe(_, :reading) and any need in thread.needs { need.helpers.has(pid) }
+    thread.activity is :on_pipe(_, :reading)
+      and any need in needs_of(thread) { need.helpers.has(pid) }
   }
 }
 
@@ -126,7 +137,7 @@ pub spec fn may_wake_itself(pid: Int, process: Sighting) -> Bool {
 // that it could be watching, and not just what was guessed.
 pub spec fn may_get_an_event(process: Sighting, thread: Thread) -> Bool {
   opaque
-  thread.needs.size > 0
+  thread.wait is not :unfollowed
     and thread.events is some(events)
     and (thread.activity is :on_events(_, true)
       or events.others.size > 0
@@ -247,7 +258,7 @@ pub spec fn is_stalled_by(looks: [Look], pid: Int, group: Set<Int>) -> Bool {
     and not has_busy_thread(looks, pid, last)
     and any thread in last.threads {
       never_woke(looks, pid, last, thread)
-        and any need in thread.needs { takes_a_member(looks, pid, need, group) }
+        and any need in needs_of(thread) { takes_a_member(looks, pid, need, group) }
     }
 }
 
@@ -381,7 +392,7 @@ pub spec fn may_lose_its_lock(look: Look, thread: Thread, stopped: Set<Int>) -> 
 
 // It waits for a child whose exit would be reported to some other tracer first.
 pub spec fn hears_after_tracer(look: Look, parent: Thread) -> Bool {
-  parent.activity is :on_child(_) and any need in parent.needs {
+  parent.activity is :on_child(_) and any need in needs_of(parent) {
     any child in need.helpers {
       look.processes.get(child) is some(process)
         and any thread in process.threads { thread.tracer is some(id) and id != parent.id }
@@ -406,8 +417,8 @@ pub spec fn sees_a_pipe_close(thread: Thread, stopped: Set<Int>) -> Bool {
 // All that it's seen to wait for goes with these processes.
 pub spec fn loses_its_obstacles(look: Look, thread: Thread, stopped: Set<Int>) -> Bool {
   opaque
-  thread.needs.size > 0
-    and (every need in thread.needs { is_left_to(need, stopped) })
+  thread.wait is not :unfollowed
+    and (every need in needs_of(thread) { is_left_to(need, stopped) })
     and not hears_after_tracer(look, thread)
     and if thread.activity is :on_events(_, _) { sees_a_pipe_close(thread, stopped) }
 }

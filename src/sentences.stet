@@ -55,7 +55,7 @@ pub fn describe(look: Look, pid: Int) -> List<Text> {
 }
 
 fn doing(look: Look, pid: Int, thread: Thread) -> Text {
-  helpers = thread.needs.flat_map(need => need.helpers)
+  helpers = thread.wait.helpers()
   match thread.activity {
     :on_child(_) if helpers.is_empty() => "is waiting for a child that couldn't be found"
     :on_child(_) => "is waiting for {names_of(look, helpers, "or")} to exit"
@@ -129,19 +129,15 @@ fn wanted_events(look: Look, events: Events) -> List<Text> {
 }
 
 fn lock_holders(look: Look, pid: Int, thread: Thread) -> Text {
-  if thread.is_ambiguous() {
+  if thread.wait.is_ambiguous() {
     seen = who(look, pid, Set.of(thread.helpers()).keys().sorted(), "or")
-    unseen = if thread.needs.any(need => need.helpers.is_empty()) {
-      ", or someone unseen,"
-    } else {
-      ""
-    }
+    unseen = if thread.wait.has_unmatched_need() { ", or someone unseen," } else { "" }
 
     return "and may be waiting for {seen}{unseen} to release it"
   }
 
-  if thread.needs.any(need => need.helpers.is_empty()) { return "but its holder couldn't be found" }
-  holders = thread.needs.map(need => who(look, pid, need.helpers, "or"))
+  if thread.wait.has_unmatched_need() { return "but its holder couldn't be found" }
+  holders = thread.wait.possible_needs().map(need => who(look, pid, need.helpers, "or"))
   if holders is [only] { return "and only {only} can release that lock" }
   "behind the locks {listed(holders.map(holder => "of {holder}"))}"
 }

@@ -4,7 +4,7 @@
 import ./deadlock { is_same_wait }
 import ./look { Look, Sighting }
 import ./rules {
-  has_busy_thread, is_busy, is_stalled_by, never_woke, stalls_the_job, takes_a_member,
+  has_busy_thread, is_busy, is_stalled_by, needs_of, never_woke, stalls_the_job, takes_a_member,
 }
 import ./threads { Thread }
 import ./wait_graph { Need, Wakeup, WaitGraph, is_closed, share_is_closed, stuck_among }
@@ -93,7 +93,7 @@ fn lasting_needs(looks: [Look], pid: Int, process: Sighting) -> List<Need> {
     result.any(need => need.is_up_to(group))
       == (not has_busy_thread(looks, pid, process) and any thread in process.threads {
         never_woke(looks, pid, process, thread)
-          and any need in thread.needs { takes_a_member(looks, pid, need, group) }
+          and any need in needs_of(thread) { takes_a_member(looks, pid, need, group) }
       })
   }
 
@@ -105,11 +105,11 @@ fn lasting_needs_of(looks: [Look], pid: Int, process: Sighting, thread: Thread) 
   claim every group: Set<Int> {
     result.any(need => need.is_up_to(group))
       == (never_woke(looks, pid, process, thread)
-        and any need in thread.needs { takes_a_member(looks, pid, need, group) })
+        and any need in needs_of(thread) { takes_a_member(looks, pid, need, group) })
   }
 
-  if thread.needs.is_empty() or not slept_through(looks, pid, process, thread) { return [] }
-  thread.needs.flat_map(need => on_others(looks, pid, need))
+  if not thread.wait.is_followed() or not slept_through(looks, pid, process, thread) { return [] }
+  thread.wait.possible_needs().flat_map(need => on_others(looks, pid, need))
 }
 
 // A process that only waits for itself is no cycle. One that waits for any child is held by each

@@ -11,18 +11,43 @@ import ./wait_graph { Need }
 // The pipe or the locked file that a thread is waiting on.
 pub data Target { inode: u64, path: Text? }
 
+pub type Needs = List<Need> where it.size > 0
+
+// What a thread's wait was followed to.
+pub type Wait =
+  | unfollowed    // it isn't waiting, or not for anything that leads to other processes
+  | known(Needs)  // it ends once all of these are met
+
+  // /proc doesn't show which bytes it asked for. Each request that it may have made has its own
+  // needs, and `together` has all of those, though only some are really this thread's.
+  | ambiguous(together: Needs, by_request: List<List<Need>>)
+
+pub fn Wait.is_followed(self) -> Bool { self is not :unfollowed }
+
+pub fn Wait.is_ambiguous(self) -> Bool { self is :ambiguous(_, _) }
+
+// It's sure to end once all of these are met, if it's followed at all.
+pub fn Wait.possible_needs(self) -> [Need] {
+  match self {
+    :unfollowed => []
+    :known(needs) | :ambiguous(needs, _) => needs
+  }
+}
+
+pub fn Wait.helpers(self) -> List<Int> { @possible_needs().flat_map(need => need.helpers) }
+
+// Whether it may need something that nobody in sight could supply.
+pub fn Wait.has_unmatched_need(self) -> Bool {
+  @possible_needs().any(need => need.helpers.is_empty())
+}
+
 pub data Thread {
   id: Int,
   switches: u64,
   activity: Activity,
   target: Target? = none,
   pipe: FileId? = none,  // the one that it's reading or writing
-  needs: List<Need> = [],
-
-  // If /proc doesn't show which bytes it asked for, what each request that it may have made would
-  // need. Its `needs` are then all of those together, though only some of them are really its own.
-  alternatives: List<List<Need>> = [],
-
+  wait: Wait = :unfollowed,
   request: Request? = none,
   events: Frozen<Events>? = none,
   may_have_hidden_helper: Bool = false,  // someone unseen may share the pipe, or a lock in its way
@@ -34,13 +59,11 @@ pub data Thread {
 
 // Those who are seen to be able to end its wait, even if that isn't followed.
 pub fn Thread.helpers(self) -> List<Int> {
-  if @events is some(events) { events.helpers() } else { @needs.flat_map(need => need.helpers) }
+  if @events is some(events) { events.helpers() } else { @wait.helpers() }
 }
 
-pub fn Thread.is_ambiguous(self) -> Bool { not @alternatives.is_empty() }
-
 pub fn Thread.followed_events(self) -> read Events? {
-  if @needs.is_empty() { none } else { (try @events).value }
+  if @wait.is_followed() { (try @events).value } else { none }
 }
 
 // Whether its wait might outlast all the helpers that are seen.
@@ -53,13 +76,13 @@ pub fn Thread.may_have_asked_for(self, lock: Lock) -> Bool {
 }
 
 pub fn Thread.wait_for(edit self, events: Frozen<Events>) {
-  // A wait that may be for a socket needs nobody, so it can't be in a cycle. Any other wait that's
-  // followed keeps what it could be watching, for the doubts.
-  claim if not @needs.is_empty() { @events is some(kept) and kept.sockets.is_empty() }
+  // A wait that may be for a socket isn't followed, so it can't be in a cycle. Any other wait
+  // that's followed keeps what it could be watching, for the doubts.
+  claim if @wait is not :unfollowed { @events is some(kept) and kept.sockets.is_empty() }
 
   is_followed = events.is_followed()
   @events = events
-  @needs = if is_followed { [events.need()] } else { [] }
+  @wait = if is_followed { :known([events.need()]) } else { :unfollowed }
   @may_have_hidden_helper = is_followed and events.may_have_hidden_peer
   @receivers = if is_followed { events.receivers } else { [] }
 }
