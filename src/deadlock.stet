@@ -143,7 +143,7 @@ fn also_woken_by(take wakeups: List<Wakeup>, pids: [Int]) -> List<Wakeup> {
 fn own_wakeups(process: Sighting) -> List<Wakeup> {
   claim every group: Set<Int> { are_up_to(result, group) == depends_only_on(process, group) }
 
-  also_woken_by(process.wakeups(), process.watched_children + process.event_wakers())
+  also_woken_by(process.wakeups(:best_case), process.watched_children + process.event_wakers())
 }
 
 fn heeds_user_signal(process: Sighting) -> Bool {

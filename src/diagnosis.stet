@@ -1,7 +1,7 @@
 // What several looks at a job add up to.
 import graph
 import ./deadlock { deadlocked, min_looks, stood_still }
-import ./look { Look, Sighting, is_graph_of, is_possible_graph_of }
+import ./look { Look, Sighting, is_graph_of }
 import ./rules {
   has_job_member, has_steady_count, is_blocked_by, is_hidden, is_real_deadlock, is_stuck_for_good,
   stalls_the_job,
@@ -22,20 +22,20 @@ pub table Verdict   | exit_code: u8 {
 
 pub type Diagnosis {
   pub readonly looks: List<Look>,
-  pub readonly waits: WaitGraph,           // in the last look
-  pub readonly possible_waits: WaitGraph,  // the same, if each has made its worst request
-  pub readonly stuck: Set<Int>,            // all who are in or behind one of the cycles
-  pub readonly cycles: List<Set<Int>>,     // those that hold up the job, confirmed or not
-  pub readonly doomed: Set<Int>,           // all who are stuck beyond doubt
-  confirmed: Set<Int>,                     // those of them who as surely hold up the job
+  pub readonly best_case: WaitGraph,    // the last look's waits, as the verdict takes them
+  pub readonly worst_case: WaitGraph,   // and as the advice does
+  pub readonly stuck: Set<Int>,         // all who are in or behind one of the cycles
+  pub readonly cycles: List<Set<Int>>,  // those that hold up the job, confirmed or not
+  pub readonly doomed: Set<Int>,        // all who are stuck beyond doubt
+  confirmed: Set<Int>,                  // those of them who as surely hold up the job
 } where looks.size >= min_looks
   claim is_stuck_for_good(@looks, @doomed)
   claim @doomed.has_all(@confirmed)
   claim @confirmed.is_empty() or has_job_member(@looks[@looks.size - 1], @doomed)
-  claim is_graph_of(@looks[@looks.size - 1], @waits)
-  claim is_possible_graph_of(@looks[@looks.size - 1], @possible_waits)
-  claim is_closed([@waits], @confirmed)
-  claim @confirmed.is_empty() or any cycle in @cycles { has_core_in(@waits, cycle, @confirmed) }
+  claim is_graph_of(@looks[@looks.size - 1], :best_case, @best_case)
+  claim is_graph_of(@looks[@looks.size - 1], :worst_case, @worst_case)
+  claim is_closed([@best_case], @confirmed)
+  claim @confirmed.is_empty() or any cycle in @cycles { has_core_in(@best_case, cycle, @confirmed) }
   claim every group: Set<Int> {
     if stalls_the_job(@looks, group) { not @cycles.is_empty() }
   }
@@ -83,7 +83,7 @@ fn suspects(looks: [Look]) -> Set<Int> {
   }
 
   recent = looks[looks.size - 2..]
-  graphs = [recent[0].wait_graph(), recent[1].wait_graph()]
+  graphs = [recent[0].wait_graph(:best_case), recent[1].wait_graph(:best_case)]
   quiet = quiet_in(recent)
   prove every group: Set<Int> {
     if is_real_deadlock(looks, group) { quiet.has_all(group) and is_closed(graphs, group) }
@@ -121,20 +121,20 @@ pub fn diagnose(take looks: List<Look>) -> Diagnosis {
   require looks.size >= min_looks
   claim identical(result.looks, old looks)
 
-  waits = looks[looks.size - 1].wait_graph()
+  best_case = looks[looks.size - 1].wait_graph(:best_case)
   job = looks[looks.size - 1].job()
   suspected = suspects(looks)
-  blocked = waits.holding_up(job, suspected)
-  plain = waits.cycles(blocked)
+  blocked = best_case.holding_up(job, suspected)
+  plain = best_case.cycles(blocked)
 
   doomed = deadlocked(looks)
-  confirmed = confirm(waits, job, suspected, doomed)
+  confirmed = confirm(best_case, job, suspected, doomed)
   prove blocked.has_all(confirmed)
   prove every group: Set<Int> {
     if is_real_deadlock(looks, group) { not confirmed.is_empty() }
   } by {
     is_blocked_in_each_look(looks, looks.size - 1, group)
-    prove is_closed([waits], group)
+    prove is_closed([best_case], group)
     prove doomed.has_all(group)
     prove suspected.has_all(group)
     prove has_job_member(looks[looks.size - 1], group)
@@ -151,17 +151,17 @@ pub fn diagnose(take looks: List<Look>) -> Diagnosis {
 
   prove every part in plain {
     every cycle in cycles {
-      if cycle.has_all(part) and has_share_of(waits, part, confirmed) {
-        has_core_in(waits, cycle, confirmed)
+      if cycle.has_all(part) and has_share_of(best_case, part, confirmed) {
+        has_core_in(best_case, cycle, confirmed)
       }
     }
   } by {
-    share_is_a_core(waits, part, cycle, confirmed)
+    share_is_a_core(best_case, part, cycle, confirmed)
   }
 
   stuck = blocked.union(if added.is_empty() { Set() } else { stalls.held })
-  possible_waits = looks[looks.size - 1].possible_graph()
-  Diagnosis { looks, waits, possible_waits, stuck, cycles, doomed, confirmed }
+  worst_case = looks[looks.size - 1].wait_graph(:worst_case)
+  Diagnosis { looks, best_case, worst_case, stuck, cycles, doomed, confirmed }
 }
 
 // The cycles that a spare might break, and those that depend on who asked for which bytes of a
@@ -177,7 +177,7 @@ fn doubtful_cycles(looks: [Look]) -> Stalls {
   stalls = find_stalls(looks, quiet)
   if not recent[1].processes.any((_, process) => process.is_ambiguous()) { return stalls }
 
-  graphs = [recent[0].possible_graph(), recent[1].possible_graph()]
+  graphs = [recent[0].wait_graph(:worst_case), recent[1].wait_graph(:worst_case)]
   held = graphs[1].holding_up(recent[1].job(), stuck_among(graphs, quiet))
   Stalls { cycles: stalls.cycles + graphs[1].cycles(held), held: stalls.held.union(held) }
 }
@@ -254,16 +254,16 @@ pub fn Diagnosis.last_look(self) -> read Look { @looks[@looks.size - 1] }
 pub fn Diagnosis.core(self, cycle: Set<Int>) -> Set<Int> {
   claim cycle.has_all(result) and @doomed.has_all(result)
   claim every pid in result { is_blocked_by(@last_look().processes[pid], result) }
-  claim if has_core_in(@waits, cycle, @confirmed) { not result.is_empty() }
+  claim if has_core_in(@best_case, cycle, @confirmed) { not result.is_empty() }
 
-  stuck_among([@waits], cycle.intersection(@confirmed))
+  stuck_among([@best_case], cycle.intersection(@confirmed))
 }
 
 pub fn Diagnosis.is_deadlock(self, cycle: Set<Int>) -> Bool { not @core(cycle).is_empty() }
 
 // These processes, and all whose waits lead to them.
 pub fn Diagnosis.behind(self, members: [Int]) -> Set<Int> {
-  waits = @waits.within(@stuck)
+  waits = @best_case.within(@stuck)
   var waiters = Map<Int, List<Int>>()
   for pid in @stuck {
     for blocker in waits.blockers(pid, @stuck) { waiters.get_or_insert(blocker, []).push(pid) }
@@ -274,12 +274,12 @@ pub fn Diagnosis.behind(self, members: [Int]) -> Set<Int> {
 
 // Those, and the others who keep them waiting.
 pub fn Diagnosis.queue_for(self, members: [Int]) -> Set<Int> {
-  @waits.within(@stuck).holding_up(@behind(members).keys(), @stuck)
+  @best_case.within(@stuck).holding_up(@behind(members).keys(), @stuck)
 }
 
 // Whether it's in or behind a cycle, with no spare that could move.
 pub fn Diagnosis.is_held_up(self, pid: Int) -> Bool {
-  @stuck.has(pid) and @waits.is_held_by(pid, @stuck)
+  @stuck.has(pid) and @best_case.is_held_by(pid, @stuck)
 }
 
 pub fn Diagnosis.verdict(self) -> Verdict {
@@ -302,7 +302,7 @@ pub fn Diagnosis.verdict(self) -> Verdict {
   }
 
   for at, cycle in @cycles {
-    invariant every earlier in @cycles[..at] { not has_core_in(@waits, earlier, @confirmed) }
+    invariant every earlier in @cycles[..at] { not has_core_in(@best_case, earlier, @confirmed) }
 
     if @is_deadlock(cycle) { return :deadlock }
   }

@@ -7,7 +7,7 @@ import ./locks { Lock }
 import ./procfs { Stat }
 import ./reader { Reader }
 import ./requests { all_requests, match_requests }
-import ./rules { has_all_senders, hears_only_from, is_blocked_by, may_be_blocked_by }
+import ./rules { has_all_senders, hears_only_from, is_blocked_in }
 import ./signals { Handlers }
 import ./sigterm { Response }
 import ./threads { Thread, Wait }
@@ -18,6 +18,16 @@ pub type Role =
   | followed   // it's in the job, or the job's waits are followed to it
   | mentioned  // it can end a wait that isn't followed
   | bystander  // an event wait might hear from it, so it matters whether it's stuck. It isn't shown
+
+// What to assume of a thread whose request for a lock is ambiguous. The two agree on any other.
+pub type Case =
+  // It moves if any request that it may have made could be granted. Whoever is stuck even so is
+  // really stuck, so this is the safe one for the verdict.
+  | best_case
+
+  // It only moves once they all could. Whoever is freed even so is really freed, so this is the
+  // safe one for the advice, and for finding every cycle that there may be.
+  | worst_case
 
 pub data Sighting {
   stat: Stat,
@@ -40,22 +50,15 @@ pub fn Sighting.leading_threads(self) -> List<Thread> {
   @threads.filter(thread => thread.activity is not :exited | :on_own_threads)
 }
 
-// A thread whose request for a lock isn't known has one wakeup, for all that it may have asked for.
-pub fn Sighting.possible_wakeups(self) -> List<Wakeup> {
-  claim every group: Set<Int> { are_up_to(result, group) == may_be_blocked_by(self, group) }
+pub fn Sighting.wakeups(self, case: Case) -> List<Wakeup> {
+  claim every group: Set<Int> { are_up_to(result, group) == is_blocked_in(case, self, group) }
 
-  @leading_threads().map(thread => Wakeup { needs: thread.wait.possible_needs() })
+  sure = @leading_threads().map(thread => Wakeup { needs: thread.wait.possible_needs() })
+  if case is :worst_case or sure.is_empty() { return sure }
+  sure + @threads.flat_map(thread => lucky_wakeups(thread.wait))
 }
 
-// Here such a thread also has one for each request, so it can move if any of those would let it.
-pub fn Sighting.wakeups(self) -> List<Wakeup> {
-  claim every group: Set<Int> { are_up_to(result, group) == is_blocked_by(self, group) }
-
-  wakeups = @possible_wakeups()
-  if wakeups.is_empty() { return [] }
-  wakeups + @threads.flat_map(thread => lucky_wakeups(thread.wait))
-}
-
+// Each of these works only if that request is the one that the thread made.
 fn lucky_wakeups(wait: Wait) -> List<Wakeup> {
   :ambiguous(_, by_request) = wait else return []
   by_request.map(needs => Wakeup { needs })
@@ -158,38 +161,20 @@ pub fn Look.find(self, pid: Int, started: Int) -> read Sighting? {
   if process.stat.started == started { process } else { none }
 }
 
-pub spec fn is_graph_of(look: Look, graph: WaitGraph) -> Bool {
+pub spec fn is_graph_of(look: Look, case: Case, graph: WaitGraph) -> Bool {
   every pid: Int {
     every group: Set<Int> {
       graph.is_held_by(pid, group)
-        == (look.processes.has(pid) and is_blocked_by(look.processes[pid], group))
+        == (look.processes.has(pid) and is_blocked_in(case, look.processes[pid], group))
     }
   }
 }
 
-pub fn Look.wait_graph(self) -> WaitGraph {
-  claim is_graph_of(self, result)
+pub fn Look.wait_graph(self, case: Case) -> WaitGraph {
+  claim is_graph_of(self, case, result)
 
   var wakeups = Map<Int, List<Wakeup>>()
-  for pid, process in @processes { wakeups[pid] = process.wakeups() }
-  WaitGraph { wakeups }
-}
-
-pub spec fn is_possible_graph_of(look: Look, graph: WaitGraph) -> Bool {
-  opaque
-  every pid: Int {
-    every group: Set<Int> {
-      graph.is_held_by(pid, group)
-        == (look.processes.has(pid) and may_be_blocked_by(look.processes[pid], group))
-    }
-  }
-}
-
-pub fn Look.possible_graph(self) -> WaitGraph {
-  claim is_possible_graph_of(self, result)
-
-  var wakeups = Map<Int, List<Wakeup>>()
-  for pid, process in @processes { wakeups[pid] = process.possible_wakeups() }
+  for pid, process in @processes { wakeups[pid] = process.wakeups(case) }
   WaitGraph { wakeups }
 }
 

@@ -31,9 +31,9 @@ test "a process that exits while it's being read is noted" {
 
 test "threads that only wait for the others add nothing to the graph" {
   Proc.start_export()
-  alone = first_look(:x86_64, 10).wait_graph()
+  alone = first_look(:x86_64, 10).wait_graph(:best_case)
   Proc.start_thread(12, 11, joining_thread)
-  expect first_look(:x86_64, 10).wait_graph() == alone
+  expect first_look(:x86_64, 10).wait_graph(:best_case) == alone
 }
 
 test "watching pauses between looks" {

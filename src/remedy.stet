@@ -21,11 +21,11 @@ pub fn suggest(diagnosis: Diagnosis, cycle: Set<Int>) -> Remedy {
   // each process that's freed just exits.
   claim cycle.has_all(result.stop)
   claim every part: Set<Int> {
-    if stays_stalled(diagnosis.possible_waits, cycle, part, result.stop) { part.is_empty() }
+    if stays_stalled(diagnosis.worst_case, cycle, part, result.stop) { part.is_empty() }
   }
 
   claim every pid in cycle {
-    if is_in_its_own_way(diagnosis.possible_waits, pid, cycle) { result.stop.has(pid) }
+    if is_in_its_own_way(diagnosis.worst_case, pid, cycle) { result.stop.has(pid) }
   }
 
   // The freed were held up, survive, and aren't left in another deadlock.
@@ -34,13 +34,13 @@ pub fn suggest(diagnosis: Diagnosis, cycle: Set<Int>) -> Remedy {
   }
 
   claim every part: Set<Int> {
-    if stays_stalled(diagnosis.possible_waits, diagnosis.stuck, part, result.stop) {
+    if stays_stalled(diagnosis.worst_case, diagnosis.stuck, part, result.stop) {
       result.stranded.has_all(part) and every pid in result.freed { not part.has(pid) }
     }
   }
 
   // Any other survivor who was held up is among the stranded, and those would still be stuck.
-  claim stays_stalled(diagnosis.possible_waits, diagnosis.stuck, result.stranded, result.stop)
+  claim stays_stalled(diagnosis.worst_case, diagnosis.stuck, result.stranded, result.stop)
   claim every pid in diagnosis.stuck {
     if survives(diagnosis.last_look(), pid, result.stop) {
       result.freed.has(pid) or result.stranded.has(pid)
@@ -53,9 +53,9 @@ pub fn suggest(diagnosis: Diagnosis, cycle: Set<Int>) -> Remedy {
   }
 
   look = diagnosis.last_look()
-  hopeless = in_their_own_way(diagnosis.possible_waits, cycle)
-  stop = least_that_breaks(look, diagnosis.possible_waits.within(cycle), cycle, hopeless)
-  stranded = still_stuck(diagnosis.possible_waits.within(diagnosis.stuck), diagnosis.stuck, stop)
+  hopeless = in_their_own_way(diagnosis.worst_case, cycle)
+  stop = least_that_breaks(look, diagnosis.worst_case.within(cycle), cycle, hopeless)
+  stranded = still_stuck(diagnosis.worst_case.within(diagnosis.stuck), diagnosis.stuck, stop)
   freed = survivors(look, diagnosis.stuck.difference(stranded), stop)
   Remedy { stop, freed, stranded, hung_up: hung_up_by(look, stop) }
 }

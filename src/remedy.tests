@@ -104,7 +104,7 @@ test "the quick trial of a choice agrees with the proved one" (seed: u64) {
   with Proc = as_proc(draw_world(edit rng)) {
     found = diagnosis_of(top)
     for cycle in found.cycles {
-      waits = found.waits.within(cycle)
+      waits = found.best_case.within(cycle)
       tangle = Tangle(waits, cycle)
       var subsets: List<List<Int>> = [[]]
       for pid in cycle { subsets += subsets.map(subset => subset + [pid]) }

@@ -97,7 +97,7 @@ fn told_cycles(diagnosis: Diagnosis, cycle: Set<Int>) -> List<Set<Int>> {
   }
 
   core = diagnosis.core(cycle)
-  if core.is_empty() or core == cycle { [cycle] } else { diagnosis.waits.cycles(core) }
+  if core.is_empty() or core == cycle { [cycle] } else { diagnosis.best_case.cycles(core) }
 }
 
 // The advice is for the whole cycle, or it might leave the doubtful part stuck.
@@ -122,7 +122,7 @@ fn around(diagnosis: Diagnosis, cycle: Set<Int>) -> List<Int> {
   claim every pid in result { cycle.has(pid) }
 
   first = in_order(diagnosis.last_look(), cycle.keys())[0]
-  waits = diagnosis.waits.within(cycle)
+  waits = diagnosis.best_case.within(cycle)
   graph.reachable([first], pid => waits.blockers(pid, cycle)).into_list()
 }
 
@@ -161,7 +161,7 @@ fn unsure_requests(look: Look, pids: [Int], group: Set<Int>) -> List<(Text, Text
 
 fn doubts(diagnosis: Diagnosis, members: [Int]) -> List<Text> {
   cycle = Set.of(members)
-  if members.all(pid => diagnosis.doomed.has(pid) and diagnosis.waits.is_held_by(pid, cycle)) {
+  if members.all(pid => diagnosis.doomed.has(pid) and diagnosis.best_case.is_held_by(pid, cycle)) {
     waiters = diagnosis.queue_for(members).difference(diagnosis.doomed).keys()
     if not waiters.is_empty() {
       return waiters_doubts(diagnosis, in_order(diagnosis.last_look(), waiters))

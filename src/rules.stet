@@ -1,7 +1,7 @@
 // What a deadlock is, in the terms of SPEC.md and NOTES.md. The claims hold the program to this, so
 // it only reads what the looks found, and calls none of the code that judges them.
 import ./locks { Lock }
-import ./look { Look, Sighting }
+import ./look { Case, Look, Sighting }
 import ./procfs { Status }
 import ./threads { Thread }
 import ./wait_graph { Need, Wakeup, WaitGraph }
@@ -47,6 +47,13 @@ pub spec fn is_blocked_by(process: Sighting, group: Set<Int>) -> Bool {
         any need in needs { is_left_to(need, group) }
       }
     }
+  }
+}
+
+pub spec fn is_blocked_in(case: Case, process: Sighting, group: Set<Int>) -> Bool {
+  match case {
+    :best_case => is_blocked_by(process, group)
+    :worst_case => may_be_blocked_by(process, group)
   }
 }
 

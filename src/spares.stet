@@ -55,8 +55,8 @@ fn held_by(
   }
 
   graphs = [
-    overlaid(recent[0].possible_graph(), lasting, stalled),
-    overlaid(recent[1].possible_graph(), lasting, stalled),
+    overlaid(recent[0].wait_graph(:worst_case), lasting, stalled),
+    overlaid(recent[1].wait_graph(:worst_case), lasting, stalled),
   ]
 
   prove is_closed(graphs, stalled)
