@@ -21,8 +21,6 @@ pub fn PipeEnd.counts(self) -> Bool { not @peers.is_empty() }
 pub fn PipeEnd.is_unmatched(self) -> Bool { @peers.is_empty() and not @is_own }
 
 pub data Events {
-  waiter: Int,
-
   // These can end the wait. For poll and select, the pipes are a guess.
   wanted: List<PipeEnd> = [],
   children: List<Int> = [],
@@ -42,11 +40,10 @@ pub fn Events.helpers(self) -> List<Int> {
   Set.of(@wanted.flat_map(pipe => pipe.peers) + @children).keys().sorted()
 }
 
-// Those who would all have to exit to end it. If it holds the other end of each of its pipes
-// itself, none would close without it.
 pub fn Events.need(self) -> Need {
-  is_in_own_way = @children.is_empty() and @wanted.all(pipe => pipe.is_own)
-  Need { helpers: if is_in_own_way { @helpers() + [@waiter] } else { @helpers() }, kind: :events }
+  // If it holds the other end of each of its pipes itself, none would close without it.
+  is_kept_by_waiter = @children.is_empty() and @wanted.all(pipe => pipe.is_own)
+  Need { helpers: @helpers(), kind: :events, is_kept_by_waiter }
 }
 
 // A slow download mustn't look like even a possible deadlock.

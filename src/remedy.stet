@@ -86,9 +86,9 @@ fn in_their_own_way(waits: WaitGraph, cycle: Set<Int>) -> Set<Int> {
 fn waits_for_itself(waits: WaitGraph, pid: Int, cycle: Set<Int>) -> Bool {
   claim result == is_in_its_own_way(waits, pid, cycle)
 
-  waits.wakeups[pid].any(
-    wakeup => wakeup.needs.any(need => need.helpers.has(pid) and need.is_up_to(cycle))
-  )
+  waits.wakeups[pid].any(wakeup => wakeup.needs.any(need => {
+    (need.is_kept_by_waiter or need.helpers.has(pid)) and need.is_up_to(cycle)
+  }))
 }
 
 spec fn survives(look: Look, pid: Int, stop: Set<Int>) -> Bool {
@@ -182,7 +182,7 @@ fn still_stuck(waits: WaitGraph, group: Set<Int>, stopped: Set<Int>) -> Set<Int>
 
   rest = group.difference(stopped)
   var after = Map<Int, List<Wakeup>>()
-  for pid in rest { after[pid] = without(waits.wakeups[pid], stopped) }
+  for pid in rest { after[pid] = without(waits.wakeups[pid], pid, stopped) }
   graph = WaitGraph { wakeups: after }
   prove every part: Set<Int> {
     if rest.has_all(part) {
@@ -193,34 +193,43 @@ fn still_stuck(waits: WaitGraph, group: Set<Int>, stopped: Set<Int>) -> Set<Int>
   stuck_among([graph], rest)
 }
 
-fn without(wakeups: [Wakeup], stopped: Set<Int>) -> List<Wakeup> {
+fn without(wakeups: [Wakeup], waiter: Int, stopped: Set<Int>) -> List<Wakeup> {
   claim every group: Set<Int> {
-    are_up_to(result, group)
-      == (wakeups.size > 0 and every wakeup in wakeups {
-        any need in wakeup.needs { outlasts(need, stopped, group) }
-      })
+    if group.has(waiter) {
+      are_up_to(result, group)
+        == (wakeups.size > 0 and every wakeup in wakeups {
+          any need in wakeup.needs { outlasts(need, stopped, group) }
+        })
+    }
   }
 
   var after = List<Wakeup>()
   for wakeup in wakeups {
-    after.push(Wakeup { needs: all_that_is_left(wakeup.needs, stopped) })
+    after.push(Wakeup { needs: all_that_is_left(wakeup.needs, waiter, stopped) })
   }
 
   after
 }
 
-fn all_that_is_left(needs: [Need], stopped: Set<Int>) -> List<Need> {
+fn all_that_is_left(needs: [Need], waiter: Int, stopped: Set<Int>) -> List<Need> {
   claim every group: Set<Int> {
-    result.any(left => left.is_up_to(group)) == any need in needs { outlasts(need, stopped, group) }
+    if group.has(waiter) {
+      result.any(left => left.is_up_to(group))
+        == any need in needs { outlasts(need, stopped, group) }
+    }
   }
 
-  needs.flat_map(need => what_is_left(need, stopped))
+  needs.flat_map(need => what_is_left(need, waiter, stopped))
 }
 
-fn what_is_left(need: Need, stopped: Set<Int>) -> List<Need> {
+// A need for the exit of each who's left, and who would keep this one from being met.
+fn what_is_left(need: Need, waiter: Int, stopped: Set<Int>) -> List<Need> {
   claim every group: Set<Int> {
-    result.any(left => left.is_up_to(group)) == outlasts(need, stopped, group)
+    if group.has(waiter) {
+      result.any(left => left.is_up_to(group)) == outlasts(need, stopped, group)
+    }
   }
 
+  if need.is_kept_by_waiter { return [Need { helpers: [waiter] }] }
   need.helpers.filter(helper => not stopped.has(helper)).map(helper => Need { helpers: [helper] })
 }

@@ -278,11 +278,13 @@ pub spec fn stalls_the_job(looks: [Look], group: Set<Int>) -> Bool {
     and every pid in group { is_stalled_by(looks, pid, group) }
 }
 
-// Once these processes had exited, the need would still be up to the group, even if all the others
-// just exited too. A pipe or a lock lasts as long as any of its holders. A parent that waits for
-// any child is taken to go on and wait for the rest, and so is an event waiter.
+// The waiter is in the group, and isn't stopped. Once these processes had exited, its need would
+// still be up to the group, even if all the others just exited too. A pipe or a lock lasts as long
+// as any of its holders. A parent that waits for any child is taken to go on and wait for the rest,
+// and so is an event waiter.
 pub spec fn outlasts(need: Need, stopped: Set<Int>, group: Set<Int>) -> Bool {
-  any helper in need.helpers { group.has(helper) and not stopped.has(helper) }
+  need.is_kept_by_waiter
+    or any helper in need.helpers { group.has(helper) and not stopped.has(helper) }
 }
 
 // The group would survive them, and its members would go on waiting for each other.
@@ -301,7 +303,9 @@ pub spec fn stays_stuck(graph: WaitGraph, group: Set<Int>, stopped: Set<Int>) ->
 // of.
 pub spec fn is_in_its_own_way(graph: WaitGraph, pid: Int, members: Set<Int>) -> Bool {
   graph.wakeups.get(pid) is some(wakeups) and any wakeup in wakeups {
-    any need in wakeup.needs { need.helpers.has(pid) and is_left_to(need, members) }
+    any need in wakeup.needs {
+      (need.is_kept_by_waiter or need.helpers.has(pid)) and is_left_to(need, members)
+    }
   }
 }
 

@@ -35,7 +35,7 @@ pub fn Survey.events(edit self, census: Census, thread: Int, list: Watchlist) ->
   epoll = if list is :in_epoll(fd) { read_descriptor(thread, fd) } else { none }
   if @known.get((list, epoll)) is some(events) { return events }
 
-  var events = Events { waiter: @pid, children: census.watched_children(@pid) }
+  var events = Events { children: census.watched_children(@pid) }
   if epoll is some(descriptor) { @add_registered(census, descriptor, edit events) }
   if list is :in_memory {
     @add_all_open(census, edit events)

@@ -1,29 +1,31 @@
-// A cycle's waits, indexed by helper. Trying a choice of whom to stop then costs little more than
-// that choice sets in motion, where a cycle of a thousand processes may have a million links.
+// A cycle's waits, indexed by who keeps each going. Trying a choice of whom to stop then costs
+// little more than that choice sets in motion, where a cycle of a thousand processes may have a
+// million links.
 import ./wait_graph { WaitGraph }
 
 // Finding the fewest takes a trial of every choice, and their number doubles with each member.
 const max_for_every_choice = 12
 
 // A wait, which lasts until all of these members have exited.
-data Knot { pid: Int, helpers: List<Int> }
+data Knot { pid: Int, keepers: List<Int> }
 
 pub type Tangle {
   pub readonly members: Set<Int>,
   knots: List<Knot> = [],
-  by_helper: Map<Int, List<Int>> = Map(),
+  by_keeper: Map<Int, List<Int>> = Map(),
 }
 
 pub fn Tangle.new(graph: WaitGraph, members: Set<Int>) -> Tangle {
   var tangle = Tangle { members }
   for pid in members {
     for wakeup in graph.wakeups[pid] {
-      helpers = Set.of(wakeup.needs.flat_map(need => need.helpers)).intersection(members)
-      for helper in helpers {
-        tangle.by_helper.get_or_insert(helper, []).push(tangle.knots.size)
+      var keepers = Set.of(wakeup.needs.flat_map(need => need.helpers)).intersection(members)
+      if wakeup.needs.any(need => need.is_kept_by_waiter) { keepers.add(pid) }
+      for keeper in keepers {
+        tangle.by_keeper.get_or_insert(keeper, []).push(tangle.knots.size)
       }
 
-      tangle.knots.push(Knot { pid, helpers: helpers.keys().sorted() })
+      tangle.knots.push(Knot { pid, keepers: keepers.keys().sorted() })
     }
   }
 
@@ -32,9 +34,9 @@ pub fn Tangle.new(graph: WaitGraph, members: Set<Int>) -> Tangle {
 
 // Whether all the rest would be freed, if these members exited and then each who's freed did.
 pub fn Tangle.is_undone_by(self, stop: Set<Int>) -> Bool {
-  var gone = copy stop, pending = stop.keys(), left = @knots.map(knot => knot.helpers.size)
-  while pending.pop() is some(helper) {
-    for at in @by_helper.get(helper) else [] {
+  var gone = copy stop, pending = stop.keys(), left = @knots.map(knot => knot.keepers.size)
+  while pending.pop() is some(keeper) {
+    for at in @by_keeper.get(keeper) else [] {
       left[at] -= 1
       if left[at] == 0 and gone.add(@knots[at].pid) { pending.push(@knots[at].pid) }
     }
@@ -59,5 +61,5 @@ pub fn Tangle.choices(self, dearest_first: [Int]) -> List<List<Int>> {
     if not @is_undone_by(needed) { needed.add(pid) }
   }
 
-  Set.of(@knots.map(knot => knot.helpers)).into_list() + [needed.keys()]
+  Set.of(@knots.map(knot => knot.keepers)).into_list() + [needed.keys()]
 }

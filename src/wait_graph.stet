@@ -12,7 +12,14 @@ pub table NeedKind | has_spares: Bool {
 
 // Something that a thread is waiting for. Any one of the helpers could supply it. If there are
 // none, whoever could is out of sight, so it may be supplied at any time.
-pub data Need { helpers: List<Int>, kind: NeedKind = :pipe_or_lock }
+pub data Need {
+  helpers: List<Int>,
+  kind: NeedKind = :pipe_or_lock,
+
+  // The waiter is no helper, but it holds the other end too. So the helpers' exits wouldn't meet
+  // it.
+  is_kept_by_waiter: Bool = false,
+}
 
 // One way in which a process could get going, once all of these needs are met. Each of its threads
 // is one, and has no needs if it can go on by itself. A signal handler may be another.
@@ -81,7 +88,7 @@ fn Wakeup.within(self, group: Set<Int>) -> Wakeup? {
 }
 
 fn Need.within(self, group: Set<Int>) -> Need {
-  claim result.kind == @kind
+  claim result.kind == @kind and result.is_kept_by_waiter == @is_kept_by_waiter
   claim every helper: Int {
     result.helpers.has(helper)
       == (@helpers.has(helper) and (not @kind.has_spares or group.has(helper)))
