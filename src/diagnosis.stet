@@ -1,4 +1,17 @@
-// What several looks at a job add up to.
+// What several looks at a job add up to. It sorts the processes into these groups:
+//
+//   suspected  They moved no data between the last two looks, and in both they waited only for each
+//              other.
+//   blocked    The suspected who are in the job, or who keep it waiting.
+//   stuck      The blocked, and all in or behind a doubtful cycle, which is one that a spare might
+//              break, or that depends on who asked for which bytes. All the cycles are among these.
+//   doomed     They waited only for each other in every look, and there's no doubt about any of
+//              them. deadlock.stet finds them afresh, so they needn't be suspected or hold up the job.
+//   confirmed  The blocked who are doomed, and who hold up the job by way of nobody who isn't.
+//   core       A cycle's confirmed members who would stay stuck even if the rest of it moved.
+//
+// So a core is confirmed, the confirmed are both doomed and blocked, and the blocked are both
+// suspected and stuck. A cycle is a deadlock if it has a core, and otherwise only a possible one.
 import graph
 import ./deadlock { deadlocked, min_looks, stood_still }
 import ./look { Look, Sighting, is_graph_of }
@@ -6,10 +19,10 @@ import ./rules {
   has_job_member, has_steady_count, is_blocked_by, is_hidden, is_real_deadlock, is_stuck_for_good,
   stalls_the_job,
 }
-import ./spares { Stalls, find_stalls }
+import ./spares { find_stalls }
 import ./threads { Thread }
 import ./wait_graph {
-  WaitGraph, has_share_of, is_closed, share_is_closed, smaller_group_has_no_other_blockers,
+  Holdups, WaitGraph, has_share_of, is_closed, share_is_closed, smaller_group_has_no_other_blockers,
   stuck_among, takes_in,
 }
 
@@ -142,11 +155,11 @@ pub fn diagnose(take looks: List<Look>) -> Diagnosis {
   }
 
   // Leaving out the spares finds most of those cycles again, and may find more.
-  stalls = doubtful_cycles(looks)
-  added = stalls.cycles.filter(cycle => not plain.any(known => known.has_all(cycle)))
+  doubtful = doubtful_cycles(looks)
+  added = doubtful.cycles.filter(cycle => not plain.any(known => known.has_all(cycle)))
   cycles = joined(plain, added)
-  prove if not stalls.cycles.is_empty() { not cycles.is_empty() } by {
-    prove added.has(stalls.cycles[0]) or any known in plain { known.has_all(stalls.cycles[0]) }
+  prove if not doubtful.cycles.is_empty() { not cycles.is_empty() } by {
+    prove added.has(doubtful.cycles[0]) or any known in plain { known.has_all(doubtful.cycles[0]) }
   }
 
   prove every part in plain {
@@ -159,14 +172,12 @@ pub fn diagnose(take looks: List<Look>) -> Diagnosis {
     share_is_a_core(best_case, part, cycle, confirmed)
   }
 
-  stuck = blocked.union(if added.is_empty() { Set() } else { stalls.held })
+  stuck = blocked.union(if added.is_empty() { Set() } else { doubtful.held })
   worst_case = looks[looks.size - 1].wait_graph(:worst_case)
   Diagnosis { looks, best_case, worst_case, stuck, cycles, doomed, confirmed }
 }
 
-// The cycles that a spare might break, and those that depend on who asked for which bytes of a
-// file.
-fn doubtful_cycles(looks: [Look]) -> Stalls {
+fn doubtful_cycles(looks: [Look]) -> Holdups {
   require looks.size >= 2
   claim every group: Set<Int> {
     if stalls_the_job(looks, group) { not result.cycles.is_empty() }
@@ -175,11 +186,21 @@ fn doubtful_cycles(looks: [Look]) -> Stalls {
   recent = looks[looks.size - 2..]
   quiet = quiet_in(recent)
   stalls = find_stalls(looks, quiet)
-  if not recent[1].processes.any((_, process) => process.is_ambiguous()) { return stalls }
+  on_bytes = byte_lock_cycles(recent, quiet)
+  Holdups { cycles: stalls.cycles + on_bytes.cycles, held: stalls.held.union(on_bytes.held) }
+}
+
+// Finds the cycles that may depend on who asked for which bytes of a file.
+fn byte_lock_cycles(recent: [Look], quiet: Set<Int>) -> Holdups {
+  require recent.size == 2
+
+  if not recent[1].processes.any((_, process) => process.is_ambiguous()) {
+    return Holdups { cycles: [], held: Set() }
+  }
 
   graphs = [recent[0].wait_graph(:worst_case), recent[1].wait_graph(:worst_case)]
   held = graphs[1].holding_up(recent[1].job(), stuck_among(graphs, quiet))
-  Stalls { cycles: stalls.cycles + graphs[1].cycles(held), held: stalls.held.union(held) }
+  Holdups { cycles: graphs[1].cycles(held), held }
 }
 
 // Cycles that share a member count as one, so that one piece of advice breaks them all.
@@ -249,8 +270,8 @@ pub fn bytes_moved(looks: [Look], pid: Int) -> u64 {
 
 pub fn Diagnosis.last_look(self) -> read Look { @looks[@looks.size - 1] }
 
-// The members who are beyond doubt, and would stay stuck even if the rest of the cycle moved. That
-// may be only some of them, as when one waits behind two shared locks, and a timer might end one.
+// This may be only some of the cycle, as when a member waits behind two shared locks, and a timer
+// might end one.
 pub fn Diagnosis.core(self, cycle: Set<Int>) -> Set<Int> {
   claim cycle.has_all(result) and @doomed.has_all(result)
   claim every pid in result { is_blocked_by(@last_look().processes[pid], result) }

@@ -7,15 +7,11 @@ import ./rules {
   has_busy_thread, is_busy, is_stalled_by, needs_of, never_woke, stalls_the_job, takes_a_member,
 }
 import ./threads { Thread }
-import ./wait_graph { Need, Wakeup, WaitGraph, is_closed, share_is_closed, stuck_among }
+import ./wait_graph { Holdups, Need, Wakeup, WaitGraph, is_closed, share_is_closed, stuck_among }
 
-pub data Stalls {
-  cycles: List<Set<Int>>,  // those of two or more processes that hold up the job
-  held: Set<Int>,          // all who are in or behind them
-}
-
-// The quiet are those who moved no data between the last two looks.
-pub fn find_stalls(looks: [Look], quiet: Set<Int>) -> Stalls {
+// Finds the cycles of two or more that a spare might break. The quiet are those who moved no data
+// between the last two looks.
+pub fn find_stalls(looks: [Look], quiet: Set<Int>) -> Holdups {
   require looks.size >= 2
   claim every group: Set<Int> {
     if stalls_the_job(looks, group) { not result.cycles.is_empty() }
@@ -37,7 +33,7 @@ pub fn find_stalls(looks: [Look], quiet: Set<Int>) -> Stalls {
   reached = lasting.holding_up(held.keys(), stalled)
   proof share_is_closed(lasting, reached, stalled, reached)
   prove if any pid in job { stalled.has(pid) } { not reached.is_empty() }
-  Stalls { cycles: lasting.cycles(reached), held }
+  Holdups { cycles: lasting.cycles(reached), held }
 }
 
 // A process that has woken may still queue behind the stalled, as it would behind any suspect.

@@ -28,6 +28,11 @@ pub data Wakeup { needs: List<Need> }
 // Each process's wakeups, by its ID. It can move if any one of them can happen.
 pub data WaitGraph { wakeups: Map<Int, List<Wakeup>> }
 
+pub data Holdups {
+  cycles: List<Set<Int>>,  // some that hold up the job
+  held: Set<Int>,          // all who are in or behind them
+}
+
 pub fn need_from(pids: [Int]) -> Need { Need { helpers: Set.of(pids).keys().sorted() } }
 
 pub fn Need.is_up_to(self, group: Set<Int>) -> Bool {
