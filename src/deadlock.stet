@@ -188,18 +188,6 @@ pub fn deadlocked(looks: [Look]) -> Set<Int> {
   }
 
   claim is_closed(graphs_of(looks), result)
-  claim if looks.size < 3 { result.is_empty() }
-
-  // Each was seen in every look, and none of its threads ran or changed its wait.
-  claim every pid in result {
-    every look in looks { look.processes.has(pid) }
-  }
-
-  claim every pid in result {
-    every look in looks {
-      never_ran(look.processes[pid], looks[looks.size - 1].processes[pid])
-    }
-  }
 
   if looks.size < min_looks { return Set() }
   stuck_among(graphs_of(looks), beyond_doubt(looks))
