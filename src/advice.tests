@@ -1,5 +1,5 @@
 // Carries out the report's advice on drawn jobs, by Linux's rules, and holds it to its word.
-import ./examining { report_on, section_of }
+import ./examining { report_on, section_of, take_looks }
 import ./fake_proc {
   FakeFile, FakeProc, flocking, joining_thread, lock_file, lock_line, ofd_locking, posix_locking,
   read_end, waiting_for_any_child, write_end, writing,
@@ -8,13 +8,13 @@ import ./kernel { Proc }
 
 with Proc = FakeProc.new()
 
-fn advice() -> List<Text> { section_of(report_on(10), "To break it") }
+fn advice_lines() -> List<Text> { section_of(report_on(10), "To break it") }
 
 fn is_said_to_free(lines: [Text], pid: Int) -> Bool {
   lines.any(line => line.starts_with("That frees") and line.contains("({pid})"))
 }
 
-const sigterm: u64 = 0x4000
+const sigterm_bit: u64 = 0x4000
 
 type Disposition = usual | caught | ignored
 type SpareThread = absent | willing | blocking | outlives_main
@@ -32,8 +32,8 @@ type Workers = List<Worker> where 1 <= it.size <= 8
 // Each worker writes to a full pipe that they can all read, so they have to be stopped together.
 fn FakeProc.start_worker(edit self, pid: Int, worker: Worker) {
   @start(pid, "worker", 10, writing(1), [read_end(7), write_end(7)])
-  if worker.disposition == :caught { @tasks[pid].caught = sigterm }
-  if worker.disposition == :ignored { @tasks[pid].ignored = sigterm }
+  if worker.disposition == :caught { @tasks[pid].caught = sigterm_bit }
+  if worker.disposition == :ignored { @tasks[pid].ignored = sigterm_bit }
   if worker.is_traced { @tasks[pid].tracer = 1 }
   if worker.is_container_init { @tasks[pid].inner_pids = "1" }
 
@@ -42,16 +42,16 @@ fn FakeProc.start_worker(edit self, pid: Int, worker: Worker) {
     :willing => @start_thread(pid + 100, pid, joining_thread)
     :blocking => {
       @start_thread(pid + 100, pid, joining_thread)
-      @tasks[pid + 100].blocked = sigterm
+      @tasks[pid + 100].blocked = sigterm_bit
     }
     :outlives_main => {
       @start_thread(pid + 100, pid, writing(1))
-      @tasks[pid + 100].blocked = sigterm
+      @tasks[pid + 100].blocked = sigterm_bit
       @tasks[pid].state = "Z"
     }
   }
 
-  if worker.blocks { @tasks[pid].blocked = sigterm }
+  if worker.blocks { @tasks[pid].blocked = sigterm_bit }
 }
 
 // The signals that the advice's commands send to a process, in order.
@@ -77,11 +77,11 @@ test "each process to be stopped gets the gentlest commands that are sure to end
   is_certain: Bool,
 ) {
   Proc.start(10, "pool", 1, waiting_for_any_child)
-  Proc.tasks[10].caught = sigterm
+  Proc.tasks[10].caught = sigterm_bit
   for at, worker in workers { Proc.start_worker(11 + at, worker) }
   if not is_certain { Proc.tasks[11].timers = "ID: 0" }
 
-  lines = advice()
+  lines = advice_lines()
   expect signals_sent(lines, 10).is_empty()
   for at, worker in workers {
     expect signals_sent(lines, 11 + at) == signals_needed(worker)
@@ -89,6 +89,17 @@ test "each process to be stopped gets the gentlest commands that are sure to end
 
   // A parent isn't told of its child's death until the child's tracer has collected that.
   expect is_said_to_free(lines, 10) == not workers.any(worker => worker.is_traced)
+}
+
+test "a command ends in SIGKILL, unless SIGTERM is sure to do or nothing would" {
+  response = each(Response.all)
+  Proc.start_export()
+  line = how_to_stop(take_looks(2)[0], [10, 11], response)
+  expect line.split('`').filter(part => part.starts_with("kill")).last() == match response {
+    :exits => some("kill 10 11")
+    :is_unkillable => none
+    else => some("kill -KILL 10 11")
+  }
 }
 
 type Place = in_job | outside | hidden | on_another_disk | in_holder
@@ -171,7 +182,7 @@ test "a waiter that's said to be freed gets its lock, whoever goes first" (
 ) {
   Proc.start_holder()
   for at, waiter in waiters { Proc.start_waiter(11 + at, waiter, lists_flocks) }
-  lines = advice()
+  lines = advice_lines()
   turns = lines.filter(line => line.contains("take turns"))
   expect signals_sent(lines, 10) == ["TERM"] and turns.size <= 1
 

@@ -303,6 +303,11 @@ pub fn Diagnosis.is_held_up(self, pid: Int) -> Bool {
   @stuck.has(pid) and @best_case.is_held_by(pid, @stuck)
 }
 
+// Whether there's no doubt that it's stuck, nor about whom it's waiting for.
+pub fn Diagnosis.has_sure_wait(self, pid: Int) -> Bool {
+  @doomed.has(pid) and not @last_look().processes[pid].is_ambiguous()
+}
+
 pub fn Diagnosis.verdict(self) -> Verdict {
   claim if result == :deadlock {
     is_stuck_for_good(@looks, @doomed) and has_job_member(@last_look(), @doomed)

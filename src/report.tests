@@ -57,17 +57,6 @@ test "those who are stopped together share a command only if they take SIGTERM a
     """)
 }
 
-test "a command ends in SIGKILL, unless SIGTERM is sure to do or nothing would" {
-  response = each(Response.all)
-  Proc.start_export()
-  line = how_to_stop(take_looks(2)[0], [10, 11], response)
-  expect line.split('`').filter(part => part.starts_with("kill")).last() == match response {
-    :exits => some("kill 10 11")
-    :is_unkillable => none
-    else => some("kill -KILL 10 11")
-  }
-}
-
 test "each file's queue gets one sentence, which names those shown and counts the rest" {
   held = lock_file(lock_line("FLOCK", "WRITE", 10))
   other = FakeFile { ..lock_file(), mount: 3, device: 3, path: "/mnt/lock" }
