@@ -14,49 +14,19 @@ import ./wait_graph {
 // ran.
 pub const min_looks = 3
 
-// A reason why a process might not stay in its wait, though all that it waits for are stuck.
-pub type Doubt = woke | timer | named_pipe | signal_handler | event | unseen_holders | unseen_child
-
-pub fn has_doubt(looks: [Look], pid: Int, process: Sighting, doubt: Doubt) -> Bool {
-  require looks.size > 0
-  claim result == match doubt {
-    :woke => not is_always_still(looks, pid, process)
-    :timer => may_time_out(process)
-    :named_pipe => waits_on_named_pipe(process)
-    :signal_handler => may_wake_itself(pid, process)
-    :event => any thread in process.threads { may_get_an_event(process, thread) }
-    :unseen_holders => not has_no_unseen_holder(looks, pid)
-    :unseen_child => not has_no_unseen_child(looks, pid)
-  }
-
-  match doubt {
-    :woke => not stood_still(looks, pid, process)
-    :timer => process.has_timer or process.handlers.expects_alarm()
-    :named_pipe => process.threads.any(thread => is_on_named_pipe(thread))
-
-    // A handler that writes to the process's own pipe is a usual way to wait for a signal.
-    :signal_handler =>
-      has_handler(process) and process.threads.any(thread => reads_own_pipe(thread, pid))
-
-    :event => process.threads.any(thread => not stray_events(process, thread).is_empty())
-
-    // One clear look is enough, since those who stand still give their files to nobody new, and
-    // start no child. The first doesn't count, as it's taken before they're seen to stand still.
-    :unseen_holders => not looks[1..].any(look => {
-      look.processes.get(pid) is some(seen)
-        and not seen.threads.any(thread => thread.may_have_hidden_helper)
-    })
-    :unseen_child => not looks[1..].any(look => {
-      look.processes.get(pid) is some(seen) and not seen.may_await_unseen_child
-    })
-  }
-}
-
+// Whether nothing might end its waits, so long as all that it waits for are stuck. doubts.stet asks
+// the same questions, to say why a cycle isn't certain.
 fn is_beyond_doubt(looks: [Look], pid: Int, process: Sighting) -> Bool {
   require looks.size > 0
   claim result == has_no_way_out(looks, pid, process)
 
-  Doubt.all.all(doubt => not has_doubt(looks, pid, process, doubt))
+  stood_still(looks, pid, process)
+    and not may_have_timer(process)
+    and not is_on_named_pipe(process)
+    and not may_feed_own_pipe(pid, process)
+    and not process.threads.any(thread => may_get_stray_event(process, thread))
+    and not may_have_unseen_holder(looks, pid)
+    and not may_have_unseen_child(looks, pid)
 }
 
 fn beyond_doubt(looks: [Look]) -> Set<Int> {
@@ -75,40 +45,10 @@ fn beyond_doubt(looks: [Look]) -> Set<Int> {
   found
 }
 
-// What might end an event wait, with no help from those at the other ends of its pipes.
-pub type StrayEvent = time_limit | other_file(fd: Int) | named_pipe(fd: Int) | own_pipe(fd: Int)
-
-pub fn stray_events(process: Sighting, thread: Thread) -> List<StrayEvent> {
-  claim result.is_empty() != may_get_an_event(process, thread)
-
-  events = thread.followed_events() else return []
-  var found = events.others.map(fd => StrayEvent.other_file(fd))
-  if thread.activity is :on_events(_, true) { found.push(:time_limit) }
-  for pipe in events.pipes {
-    if pipe.is_named { found.push(:named_pipe(pipe.fd)) }
-    if pipe.is_own and has_handler(process) { found.push(:own_pipe(pipe.fd)) }
-  }
-
-  found
-}
-
-fn has_handler(process: Sighting) -> Bool {
-  claim result == catches_on_purpose(process)
-
-  process.handlers.expects_any_signal()
-}
-
-fn is_on_named_pipe(thread: Thread) -> Bool {
-  thread.activity is :on_pipe(_, _) and thread.target is some(pipe) and pipe.path is not none
-}
-
-fn reads_own_pipe(thread: Thread, pid: Int) -> Bool {
-  thread.activity is :on_pipe(_, :reading)
-    and thread.wait.possible_needs().any(need => need.helpers.has(pid))
-}
-
 // Whether every look found this process in the same waits, and it never ran in between.
 pub fn stood_still(looks: [Look], pid: Int, process: Sighting) -> Bool {
+  claim result == is_always_still(looks, pid, process)
+
   looks.all(look => look.processes.get(pid) is some(seen) and is_unchanged(seen, process))
 }
 
@@ -125,6 +65,86 @@ pub fn is_same_wait(before: Thread, after: Thread) -> Bool {
     and before.switches == after.switches
     and before.activity == after.activity
     and before.target == after.target
+}
+
+pub fn may_have_timer(process: Sighting) -> Bool {
+  claim result == may_time_out(process)
+
+  process.has_timer or process.handlers.expects_alarm()
+}
+
+pub fn is_on_named_pipe(process: Sighting) -> Bool {
+  claim result == waits_on_named_pipe(process)
+
+  process.threads.any(thread => {
+    thread.activity is :on_pipe(_, _) and thread.target is some(pipe) and pipe.path is not none
+  })
+}
+
+// A handler that writes to the process's own pipe is a usual way to wait for a signal.
+pub fn may_feed_own_pipe(pid: Int, process: Sighting) -> Bool {
+  claim result == may_wake_itself(pid, process)
+
+  has_handler(process) and process.threads.any(thread => {
+    thread.activity is :on_pipe(_, :reading)
+      and thread.wait.possible_needs().any(need => need.helpers.has(pid))
+  })
+}
+
+fn has_handler(process: Sighting) -> Bool {
+  claim result == catches_on_purpose(process)
+
+  process.handlers.expects_any_signal()
+}
+
+// Whether its event wait might end with no help from those at the other ends of its pipes.
+fn may_get_stray_event(process: Sighting, thread: Thread) -> Bool {
+  claim result == may_get_an_event(process, thread)
+
+  has_time_limit(thread)
+    or not other_files_of(thread).is_empty()
+    or not named_pipes_of(thread).is_empty()
+    or not handlers_pipes_of(process, thread).is_empty()
+}
+
+pub fn has_time_limit(thread: Thread) -> Bool {
+  thread.activity is :on_events(_, true) and thread.followed_events() is not none
+}
+
+// These three return descriptors that its event wait could be watching.
+pub fn other_files_of(thread: Thread) -> List<Int> { thread.followed_events()?.others else [] }
+
+pub fn named_pipes_of(thread: Thread) -> List<Int> {
+  events = thread.followed_events() else return []
+  events.pipes.filter_map(pipe => if pipe.is_named { pipe.fd } else { none })
+}
+
+// Those of the pipes that one of its own signal handlers might write to.
+pub fn handlers_pipes_of(process: Sighting, thread: Thread) -> List<Int> {
+  events = thread.followed_events() else return []
+  events.pipes.filter_map(pipe => if pipe.is_own and has_handler(process) { pipe.fd } else { none })
+}
+
+// One clear look is enough, since those who stand still give their files to nobody new. The first
+// doesn't count, as it's taken before they're seen to stand still.
+pub fn may_have_unseen_holder(looks: [Look], pid: Int) -> Bool {
+  require looks.size > 0
+  claim result == not has_no_unseen_holder(looks, pid)
+
+  not looks[1..].any(look => {
+    look.processes.get(pid) is some(seen)
+      and not seen.threads.any(thread => thread.may_have_hidden_helper)
+  })
+}
+
+// Nor do they start a child, so the same goes for this.
+pub fn may_have_unseen_child(looks: [Look], pid: Int) -> Bool {
+  require looks.size > 0
+  claim result == not has_no_unseen_child(looks, pid)
+
+  not looks[1..].any(look => {
+    look.processes.get(pid) is some(seen) and not seen.may_await_unseen_child
+  })
 }
 
 // Adds a wakeup that any of these processes could bring about. That alone doesn't make one stuck.

@@ -14,7 +14,7 @@
 // suspected and stuck. A cycle is a deadlock if it has a core, and otherwise only a possible one.
 import graph
 import ./deadlock { deadlocked, min_looks, stood_still }
-import ./look { Look, Sighting, is_graph_of }
+import ./look { Look, Sighting, in_order, is_graph_of }
 import ./rules {
   has_job_member, has_steady_count, is_blocked_by, is_hidden, is_real_deadlock, is_stuck_for_good,
   stalls_the_job,
@@ -293,9 +293,13 @@ pub fn Diagnosis.behind(self, members: [Int]) -> Set<Int> {
   graph.reachable(members, pid => waiters.get(pid) else [])
 }
 
-// Those, and the others who keep them waiting.
-pub fn Diagnosis.queue_for(self, members: [Int]) -> Set<Int> {
-  @best_case.within(@stuck).holding_up(@behind(members).keys(), @stuck)
+// If these members are certainly deadlocked, returns those in the queue for them whose waits are in
+// doubt. That queue has all who are behind them, and the others who keep those waiting.
+pub fn Diagnosis.doubtful_waiters_for(self, members: [Int]) -> List<Int> {
+  cycle = Set.of(members)
+  if not members.all(pid => @doomed.has(pid) and @best_case.is_held_by(pid, cycle)) { return [] }
+  queue = @best_case.within(@stuck).holding_up(@behind(members).keys(), @stuck)
+  in_order(@last_look(), queue.difference(@doomed).keys())
 }
 
 // Whether it's in or behind a cycle, with no spare that could move.

@@ -1,14 +1,13 @@
 // Lays out the report: the verdict, each cycle and how to break it, the rest, and what was unseen.
 import graph
 import ./advice { advise }
-import ./deadlock { Doubt, has_doubt, stood_still, stray_events, stuck_along_with }
+import ./deadlock { stood_still }
 import ./diagnosis { Diagnosis, bytes_moved }
+import ./doubts { doubts_about_cycle, requests_leading_outside, unknown_requests }
+import ./explanations { explain }
 import ./look { Look, in_order }
 import ./rules { is_stuck_for_good }
-import ./sentences {
-  describe, descriptor_names, label, listed, locked_file, name_of, names_of, printable_line,
-}
-import ./spares { slept_through }
+import ./sentences { describe, label, listed, name_of, names_of, printable_line }
 
 // `last_output` has the lines of that section, if it was asked for.
 pub fn render(diagnosis: Diagnosis, last_output: [Text] = []) -> Text {
@@ -105,10 +104,12 @@ fn cycle_section(diagnosis: Diagnosis, cycle: Set<Int>) -> Text {
     return (stories + [section("To break it:", advice)]).join("\n")
   }
 
+  look = diagnosis.last_look()
   members = around(diagnosis, cycle)
+  reasons = doubts_about_cycle(diagnosis, members).map(doubt => explain(look, doubt))
   [
-    story(diagnosis.last_look(), "Possible deadlock", members),
-    section("Why that isn't certain:", doubts(diagnosis, members)),
+    story(look, "Possible deadlock", members),
+    section("Why that isn't certain:", reasons),
     section("To break it, if it does turn out to be stuck:", advice),
   ].join("\n")
 }
@@ -134,198 +135,11 @@ fn deadlock_story(diagnosis: Diagnosis, members: [Int]) -> Text {
 
 fn story(look: Look, verdict: Str, members: [Int], ending: [Text] = []) -> Text {
   (verb, whom) = if members.size == 1 { ("is", "itself") } else { ("are", "each other") }
-  is_sure = unsure_requests(look, members, Set.of(members)).is_empty()
+  is_sure = requests_leading_outside(look, members, Set.of(members)).is_empty()
   section(
     "{verdict}: {names_of(look, members)} {if is_sure { verb } else { "may be" }} waiting for {whom}.",
     members.flat_map(pid => describe(look, pid)) + ending,
   )
-}
-
-// For each file, names those who may have asked for bytes that the group doesn't keep from them.
-fn unsure_requests(look: Look, pids: [Int], group: Set<Int>) -> List<(Text, Text)> {
-  var waiters = Map<Text, Set<Int>>()
-  for pid in pids {
-    for thread in look.processes[pid].threads {
-      :ambiguous(_, by_request) = thread.wait else continue
-      if by_request.all(needs => needs.any(need => need.is_up_to(group))) { continue }
-      waiters.get_or_insert(locked_file(thread), Set()).add(pid)
-    }
-  }
-
-  waiters.map((file, unsure) => (file, names_of(look, unsure.keys(), "or")))
-}
-
-fn doubts(diagnosis: Diagnosis, members: [Int]) -> List<Text> {
-  cycle = Set.of(members)
-  if members.all(pid => diagnosis.doomed.has(pid) and diagnosis.best_case.is_held_by(pid, cycle)) {
-    waiters = diagnosis.queue_for(members).difference(diagnosis.doomed).keys()
-    if not waiters.is_empty() {
-      return waiters_doubts(diagnosis, in_order(diagnosis.last_look(), waiters))
-    }
-  }
-
-  lines = doubts_about(diagnosis, members, cycle)
-  if lines.is_empty() { ["Not every look ruled out help from outside the cycle."] } else { lines }
-}
-
-// Says whose wait might end, on the way from the job to a deadlock, and why.
-fn waiters_doubts(diagnosis: Diagnosis, waiters: [Int]) -> List<Text> {
-  look = diagnosis.last_look()
-  var lines = doubts_about(diagnosis, waiters, diagnosis.stuck)
-
-  // That's the one doubt whose words name nobody.
-  sharers = doubted(diagnosis, waiters, :unseen_holders)
-  if not sharers.is_empty() {
-    lines.push("Whoever holds it unseen could end the wait of {names_of(look, sharers, "or")}.")
-  }
-
-  if lines.is_empty() {
-    who = names_of(look, waiters, "or")
-    lines.push("Not every look ruled out help for {who} from outside the cycle.")
-  }
-
-  ["The cycle is stuck for good, but the job's own wait for it might still end."] + lines
-}
-
-fn doubted(diagnosis: Diagnosis, pids: [Int], doubt: Doubt) -> List<Int> {
-  pids.filter(pid => {
-    process = diagnosis.last_look().processes[pid]
-
-    // A spare thread may wake, and is a doubt of its own.
-    is_excused = doubt is :woke and process.has_spare_thread() and process.threads.any(thread => {
-      thread.wait.is_followed() and slept_through(diagnosis.looks, pid, process, thread)
-    })
-
-    not is_excused and has_doubt(diagnosis.looks, pid, process, doubt)
-  })
-}
-
-// Why these processes might not go on waiting for the group.
-fn doubts_about(diagnosis: Diagnosis, pids: [Int], group: Set<Int>) -> List<Text> {
-  look = diagnosis.last_look()
-  var lines = Doubt.all.filter_map(doubt => {
-    found = doubted(diagnosis, pids, doubt)
-    if found.is_empty() { none } else { explain(doubt, names_of(look, found, "or")) }
-  })
-
-  receivers = pids.flat_map(pid => look.processes[pid].threads.flat_map(thread => thread.receivers))
-  for pid in Set.of(receivers) {
-    lines.push(
-      "That pipe or lock may be among the files that {name_of(look, pid)} has yet to receive."
-    )
-  }
-
-  for (file, who) in unsure_requests(look, pids, group) {
-    lines.push(
-      "It couldn't be seen who asked for which bytes of {file}, so {who} may be waiting for someone else."
-    )
-  }
-
-  catchers = pids.filter(pid => not look.processes[pid].handlers.user_signals().is_empty())
-  hears_outsiders = not catchers.is_empty()
-    or pids.any(pid => not group.has_all(Set.of(look.processes[pid].event_wakers())))
-  stuck = if hears_outsiders { stuck_along_with(diagnosis.looks, group) } else { copy group }
-  lines
-    + signal_doubts(look, catchers, stuck)
-    + pids.flat_map(pid => event_doubts(look, pid, stuck))
-    + pids.flat_map(pid => spare_doubts(diagnosis, pid, group))
-}
-
-fn signal_doubts(look: Look, catchers: [Int], stuck: Set<Int>) -> List<Text> {
-  free = look.senders().filter(pid => not stuck.has(pid))
-  if free.is_empty() { return [] }
-  senders = names_of(look, in_order(look, free), "or")
-  catchers.map(pid => {
-    signals = listed(look.processes[pid].handlers.user_signals())
-    "{name_of(look, pid)} catches {signals}, which {senders} might yet send it."
-  })
-}
-
-// What else might end the process's event waits, if the stuck never move.
-fn event_doubts(look: Look, pid: Int, stuck: Set<Int>) -> List<Text> {
-  process = look.processes[pid]
-  name = name_of(look, pid)
-  var lines = List<Text>(), others = List<Int>(), named = List<Int>(), own = List<Int>()
-  for event in Set.of(process.threads.flat_map(thread => stray_events(process, thread))) {
-    match event {
-      :time_limit => lines.push("{name} has a time limit on its wait for events.")
-      :other_file(fd) => others.push(fd)
-      :named_pipe(fd) => named.push(fd)
-      :own_pipe(fd) => own.push(fd)
-    }
-  }
-
-  var free = List<Int>(), unseen = List<Int>(), sharers = Set<Int>()
-  for thread in process.threads {
-    events = thread.followed_events() else continue
-    sharers.extend(events.sharers.filter(sharer => not stuck.has(sharer)))
-    for pipe in events.pipes {
-      if pipe.peers.any(peer => not stuck.has(peer)) { free.push(pipe.fd) }
-      if pipe.may_lead_out_of_sight { unseen.push(pipe.fd) }
-    }
-  }
-
-  for (fds, what) in [
-    (others, "something that can't be followed, such as a terminal or a socket"),
-    (free, "a pipe with someone at its other end who might still move"),
-    (unseen, "a pipe whose other end may be out of sight"),
-    (named, "a named pipe, which any other process could still open"),
-  ] {
-    if not fds.is_empty() {
-      lines.push("{name} could be woken by {descriptor_names(fds)}: {what}.")
-    }
-  }
-
-  if not sharers.is_empty() {
-    who = names_of(look, sharers.keys(), "or")
-    lines.push("{name} may share its epoll with {who}, who could give it something new to watch.")
-  }
-
-  if not own.is_empty() {
-    lines.push(
-      "{name} catches signals, and a handler might write to its own pipe ({descriptor_names(own)})."
-    )
-  }
-
-  lines
-}
-
-// Each spare has a line of its own, since a long list of names would be cut short.
-fn spare_doubts(diagnosis: Diagnosis, pid: Int, group: Set<Int>) -> List<Text> {
-  look = diagnosis.last_look()
-  process = look.processes[pid]
-  name = name_of(look, pid)
-  var lines = List<Text>()
-  if process.has_spare_thread() {
-    lines.push("{name} has another thread, which might yet end the wait.")
-  }
-
-  spares = process.spare_children(group)
-  for child in spares {
-    lines.push("{name_of(look, child)} is outside the cycle, and its exit would wake {name}.")
-  }
-
-  live = process.watched_children.filter(child => {
-    not group.has(child) and not spares.has(child) and not diagnosis.is_held_up(child)
-  })
-
-  if not live.is_empty() {
-    lines.push("{name} catches SIGCHLD, and might act when {names_of(look, live, "or")} exits.")
-  }
-
-  lines
-}
-
-fn explain(doubt: Doubt, who: Str) -> Text? {
-  match doubt {
-    :woke => "{who} ran between two of the looks. Look again."
-    :timer => "{who} may have set a timer that will end its wait."
-    :named_pipe => "{who} is waiting on a named pipe, which any other process could still open."
-    :signal_handler => "{who} catches signals, and a handler might write to that pipe."
-    :event => none  // These name descriptors, so each process has lines of its own.
-    :unseen_holders => "Someone might hold the same pipe or lock where it couldn't be seen."
-    :unseen_child => "{who} might be woken by a child that couldn't be seen."
-  }
 }
 
 fn describe_with_progress(diagnosis: Diagnosis, pid: Int) -> List<Text> {
@@ -356,7 +170,8 @@ fn unseen(diagnosis: Diagnosis) -> List<Text> {
     lines.push("It isn't known who could wake {names_of(look, dead_ends, "or")}.")
   }
 
-  for (file, who) in unsure_requests(look, in_order(look, look.shown()), Set()) {
+  for file, waiters in unknown_requests(look, in_order(look, look.shown())) {
+    who = names_of(look, waiters, "or")
     lines.push(
       "It isn't known who asked for which bytes of {file}, and so who is in the way of {who}."
     )
