@@ -282,6 +282,25 @@ pub fn Diagnosis.core(self, cycle: Set<Int>) -> Set<Int> {
 
 pub fn Diagnosis.is_deadlock(self, cycle: Set<Int>) -> Bool { not @core(cycle).is_empty() }
 
+// If only a part of a cycle is beyond doubt, only that part is called a deadlock.
+pub fn Diagnosis.parts_to_tell(self, cycle: Set<Int>) -> List<Set<Int>> {
+  claim if @is_deadlock(cycle) {
+    every told in result { @doomed.has_all(told) }
+  }
+
+  core = @core(cycle)
+  if core.is_empty() or core == cycle { [cycle] } else { @best_case.cycles(core) }
+}
+
+// A cycle's members, in the order that their waits lead from one to the next.
+pub fn Diagnosis.in_wait_order(self, cycle: Set<Int>) -> List<Int> {
+  claim every pid in result { cycle.has(pid) }
+
+  first = in_order(@last_look(), cycle.keys())[0]
+  waits = @best_case.within(cycle)
+  graph.reachable([first], pid => waits.blockers(pid, cycle)).into_list()
+}
+
 // These processes, and all whose waits lead to them.
 pub fn Diagnosis.behind(self, members: [Int]) -> Set<Int> {
   waits = @best_case.within(@stuck)

@@ -155,6 +155,27 @@ pub fn Look.on_cycles(self) -> List<Int> {
     .join([])
 }
 
+// Those whom the job's waits lead to, and who may move with no help from any process.
+pub fn Look.ends_of_waits(self) -> List<Int> {
+  @waited_for_by(_ => true).keys().filter(pid => {
+    @processes.get(pid) is some(process) and process.has_unfollowed_thread()
+  })
+}
+
+// Whether the waits lead to all of these, whoever asked for which bytes.
+pub fn Look.surely_leads_to(self, pids: [Int]) -> Bool {
+  @waited_for_by(process => not process.is_ambiguous()).has_all(Set.of(pids))
+}
+
+fn Look.waited_for_by(self, counts: fn(Sighting) -> Bool) -> Set<Int> {
+  var helpers = Set<Int>()
+  for _, process in @processes {
+    if process.role is :followed and counts(process) { helpers.extend(process.followed_helpers()) }
+  }
+
+  helpers
+}
+
 // Finds the same process, and not a later one that was given its ID.
 pub fn Look.find(self, pid: Int, started: Int) -> read Sighting? {
   process = try @processes.get(pid)

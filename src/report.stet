@@ -1,5 +1,5 @@
 // Lays out the report: the verdict, each cycle and how to break it, the rest, and what was unseen.
-import graph
+// The judging is done in diagnosis.stet and doubts.stet.
 import ./advice { advise }
 import ./deadlock { stood_still }
 import ./diagnosis { Diagnosis, bytes_moved }
@@ -14,7 +14,7 @@ pub fn render(diagnosis: Diagnosis, last_output: [Text] = []) -> Text {
   look = diagnosis.last_look()
   cycles = diagnosis.cycles.sorted_by(cycle => not diagnosis.is_deadlock(cycle))
   in_cycles =
-    Set.of(cycles.flat_map(cycle => told_cycles(diagnosis, cycle)).flat_map(told => told.keys()))
+    Set.of(cycles.flat_map(cycle => diagnosis.parts_to_tell(cycle)).flat_map(told => told.keys()))
   everyone = in_order(look, look.shown())
   others = everyone.filter(pid => not in_cycles.has(pid))
 
@@ -63,64 +63,34 @@ fn headline(diagnosis: Diagnosis, has_cycle: Bool) -> Text {
     return "Unclear: no cycle was found, but some of the job's waits couldn't be followed."
   }
 
-  followed = look.processes.filter_map((pid, process) => {
-    if process.role is :followed { pid } else { none }
-  })
-
-  helpers = Set.of(followed.flat_map(pid => look.processes[pid].followed_helpers()))
-  ends = helpers.keys().filter(pid => {
-    look.processes.get(pid) is some(process) and process.has_unfollowed_thread()
-  })
-
+  ends = look.ends_of_waits()
   if ends.is_empty() {
     if has_cycle { return "No deadlock: the job can still move." }
     return "No deadlock: nothing in the job is waiting in a cycle."
   }
 
-  sure = followed.filter(pid => not look.processes[pid].is_ambiguous())
-  is_sure =
-    Set.of(sure.flat_map(pid => look.processes[pid].followed_helpers())).has_all(Set.of(ends))
-  who = names_of(look, in_order(look, ends))
-  lead = "No deadlock: the waits {if is_sure { "lead" } else { "may lead" }} to {who}"
+  verb = if look.surely_leads_to(ends) { "lead" } else { "may lead" }
+  lead = "No deadlock: the waits {verb} to {names_of(look, in_order(look, ends))}"
   if has_cycle { "{lead}." } else { "{lead}, and not around a cycle." }
-}
-
-// If only a part of a cycle is beyond doubt, only that part is called a deadlock.
-fn told_cycles(diagnosis: Diagnosis, cycle: Set<Int>) -> List<Set<Int>> {
-  claim if diagnosis.is_deadlock(cycle) {
-    every told in result { diagnosis.doomed.has_all(told) }
-  }
-
-  core = diagnosis.core(cycle)
-  if core.is_empty() or core == cycle { [cycle] } else { diagnosis.best_case.cycles(core) }
 }
 
 // The advice is for the whole cycle, or it might leave the doubtful part stuck.
 fn cycle_section(diagnosis: Diagnosis, cycle: Set<Int>) -> Text {
   advice = advise(diagnosis, cycle)
   if diagnosis.is_deadlock(cycle) {
-    stories =
-      told_cycles(diagnosis, cycle).map(told => deadlock_story(diagnosis, around(diagnosis, told)))
+    stories = diagnosis.parts_to_tell(cycle)
+      .map(told => deadlock_story(diagnosis, diagnosis.in_wait_order(told)))
     return (stories + [section("To break it:", advice)]).join("\n")
   }
 
   look = diagnosis.last_look()
-  members = around(diagnosis, cycle)
+  members = diagnosis.in_wait_order(cycle)
   reasons = doubts_about_cycle(diagnosis, members).map(doubt => explain(look, doubt))
   [
     story(look, "Possible deadlock", members),
     section("Why that isn't certain:", reasons),
     section("To break it, if it does turn out to be stuck:", advice),
   ].join("\n")
-}
-
-// A cycle's members, in the order that their waits lead from one to the next.
-fn around(diagnosis: Diagnosis, cycle: Set<Int>) -> List<Int> {
-  claim every pid in result { cycle.has(pid) }
-
-  first = in_order(diagnosis.last_look(), cycle.keys())[0]
-  waits = diagnosis.best_case.within(cycle)
-  graph.reachable([first], pid => waits.blockers(pid, cycle)).into_list()
 }
 
 fn deadlock_story(diagnosis: Diagnosis, members: [Int]) -> Text {
