@@ -4,6 +4,8 @@
 There are none.
 
 ## Rules that must always hold
+The limits in README.md say where the program is known to fall short of these.
+
 1. A job that's merely slow is never called deadlocked, whatever it waits in. It's a deadlock only if
    the same waits last through several looks, and nobody outside the cycle, nor a spare, could break
    it.
@@ -47,8 +49,7 @@ These are the ones that neither SPEC.md nor README.md gives.
 Each of these makes a cycle only a possible deadlock.
 - A hidden process could share its pipe or lock by inheritance: it's a holder's parent, is in a
   holder's session, or may descend from a holder's oldest visible ancestor. Init, other daemons and
-  whatever is outside a container are assumed not to, and the report says so. That's the limit of
-  rule 1.
+  whatever is outside a container are assumed not to, and the report says so.
 - Files are waiting in a socket, and the doubt then names the receiver. Those of process 1 only count
   if it's in a holder's session.
 - A member waits for any child or catches SIGCHLD, and /proc leaves processes out, as with `hidepid`.
