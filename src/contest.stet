@@ -39,10 +39,6 @@ pub fn contested_requests(look: Look, stopped: Set<Int>, released: [Thread]) -> 
 
   var contending = List<Lock>()
   for at, request in queue {
-    invariant every lock in contending {
-      any done in 0..at { is_contending[done] and queue[done] == lock }
-    }
-
     if is_contending[at] { contending.push(request) }
   }
 

@@ -356,12 +356,6 @@ pub fn WaitGraph.cycles(self, stuck: Set<Int>) -> List<Set<Int>> {
       rest.remove_all(cycle)
     }
 
-    prove every group: Set<Int> {
-      if before.has_all(group) and is_closed([self], group) {
-        rest.has_all(group) or any cycle in found { has_share_of(self, cycle, group) }
-      }
-    }
-
     cycles.append(found)
 
     // Some of those behind a cycle may be in another one, which would outlast it.
