@@ -188,7 +188,7 @@ the waits that it found go around, so start there.
   job takes and drops locks without pause, a deadlock of byte locks may be only possible, or
   "Unclear".
 - Waits in `timeout`, `pthread_join`, and dash's `wait` with a trap aren't followed.
-- A wait on a socket, or in opening a named pipe, is named but isn't followed. Nor is one that may
+- A wait on a socket, or in opening a named pipe, is named but isn't followed. Nor is any that may
   be for a socket, since a slow download mustn't look like a deadlock. That's an epoll with a socket
   registered, or a poll or select in a process that has one above descriptor 2. The report still
   names the socket, whoever else can end the wait, and any cycle.

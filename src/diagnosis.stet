@@ -3,10 +3,11 @@
 //   suspected  They moved no data between the last two looks, and in both they waited only for each
 //              other.
 //   blocked    The suspected who are in the job, or who keep it waiting.
-//   stuck      The blocked, and all in or behind a doubtful cycle, which is one that a spare might
-//              break, or that depends on who asked for which bytes. All the cycles are among these.
+//   stuck      The blocked, and if they miss a doubtful cycle, all in or behind any of those.
+//              A cycle is doubtful if a spare might break it, or if it depends on who asked for
+//              which bytes. Every cycle that's reported is among the stuck.
 //   doomed     They waited only for each other in every look, and there's no doubt about any of
-//              them. deadlock.stet finds them afresh, so they needn't be suspected or hold up the job.
+//              them. deadlock.stet finds them, and they needn't be suspected or hold up the job.
 //   confirmed  The blocked who are doomed, and who hold up the job by way of nobody who isn't.
 //   core       A cycle's confirmed members who would stay stuck even if the rest of it moved.
 //
